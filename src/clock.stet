@@ -1,0 +1,43 @@
+// Times of day, to the minute.
+
+pub const day = 1440
+
+// A time of day, in minutes after midnight, or a length of time that's less than a day.
+pub type Minutes = Int where 0 <= it < day
+
+// Minutes after the midnight that begins a train's day. It keeps counting past the next midnight,
+// and is negative on the evening before.
+pub type Time = Int
+
+// Reads a time such as "09:05" or "9:05".
+pub fn parse(word: Str) -> Minutes? {
+  (hour_digits, some(minute_digits)) = word.cut(':') else return none
+  if hour_digits.size > 2 or minute_digits.size != 2 { return none }
+  hour = try hour_digits.parse_digits(10)
+  minute = try minute_digits.parse_digits(10)
+  if hour >= 24 or minute >= 60 { return none }
+  Int(hour * 60 + minute)
+}
+
+pub fn time_of_day(time: Time) -> Minutes { time.floor_mod(day) }
+
+pub fn text(time: Time) -> Text {
+  minutes = time_of_day(time)
+  "{(minutes / 60).zero_pad(2)}:{(minutes % 60).zero_pad(2)}"
+}
+
+// Returns the first time, from `start` on, at which the clock shows `shown`.
+pub fn next(start: Time, shown: Minutes) -> Time {
+  claim start <= result < start + day and result.floor_mod(day) == shown
+
+  start + time_of_day(shown - start)
+}
+
+expect parse("9:05") == 545
+expect parse(each("24:00", "10:60", "10:5", "1005", ":05", "-1:00", "010:00", "")) is none
+expect text(-1) == "23:59" and text(day + 5) == "00:05"
+expect next(23 * 60, 10) == day + 10
+
+test "every time of day reads back" {
+  for minutes in 0..day { expect parse(text(minutes)) == minutes }
+}
