@@ -1,7 +1,7 @@
 // Reads the planner's file. README.md describes its format.
 import ./clock { Minutes }
-import ./fields { mistake }
-import ./railway { Call, Line, Metres, Place, Plan, Section, Train }
+import ./fields { Mistake, mistake }
+import ./railway { Call, Line, Metres, Place, Plan, Section, Special, Stage, Train, Window }
 
 // There's no line number if the mistake is that something's missing from the file.
 pub data PlanError { line_number: Int?, message: Text }
@@ -13,10 +13,23 @@ table Statement | form: Str {
   section       | "section MINUTES [MINUTES_UP]"
   train         | "train NAME length METRES"
   at            | "at PLACE HH:MM[-HH:MM]"
+  special       | "special NAME length METRES"
+  leave         | "leave HH:MM window HH:MM-HH:MM"
+  wait          | "wait MINUTES"
+  stop          | "stop PLACE MINUTES"
+  water         | "water PLACE MINUTES"
 }
 
 // The part of a plan that has been read so far.
-type Draft { line: Line = Line {}, margin: Minutes? = none, trains: List<Train> = [] }
+type Draft {
+  line: Line = Line {},
+  margin: Minutes? = none,
+  trains: List<Train> = [],
+  special: (Text, Metres)? = none,
+  window: Window? = none,
+  max_wait: Minutes? = none,
+  route: List<Stage> = [],
+}
 
 pub fn read(text: Str) -> Plan {
   var draft = Draft {}
@@ -32,16 +45,26 @@ pub fn read(text: Str) -> Plan {
 fn Draft.add(edit self, words: [Str]) {
   match words {
     [] => {}
-    ["margin", minutes] => {
-      if @margin is not none { fail mistake("the margin has already been given") }
-      @margin = fields.minutes(minutes)
-    }
+    ["margin", minutes] => set_once(edit @margin, :margin, fields.minutes(minutes))
     ["place", name] => @add_place(name, none)
     ["place", name, "loop", length] => @add_place(name, fields.metres(length))
     ["section", both] => @add_section(both, both)
     ["section", down, up] => @add_section(down, up)
     ["train", name, "length", length] => @add_train(name, fields.metres(length))
     ["at", place, times] => @add_call(@find_place(place), times)
+    ["special", name, "length", length] => {
+      set_once(edit @special, :special, (fields.name(name), fields.metres(length)))
+    }
+    ["leave", wanted, "window", range] => set_once(edit @window, :leave, read_window(wanted, range))
+    ["wait", minutes] => set_once(edit @max_wait, :wait, fields.minutes(minutes))
+    ["stop", place, minutes] => {
+      @extend_route(@find_place(place))
+      @route[@route.size - 1].stop += fields.minutes(minutes)
+    }
+    ["water", place, minutes] => {
+      @extend_route(@find_place(place))
+      @route[@route.size - 1].water += fields.minutes(minutes)
+    }
     [first, ..] => {
       if Statement.from_name(first) is some(known) { fail mistake("expected '{known.form}'") }
       keywords = Statement.all.map(statement => statement.name).join(", ")
@@ -49,6 +72,13 @@ fn Draft.add(edit self, words: [Str]) {
     }
   }
 }
+
+fn set_once<T>(edit slot: T?, statement: Statement, take value: T) {
+  if slot is not none { fail mistake("'{statement.name}' has already been given") }
+  slot = value
+}
+
+fn missing(statement: Statement) -> Mistake { mistake("'{statement.form}' is missing") }
 
 fn Draft.find_place(self, name: Str) -> Size {
   found = @line.places.find_where(place => place.name == name)
@@ -96,6 +126,29 @@ fn Draft.add_call(edit self, place: Size, times: Str) {
   train.calls.push(Call { place, arrive, depart })
 }
 
+// The window may reach over midnight on either side of the wanted time.
+fn read_window(wanted_word: Str, range: Str) -> Window {
+  wanted = fields.time(wanted_word)
+  (opens, closes) = fields.time_range(range)
+  earliest = wanted - clock.time_of_day(wanted - opens)
+  latest = clock.next(earliest, closes)
+  if latest < wanted { fail mistake("{wanted_word} is outside the window {range}") }
+  Window { earliest, wanted, latest }
+}
+
+// Adds a stage for each place on the way to `goal`, unless the route already ends there.
+fn Draft.extend_route(edit self, goal: Size) {
+  if @route.is_empty() { @route.push(Stage { place: goal, run: 0 }) }
+  start = @route[@route.size - 1].place
+  for section in start..goal {
+    @route.push(Stage { place: section + 1, run: @line.sections[section].down })
+  }
+
+  for section in reverse goal..start {
+    @route.push(Stage { place: section, run: @line.sections[section].up })
+  }
+}
+
 fn Draft.finish(take self) -> Plan {
   if @line.sections.is_empty() or @line.places.size == @line.sections.size {
     fail mistake("the line needs at least one section, with a place at each end")
@@ -105,6 +158,14 @@ fn Draft.finish(take self) -> Plan {
     fail mistake("{train.name} has no times")
   }
 
-  margin = @margin else fail mistake("'{Statement.margin.form}' is missing")
-  Plan { line: @line, margin, trains: @trains }
+  margin = @margin else fail missing(:margin)
+  (name, length) = @special else fail missing(:special)
+  window = @window else fail missing(:leave)
+  max_wait = @max_wait else fail missing(:wait)
+  if @route.size < 2 {
+    fail mistake("the special needs stops at two or more places")
+  }
+
+  special = Special { name, length, window, max_wait, route: @route }
+  Plan { line: @line, margin, trains: @trains, special }
 }

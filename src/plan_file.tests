@@ -8,6 +8,17 @@ const branch = """
 
   """
 
+const wedding = """
+  special Wedding length 110
+  leave 14:00 window 13:30-15:00
+  wait 20
+  stop Ash 10
+  water Coombe 6
+  stop Coombe 30
+  stop Ash 0
+
+  """
+
 // Says what's wrong with a plan, as "LINE: MESSAGE".
 fn complaint(text: Str) -> Text {
   _ = read(text) catch e { return "{e.line_number else 0}: {e.message}" }
@@ -15,7 +26,7 @@ fn complaint(text: Str) -> Text {
 }
 
 test "reads the line" {
-  plan = read(branch)
+  plan = read(branch + wedding)
   expect plan.margin == 3
   expect plan.line.places.map(place => place.loop_length else 0) == [150, 0, 120]
   expect plan.line.places[1].name == "Birch Halt"
@@ -24,11 +35,40 @@ test "reads the line" {
 
 test "a train's times run on past midnight, and it may turn back" {
   times = "at Coombe 23:50\nat \"Birch Halt\" 23:58-00:02\nat Coombe 00:09"
-  expect read("{branch}train Owl length 60\n{times}").trains[0].calls == [
+  expect read("{branch}{wedding}train Owl length 60\n{times}").trains[0].calls == [
     Call { place: 2, arrive: 1430, depart: 1430 },
     Call { place: 1, arrive: 1438, depart: 1442 },
     Call { place: 2, arrive: 1449, depart: 1449 },
   ]
+}
+
+test "the route takes in every place between two stops, at the running time for its direction" {
+  expect read(branch + wedding).special.route == [
+    Stage { place: 0, run: 0, stop: 10 },
+    Stage { place: 1, run: 9 },
+    Stage { place: 2, run: 6, stop: 30, water: 6 },
+    Stage { place: 1, run: 7 },
+    Stage { place: 0, run: 9 },
+  ]
+}
+
+test "a window may reach over midnight" {
+  expect read_window("00:10", "23:50-00:30") == Window { earliest: -10, wanted: 10, latest: 30 }
+  expect read_window("23:55", "23:50-00:30")
+    == Window { earliest: 1430, wanted: 1435, latest: 1470 }
+  expect read_window("14:00", "14:00") == Window { earliest: 840, wanted: 840, latest: 840 }
+}
+
+test "mistakes in the special" {
+  expect complaint(branch) == "0: 'special NAME length METRES' is missing"
+  expect complaint(branch + wedding.replace("wait 20", "")) == "0: 'wait MINUTES' is missing"
+  expect complaint(branch + wedding.replace("leave", "# leave"))
+    == "0: 'leave HH:MM window HH:MM-HH:MM' is missing"
+  expect complaint(branch + wedding + wedding) == "14: 'special' has already been given"
+  expect complaint(branch + wedding.replace("Coombe", "Ash"))
+    == "0: the special needs stops at two or more places"
+  expect complaint("leave 13:00 window 13:30-15:00") == "1: 13:00 is outside the window 13:30-15:00"
+  expect complaint("leave 15:01 window 13:30-15:00") == "1: 15:01 is outside the window 13:30-15:00"
 }
 
 test "mistakes in the line" {
@@ -37,7 +77,7 @@ test "mistakes in the line" {
   expect complaint("place A\nsection 5\nplace A") == "3: A is listed twice"
   expect complaint("place A loop") == "1: expected 'place NAME [loop METRES]'"
   expect complaint("plaec A").starts_with("1: expected one of margin, place, section")
-  expect complaint("margin 1\nmargin 2") == "2: the margin has already been given"
+  expect complaint("margin 1\nmargin 2") == "2: 'margin' has already been given"
   expect complaint("place A\nsection 5\nplace B") == "0: 'margin MINUTES' is missing"
   expect complaint(each("", "place A", "place A\nsection 5"))
     == "0: the line needs at least one section, with a place at each end"

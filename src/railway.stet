@@ -20,4 +20,26 @@ pub data Call { place: Size, arrive: Time, depart: Time } where arrive <= depart
 // Each call is at a place next to the one before it.
 pub data Train { name: Text, length: Metres, calls: List<Call> }
 
-pub data Plan { line: Line, margin: Minutes, trains: List<Train> }
+// A place on the special's route, whether it stops there or not.
+pub data Stage {
+  place: Size,
+  run: Minutes,     // the running time from the stage before, or 0 for the first
+  stop: Size = 0,   // minutes for the guests
+  water: Size = 0,  // minutes for the engine
+}
+
+// The least time that the special can spend here.
+pub fn Stage.stand(self) -> Int { @stop + @water }
+
+// When the special may leave its first place.
+pub data Window { earliest: Time, wanted: Minutes, latest: Time } where earliest <= wanted <= latest
+
+pub data Special {
+  name: Text,
+  length: Metres,
+  window: Window,
+  max_wait: Minutes,  // the longest that it may be held at one place, on top of its stop there
+  route: List<Stage>,
+} where route.size >= 2
+
+pub data Plan { line: Line, margin: Minutes, trains: List<Train>, special: Special }
