@@ -1,22 +1,4 @@
-import ./plan_file
-
-// The special is 100 metres long, and runs from A to C. `middle` is what B has.
-fn plan_with(trains: Str, middle: Str = "loop 100", margin: Int = 3) -> Plan {
-  plan_file.read("""
-    margin {margin}
-    place A
-    section 10
-    place B {middle}
-    section 10
-    place C
-    special Wedding length 100
-    leave 12:00 window 12:00
-    wait 0
-    stop A 0
-    stop C 0
-    {trains.replace("; ", "\n")}
-    """)
-}
+import ./samples { three_places }
 
 // The conflicts of a special that leaves A at this time, and stands at B for so many minutes.
 fn kinds(plan: Plan, leave: Str, stand: Int = 0) -> List<Kind> {
@@ -30,35 +12,35 @@ fn kinds(plan: Plan, leave: Str, stand: Int = 0) -> List<Kind> {
 }
 
 test "exactly the margin is enough, before or after a train" {
-  plan = plan_with("train Goods length 50; at A 12:00; at B 12:10")
+  plan = three_places("train Goods length 50; at A 12:00; at B 12:10")
   expect kinds(plan, each("11:47", "12:13")) == []
   expect kinds(plan, each("11:48", "12:12")) == [:section]
 }
 
 test "a train before midnight blocks the special after it, and the other way round" {
-  late = plan_with("train Late length 50; at A 23:49; at B 23:59")
+  late = three_places("train Late length 50; at A 23:49; at B 23:59")
   expect kinds(late, "00:01") == [:section] and kinds(late, "00:02") == []
-  early = plan_with("train Early length 50; at B 00:15; at C 00:25")
+  early = three_places("train Early length 50; at B 00:15; at C 00:25")
   expect kinds(early, "23:53") == [:section] and kinds(early, "23:52") == []
 }
 
 test "trains cross only at a loop that holds each of them" {
   up = "train Up length 80; at C 12:03; at B 12:13; at A 12:23"
-  expect kinds(plan_with(up), "12:00", stand: 6) == []
-  expect kinds(plan_with(up, each("", "loop 99")), "12:00", stand: 6) == [:no_room]
-  expect kinds(plan_with(up.replace("80", "101")), "12:00", stand: 6) == [:no_room]
+  expect kinds(three_places(up), "12:00", stand: 6) == []
+  expect kinds(three_places(up, each("", "loop 99")), "12:00", stand: 6) == [:no_room]
+  expect kinds(three_places(up.replace("80", "101")), "12:00", stand: 6) == [:no_room]
 }
 
 test "with no margin, trains still can't slip past each other at a halt" {
   up = "train Up length 80; at C 12:00; at B 12:10; at A 12:20"
-  expect kinds(plan_with(up, margin: 0), "12:00") == []
-  expect kinds(plan_with(up, "", margin: 0), "12:00") == [:no_room]
+  expect kinds(three_places(up, margin: 0), "12:00") == []
+  expect kinds(three_places(up, "", margin: 0), "12:00") == [:no_room]
 }
 
 test "a loop holds two trains at once, and not three" {
   first = "train First length 50; at B 12:00-12:15"
-  together = plan_with("{first}; train Second length 50; at B 12:17-12:40")
+  together = three_places("{first}; train Second length 50; at B 12:17-12:40")
   expect kinds(together, "12:00", stand: 20) == [:loop_full, :loop_full]
-  in_turn = plan_with("{first}; train Second length 50; at B 12:18-12:40")
+  in_turn = three_places("{first}; train Second length 50; at B 12:18-12:40")
   expect kinds(in_turn, "12:00", stand: 20) == []
 }
