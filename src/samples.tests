@@ -18,7 +18,7 @@ pub fn three_places(
 
 // A small plan whose trains all run within the same hour, which is usually the one around midnight.
 pub fn any_plan_text() -> Text {
-  place_count = 2 + Sim.below(3)
+  place_count = sim.one_of([2, 3, 3, 3, 4])
   var text = "margin {Sim.below(4)}\n"
   for place in 0..place_count {
     if place > 0 { text.add("section {1 + Sim.below(4)} {1 + Sim.below(4)}\n") }
@@ -26,10 +26,10 @@ pub fn any_plan_text() -> Text {
   }
 
   around = sim.one_of([-10, -3, 0, 4, 720])
-  for train in 0..Sim.below(6) {
-    text.add("train T{train} length {sim.one_of([50, 100, 100, 101])}\n")
-    var place = Sim.below(place_count), now = around - 25 + Sim.below(50)
-    for _ in 0..=Sim.below(4) {
+  for train in 0..Sim.below(5) {
+    text.add("train T{train} length {sim.one_of([50, 50, 100, 100, 101])}\n")
+    var place = Sim.below(place_count), now = around - 10 + Sim.below(35)
+    for _ in 0..=Sim.below(3) {
       depart = now + sim.one_of([0, 0, 1, 4, 12])
       text.add("at P{place} {clock.text(now)}-{clock.text(depart)}\n")
       now = depart + 1 + Sim.below(5)
@@ -40,18 +40,23 @@ pub fn any_plan_text() -> Text {
   text + any_special(place_count, around)
 }
 
+// The window is often a single minute, so that only a wait can get the special through.
 fn any_special(place_count: Int, around: Int) -> Text {
-  window = "{clock.text(around - Sim.below(8))}-{clock.text(around + Sim.below(8))}"
-  start = Sim.below(place_count)
-  goal = (start + 1 + Sim.below(place_count - 1)) % place_count
-  comes_back = (goal - start).abs() <= 2 and Sim.below(2) == 0
+  slack = sim.one_of([1, 1, 3, 8])
+  window = "{clock.text(around - Sim.below(slack))}-{clock.text(around + Sim.below(slack))}"
+  start = sim.one_of([0, place_count - 1])
+  far_end = place_count - 1 - start
+  finish = if place_count < 4 { sim.one_of([start, far_end, 1]) } else { far_end }
+
+  // The model tries every pattern, so a longer route gets shorter waits.
+  max_wait = Sim.below(if place_count == 3 and finish == start { 5 } else { 12 })
   """
     special Wedding length 100
     leave {clock.text(around)} window {window}
-    wait {Sim.below(if comes_back { 4 } else { 8 })}
+    wait {max_wait}
     stop P{start} {Sim.below(3)}
-    water P{goal} {Sim.below(3)}
-    stop P{if comes_back { start } else { goal }} {Sim.below(3)}
+    water P{far_end} {Sim.below(3)}
+    stop P{finish} {Sim.below(3)}
     """
 }
 

@@ -1,0 +1,82 @@
+import ./model
+import ./samples { any_plan, three_places }
+
+fn offers_for(plan: Plan, count: Count = 99) -> List<Offer> {
+  if advise(plan, count) is :offers(offers) { offers } else { [] }
+}
+
+fn departures(offers: [Offer]) -> List<Text> {
+  offers.map(offer => clock.text(offer.calls[0].depart))
+}
+
+test "a timing is offered if any works, and the first is the least disruptive" (_seed: u64) {
+  plan = any_plan()
+  trials = model.all_trials(plan)
+  workable = trials.filter(trial => trial.blockers.is_empty())
+  loss = workable.map(trial => (trial.departure - plan.special.window.wanted).abs() + trial.waiting)
+  match advise(plan, 3) {
+    :offers(offers) => {
+      expect 1 <= offers.size <= 3
+      expect offers.all(offer => workable.any(trial => trial.calls == offer.calls))
+      expect offers[0].timing.disruption(plan.special) == loss.min()
+      expect offers.map(offer => offer.timing.disruption(plan.special)).is_sorted()
+    }
+    :misses(misses) => {
+      expect workable.is_empty() and 1 <= misses.size <= 3
+      expect misses[0].overlap == trials.map(trial => trial.overlap).min()
+      for miss in misses {
+        trial = trials.first_where(each => each.calls == miss.calls) else panic("it isn't a timing")
+        expect Set.of(miss.conflicts.map(conflict => Int(conflict.train))) == trial.blockers
+      }
+    }
+  }
+}
+
+// Where a train is along the line, in half minutes: 2p at place p, and odd in a section.
+fn position(calls: [Call], half_minute: Int) -> Int? {
+  next = try calls.find_where(call => half_minute <= 2 * call.depart)
+  if half_minute >= 2 * calls[next].arrive { return 2 * calls[next].place }
+  (try calls.get(next - 1)).place + calls[next].place
+}
+
+// This knows nothing of margins or bookings. It drives the trains, and watches for a crash.
+test "an offered special never touches another train, except beside it in a loop" (_seed: u64) {
+  plan = any_plan()
+  for offer in offers_for(plan) {
+    for now in 2 * offer.calls[0].arrive..=2 * offer.calls[offer.calls.size - 1].depart {
+      here = position(offer.calls, now) else panic("the special has vanished")
+      beside = plan.trains.filter(train => [-2880, 0, 2880].any(shift => {
+        position(train.calls, now + shift) == here
+      }))
+
+      if beside.is_empty() { continue }
+      expect here % 2 == 0 and beside.size == 1
+      room = plan.line.places[here / 2].loop_length else 0
+      expect room >= beside[0].length and room >= plan.special.length
+    }
+  }
+}
+
+test "on an empty line there's one offer, at the wanted time" {
+  expect departures(offers_for(three_places(""))) == ["12:00"]
+}
+
+test "each gap is offered once, and of two as good the earlier is first" {
+  plan = three_places("train Goods length 50; at A 12:00; at B 12:10")
+  expect departures(offers_for(plan)) == ["11:47", "12:13"]
+  expect departures(offers_for(plan, 1)) == ["11:47"]
+}
+
+test "leaving later is preferred to waiting as long" {
+  plan = three_places("train Down length 50; at B 12:05; at C 12:15")
+  expect offers_for(plan)[0].timing == Timing { departure: 728, waits: [0, 0, 0] }
+}
+
+test "each set of blocking trains is named once, nearest first" {
+  trains =
+    "train One length 50; at A 11:50; at B 12:00; train Two length 50; at A 12:14; at B 12:24"
+  plan = three_places(trains, special: "leave 12:00 window 11:58-12:06; wait 0; stop A 0; stop B 0")
+  :misses(misses) = advise(plan, 9) else panic("the gap is two minutes too short")
+  expect misses.map(miss => (miss.timing.departure, miss.overlap)) == [(721, 2), (722, 2), (723, 2)]
+  expect misses.map(miss => miss.conflicts.map(conflict => conflict.train)) == [[0], [0, 1], [1]]
+}
