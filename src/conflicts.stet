@@ -70,10 +70,14 @@ fn meets_third_train(plan: Plan, ours: Call, train: Size, theirs: Call) -> Bool 
   false
 }
 
+// Whether two calls are close enough for the trains to count as meeting.
+pub fn is_meeting(plan: Plan, ours: Call, theirs: Call) -> Bool {
+  ours.place == theirs.place and is_too_close(stay_at(ours), stay_at(theirs), gap_at_places(plan))
+}
+
 // Says what's wrong, if anything, with two calls.
 fn conflict_at_place(plan: Plan, ours: Call, train: Size, theirs: Call) -> Kind? {
-  if ours.place != theirs.place { return none }
-  if not is_too_close(stay_at(ours), stay_at(theirs), gap_at_places(plan)) { return none }
+  if not is_meeting(plan, ours, theirs) { return none }
   longer = max(plan.special.length, plan.trains[train].length)
   if not loop_holds(plan, ours.place, longer) { return :no_room }
   if meets_third_train(plan, ours, train, theirs) { :loop_full } else { none }
