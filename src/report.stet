@@ -3,14 +3,16 @@ import unicode
 import ./advice { Advice, Miss, Offer }
 import ./clock
 import ./conflicts { Conflict, Stay, stay_after, stay_at }
+import ./graph
 import ./railway { Call, Plan }
 import ./timing { Timing }
 
 pub fn text(plan: Plan, given: Advice) -> Text {
   var out = heading(plan)
   match given {
-    :offers(offers) => for index, offer in offers {
-      out.add("\n{index + 1}. {describe_offer(plan, offer)}")
+    :offers(offers) => {
+      for index, offer in offers { out.add("\n{index + 1}. {describe_offer(plan, offer)}") }
+      out.add("\nTrain graph for timing 1\n{graph.draw(plan, offers[0].calls)}")
     }
     :misses(misses) => {
       out.add("\nNo timing works. These are the nearest misses, and none of them is safe to run.\n")

@@ -5,7 +5,7 @@ fn report_on(plan: Plan) -> Text { text(plan, advice.advise(plan, 1)) }
 const up_train = "train Up length 80; at C 00:03; at B 00:13; at A 00:23"
 const at_midnight = "leave 23:57 window 23:55-23:58; wait 9; stop A 5; water B 2; stop C 0"
 
-test "an offer lists its times, stops, waits and meetings" {
+test "an offer lists its times, stops, waits and meetings, and is drawn" {
   expect report_on(three_places(up_train, special: at_midnight)) == """
     Wedding, against 1 regular train with a margin of 3 minutes.
     Tried 4 departures (23:55-23:58), with waits of up to 9 minutes at each place.
@@ -15,6 +15,24 @@ test "an offer lists its times, stops, waits and meetings" {
        A  23:53  23:58  stop 5
        B  00:08  00:16  water 2, wait 6, meets Up
        C  00:26  00:26
+
+    Train graph for timing 1
+       23:30          00:00
+    A  |..........####|..........A...
+       |              #         A
+       |              |#       A
+       |              | #     A
+       |              |  #   A
+    B  |--------------|---##+##------
+       |              |    A   #
+       |              |   A     #
+       |              |  A       #
+       |              | A         #
+    C  |..............|A...........#.
+
+    #  Wedding
+    A  Up
+    +  two trains at a loop. Places with a loop are ruled with dashes.
 
     """
 }

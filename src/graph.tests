@@ -1,0 +1,40 @@
+import ./samples { any_plan, three_places }
+import ./search
+import ./bookings
+
+fn down_run(leave: Time, stand: Int = 0) -> List<Call> {
+  [
+    Call { place: 0, arrive: leave, depart: leave },
+    Call { place: 1, arrive: leave + 10, depart: leave + 10 + stand },
+    Call { place: 2, arrive: leave + 20 + stand, depart: leave + 20 + stand },
+  ]
+}
+
+test "yesterday's train is drawn after midnight, and one that's out of view isn't listed" {
+  trains = "train Noon length 50; at A 12:00; train Owl length 50; at C 23:50-00:06"
+  lines = draw(three_places(trains), down_run(4)).lines().map(line => "{line}")
+  expect lines[0] == "   00:00"
+  expect lines[11] == "C  AAAA........#.."
+  expect lines[13..15] == ["#  Wedding", "A  Owl"]
+}
+
+test "a long run goes on in a second panel" {
+  headings = draw(three_places(""), down_run(605, stand: 140))
+    .lines()
+    .filter(line => line.contains(":"))
+    .map(line => line.words().list().join(" "))
+  expect headings == ["10:00 10:30 11:00 11:30 12:00", "12:30"]
+}
+
+test "the special is drawn at each of its calls" (_seed: u64) {
+  plan = any_plan()
+  calls = search.best_by_departure(plan, bookings.of(plan))[0].timing.calls(plan.special)
+  drawing = draw(plan, calls)
+  start = clock.parse(drawing.lines()[0].trim().first_bytes(5)) else panic("there's no first label")
+  for call in calls {
+    row = drawing.lines().first_where(line => line.starts_with("P{call.place}")) else ""
+    for time in call.arrive..=call.depart {
+      expect row["P0  ".size + clock.time_of_day(time - start) / 2] is '#' | '+'
+    }
+  }
+}
