@@ -1,0 +1,35 @@
+#!/bin/sh
+# Runs $PROGRAM on a line far larger than a volunteer railway's: 40 places and 240 trains, with a
+# window of the whole day.
+set -eu
+
+# Prints a plan in which each train shuttles over four sections. The argument is the longest wait.
+plan() {
+  awk -v wait="$1" 'BEGIN {
+    print "margin 2"
+    for (p = 0; p < 40; p++) {
+      if (p > 0) print "section 3"
+      print "place P" p " loop 200"
+    }
+    for (t = 0; t < 240; t++) {
+      print "train T" t " length 100"
+      for (c = 0; c <= 8; c++) {
+        minute = (t * 367 + c * 4) % 1440
+        printf "at P%d %02d:%02d\n", t % 36 + (c <= 4 ? c : 8 - c), minute / 60, minute % 60
+      }
+    }
+    print "special Wedding length 100"
+    print "leave 23:00 window 11:00-10:59"
+    print "wait " wait
+    print "stop P0 10"; print "water P20 6"; print "stop P39 30"; print "stop P0 5"
+  }'
+}
+
+plan 1439 | "$PROGRAM" -n 1440 > offers
+grep -q '^1\. Leave at' offers
+grep -q '^Train graph for timing 1' offers
+
+code=0
+plan 60 | "$PROGRAM" -n 100 --margin 90 > misses || code=$?
+[ "$code" = 1 ]
+grep -q '^No timing works' misses
