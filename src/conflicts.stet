@@ -2,6 +2,7 @@
 // It shares no arithmetic with the search, and has the last word on what's offered.
 import ./clock { Time, day }
 import ./railway { Call, Metres, Plan }
+import ./rules
 
 pub type Kind =
   | section    // both trains need the same single track
@@ -23,17 +24,34 @@ pub fn stay_after(calls: [Call], call: Size) -> Stay {
 
 // Whether the stays are less than `gap` apart, with `theirs` repeated every day.
 fn is_too_close(ours: Stay, theirs: Stay, gap: Int) -> Bool {
+  claim result != rules.keep_apart(ours.from, ours.to, theirs.from, theirs.to, gap)
+
   // Their first run that isn't clear before we come is the one to look at.
   days = (ours.from - theirs.to - gap).floor_div(day) + 1
+  prove ours.from < theirs.to + days * day + gap
+  prove every other: Int {
+    if ours.from < theirs.to + other * day + gap { days <= other }
+  }
+
+  prove if theirs.from + days * day < ours.to + gap {
+    not rules.is_clear(ours.from, ours.to, theirs.from, theirs.to, gap, days)
+  }
+
   theirs.from + days * day < ours.to + gap
 }
 
 // Two trains that are at a place in the same minute meet there, even with no margin.
 fn gap_at_places(plan: Plan) -> Int { max(plan.margin, 1) }
 
+fn ends_of_section(calls: [Call], call: Size) -> (Size, Size) {
+  (min(calls[call].place, calls[call + 1].place), max(calls[call].place, calls[call + 1].place))
+}
+
 fn shares_section(ours: [Call], stage: Size, theirs: [Call], call: Size, margin: Int) -> Bool {
+  claim result == rules.share_section(ours, stage, theirs, call, margin)
+
   if stage + 1 >= ours.size or call + 1 >= theirs.size { return false }
-  min(ours[stage].place, ours[stage + 1].place) == min(theirs[call].place, theirs[call + 1].place)
+  ends_of_section(ours, stage) == ends_of_section(theirs, call)
     and is_too_close(stay_after(ours, stage), stay_after(theirs, call), margin)
 }
 
@@ -47,6 +65,8 @@ fn is_there(call: Call, minute: Time, gap: Int) -> Bool {
 }
 
 fn has_other_train(plan: Plan, place: Size, minute: Time, except: Size) -> Bool {
+  claim result == rules.another_is_there(plan, place, minute, except)
+
   for index, train in plan.trains {
     if index == except { continue }
     if train.calls.any(
@@ -60,6 +80,8 @@ fn has_other_train(plan: Plan, place: Size, minute: Time, except: Size) -> Bool 
 }
 
 fn meets_third_train(plan: Plan, ours: Call, train: Size, theirs: Call) -> Bool {
+  claim result == rules.makes_three(plan, ours, train, theirs)
+
   gap = gap_at_places(plan)
   for minute in ours.arrive..ours.depart + gap {
     if is_there(theirs, minute, gap) and has_other_train(plan, ours.place, minute, except: train) {
@@ -72,24 +94,57 @@ fn meets_third_train(plan: Plan, ours: Call, train: Size, theirs: Call) -> Bool 
 
 // Whether two calls are close enough for the trains to count as meeting.
 pub fn is_meeting(plan: Plan, ours: Call, theirs: Call) -> Bool {
+  claim result == rules.meet(plan, ours, theirs)
+
   ours.place == theirs.place and is_too_close(stay_at(ours), stay_at(theirs), gap_at_places(plan))
 }
 
 // Says what's wrong, if anything, with two calls.
 fn conflict_at_place(plan: Plan, ours: Call, train: Size, theirs: Call) -> Kind? {
+  require train < plan.trains.size
+  claim (result is not none) == rules.meet_badly(plan, ours, train, theirs)
+
   if not is_meeting(plan, ours, theirs) { return none }
   longer = max(plan.special.length, plan.trains[train].length)
   if not loop_holds(plan, ours.place, longer) { return :no_room }
   if meets_third_train(plan, ours, train, theirs) { :loop_full } else { none }
 }
 
+spec fn lists(found: [Conflict], stage: Int, train: Int, call: Int) -> Bool {
+  any each in found {
+    each.stage == stage and each.train == train and each.call == call
+  }
+}
+
 // Lists all the conflicts of a special that makes these calls, stage by stage.
 pub fn find(plan: Plan, ours: [Call]) -> List<Conflict> {
+  claim result.is_empty() == rules.is_safe(plan, ours)
+
+  // No train is blamed wrongly, and none is left out.
+  claim every each in result { rules.clash(plan, ours, each.stage, each.train, each.call) }
+  claim every stage: Int, train: Int, call: Int {
+    if rules.clash(plan, ours, stage, train, call) { lists(result, stage, train, call) }
+  }
+
   var found = List<Conflict>()
   for stage in 0..ours.size {
+    invariant every s: Int, t: Int, c: Int {
+      if s < stage and rules.clash(plan, ours, s, t, c) { lists(found, s, t, c) }
+    }
+
     for train in 0..plan.trains.size {
+      invariant every s: Int, t: Int, c: Int {
+        is_done = s < stage or (s == stage and t < train)
+        if is_done and rules.clash(plan, ours, s, t, c) { lists(found, s, t, c) }
+      }
+
       theirs = plan.trains[train].calls
       for call in 0..theirs.size {
+        invariant every s: Int, t: Int, c: Int {
+          is_done = s < stage or (s == stage and (t < train or (t == train and c < call)))
+          if is_done and rules.clash(plan, ours, s, t, c) { lists(found, s, t, c) }
+        }
+
         if conflict_at_place(plan, ours[stage], train, theirs[call]) is some(kind) {
           found.push(Conflict { kind, stage, train, call })
         }
@@ -99,6 +154,10 @@ pub fn find(plan: Plan, ours: [Call]) -> List<Conflict> {
         }
       }
     }
+  }
+
+  prove if found.first() is some(first) {
+    rules.clash(plan, ours, first.stage, first.train, first.call)
   }
 
   found
