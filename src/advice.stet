@@ -3,6 +3,7 @@ import ./bookings { Bookings }
 import ./clock { Time }
 import ./conflicts { Conflict }
 import ./railway { Call, Plan }
+import ./rules
 import ./search { Candidate }
 import ./timing { Timing }
 
@@ -16,8 +17,20 @@ pub data Miss { timing: Timing, calls: List<Call>, overlap: Int, conflicts: List
 // Each list has the best first.
 pub type Advice = offers(List<Offer>) | misses(List<Miss>)
 
+spec fn is_sound(plan: Plan, offer: Offer) -> Bool {
+  rules.is_safe(plan, offer.calls) and rules.is_drivable(plan.special, offer.calls)
+}
+
 // Returns up to `count` workable timings, or if there are none, up to `count` nearest misses.
 pub fn advise(plan: Plan, count: Count) -> Advice {
+  claim if result is :offers(offers) {
+    every offer in offers { is_sound(plan, offer) }
+  }
+
+  claim if result is :misses(misses) {
+    every miss in misses { miss.conflicts == conflicts.find(plan, miss.calls) }
+  }
+
   booked = bookings.of(plan)
   ranked = search.best_by_departure(plan, booked).sorted_by(
     found => (
@@ -35,6 +48,9 @@ pub fn advise(plan: Plan, count: Count) -> Advice {
 
 // A timing that slips between the same trains as a better one is no real choice, so it's left out.
 fn best_offers(plan: Plan, booked: Bookings, ranked: [Candidate], count: Count) -> List<Offer> {
+  proved require every found in ranked { found.timing.is_allowed(plan.special) }
+  claim every offer in result { is_sound(plan, offer) }
+
   var offers = List<Offer>(), seen = Set<List<Time?>>()
   for found in ranked {
     calls = found.timing.calls(plan.special)

@@ -40,6 +40,6 @@ pub data Special {
   window: Window,
   max_wait: Minutes,  // the longest that it may be held at one place, on top of its stop there
   route: List<Stage>,
-} where route.size >= 2
+} where route.size >= 2 and route[0].run == 0
 
 pub data Plan { line: Line, margin: Minutes, trains: List<Train>, special: Special }

@@ -1,6 +1,6 @@
-// What it means for a timing to be safe. Only claims use this, and it calls no code.
+// What it means for a timing to be safe and drivable. Only claims use this, and it calls no code.
 import ./clock { day }
-import ./railway { Call, Plan }
+import ./railway { Call, Plan, Special }
 
 // Whether our stay is at least `gap` away from theirs, when theirs is put off by so many days.
 pub spec fn is_clear(
@@ -86,4 +86,51 @@ pub spec fn clash(plan: Plan, ours: [Call], stage: Int, train: Int, call: Int) -
 
 pub spec fn is_safe(plan: Plan, ours: [Call]) -> Bool {
   every stage: Int, train: Int, call: Int { not clash(plan, ours, stage, train, call) }
+}
+
+// The harm that all this is for: in no minute are the special and a train in one section, whether
+// nose to nose or nose to tail.
+pub proof fn safe_timings_never_collide(
+  plan: Plan,
+  ours: [Call],
+  stage: Size,
+  train: Size,
+  call: Size,
+  minute: Int,
+  days: Int,
+) {
+  require is_safe(plan, ours), stage + 1 < ours.size
+  require train < plan.trains.size, call + 1 < plan.trains[train].calls.size
+
+  spec theirs = plan.trains[train].calls
+  claim if ours[stage].depart <= minute < ours[stage + 1].arrive
+      and theirs[call].depart <= minute - days * day < theirs[call + 1].arrive {
+    Set.of([ours[stage].place, ours[stage + 1].place])
+      != Set.of([theirs[call].place, theirs[call + 1].place])
+  }
+
+  prove not clash(plan, ours, stage, train, call)
+  prove if ours[stage].depart <= minute < ours[stage + 1].arrive
+      and theirs[call].depart <= minute - days * day < theirs[call + 1].arrive {
+    not is_clear(
+      ours[stage].depart,
+      ours[stage + 1].arrive,
+      theirs[call].depart,
+      theirs[call + 1].arrive,
+      plan.margin,
+      days,
+    )
+  }
+}
+
+// Whether these calls follow the route, at its running times, with every stop made in full.
+pub spec fn is_drivable(special: Special, calls: [Call]) -> Bool {
+  route = special.route
+  calls.size == route.size
+    and special.window.earliest <= calls[0].depart <= special.window.latest
+    and (every i in 1..calls.size { calls[i].arrive == calls[i - 1].depart + route[i].run })
+    and every i in 0..calls.size {
+      wait = calls[i].depart - calls[i].arrive - route[i].stop - route[i].water
+      calls[i].place == route[i].place and 0 <= wait <= special.max_wait
+    }
 }

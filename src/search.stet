@@ -25,6 +25,8 @@ fn overlap_cost(plan: Plan) -> Int { plan.special.route.size * plan.special.max_
 // departure, and then the least waiting. If there's still a choice, it runs on as far as it can
 // before it waits.
 pub fn best_by_departure(plan: Plan, booked: Bookings) -> List<Candidate> {
+  claim every found in result { found.timing.is_allowed(plan.special) }
+
   route = plan.special.route
   var stages = List<Choices>(), leaving_costs = List.filled(day, 0)
   for stage in reverse 0..route.size {
@@ -46,6 +48,8 @@ pub fn best_by_departure(plan: Plan, booked: Bookings) -> List<Candidate> {
 
 // `leaving_costs` has the cost of the rest of the route, for each minute at which it could leave.
 fn choose_waits(plan: Plan, booked: Bookings, stage: Size, leaving_costs: [Int]) -> Choices {
+  claim every wait in result.waits { wait <= timing.longest_wait(plan.special, stage) }
+
   here = plan.special.route[stage]
   weight = overlap_cost(plan)
   var best = Choices {

@@ -1,6 +1,7 @@
 // One way to run the special: when it leaves, and where it waits.
 import ./clock { Minutes, Time }
 import ./railway { Call, Special }
+import ./rules
 
 // `waits` has the extra minutes at each stage of the route.
 pub data Timing { departure: Time, waits: List<Minutes> }
@@ -10,11 +11,27 @@ pub fn longest_wait(special: Special, stage: Size) -> Minutes {
   if 0 < stage < special.route.size - 1 { special.max_wait } else { 0 }
 }
 
+pub spec fn Timing.is_allowed(self, special: Special) -> Bool {
+  special.window.earliest <= @departure <= special.window.latest
+    and @waits.size == special.route.size
+    and @waits[0] == 0
+    and every wait in @waits { wait <= special.max_wait }
+}
+
 pub fn Timing.calls(self, special: Special) -> List<Call> {
   require @waits.size == special.route.size
+  claim if @is_allowed(special) { rules.is_drivable(special, result) }
 
   var calls = List<Call>(), now = @departure - special.route[0].stand()
   for index, stage in special.route {
+    invariant calls.size == index
+    invariant now
+      == if index == 0 { @departure - special.route[0].stand() } else { calls[index - 1].depart }
+    invariant if index > 0 and @waits[0] == 0 { calls[0].depart == @departure }
+    invariant every i in 1..index {
+      calls[i].arrive == calls[i - 1].depart + special.route[i].run
+    }
+
     arrive = now + stage.run
     now = arrive + stage.stand() + @waits[index]
     calls.push(Call { place: stage.place, arrive, depart: now })
