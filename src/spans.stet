@@ -12,6 +12,29 @@ pub fn between(from: Time, until: Time) -> Span {
   Span { start: clock.time_of_day(from), length: min(until - from, day) }
 }
 
+// The plain meaning of an overlap: go through our minutes one at a time, and count those that the
+// booking has too.
+pub spec fn plain_overlap(start: Int, length: Int, booking: Span) -> Int {
+  if length <= 0 { return 0 }
+  last = start + length - 1
+  is_booked = (last - booking.start).floor_mod(day) < booking.length
+  plain_overlap(start, length - 1, booking) + if is_booked { 1 } else { 0 }
+}
+
+pub spec fn plain_total(start: Int, length: Int, bookings: [Span]) -> Int {
+  bookings.sum(booking => plain_overlap(start, length, booking))
+}
+
+// The count has a closed form, which is what each lane works out.
+proof fn overlap_formula(start: Minutes, length: Length, booking: Span) {
+  spec ahead = (booking.start - start).floor_mod(day)
+  claim plain_overlap(start, length, booking)
+    == max(min(length - ahead, booking.length), 0)
+      + max(min(ahead + booking.length - day, length), 0)
+
+  if length > 0 { overlap_formula(start, length - 1, booking) }
+}
+
 // How many vector lanes are worked on at once. A day is a whole number of such rows.
 const lanes = 48
 
@@ -22,7 +45,10 @@ const batch_size = 65_535 / day
 // our start, theirs begins `ahead` minutes later, and its previous day's run a day before that.
 inline fn shared_minutes(start: i16, length: i16, their_start: i16, their_length: i16) -> u16 {
   require 0 <= start < day, 0 <= length <= day, 0 <= their_start < day, 0 <= their_length <= day
+  spec booking = Span { start: their_start, length: their_length }
+  claim result == plain_overlap(start, length, booking) and result <= day
 
+  proof overlap_formula(start, length, booking)
   offset = their_start - start
   ahead = if offset < 0 { offset + day } else { offset }
   today = max(min(length - ahead, their_length), 0)
@@ -33,10 +59,15 @@ inline fn shared_minutes(start: i16, length: i16, their_start: i16, their_length
 // Compares the spans that start in a row of minutes, one in each lane, with a batch of bookings.
 inline fn overlaps_in_row(first: Minutes, length: Length, batch: [Span]) -> [u16; lanes] {
   require first + lanes <= day, batch.size <= batch_size
+  claim every k in 0..lanes { result[k] == plain_total(first + k, length, batch) }
 
   var starts = [i16(0); lanes], sums = [u16(0); lanes]
   for k in 0..lanes { starts[k] = i16(first + k) }
-  for booking in batch {
+  for done, booking in batch {
+    invariant every k in 0..lanes {
+      sums[k] == plain_total(first + k, length, batch[..done]) and sums[k] <= done * day
+    }
+
     for k in 0..lanes {
       // The batch is too small for this to wrap, and a guard would slow every comparison.
       sums[k] +%= shared_minutes(starts[k], i16(length), i16(booking.start), i16(booking.length))
@@ -49,12 +80,37 @@ inline fn overlaps_in_row(first: Minutes, length: Length, batch: [Span]) -> [u16
 // Tries a span of this length at every start in the day, against every booking. Item t is the
 // number of minutes by which the span that starts at t overlaps the bookings.
 pub simd fn overlaps_by_start(length: Length, bookings: [Span]) -> List<Int> {
+  claim result.size == day
+  claim every start in 0..day { result[start] == plain_total(start, length, bookings) }
+
   var totals = List.filled(day, 0)
-  for batch in bookings.chunks(batch_size) {
-    for first in 0..day by lanes {
+  var done: Size = 0
+  while done < bookings.size {
+    invariant done <= bookings.size and totals.size == day
+    invariant every start in 0..day {
+      totals[start] == plain_total(start, length, bookings[..done])
+    }
+
+    end = min(done + batch_size, bookings.size)
+    batch = bookings[done..end]
+    prove every start in 0..day {
+      plain_total(start, length, bookings[..end])
+        == plain_total(start, length, bookings[..done]) + plain_total(start, length, batch)
+    }
+
+    for row in 0..day / lanes {
+      invariant totals.size == day
+      invariant every start in 0..day {
+        totals[start]
+          == plain_total(start, length, bookings[..if start < row * lanes { end } else { done }])
+      }
+
+      first = row * lanes
       sums = overlaps_in_row(first, length, batch)
       for k in 0..lanes { totals[first + k] += sums[k] }
     }
+
+    done = end
   }
 
   totals
