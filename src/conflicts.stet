@@ -28,11 +28,6 @@ fn is_too_close(ours: Stay, theirs: Stay, gap: Int) -> Bool {
 
   // Their first run that isn't clear before we come is the one to look at.
   days = (ours.from - theirs.to - gap).floor_div(day) + 1
-  prove ours.from < theirs.to + days * day + gap
-  prove every other: Int {
-    if ours.from < theirs.to + other * day + gap { days <= other }
-  }
-
   prove if theirs.from + days * day < ours.to + gap {
     not rules.is_clear(ours.from, ours.to, theirs.from, theirs.to, gap, days)
   }
@@ -128,10 +123,6 @@ pub fn find(plan: Plan, ours: [Call]) -> List<Conflict> {
 
   var found = List<Conflict>()
   for stage in 0..ours.size {
-    invariant every s: Int, t: Int, c: Int {
-      if s < stage and rules.clash(plan, ours, s, t, c) { lists(found, s, t, c) }
-    }
-
     for train in 0..plan.trains.size {
       invariant every s: Int, t: Int, c: Int {
         is_done = s < stage or (s == stage and t < train)

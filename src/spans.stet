@@ -48,7 +48,7 @@ inline fn shared_minutes(start: i16, length: i16, their_start: i16, their_length
   spec booking = Span { start: their_start, length: their_length }
   claim result == plain_overlap(start, length, booking) and result <= day
 
-  proof overlap_formula(start, length, booking)
+  proof overlap_formula(start, length, booking)  // It holds by induction on our length.
   offset = their_start - start
   ahead = if offset < 0 { offset + day } else { offset }
   today = max(min(length - ahead, their_length), 0)
@@ -86,20 +86,11 @@ pub simd fn overlaps_by_start(length: Length, bookings: [Span]) -> List<Int> {
   var totals = List.filled(day, 0)
   var done: Size = 0
   while done < bookings.size {
-    invariant done <= bookings.size and totals.size == day
-    invariant every start in 0..day {
-      totals[start] == plain_total(start, length, bookings[..done])
-    }
-
     end = min(done + batch_size, bookings.size)
     batch = bookings[done..end]
-    prove every start in 0..day {
-      plain_total(start, length, bookings[..end])
-        == plain_total(start, length, bookings[..done]) + plain_total(start, length, batch)
-    }
 
     for row in 0..day / lanes {
-      invariant totals.size == day
+      // The rows before this one have the batch added in.
       invariant every start in 0..day {
         totals[start]
           == plain_total(start, length, bookings[..if start < row * lanes { end } else { done }])

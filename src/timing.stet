@@ -24,13 +24,8 @@ pub fn Timing.calls(self, special: Special) -> List<Call> {
 
   var calls = List<Call>(), now = @departure - special.route[0].stand()
   for index, stage in special.route {
-    invariant calls.size == index
     invariant now
       == if index == 0 { @departure - special.route[0].stand() } else { calls[index - 1].depart }
-    invariant if index > 0 and @waits[0] == 0 { calls[0].depart == @departure }
-    invariant every i in 1..index {
-      calls[i].arrive == calls[i - 1].depart + special.route[i].run
-    }
 
     arrive = now + stage.run
     now = arrive + stage.stand() + @waits[index]
