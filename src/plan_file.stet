@@ -25,6 +25,7 @@ type Draft {
   line: Line = Line {},
   margin: Minutes? = none,
   trains: List<Train> = [],
+  is_in_train: Bool = false,  // whether the last statement was a train or one of its times
   special: (Text, Metres)? = none,
   window: Window? = none,
   max_wait: Minutes? = none,
@@ -71,6 +72,8 @@ fn Draft.add(edit self, words: [Str]) {
       fail mistake("expected one of {keywords}, but found '{first}'")
     }
   }
+
+  if words is [keyword, ..] { @is_in_train = keyword == "train" or keyword == "at" }
 }
 
 fn set_once<T>(edit slot: T?, statement: Statement, take value: T) {
@@ -102,7 +105,7 @@ fn Draft.add_train(edit self, name: Str, length: Metres) {
 
 // A time that's earlier than the one before it is on the next day.
 fn Draft.add_call(edit self, place: Size, times: Str) {
-  if @trains.is_empty() { fail mistake("expected a train before its times") }
+  if not @is_in_train { fail mistake("an 'at' has to follow its train") }
   edit train = @trains[@trains.size - 1]
   (arrive_shown, depart_shown) = fields.time_range(times)
 

@@ -85,7 +85,9 @@ test "mistakes in the line" {
 
 test "mistakes in the timetable" {
   goods = "{branch}train Goods length 60\nat Ash 10:00\n"
-  expect complaint("{branch}at Ash 10:00") == "7: expected a train before its times"
+  expect complaint("{branch}at Ash 10:00") == "7: an 'at' has to follow its train"
+  expect complaint("{goods}{wedding}at \"Birch Halt\" 14:09")
+    == "16: an 'at' has to follow its train"
   expect complaint("{branch}train Goods length 60") == "0: Goods has no times"
   expect complaint("{goods}at Dale 10:09") == "9: no place called 'Dale' is listed above"
   expect complaint("{goods}at Coombe 10:20")
