@@ -36,6 +36,8 @@ test "exits with 2 for input that it can't use" with scenarios {
       == CommandResult { exit_code: 2, stderr: "special: \"x\": no such file or folder\n" }
     expect run_command("", input: "place A\nplace B")
       == CommandResult { exit_code: 2, stderr: "special: line 2: expected a section before B\n" }
+    expect run_command("", input: "place A\nsection 5\nplace B")
+      == CommandResult { exit_code: 2, stderr: "special: 'margin MINUTES' is missing\n" }
     for option in ["-n 0", "--margin -1", "--margin 1440"] {
       expect run_command("wedding.plan {option}").exit_code == 2
     }

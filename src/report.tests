@@ -50,6 +50,12 @@ test "a miss names the train, and says why it can't be passed" {
     """
 }
 
+test "a departure is early, late or as wanted" {
+  expect report_on(three_places("")).contains("1. Leave at 12:00, as wanted, with no waiting.")
+  expect report_on(three_places("train Goods length 50; at A 12:11; at B 12:21"))
+    .contains("1. Leave at 11:58, 2 minutes early, with no waiting.")
+}
+
 test "the other reasons for a miss" {
   expect report_on(three_places(up_train, "", special: at_midnight))
     .ends_with("   Up, at B 00:13 (special 00:08-00:16): there's no loop\n")

@@ -49,5 +49,10 @@ printf 'place \377\n' > binary.plan
 expect_exit 2 "$PROGRAM" binary.plan
 expect_text err "isn't UTF-8"
 
+if [ -w /dev/full ]; then
+  expect_exit 3 sh -c '"$PROGRAM" night.plan > /dev/full'
+  expect_text err 'the output is incomplete'
+fi
+
 expect_exit 0 "$PROGRAM" --help
 expect_text out usage
