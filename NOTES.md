@@ -18,3 +18,25 @@
    full, leaves inside the window, and never waits longer than it may.
 5. If there's a workable timing, I'm offered one, and the first is the least disruptive of all.
 6. If there's none, I'm told which regular trains are in the way, and no others are blamed.
+
+## Other rules
+- A gap of exactly the margin is enough. With a margin of 0, two trains that are at a place in the
+  same minute still meet there.
+- The margin applies at places too, so trains that call within it of each other count as meeting,
+  and a loop's road is only free again after it.
+- Before its first time and after its last, a train is in a siding and in nobody's way. That goes
+  for the special too. To stable a train in a platform, give it that time in an `at`.
+- A terminus is a place like any other, and needs a loop to hold two trains.
+- Regular trains aren't checked against each other.
+- A regular train's time that's earlier than the one before it is on the next day. A train is
+  refused if it would run for a day or more, or take no time over a section.
+- Each number of minutes in a plan is less than a day.
+- The special may wait at any place between its first and last, even one with no loop. Stopping adds
+  nothing to its running times.
+- Stops and water stops in a row at the same place add up.
+- Of two timings that are equally disruptive, the one that waits less is first, and then the earlier.
+- Each departure is offered at most once, with its least waiting, and runs as far as it can before it
+  waits. A timing that uses the same gaps on every section as a better one is left out.
+- Misses are only shown when nothing works. The nearest has the fewest minutes of overlap with
+  bookings, margins included. Of those that the same trains block, only the nearest is shown.
+- The graph is of the first timing, at two minutes to a column. After 52 trains, its letters repeat.
