@@ -79,7 +79,8 @@ Proved, for the plan as it was read:
 - The plain check lists exactly the regular trains that share a section with a timing or come
   within the margin of it, that meet it anywhere but at a loop which holds each of them, or that
   make three with it at a loop. That includes conflicts across midnight. src/rules.stet has the rule.
-- A timing that passes that check is never in a section in the same minute as another train.
+- A timing that passes that check is never in a section at the same time as another train. With a
+  margin of 0, one may enter just as the other leaves.
 - Each miss comes with that check's list of trains.
 - Every offered timing leaves inside the window, keeps its route's running times, makes each stop
   and water stop in full, and waits no longer than it may.
