@@ -1,6 +1,11 @@
 // These tests run the real main on a simulated machine.
+import sim
 import tasks
 import server/scenarios { CommandResult, run_command, start_command }
+import ./plain/advice as plain_advice
+import ./plain/plan_file as plain_plan_file
+import ./plain/report as plain_report
+import ./samples
 
 const wedding: [u8] = embed "../examples/wedding.plan"
 
@@ -61,4 +66,32 @@ test "a reader that goes away ends the tool with 141" with scenarios {
     process.close_output()
     expect process.wait_for_exit(1m) == 141
   })
+}
+
+// The report on a plan, or else what's wrong with it.
+fn answer(text: Str, count: advice.Count) -> Text {
+  plan = plan_file.read(text) catch e { return "{e.line_number else 0}: {e.message}" }
+  report.text(plan, advice.advise(plan, count))
+}
+
+fn plain_answer(text: Str, count: advice.Count) -> Text {
+  plan = plain_plan_file.read(text) catch e { return "{e.line_number else 0}: {e.message}" }
+  plain_report.text(plan, plain_advice.advise(plan, count))
+}
+
+test "the example gets the plain version's answer" {
+  text = wedding.utf8_lossy().replace("margin 3", "margin {each(0, 3, 20)}")
+  expect answer(text, 20) == plain_answer(text, 20)
+}
+
+test "a small plan gets the plain version's answer" (_seed: u64) {
+  text = samples.any_plan_text()
+  expect answer(text, 9) == plain_answer(text, 9)
+}
+
+test "a busy plan gets the plain version's answer" (_seed: u64) {
+  set_time_limit(120s)
+  text = samples.any_busy_plan_text()
+  count = 1 + Sim.below(20)
+  expect answer(text, count) == plain_answer(text, count)
 }

@@ -61,3 +61,62 @@ fn any_special(place_count: Int, around: Int) -> Text {
 }
 
 pub fn any_plan() -> Plan { plan_file.read(any_plan_text()) }
+
+// A plan of any shape, that's too large for the model. Its names are spelled in every way that's
+// allowed, and now and then it has waits, margins or stops of about a day.
+pub fn any_busy_plan_text() -> Text {
+  extreme = sim.one_of(["", "", "", "", "margin", "wait", "stop", "section", "train"])
+  place_count = 2 + Sim.below(if extreme == "wait" { 2 } else { 5 })
+  names = List.filled_by(place_count, place => any_name(place))
+  margin = if extreme == "margin" { sim.one_of([40, 700, 1425, 1439]) } else { Sim.below(9) }
+  var lines: List<Text> = ["margin {margin}"]
+  for place, name in names {
+    slowest = if extreme == "section" { 1439 } else { 16 }
+    if place > 0 {
+      lines.push("section {1 + Sim.below(slowest)} {1 + Sim.below(9)}")
+    }
+
+    lines.push("place {name} {sim.one_of(["", "loop 99", "loop 100", "loop 120", "loop 120"])}")
+  }
+
+  around = sim.one_of([0, Sim.below(clock.day)])
+  spread = sim.one_of([120, 400, clock.day])
+  for train in 0..Sim.below(if extreme == "wait" { 9 } else { sim.one_of([6, 20, 50]) }) {
+    lines.push("train {any_name(train)} length {sim.one_of([50, 50, 100, 110, 121])}")
+    stands = if extreme == "train" { [0, 70, 130, 200] } else { [0, 0, 2, 9] }
+    lines.append(any_calls(names, around - spread / 2 + Sim.below(spread), stands))
+  }
+
+  slack = sim.one_of([1, 20, 100, if place_count == 2 { 720 } else { 5 }])
+  window = "{clock.text(around - Sim.below(slack))}-{clock.text(around + Sim.below(slack))}"
+  max_wait = if extreme == "wait" { sim.one_of([89, 90, 255, 256, 1439]) } else { Sim.below(14) }
+  lines.append(["special Wedding length 100", "leave {clock.text(around)} window {window}"])
+  lines.append(["wait {max_wait}", "stop {names[0]} {Sim.below(9)}"])
+  for place in [place_count - 1, Sim.below(place_count)] {
+    minutes = Sim.below(9) + if extreme == "stop" { sim.one_of([0, 1410, 1430]) } else { 0 }
+    lines.push("{sim.one_of(["stop", "water"])} {names[place]} {minutes}")
+  }
+
+  lines.join(sim.one_of(["\n", "\n", "\r\n", "\n\n  ", " # 10:00\n\t"]))
+}
+
+fn any_name(number: Int) -> Text {
+  long = "Llanfairpwllgwyngyllgogerychwyrndrobwllllantysiliogogogoch".first_bytes(Sim.below(59))
+  sim.one_of(["P#", "\"P#\"", "\"Birch # \"", "Pen-y-\"#", "Bârn#駅", "{long}#", "\"{long} #\""])
+    .replace("#", "{number}")
+}
+
+fn any_calls(names: [Text], start: Int, stands: [Int]) -> List<Text> {
+  var lines = List<Text>(), place = Sim.below(names.size), now = start
+  for _ in 0..=Sim.below(6) {
+    depart = now + sim.one_of(stands)
+    arrival = clock.text(now).trim_prefix(sim.one_of(["", "", "", "0"]))
+    lines.push(
+      "at {names[place]} {arrival}{if depart > now { "-{clock.text(depart)}" } else { "" }}"
+    )
+    now = depart + 1 + Sim.below(12)
+    place += if place == 0 or (place < names.size - 1 and Sim.below(2) == 0) { 1 } else { -1 }
+  }
+
+  lines
+}
