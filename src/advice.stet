@@ -23,7 +23,7 @@ spec fn is_sound(plan: Plan, offer: Offer) -> Bool {
 
 // Returns up to `count` workable timings, or if there are none, up to `count` nearest misses.
 pub fn advise(plan: Plan, count: Count) -> Advice {
-  claim if result is :offers(offers) {
+  tested claim if result is :offers(offers) {
     every offer in offers { is_sound(plan, offer) }
   }
 
@@ -49,7 +49,7 @@ pub fn advise(plan: Plan, count: Count) -> Advice {
 // A timing that slips between the same trains as a better one is no real choice, so it's left out.
 fn best_offers(plan: Plan, booked: Bookings, ranked: [Candidate], count: Count) -> List<Offer> {
   proved require every found in ranked { found.timing.is_allowed(plan.special) }
-  claim every offer in result { is_sound(plan, offer) }
+  tested claim every offer in result { is_sound(plan, offer) }
 
   var offers = List<Offer>(), seen = Set<List<Time?>>()
   for found in ranked {
@@ -81,7 +81,7 @@ fn nearest_misses(plan: Plan, ranked: [Candidate], count: Count) -> List<Miss> {
     calls = found.timing.calls(plan.special)
     clashes = conflicts.find(plan, calls)
     if clashes.is_empty() { panic("the search saw a conflict where there's none") }
-    blockers = Set.of(clashes.map(conflict => conflict.train))
+    blockers = Set.of(clashes.map(conflict => conflict.theirs.train))
     if seen.has(blockers) { continue }
     seen.push(blockers)
 

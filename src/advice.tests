@@ -10,8 +10,8 @@ fn departures(offers: [Offer]) -> List<Text> {
 }
 
 test "a timing is offered if any works, and the first is the least disruptive" (_seed: u64) {
-  plan = any_plan()
-  trials = model.all_trials(plan)
+  (plan, listed) = any_plan()
+  trials = model.all_trials(listed)
   workable = trials.filter(trial => trial.blockers.is_empty())
   loss = workable.map(trial => (trial.departure - plan.special.window.wanted).abs() + trial.waiting)
   match advise(plan, 3) {
@@ -26,7 +26,7 @@ test "a timing is offered if any works, and the first is the least disruptive" (
       expect misses[0].overlap == trials.map(trial => trial.overlap).min()
       for miss in misses {
         trial = trials.first_where(each => each.calls == miss.calls) else panic("it isn't a timing")
-        expect Set.of(miss.conflicts.map(conflict => Int(conflict.train))) == trial.blockers
+        expect Set.of(miss.conflicts.map(conflict => Int(conflict.theirs.train))) == trial.blockers
       }
     }
   }
@@ -41,11 +41,11 @@ fn position(calls: [Call], half_minute: Int) -> Int? {
 
 // This knows nothing of margins or bookings. It drives the trains, and watches for a crash.
 test "an offered special never touches another train, except beside it in a loop" (_seed: u64) {
-  plan = any_plan()
+  (plan, listed) = any_plan()
   for offer in offers_for(plan) {
     for now in 2 * offer.calls[0].arrive..=2 * offer.calls[offer.calls.size - 1].depart {
       here = position(offer.calls, now) else panic("the special has vanished")
-      beside = plan.trains.filter(train => [-2880, 0, 2880].any(shift => {
+      beside = listed.trains.filter(train => [-2880, 0, 2880].any(shift => {
         position(train.calls, now + shift) == here
       }))
 
@@ -78,5 +78,6 @@ test "each set of blocking trains is named once, nearest first" {
   plan = three_places(trains, special: "leave 12:00 window 11:58-12:06; wait 0; stop A 0; stop B 0")
   :misses(misses) = advise(plan, 9) else panic("the gap is two minutes too short")
   expect misses.map(miss => (miss.timing.departure, miss.overlap)) == [(721, 2), (722, 2), (723, 2)]
-  expect misses.map(miss => miss.conflicts.map(conflict => conflict.train)) == [[0], [0, 1], [1]]
+  expect misses.map(miss => miss.conflicts.map(conflict => conflict.theirs.train))
+    == [[0], [0, 1], [1]]
 }

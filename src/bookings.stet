@@ -14,28 +14,26 @@ pub fn place_margin(plan: Plan) -> Int { max(plan.margin, 1) }
 
 // A train that the special may pass doesn't book a loop, until a second train fills it.
 pub fn of(plan: Plan) -> Bookings {
-  var sections = List.filled(plan.line.sections.size, List<Span>())
-  var places = List.filled(plan.line.places.size, List<Span>())
-  var loops = List.filled(plan.line.places.size, LoopUse {})
-  for index, train in plan.trains {
-    for at, call in train.calls {
-      visit = spans.between(call.arrive, call.depart + place_margin(plan))
-      loop_length = plan.line.places[call.place].loop_length
-      if loop_length is some(room) and train.length <= room and plan.special.length <= room {
-        loops[call.place].add(index, visit)
-      } else {
-        places[call.place].push(visit)
-      }
+  sections = plan.runs.map(runs => {
+    runs.stays().map(run => spans.between(run.start, run.end() + plan.margin))
+  })
 
-      if train.calls.get(at + 1) is some(next) {
-        run = spans.between(call.depart, next.arrive + plan.margin)
-        sections[min(call.place, next.place)].push(run)
-      }
+  Bookings { sections, places: List.filled_by(plan.visits.size, place => at_place(plan, place)) }
+}
+
+fn at_place(plan: Plan, place: Size) -> List<Span> {
+  room = plan.line.places[place].loop_length else 0
+  var booked = List<Span>(), used = LoopUse {}
+  for visit in plan.visits[place].stays() {
+    held = spans.between(visit.start, visit.end() + place_margin(plan))
+    if max(plan.trains[visit.train].length, plan.special.length) <= room {
+      used.add(visit.train, held)
+    } else {
+      booked.push(held)
     }
   }
 
-  for place, used in loops { places[place].append(used.full_spans()) }
-  Bookings { sections, places }
+  booked + used.full_spans()
 }
 
 // Who is at a loop in one minute of the day. A train that comes back within the margin of its own

@@ -1,155 +1,131 @@
-// The plain check, which compares one timing with every regular train, a pair of times at a time.
-// It shares no arithmetic with the search, and has the last word on what's offered.
-import ./clock { Time, day }
+// The check, which compares one timing with every stay on the track that it uses. It shares no
+// arithmetic with the search, and has the last word on what's offered.
+import masks
+import ./clock { Minutes, Time, day }
 import ./railway { Call, Metres, Plan }
 import ./rules
+import ./track { Block, Stay, Track }
 
 pub type Kind =
   | section    // both trains need the same single track
   | no_room    // they meet where there's no loop, or one that's too short for either
   | loop_full  // they meet at a loop while a third train is there
 
-// `stage` is one of the special's calls, and `call` one of the regular train's. For a section,
-// they're the calls from which each train enters it.
-pub data Conflict { kind: Kind, stage: Size, train: Size, call: Size }
+// `stage` is one of the special's calls. For a section, it's the call from which it enters it.
+pub data Conflict { kind: Kind, stage: Size, theirs: Stay }
 
-// A stretch of time that a train spends on one piece of track.
-pub data Stay { from: Time, to: Time }
+// Replaces `found` with the stays that are less than `gap` from ours, on any day.
+pub simd fn find_near(used: Track, from: Time, to: Time, gap: Minutes, edit found: List<Stay>) {
+  // Their run to look at is the latest that starts by our last minute. It's too close if it began
+  // less than its own length and `reach` before then.
+  last = i16(clock.time_of_day(to + gap - 1))
+  reach = i16((to - from + 2 * gap - 1).clamp(-day, day))
 
-pub fn stay_at(call: Call) -> Stay { Stay { from: call.arrive, to: call.depart } }
+  found.clear()
+  for block in used.blocks {
+    var close = masks.bitmask_x32(lane => {
+      offset = last - block.starts[lane]
+      since = if offset < 0 { offset + day } else { offset }
+      (i16(lane) < i16(block.size)) & (since < block.lengths[lane] + reach)
+    })
 
-pub fn stay_after(calls: [Call], call: Size) -> Stay {
-  Stay { from: calls[call].depart, to: calls[call + 1].arrive }
-}
-
-// Whether the stays are less than `gap` apart, with `theirs` repeated every day.
-fn is_too_close(ours: Stay, theirs: Stay, gap: Int) -> Bool {
-  claim result != rules.keep_apart(ours.from, ours.to, theirs.from, theirs.to, gap)
-
-  // Their first run that isn't clear before we come is the one to look at.
-  days = (ours.from - theirs.to - gap).floor_div(day) + 1
-  prove if theirs.from + days * day < ours.to + gap {
-    not rules.is_clear(ours.from, ours.to, theirs.from, theirs.to, gap, days)
+    while close != 0 {
+      found.push(block.value.stay(close.trailing_zeros()))
+      close &= close - 1
+    }
   }
-
-  theirs.from + days * day < ours.to + gap
 }
 
 // Two trains that are at a place in the same minute meet there, even with no margin.
-fn gap_at_places(plan: Plan) -> Int { max(plan.margin, 1) }
+fn gap_at_places(plan: Plan) -> Minutes { max(plan.margin, 1) }
 
-fn ends_of_section(calls: [Call], call: Size) -> (Size, Size) {
-  (min(calls[call].place, calls[call + 1].place), max(calls[call].place, calls[call + 1].place))
+// Replaces `found` with the visits that are close enough to our call to count as meetings.
+pub fn find_meetings(plan: Plan, ours: Call, edit found: List<Stay>) {
+  find_near(plan.visits[ours.place], ours.arrive, ours.depart, gap_at_places(plan), edit found)
 }
 
-fn shares_section(ours: [Call], stage: Size, theirs: [Call], call: Size, margin: Int) -> Bool {
-  claim result == rules.share_section(ours, stage, theirs, call, margin)
-
-  if stage + 1 >= ours.size or call + 1 >= theirs.size { return false }
-  ends_of_section(ours, stage) == ends_of_section(theirs, call)
-    and is_too_close(stay_after(ours, stage), stay_after(theirs, call), margin)
+// Replaces `found` with the runs that are within the margin of ours, from one call to the next.
+pub fn find_blocking_runs(plan: Plan, leave: Call, reach: Call, edit found: List<Stay>) {
+  section = min(leave.place, reach.place)
+  find_near(plan.runs[section], leave.depart, reach.arrive, plan.margin, edit found)
 }
 
 fn loop_holds(plan: Plan, place: Size, length: Metres) -> Bool {
   plan.line.places[place].loop_length is some(room) and length <= room
 }
 
-// Whether a call, or the gap after it, takes up this minute on some day.
-fn is_there(call: Call, minute: Time, gap: Int) -> Bool {
-  (minute - call.arrive).floor_mod(day) < call.depart + gap - call.arrive
+// The minutes from one time of day until another next comes round.
+inline fn minutes_until(from: Minutes, to: Minutes) -> Minutes {
+  if to < from { to - from + day } else { to - from }
 }
 
-fn has_other_train(plan: Plan, place: Size, minute: Time, except: Size) -> Bool {
-  claim result == rules.another_is_there(plan, place, minute, except)
-
-  for index, train in plan.trains {
-    if index == except { continue }
-    if train.calls.any(
-      call => call.place == place and is_there(call, minute, gap_at_places(plan))
-    ) {
-      return true
-    }
-  }
-
-  false
+// Whether a visit, or the gap after it, takes up this time of day.
+inline fn is_there(visit: Stay, minute: Minutes, gap: Minutes) -> Bool {
+  minutes_until(visit.start, minute) < visit.length + gap
 }
 
-fn meets_third_train(plan: Plan, ours: Call, train: Size, theirs: Call) -> Bool {
-  claim result == rules.makes_three(plan, ours, train, theirs)
-
-  gap = gap_at_places(plan)
-  for minute in ours.arrive..ours.depart + gap {
-    if is_there(theirs, minute, gap) and has_other_train(plan, ours.place, minute, except: train) {
-      return true
-    }
-  }
-
-  false
+// If three trains are ever at a place together, they are as the last of them arrives.
+inline fn are_all_there(ours: Call, one: Stay, other: Stay, gap: Minutes) -> Bool {
+  start = clock.time_of_day(ours.arrive)
+  held = ours.depart + gap - ours.arrive
+  (is_there(one, start, gap) & is_there(other, start, gap))
+    | ((minutes_until(start, one.start) < held) & is_there(other, one.start, gap))
+    | ((minutes_until(start, other.start) < held) & is_there(one, other.start, gap))
 }
 
-// Whether two calls are close enough for the trains to count as meeting.
-pub fn is_meeting(plan: Plan, ours: Call, theirs: Call) -> Bool {
-  claim result == rules.meet(plan, ours, theirs)
-
-  ours.place == theirs.place and is_too_close(stay_at(ours), stay_at(theirs), gap_at_places(plan))
-}
-
-// Says what's wrong, if anything, with two calls.
-fn conflict_at_place(plan: Plan, ours: Call, train: Size, theirs: Call) -> Kind? {
-  require train < plan.trains.size
-  claim (result is not none) == rules.meet_badly(plan, ours, train, theirs)
-
-  if not is_meeting(plan, ours, theirs) { return none }
-  longer = max(plan.special.length, plan.trains[train].length)
+// Says what's wrong, if anything, with one of the meetings that we have at a call.
+pub inline fn fault_in_meeting(plan: Plan, ours: Call, theirs: Stay, meetings: [Stay]) -> Kind? {
+  longer = max(plan.special.length, plan.trains[theirs.train].length)
   if not loop_holds(plan, ours.place, longer) { return :no_room }
-  if meets_third_train(plan, ours, train, theirs) { :loop_full } else { none }
-}
-
-spec fn lists(found: [Conflict], stage: Int, train: Int, call: Int) -> Bool {
-  any each in found {
-    each.stage == stage and each.train == train and each.call == call
+  for other in meetings {
+    if other.train != theirs.train and are_all_there(ours, theirs, other, gap_at_places(plan)) {
+      return :loop_full
+    }
   }
+
+  none
 }
 
-// Lists all the conflicts of a special that makes these calls, stage by stage.
+spec fn lists(found: [Conflict], stage: Int, theirs: Stay) -> Bool {
+  any each in found { each.stage == stage and each.theirs == theirs }
+}
+
+// Lists all the conflicts of a special that makes these calls, stage by stage. Those at one stage
+// are in the order of the timetable.
 pub fn find(plan: Plan, ours: [Call]) -> List<Conflict> {
-  claim result.is_empty() == rules.is_safe(plan, ours)
+  tested claim result.is_empty() == rules.is_safe(plan, ours)
 
   // No train is blamed wrongly, and none is left out.
-  claim every each in result { rules.clash(plan, ours, each.stage, each.train, each.call) }
-  claim every stage: Int, train: Int, call: Int {
-    if rules.clash(plan, ours, stage, train, call) { lists(result, stage, train, call) }
+  tested claim every each in result { rules.clash(plan, ours, each.stage, each.theirs) }
+  tested claim every stage: Int, theirs: Stay {
+    if rules.clash(plan, ours, stage, theirs) { lists(result, stage, theirs) }
   }
 
-  var found = List<Conflict>()
-  for stage in 0..ours.size {
-    for train in 0..plan.trains.size {
-      invariant every s: Int, t: Int, c: Int {
-        is_done = s < stage or (s == stage and t < train)
-        if is_done and rules.clash(plan, ours, s, t, c) { lists(found, s, t, c) }
+  var found = List<Conflict>(), meetings = List<Stay>(), runs = List<Stay>()
+  for stage, call in ours {
+    find_meetings(plan, call, edit meetings)
+    runs.clear()
+    if ours.get(stage + 1) is some(next) { find_blocking_runs(plan, call, next, edit runs) }
+
+    var listed: Size = 0
+    for visit in meetings {
+      kind = fault_in_meeting(plan, call, visit, meetings) else continue
+      while listed < runs.size and is_earlier_in_timetable(plan, runs[listed], visit) {
+        found.push(Conflict { kind: :section, stage, theirs: runs[listed] })
+        listed += 1
       }
 
-      theirs = plan.trains[train].calls
-      for call in 0..theirs.size {
-        invariant every s: Int, t: Int, c: Int {
-          is_done = s < stage or (s == stage and (t < train or (t == train and c < call)))
-          if is_done and rules.clash(plan, ours, s, t, c) { lists(found, s, t, c) }
-        }
-
-        if conflict_at_place(plan, ours[stage], train, theirs[call]) is some(kind) {
-          found.push(Conflict { kind, stage, train, call })
-        }
-
-        if shares_section(ours, stage, theirs, call, plan.margin) {
-          found.push(Conflict { kind: :section, stage, train, call })
-        }
-      }
+      found.push(Conflict { kind, stage, theirs: visit })
     }
-  }
 
-  prove if found.first() is some(first) {
-    rules.clash(plan, ours, first.stage, first.train, first.call)
+    for run in runs[listed..] { found.push(Conflict { kind: :section, stage, theirs: run }) }
   }
 
   found
+}
+
+fn is_earlier_in_timetable(plan: Plan, one: Stay, other: Stay) -> Bool {
+  if one.train != other.train { return one.train < other.train }
+  first = plan.trains[one.train].first
+  minutes_until(first, one.start) < minutes_until(first, other.start)
 }

@@ -1,7 +1,9 @@
 // Draws a train graph in text, with the places down the side and time running to the right.
 import unicode
-import ./clock { Time, day }
+import ./clock { Minutes, Time, day }
+import ./conflicts
 import ./railway { Call, Line, Plan }
+import ./track { Stay }
 
 const minutes_per_column = 2
 const columns_per_label = 15
@@ -23,15 +25,17 @@ type Canvas { start: Time, columns: Size, rows: List<Row>, place_rows: List<Size
 // Draws the special that makes these calls, and each regular train that's out at the time.
 pub fn draw(plan: Plan, special: [Call]) -> Text {
   var canvas = Canvas.new(plan.line, special[0].arrive, special[special.size - 1].depart)
-  var key = List<Text>()
+  var key = List<Text>(), marks = List<u8>()
   for train in plan.trains {
     letter = letters[key.size % letters.size]
-    shifts = canvas.runs_in_view(train.calls)
-    for shift in shifts { canvas.draw_train(train.calls, shift, letter) }
-    if not shifts.is_empty() { key.push("{Char(letter)}  {train.name}\n") }
+    marks.push(letter)
+    if canvas.first_in_view(train.first, train.last - train.first) < canvas.end() {
+      key.push("{Char(letter)}  {train.name}\n")
+    }
   }
 
-  canvas.draw_train(special, 0, special_mark)
+  canvas.draw_timetable(plan, marks)
+  canvas.draw_special(special)
 
   var out = ""
   for first in 0..canvas.columns by columns_per_panel { out.add("{canvas.panel(first)}\n") }
@@ -61,33 +65,62 @@ fn Canvas.new(line: Line, from: Time, to: Time) -> Canvas {
   Canvas { start, columns, rows, place_rows }
 }
 
-// The timetable repeats, so this gives the shift in time for each day's run that's on the graph.
-fn Canvas.runs_in_view(self, calls: [Call]) -> List<Int> {
-  last_minute = @start + @columns * minutes_per_column - 1
-  first_day = -(calls[calls.size - 1].depart - @start).floor_div(day)
-  last_day = (last_minute - calls[0].arrive).floor_div(day)
-  List.filled_by(last_day - first_day + 1, i => (first_day + i) * day)
+fn Canvas.end(self) -> Time { @start + @columns * minutes_per_column }
+
+// The timetable repeats, so this gives the start of the first day's run that isn't over too soon.
+fn Canvas.first_in_view(self, start: Minutes, length: Int) -> Time {
+  clock.next(@start - length, start)
 }
 
 fn Canvas.column_at(self, time: Time) -> Int { (time - @start).floor_div(minutes_per_column) }
 
-fn Canvas.draw_train(edit self, calls: [Call], shift: Int, mark: u8) {
-  for index, call in calls {
-    row = @place_rows[call.place]
-    leaves = @column_at(call.depart + shift)
-    for column in @column_at(call.arrive + shift)..=leaves { @put(row, column, mark) }
-
-    next = calls.get(index + 1) else continue
-    down = (next.place - call.place).sign()
-    height = (@place_rows[next.place] - row).abs() - 1
-    width = @column_at(next.arrive + shift) - leaves
-
-    // There are enough steps to leave no gap in the rows or the columns between the two places.
-    steps = max(height, width - 1)
-    for step in 0..steps {
-      column = leaves + (2 * width * (step + 1) + steps + 1) / (2 * (steps + 1))
-      @put(row + down * (1 + height * (2 * step + 1) / (2 * steps)), column, mark)
+// `marks` has each train's letter.
+fn Canvas.draw_timetable(edit self, plan: Plan, marks: [u8]) {
+  var in_view = List<Stay>()
+  for place, visits in plan.visits {
+    conflicts.find_near(visits, @start, @end() - 1, 1, edit in_view)
+    for visit in in_view {
+      for from in @first_in_view(visit.start, visit.length)..@end() by day {
+        @draw_visit(place, from, from + visit.length, marks[visit.train])
+      }
     }
+  }
+
+  for section, runs in plan.runs {
+    conflicts.find_near(runs, @start, @end() - 1, 1, edit in_view)
+    for run in in_view {
+      for from in @first_in_view(run.start, run.length)..@end() by day {
+        @draw_run(section, run.is_up, from, from + run.length, marks[run.train])
+      }
+    }
+  }
+}
+
+fn Canvas.draw_special(edit self, calls: [Call]) {
+  for index, call in calls {
+    @draw_visit(call.place, call.arrive, call.depart, special_mark)
+    next = calls.get(index + 1) else continue
+    is_up = next.place < call.place
+    @draw_run(min(call.place, next.place), is_up, call.depart, next.arrive, special_mark)
+  }
+}
+
+fn Canvas.draw_visit(edit self, place: Size, from: Time, to: Time, mark: u8) {
+  for column in @column_at(from)..=@column_at(to) { @put(@place_rows[place], column, mark) }
+}
+
+fn Canvas.draw_run(edit self, section: Size, is_up: Bool, from: Time, to: Time, mark: u8) {
+  top = @place_rows[section] + 1
+  height = @place_rows[section + 1] - top
+  leaves = @column_at(from)
+  width = @column_at(to) - leaves
+
+  // There are enough steps to leave no gap in the rows or the columns between the two places.
+  steps = max(height, width - 1)
+  for step in 0..steps {
+    column = leaves + (2 * width * (step + 1) + steps + 1) / (2 * (steps + 1))
+    down = height * (2 * step + 1) / (2 * steps)
+    @put(top + if is_up { height - 1 - down } else { down }, column, mark)
   }
 }
 

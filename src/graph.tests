@@ -27,7 +27,7 @@ test "a long run goes on in a second panel" {
 }
 
 test "the special is drawn at each of its calls" (_seed: u64) {
-  plan = any_plan()
+  (plan, _) = any_plan()
   calls = search.best_by_departure(plan, bookings.of(plan))[0].timing.calls(plan.special)
   drawing = draw(plan, calls)
   start = clock.parse(drawing.lines()[0].trim().first_bytes(5)) else panic("there's no first label")

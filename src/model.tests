@@ -1,6 +1,7 @@
 // A slow model of the spec. It writes out who holds each piece of track in each minute, and tries
 // every timing against that chart. It calls none of the program's code.
-import ./railway { Call, Plan }
+import ./plain/timetable { Plan }
+import ./railway { Call }
 
 // A timing, with the regular trains that block it, and by how many minutes.
 pub data Trial { departure: Int, waiting: Int, calls: List<Call>, blockers: Set<Int>, overlap: Int }

@@ -2,6 +2,7 @@
 import ./clock { Minutes }
 import ./fields { Mistake, mistake }
 import ./railway { Call, Line, Metres, Place, Plan, Section, Special, Stage, Train, Window }
+import ./track { Stay, Track }
 
 // There's no line number if the mistake is that something's missing from the file.
 pub data PlanError { line_number: Int?, message: Text }
@@ -25,6 +26,10 @@ type Draft {
   line: Line = Line {},
   margin: Minutes? = none,
   trains: List<Train> = [],
+  visits: List<Track> = [],
+  runs: List<Track> = [],
+  last_call: Call? = none,    // the latest train's
+  timeless: Size? = none,     // the first train that was left with no times
   is_in_train: Bool = false,  // whether the last statement was a train or one of its times
   special: (Text, Metres)? = none,
   window: Window? = none,
@@ -92,15 +97,23 @@ fn Draft.add_place(edit self, name: Str, loop_length: Metres?) {
   if @line.places.size > @line.sections.size { fail mistake("expected a section before {name}") }
   if @line.places.any(place => place.name == name) { fail mistake("{name} is listed twice") }
   @line.places.push(Place { name: fields.name(name), loop_length })
+  @visits.push(Track {})
 }
 
 fn Draft.add_section(edit self, down: Str, up: Str) {
   if @line.places.size == @line.sections.size { fail mistake("expected a place before a section") }
   @line.sections.push(Section { down: fields.running_time(down), up: fields.running_time(up) })
+  @runs.push(Track {})
 }
 
 fn Draft.add_train(edit self, name: Str, length: Metres) {
-  @trains.push(Train { name: fields.name(name), length, calls: [] })
+  @end_train()
+  @trains.push(Train { name: fields.name(name), length })
+}
+
+fn Draft.end_train(edit self) {
+  if @last_call is none and @timeless is none { @timeless = Size.of(@trains.size - 1) }
+  @last_call = none
 }
 
 // A time that's earlier than the one before it is on the next day.
@@ -110,7 +123,7 @@ fn Draft.add_call(edit self, place: Size, times: Str) {
   (arrive_shown, depart_shown) = fields.time_range(times)
 
   var arrive: Int = arrive_shown
-  if train.calls.last() is some(previous) {
+  if @last_call is some(previous) {
     from = @line.places[previous.place].name
     to = @line.places[place].name
     if (place - previous.place).abs() != 1 {
@@ -121,12 +134,25 @@ fn Draft.add_call(edit self, place: Size, times: Str) {
     if arrive == previous.depart { fail mistake("{from} to {to} has to take at least a minute") }
   }
 
+  if @last_call is none { train.first = arrive_shown }
   depart = clock.next(arrive, depart_shown)
-  if train.calls.first() is some(first) and depart - first.arrive >= clock.day {
+  if depart - train.first >= clock.day {
     fail mistake("{train.name} would run for a day or more: are its times in order?")
   }
 
-  train.calls.push(Call { place, arrive, depart })
+  train.last = depart
+  number = @trains.size - 1
+  if @last_call is some(previous) {
+    @runs[min(previous.place, place)].add(Stay {
+      train: number,
+      start: clock.time_of_day(previous.depart),
+      length: arrive - previous.depart,
+      is_up: place < previous.place,
+    })
+  }
+
+  @visits[place].add(Stay { train: number, start: arrive_shown, length: depart - arrive })
+  @last_call = Call { place, arrive, depart }
 }
 
 // The window may reach over midnight on either side of the wanted time.
@@ -157,9 +183,8 @@ fn Draft.finish(take self) -> Plan {
     fail mistake("the line needs at least one section, with a place at each end")
   }
 
-  if @trains.first_where(train => train.calls.is_empty()) is some(train) {
-    fail mistake("{train.name} has no times")
-  }
+  @end_train()
+  if @timeless is some(train) { fail mistake("{@trains[train].name} has no times") }
 
   margin = @margin else fail missing(:margin)
   (name, length) = @special else fail missing(:special)
@@ -170,5 +195,5 @@ fn Draft.finish(take self) -> Plan {
   }
 
   special = Special { name, length, window, max_wait, route: @route }
-  Plan { line: @line, margin, trains: @trains, special }
+  Plan { line: @line, margin, trains: @trains, visits: @visits, runs: @runs, special }
 }

@@ -35,10 +35,19 @@ test "reads the line" {
 
 test "a train's times run on past midnight, and it may turn back" {
   times = "at Coombe 23:50\nat \"Birch Halt\" 23:58-00:02\nat Coombe 00:09"
-  expect read("{branch}{wedding}train Owl length 60\n{times}").trains[0].calls == [
-    Call { place: 2, arrive: 1430, depart: 1430 },
-    Call { place: 1, arrive: 1438, depart: 1442 },
-    Call { place: 2, arrive: 1449, depart: 1449 },
+  plan = read("{branch}{wedding}train Owl length 60\n{times}")
+  expect plan.trains == [Train { name: "Owl", length: 60, first: 1430, last: 1449 }]
+  expect plan.visits.map(visits => visits.stays()) == [
+    [],
+    [Stay { train: 0, start: 1438, length: 4 }],
+    [Stay { train: 0, start: 1430, length: 0 }, Stay { train: 0, start: 9, length: 0 }],
+  ]
+  expect plan.runs.map(runs => runs.stays()) == [
+    [],
+    [
+      Stay { train: 0, start: 1430, length: 8, is_up: true },
+      Stay { train: 0, start: 2, length: 7 },
+    ],
   ]
 }
 

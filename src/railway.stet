@@ -1,5 +1,6 @@
 // What the planner enters: the line, the day's timetable and the special that's been asked for.
 import ./clock { Minutes, Time }
+import ./track { Track }
 
 pub type Metres = Int where it > 0
 pub type RunningTime = Int where 0 < it < clock.day
@@ -17,8 +18,8 @@ pub data Line { places: List<Place> = [], sections: List<Section> = [] }
 // A train's visit to a place. One that doesn't stop departs as it arrives.
 pub data Call { place: Size, arrive: Time, depart: Time } where arrive <= depart
 
-// Each call is at a place next to the one before it.
-pub data Train { name: Text, length: Metres, calls: List<Call> }
+// A regular train, which is on the line from its first time until its last.
+pub data Train { name: Text, length: Metres, first: Minutes = 0, last: Time = 0 }
 
 // A place on the special's route, whether it stops there or not.
 pub data Stage {
@@ -42,4 +43,13 @@ pub data Special {
   route: List<Stage>,
 } where route.size >= 2 and route[0].run == 0
 
-pub data Plan { line: Line, margin: Minutes, trains: List<Train>, special: Special }
+// The timetable is kept by where it happens: `visits` has a track for each place, and `runs` has
+// one for each section. Their stays are in the order that they were written.
+pub data Plan {
+  line: Line,
+  margin: Minutes,
+  trains: List<Train>,
+  visits: List<Track>,
+  runs: List<Track>,
+  special: Special,
+}

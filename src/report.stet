@@ -1,11 +1,12 @@
 // Puts the advice into words.
 import unicode
 import ./advice { Advice, Miss, Offer }
-import ./clock
-import ./conflicts { Conflict, Stay, stay_after, stay_at }
+import ./clock { Time }
+import ./conflicts { Conflict }
 import ./graph
 import ./railway { Call, Plan }
 import ./timing { Timing }
+import ./track { Stay }
 
 pub fn text(plan: Plan, given: Advice) -> Text {
   var out = heading(plan)
@@ -30,7 +31,7 @@ fn place_name(plan: Plan, call: Call) -> Str { plan.line.places[call.place].name
 fn heading(plan: Plan) -> Text {
   window = plan.special.window
   departures = (window.latest - window.earliest + 1).with_noun("departure")
-  range = times(Stay { from: window.earliest, to: window.latest })
+  range = times(window.earliest, window.latest)
   """
     {plan.special.name}, against {plan.trains.size.with_noun("regular train")} with a margin of {minutes(plan.margin)}.
     Tried {departures} ({range}), with waits of up to {minutes(plan.special.max_wait)} at each place.
@@ -38,9 +39,9 @@ fn heading(plan: Plan) -> Text {
     """
 }
 
-fn times(stay: Stay) -> Text {
-  if stay.from == stay.to { return clock.text(stay.from) }
-  "{clock.text(stay.from)}-{clock.text(stay.to)}"
+fn times(from: Time, to: Time) -> Text {
+  if from == to { return clock.text(from) }
+  "{clock.text(from)}-{clock.text(to)}"
 }
 
 fn describe_departure(plan: Plan, chosen: Timing) -> Text {
@@ -81,12 +82,11 @@ fn remarks(plan: Plan, offer: Offer, stage: Size) -> List<Text> {
   if here.stop > 0 { notes.push("stop {here.stop}") }
   if here.water > 0 { notes.push("water {here.water}") }
   if offer.timing.waits[stage] > 0 { notes.push("wait {offer.timing.waits[stage]}") }
-  for train in plan.trains {
-    if train.calls.any(call => conflicts.is_meeting(plan, offer.calls[stage], call)) {
-      notes.push("meets {train.name}")
-    }
-  }
 
+  var meetings = List<Stay>()
+  conflicts.find_meetings(plan, offer.calls[stage], edit meetings)
+  meetings.dedup_by(visit => visit.train)
+  for visit in meetings { notes.push("meets {plan.trains[visit.train].name}") }
   notes
 }
 
@@ -107,13 +107,15 @@ fn describe_miss(plan: Plan, miss: Miss) -> Text {
 }
 
 fn describe_conflict(plan: Plan, ours: [Call], conflict: Conflict) -> Text {
-  train = plan.trains[conflict.train]
-  call = train.calls[conflict.call]
+  train = plan.trains[conflict.theirs.train]
+  call = ours[conflict.stage]
+  theirs = times(conflict.theirs.start, conflict.theirs.end())
   if conflict.kind is :section {
-    section = "{place_name(plan, call)} to {place_name(plan, train.calls[conflict.call + 1])}"
-    theirs = times(stay_after(train.calls, conflict.call))
-    needed = times(stay_after(ours, conflict.stage))
-    return "{train.name}, {section} {theirs} (special {needed})"
+    next = ours[conflict.stage + 1]
+    is_same_way = conflict.theirs.is_up == (next.place < call.place)
+    (from, to) = if is_same_way { (call, next) } else { (next, call) }
+    section = "{place_name(plan, from)} to {place_name(plan, to)}"
+    return "{train.name}, {section} {theirs} (special {times(call.depart, next.arrive)})"
   }
 
   reason = match plan.line.places[call.place].loop_length {
@@ -123,6 +125,6 @@ fn describe_conflict(plan: Plan, ours: [Call], conflict: Conflict) -> Text {
       "a train of {max(train.length, plan.special.length)} m won't fit the {room} m loop"
   }
 
-  needed = times(stay_at(ours[conflict.stage]))
-  "{train.name}, at {place_name(plan, call)} {times(stay_at(call))} (special {needed}): {reason}"
+  needed = times(call.arrive, call.depart)
+  "{train.name}, at {place_name(plan, call)} {theirs} (special {needed}): {reason}"
 }

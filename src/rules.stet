@@ -1,6 +1,7 @@
 // What it means for a timing to be safe and drivable. Only claims use this, and it calls no code.
 import ./clock { day }
 import ./railway { Call, Plan, Special }
+import ./track { Stay }
 
 // Whether our stay is at least `gap` away from theirs, when theirs is put off by so many days.
 pub spec fn is_clear(
@@ -18,74 +19,72 @@ pub spec fn keep_apart(from: Int, to: Int, their_from: Int, their_to: Int, gap: 
   every days: Int { is_clear(from, to, their_from, their_to, gap, days) }
 }
 
-// Whether the runs after these two calls use one section, in either direction, within the margin.
-pub spec fn share_section(
-  ours: [Call],
-  stage: Int,
-  theirs: [Call],
-  call: Int,
-  margin: Int,
-) -> Bool {
-  if not (0 <= stage < ours.size - 1 and 0 <= call < theirs.size - 1) { return false }
+pub spec fn is_near(from: Int, to: Int, theirs: Stay, gap: Int) -> Bool {
+  not keep_apart(from, to, theirs.start, theirs.start + theirs.length, gap)
+}
+
+// Whether our run after this stage is within the margin of their run over the same section, in
+// either direction.
+pub spec fn share_section(plan: Plan, ours: [Call], stage: Int, theirs: Stay) -> Bool {
+  if not (0 <= stage < ours.size - 1) { return false }
   (leave, reach) = (ours[stage], ours[stage + 1])
-  (they_leave, they_reach) = (theirs[call], theirs[call + 1])
-  follows = leave.place == they_leave.place and reach.place == they_reach.place
-  opposes = leave.place == they_reach.place and reach.place == they_leave.place
-  (follows or opposes)
-    and not keep_apart(leave.depart, reach.arrive, they_leave.depart, they_reach.arrive, margin)
+  plan.runs.get(min(leave.place, reach.place)) is some(runs)
+    and runs.has(theirs)
+    and is_near(leave.depart, reach.arrive, theirs, plan.margin)
 }
 
 pub spec fn place_gap(plan: Plan) -> Int {
   if plan.margin == 0 { 1 } else { plan.margin }
 }
 
-pub spec fn meet(plan: Plan, ours: Call, theirs: Call) -> Bool {
-  ours.place == theirs.place
-    and not keep_apart(ours.arrive, ours.depart, theirs.arrive, theirs.depart, place_gap(plan))
+pub spec fn is_visit(plan: Plan, place: Int, visit: Stay) -> Bool {
+  plan.visits.get(place) is some(visits) and visits.has(visit)
+}
+
+pub spec fn meet(plan: Plan, ours: Call, theirs: Stay) -> Bool {
+  is_visit(plan, ours.place, theirs) and is_near(ours.arrive, ours.depart, theirs, place_gap(plan))
 }
 
 pub spec fn fits_loop(plan: Plan, place: Int, length: Int) -> Bool {
   plan.line.places.get(place) is some(here) and here.loop_length is some(room) and length <= room
 }
 
-// Whether a call takes up a road at this minute's time of day.
-pub spec fn takes_road(plan: Plan, call: Call, minute: Int) -> Bool {
-  (minute - call.arrive).floor_mod(day) < call.depart + place_gap(plan) - call.arrive
+// Whether a visit takes up a road at this minute's time of day.
+pub spec fn takes_road(plan: Plan, visit: Stay, minute: Int) -> Bool {
+  (minute - visit.start).floor_mod(day) < visit.length + place_gap(plan)
 }
 
-pub spec fn another_is_there(plan: Plan, place: Int, minute: Int, train: Int) -> Bool {
-  any other in 0..plan.trains.size {
-    other != train and any call in plan.trains[other].calls {
-      call.place == place and takes_road(plan, call, minute)
-    }
-  }
-}
-
-pub spec fn makes_three(plan: Plan, ours: Call, train: Int, theirs: Call) -> Bool {
+pub spec fn are_together(plan: Plan, ours: Call, one: Stay, other: Stay) -> Bool {
   any minute in ours.arrive..ours.depart + place_gap(plan) {
-    takes_road(plan, theirs, minute) and another_is_there(plan, ours.place, minute, train)
+    takes_road(plan, one, minute) and takes_road(plan, other, minute)
   }
 }
 
-// Whether the special meets this call of a train anywhere but at a loop with room for them both.
-pub spec fn meet_badly(plan: Plan, ours: Call, train: Int, theirs: Call) -> Bool {
-  0 <= train < plan.trains.size
-    and meet(plan, ours, theirs)
-    and not (fits_loop(plan, ours.place, plan.special.length)
-      and fits_loop(plan, ours.place, plan.trains[train].length)
-      and not makes_three(plan, ours, train, theirs))
+pub spec fn makes_three(plan: Plan, ours: Call, theirs: Stay) -> Bool {
+  any other: Stay {
+    is_visit(plan, ours.place, other)
+      and other.train != theirs.train
+      and are_together(plan, ours, theirs, other)
+  }
 }
 
-// Whether a stage of the special and a call of a regular train get in each other's way.
-pub spec fn clash(plan: Plan, ours: [Call], stage: Int, train: Int, call: Int) -> Bool {
-  if not (0 <= stage < ours.size and 0 <= train < plan.trains.size) { return false }
-  theirs = plan.trains[train].calls
-  share_section(ours, stage, theirs, call, plan.margin)
-    or (0 <= call < theirs.size and meet_badly(plan, ours[stage], train, theirs[call]))
+// Whether the special meets this visit of a train anywhere but at a loop with room for them both.
+pub spec fn meet_badly(plan: Plan, ours: Call, theirs: Stay) -> Bool {
+  meet(plan, ours, theirs)
+    and not (fits_loop(plan, ours.place, plan.special.length)
+      and plan.trains.get(theirs.train) is some(train)
+      and fits_loop(plan, ours.place, train.length)
+      and not makes_three(plan, ours, theirs))
+}
+
+// Whether a stage of the special and a stay of a regular train get in each other's way.
+pub spec fn clash(plan: Plan, ours: [Call], stage: Int, theirs: Stay) -> Bool {
+  0 <= stage < ours.size
+    and (share_section(plan, ours, stage, theirs) or meet_badly(plan, ours[stage], theirs))
 }
 
 pub spec fn is_safe(plan: Plan, ours: [Call]) -> Bool {
-  every stage: Int, train: Int, call: Int { not clash(plan, ours, stage, train, call) }
+  every stage: Int, theirs: Stay { not clash(plan, ours, stage, theirs) }
 }
 
 // The harm that all this is for: in no minute are the special and a train in one section, whether
@@ -94,29 +93,28 @@ pub proof fn safe_timings_never_collide(
   plan: Plan,
   ours: [Call],
   stage: Size,
-  train: Size,
-  call: Size,
+  section: Size,
+  theirs: Stay,
   minute: Int,
   days: Int,
 ) {
   require is_safe(plan, ours), stage + 1 < ours.size
-  require train < plan.trains.size, call + 1 < plan.trains[train].calls.size
+  require section < plan.runs.size, plan.runs[section].has(theirs)
 
-  spec theirs = plan.trains[train].calls
-  claim if ours[stage].depart <= minute < ours[stage + 1].arrive
-      and theirs[call].depart <= minute - days * day < theirs[call + 1].arrive {
-    Set.of([ours[stage].place, ours[stage + 1].place])
-      != Set.of([theirs[call].place, theirs[call + 1].place])
+  spec are_both_running = ours[stage].depart <= minute < ours[stage + 1].arrive
+    and theirs.start <= minute - days * day < theirs.start + theirs.length
+  spec ends = (Int(ours[stage].place), Int(ours[stage + 1].place))
+  claim if are_both_running {
+    ends != (section, section + 1) and ends != (section + 1, section)
   }
 
-  prove not clash(plan, ours, stage, train, call)
-  prove if ours[stage].depart <= minute < ours[stage + 1].arrive
-      and theirs[call].depart <= minute - days * day < theirs[call + 1].arrive {
+  prove not clash(plan, ours, stage, theirs)
+  prove if are_both_running {
     not is_clear(
       ours[stage].depart,
       ours[stage + 1].arrive,
-      theirs[call].depart,
-      theirs[call + 1].arrive,
+      theirs.start,
+      theirs.start + theirs.length,
       plan.margin,
       days,
     )

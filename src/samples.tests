@@ -1,6 +1,8 @@
 // Plans for the tests to share.
 import sim
 import ./clock
+import ./plain/plan_file as plain_plan_file
+import ./plain/timetable
 import ./plan_file
 import ./railway { Plan }
 
@@ -60,7 +62,12 @@ fn any_special(place_count: Int, around: Int) -> Text {
     """
 }
 
-pub fn any_plan() -> Plan { plan_file.read(any_plan_text()) }
+// The same plan as the program keeps it, and as the model does, with a list of calls for each
+// train.
+pub fn any_plan() -> (Plan, timetable.Plan) {
+  text = any_plan_text()
+  (plan_file.read(text), plain_plan_file.read(text))
+}
 
 // A plan of any shape, that's too large for the model. Its names are spelled in every way that's
 // allowed, and now and then it has waits, margins or stops of about a day.

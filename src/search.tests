@@ -5,8 +5,8 @@ import ./samples { any_plan, three_places }
 fn search(plan: Plan) -> List<Candidate> { best_by_departure(plan, bookings.of(plan)) }
 
 test "each departure gets the best of all its patterns" (_seed: u64) {
-  plan = any_plan()
-  trials = model.all_trials(plan)
+  (plan, listed) = any_plan()
+  trials = model.all_trials(listed)
   candidates = search(plan)
   expect candidates.map(found => found.timing.departure)
     == Set.of(trials.map(trial => trial.departure)).keys()
@@ -19,10 +19,10 @@ test "each departure gets the best of all its patterns" (_seed: u64) {
   }
 }
 
-test "the plain check blames the same trains as the model, for every timing" (_seed: u64) {
-  plan = any_plan()
-  for trial in model.all_trials(plan) {
-    blamed = conflicts.find(plan, trial.calls).map(conflict => Int(conflict.train))
+test "the check blames the same trains as the model, for every timing" (_seed: u64) {
+  (plan, listed) = any_plan()
+  for trial in model.all_trials(listed) {
+    blamed = conflicts.find(plan, trial.calls).map(conflict => Int(conflict.theirs.train))
     expect Set.of(blamed) == trial.blockers
   }
 }

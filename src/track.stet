@@ -1,0 +1,81 @@
+// The day's use of one section or place, laid out so that vector code can go through it.
+import hint
+import ./clock { Minutes, Time, day }
+
+// How many stays are compared at once, in 16-bit lanes.
+pub const lanes = 32
+
+pub type Lane = Int where 0 <= it < lanes
+pub type Length = Int where 0 <= it <= day
+
+// A regular train's visit to a place, or its run over a section. `start` is a time of day, and
+// `is_up` is only true for a run.
+pub data Stay { train: Size, start: Minutes, length: Length, is_up: Bool = false }
+
+pub fn Stay.end(self) -> Time { @start + @length }
+
+type Start16 = i16 where 0 <= it < day
+type Length16 = i16 where 0 <= it <= day
+type Filled = Int where 0 <= it <= lanes
+
+// The first `size` lanes each hold a stay.
+pub data Block {
+  starts: [Start16; lanes] = [0; lanes],
+  lengths: [Length16; lanes] = [0; lanes],
+  train_offsets: [u8; lanes] = [0; lanes],  // counted from first_train
+  first_train: Size,
+  ups: u32 = 0,  // a bit for each lane
+  size: Filled = 0,
+}
+
+pub inline fn Block.stay(self, lane: Lane) -> Stay {
+  Stay {
+    train: @first_train + @train_offsets[lane],
+    start: @starts[lane],
+    length: @lengths[lane],
+    is_up: ((@ups >> lane) & 1) == 1,
+  }
+}
+
+// The stays are in the order that they were added. Each block has its own box, so that a track
+// never copies them as it grows.
+pub data Track { blocks: List<Box<Block>> = [] }
+
+pub inline fn Track.add(edit self, stay: Stay) {
+  if edit @blocks.last() is some(block)
+      and block.size < lanes
+      and u8.of(stay.train - block.first_train) is some(offset) {
+    block.value.put(stay, offset)
+  } else {
+    @add_in_new_block(stay)
+  }
+}
+
+fn Track.add_in_new_block(edit self, stay: Stay) {
+  hint.no_inline()
+  @blocks.push(Box.of(Block { first_train: stay.train }))
+  @blocks[@blocks.size - 1].value.put(stay, 0)
+}
+
+inline fn Block.put(edit self, stay: Stay, train_offset: u8) {
+  require @size < lanes
+
+  lane = @size
+  @starts[lane] = i16(stay.start)
+  @lengths[lane] = i16(stay.length)
+  @train_offsets[lane] = train_offset
+  @ups |= u32(Int(stay.is_up)) << lane
+  @size = lane + 1
+}
+
+pub fn Track.stays(self) -> List<Stay> {
+  @blocks.flat_map(block => List.filled_by(block.size, lane => block.value.stay(lane)))
+}
+
+pub spec fn Block.has(self, stay: Stay) -> Bool {
+  any lane in 0..@size { @stay(lane) == stay }
+}
+
+pub spec fn Track.has(self, stay: Stay) -> Bool {
+  any block in @blocks { block.value.has(stay) }
+}
