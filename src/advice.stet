@@ -1,7 +1,8 @@
 // Chooses what to tell the planner. The search proposes timings, and the plain check decides.
-import ./bookings { Bookings }
-import ./clock { Time }
+import ./bookings
 import ./conflicts { Conflict }
+import ./course
+import ./gaps
 import ./railway { Call, Plan }
 import ./rules
 import ./search { Candidate }
@@ -32,46 +33,26 @@ pub fn advise(plan: Plan, count: Count) -> Advice {
   }
 
   booked = bookings.of(plan)
-  ranked = search.best_by_departure(plan, booked).sorted_by(
-    found => (
-      found.overlap,
-      found.timing.disruption(plan.special),
-      found.timing.waiting(),
-      found.timing.departure,
-    )
-  )
+  workable = gaps.best_timings(plan.special, course.legs(plan, booked))
+  if not workable.is_empty() { return :offers(best_offers(plan, workable, count)) }
 
-  workable = ranked.filter(found => found.overlap == 0)
-  if workable.is_empty() { return :misses(nearest_misses(plan, ranked, count)) }
-  :offers(best_offers(plan, booked, workable, count))
+  ranked = search.best_by_departure(plan, booked)
+    .sorted_by(found => (found.overlap, found.timing.rank(plan.special)))
+  :misses(nearest_misses(plan, ranked, count))
 }
 
-// A timing that slips between the same trains as a better one is no real choice, so it's left out.
-fn best_offers(plan: Plan, booked: Bookings, ranked: [Candidate], count: Count) -> List<Offer> {
-  proved require every found in ranked { found.timing.is_allowed(plan.special) }
-  tested claim every offer in result { is_sound(plan, offer) }
+fn best_offers(plan: Plan, take workable: List<Timing>, count: Count) -> List<Offer> {
+  workable.sort_by(chosen => chosen.rank(plan.special))
+  workable.truncate(count)
 
-  var offers = List<Offer>(), seen = Set<List<Time?>>()
-  for found in ranked {
-    calls = found.timing.calls(plan.special)
-    gaps = gaps_used(booked, calls)
-    if seen.has(gaps) { continue }
-    seen.add(gaps)
-
+  var offers = List<Offer>()
+  for chosen in take workable {
+    calls = chosen.calls(plan.special)
     if not conflicts.find(plan, calls).is_empty() { panic("the search overlooked a conflict") }
-    offers.push(Offer { timing: found.timing, calls })
-    if offers.size == count { break }
+    offers.push(Offer { timing: chosen, calls })
   }
 
   offers
-}
-
-// Names the gap in the timetable that each run over a section uses, by when that gap ends.
-fn gaps_used(booked: Bookings, calls: [Call]) -> List<Time?> {
-  List.filled_by(calls.size - 1, leg => {
-    section = min(calls[leg].place, calls[leg + 1].place)
-    booked.sections[section].map(span => clock.next(calls[leg].depart, span.start)).min()
-  })
 }
 
 // Of the misses that the same trains block, only the nearest is kept.

@@ -1,3 +1,4 @@
+import ./clock
 import ./model
 import ./samples { any_plan, three_places }
 

@@ -32,7 +32,7 @@ pub fn best_by_departure(plan: Plan, booked: Bookings) -> List<Candidate> {
   for stage in reverse 0..route.size {
     choices = choose_waits(plan, booked, stage, leaving_costs)
     if stage > 0 {
-      leaving_costs = costs_of_running_to(plan, booked, stage, choices.costs)
+      leaving_costs = costs_of_running_to(plan, stage, choices.costs)
     }
 
     stages.push(choices)
@@ -60,7 +60,7 @@ fn choose_waits(plan: Plan, booked: Bookings, stage: Size, leaving_costs: [Int])
   for wait in 0..=timing.longest_wait(plan.special, stage) {
     stand = here.stand() + wait
     held = spans.between(0, stand + bookings.place_margin(plan))
-    overlaps = spans.overlaps_by_start(held.length, booked.places[here.place])
+    overlaps = spans.overlaps_by_start(held.length, booked.at_place(plan, here.place).spans())
     onward = shifted(leaving_costs, stand)
     for arrival in 0..day {
       cost = overlaps[arrival] * weight + wait + onward[arrival]
@@ -75,16 +75,11 @@ fn choose_waits(plan: Plan, booked: Bookings, stage: Size, leaving_costs: [Int])
 }
 
 // Returns the cost of leaving the stage before this one, at each minute of the day.
-fn costs_of_running_to(
-  plan: Plan,
-  booked: Bookings,
-  stage: Size,
-  arrival_costs: [Int],
-) -> List<Int> {
+fn costs_of_running_to(plan: Plan, stage: Size, arrival_costs: [Int]) -> List<Int> {
   to = plan.special.route[stage]
   section = min(plan.special.route[stage - 1].place, to.place)
   held = spans.between(0, to.run + plan.margin)
-  overlaps = spans.overlaps_by_start(held.length, booked.sections[section])
+  overlaps = spans.overlaps_by_start(held.length, bookings.on_section(plan, section).spans())
   onward = shifted(arrival_costs, to.run)
   weight = overlap_cost(plan)
   List.filled_by(day, departure => overlaps[departure] * weight + onward[departure])

@@ -41,3 +41,8 @@ pub fn Timing.waiting(self) -> Int { @waits.sum() }
 pub fn Timing.disruption(self, special: Special) -> Int {
   (@departure - special.window.wanted).abs() + @waiting()
 }
+
+// The better of two timings has the lower rank.
+pub fn Timing.rank(self, special: Special) -> (Int, Int, Time) {
+  (@disruption(special), @waiting(), @departure)
+}
