@@ -5,7 +5,7 @@ import ./course
 import ./gaps
 import ./railway { Call, Plan }
 import ./rules
-import ./search { Candidate }
+import ./search
 import ./timing { Timing }
 
 pub type Count = Int where it >= 1
@@ -33,10 +33,16 @@ pub fn advise(plan: Plan, count: Count) -> Advice {
   }
 
   booked = bookings.of(plan)
-  workable = gaps.best_timings(plan.special, course.legs(plan, booked))
+  legs = course.legs(plan, booked)
+  workable = gaps.best_timings(plan.special, legs)
   if not workable.is_empty() { return :offers(best_offers(plan, workable, count)) }
 
-  ranked = search.best_by_departure(plan, booked)
+  choices = search.best_by_departure(plan.special, legs)
+  ranked = List
+    .filled_by(choices.overlaps.size, i => Candidate {
+      timing: choices.timing(plan.special.window.earliest + i),
+      overlap: choices.overlaps[i],
+    })
     .sorted_by(found => (found.overlap, found.timing.rank(plan.special)))
   :misses(nearest_misses(plan, ranked, count))
 }
@@ -54,6 +60,8 @@ fn best_offers(plan: Plan, take workable: List<Timing>, count: Count) -> List<Of
 
   offers
 }
+
+data Candidate { timing: Timing, overlap: Int }
 
 // Of the misses that the same trains block, only the nearest is kept.
 fn nearest_misses(plan: Plan, ranked: [Candidate], count: Count) -> List<Miss> {

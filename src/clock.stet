@@ -33,10 +33,16 @@ pub fn next(start: Time, shown: Minutes) -> Time {
   start + time_of_day(shown - start)
 }
 
+// The time of day that's so many minutes after another.
+pub inline fn later(start: Minutes, minutes: Minutes) -> Minutes {
+  if start + minutes < day { start + minutes } else { start + minutes - day }
+}
+
 expect parse("9:05") == 545
 expect parse(each("24:00", "10:60", "10:5", "1005", ":05", "-1:00", "010:00", "")) is none
 expect text(-1) == "23:59" and text(day + 5) == "00:05"
 expect next(23 * 60, 10) == day + 10
+expect later(1430, 9) == 1439 and later(1430, 10) == 0
 
 test "every time of day reads back" {
   for minutes in 0..day { expect parse(text(minutes)) == minutes }

@@ -1,6 +1,7 @@
 import ./samples { any_plan, three_places }
 import ./search
 import ./bookings
+import ./course
 
 fn down_run(leave: Time, stand: Int = 0) -> List<Call> {
   [
@@ -28,7 +29,8 @@ test "a long run goes on in a second panel" {
 
 test "the special is drawn at each of its calls" (_seed: u64) {
   (plan, _) = any_plan()
-  calls = search.best_by_departure(plan, bookings.of(plan))[0].timing.calls(plan.special)
+  choices = search.best_by_departure(plan.special, course.legs(plan, bookings.of(plan)))
+  calls = choices.timing(plan.special.window.earliest).calls(plan.special)
   drawing = draw(plan, calls)
   start = clock.parse(drawing.lines()[0].trim().first_bytes(5)) else panic("there's no first label")
   for call in calls {

@@ -1,107 +1,138 @@
-// Finds the best pattern of waits for every departure.
+// Finds the pattern of waits with the least overlap, for every departure.
 //
-// There are too many patterns to try one by one, but they're made of few distinct intervals: a run
-// over a section can start at any minute, and a stand at any minute with any wait. So each of those
-// is compared with the bookings once. The route is worked through from its end, keeping the best
-// way to go on from each stage at each minute of the day.
-import ./bookings { Bookings }
-import ./clock { Minutes, day }
-import ./railway { Plan }
-import ./spans
+// There are too many patterns to try one by one. So the route is worked through from its end,
+// keeping the best way to go on from each stage at each minute of the day.
+import ./clock { Minutes, Time, day }
+import ./course { Leg }
+import ./railway { Special }
+import ./sheet
+import ./spans { Booked }
 import ./timing { Timing }
 
-// `overlap` is the minutes by which the timing runs into bookings. It's 0 if the timing works.
-pub data Candidate { timing: Timing, overlap: Int }
+// Each table has a day's choices for each stage, from the last stage to the first.
+type Table = targets(List<u8>) | waits(List<u16>)
 
-// For each minute at which the special could reach one stage, how long it should wait there, and
-// the cost from there to the end.
-data Choices { waits: List<Minutes>, costs: List<Int> }
-
-// A cost is the minutes of waiting, plus this for each minute of overlap. That's more than all the
-// waits together, so that no saving in them makes up for a conflict.
-fn overlap_cost(plan: Plan) -> Int { plan.special.route.size * plan.special.max_wait + 1 }
-
-// Returns a candidate for each minute of the window, in order. Each has the least overlap for its
-// departure, and then the least waiting. If there's still a choice, it runs on as far as it can
-// before it waits.
-pub fn best_by_departure(plan: Plan, booked: Bookings) -> List<Candidate> {
-  claim every found in result { found.timing.is_allowed(plan.special) }
-
-  route = plan.special.route
-  var stages = List<Choices>(), leaving_costs = List.filled(day, 0)
-  for stage in reverse 0..route.size {
-    choices = choose_waits(plan, booked, stage, leaving_costs)
-    if stage > 0 {
-      leaving_costs = costs_of_running_to(plan, stage, choices.costs)
-    }
-
-    stages.push(choices)
-  }
-
-  stages.reverse()
-  window = plan.special.window
-  List.filled_by(
-    window.latest - window.earliest + 1,
-    i => follow(plan, stages, window.earliest + i),
-  )
+// Each departure gets the least overlap, and then the least waiting. If there's still a choice, it
+// runs on as far as it can before it waits.
+pub type Choices {
+  pub readonly overlaps: List<Int>,  // for each minute of the window, and 0 if the timing works
+  stages: Size,
+  table: Table,
 }
 
-// `leaving_costs` has the cost of the rest of the route, for each minute at which it could leave.
-fn choose_waits(plan: Plan, booked: Bookings, stage: Size, leaving_costs: [Int]) -> Choices {
-  claim every wait in result.waits { wait <= timing.longest_wait(plan.special, stage) }
+pub fn best_by_departure(special: Special, legs: [Leg]) -> Choices {
+  if not sheet.can_search(legs) { return search_in_full(special, legs) }
+  var targets = List<u8>()
+  overlaps = sheet.search(legs, special.window.earliest, special.window.latest, edit targets)
+  Choices { overlaps, stages: legs.size, table: :targets(targets) }
+}
 
-  here = plan.special.route[stage]
-  weight = overlap_cost(plan)
-  var best = Choices {
-    waits: List.filled(day, Minutes(0)),
-    costs: List.filled(day, Int.max_value()),
+// How long to wait at a stage, if the shift on arrival is this time of day.
+pub inline fn Choices.wait(self, stage: Size, shift: Minutes) -> Minutes {
+  first = (@stages - 1 - stage) * day
+  match @table {
+    :targets(targets) => targets[first + sheet.cell(shift)] - shift % sheet.rows
+    :waits(waits) => waits[first + shift]
+  }
+}
+
+pub fn Choices.timing(self, departure: Time) -> Timing {
+  var shift = clock.time_of_day(departure)
+  waits = List.filled_by(@stages, stage => {
+    wait = @wait(stage, shift)
+    shift = clock.later(shift, wait)
+    wait
+  })
+
+  Timing { departure, waits }
+}
+
+// The search for what doesn't fit on a sheet: waits of many hours, and holds of over a day.
+fn search_in_full(special: Special, legs: [Leg]) -> Choices {
+  // A cost is the minutes of waiting, plus this for each minute of overlap. That's more than all
+  // the waits together, so that no saving in them makes up for a conflict.
+  weight = legs.size * special.max_wait + 1
+
+  var costs = List.filled(day, 0), waits = List<u16>()
+  for leg in reverse legs {
+    if leg.section is some(section) {
+      booked = running_totals(section, leg.depart)
+      for shift in 0..day {
+        costs[shift] += (booked[shift + leg.run] - booked[shift]) * weight
+      }
+    }
+
+    costs = choose_waits(leg, costs, weight, edit waits)
   }
 
-  for wait in 0..=timing.longest_wait(plan.special, stage) {
-    stand = here.stand() + wait
-    held = spans.between(0, stand + bookings.place_margin(plan))
-    overlaps = spans.overlaps_by_start(held.length, booked.at_place(plan, here.place).spans())
-    onward = shifted(leaving_costs, stand)
-    for arrival in 0..day {
-      cost = overlaps[arrival] * weight + wait + onward[arrival]
-      if cost < best.costs[arrival] {
-        best.costs[arrival] = cost
-        best.waits[arrival] = wait
+  window = special.window
+  overlaps = List.filled_by(
+    window.latest - window.earliest + 1,
+    i => costs[clock.time_of_day(window.earliest + i)] / weight,
+  )
+
+  Choices { overlaps, stages: legs.size, table: :waits(waits) }
+}
+
+// Returns the cost of arriving with each shift, given that of leaving, and adds the waits it chose.
+simd fn choose_waits(leg: Leg, leaving: [Int], weight: Int, edit waits: List<u16>) -> List<Int> {
+  booked = running_totals(leg.place, leg.arrive)
+  onward = List.filled_by(day + leg.longest_wait, shift => shift + leaving[shift % day])
+  var costs = List.filled(day, Int.max_value()), chosen = List.filled(day, u16(0))
+
+  // With this wait or more, the place is held all day, and so the overlap stops growing.
+  all_day = (day - leg.stay).clamp(0, leg.longest_wait + 1)
+  if all_day > 0 {
+    held = List.filled_by(day + all_day - 1, at => onward[at] + booked[at + leg.stay] * weight)
+    for shift, best in least_of_each(held, all_day) {
+      costs[shift] = held[best] - booked[shift] * weight - shift
+      chosen[shift] = u16(best - shift)
+    }
+  }
+
+  if all_day <= leg.longest_wait {
+    for shift, best in least_of_each(onward[all_day..], leg.longest_wait + 1 - all_day) {
+      cost = onward[all_day + best] + booked[day] * weight - shift
+      if cost < costs[shift] {
+        (costs[shift], chosen[shift]) = (cost, u16(all_day + best - shift))
       }
     }
   }
 
-  best
+  waits.extend(chosen)
+  costs
 }
 
-// Returns the cost of leaving the stage before this one, at each minute of the day.
-fn costs_of_running_to(plan: Plan, stage: Size, arrival_costs: [Int]) -> List<Int> {
-  to = plan.special.route[stage]
-  section = min(plan.special.route[stage - 1].place, to.place)
-  held = spans.between(0, to.run + plan.margin)
-  overlaps = spans.overlaps_by_start(held.length, bookings.on_section(plan, section).spans())
-  onward = shifted(arrival_costs, to.run)
-  weight = overlap_cost(plan)
-  List.filled_by(day, departure => overlaps[departure] * weight + onward[departure])
-}
-
-// Item t of the result is the cost for the time of day that's `later` minutes after t.
-fn shifted(costs: [Int], later: Int) -> List<Int> {
-  split = clock.time_of_day(later)
-  costs[split..] + costs[..split]
-}
-
-// Reads off the chosen waits, for a special that leaves at this time.
-fn follow(plan: Plan, stages: [Choices], departure: clock.Time) -> Candidate {
-  route = plan.special.route
-  var now = departure - route[0].stand(), waits = List<Minutes>()
-  overlap = stages[0].costs[clock.time_of_day(now)] / overlap_cost(plan)
-  for index, stage in route {
-    now += stage.run
-    wait = stages[index].waits[clock.time_of_day(now)]
-    waits.push(wait)
-    now += stage.stand() + wait
+// Item i is the position of the first of the least values in values[i..i + width].
+fn least_of_each(values: [Int], width: Size) -> List<Size> {
+  var found = List<Size>(), rising = List<Size>(), oldest: Size = 0
+  for at, value in values {
+    while rising.size > oldest and values[rising[rising.size - 1]] > value { rising.pop() }
+    rising.push(at)
+    if rising[oldest] <= at - width { oldest += 1 }
+    if at + 1 >= width { found.push(rising[oldest]) }
   }
 
-  Candidate { timing: Timing { departure, waits }, overlap }
+  found
+}
+
+// Item t is the minutes that are booked from `origin` until t minutes later, for up to two days.
+fn running_totals(booked: Booked, origin: Time) -> List<Int> {
+  var changes = List.filled(2 * day, 0), count = 0
+  for span in booked.spans() {
+    start = clock.time_of_day(span.start - origin)
+    changes[start] += 1
+    changes[start + span.length] -= 1
+  }
+
+  // What runs on past the end of the day is there at its start too.
+  count = changes[..day].sum()
+  var totals = List.filled(2 * day + 1, 0)
+  for minute in 0..day {
+    count += changes[minute] + changes[day + minute]
+    totals[minute + 1] = totals[minute] + count
+  }
+
+  for minute in 1..=day { totals[day + minute] = totals[day] + totals[minute] }
+  totals
 }

@@ -1,8 +1,30 @@
+import ./bookings
 import ./conflicts
 import ./model
+import ./plain/bookings as plain_bookings
+import ./plain/plan_file as plain_plan_file
+import ./plain/search as plain_search
+import ./plan_file
+import ./railway { Plan }
 import ./samples { any_plan, three_places }
 
-fn search(plan: Plan) -> List<Candidate> { best_by_departure(plan, bookings.of(plan)) }
+data Candidate { timing: Timing, overlap: Int }
+
+fn candidates_in(plan: Plan, choices: Choices) -> List<Candidate> {
+  List.filled_by(choices.overlaps.size, i => {
+    chosen = choices.timing(plan.special.window.earliest + i)
+    Candidate { timing: chosen, overlap: choices.overlaps[i] }
+  })
+}
+
+// Runs both searches, which have to agree.
+fn search(plan: Plan) -> List<Candidate> {
+  booked = bookings.of(plan)
+  legs = course.legs(plan, booked)
+  found = candidates_in(plan, best_by_departure(plan.special, legs))
+  expect found == candidates_in(plan, search_in_full(plan.special, legs))
+  found
+}
 
 test "each departure gets the best of all its patterns" (_seed: u64) {
   (plan, listed) = any_plan()
@@ -17,6 +39,35 @@ test "each departure gets the best of all its patterns" (_seed: u64) {
     expect found.overlap == best.overlap and found.timing.waiting() == best.waiting
     expect found.timing.calls(plan.special) == best.calls
   }
+}
+
+test "each departure of a busy plan gets the plain version's pattern" (_seed: u64) {
+  set_time_limit(120s)
+  text = samples.any_busy_plan_text()
+  listed = plain_plan_file.read(text)
+  expect search(plan_file.read(text)).map(found => (found.timing, found.overlap))
+    == plain_search.best_by_departure(listed, plain_bookings.of(listed))
+      .map(found => (found.timing, found.overlap))
+}
+
+test "the longest wait that fits on a sheet is found, and so are longer ones" {
+  wait = each(89, 90, 165, 166, 167)
+  request = "leave 12:00 window 12:00-14:40; wait {wait}; stop A 0; stop C 0"
+  slow = "train Slow length 50; at B 12:00; at C 12:50"
+  later = "train Later length 50; at B 11:00; at C 16:00"
+  found = search(three_places("{slow}; {later}", special: request))
+  for best in found {
+    needed = 953 - best.timing.departure
+    if needed <= wait { expect best.timing.waits[1] == needed and best.overlap == 0 }
+    if needed > wait { expect best.overlap > 0 }
+  }
+}
+
+test "overlaps that are too large for a sheet are still exact" {
+  count = each(100, 7000)
+  trains = "train Stabled length 50; at A 12:00-11:59;".repeat(count)
+  request = "leave 12:00 window 12:00; wait 0; stop A 1400; stop B 0"
+  expect search(three_places(trains, special: request))[0].overlap == count * 1403
 }
 
 test "the check blames the same trains as the model, for every timing" (_seed: u64) {

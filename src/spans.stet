@@ -49,11 +49,14 @@ proof fn overlap_formula(start: Minutes, length: Length, booking: Span) {
   if length > 0 { overlap_formula(start, length - 1, booking) }
 }
 
-// How many vector row_lanes are worked on at once. A day is a whole number of such rows.
-const row_lanes = 48
+// The minutes from one time of day until another next comes round.
+pub inline fn minutes_ahead(from: i16, to: i16) -> i16 {
+  require 0 <= from < day, 0 <= to < day
+  claim result == (to - from).floor_mod(day)
 
-// How many bookings can be added up in 16 bits, if each overlaps for a whole day.
-const batch_size = 65_535 / day
+  offset = to - from
+  if offset < 0 { offset + day } else { offset }
+}
 
 // Counts the minutes that two spans have in common, in 16 bits and with no branch. Measured from
 // our start, theirs begins `ahead` minutes later, and its previous day's run a day before that.
@@ -63,65 +66,29 @@ inline fn shared_minutes(start: i16, length: i16, their_start: i16, their_length
   claim result == plain_overlap(start, length, booking) and result <= day
 
   proof overlap_formula(start, length, booking)  // It holds by induction on our length.
-  offset = their_start - start
-  ahead = if offset < 0 { offset + day } else { offset }
+  ahead = minutes_ahead(start, their_start)
   today = max(min(length - ahead, their_length), 0)
   yesterday = max(min(ahead + their_length - day, length), 0)
   u16(today + yesterday)
 }
 
-// Compares the spans that start in a row of minutes, one in each lane, with a batch of bookings.
-inline fn overlaps_in_row(first: Minutes, length: Length, batch: [Span]) -> [u16; row_lanes] {
-  require first + row_lanes <= day, batch.size <= batch_size
-  claim every k in 0..row_lanes { result[k] == plain_total(first + k, length, batch) }
+// The minutes by which the span that starts at `from` overlaps the bookings.
+pub inline fn overlap(booked: Booked, from: Time, length: Length) -> Int {
+  tested claim result == plain_total(clock.time_of_day(from), length, booked.spans())
 
-  var starts = [i16(0); row_lanes], sums = [u16(0); row_lanes]
-  for k in 0..row_lanes { starts[k] = i16(first + k) }
-  for done, booking in batch {
-    invariant every k in 0..row_lanes {
-      sums[k] == plain_total(first + k, length, batch[..done]) and sums[k] <= done * day
+  start = i16(clock.time_of_day(from))
+  var total = 0
+  for block in booked.used.blocks {
+    var sum: u16 = 0
+    for lane in 0..track.lanes {
+      theirs = booked_length(block.value, lane, booked.margin)
+      sum += shared_minutes(start, i16(length), block.starts[lane], theirs)
     }
 
-    for k in 0..row_lanes {
-      // The batch is too small for this to wrap, and a guard would slow every comparison.
-      sums[k] +%= shared_minutes(starts[k], i16(length), i16(booking.start), i16(booking.length))
-    }
+    total += sum
   }
 
-  sums
-}
-
-// Tries a span of this length at every start in the day, against every booking. Item t is the
-// number of minutes by which the span that starts at t overlaps the bookings.
-pub simd fn overlaps_by_start(length: Length, bookings: [Span]) -> List<Int> {
-  claim result.size == day
-  claim every start in 0..day { result[start] == plain_total(start, length, bookings) }
-
-  var totals = List.filled(day, 0)
-  var done: Size = 0
-  while done < bookings.size {
-    end = min(done + batch_size, bookings.size)
-    batch = bookings[done..end]
-
-    for row in 0..day / row_lanes {
-      // The rows before this one have the batch added in.
-      invariant every start in 0..day {
-        totals[start] == plain_total(
-          start,
-          length,
-          bookings[..if start < row * row_lanes { end } else { done }],
-        )
-      }
-
-      first = row * row_lanes
-      sums = overlaps_in_row(first, length, batch)
-      for k in 0..row_lanes { totals[first + k] += sums[k] }
-    }
-
-    done = end
-  }
-
-  totals
+  total
 }
 
 // How far a span has to move to get past the bookings that it overlaps, or if there are none, how
@@ -141,8 +108,7 @@ pub inline fn room(booked: Booked, from: Time, held: Size) -> Room {
   for block in booked.used.blocks {
     for lane in 0..track.lanes {
       theirs = booked_length(block.value, lane, booked.margin)
-      offset = block.starts[lane] - start
-      ahead = if theirs == 0 { i16(day) } else if offset < 0 { offset + day } else { offset }
+      ahead = if theirs == 0 { i16(day) } else { minutes_ahead(start, block.starts[lane]) }
 
       // If today's run is after us, yesterday's may still be going.
       ends[lane] =
