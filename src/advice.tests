@@ -1,9 +1,12 @@
-import ./clock
 import ./model
 import ./samples { any_plan, three_places }
 
 fn offers_for(plan: Plan, count: Count = 99) -> List<Offer> {
   if advise(plan, count) is :offers(offers) { offers } else { [] }
+}
+
+fn blamed_for(plan: Plan, miss: Miss) -> List<Int> {
+  conflicts.find(plan, miss.timing.calls(plan.special)).map(conflict => Int(conflict.theirs.train))
 }
 
 fn departures(offers: [Offer]) -> List<Text> {
@@ -22,12 +25,13 @@ test "a timing is offered if any works, and the first is the least disruptive" (
       expect offers[0].timing.disruption(plan.special) == loss.min()
       expect offers.map(offer => offer.timing.disruption(plan.special)).is_sorted()
     }
-    :misses(misses) => {
-      expect workable.is_empty() and 1 <= misses.size <= 3
-      expect misses[0].overlap == trials.map(trial => trial.overlap).min()
-      for miss in misses {
-        trial = trials.first_where(each => each.calls == miss.calls) else panic("it isn't a timing")
-        expect Set.of(miss.conflicts.map(conflict => Int(conflict.theirs.train))) == trial.blockers
+    :misses(nearest) => {
+      expect workable.is_empty() and 1 <= nearest.size <= 3
+      expect nearest[0].overlap == trials.map(trial => trial.overlap).min()
+      for miss in nearest {
+        calls = miss.timing.calls(plan.special)
+        trial = trials.first_where(each => each.calls == calls) else panic("it isn't a timing")
+        expect Set.of(blamed_for(plan, miss)) == trial.blockers
       }
     }
   }
@@ -77,8 +81,21 @@ test "each set of blocking trains is named once, nearest first" {
   trains =
     "train One length 50; at A 11:50; at B 12:00; train Two length 50; at A 12:14; at B 12:24"
   plan = three_places(trains, special: "leave 12:00 window 11:58-12:06; wait 0; stop A 0; stop B 0")
-  :misses(misses) = advise(plan, 9) else panic("the gap is two minutes too short")
-  expect misses.map(miss => (miss.timing.departure, miss.overlap)) == [(721, 2), (722, 2), (723, 2)]
-  expect misses.map(miss => miss.conflicts.map(conflict => conflict.theirs.train))
-    == [[0], [0, 1], [1]]
+  :misses(nearest) = advise(plan, 9) else panic("the gap is two minutes too short")
+  expect nearest.map(miss => (miss.timing.departure, miss.overlap))
+    == [(721, 2), (722, 2), (723, 2)]
+  expect nearest.map(miss => blamed_for(plan, miss)) == [[0], [0, 1], [1]]
+}
+
+test "misses are told apart by trains past the 64th" {
+  var trains = ""
+  for number in 0..130 {
+    trains.add("train T{number} length 50; at A {clock.text(4 * number)};")
+  }
+
+  request = "leave 04:00 window 00:00-08:36; wait 0; stop A 0; stop B 0"
+  plan = three_places(trains, special: request)
+  :misses(nearest) = advise(plan, 999) else panic("A is never free")
+  expect nearest.size == 259
+  expect Set.of(nearest.map(miss => blamed_for(plan, miss))).size == 259
 }

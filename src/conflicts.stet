@@ -14,26 +14,43 @@ pub type Kind =
 // `stage` is one of the special's calls. For a section, it's the call from which it enters it.
 pub data Conflict { kind: Kind, stage: Size, theirs: Stay }
 
-// Replaces `found` with the stays that are less than `gap` from ours, on any day.
-pub simd fn find_near(used: Track, from: Time, to: Time, gap: Minutes, edit found: List<Stay>) {
-  // Their run to look at is the latest that starts by our last minute. It's too close if it began
-  // less than its own length and `reach` before then.
-  last = i16(clock.time_of_day(to + gap - 1))
-  reach = i16((to - from + 2 * gap - 1).clamp(-day, day))
+// A stay of ours, in the form that the lanes compare. Their run to look at is the latest that
+// starts by our last minute. It's too close if it began less than its own length and `reach` before
+// then.
+data Probe { last: i16, reach: i16 } where 0 <= last < day and -day <= reach <= day
 
-  found.clear()
+inline fn Probe.new(from: Time, to: Time, gap: Minutes) -> Probe {
+  Probe {
+    last: i16(clock.time_of_day(to + gap - 1)),
+    reach: i16((to - from + 2 * gap - 1).clamp(-day, day)),
+  }
+}
+
+// Returns a bit for each lane whose stay is too close.
+inline fn Probe.close_lanes(self, block: Block) -> u32 {
+  masks.bitmask_x32(lane => {
+    offset = @last - block.starts[lane]
+    since = if offset < 0 { offset + day } else { offset }
+    (i16(lane) < i16(block.size)) & (since < block.lengths[lane] + @reach)
+  })
+}
+
+// Passes on each stay that's less than `gap` from ours, on any day. Call it from a simd function.
+pub inline fn each_near(used: Track, from: Time, to: Time, gap: Minutes, found: fn(Stay)) {
+  probe = Probe.new(from, to, gap)
   for block in used.blocks {
-    var close = masks.bitmask_x32(lane => {
-      offset = last - block.starts[lane]
-      since = if offset < 0 { offset + day } else { offset }
-      (i16(lane) < i16(block.size)) & (since < block.lengths[lane] + reach)
-    })
-
+    var close = probe.close_lanes(block.value)
     while close != 0 {
-      found.push(block.value.stay(close.trailing_zeros()))
+      found(block.value.stay(close.trailing_zeros()))
       close &= close - 1
     }
   }
+}
+
+// Replaces `found` with those stays.
+pub simd fn find_near(used: Track, from: Time, to: Time, gap: Minutes, edit found: List<Stay>) {
+  found.clear()
+  each_near(used, from, to, gap, stay => found.push(stay))
 }
 
 // Two trains that are at a place in the same minute meet there, even with no margin.

@@ -1,9 +1,10 @@
 // Puts the advice into words.
 import unicode
-import ./advice { Advice, Miss, Offer }
+import ./advice { Advice, Offer }
 import ./clock { Time }
 import ./conflicts { Conflict }
 import ./graph
+import ./misses { Miss }
 import ./railway { Call, Plan }
 import ./timing { Timing }
 import ./track { Stay }
@@ -15,9 +16,9 @@ pub fn text(plan: Plan, given: Advice) -> Text {
       for index, offer in offers { out.add("\n{index + 1}. {describe_offer(plan, offer)}") }
       out.add("\nTrain graph for timing 1\n{graph.draw(plan, offers[0].calls)}")
     }
-    :misses(misses) => {
+    :misses(nearest) => {
       out.add("\nNo timing works. These are the nearest misses, and none of them is safe to run.\n")
-      for index, miss in misses { out.add("\n{index + 1}. {describe_miss(plan, miss)}") }
+      for index, miss in nearest { out.add("\n{index + 1}. {describe_miss(plan, miss)}") }
     }
   }
 
@@ -91,16 +92,15 @@ fn remarks(plan: Plan, offer: Offer, stage: Size) -> List<Text> {
 }
 
 fn describe_miss(plan: Plan, miss: Miss) -> Text {
+  calls = miss.timing.calls(plan.special)
   var out = describe_departure(plan, miss.timing)
   for stage, wait in miss.timing.waits {
-    if wait > 0 {
-      out.add(", wait {wait} at {place_name(plan, miss.calls[stage])}")
-    }
+    if wait > 0 { out.add(", wait {wait} at {place_name(plan, calls[stage])}") }
   }
 
   out.add(". It overlaps by {minutes(miss.overlap)}, and is blocked by:\n")
-  for conflict in miss.conflicts {
-    out.add("   {describe_conflict(plan, miss.calls, conflict)}\n")
+  for conflict in conflicts.find(plan, calls) {
+    out.add("   {describe_conflict(plan, calls, conflict)}\n")
   }
 
   out
