@@ -33,6 +33,13 @@ pub fn next(start: Time, shown: Minutes) -> Time {
   start + time_of_day(shown - start)
 }
 
+// The minutes from one time of day until another next comes round.
+pub inline fn minutes_until(from: Minutes, to: Minutes) -> Minutes {
+  claim result == (to - from).floor_mod(day)
+
+  to - from + day * Int(to < from)
+}
+
 // The time of day that's so many minutes after another.
 pub inline fn later(start: Minutes, minutes: Minutes) -> Minutes {
   if start + minutes < day { start + minutes } else { start + minutes - day }

@@ -1,7 +1,7 @@
 // The check, which compares one timing with every stay on the track that it uses. It shares no
 // arithmetic with the search, and has the last word on what's offered.
 import masks
-import ./clock { Minutes, Time, day }
+import ./clock { Minutes, Time, day, minutes_until }
 import ./railway { Call, Metres, Plan }
 import ./rules
 import ./track { Block, Stay, Track }
@@ -69,11 +69,6 @@ pub fn find_blocking_runs(plan: Plan, leave: Call, reach: Call, edit found: List
 
 fn loop_holds(plan: Plan, place: Size, length: Metres) -> Bool {
   plan.line.places[place].loop_length is some(room) and length <= room
-}
-
-// The minutes from one time of day until another next comes round.
-inline fn minutes_until(from: Minutes, to: Minutes) -> Minutes {
-  if to < from { to - from + day } else { to - from }
 }
 
 // Whether a visit, or the gap after it, takes up this time of day.

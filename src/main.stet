@@ -7,6 +7,7 @@ import io
 import system
 import ./advice
 import ./clock { Minutes }
+import ./input
 import ./plan_file
 import ./railway { Plan }
 import ./report
@@ -26,9 +27,15 @@ Options is cli.Cli {
 type Failure = bad_input(Text) | write_failed(Text)
 
 fn read_plan(file: cli.File?) -> Plan {
-  bytes = io.reader_or_stdin(file?.path()).read_all() catch e { fail Failure.bad_input("{e}") }
-  text = bytes.utf8() else fail Failure.bad_input("the plan isn't UTF-8 text")
-  plan_file.read(text) catch e {
+  var draft = plan_file.Draft.new(), is_text = true
+  input.each_piece(file?.path(), piece => {
+    if piece.utf8() is some(text) { draft.add_lines(text) } else { is_text = false }
+  }) catch e {
+    fail Failure.bad_input("{e}")
+  }
+
+  if not is_text { fail Failure.bad_input("the plan isn't UTF-8 text") }
+  draft.finish() catch e {
     line = if e.line_number is some(number) { "line {number}: " } else { "" }
     fail Failure.bad_input(line + e.message)
   }

@@ -95,3 +95,29 @@ test "a busy plan gets the plain version's answer" (_seed: u64) {
   count = 1 + Sim.below(20)
   expect answer(text, count) == plain_answer(text, count)
 }
+
+test "a damaged plan gets the plain version's answer" (position: u16, new_byte: u8) {
+  var bytes = copy samples.any_plan_text().bytes
+  bytes[Int(position) % bytes.size] = sim.one_of([new_byte, '0', '9', ' ', '"', '#', '\n'])
+  text = bytes.utf8_lossy()
+  expect answer(text, 3) == plain_answer(text, 3)
+}
+
+test "a plan is read the same wherever the buffer ends" with scenarios {
+  text = wedding.utf8_lossy()
+  padding = "\u{feff}#{"é".repeat(each(7700, 7777, 8190, 40_000))}\n"
+  expected = plain_answer(text, 3)
+  with_tool(() => {
+    scenarios.write_file("long.plan", padding + text.trim_end())
+    expect run_command("long.plan").stdout == expected
+    expect run_command("", input: padding + text).stdout == expected
+    expect run_command("", input: padding + text + "oops").stderr.starts_with("special: line 63: ")
+  })
+}
+
+test "bytes that aren't text are reported before a mistake that's far above them" with scenarios {
+  with_tool(() => {
+    scenarios.write_file("binary.plan", concat(["oops", "\n".repeat(20_000), [0xff]]))
+    expect run_command("binary.plan").stderr == "special: the plan isn't UTF-8 text\n"
+  })
+}

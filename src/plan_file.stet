@@ -1,7 +1,9 @@
 // Reads the planner's file. README.md describes its format.
+import hint
+import ./call_lines
 import ./clock { Minutes }
 import ./fields { Mistake, mistake }
-import ./railway { Call, Line, Metres, Place, Plan, Section, Special, Stage, Train, Window }
+import ./railway { Line, Metres, Place, Plan, Section, Special, Stage, Train, Window }
 import ./track { Stay, Track }
 
 // There's no line number if the mistake is that something's missing from the file.
@@ -21,16 +23,22 @@ table Statement | form: Str {
   water         | "water PLACE MINUTES"
 }
 
+data LastCall { place: Size, depart: Minutes }
+
 // The part of a plan that has been read so far.
-type Draft {
+pub type Draft {
+  lines_read: Size = 0,
+  first_mistake: PlanError? = none,
+  spelled: call_lines.Places = call_lines.Places.new(),
   line: Line = Line {},
   margin: Minutes? = none,
   trains: List<Train> = [],
   visits: List<Track> = [],
   runs: List<Track> = [],
-  last_call: Call? = none,    // the latest train's
-  timeless: Size? = none,     // the first train that was left with no times
-  is_in_train: Bool = false,  // whether the last statement was a train or one of its times
+  last_call: LastCall? = none,  // the latest train's
+  likely_place: Int = 0,        // the next along, if the latest train doesn't turn back
+  timeless: Size? = none,       // the first train that was left with no times
+  is_in_train: Bool = false,    // whether the last statement was a train or one of its times
   special: (Text, Metres)? = none,
   window: Window? = none,
   max_wait: Minutes? = none,
@@ -38,17 +46,47 @@ type Draft {
 }
 
 pub fn read(text: Str) -> Plan {
-  var draft = Draft {}
-  for index, line in text.lines() {
-    draft.add(fields.split(line)) catch e {
-      fail PlanError { line_number: index + 1, message: e.message }
+  var draft = Draft.new()
+  draft.add_lines(text)
+  draft.finish()
+}
+
+pub fn Draft.new() -> Draft { Draft {} }
+
+// Takes the next part of the file, which has to end where a line does. A mistake is kept for
+// `finish`.
+pub fn Draft.add_lines(edit self, text: Str) {
+  if @first_mistake is not none { return }
+  lines = if @lines_read == 0 { text.trim_prefix("\u{feff}") } else { text }
+  @add_each_line(lines) catch e {
+    @first_mistake = PlanError { line_number: @lines_read, message: e.message }
+  }
+}
+
+pub fn Draft.finish(take self) -> Plan {
+  if @first_mistake is some(error) { fail error }
+  @into_plan() catch e { fail PlanError { line_number: none, message: e.message } }
+}
+
+simd fn Draft.add_each_line(edit self, text: Str) {
+  var at: Size = 0
+  while at < text.size {
+    @lines_read += 1
+    if text.bytes.slice(at, at + call_lines.lookahead) is some(ahead)
+        and @spelled.read(ahead, @likely_place) is some(call)
+        and @is_in_train {
+      @add_call(call.place, call.arrive, call.depart)
+      at += call.size
+    } else {
+      end = at + text.bytes[at..].find_or_end('\n')
+      if end > at { @add(fields.split(text[at..end])) }
+      at = end + 1
     }
   }
-
-  draft.finish() catch e { fail PlanError { line_number: none, message: e.message } }
 }
 
 fn Draft.add(edit self, words: [Str]) {
+  hint.no_inline()
   match words {
     [] => {}
     ["margin", minutes] => set_once(edit @margin, :margin, fields.minutes(minutes))
@@ -57,7 +95,12 @@ fn Draft.add(edit self, words: [Str]) {
     ["section", both] => @add_section(both, both)
     ["section", down, up] => @add_section(down, up)
     ["train", name, "length", length] => @add_train(name, fields.metres(length))
-    ["at", place, times] => @add_call(@find_place(place), times)
+    ["at", name, times] => {
+      place = @find_place(name)
+      if not @is_in_train { fail mistake("an 'at' has to follow its train") }
+      (arrive, depart) = fields.time_range(times)
+      @add_call(place, arrive, depart)
+    }
     ["special", name, "length", length] => {
       set_once(edit @special, :special, (fields.name(name), fields.metres(length)))
     }
@@ -98,6 +141,7 @@ fn Draft.add_place(edit self, name: Str, loop_length: Metres?) {
   if @line.places.any(place => place.name == name) { fail mistake("{name} is listed twice") }
   @line.places.push(Place { name: fields.name(name), loop_length })
   @visits.push(Track {})
+  @spelled.add(name)
 }
 
 fn Draft.add_section(edit self, down: Str, up: Str) {
@@ -117,42 +161,43 @@ fn Draft.end_train(edit self) {
 }
 
 // A time that's earlier than the one before it is on the next day.
-fn Draft.add_call(edit self, place: Size, times: Str) {
-  if not @is_in_train { fail mistake("an 'at' has to follow its train") }
-  edit train = @trains[@trains.size - 1]
-  (arrive_shown, depart_shown) = fields.time_range(times)
-
-  var arrive: Int = arrive_shown
+inline fn Draft.add_call(edit self, place: Size, arrive: Minutes, depart: Minutes) {
+  number = @trains.size - 1
+  edit train = @trains[number]
+  stand = clock.minutes_until(arrive, depart)
   if @last_call is some(previous) {
-    from = @line.places[previous.place].name
-    to = @line.places[place].name
-    if (place - previous.place).abs() != 1 {
-      fail mistake("{to} isn't next to {from}: give a time at every place that the train passes")
+    run = clock.minutes_until(previous.depart, arrive)
+    step = place - previous.place
+    if step.abs() != 1 or run == 0 { fail impossible_run(@line, previous.place, place) }
+    train.last += run + stand
+    if train.last - train.first >= clock.day {
+      fail mistake("{train.name} would run for a day or more: are its times in order?")
     }
 
-    arrive = clock.next(previous.depart, arrive_shown)
-    if arrive == previous.depart { fail mistake("{from} to {to} has to take at least a minute") }
-  }
-
-  if @last_call is none { train.first = arrive_shown }
-  depart = clock.next(arrive, depart_shown)
-  if depart - train.first >= clock.day {
-    fail mistake("{train.name} would run for a day or more: are its times in order?")
-  }
-
-  train.last = depart
-  number = @trains.size - 1
-  if @last_call is some(previous) {
     @runs[min(previous.place, place)].add(Stay {
       train: number,
-      start: clock.time_of_day(previous.depart),
-      length: arrive - previous.depart,
-      is_up: place < previous.place,
+      start: previous.depart,
+      length: run,
+      is_up: step < 0,
     })
+
+    @likely_place = place + step
+  } else {
+    (train.first, train.last) = (arrive, arrive + stand)
   }
 
-  @visits[place].add(Stay { train: number, start: arrive_shown, length: depart - arrive })
-  @last_call = Call { place, arrive, depart }
+  @visits[place].add(Stay { train: number, start: arrive, length: stand })
+  @last_call = LastCall { place, depart }
+}
+
+fn impossible_run(line: Line, from_place: Size, to_place: Size) -> Mistake {
+  from = line.places[from_place].name
+  to = line.places[to_place].name
+  if (to_place - from_place).abs() != 1 {
+    return mistake("{to} isn't next to {from}: give a time at every place that the train passes")
+  }
+
+  mistake("{from} to {to} has to take at least a minute")
 }
 
 // The window may reach over midnight on either side of the wanted time.
@@ -178,7 +223,7 @@ fn Draft.extend_route(edit self, goal: Size) {
   }
 }
 
-fn Draft.finish(take self) -> Plan {
+fn Draft.into_plan(take self) -> Plan {
   if @line.sections.is_empty() or @line.places.size == @line.sections.size {
     fail mistake("the line needs at least one section, with a place at each end")
   }
