@@ -74,13 +74,12 @@ pub inline fn Places.read(self, text: [u8], likely: Int) -> CallLine? {
   CallLine { place, arrive, depart, size: end + 1 }
 }
 
-// These hold bytes of text, with the first in the lowest bits.
+// Its first byte is in the lowest bits.
 const at_keyword: u32 = "at \n".bytes.load_le32(0) & 0xff_ffff
-const midnight: u64 = "00:00".bytes.load_le64_padded()
 
 // Reads HH:MM from the first five bytes.
 inline fn read_time(bytes: u64) -> Minutes? {
-  digits = (bytes ^ midnight) & 0xff_ffff_ffff
+  digits = (bytes ^ clock.midnight_bytes) & 0xff_ffff_ffff
 
   // The sum sets a byte's top bit if it's over its limit, which are 2, 9, 0, 5 and 9.
   if ((digits | (digits + 0x76_7a_7f_76_7d)) & 0x80_80_80_80_80) != 0 { return none }

@@ -9,6 +9,9 @@ pub type Minutes = Int where 0 <= it < day
 // and is negative on the evening before.
 pub type Time = Int
 
+// The text of midnight, with its first byte in the lowest bits.
+pub const midnight_bytes: u64 = "00:00".bytes.load_le64_padded()
+
 // Reads a time such as "09:05" or "9:05".
 pub fn parse(word: Str) -> Minutes? {
   (hour_digits, some(minute_digits)) = word.cut(':') else return none

@@ -1,9 +1,8 @@
 // Draws a train graph in text, with the places down the side and time running to the right.
-import unicode
 import ./clock { Minutes, Time, day }
 import ./conflicts
-import ./railway { Call, Line, Plan }
-import ./track { Stay }
+import ./page { Page }
+import ./railway { Call, Plan, Section }
 
 const minutes_per_column = 2
 const columns_per_label = 15
@@ -16,53 +15,78 @@ const special_mark: u8 = '#'
 const meeting_mark: u8 = '+'
 const blank: u8 = ' '
 
-// One row of the graph, which is a place or else a part of a section.
-data Row { label: Text = "", background: u8 = blank, is_loop: Bool = false, marks: List<u8> }
+// What a row of a panel has where there's no train.
+fn ruled(background: u8) -> [u8; columns_per_panel] {
+  var row = [background; columns_per_panel]
+  for column in 0..columns_per_panel by columns_per_label { row[column] = '|' }
+  row
+}
 
-// Column 0 begins at `start`, and `place_rows` has each place's row.
-type Canvas { start: Time, columns: Size, rows: List<Row>, place_rows: List<Size> }
+const loop_rule = ruled('-')
+const halt_rule = ruled('.')
+const section_rule = ruled(blank)
+
+// Column 0 begins at `start`. `marks` has the rows end to end, for each place and then its section.
+type Canvas { start: Time, columns: Size, marks: List<u8>, place_rows: List<Size> }
 
 // Draws the special that makes these calls, and each regular train that's out at the time.
-pub fn draw(plan: Plan, special: [Call]) -> Text {
-  var canvas = Canvas.new(plan.line, special[0].arrive, special[special.size - 1].depart)
-  var key = List<Text>(), marks = List<u8>()
+pub fn draw<E>(edit out: Page, plan: Plan, special: [Call], print: fn([u8]) fails E) fails E {
+  var canvas = Canvas.new(plan, special[0].arrive, special[special.size - 1].depart)
+  var marks = List<u8>(), shown = 0
   for train in plan.trains {
-    letter = letters[key.size % letters.size]
-    marks.push(letter)
-    if canvas.first_in_view(train.first, train.last - train.first) < canvas.end() {
-      key.push("{Char(letter)}  {train.name}\n")
-    }
+    is_shown = canvas.first_in_view(train.first, train.last - train.first) < canvas.end()
+    marks.push(if is_shown { letters[shown % letters.size] } else { blank })
+    shown += Int(is_shown)
   }
 
   canvas.draw_timetable(plan, marks)
-  canvas.draw_special(special)
+  canvas.draw_special(plan, special)
 
-  var out = ""
-  for first in 0..canvas.columns by columns_per_panel { out.add("{canvas.panel(first)}\n") }
-  out.add("{Char(special_mark)}  {plan.special.name}\n{key.join("")}")
-  out.add("{Char(meeting_mark)}  two trains at a loop. Places with a loop are ruled with dashes.\n")
-  out
+  indent = 2 + page.widest(plan.line.places.map(place => place.name[..]))
+  for first in 0..canvas.columns by columns_per_panel {
+    columns = min(columns_per_panel, canvas.columns - first)
+    canvas.add_times(edit out, indent, first, columns)
+    for place in 0..plan.line.places.size {
+      canvas.add_rows(edit out, plan, place, indent, first, columns)
+      out.print_if_full(print)
+    }
+
+    out.add("\n")
+  }
+
+  add_key(edit out, special_mark, plan.special.name)
+  for number, train in plan.trains {
+    if marks[number] != blank { add_key(edit out, marks[number], train.name) }
+    out.print_if_full(print)
+  }
+
+  add_key(edit out, meeting_mark, "two trains at a loop. Places with a loop are ruled with dashes.")
+}
+
+fn add_key(edit out: Page, mark: u8, meaning: Str) {
+  out.add([mark, blank, blank])
+  out.add(meaning)
+  out.add("\n")
+}
+
+// With a row for each column that the special takes, it's drawn as a diagonal.
+fn height_of(section: Section) -> Int {
+  (section.down / minutes_per_column - 1).clamp(1, max_section_rows)
 }
 
 // Covers the time from `from` to `to`, rounded out to the labels on each side.
-fn Canvas.new(line: Line, from: Time, to: Time) -> Canvas {
+fn Canvas.new(plan: Plan, from: Time, to: Time) -> Canvas {
   start = (from - 1).floor_div(minutes_per_label) * minutes_per_label
   columns = ((to - start) / minutes_per_label + 1) * columns_per_label
-  var rows = List<Row>(), place_rows = List<Size>()
-  for index, place in line.places {
-    is_loop = place.loop_length is not none
-    place_rows.push(rows.size)
-    background: u8 = if is_loop { '-' } else { '.' }
-    rows.push(Row { label: place.name, background, is_loop, marks: List.filled(columns, blank) })
-
-    // With a row for each column that the special takes, it's drawn as a diagonal.
-    if line.sections.get(index) is some(section) {
-      height = (section.down / minutes_per_column - 1).clamp(1, max_section_rows)
-      rows.grow_by(height, Row { marks: List.filled(columns, blank) })
-    }
+  var place_rows: List<Size> = [0], row = 0
+  for section in plan.line.sections {
+    row += 1 + height_of(section)
+    place_rows.push(row)
   }
 
-  Canvas { start, columns, rows, place_rows }
+  // There's a panel to spare, so that the last can be read at its full width.
+  marks = List.filled((row + 1) * columns + columns_per_panel, blank)
+  Canvas { start, columns, marks, place_rows }
 }
 
 fn Canvas.end(self) -> Time { @start + @columns * minutes_per_column }
@@ -75,41 +99,46 @@ fn Canvas.first_in_view(self, start: Minutes, length: Int) -> Time {
 fn Canvas.column_at(self, time: Time) -> Int { (time - @start).floor_div(minutes_per_column) }
 
 // `marks` has each train's letter.
-fn Canvas.draw_timetable(edit self, plan: Plan, marks: [u8]) {
-  var in_view = List<Stay>()
+simd fn Canvas.draw_timetable(edit self, plan: Plan, marks: [u8]) {
+  (start, end) = (@start, @end())
   for place, visits in plan.visits {
-    conflicts.find_near(visits, @start, @end() - 1, 1, edit in_view)
-    for visit in in_view {
-      for from in @first_in_view(visit.start, visit.length)..@end() by day {
-        @draw_visit(place, from, from + visit.length, marks[visit.train])
+    conflicts.each_near(visits, start, end - 1, 1, visit => {
+      for from in @first_in_view(visit.start, visit.length)..end by day {
+        @draw_visit(plan, place, from, from + visit.length, marks[visit.train])
       }
-    }
+    })
   }
 
   for section, runs in plan.runs {
-    conflicts.find_near(runs, @start, @end() - 1, 1, edit in_view)
-    for run in in_view {
-      for from in @first_in_view(run.start, run.length)..@end() by day {
+    conflicts.each_near(runs, start, end - 1, 1, run => {
+      for from in @first_in_view(run.start, run.length)..end by day {
         @draw_run(section, run.is_up, from, from + run.length, marks[run.train])
       }
-    }
+    })
   }
 }
 
-fn Canvas.draw_special(edit self, calls: [Call]) {
+fn Canvas.draw_special(edit self, plan: Plan, calls: [Call]) {
   for index, call in calls {
-    @draw_visit(call.place, call.arrive, call.depart, special_mark)
+    @draw_visit(plan, call.place, call.arrive, call.depart, special_mark)
     next = calls.get(index + 1) else continue
     is_up = next.place < call.place
     @draw_run(min(call.place, next.place), is_up, call.depart, next.arrive, special_mark)
   }
 }
 
-fn Canvas.draw_visit(edit self, place: Size, from: Time, to: Time, mark: u8) {
-  for column in @column_at(from)..=@column_at(to) { @put(@place_rows[place], column, mark) }
+// A train may run off either edge of the graph.
+inline fn Canvas.draw_visit(edit self, plan: Plan, place: Size, from: Time, to: Time, mark: u8) {
+  is_loop = plan.line.places[place].loop_length is not none
+  row = @place_rows[place] * @columns
+  for column in max(@column_at(from), 0)..min(@column_at(to) + 1, @columns) {
+    before = @marks[row + column]
+    is_meeting = is_loop & (before != blank) & (before != mark)
+    @marks[row + column] = if is_meeting { meeting_mark } else { mark }
+  }
 }
 
-fn Canvas.draw_run(edit self, section: Size, is_up: Bool, from: Time, to: Time, mark: u8) {
+inline fn Canvas.draw_run(edit self, section: Size, is_up: Bool, from: Time, to: Time, mark: u8) {
   top = @place_rows[section] + 1
   height = @place_rows[section + 1] - top
   leaves = @column_at(from)
@@ -120,36 +149,51 @@ fn Canvas.draw_run(edit self, section: Size, is_up: Bool, from: Time, to: Time, 
   for step in 0..steps {
     column = leaves + (2 * width * (step + 1) + steps + 1) / (2 * (steps + 1))
     down = height * (2 * step + 1) / (2 * steps)
-    @put(top + if is_up { height - 1 - down } else { down }, column, mark)
+    row = top + if is_up { height - 1 - down } else { down }
+    if 0 <= column < @columns { @marks[row * @columns + column] = mark }
   }
 }
 
-// A train may run off either edge of the graph.
-fn Canvas.put(edit self, row: Size, column: Int, mark: u8) {
-  if not (0 <= column < @columns) { return }
-  before = @rows[row].marks[column]
-  is_meeting = @rows[row].is_loop and before != blank and before != mark
-  @rows[row].marks[column] = if is_meeting { meeting_mark } else { mark }
-}
-
-fn Canvas.panel(self, first: Size) -> Text {
-  end = min(first + columns_per_panel, @columns)
-  indent = 2 + (@rows.map(row => unicode.display_width(row.label)).max() else 0)
-  var times = " ".repeat(indent)
-  for column in first..end by columns_per_label {
-    times.add(clock.text(@start + column * minutes_per_column).pad_end(columns_per_label))
+fn Canvas.add_times(self, edit out: Page, indent: Size, first: Size, columns: Size) {
+  out.add_padded("", indent)
+  for column in first..first + columns by columns_per_label {
+    out.add_time(@start + column * minutes_per_column)
+    out.add_padded("", columns_per_label - "00:00".size)
   }
 
-  var out = "{times.trim_end()}\n"
-  for row in @rows {
-    var line = unicode.pad_end(row.label, indent)
-    for column in first..end {
-      rule = if column % columns_per_label == 0 { '|' } else { row.background }
-      line.push_char(Char(if row.marks[column] == blank { rule } else { row.marks[column] }))
+  out.end_line()
+}
+
+// Adds one panel's row for a place, and those for the section after it.
+simd fn Canvas.add_rows(
+  self,
+  edit out: Page,
+  plan: Plan,
+  place: Size,
+  indent: Size,
+  first: Size,
+  columns: Size,
+) {
+  here = plan.line.places[place]
+  top = @place_rows[place]
+  bottom = @place_rows.get(place + 1) else (top + 1)
+  for row in top..bottom {
+    rule = if row > top {
+      section_rule
+    } else if here.loop_length is none {
+      halt_rule
+    } else {
+      loop_rule
     }
 
-    out.add("{line.trim_end()}\n")
-  }
+    marks = @marks[row * @columns + first..][..columns_per_panel]
+    var line = [blank; columns_per_panel]
+    for k in 0..columns_per_panel {
+      line[k] = if marks[k] == blank { rule[k] } else { marks[k] }
+    }
 
-  out
+    out.add_padded(if row == top { here.name } else { "" }, indent)
+    out.add(line[..columns])
+    out.end_line()
+  }
 }

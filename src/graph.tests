@@ -3,6 +3,13 @@ import ./search
 import ./bookings
 import ./course
 
+fn drawn(plan: Plan, special: [Call]) -> Text {
+  var out = Page.new(), printed = List<u8>()
+  draw(edit out, plan, special, piece => printed.extend(piece))
+  out.print(piece => printed.extend(piece))
+  printed.utf8_lossy()
+}
+
 fn down_run(leave: Time, stand: Int = 0) -> List<Call> {
   [
     Call { place: 0, arrive: leave, depart: leave },
@@ -13,14 +20,14 @@ fn down_run(leave: Time, stand: Int = 0) -> List<Call> {
 
 test "yesterday's train is drawn after midnight, and one that's out of view isn't listed" {
   trains = "train Noon length 50; at A 12:00; train Owl length 50; at C 23:50-00:06"
-  lines = draw(three_places(trains), down_run(4)).lines().map(line => "{line}")
+  lines = drawn(three_places(trains), down_run(4)).lines().map(line => "{line}")
   expect lines[0] == "   00:00"
   expect lines[11] == "C  AAAA........#.."
   expect lines[13..15] == ["#  Wedding", "A  Owl"]
 }
 
 test "a long run goes on in a second panel" {
-  headings = draw(three_places(""), down_run(605, stand: 140))
+  headings = drawn(three_places(""), down_run(605, stand: 140))
     .lines()
     .filter(line => line.contains(":"))
     .map(line => line.words().list().join(" "))
@@ -31,7 +38,7 @@ test "the special is drawn at each of its calls" (_seed: u64) {
   (plan, _) = any_plan()
   choices = search.best_by_departure(plan.special, course.legs(plan, bookings.of(plan)))
   calls = choices.timing(plan.special.window.earliest).calls(plan.special)
-  drawing = draw(plan, calls)
+  drawing = drawn(plan, calls)
   start = clock.parse(drawing.lines()[0].trim().first_bytes(5)) else panic("there's no first label")
   for call in calls {
     row = drawing.lines().first_where(line => line.starts_with("P{call.place}")) else ""

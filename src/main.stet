@@ -46,7 +46,7 @@ fn run(options: Options) -> Bool {
   var plan = read_plan(options.plan)
   if options.margin is some(margin) { plan.margin = margin }
   given = advice.advise(plan, options.count)
-  io.with_stdout(print => print(report.text(plan, given))) catch e {
+  io.with_stdout(print => report.write(plan, given, print)) catch e {
     fail Failure.write_failed("the output is incomplete: {e.text()}")
   }
 

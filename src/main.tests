@@ -56,7 +56,7 @@ test "a damaged plan is refused or answered" (position: u16, new_byte: u8?) {
   if new_byte is some(byte) { input[index] = byte } else { input.truncate(index) }
   _ = tasks.isolated(limits: tasks.Limits { cpu: :total(10s), memory: 1 << 28 }, () => {
     plan = plan_file.read(input.utf8_lossy()) catch _ { return 0 }
-    report.text(plan, advice.advise(plan, 3)).size
+    samples.report_on(plan, 3).size
   })
 }
 
@@ -71,7 +71,7 @@ test "a reader that goes away ends the tool with 141" with scenarios {
 // The report on a plan, or else what's wrong with it.
 fn answer(text: Str, count: advice.Count) -> Text {
   plan = plan_file.read(text) catch e { return "{e.line_number else 0}: {e.message}" }
-  report.text(plan, advice.advise(plan, count))
+  samples.report_on(plan, count)
 }
 
 fn plain_answer(text: Str, count: advice.Count) -> Text {

@@ -1,130 +1,163 @@
 // Puts the advice into words.
-import unicode
 import ./advice { Advice, Offer }
 import ./clock { Time }
 import ./conflicts { Conflict }
 import ./graph
 import ./misses { Miss }
+import ./page { Page }
 import ./railway { Call, Plan }
 import ./timing { Timing }
 import ./track { Stay }
 
-pub fn text(plan: Plan, given: Advice) -> Text {
-  var out = heading(plan)
+// Passes the report to `print`, a piece at a time.
+pub fn write<E>(plan: Plan, given: Advice, print: fn([u8]) fails E) fails E {
+  var out = Page.new()
+  add_heading(edit out, plan)
   match given {
     :offers(offers) => {
-      for index, offer in offers { out.add("\n{index + 1}. {describe_offer(plan, offer)}") }
-      out.add("\nTrain graph for timing 1\n{graph.draw(plan, offers[0].calls)}")
+      name_width =
+        page.widest(plan.special.route.map(stage => plan.line.places[stage.place].name[..]))
+      for index, offer in offers {
+        out.add("\n{index + 1}. ")
+        add_offer(edit out, plan, offer, name_width)
+        out.print_if_full(print)
+      }
+
+      out.add("\nTrain graph for timing 1\n")
+      graph.draw(edit out, plan, offers[0].calls, print)
     }
     :misses(nearest) => {
       out.add("\nNo timing works. These are the nearest misses, and none of them is safe to run.\n")
-      for index, miss in nearest { out.add("\n{index + 1}. {describe_miss(plan, miss)}") }
+      for index, miss in nearest {
+        calls = miss.timing.calls(plan.special)
+        out.add("\n{index + 1}. ")
+        add_miss(edit out, plan, miss, calls)
+        for conflict in conflicts.find(plan, calls) {
+          add_conflict(edit out, plan, calls, conflict)
+          out.print_if_full(print)
+        }
+      }
     }
   }
 
-  out
+  out.print(print)
 }
 
 fn minutes(count: Int) -> Text { count.with_noun("minute") }
 
 fn place_name(plan: Plan, call: Call) -> Str { plan.line.places[call.place].name }
 
-fn heading(plan: Plan) -> Text {
+fn add_heading(edit out: Page, plan: Plan) {
   window = plan.special.window
-  departures = (window.latest - window.earliest + 1).with_noun("departure")
-  range = times(window.earliest, window.latest)
-  """
-    {plan.special.name}, against {plan.trains.size.with_noun("regular train")} with a margin of {minutes(plan.margin)}.
-    Tried {departures} ({range}), with waits of up to {minutes(plan.special.max_wait)} at each place.
-
-    """
+  trains = plan.trains.size.with_noun("regular train")
+  out.add("{plan.special.name}, against {trains} with a margin of {minutes(plan.margin)}.\n")
+  out.add("Tried {(window.latest - window.earliest + 1).with_noun("departure")} (")
+  out.add_times(window.earliest, window.latest)
+  out.add("), with waits of up to {minutes(plan.special.max_wait)} at each place.\n")
 }
 
-fn times(from: Time, to: Time) -> Text {
-  if from == to { return clock.text(from) }
-  "{clock.text(from)}-{clock.text(to)}"
-}
-
-fn describe_departure(plan: Plan, chosen: Timing) -> Text {
+fn add_departure(edit out: Page, plan: Plan, chosen: Timing) {
+  out.add("Leave at ")
+  out.add_time(chosen.departure)
   late = chosen.departure - plan.special.window.wanted
-  how = if late == 0 {
-    "as wanted"
+  if late == 0 {
+    out.add(", as wanted")
   } else {
-    "{minutes(late.abs())} {if late > 0 { "late" } else { "early" }}"
+    out.add(", {minutes(late.abs())} {if late > 0 { "late" } else { "early" }}")
   }
-
-  "Leave at {clock.text(chosen.departure)}, {how}"
 }
 
-fn describe_offer(plan: Plan, offer: Offer) -> Text {
+fn add_offer(edit out: Page, plan: Plan, offer: Offer, name_width: Size) {
+  add_departure(edit out, plan, offer.timing)
   waiting = offer.timing.waiting()
-  waits = if waiting == 0 { "no waiting" } else { "{minutes(waiting)} of waiting" }
-  var out = "{describe_departure(plan, offer.timing)}, with {waits}.\n"
-
-  var rows: List<List<Text>> = [["", "arr", "dep"]]
-  for stage, call in offer.calls {
-    arrive = if call.arrive == call.depart { "pass" } else { clock.text(call.arrive) }
-    is_end = stage == 0 or stage == offer.calls.size - 1
-    rows.push([
-      place_name(plan, call),
-      if is_end { clock.text(call.arrive) } else { arrive },
-      clock.text(call.depart),
-      remarks(plan, offer, stage).join(", "),
-    ])
-  }
-
-  for line in unicode.format_table(rows, []).lines() { out.add("   {line.trim_end()}\n") }
-  out
-}
-
-fn remarks(plan: Plan, offer: Offer, stage: Size) -> List<Text> {
-  here = plan.special.route[stage]
-  var notes = List<Text>()
-  if here.stop > 0 { notes.push("stop {here.stop}") }
-  if here.water > 0 { notes.push("water {here.water}") }
-  if offer.timing.waits[stage] > 0 { notes.push("wait {offer.timing.waits[stage]}") }
+  out.add(
+    if waiting == 0 { ", with no waiting.\n" } else { ", with {minutes(waiting)} of waiting.\n" }
+  )
+  out.add_padded("", 3 + name_width)
+  out.add("  arr    dep\n")
 
   var meetings = List<Stay>()
-  conflicts.find_meetings(plan, offer.calls[stage], edit meetings)
-  meetings.dedup_by(visit => visit.train)
-  for visit in meetings { notes.push("meets {plan.trains[visit.train].name}") }
-  notes
+  for stage, call in offer.calls {
+    out.add("   ")
+    out.add_padded(place_name(plan, call), name_width + 2)
+    is_end = stage == 0 or stage == offer.calls.size - 1
+    if is_end or call.arrive < call.depart { out.add_time(call.arrive) } else { out.add("pass ") }
+    out.add("  ")
+    out.add_time(call.depart)
+
+    conflicts.find_meetings(plan, call, edit meetings)
+    meetings.dedup_by(visit => visit.train)
+    add_remarks(edit out, plan, stage, offer.timing.waits[stage], meetings)
+    out.end_line()
+  }
 }
 
-fn describe_miss(plan: Plan, miss: Miss) -> Text {
-  calls = miss.timing.calls(plan.special)
-  var out = describe_departure(plan, miss.timing)
+fn add_remarks(edit out: Page, plan: Plan, stage: Size, wait: Int, meetings: [Stay]) {
+  here = plan.special.route[stage]
+  var separator: Str = "  "
+  for (word, count) in [("stop ", Int(here.stop)), ("water ", Int(here.water)), ("wait ", wait)] {
+    if count == 0 { continue }
+    out.add(replace(edit separator, ", "))
+    out.add(word)
+    out.add_number(count)
+  }
+
+  for visit in meetings {
+    out.add(replace(edit separator, ", "))
+    out.add("meets ")
+    out.add(plan.trains[visit.train].name)
+  }
+}
+
+fn add_miss(edit out: Page, plan: Plan, miss: Miss, calls: [Call]) {
+  add_departure(edit out, plan, miss.timing)
   for stage, wait in miss.timing.waits {
-    if wait > 0 { out.add(", wait {wait} at {place_name(plan, calls[stage])}") }
+    if wait == 0 { continue }
+    out.add(", wait ")
+    out.add_number(wait)
+    out.add(" at ")
+    out.add(place_name(plan, calls[stage]))
   }
 
   out.add(". It overlaps by {minutes(miss.overlap)}, and is blocked by:\n")
-  for conflict in conflicts.find(plan, calls) {
-    out.add("   {describe_conflict(plan, calls, conflict)}\n")
-  }
-
-  out
 }
 
-fn describe_conflict(plan: Plan, ours: [Call], conflict: Conflict) -> Text {
+fn add_conflict(edit out: Page, plan: Plan, ours: [Call], conflict: Conflict) {
   train = plan.trains[conflict.theirs.train]
   call = ours[conflict.stage]
-  theirs = times(conflict.theirs.start, conflict.theirs.end())
+  out.add("   ")
+  out.add(train.name)
   if conflict.kind is :section {
     next = ours[conflict.stage + 1]
-    is_same_way = conflict.theirs.is_up == (next.place < call.place)
-    (from, to) = if is_same_way { (call, next) } else { (next, call) }
-    section = "{place_name(plan, from)} to {place_name(plan, to)}"
-    return "{train.name}, {section} {theirs} (special {times(call.depart, next.arrive)})"
+    section = min(call.place, next.place)
+    out.add(", ")
+    out.add(plan.line.places[section + Int(conflict.theirs.is_up)].name)
+    out.add(" to ")
+    out.add(plan.line.places[section + 1 - Int(conflict.theirs.is_up)].name)
+    add_both_times(edit out, conflict.theirs, call.depart, next.arrive)
+    out.add(")\n")
+    return
   }
 
-  reason = match plan.line.places[call.place].loop_length {
-    none => "there's no loop"
-    some(_) if conflict.kind is :loop_full => "that makes three trains at the loop"
-    some(room) =>
-      "a train of {max(train.length, plan.special.length)} m won't fit the {room} m loop"
+  out.add(", at ")
+  out.add(place_name(plan, call))
+  add_both_times(edit out, conflict.theirs, call.arrive, call.depart)
+  match plan.line.places[call.place].loop_length {
+    none => out.add("): there's no loop\n")
+    some(_) if conflict.kind is :loop_full => out.add("): that makes three trains at the loop\n")
+    some(room) => {
+      out.add("): a train of ")
+      out.add_number(max(train.length, plan.special.length))
+      out.add(" m won't fit the ")
+      out.add_number(room)
+      out.add(" m loop\n")
+    }
   }
+}
 
-  needed = times(call.arrive, call.depart)
-  "{train.name}, at {place_name(plan, call)} {theirs} (special {needed}): {reason}"
+inline fn add_both_times(edit out: Page, theirs: Stay, from: Time, to: Time) {
+  out.add(" ")
+  out.add_times(theirs.start, theirs.end())
+  out.add(" (special ")
+  out.add_times(from, to)
 }

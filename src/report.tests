@@ -1,6 +1,4 @@
-import ./samples { three_places }
-
-fn report_on(plan: Plan) -> Text { text(plan, advice.advise(plan, 1)) }
+import ./samples { report_on, three_places }
 
 const up_train = "train Up length 80; at C 00:03; at B 00:13; at A 00:23"
 const at_midnight = "leave 23:57 window 23:55-23:58; wait 9; stop A 5; water B 2; stop C 0"

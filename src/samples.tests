@@ -1,10 +1,12 @@
 // Plans for the tests to share.
 import sim
+import ./advice
 import ./clock
 import ./plain/plan_file as plain_plan_file
 import ./plain/timetable
 import ./plan_file
 import ./railway { Plan }
+import ./report
 
 // A line from A through B to C, with 10 minutes between them, and a special that's 100 metres long.
 // `middle` is what B has, and a semicolon stands for a new line.
@@ -16,6 +18,12 @@ pub fn three_places(
 ) -> Plan {
   line = "margin {margin}; place A; section 10; place B {middle}; section 10; place C"
   plan_file.read("{line}; {trains}; special Wedding length 100; {special}".replace(";", "\n"))
+}
+
+pub fn report_on(plan: Plan, count: advice.Count = 1) -> Text {
+  var printed = List<u8>()
+  report.write(plan, advice.advise(plan, count), piece => printed.extend(piece))
+  printed.into_text() else panic("a report isn't UTF-8")
 }
 
 // A small plan whose trains all run within the same hour, which is usually the one around midnight.
