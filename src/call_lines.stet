@@ -4,78 +4,99 @@
 import masks
 import ./clock { Minutes, day }
 
-const max_line = 64
+const max_indent = 64
 const max_spelling = 32
 
 // How many bytes `read` may look at, whatever the length of the line.
-pub const lookahead = 2 * max_line
+pub const lookahead = max_indent + max_spelling + 16
+
+// Which way a train is going, in places.
+pub type Step = Int where -1 <= it <= 1
 
 // `size` is that of the whole line, with its line ending.
 pub data CallLine { place: Size, arrive: Minutes, depart: Minutes, size: Size }
 
-// A place's name as it's written, with the space after it. `used` has a bit for each of its bytes,
-// and none if the name is too long or can't be written this way.
-data Spelling { bytes: [u8; max_spelling] = [0; max_spelling], used: u32 = 0 }
+// How a line for one place begins, up to its times.
+data Spelling { bytes: [u8; max_spelling], size: SpellingSize }
+type SpellingSize = u8 where it <= max_spelling
 
-fn Spelling.of(written: Str) -> Spelling {
-  var spelling = Spelling {}
-  if written.size < max_spelling {
-    spelling.bytes[..written.size].copy_from(written)
-    spelling.bytes[written.size] = ' '
-    spelling.used = u32((u64(2) << written.size) - 1)
+// No text begins with this, since it isn't UTF-8.
+const unusable = Spelling { bytes: [0xff; max_spelling], size: 1 }
+
+fn Spelling.of(name: Str, quote: Str) -> Spelling {
+  var spelling = unusable, size = 0
+  for part in ["at ", quote, name, quote, " "] {
+    if size + part.size > max_spelling { return unusable }
+    spelling.bytes[size..size + part.size].copy_from(part)
+    size += part.size
   }
 
-  spelling
+  Spelling { ..spelling, size: u8(size) }
 }
 
 inline fn Spelling.begins(self, text: [u8]) -> Bool {
   require text.size == max_spelling
 
-  differences = masks.bitmask_x32(k => text[k] != @bytes[k])
-  (differences & @used) == 0 and @used != 0
+  masks.bitmask_x32(k => text[k] != @bytes[k]).trailing_zeros() >= @size
 }
 
-// Each place's spelling without quotes, and then with them.
-pub type Places { spellings: List<[Spelling; 2]> }
+// A name may be written with quotes or without. `usual` has the way that each last was.
+pub type Places { usual: List<Spelling>, other: List<Spelling> }
 
-pub fn Places.new() -> Places { Places { spellings: [] } }
+pub fn Places.new() -> Places { Places { usual: [], other: [] } }
 
 pub fn Places.add(edit self, name: Str) {
   needs_quotes = name.has(' ') or name.starts_with("#") or name.starts_with("\"")
-  @spellings.push([
-    if needs_quotes { Spelling {} } else { Spelling.of(name) },
-    if name.has('"') { Spelling {} } else { Spelling.of("\"{name}\"") },
-  ])
+  quoted = if name.has('"') { unusable } else { Spelling.of(name, "\"") }
+  @usual.push(if needs_quotes { quoted } else { Spelling.of(name, "") })
+  @other.push(quoted)
 }
 
-// Reads the line that `text` begins with. `likely` is the place to try first.
-pub inline fn Places.read(self, text: [u8], likely: Int) -> CallLine? {
+// Reads the line that `text` begins with, which has to be UTF-8. It's probably for the place that's
+// `step` along from `previous`.
+pub inline fn Places.read(edit self, text: [u8], previous: Size, step: Step) -> CallLine? {
   require text.size == lookahead
 
-  end = masks.first_set_bit(masks.bitmask_x64(k => text[k] == '\n'))
-  indent = masks.first_set_bit(~masks.bitmask_x64(k => (text[k] == ' ') | (text[k] == '\t')))
-  if end == max_line or indent >= end { return none }
-  if (text.load_le32(indent) & 0xff_ffff) != at_keyword { return none }
+  var indent = 0
+  while text[indent] is ' ' | '\t' {
+    if indent == max_indent { return none }
+    indent += 1
+  }
 
-  name = text[indent + 3..indent + 3 + max_spelling]
-  style = Int(name[0] == '"')
-  place = if @spellings.get(likely) is some(known) and known[style].begins(name) {
-    likely
+  rest = text[indent..indent + max_spelling]
+  place = if @is_at(previous + step, rest) {
+    previous + step
+  } else if @is_at(previous - step, rest) {
+    previous - step
   } else {
-    try @spellings.find_where(other => other[style].begins(name))
+    try @find(rest)
   }
 
   // A single time is read twice, as both the arrival and the departure.
-  first = indent + 3 + @spellings[place][style].used.count_ones()
+  first = indent + @usual[place].size
   last = first + 6 * Int(text[first + 5] == '-')
-  if last + 5 + Int(text[last + 5] == '\r') != end { return none }
   arrive = try read_time(text.load_le64(first))
   depart = try read_time(text.load_le64(last))
-  CallLine { place, arrive, depart, size: end + 1 }
+  if text[last + 5] == '\n' { return CallLine { place, arrive, depart, size: last + 6 } }
+  if text[last + 5] != '\r' or text[last + 6] != '\n' { return none }
+  CallLine { place, arrive, depart, size: last + 7 }
 }
 
-// Its first byte is in the lowest bits.
-const at_keyword: u32 = "at \n".bytes.load_le32(0) & 0xff_ffff
+inline fn Places.is_at(self, place: Int, text: [u8]) -> Bool {
+  require text.size == max_spelling
+
+  @usual.get(place) is some(spelling) and spelling.begins(text)
+}
+
+inline fn Places.find(edit self, text: [u8]) -> Size? {
+  require text.size == max_spelling
+
+  if text[0] != 'a' { return none }
+  if @usual.find_where(spelling => spelling.begins(text)) is some(place) { return place }
+  place = try @other.find_where(spelling => spelling.begins(text))
+  swap(edit @usual[place], edit @other[place])
+  place
+}
 
 // Reads HH:MM from the first five bytes.
 inline fn read_time(bytes: u64) -> Minutes? {

@@ -1,11 +1,11 @@
 import ./fields
 
-const names: List<Text> = ["Ash", "Birch Halt", "Ash\"", "#1", "Ashwell", "x".repeat(31)]
+const names: List<Text> = ["Ash", "Birch Halt", "Ash\"", "#1", "Ashwell", "x".repeat(28)]
 
-fn quickly(line: [u8], likely: Int = 0) -> CallLine? {
+fn quickly(line: [u8], previous: Size = 0) -> CallLine? {
   var places = Places.new()
   for name in names { places.add(name) }
-  places.read(concat([line, "\n", "10:00\n".repeat(lookahead)])[..lookahead], likely)
+  places.read(concat([line, "\n", "10:00\n".repeat(lookahead)])[..lookahead], previous, 1)
 }
 
 fn by_words(line: [u8]) -> CallLine? {
@@ -26,12 +26,12 @@ const usual: List<Text> = [
   "\tat Ash\" 00:00-00:01\r",
   "at \"#1\" 20:00\r",
   "at \"Ashwell\" 12:34",
-  "at {"x".repeat(31)} 01:00-02:00",
+  "at {"x".repeat(28)} 01:00-02:00",
 ]
 
 test "the usual lines are read, whichever place was expected" {
   line = usual[each(0..usual.size)]
-  expect quickly(line, each(-1, 0, 4, 6)) is some(call) and call == by_words(line)
+  expect quickly(line, each(0, 1, 3, 5)) is some(call) and call == by_words(line)
 }
 
 test "a line with any byte changed is read as its words are, or not at all" {
@@ -40,6 +40,7 @@ test "a line with any byte changed is read as its words are, or not at all" {
     for byte in 0..=255 {
       var changed = copy line.bytes
       changed[at] = u8(byte)
+      if changed.utf8() is none { continue }
       if quickly(changed) is some(call) { expect call == by_words(changed.cut('\n').0) }
     }
   }

@@ -1,6 +1,6 @@
 // Reads the planner's file. README.md describes its format.
 import hint
-import ./call_lines
+import ./call_lines { Step }
 import ./clock { Minutes }
 import ./fields { Mistake, mistake }
 import ./railway { Line, Metres, Place, Plan, Section, Special, Stage, Train, Window }
@@ -23,7 +23,8 @@ table Statement | form: Str {
   water         | "water PLACE MINUTES"
 }
 
-data LastCall { place: Size, depart: Minutes }
+// Where the latest train has got to, and which way it was going.
+data Journey { place: Size, step: Step, depart: Minutes, elapsed: Minutes }
 
 // The part of a plan that has been read so far.
 pub type Draft {
@@ -35,10 +36,9 @@ pub type Draft {
   trains: List<Train> = [],
   visits: List<Track> = [],
   runs: List<Track> = [],
-  last_call: LastCall? = none,  // the latest train's
-  likely_place: Int = 0,        // the next along, if the latest train doesn't turn back
-  timeless: Size? = none,       // the first train that was left with no times
-  is_in_train: Bool = false,    // whether the last statement was a train or one of its times
+  journey: Journey? = none,
+  timeless: Size? = none,     // the first train that was left with no times
+  is_in_train: Bool = false,  // whether the last statement was a train or one of its times
   special: (Text, Metres)? = none,
   window: Window? = none,
   max_wait: Minutes? = none,
@@ -71,18 +71,28 @@ pub fn Draft.finish(take self) -> Plan {
 simd fn Draft.add_each_line(edit self, text: Str) {
   var at: Size = 0
   while at < text.size {
+    if @is_in_train { at = @add_usual_calls(text, at) }
+    if at == text.size { break }
+
     @lines_read += 1
-    if text.bytes.slice(at, at + call_lines.lookahead) is some(ahead)
-        and @spelled.read(ahead, @likely_place) is some(call)
-        and @is_in_train {
-      @add_call(call.place, call.arrive, call.depart)
-      at += call.size
-    } else {
-      end = at + text.bytes[at..].find_or_end('\n')
-      if end > at { @add(fields.split(text[at..end])) }
-      at = end + 1
-    }
+    end = at + text.bytes[at..].find_or_end('\n')
+    if end > at { @add(fields.split(text[at..end])) }
+    at = end + 1
   }
+}
+
+// Returns where the first line that it couldn't read begins.
+inline fn Draft.add_usual_calls(edit self, text: [u8], from: Size) -> Size {
+  var at = from, journey = @journey
+  while text.slice(at, at + call_lines.lookahead) is some(ahead) {
+    call = @spelled.read(ahead, journey?.place else 0, journey?.step else 1) else break
+    @lines_read += 1
+    journey = @add_call(journey, call.place, call.arrive, call.depart)
+    at += call.size
+  }
+
+  @journey = journey
+  at
 }
 
 fn Draft.add(edit self, words: [Str]) {
@@ -99,7 +109,7 @@ fn Draft.add(edit self, words: [Str]) {
       place = @find_place(name)
       if not @is_in_train { fail mistake("an 'at' has to follow its train") }
       (arrive, depart) = fields.time_range(times)
-      @add_call(place, arrive, depart)
+      @journey = @add_call(@journey, place, arrive, depart)
     }
     ["special", name, "length", length] => {
       set_once(edit @special, :special, (fields.name(name), fields.metres(length)))
@@ -156,38 +166,46 @@ fn Draft.add_train(edit self, name: Str, length: Metres) {
 }
 
 fn Draft.end_train(edit self) {
-  if @last_call is none and @timeless is none { @timeless = Size.of(@trains.size - 1) }
-  @last_call = none
+  if @journey.take() is some(journey) {
+    edit train = @trains[@trains.size - 1]
+    train.last = train.first + journey.elapsed
+  } else if @timeless is none {
+    @timeless = Size.of(@trains.size - 1)
+  }
 }
 
 // A time that's earlier than the one before it is on the next day.
-inline fn Draft.add_call(edit self, place: Size, arrive: Minutes, depart: Minutes) {
-  number = @trains.size - 1
-  edit train = @trains[number]
+inline fn Draft.add_call(
+  edit self,
+  so_far: Journey?,
+  place: Size,
+  arrive: Minutes,
+  depart: Minutes,
+) -> Journey {
+  train = @trains.size - 1
   stand = clock.minutes_until(arrive, depart)
-  if @last_call is some(previous) {
-    run = clock.minutes_until(previous.depart, arrive)
-    step = place - previous.place
-    if step.abs() != 1 or run == 0 { fail impossible_run(@line, previous.place, place) }
-    train.last += run + stand
-    if train.last - train.first >= clock.day {
-      fail mistake("{train.name} would run for a day or more: are its times in order?")
-    }
-
-    @runs[min(previous.place, place)].add(Stay {
-      train: number,
-      start: previous.depart,
-      length: run,
-      is_up: step < 0,
-    })
-
-    @likely_place = place + step
-  } else {
-    (train.first, train.last) = (arrive, arrive + stand)
+  @visits[place].add(Stay { train, start: arrive, length: stand })
+  some(previous) = so_far else {
+    @trains[train].first = arrive
+    return Journey { place, step: 1, depart, elapsed: stand }
   }
 
-  @visits[place].add(Stay { train: number, start: arrive, length: stand })
-  @last_call = LastCall { place, depart }
+  run = clock.minutes_until(previous.depart, arrive)
+  step = place - previous.place
+  if step.abs() != 1 or run == 0 { fail impossible_run(@line, previous.place, place) }
+  elapsed = previous.elapsed + run + stand
+  if elapsed >= clock.day {
+    fail mistake("{@trains[train].name} would run for a day or more: are its times in order?")
+  }
+
+  @runs[min(previous.place, place)].add(Stay {
+    train,
+    start: previous.depart,
+    length: run,
+    is_up: step < 0,
+  })
+
+  Journey { place, step, depart, elapsed }
 }
 
 fn impossible_run(line: Line, from_place: Size, to_place: Size) -> Mistake {
