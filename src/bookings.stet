@@ -5,7 +5,7 @@
 import ./clock { Minutes, day }
 import ./railway { Metres, Plan }
 import ./spans { Booked }
-import ./track { Length, Stay, Track }
+import ./track { Block, Length, Stay, Track }
 
 // Most track is booked by its own stays. But a train that the special may pass doesn't book a loop,
 // until a second train fills it. So a place whose loop holds the special has a track here instead.
@@ -42,26 +42,38 @@ simd fn book_loop(plan: Plan, visits: Track, room: Metres) -> Track {
   var train = -1, first: Minutes = 0, counted: Length = 0
   margin = place_margin(plan)
   for block in visits.blocks {
+    // Which trains fit can't be predicted, so they're sorted out with a mask and not a branch.
+    var fitting: u64 = 0
     for lane in 0..block.size {
-      visit = block.value.stay(lane)
-      length = min(visit.length + margin, day)
-      if plan.trains[visit.train].length > room {
-        booked.add(Stay { train: 0, start: visit.start, length })
-      } else if visit.train != train {
-        (train, first, counted) = (visit.train, visit.start, length)
-        crowd.add(visit.start, length)
-      } else {
-        // A train that comes back within the margin of its own last visit is still one train.
-        since = clock.time_of_day(visit.start - first)
-        from = max(since, counted)
-        counted = min(since + length, day)
-        crowd.add(clock.time_of_day(first + from), max(counted - from, 0))
-      }
+      fitting |= u64(Int(plan.trains[block.value.stay(lane).train].length <= room)) << lane
     }
+
+    each_stay(block.value, ((u64(1) << block.size) - 1) ^ fitting, visit => {
+      booked.add(Stay { train: 0, start: visit.start, length: min(visit.length + margin, day) })
+    })
+
+    each_stay(block.value, fitting, visit => {
+      // A train that comes back within the margin of its own last visit is still one train. So its
+      // minutes are counted from its first visit, and those that are already in are left out.
+      is_back = Int(visit.train == train)
+      since = is_back * clock.minutes_until(first, visit.start)
+      skipped = max(is_back * counted - since, 0)
+      counted = min(since + visit.length + margin, day)
+      (train, first) = (visit.train, visit.start + is_back * (first - visit.start))
+      crowd.add(clock.later(visit.start, skipped), max(counted - since - skipped, 0))
+    })
   }
 
   crowd.book_full_spans(edit booked)
   booked
+}
+
+inline fn each_stay(block: Block, lanes: u64, handle: fn(Stay)) {
+  var left = u32(lanes)
+  while left != 0 {
+    handle(block.stay(left.trailing_zeros()))
+    left &= left - 1
+  }
 }
 
 const word_bits = 32
@@ -88,20 +100,33 @@ inline fn Crowd.add_bits(edit self, word: Int, bits: u64) {
 }
 
 inline fn Crowd.book_full_spans(self, edit booked: Track) {
-  var start: Minutes = 0, was_full: u64 = 0
-  for word in 0..words {
-    before = if word == 0 { words - 1 } else { word - 1 }
-    spilled = (@twice[before] >> word_bits) | ((@once[before] >> word_bits) & @once[word])
-    full = (@twice[word] | spilled) & 0xffff_ffff
-
-    var changes = (full ^ ((full << 1) | was_full)) & 0xffff_ffff
-    while changes != 0 {
-      minute = word * word_bits + changes.trailing_zeros()
-      if was_full == 1 { booked.add(Stay { train: 0, start, length: minute - start }) }
-      (start, was_full) = (minute, was_full ^ 1)
-      changes &= changes - 1
-    }
+  // A bit for each minute in which the loop becomes full or stops being so, and one for each word
+  // that has any. An extra word ends a span at midnight.
+  var changes = [u32(0); words + 1], busy: u64 = 0, was_full: u64 = 0
+  for word in 0..=words {
+    full = if word < words { @full_minutes(word) } else { 0 }
+    changes[word] = u32((full ^ ((full << 1) | was_full)) & 0xffff_ffff)
+    busy |= u64(Int(changes[word] != 0)) << word
+    was_full = full >> (word_bits - 1)
   }
 
-  if was_full == 1 { booked.add(Stay { train: 0, start, length: day - start }) }
+  while busy != 0 {
+    start = take_first_change(edit changes, edit busy)
+    end = take_first_change(edit changes, edit busy)
+    booked.add(Stay { train: 0, start, length: end - start })
+  }
+}
+
+inline fn Crowd.full_minutes(self, word: Int) -> u64 {
+  before = if word == 0 { words - 1 } else { word - 1 }
+  spilled = (@twice[before] >> word_bits) | ((@once[before] >> word_bits) & @once[word])
+  (@twice[word] | spilled) & 0xffff_ffff
+}
+
+inline fn take_first_change(edit changes: [u32; words + 1], edit busy: u64) -> Int {
+  word = busy.trailing_zeros()
+  bits = changes[word]
+  changes[word] = bits & (bits - 1)
+  busy &= busy - u64(Int(changes[word] == 0))
+  word * word_bits + bits.trailing_zeros()
 }

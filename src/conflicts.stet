@@ -48,7 +48,7 @@ pub inline fn each_near(used: Track, from: Time, to: Time, gap: Minutes, found: 
 }
 
 // Replaces `found` with those stays.
-pub simd fn find_near(used: Track, from: Time, to: Time, gap: Minutes, edit found: List<Stay>) {
+pub inline fn find_near(used: Track, from: Time, to: Time, gap: Minutes, edit found: List<Stay>) {
   found.clear()
   each_near(used, from, to, gap, stay => found.push(stay))
 }
@@ -57,17 +57,17 @@ pub simd fn find_near(used: Track, from: Time, to: Time, gap: Minutes, edit foun
 fn gap_at_places(plan: Plan) -> Minutes { max(plan.margin, 1) }
 
 // Replaces `found` with the visits that are close enough to our call to count as meetings.
-pub fn find_meetings(plan: Plan, ours: Call, edit found: List<Stay>) {
+pub inline fn find_meetings(plan: Plan, ours: Call, edit found: List<Stay>) {
   find_near(plan.visits[ours.place], ours.arrive, ours.depart, gap_at_places(plan), edit found)
 }
 
 // Replaces `found` with the runs that are within the margin of ours, from one call to the next.
-pub fn find_blocking_runs(plan: Plan, leave: Call, reach: Call, edit found: List<Stay>) {
+inline fn find_blocking_runs(plan: Plan, leave: Call, reach: Call, edit found: List<Stay>) {
   section = min(leave.place, reach.place)
   find_near(plan.runs[section], leave.depart, reach.arrive, plan.margin, edit found)
 }
 
-fn loop_holds(plan: Plan, place: Size, length: Metres) -> Bool {
+pub fn loop_holds(plan: Plan, place: Size, length: Metres) -> Bool {
   plan.line.places[place].loop_length is some(room) and length <= room
 }
 
@@ -104,7 +104,7 @@ spec fn lists(found: [Conflict], stage: Int, theirs: Stay) -> Bool {
 
 // Lists all the conflicts of a special that makes these calls, stage by stage. Those at one stage
 // are in the order of the timetable.
-pub fn find(plan: Plan, ours: [Call]) -> List<Conflict> {
+pub simd fn find(plan: Plan, ours: [Call]) -> List<Conflict> {
   tested claim result.is_empty() == rules.is_safe(plan, ours)
 
   // No train is blamed wrongly, and none is left out.
@@ -114,6 +114,9 @@ pub fn find(plan: Plan, ours: [Call]) -> List<Conflict> {
   }
 
   var found = List<Conflict>(), meetings = List<Stay>(), runs = List<Stay>()
+  found.reserve(ours.size)
+  meetings.reserve(track.lanes)
+  runs.reserve(track.lanes)
   for stage, call in ours {
     find_meetings(plan, call, edit meetings)
     runs.clear()

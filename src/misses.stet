@@ -1,9 +1,11 @@
 // Chooses the nearest misses. Of those that the same trains block, only the nearest is kept.
+import ./bookings
 import ./clock { Minutes, Time }
 import ./conflicts
 import ./course { Leg }
 import ./railway { Call, Plan }
 import ./search { Choices }
+import ./spans
 import ./timing { Timing }
 import ./track { Stay }
 
@@ -114,6 +116,7 @@ simd fn Trail.follow(edit self, plan: Plan, legs: [Leg], choices: Choices, depar
   words = @words
   for stage in reverse 0..min(changed, legs.size) {
     leg = legs[stage]
+    waited = @shifts[stage + 1] - @shifts[stage]
     ours = Call {
       place: plan.special.route[stage].place,
       arrive: leg.arrive + @shifts[stage],
@@ -129,10 +132,17 @@ simd fn Trail.follow(edit self, plan: Plan, legs: [Leg], choices: Choices, depar
       })
     }
 
-    conflicts.find_meetings(plan, ours, edit @meetings)
-    for visit in @meetings {
-      if conflicts.fault_in_meeting(plan, ours, visit, @meetings) is not none {
+    if not conflicts.loop_holds(plan, ours.place, plan.special.length) {
+      gap = bookings.place_margin(plan)
+      conflicts.each_near(plan.visits[ours.place], ours.arrive, ours.depart, gap, visit => {
         include(edit blockers, visit.train)
+      })
+    } else if spans.room(leg.place, ours.arrive, leg.stay + waited) is :blocked(_) {
+      conflicts.find_meetings(plan, ours, edit @meetings)
+      for visit in @meetings {
+        if conflicts.fault_in_meeting(plan, ours, visit, @meetings) is not none {
+          include(edit blockers, visit.train)
+        }
       }
     }
   }

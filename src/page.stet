@@ -45,10 +45,12 @@ pub inline fn Page.add_time(edit self, time: Time) { @add(digits(time).le_bytes(
 // Adds a range such as 10:00-10:05, or one time if they're the same.
 pub inline fn Page.add_times(edit self, from: Time, to: Time) {
   // Which it is can't be predicted, so both are written and the second may be taken off again.
+  var range = [u8(0); 16]
+  (first, second) = (digits(from), digits(to))
+  range.store_le64(0, first | (u64('-') << 40) | ((second & 0xffff) << 48))
+  range.store_le64(8, second >> 16)
   start = @bytes.size
-  @bytes.put_le64(digits(from) | (u64('-') << 40))
-  @bytes.put_le64(0)
-  @bytes.store_le64(start + 6, digits(to))
+  @add(range)
   @bytes.truncate(start + 5 + 6 * Int(from != to))
 }
 

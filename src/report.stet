@@ -67,7 +67,7 @@ fn add_departure(edit out: Page, plan: Plan, chosen: Timing) {
   }
 }
 
-fn add_offer(edit out: Page, plan: Plan, offer: Offer, name_width: Size) {
+simd fn add_offer(edit out: Page, plan: Plan, offer: Offer, name_width: Size) {
   add_departure(edit out, plan, offer.timing)
   waiting = offer.timing.waiting()
   out.add(

@@ -46,7 +46,7 @@ type Sheet {
   // The least overlap from here to the end, for each shift, less what it is with a shift of 0 and
   // no waits. It also includes the minutes that this place is booked up to the arrival, so it's
   // greater by `daily` on each later day.
-  least: [Row; rows] = [[0; columns]; rows],
+  least: [i32; day] = [0; day],
   daily: i32 = 0,
 }
 
@@ -107,32 +107,50 @@ inline fn Sheet.add_booked_until(edit self, booked: Booked, offset: Time, weight
   }
 }
 
-// Makes a key for leaving at each shift, by adding up the bends twice, and then clears them.
-inline fn Sheet.make_keys(edit self, edit keys: [Row]) {
-  require keys.size >= rows
+// The running totals at the top of each column, and at the end of the day.
+data Edges {
+  slopes: [i32; columns + 1] = [0; columns + 1],
+  sums: [i32; columns + 1] = [0; columns + 1],
+}
 
+inline fn Sheet.column_edges(self) -> Edges {
   var slopes = [i32(0); columns], sums = [i32(0); columns]
   for row in 0..rows {
     for k in 0..columns { slopes[k] += @bends[row * columns + k] }
     for k in 0..columns { sums[k] += slopes[k] }
   }
 
-  // Each column carries on from the one before. The extra slope of 1 counts the rows.
-  var slope = i32(0), sum = i32(0)
+  var edges = Edges {}
   for k in 0..columns {
-    (next_slope, next_sum) = (slope + slopes[k], sum + slope * rows + sums[k])
-    (slopes[k], sums[k]) = (slope + 1, sum)
-    (slope, sum) = (next_slope, next_sum)
+    (edges.slopes[k + 1], edges.sums[k + 1]) = (slopes[k], sums[k])
   }
 
+  // Each column carries on from the one before.
+  var slope = i32(0), sum = i32(0)
+  for k in 1..=columns {
+    (slope, sum) = (slope + edges.slopes[k], sum + slope * rows + edges.sums[k])
+    (edges.slopes[k], edges.sums[k]) = (slope, sum)
+  }
+
+  edges
+}
+
+// Makes a key for leaving at each shift, by adding up the bends twice, and then clears them.
+inline fn Sheet.make_keys(edit self, edit keys: [Row]) {
+  require keys.size >= rows
+
+  edges = @column_edges()
+  var slopes = [i32(0); columns], sums = [i32(0); columns]
+  for k in 0..columns { slopes[k] = edges.slopes[k] + 1 }  // The extra slope counts the rows.
+  for k in 0..columns { sums[k] = edges.sums[k] - slopes[k] }
   for row in 0..rows {
-    for k in 0..columns { keys[row][k] = sums[k] + @least[row][k] }
-    for k in 0..columns { slopes[k] += @bends[row * columns + k] }
     for k in 0..columns { sums[k] += slopes[k] }
+    for k in 0..columns { keys[row][k] = sums[k] + @least[row * columns + k] }
+    for k in 0..columns { slopes[k] += @bends[row * columns + k] }
     for k in 0..columns { @bends[row * columns + k] = 0 }
   }
 
-  @daily += sum
+  @daily += edges.sums[columns]
   var later = [i32(rows); columns]
   later[columns - 1] += @daily
   for row in rows..keys.size {
@@ -154,15 +172,16 @@ inline fn Sheet.choose_waits(edit self, keys: [Row], longest: Minutes, edit targ
     for row in end..first + longest + 1 { best = lesser(best, keys[row]) }
     for row in reverse first..end {
       best = lesser(best, keys[row])
-      @least[row] = best
+      for k in 0..columns { @least[row * columns + k] = best[k] }
     }
 
     best = [i32.max_value(); columns]
     for row in first..end {
       best = lesser(best, keys[row + longest])
-      chosen = lesser(best, @least[row])
+      var chosen = [i32(0); columns]
+      for k in 0..columns { chosen[k] = min(best[k], @least[row * columns + k]) }
       for k in 0..columns { targets[row * columns + k] = u8(chosen[k] & (unit - 1)) }
-      for k in 0..columns { @least[row][k] = chosen[k] & -unit }
+      for k in 0..columns { @least[row * columns + k] = chosen[k] & -unit }
     }
   }
 }

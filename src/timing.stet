@@ -23,6 +23,7 @@ pub fn Timing.calls(self, special: Special) -> List<Call> {
   claim if @is_allowed(special) { rules.is_drivable(special, result) }
 
   var calls = List<Call>(), now = @departure - special.route[0].stand()
+  calls.reserve_exact(special.route.size)
   for index, stage in special.route {
     invariant now
       == if index == 0 { @departure - special.route[0].stand() } else { calls[index - 1].depart }

@@ -53,6 +53,7 @@ pub inline fn Track.add(edit self, stay: Stay) {
 
 fn Track.add_in_new_block(edit self, stay: Stay) {
   hint.no_inline()
+  if @blocks.is_empty() { @blocks.reserve_exact(8) }
   @blocks.push(Box.of(Block { first_train: stay.train }))
   @blocks[@blocks.size - 1].value.put(stay, 0)
 }
