@@ -1,4 +1,4 @@
-// Chooses what to tell the planner. The search proposes timings, and the plain check decides.
+// Chooses what to tell the planner. The search proposes timings, and the check decides.
 import ./bookings
 import ./clock
 import ./conflicts
@@ -22,7 +22,7 @@ spec fn is_sound(plan: Plan, offer: Offer) -> Bool {
 
 // Returns up to `count` workable timings, or if there are none, up to `count` nearest misses.
 pub fn advise(plan: Plan, count: Count) -> Advice {
-  tested claim if result is :offers(offers) {
+  claim if result is :offers(offers) {
     every offer in offers { is_sound(plan, offer) }
   }
 
@@ -34,6 +34,9 @@ pub fn advise(plan: Plan, count: Count) -> Advice {
 }
 
 fn best_offers(plan: Plan, take workable: List<Timing>, count: Count) -> List<Offer> {
+  proved require every chosen in workable { chosen.is_allowed(plan.special) }
+  claim every offer in result { is_sound(plan, offer) }
+
   workable.sort_by(chosen => chosen.rank(plan.special))
   workable.truncate(count)
 

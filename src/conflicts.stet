@@ -19,7 +19,27 @@ pub data Conflict { kind: Kind, stage: Size, theirs: Stay }
 // then.
 data Probe { last: i16, reach: i16 } where 0 <= last < day and -day <= reach <= day
 
+spec fn Probe.catches(self, theirs: Stay) -> Bool {
+  (@last - theirs.start).floor_mod(day) < theirs.length + @reach
+}
+
+proof fn latest_run_decides(from: Time, to: Time, gap: Minutes, theirs: Stay) {
+  spec since = (to + gap - 1 - theirs.start).floor_mod(day)
+  claim rules.is_near(from, to, theirs, gap) == (since < theirs.length + to - from + 2 * gap - 1)
+
+  spec days = (to + gap - 1 - theirs.start).floor_div(day)
+  prove if since < theirs.length + to - from + 2 * gap - 1 {
+    not rules.is_clear(from, to, theirs.start, theirs.start + theirs.length, gap, days)
+  }
+}
+
 inline fn Probe.new(from: Time, to: Time, gap: Minutes) -> Probe {
+  claim every theirs: Stay {
+    result.catches(theirs) == rules.is_near(from, to, theirs, gap)
+  } by {
+    latest_run_decides(from, to, gap, theirs)
+  }
+
   Probe {
     last: i16(clock.time_of_day(to + gap - 1)),
     reach: i16((to - from + 2 * gap - 1).clamp(-day, day)),
@@ -27,7 +47,11 @@ inline fn Probe.new(from: Time, to: Time, gap: Minutes) -> Probe {
 }
 
 // Returns a bit for each lane whose stay is too close.
-inline fn Probe.close_lanes(self, block: Block) -> u32 {
+inline fn Probe.close_lanes(self, block: Block) -> u64 {
+  claim every k in 0..64 {
+    has_bit(result, k) == (k < block.size and @catches(block.stay(k)))
+  }
+
   masks.bitmask_x32(lane => {
     offset = @last - block.starts[lane]
     since = if offset < 0 { offset + day } else { offset }
@@ -41,16 +65,54 @@ pub inline fn each_near(used: Track, from: Time, to: Time, gap: Minutes, found: 
   for block in used.blocks {
     var close = probe.close_lanes(block.value)
     while close != 0 {
-      found(block.value.stay(close.trailing_zeros()))
-      close &= close - 1
+      found(block.value.stay(masks.first_set_bit(close)))
+      close = masks.clear_first_set_bit(close)
     }
   }
 }
 
 // Replaces `found` with those stays.
 pub inline fn find_near(used: Track, from: Time, to: Time, gap: Minutes, edit found: List<Stay>) {
+  claim every stay: Stay {
+    found.has(stay) == (used.has(stay) and rules.is_near(from, to, stay, gap))
+  }
+
   found.clear()
-  each_near(used, from, to, gap, stay => found.push(stay))
+  probe = Probe.new(from, to, gap)
+  for done, block in used.blocks {
+    invariant every stay: Stay {
+      found.has(stay)
+        == (probe.catches(stay) and any b in 0..done { used.blocks[b].value.has(stay) })
+    }
+
+    probe.add_close_stays(block.value, edit found)
+  }
+}
+
+inline fn Probe.add_close_stays(self, block: Block, edit found: List<Stay>) {
+  claim every stay: Stay {
+    found.has(stay) == ((old found).has(stay) or (block.has(stay) and @catches(stay)))
+  }
+
+  var close = @close_lanes(block)
+  spec var next = 0
+  while close != 0 {
+    invariant 0 <= next <= block.size
+    invariant every k in 0..64 {
+      has_bit(close, k) == (next <= k < block.size and @catches(block.stay(k)))
+    }
+
+    invariant every stay: Stay {
+      found.has(stay)
+        == ((old found).has(stay)
+          or (@catches(stay) and any k in 0..next { block.stay(k) == stay }))
+    }
+
+    lane = masks.first_set_bit(close)
+    found.push(block.stay(lane))
+    close = masks.clear_first_set_bit(close)
+    spec next = lane + 1
+  }
 }
 
 // Two trains that are at a place in the same minute meet there, even with no margin.
@@ -58,11 +120,23 @@ fn gap_at_places(plan: Plan) -> Minutes { max(plan.margin, 1) }
 
 // Replaces `found` with the visits that are close enough to our call to count as meetings.
 pub inline fn find_meetings(plan: Plan, ours: Call, edit found: List<Stay>) {
+  claim every visit: Stay { found.has(visit) == rules.meet(plan, ours, visit) }
+
   find_near(plan.visits[ours.place], ours.arrive, ours.depart, gap_at_places(plan), edit found)
 }
 
-// Replaces `found` with the runs that are within the margin of ours, from one call to the next.
-inline fn find_blocking_runs(plan: Plan, leave: Call, reach: Call, edit found: List<Stay>) {
+// Replaces `found` with the runs that are within the margin of ours after this stage.
+inline fn find_blocking_runs(plan: Plan, ours: [Call], stage: Size, edit found: List<Stay>) {
+  claim every run: Stay {
+    found.has(run) == rules.share_section(plan, ours, stage, run)
+  }
+
+  if stage + 1 >= ours.size {
+    found.clear()
+    return
+  }
+
+  (leave, reach) = (ours[stage], ours[stage + 1])
   section = min(leave.place, reach.place)
   find_near(plan.runs[section], leave.depart, reach.arrive, plan.margin, edit found)
 }
@@ -77,20 +151,54 @@ inline fn is_there(visit: Stay, minute: Minutes, gap: Minutes) -> Bool {
 }
 
 // If three trains are ever at a place together, they are as the last of them arrives.
-inline fn are_all_there(ours: Call, one: Stay, other: Stay, gap: Minutes) -> Bool {
+inline fn are_all_there(plan: Plan, ours: Call, one: Stay, other: Stay) -> Bool {
+  claim result == rules.are_together(plan, ours, one, other)
+
+  gap = gap_at_places(plan)
   start = clock.time_of_day(ours.arrive)
   held = ours.depart + gap - ours.arrive
-  (is_there(one, start, gap) & is_there(other, start, gap))
-    | ((minutes_until(start, one.start) < held) & is_there(other, one.start, gap))
-    | ((minutes_until(start, other.start) < held) & is_there(one, other.start, gap))
+  (until_one, until_other) = (minutes_until(start, one.start), minutes_until(start, other.start))
+  with_ours = is_there(one, start, gap) & is_there(other, start, gap)
+  with_one = (until_one < held) & is_there(other, one.start, gap)
+  with_other = (until_other < held) & is_there(one, other.start, gap)
+
+  prove if with_ours { are_there(plan, one, other, ours.arrive) }
+  prove if with_one { are_there(plan, one, other, ours.arrive + until_one) }
+  prove if with_other { are_there(plan, one, other, ours.arrive + until_other) }
+  with_ours | with_one | with_other
+}
+
+spec fn are_there(plan: Plan, one: Stay, other: Stay, minute: Int) -> Bool {
+  rules.takes_road(plan, one, minute) and rules.takes_road(plan, other, minute)
+}
+
+// A train that's there at the same time as the special is one that it meets.
+proof fn company_is_met(plan: Plan, ours: Call, one: Stay, other: Stay) {
+  claim if rules.are_together(plan, ours, one, other) {
+    rules.is_near(ours.arrive, ours.depart, other, rules.place_gap(plan))
+  }
+
+  latest_run_decides(ours.arrive, ours.depart, rules.place_gap(plan), other)
 }
 
 // Says what's wrong, if anything, with one of the meetings that we have at a call.
 pub inline fn fault_in_meeting(plan: Plan, ours: Call, theirs: Stay, meetings: [Stay]) -> Kind? {
+  proved require meetings.has(theirs)
+  proved require every visit: Stay { meetings.has(visit) == rules.meet(plan, ours, visit) }
+  claim (result is not none) == rules.meet_badly(plan, ours, theirs)
+
+  prove every other: Stay {
+    if rules.is_visit(plan, ours.place, other) and rules.are_together(plan, ours, theirs, other) {
+      meetings.has(other)
+    }
+  } by {
+    company_is_met(plan, ours, theirs, other)
+  }
+
   longer = max(plan.special.length, plan.trains[theirs.train].length)
   if not loop_holds(plan, ours.place, longer) { return :no_room }
   for other in meetings {
-    if other.train != theirs.train and are_all_there(ours, theirs, other, gap_at_places(plan)) {
+    if other.train != theirs.train and are_all_there(plan, ours, theirs, other) {
       return :loop_full
     }
   }
@@ -105,11 +213,11 @@ spec fn lists(found: [Conflict], stage: Int, theirs: Stay) -> Bool {
 // Lists all the conflicts of a special that makes these calls, stage by stage. Those at one stage
 // are in the order of the timetable.
 pub simd fn find(plan: Plan, ours: [Call]) -> List<Conflict> {
-  tested claim result.is_empty() == rules.is_safe(plan, ours)
+  claim result.is_empty() == rules.is_safe(plan, ours)
 
   // No train is blamed wrongly, and none is left out.
-  tested claim every each in result { rules.clash(plan, ours, each.stage, each.theirs) }
-  tested claim every stage: Int, theirs: Stay {
+  claim every each in result { rules.clash(plan, ours, each.stage, each.theirs) }
+  claim every stage: Int, theirs: Stay {
     if rules.clash(plan, ours, stage, theirs) { lists(result, stage, theirs) }
   }
 
@@ -118,25 +226,82 @@ pub simd fn find(plan: Plan, ours: [Call]) -> List<Conflict> {
   meetings.reserve(track.lanes)
   runs.reserve(track.lanes)
   for stage, call in ours {
-    find_meetings(plan, call, edit meetings)
-    runs.clear()
-    if ours.get(stage + 1) is some(next) { find_blocking_runs(plan, call, next, edit runs) }
-
-    var listed: Size = 0
-    for visit in meetings {
-      kind = fault_in_meeting(plan, call, visit, meetings) else continue
-      while listed < runs.size and is_earlier_in_timetable(plan, runs[listed], visit) {
-        found.push(Conflict { kind: :section, stage, theirs: runs[listed] })
-        listed += 1
-      }
-
-      found.push(Conflict { kind, stage, theirs: visit })
+    invariant every s: Int, theirs: Stay {
+      lists(found, s, theirs) == (s < stage and rules.clash(plan, ours, s, theirs))
     }
 
-    for run in runs[listed..] { found.push(Conflict { kind: :section, stage, theirs: run }) }
+    find_meetings(plan, call, edit meetings)
+    find_blocking_runs(plan, ours, stage, edit runs)
+    add_in_order(plan, call, stage, meetings, runs, edit found)
   }
 
+  prove every each in found { lists(found, each.stage, each.theirs) }
+  prove if found.first() is some(first) { rules.clash(plan, ours, first.stage, first.theirs) }
   found
+}
+
+// Adds a conflict for each of the runs, and for each meeting that has a fault.
+inline fn add_in_order(
+  plan: Plan,
+  ours: Call,
+  stage: Size,
+  meetings: [Stay],
+  runs: [Stay],
+  edit found: List<Conflict>,
+) {
+  proved require every visit: Stay { meetings.has(visit) == rules.meet(plan, ours, visit) }
+  claim every s: Int, theirs: Stay {
+    lists(found, s, theirs)
+      == (lists(old found, s, theirs)
+        or (s == stage and (runs.has(theirs) or rules.meet_badly(plan, ours, theirs))))
+  }
+
+  var listed: Size = 0
+  for done, visit in meetings {
+    invariant listed <= runs.size
+    invariant has_added(found, old found, plan, ours, stage, meetings[..done], runs[..listed])
+
+    kind = fault_in_meeting(plan, ours, visit, meetings) else continue
+    while listed < runs.size and is_earlier_in_timetable(plan, runs[listed], visit) {
+      invariant listed <= runs.size
+      invariant has_added(found, old found, plan, ours, stage, meetings[..done], runs[..listed])
+
+      add(edit found, Conflict { kind: :section, stage, theirs: runs[listed] })
+      listed += 1
+    }
+
+    add(edit found, Conflict { kind, stage, theirs: visit })
+  }
+
+  for next in listed..runs.size {
+    invariant has_added(found, old found, plan, ours, stage, meetings, runs[..next])
+
+    add(edit found, Conflict { kind: :section, stage, theirs: runs[next] })
+  }
+}
+
+spec fn has_added(
+  found: [Conflict],
+  before: [Conflict],
+  plan: Plan,
+  ours: Call,
+  stage: Int,
+  meetings: [Stay],
+  runs: [Stay],
+) -> Bool {
+  every s: Int, theirs: Stay {
+    is_new = runs.has(theirs) or (meetings.has(theirs) and rules.meet_badly(plan, ours, theirs))
+    lists(found, s, theirs) == (lists(before, s, theirs) or (s == stage and is_new))
+  }
+}
+
+inline fn add(edit found: List<Conflict>, conflict: Conflict) {
+  claim every s: Int, theirs: Stay {
+    lists(found, s, theirs)
+      == (lists(old found, s, theirs) or (s == conflict.stage and theirs == conflict.theirs))
+  }
+
+  found.push(conflict)
 }
 
 fn is_earlier_in_timetable(plan: Plan, one: Stay, other: Stay) -> Bool {

@@ -4,7 +4,7 @@
 // so far, so it never goes down, and adding a stage's fixed offsets to it gives the real times.
 import ./bookings { Bookings }
 import ./clock { Minutes, day }
-import ./railway { Plan }
+import ./railway { Plan, Special }
 import ./spans { Booked }
 import ./timing
 import ./track { Length }
@@ -19,7 +19,15 @@ pub data Leg {
   run: Length,       // how long that section is held
 }
 
+pub spec fn keeps_wait_limits(legs: [Leg], special: Special) -> Bool {
+  legs.size == special.route.size
+    and legs[0].longest_wait == 0
+    and every leg in legs { leg.longest_wait <= special.max_wait }
+}
+
 pub fn legs(plan: Plan, booked: Bookings) -> List<Leg> {
+  claim keeps_wait_limits(result, plan.special)
+
   route = plan.special.route
   var found = List<Leg>(), now = -route[0].stand()
   found.reserve_exact(route.size)

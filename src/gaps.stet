@@ -12,13 +12,20 @@ import ./timing { Timing }
 // Returns the least disruptive timing through each series of gaps between the trains, in order of
 // departure. One that slips between the same trains as a better one is no real choice.
 pub fn best_timings(special: Special, legs: [Leg]) -> List<Timing> {
+  proved require course.keeps_wait_limits(legs, special)
+  claim every chosen in result { chosen.is_allowed(special) }
+
   window = special.window
   var sweep = Sweep.new(legs, window.earliest), found = List<Timing>()
   while sweep.settle(legs, window.latest) {
+    invariant sweep.fits(legs) and sweep.shifts[0] >= window.earliest
+    invariant every chosen in found { chosen.is_allowed(special) }
+
     // Leaving later only uses up the waits, until some stage reaches the end of its gap.
     last = min(sweep.last_in_same_gaps(), window.latest)
     no_waiting = sweep.shifts[legs.size]
     best = sweep.timing(max(window.wanted, no_waiting).clamp(sweep.shifts[0], last))
+    prove best.is_allowed(special)
 
     if replace(edit sweep.has_new_gap, false) or found.is_empty() {
       found.push(best)
@@ -42,6 +49,14 @@ type Sweep {
   has_new_gap: Bool = false,  // on any section
 }
 
+spec fn Sweep.fits(self, legs: [Leg]) -> Bool {
+  @shifts.size == legs.size + 1 and @limits.size == legs.size
+}
+
+spec fn Sweep.waits_are_allowed(self, legs: [Leg], stages: Int) -> Bool {
+  every s in 0..stages { 0 <= @shifts[s + 1] - @shifts[s] <= legs[s].longest_wait }
+}
+
 fn Sweep.new(legs: [Leg], earliest: Time) -> Sweep {
   unknown = Limits { place: earliest - 1, section: earliest - 1 }
   Sweep { shifts: List.filled(legs.size + 1, earliest), limits: List.filled(legs.size, unknown) }
@@ -49,8 +64,15 @@ fn Sweep.new(legs: [Leg], earliest: Time) -> Sweep {
 
 // Raises the shifts to the earliest timing that works, or returns false if that leaves too late.
 simd fn Sweep.settle(edit self, legs: [Leg], latest: Time) -> Bool {
+  proved require @fits(legs)
+  claim @fits(legs) and @shifts[0] >= old @shifts[0]
+  claim if result { @waits_are_allowed(legs, legs.size) }
+
   var stage = 0, furthest = -1, hopeless: Time = 0
   while stage < legs.size {
+    invariant @fits(legs) and @shifts[0] >= old @shifts[0]
+    invariant 0 <= stage <= legs.size and @waits_are_allowed(legs, stage)
+
     if @shifts[0] > latest { return false }
     leg = legs[stage]
     arrive = @shifts[stage]

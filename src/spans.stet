@@ -35,8 +35,16 @@ pub spec fn plain_overlap(start: Int, length: Int, booking: Span) -> Int {
   plain_overlap(start, length - 1, booking) + if is_booked { 1 } else { 0 }
 }
 
-pub spec fn plain_total(start: Int, length: Int, bookings: [Span]) -> Int {
-  bookings.sum(booking => plain_overlap(start, length, booking))
+spec fn plain_total_in(start: Int, length: Int, block: Block, margin: Minutes, lanes: Int) -> Int {
+  if not (0 < lanes <= track.lanes) { return 0 }
+  lane = lanes - 1
+  booking = Span { start: block.starts[lane], length: min(Int(block.lengths[lane]) + margin, day) }
+  plain_total_in(start, length, block, margin, lane)
+    + if lane < block.size { plain_overlap(start, length, booking) } else { 0 }
+}
+
+pub spec fn plain_total(start: Int, length: Int, blocks: [Box<Block>], margin: Minutes) -> Int {
+  blocks.sum(block => plain_total_in(start, length, block.value, margin, track.lanes))
 }
 
 // The count has a closed form, which is what each lane works out.
@@ -74,21 +82,32 @@ inline fn shared_minutes(start: i16, length: i16, their_start: i16, their_length
 
 // The minutes by which the span that starts at `from` overlaps the bookings.
 pub inline fn overlap(booked: Booked, from: Time, length: Length) -> Int {
-  tested claim result == plain_total(clock.time_of_day(from), length, booked.spans())
+  claim result == plain_total(from.floor_mod(day), length, booked.used.blocks, booked.margin)
 
-  start = i16(clock.time_of_day(from))
+  start = clock.time_of_day(from)
   var total = 0
-  for block in booked.used.blocks {
-    var sum: u16 = 0
-    for lane in 0..track.lanes {
-      theirs = booked_length(block.value, lane, booked.margin)
-      sum += shared_minutes(start, i16(length), block.starts[lane], theirs)
-    }
+  for done, block in booked.used.blocks {
+    invariant total == plain_total(start, length, booked.used.blocks[..done], booked.margin)
 
-    total += sum
+    total += overlap_in(block.value, booked.margin, start, length)
   }
 
   total
+}
+
+inline fn overlap_in(block: Block, margin: Minutes, start: Minutes, length: Length) -> u16 {
+  claim result == plain_total_in(start, length, block, margin, track.lanes)
+
+  var sum: u16 = 0
+  for lane in 0..track.lanes {
+    invariant sum == plain_total_in(start, length, block, margin, lane) and sum <= lane * day
+
+    theirs = booked_length(block, lane, margin)
+    proof overlap_formula(start, length, Span { start: block.starts[lane], length: theirs })
+    sum += shared_minutes(i16(start), i16(length), block.starts[lane], theirs)
+  }
+
+  sum
 }
 
 // How far a span has to move to get past the bookings that it overlaps, or if there are none, how
@@ -100,6 +119,8 @@ pub const endless = 1 << 62
 
 // Compares the span that starts at `from` with every booking.
 pub inline fn room(booked: Booked, from: Time, held: Size) -> Room {
+  claim if result is :blocked(minutes) { minutes > 0 }
+
   if booked.used.blocks.is_empty() { return :clear(endless) }
   start = i16(clock.time_of_day(from))
   length = i16(min(held, day))

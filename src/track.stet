@@ -8,9 +8,12 @@ pub const lanes = 32
 pub type Lane = Int where 0 <= it < lanes
 pub type Length = Int where 0 <= it <= day
 
+// A train's position in the plan's list, which can't be longer than this.
+pub type TrainNumber = Int where 0 <= it < 1 << 56
+
 // A regular train's visit to a place, or its run over a section. `start` is a time of day, and
 // `is_up` is only true for a run.
-pub data Stay { train: Size, start: Minutes, length: Length, is_up: Bool = false }
+pub data Stay { train: TrainNumber, start: Minutes, length: Length, is_up: Bool = false }
 
 pub fn Stay.end(self) -> Time { @start + @length }
 
@@ -18,19 +21,23 @@ type Start16 = i16 where 0 <= it < day
 type Length16 = i16 where 0 <= it <= day
 type Filled = Int where 0 <= it <= lanes
 
+// A block's trains are all in one group of this many, so that each takes a byte.
+const group_size = 256
+type Group = Int where 0 <= it < (1 << 56) / group_size
+
 // The first `size` lanes each hold a stay.
 pub data Block {
   starts: [Start16; lanes] = [0; lanes],
   lengths: [Length16; lanes] = [0; lanes],
-  train_offsets: [u8; lanes] = [0; lanes],  // counted from first_train
-  first_train: Size,
+  trains: [u8; lanes] = [0; lanes],
+  group: Group,
   ups: u32 = 0,  // a bit for each lane
   size: Filled = 0,
 }
 
 pub inline fn Block.stay(self, lane: Lane) -> Stay {
   Stay {
-    train: @first_train + @train_offsets[lane],
+    train: @group * group_size + @trains[lane],
     start: @starts[lane],
     length: @lengths[lane],
     is_up: ((@ups >> lane) & 1) == 1,
@@ -44,8 +51,8 @@ pub data Track { blocks: List<Box<Block>> = [] }
 pub inline fn Track.add(edit self, stay: Stay) {
   if edit @blocks.last() is some(block)
       and block.size < lanes
-      and u8.of(stay.train - block.first_train) is some(offset) {
-    block.value.put(stay, offset)
+      and block.group == stay.train / group_size {
+    block.value.put(stay)
   } else {
     @add_in_new_block(stay)
   }
@@ -54,17 +61,17 @@ pub inline fn Track.add(edit self, stay: Stay) {
 fn Track.add_in_new_block(edit self, stay: Stay) {
   hint.no_inline()
   if @blocks.is_empty() { @blocks.reserve_exact(8) }
-  @blocks.push(Box.of(Block { first_train: stay.train }))
-  @blocks[@blocks.size - 1].value.put(stay, 0)
+  @blocks.push(Box.of(Block { group: stay.train / group_size }))
+  @blocks[@blocks.size - 1].value.put(stay)
 }
 
-inline fn Block.put(edit self, stay: Stay, train_offset: u8) {
+inline fn Block.put(edit self, stay: Stay) {
   require @size < lanes
 
   lane = @size
   @starts[lane] = i16(stay.start)
   @lengths[lane] = i16(stay.length)
-  @train_offsets[lane] = train_offset
+  @trains[lane] = u8(stay.train % group_size)
   @ups |= u32(Int(stay.is_up)) << lane
   @size = lane + 1
 }
