@@ -121,3 +121,10 @@ test "bytes that aren't text are reported before a mistake that's far above them
     expect run_command("binary.plan").stderr == "special: the plan isn't UTF-8 text\n"
   })
 }
+
+test "a gala day gets the plain version's answer" {
+  set_time_limit(120s)
+  (busy, expected) = each((600, "Train graph"), (1440, "No timing works"))
+  text = samples.gala_text(270, busy)
+  expect answer(text, 4) == plain_answer(text, 4) and answer(text, 4).contains(expected)
+}

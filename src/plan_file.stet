@@ -1,5 +1,4 @@
 // Reads the planner's file. README.md describes its format.
-import hint
 import ./call_lines { Step }
 import ./clock { Minutes }
 import ./fields { Mistake, mistake }
@@ -96,7 +95,6 @@ inline fn Draft.add_usual_calls(edit self, text: [u8], from: Size) -> Size {
 }
 
 fn Draft.add(edit self, words: [Str]) {
-  hint.no_inline()
   match words {
     [] => {}
     ["margin", minutes] => set_once(edit @margin, :margin, fields.minutes(minutes))

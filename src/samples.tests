@@ -1,4 +1,5 @@
 // Plans for the tests to share.
+import random
 import sim
 import ./advice
 import ./clock
@@ -134,4 +135,36 @@ fn any_calls(names: [Text], start: Int, stands: [Int]) -> List<Text> {
   }
 
   lines
+}
+
+// A line of 12 places, whose trains each make 9 to 24 calls and set out in the `busy` minutes after
+// 18:00. The special goes there and back.
+pub fn gala_text(trains: Int, busy: Int) -> Text {
+  var rng = random.new(1), text = "margin 4\n"
+  for place in 0..12 {
+    if place > 0 { text.add("section {2 + rng.below(9)} {2 + rng.below(9)}\n") }
+    text.add("place P{place} {if place % 4 == 1 { "" } else { "loop {90 + 5 * place}" }}\n")
+  }
+
+  for train in 0..trains {
+    text.add("train \"Steam {train}\" length {40 + rng.below(100)}\n")
+    var place = rng.below(12), step = 2 * rng.below(2) - 1, now = 18 * 60 + rng.below(busy)
+    for _ in 0..9 + rng.below(16) {
+      depart = now + rng.below(3)
+      text.add("  at P{place} {clock.text(now)}-{clock.text(depart)}\n")
+      if not (0 <= place + step < 12) { step = -step }
+      (place, now) = (place + step, depart + 2 + rng.below(6))
+    }
+  }
+
+  text + """
+    special Wedding length 110
+    leave 16:00 window 14:30-17:30
+    wait 10
+    stop P0 10
+    water P4 6
+    stop P11 15
+    water P6 6
+    stop P0 5
+    """
 }

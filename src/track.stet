@@ -1,5 +1,4 @@
 // The day's use of one section or place, laid out so that vector code can go through it.
-import hint
 import ./clock { Minutes, Time, day }
 
 // How many stays are compared at once, in 16-bit lanes.
@@ -59,7 +58,6 @@ pub inline fn Track.add(edit self, stay: Stay) {
 }
 
 fn Track.add_in_new_block(edit self, stay: Stay) {
-  hint.no_inline()
   if @blocks.is_empty() { @blocks.reserve_exact(8) }
   @blocks.push(Box.of(Block { group: stay.train / group_size }))
   @blocks[@blocks.size - 1].value.put(stay)
