@@ -50,6 +50,11 @@ test "a name isn't read without the quotes that it needs" {
   expect quickly(each("at Birch Halt 10:00", "at #1 10:00", "at \"Ash\"\" 10:00")) is none
 }
 
+test "a line that's indented too far is left to be split into words" {
+  expect quickly("{" ".repeat(max_indent)}{usual[5]}")?.place == 5
+  expect quickly("{" ".repeat(max_indent + 1)}{usual[5]}") is none
+}
+
 test "every time is read as the clock reads it" {
   for hour in 0..100 {
     for minute in 0..100 {

@@ -128,3 +128,10 @@ test "a gala day gets the plain version's answer" {
   text = samples.gala_text(270, busy)
   expect answer(text, 4) == plain_answer(text, 4) and answer(text, 4).contains(expected)
 }
+
+test "an empty file is a plan with nothing in it" with scenarios {
+  with_tool(() => {
+    scenarios.write_file("empty.plan", "")
+    expect run_command("empty.plan").stderr.contains("the line needs at least one section")
+  })
+}

@@ -39,6 +39,15 @@ PLAN
 expect_exit 0 "$PROGRAM" night.plan
 expect_text out 'Birch   00:00  00:08  wait 8, meets Owl'
 
+# A pipe, a pipe that's given by name and a redirected file are each read in their own way.
+mv out from_file
+expect_exit 0 sh -c 'cat night.plan | "$PROGRAM"'
+cmp out from_file
+expect_exit 0 sh -c 'cat night.plan | "$PROGRAM" /dev/stdin'
+cmp out from_file
+expect_exit 0 "$PROGRAM" < night.plan
+cmp out from_file
+
 expect_exit 1 "$PROGRAM" night.plan --margin 6
 expect_text out 'Owl, '
 
