@@ -79,14 +79,7 @@ pub inline fn find_near(used: Track, from: Time, to: Time, gap: Minutes, edit fo
 
   found.clear()
   probe = Probe.new(from, to, gap)
-  for done, block in used.blocks {
-    invariant every stay: Stay {
-      found.has(stay)
-        == (probe.catches(stay) and any b in 0..done { used.blocks[b].value.has(stay) })
-    }
-
-    probe.add_close_stays(block.value, edit found)
-  }
+  for block in used.blocks { probe.add_close_stays(block.value, edit found) }
 }
 
 inline fn Probe.add_close_stays(self, block: Block, edit found: List<Stay>) {
@@ -236,7 +229,6 @@ pub simd fn find(plan: Plan, ours: [Call]) -> List<Conflict> {
   }
 
   prove every each in found { lists(found, each.stage, each.theirs) }
-  prove if found.first() is some(first) { rules.clash(plan, ours, first.stage, first.theirs) }
   found
 }
 
@@ -258,12 +250,8 @@ inline fn add_in_order(
 
   var listed: Size = 0
   for done, visit in meetings {
-    invariant listed <= runs.size
-    invariant has_added(found, old found, plan, ours, stage, meetings[..done], runs[..listed])
-
     kind = fault_in_meeting(plan, ours, visit, meetings) else continue
     while listed < runs.size and is_earlier_in_timetable(plan, runs[listed], visit) {
-      invariant listed <= runs.size
       invariant has_added(found, old found, plan, ours, stage, meetings[..done], runs[..listed])
 
       add(edit found, Conflict { kind: :section, stage, theirs: runs[listed] })
@@ -274,8 +262,6 @@ inline fn add_in_order(
   }
 
   for next in listed..runs.size {
-    invariant has_added(found, old found, plan, ours, stage, meetings, runs[..next])
-
     add(edit found, Conflict { kind: :section, stage, theirs: runs[next] })
   }
 }

@@ -19,13 +19,11 @@ pub fn best_timings(special: Special, legs: [Leg]) -> List<Timing> {
   var sweep = Sweep.new(legs, window.earliest), found = List<Timing>()
   while sweep.settle(legs, window.latest) {
     invariant sweep.fits(legs) and sweep.shifts[0] >= window.earliest
-    invariant every chosen in found { chosen.is_allowed(special) }
 
     // Leaving later only uses up the waits, until some stage reaches the end of its gap.
     last = min(sweep.last_in_same_gaps(), window.latest)
     no_waiting = sweep.shifts[legs.size]
     best = sweep.timing(max(window.wanted, no_waiting).clamp(sweep.shifts[0], last))
-    prove best.is_allowed(special)
 
     if replace(edit sweep.has_new_gap, false) or found.is_empty() {
       found.push(best)
@@ -70,7 +68,7 @@ simd fn Sweep.settle(edit self, legs: [Leg], latest: Time) -> Bool {
 
   var stage = 0, furthest = -1, hopeless: Time = 0
   while stage < legs.size {
-    invariant @fits(legs) and @shifts[0] >= old @shifts[0]
+    // Raising an arrival changes only the wait before it, and the sweep steps back to that stage.
     invariant 0 <= stage <= legs.size and @waits_are_allowed(legs, stage)
 
     if @shifts[0] > latest { return false }

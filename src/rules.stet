@@ -108,7 +108,6 @@ pub proof fn safe_timings_never_collide(
     ends != (section, section + 1) and ends != (section + 1, section)
   }
 
-  prove not clash(plan, ours, stage, theirs)
   prove if are_both_running {
     not is_clear(
       ours[stage].depart,

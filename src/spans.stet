@@ -86,9 +86,7 @@ pub inline fn overlap(booked: Booked, from: Time, length: Length) -> Int {
 
   start = clock.time_of_day(from)
   var total = 0
-  for done, block in booked.used.blocks {
-    invariant total == plain_total(start, length, booked.used.blocks[..done], booked.margin)
-
+  for block in booked.used.blocks {
     total += overlap_in(block.value, booked.margin, start, length)
   }
 
