@@ -1,7 +1,7 @@
 # A Path for the Special
 
-Fits an extra train between the regular ones on a single-track railway. It tries every departure in
-a window with every pattern of waits, and prints the least disruptive timings and a train graph. If
+Fits an extra train between the regular ones on a single-track railway. Of every departure in a
+window with every pattern of waits, it prints the least disruptive timings and a train graph. If
 nothing works, it names the trains that block the nearest misses.
 
     stet build -o tmp/special
@@ -75,31 +75,43 @@ metres, and the line has to be listed before the trains that use it.
 
 ## How sure it is
 
-Proved, for the plan as it was read:
-- The plain check lists exactly the regular trains that share a section with a timing or come
-  within the margin of it, that meet it anywhere but at a loop which holds each of them, or that
-  make three with it at a loop. That includes conflicts across midnight. src/rules.stet has the rule.
+A plan is read into a list of the regular trains' stays on each section and at each place. Proved,
+for the plan in that form:
+- The check lists exactly the stays that share a section with a timing or come within the margin of
+  it, that meet it anywhere but at a loop which holds each train, or that make three with it at a
+  loop. That includes conflicts across midnight. src/rules.stet has the rule.
 - A timing that passes that check is never in a section at the same time as another train. With a
   margin of 0, one may enter just as the other leaves.
-- Each miss comes with that check's list of trains.
 - Every offered timing leaves inside the window, keeps its route's running times, makes each stop
   and water stop in full, and waits no longer than it may.
-- The vector code counts the same overlap with a list of bookings as a minute-by-minute count does.
+- The vector code that counts one interval's overlap with the bookings gets the same as a
+  minute-by-minute count does. The overlap of a whole miss is built on that, but is only tested.
 
-Checked on every run: each timing goes through the plain check before it's offered. If the search
-and the check disagreed about it, the program would stop and print no timings.
+Checked on every run: each timing goes through the check before it's offered. If the search and the
+check disagreed about it, the program would stop and print no timings.
 
 Only tested:
 - That a workable timing is found whenever there is one, that the first is the least disruptive,
   and that the first miss is the nearest. On small generated plans, mostly around midnight, the
   search is compared with a model that tries every timing. That covers making the bookings too.
-- Reading the plan and filling in the route, leaving out timings that are alike, the reason that's
-  given for a conflict, and all that's printed, including the graph.
+- Reading the plan, storing its stays and filling in the route, leaving out timings that are alike,
+  the reason that's given for a conflict, and all that's printed. That includes the graph, and that
+  each miss is printed with the check's list of trains.
+- That the whole report is the same as a plain version's, on generated plans up to the size of a gala
+  day. That version is in src/plain, and compares a timing with every call of every train.
 
 ## Speed
 
-The patterns of waits share their intervals, so each distinct interval is compared with the bookings
-just once, in 16-bit vector lanes (src/spans.stet and src/search.stet). The example takes about 5 ms.
-A line of 40 places and 240 trains, with a window of the whole day, takes 30 ms with waits of up to
-half an hour, and half a second with waits of up to a day. Listing misses is slower, since each goes
-through the plain check: up to several seconds on that line, with a margin of hours.
+A gala day's plan, with 12 to 40 places and 30 to 240 trains, takes about 0.4 ms and 1 MB. Half of
+that time goes on starting the program and fetching the file. The time hardly depends on the longest
+wait, unless nothing works and the waits may be nearly three hours or more, which takes about 5 ms
+on the largest of those lines. To time 200 such plans:
+
+    python3 bench/load.py tmp/load
+    time sh -c 'while read run; do tmp/special $run; done < tmp/load/runs > /dev/null'
+
+The bookings are kept in blocks of 32 (src/track.stet), so that an interval is compared with a block
+at a time, in 16-bit vector lanes. Workable timings are found by jumping past the bookings that are
+in the way (src/gaps.stet). If there are none, the least overlap is worked out for every minute of
+the day at once (src/sheet.stet). src/main.counts is a profile that makes the build about 2% faster.
+After a large change, take it again with `stet build --profile`, or delete it.
