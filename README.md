@@ -97,8 +97,8 @@ Only tested:
 - Reading the plan, storing its stays and filling in the route, leaving out timings that are alike,
   the reason that's given for a conflict, and all that's printed. That includes the graph, and that
   each miss is printed with the check's list of trains.
-- That the whole report is the same as a plain version's, on generated plans up to the size of a gala
-  day. That version is in src/plain, and compares a timing with every call of every train.
+- That the whole report is the same as a plain version's, on generated plans up to the size of a
+  gala day. That version is in src/plain, and compares a timing with every call of every train.
 
 ## Speed
 
