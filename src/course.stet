@@ -22,6 +22,7 @@ pub data Leg {
 pub spec fn keeps_wait_limits(legs: [Leg], special: Special) -> Bool {
   legs.size == special.route.size
     and legs[0].longest_wait == 0
+    and legs[legs.size - 1].longest_wait == 0
     and every leg in legs { leg.longest_wait <= special.max_wait }
 }
 
@@ -32,6 +33,8 @@ pub fn legs(plan: Plan, booked: Bookings) -> List<Leg> {
   var found = List<Leg>(), now = -route[0].stand()
   found.reserve_exact(route.size)
   for index, stage in route {
+    invariant every s, leg in found { leg.longest_wait == timing.longest_wait(plan.special, s) }
+
     arrive = now + stage.run
     now = arrive + stage.stand()
     next = route.get(index + 1)

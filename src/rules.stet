@@ -120,7 +120,8 @@ pub proof fn safe_timings_never_collide(
   }
 }
 
-// Whether these calls follow the route, at its running times, with every stop made in full.
+// Whether these calls follow the route, at its running times, with every stop made in full. They
+// may only wait between the first place and the last.
 pub spec fn is_drivable(special: Special, calls: [Call]) -> Bool {
   route = special.route
   calls.size == route.size
@@ -128,6 +129,7 @@ pub spec fn is_drivable(special: Special, calls: [Call]) -> Bool {
     and (every i in 1..calls.size { calls[i].arrive == calls[i - 1].depart + route[i].run })
     and every i in 0..calls.size {
       wait = calls[i].depart - calls[i].arrive - route[i].stop - route[i].water
-      calls[i].place == route[i].place and 0 <= wait <= special.max_wait
+      is_end = i == 0 or i == calls.size - 1
+      calls[i].place == route[i].place and 0 <= wait <= if is_end { 0 } else { special.max_wait }
     }
 }

@@ -15,16 +15,32 @@ pub spec fn Timing.is_allowed(self, special: Special) -> Bool {
   special.window.earliest <= @departure <= special.window.latest
     and @waits.size == special.route.size
     and @waits[0] == 0
+    and @waits[@waits.size - 1] == 0
     and every wait in @waits { wait <= special.max_wait }
+}
+
+// Whether these are the timing's calls at the first stages of the route.
+pub spec fn Timing.begins_with(self, special: Special, calls: [Call]) -> Bool {
+  route = special.route
+  calls.size <= route.size
+    and @waits.size == route.size
+    and (calls.is_empty() or calls[0].depart == @departure + @waits[0])
+    and (every i in 1..calls.size { calls[i].arrive == calls[i - 1].depart + route[i].run })
+    and every i, call in calls {
+      call.place == route[i].place
+        and call.depart == call.arrive + route[i].stop + route[i].water + @waits[i]
+    }
 }
 
 pub fn Timing.calls(self, special: Special) -> List<Call> {
   require @waits.size == special.route.size
+  claim result.size == special.route.size and @begins_with(special, result)
   claim if @is_allowed(special) { rules.is_drivable(special, result) }
 
   var calls = List<Call>(), now = @departure - special.route[0].stand()
   calls.reserve_exact(special.route.size)
   for index, stage in special.route {
+    invariant calls.size == index and @begins_with(special, calls)
     invariant now
       == if index == 0 { @departure - special.route[0].stand() } else { calls[index - 1].depart }
 
