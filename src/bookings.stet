@@ -38,7 +38,7 @@ pub inline fn on_section(plan: Plan, section: Size) -> Booked {
 
 // These bookings include their margins, and don't say whose they are.
 simd fn book_loop(plan: Plan, visits: Track, room: Metres) -> Track {
-  var booked = Track {}, crowd = Crowd {}
+  var booked = Track.new(), crowd = Crowd {}
   var train = -1, first: Minutes = 0, counted: Length = 0
   margin = place_margin(plan)
   for block in visits.blocks {

@@ -29,7 +29,7 @@ test "a train that's straight back doesn't fill a loop by itself" {
 }
 
 test "a crowd is full in the minutes that two of its visits share" (visits: List<Span>) {
-  var crowd = Crowd {}, booked = Track {}, counts = List.filled(day, 0)
+  var crowd = Crowd {}, booked = Track.new(), counts = List.filled(day, 0)
   for visit in visits {
     crowd.add(visit.start, visit.length)
     for minute in 0..visit.length { counts[(visit.start + minute) % day] += 1 }

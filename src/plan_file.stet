@@ -148,14 +148,14 @@ fn Draft.add_place(edit self, name: Str, loop_length: Metres?) {
   if @line.places.size > @line.sections.size { fail mistake("expected a section before {name}") }
   if @line.places.any(place => place.name == name) { fail mistake("{name} is listed twice") }
   @line.places.push(Place { name: fields.name(name), loop_length })
-  @visits.push(Track {})
+  @visits.push(Track.new())
   @spelled.add(name)
 }
 
 fn Draft.add_section(edit self, down: Str, up: Str) {
   if @line.places.size == @line.sections.size { fail mistake("expected a place before a section") }
   @line.sections.push(Section { down: fields.running_time(down), up: fields.running_time(up) })
-  @runs.push(Track {})
+  @runs.push(Track.new())
 }
 
 fn Draft.add_train(edit self, name: Str, length: Metres) {

@@ -1,7 +1,7 @@
 import ./track { Stay }
 
 fn track_of(bookings: [Span]) -> Track {
-  var used = Track {}
+  var used = Track.new()
   for span in bookings {
     used.add(Stay { train: 0, start: span.start, length: span.length })
   }

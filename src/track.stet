@@ -25,14 +25,15 @@ const group_size = 256
 type Group = Int where 0 <= it < (1 << 56) / group_size
 
 // The first `size` lanes each hold a stay.
-pub data Block {
-  starts: [Start16; lanes] = [0; lanes],
-  lengths: [Length16; lanes] = [0; lanes],
+pub type Block {
+  pub readonly starts: [Start16; lanes] = [0; lanes],
+  pub readonly lengths: [Length16; lanes] = [0; lanes],
   trains: [u8; lanes] = [0; lanes],
   group: Group,
   ups: u32 = 0,  // a bit for each lane
-  size: Filled = 0,
+  pub readonly size: Filled = 0,
 }
+  claim every lane in @size..lanes { not has_bit32(@ups, lane) }
 
 pub inline fn Block.stay(self, lane: Lane) -> Stay {
   Stay {
@@ -45,9 +46,18 @@ pub inline fn Block.stay(self, lane: Lane) -> Stay {
 
 // The stays are in the order that they were added. Each block has its own box, so that a track
 // never copies them as it grows.
-pub data Track { blocks: List<Box<Block>> = [] }
+pub type Track { pub readonly blocks: List<Box<Block>> }
+
+pub inline fn Track.new() -> Track {
+  claim result.in_order().is_empty()
+
+  Track { blocks: [] }
+}
 
 pub inline fn Track.add(edit self, stay: Stay) {
+  // The stay is kept as it was given, and no other is lost or changed.
+  claim @in_order() == (old self).in_order() + [stay]
+
   if edit @blocks.last() is some(block)
       and block.size < lanes
       and block.group == stay.train / group_size {
@@ -58,6 +68,8 @@ pub inline fn Track.add(edit self, stay: Stay) {
 }
 
 fn Track.add_in_new_block(edit self, stay: Stay) {
+  claim @in_order() == (old self).in_order() + [stay]
+
   if @blocks.is_empty() { @blocks.reserve_exact(8) }
   @blocks.push(Box.of(Block { group: stay.train / group_size }))
   @blocks[@blocks.size - 1].value.put(stay)
@@ -65,6 +77,8 @@ fn Track.add_in_new_block(edit self, stay: Stay) {
 
 inline fn Block.put(edit self, stay: Stay) {
   require @size < lanes
+  proved require @group == stay.train / group_size
+  claim @in_order() == (old self).in_order() + [stay]
 
   lane = @size
   @starts[lane] = i16(stay.start)
@@ -72,11 +86,28 @@ inline fn Block.put(edit self, stay: Stay) {
   @trains[lane] = u8(stay.train % group_size)
   @ups |= u32(Int(stay.is_up)) << lane
   @size = lane + 1
+  prove every k in 0..lane { @stay(k) == (old self).stay(k) }
+  prove @stay(lane) == stay
 }
 
 pub fn Track.stays(self) -> List<Stay> {
   @blocks.flat_map(block => List.filled_by(block.size, lane => block.value.stay(lane)))
 }
+
+pub spec fn Block.in_order(self) -> [Stay] {
+  opaque
+
+  claim result.size == @size
+  claim every lane in 0..@size { result[lane] == @stay(lane) }
+
+  range_list(0, @size).map(lane => @stay(lane))
+}
+
+pub spec fn stays_in(blocks: [Box<Block>]) -> [Stay] {
+  blocks.flat_map(block => block.value.in_order())
+}
+
+pub spec fn Track.in_order(self) -> [Stay] { stays_in(@blocks) }
 
 pub spec fn Block.has(self, stay: Stay) -> Bool {
   any lane in 0..@size { @stay(lane) == stay }
@@ -84,4 +115,22 @@ pub spec fn Block.has(self, stay: Stay) -> Bool {
 
 pub spec fn Track.has(self, stay: Stay) -> Bool {
   any block in @blocks { block.value.has(stay) }
+}
+
+pub proof fn has_its_stays(used: Track) {
+  claim every stay: Stay { used.has(stay) == used.in_order().has(stay) }
+
+  blocks_have_their_stays(used.blocks)
+}
+
+proof fn blocks_have_their_stays(blocks: [Box<Block>]) {
+  claim every stay: Stay {
+    stays_in(blocks).has(stay) == any block in blocks { block.value.has(stay) }
+  }
+
+  if blocks.last() is some(last) {
+    blocks_have_their_stays(blocks[..blocks.size - 1])
+    prove stays_in(blocks) == stays_in(blocks[..blocks.size - 1]) + last.value.in_order()
+    prove every stay: Stay { last.value.has(stay) == last.value.in_order().has(stay) }
+  }
 }

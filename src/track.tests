@@ -1,5 +1,5 @@
 fn track_of(stays: [Stay]) -> Track {
-  var track = Track {}
+  var track = Track.new()
   for stay in stays { track.add(stay) }
   track
 }
