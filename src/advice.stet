@@ -17,7 +17,7 @@ pub data Offer { timing: Timing, calls: List<Call> }
 pub type Advice = offers(List<Offer>) | misses(List<Miss>)
 
 spec fn is_sound(plan: Plan, offer: Offer) -> Bool {
-  rules.is_safe(plan, offer.calls) and rules.is_drivable(plan.special, offer.calls)
+  rules.is_safe(plan, offer.calls) and rules.is_drivable(plan, offer.calls)
 }
 
 // Returns up to `count` workable timings, or if there are none, up to `count` nearest misses.
@@ -43,6 +43,7 @@ fn best_offers(plan: Plan, take workable: List<Timing>, count: Count) -> List<Of
   var offers = List<Offer>()
   for chosen in take workable {
     calls = chosen.calls(plan.special)
+    proof timing.allowed_timings_are_drivable(plan, chosen, calls)
     if not conflicts.find(plan, calls).is_empty() { panic("the search overlooked a conflict") }
     offers.push(Offer { timing: chosen, calls })
   }

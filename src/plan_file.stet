@@ -3,6 +3,7 @@ import ./call_lines { Step }
 import ./clock { Minutes }
 import ./fields { Mistake, mistake }
 import ./railway { Line, Metres, Place, Plan, Section, Special, Stage, Train, Window }
+import ./rules
 import ./track { Stay, Track }
 
 // There's no line number if the mistake is that something's missing from the file.
@@ -43,6 +44,7 @@ pub type Draft {
   max_wait: Minutes? = none,
   route: List<Stage> = [],
 }
+  claim rules.follows_line(@line, @route)
 
 pub fn read(text: Str) -> Plan {
   var draft = Draft.new()
@@ -228,13 +230,20 @@ fn read_window(wanted_word: Str, range: Str) -> Window {
 
 // Adds a stage for each place on the way to `goal`, unless the route already ends there.
 fn Draft.extend_route(edit self, goal: Size) {
+  claim (old @route).is_prefix_of(@route)
+  claim @route.last() is some(last) and last.place == goal
+
   if @route.is_empty() { @route.push(Stage { place: goal, run: 0 }) }
   start = @route[@route.size - 1].place
   for section in start..goal {
+    invariant @route.size > 0 and @route[@route.size - 1].place == section
+
     @route.push(Stage { place: section + 1, run: @line.sections[section].down })
   }
 
   for section in reverse goal..start {
+    invariant @route.size > 0 and @route[@route.size - 1].place == max(section, goal)
+
     @route.push(Stage { place: section, run: @line.sections[section].up })
   }
 }
@@ -256,5 +265,5 @@ fn Draft.into_plan(take self) -> Plan {
   }
 
   special = Special { name, length, window, max_wait, route: @route }
-  Plan { line: @line, margin, trains: @trains, visits: @visits, runs: @runs, special }
+  Plan.new(@line, margin, @trains, @visits, @runs, special)
 }

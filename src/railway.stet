@@ -1,5 +1,6 @@
 // What the planner enters: the line, the day's timetable and the special that's been asked for.
 import ./clock { Minutes, Time }
+import ./rules
 import ./track { Track }
 
 pub type Metres = Int where it > 0
@@ -45,11 +46,25 @@ pub data Special {
 
 // The timetable is kept by where it happens: `visits` has a track for each place, and `runs` has
 // one for each section. Their stays are in the order that they were written.
-pub data Plan {
-  line: Line,
+pub type Plan {
+  pub readonly line: Line,
+  pub margin: Minutes,
+  pub readonly trains: List<Train>,
+  pub readonly visits: List<Track>,
+  pub readonly runs: List<Track>,
+  pub readonly special: Special,
+}
+  claim rules.follows_line(@line, @special.route)
+
+pub inline fn Plan.new(
+  take line: Line,
   margin: Minutes,
-  trains: List<Train>,
-  visits: List<Track>,
-  runs: List<Track>,
-  special: Special,
+  take trains: List<Train>,
+  take visits: List<Track>,
+  take runs: List<Track>,
+  take special: Special,
+) -> Plan {
+  proved require rules.follows_line(line, special.route)
+
+  Plan { line, margin, trains, visits, runs, special }
 }

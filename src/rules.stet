@@ -1,6 +1,6 @@
 // What it means for a timing to be safe and drivable. Only claims use this, and it calls no code.
 import ./clock { day }
-import ./railway { Call, Plan, Special }
+import ./railway { Call, Line, Plan, Stage }
 import ./track { Stay }
 
 // Whether our stay is at least `gap` away from theirs, when theirs is put off by so many days.
@@ -120,13 +120,29 @@ pub proof fn safe_timings_never_collide(
   }
 }
 
-// Whether these calls follow the route, at its running times, with every stop made in full. They
-// may only wait between the first place and the last.
-pub spec fn is_drivable(special: Special, calls: [Call]) -> Bool {
+// Whether the places are neighbors, and this is the special's running time in that direction.
+pub spec fn is_running_time(line: Line, from: Int, to: Int, minutes: Int) -> Bool {
+  (to == from + 1 and line.sections.get(from) is some(ahead) and minutes == ahead.down)
+    or (to == from - 1 and line.sections.get(to) is some(behind) and minutes == behind.up)
+}
+
+pub spec fn follows_line(line: Line, route: [Stage]) -> Bool {
+  every i in 1..route.size {
+    is_running_time(line, route[i - 1].place, route[i].place, route[i].run)
+  }
+}
+
+// Whether these calls follow the route, at the line's running times, with every stop made in full.
+// They may only wait between the first place and the last.
+pub spec fn is_drivable(plan: Plan, calls: [Call]) -> Bool {
+  special = plan.special
   route = special.route
   calls.size == route.size
     and special.window.earliest <= calls[0].depart <= special.window.latest
-    and (every i in 1..calls.size { calls[i].arrive == calls[i - 1].depart + route[i].run })
+    and (every i in 1..calls.size {
+      (leave, reach) = (calls[i - 1], calls[i])
+      is_running_time(plan.line, leave.place, reach.place, reach.arrive - leave.depart)
+    })
     and every i in 0..calls.size {
       wait = calls[i].depart - calls[i].arrive - route[i].stop - route[i].water
       is_end = i == 0 or i == calls.size - 1

@@ -1,6 +1,6 @@
 // One way to run the special: when it leaves, and where it waits.
 import ./clock { Minutes, Time }
-import ./railway { Call, Special }
+import ./railway { Call, Plan, Special }
 import ./rules
 
 // `waits` has the extra minutes at each stage of the route.
@@ -35,7 +35,6 @@ pub spec fn Timing.begins_with(self, special: Special, calls: [Call]) -> Bool {
 pub fn Timing.calls(self, special: Special) -> List<Call> {
   require @waits.size == special.route.size
   claim result.size == special.route.size and @begins_with(special, result)
-  claim if @is_allowed(special) { rules.is_drivable(special, result) }
 
   var calls = List<Call>(), now = @departure - special.route[0].stand()
   calls.reserve_exact(special.route.size)
@@ -50,6 +49,12 @@ pub fn Timing.calls(self, special: Special) -> List<Call> {
   }
 
   calls
+}
+
+pub proof fn allowed_timings_are_drivable(plan: Plan, chosen: Timing, calls: [Call]) {
+  require chosen.is_allowed(plan.special)
+  require calls.size == plan.special.route.size, chosen.begins_with(plan.special, calls)
+  claim rules.is_drivable(plan, calls)
 }
 
 pub fn Timing.waiting(self) -> Int { @waits.sum() }
