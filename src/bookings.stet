@@ -18,7 +18,7 @@ pub fn of(plan: Plan) -> Bookings {
   var loops = List<Track?>()
   for index, place in plan.line.places {
     if place.loop_length is some(room) and plan.special.length <= room {
-      loops.push(book_loop(plan, plan.visits[index], room))
+      loops.push(book_loop(plan, plan.timetable.visits[index], room))
     } else {
       loops.push(none)
     }
@@ -29,11 +29,11 @@ pub fn of(plan: Plan) -> Bookings {
 
 pub inline fn Bookings.at_place(self, plan: Plan, place: Size) -> Booked {
   if @loops[place] is some(used) { return Booked { used, margin: 0 } }
-  Booked { used: plan.visits[place], margin: place_margin(plan) }
+  Booked { used: plan.timetable.visits[place], margin: place_margin(plan) }
 }
 
 pub inline fn on_section(plan: Plan, section: Size) -> Booked {
-  Booked { used: plan.runs[section], margin: plan.margin }
+  Booked { used: plan.timetable.runs[section], margin: plan.margin }
 }
 
 // These bookings include their margins, and don't say whose they are.
@@ -45,7 +45,8 @@ simd fn book_loop(plan: Plan, visits: Track, room: Metres) -> Track {
     // Which trains fit can't be predicted, so they're sorted out with a mask and not a branch.
     var fitting: u64 = 0
     for lane in 0..block.size {
-      fitting |= u64(Int(plan.trains[block.value.stay(lane).train].length <= room)) << lane
+      fitting |= u64(Int(plan.timetable.trains[block.value.stay(lane).train].length <= room))
+        << lane
     }
 
     each_stay(block.value, ((u64(1) << block.size) - 1) ^ fitting, visit => {

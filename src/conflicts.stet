@@ -115,7 +115,13 @@ fn gap_at_places(plan: Plan) -> Minutes { max(plan.margin, 1) }
 pub inline fn find_meetings(plan: Plan, ours: Call, edit found: List<Stay>) {
   claim every visit: Stay { found.has(visit) == rules.meet(plan, ours, visit) }
 
-  find_near(plan.visits[ours.place], ours.arrive, ours.depart, gap_at_places(plan), edit found)
+  find_near(
+    plan.timetable.visits[ours.place],
+    ours.arrive,
+    ours.depart,
+    gap_at_places(plan),
+    edit found,
+  )
 }
 
 // Replaces `found` with the runs that are within the margin of ours after this stage.
@@ -131,7 +137,7 @@ inline fn find_blocking_runs(plan: Plan, ours: [Call], stage: Size, edit found: 
 
   (leave, reach) = (ours[stage], ours[stage + 1])
   section = min(leave.place, reach.place)
-  find_near(plan.runs[section], leave.depart, reach.arrive, plan.margin, edit found)
+  find_near(plan.timetable.runs[section], leave.depart, reach.arrive, plan.margin, edit found)
 }
 
 pub fn loop_holds(plan: Plan, place: Size, length: Metres) -> Bool {
@@ -181,14 +187,15 @@ pub inline fn fault_in_meeting(plan: Plan, ours: Call, theirs: Stay, meetings: [
   claim (result is not none) == rules.meet_badly(plan, ours, theirs)
 
   prove every other: Stay {
-    if rules.is_visit(plan, ours.place, other) and rules.are_together(plan, ours, theirs, other) {
+    if rules.is_stored_visit(plan, ours.place, other)
+        and rules.are_together(plan, ours, theirs, other) {
       meetings.has(other)
     }
   } by {
     company_is_met(plan, ours, theirs, other)
   }
 
-  longer = max(plan.special.length, plan.trains[theirs.train].length)
+  longer = max(plan.special.length, plan.timetable.trains[theirs.train].length)
   if not loop_holds(plan, ours.place, longer) { return :no_room }
   for other in meetings {
     if other.train != theirs.train and are_all_there(plan, ours, theirs, other) {
@@ -292,6 +299,6 @@ inline fn add(edit found: List<Conflict>, conflict: Conflict) {
 
 fn is_earlier_in_timetable(plan: Plan, one: Stay, other: Stay) -> Bool {
   if one.train != other.train { return one.train < other.train }
-  first = plan.trains[one.train].first
+  first = plan.timetable.trains[one.train].first
   minutes_until(first, one.start) < minutes_until(first, other.start)
 }

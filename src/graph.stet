@@ -33,7 +33,7 @@ type Canvas { start: Time, columns: Size, marks: List<u8>, place_rows: List<Size
 pub fn draw<E>(edit out: Page, plan: Plan, special: [Call], print: fn([u8]) fails E) fails E {
   var canvas = Canvas.new(plan, special[0].arrive, special[special.size - 1].depart)
   var marks = List<u8>(), shown = 0
-  for train in plan.trains {
+  for train in plan.timetable.trains {
     is_shown = canvas.first_in_view(train.first, train.last - train.first) < canvas.end()
     marks.push(if is_shown { letters[shown % letters.size] } else { blank })
     shown += Int(is_shown)
@@ -55,7 +55,7 @@ pub fn draw<E>(edit out: Page, plan: Plan, special: [Call], print: fn([u8]) fail
   }
 
   add_key(edit out, special_mark, plan.special.name)
-  for number, train in plan.trains {
+  for number, train in plan.timetable.trains {
     if marks[number] != blank { add_key(edit out, marks[number], train.name) }
     out.print_if_full(print)
   }
@@ -101,7 +101,7 @@ fn Canvas.column_at(self, time: Time) -> Int { (time - @start).floor_div(minutes
 // `marks` has each train's letter.
 simd fn Canvas.draw_timetable(edit self, plan: Plan, marks: [u8]) {
   (start, end) = (@start, @end())
-  for place, visits in plan.visits {
+  for place, visits in plan.timetable.visits {
     conflicts.each_near(visits, start, end - 1, 1, visit => {
       for from in @first_in_view(visit.start, visit.length)..end by day {
         @draw_visit(plan, place, from, from + visit.length, marks[visit.train])
@@ -109,7 +109,7 @@ simd fn Canvas.draw_timetable(edit self, plan: Plan, marks: [u8]) {
     })
   }
 
-  for section, runs in plan.runs {
+  for section, runs in plan.timetable.runs {
     conflicts.each_near(runs, start, end - 1, 1, run => {
       for from in @first_in_view(run.start, run.length)..end by day {
         @draw_run(section, run.is_up, from, from + run.length, marks[run.train])

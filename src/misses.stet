@@ -89,7 +89,7 @@ type Trail {
 }
 
 fn Trail.new(plan: Plan) -> Trail {
-  words = plan.trains.size / 64 + 1
+  words = plan.timetable.trains.size / 64 + 1
   Trail {
     shifts: List.filled(plan.special.route.size + 1, plan.special.window.earliest - 1),
     words,
@@ -134,9 +134,13 @@ simd fn Trail.follow(edit self, plan: Plan, legs: [Leg], choices: Choices, depar
 
     if not conflicts.loop_holds(plan, ours.place, plan.special.length) {
       gap = bookings.place_margin(plan)
-      conflicts.each_near(plan.visits[ours.place], ours.arrive, ours.depart, gap, visit => {
-        include(edit blockers, visit.train)
-      })
+      conflicts.each_near(
+        plan.timetable.visits[ours.place],
+        ours.arrive,
+        ours.depart,
+        gap,
+        visit => { include(edit blockers, visit.train) },
+      )
     } else if spans.room(leg.place, ours.arrive, leg.stay + waited) is :blocked(_) {
       conflicts.find_meetings(plan, ours, edit @meetings)
       for visit in @meetings {

@@ -1,10 +1,10 @@
 // Reads the planner's file. README.md describes its format.
-import ./call_lines { Step }
+import ./call_lines
 import ./clock { Minutes }
 import ./fields { Mistake, mistake }
-import ./railway { Line, Metres, Place, Plan, Section, Special, Stage, Train, Window }
+import ./railway { Line, Metres, Place, Plan, Section, Special, Stage, Window }
 import ./rules
-import ./track { Stay, Track }
+import ./timetable { BadCall, Journey, Timetable }
 
 // There's no line number if the mistake is that something's missing from the file.
 pub data PlanError { line_number: Int?, message: Text }
@@ -23,9 +23,6 @@ table Statement | form: Str {
   water         | "water PLACE MINUTES"
 }
 
-// Where the latest train has got to, and which way it was going.
-data Journey { place: Size, step: Step, depart: Minutes, elapsed: Minutes }
-
 // The part of a plan that has been read so far.
 pub type Draft {
   lines_read: Size = 0,
@@ -33,9 +30,7 @@ pub type Draft {
   spelled: call_lines.Places = call_lines.Places.new(),
   line: Line = Line {},
   margin: Minutes? = none,
-  trains: List<Train> = [],
-  visits: List<Track> = [],
-  runs: List<Track> = [],
+  timetable: Timetable = Timetable.new(),
   journey: Journey? = none,
   timeless: Size? = none,     // the first train that was left with no times
   is_in_train: Bool = false,  // whether the last statement was a train or one of its times
@@ -45,6 +40,8 @@ pub type Draft {
   route: List<Stage> = [],
 }
   claim rules.follows_line(@line, @route)
+  claim @line.has_tracks_in(@timetable)
+  claim @timetable.has_reached(@journey)
 
 pub fn read(text: Str) -> Plan {
   var draft = Draft.new()
@@ -86,9 +83,15 @@ simd fn Draft.add_each_line(edit self, text: Str) {
 inline fn Draft.add_usual_calls(edit self, text: [u8], from: Size) -> Size {
   var at = from, journey = @journey
   while text.slice(at, at + call_lines.lookahead) is some(ahead) {
+    invariant @line.has_tracks_in(@timetable) and @timetable.has_reached(journey)
+
     call = @spelled.read(ahead, journey?.place else 0, journey?.step else 1) else break
     @lines_read += 1
-    journey = @add_call(journey, call.place, call.arrive, call.depart)
+    journey = @timetable.add_call(journey, call.place, call.arrive, call.depart) catch problem {
+      @journey = journey
+      fail @explain(problem, call.place)
+    }
+
     at += call.size
   }
 
@@ -109,7 +112,9 @@ fn Draft.add(edit self, words: [Str]) {
       place = @find_place(name)
       if not @is_in_train { fail mistake("an 'at' has to follow its train") }
       (arrive, depart) = fields.time_range(times)
-      @journey = @add_call(@journey, place, arrive, depart)
+      @journey = @timetable.add_call(@journey, place, arrive, depart) catch problem {
+        fail @explain(problem, place)
+      }
     }
     ["special", name, "length", length] => {
       set_once(edit @special, :special, (fields.name(name), fields.metres(length)))
@@ -150,62 +155,39 @@ fn Draft.add_place(edit self, name: Str, loop_length: Metres?) {
   if @line.places.size > @line.sections.size { fail mistake("expected a section before {name}") }
   if @line.places.any(place => place.name == name) { fail mistake("{name} is listed twice") }
   @line.places.push(Place { name: fields.name(name), loop_length })
-  @visits.push(Track.new())
+  @timetable.add_place()
   @spelled.add(name)
 }
 
 fn Draft.add_section(edit self, down: Str, up: Str) {
   if @line.places.size == @line.sections.size { fail mistake("expected a place before a section") }
   @line.sections.push(Section { down: fields.running_time(down), up: fields.running_time(up) })
-  @runs.push(Track.new())
+  @timetable.add_section()
 }
 
 fn Draft.add_train(edit self, name: Str, length: Metres) {
   @end_train()
-  @trains.push(Train { name: fields.name(name), length })
+  @timetable.add_train(fields.name(name), length)
+  @journey = none
 }
 
 fn Draft.end_train(edit self) {
-  if @journey.take() is some(journey) {
-    edit train = @trains[@trains.size - 1]
-    train.last = train.first + journey.elapsed
+  if @journey is some(journey) {
+    @timetable.end_train(journey)
   } else if @timeless is none {
-    @timeless = Size.of(@trains.size - 1)
+    @timeless = Size.of(@timetable.trains.size - 1)
   }
 }
 
-// A time that's earlier than the one before it is on the next day.
-inline fn Draft.add_call(
-  edit self,
-  so_far: Journey?,
-  place: Size,
-  arrive: Minutes,
-  depart: Minutes,
-) -> Journey {
-  train = @trains.size - 1
-  stand = clock.minutes_until(arrive, depart)
-  @visits[place].add(Stay { train, start: arrive, length: stand })
-  some(previous) = so_far else {
-    @trains[train].first = arrive
-    return Journey { place, step: 1, depart, elapsed: stand }
+// Says what's wrong with the latest train's call at this place.
+fn Draft.explain(self, problem: BadCall, place: Size) -> Mistake {
+  match problem {
+    :impossible_run(from) => impossible_run(@line, from, place)
+    :runs_for_a_day => {
+      train = @timetable.trains[@timetable.trains.size - 1]
+      mistake("{train.name} would run for a day or more: are its times in order?")
+    }
   }
-
-  run = clock.minutes_until(previous.depart, arrive)
-  step = place - previous.place
-  if step.abs() != 1 or run == 0 { fail impossible_run(@line, previous.place, place) }
-  elapsed = previous.elapsed + run + stand
-  if elapsed >= clock.day {
-    fail mistake("{@trains[train].name} would run for a day or more: are its times in order?")
-  }
-
-  @runs[min(previous.place, place)].add(Stay {
-    train,
-    start: previous.depart,
-    length: run,
-    is_up: step < 0,
-  })
-
-  Journey { place, step, depart, elapsed }
 }
 
 fn impossible_run(line: Line, from_place: Size, to_place: Size) -> Mistake {
@@ -254,7 +236,7 @@ fn Draft.into_plan(take self) -> Plan {
   }
 
   @end_train()
-  if @timeless is some(train) { fail mistake("{@trains[train].name} has no times") }
+  if @timeless is some(train) { fail mistake("{@timetable.trains[train].name} has no times") }
 
   margin = @margin else fail missing(:margin)
   (name, length) = @special else fail missing(:special)
@@ -265,5 +247,5 @@ fn Draft.into_plan(take self) -> Plan {
   }
 
   special = Special { name, length, window, max_wait, route: @route }
-  Plan.new(@line, margin, @trains, @visits, @runs, special)
+  Plan.new(@line, margin, @timetable, special)
 }

@@ -1,3 +1,6 @@
+import ./timetable { Train }
+import ./track { Stay }
+
 const branch = """
   margin 3
   place Ash loop 150  # the main station
@@ -36,13 +39,13 @@ test "reads the line" {
 test "a train's times run on past midnight, and it may turn back" {
   times = "at Coombe 23:50\nat \"Birch Halt\" 23:58-00:02\nat Coombe 00:09"
   plan = read("{branch}{wedding}train Owl length 60\n{times}")
-  expect plan.trains == [Train { name: "Owl", length: 60, first: 1430, last: 1449 }]
-  expect plan.visits.map(visits => visits.stays()) == [
+  expect plan.timetable.trains == [Train { name: "Owl", length: 60, first: 1430, last: 1449 }]
+  expect plan.timetable.visits.map(visits => visits.stays()) == [
     [],
     [Stay { train: 0, start: 1438, length: 4 }],
     [Stay { train: 0, start: 1430, length: 0 }, Stay { train: 0, start: 9, length: 0 }],
   ]
-  expect plan.runs.map(runs => runs.stays()) == [
+  expect plan.timetable.runs.map(runs => runs.stays()) == [
     [],
     [
       Stay { train: 0, start: 1430, length: 8, is_up: true },

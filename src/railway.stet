@@ -1,7 +1,7 @@
 // What the planner enters: the line, the day's timetable and the special that's been asked for.
 import ./clock { Minutes, Time }
 import ./rules
-import ./track { Track }
+import ./timetable { Timetable }
 
 pub type Metres = Int where it > 0
 pub type RunningTime = Int where 0 < it < clock.day
@@ -18,9 +18,6 @@ pub data Line { places: List<Place> = [], sections: List<Section> = [] }
 
 // A train's visit to a place. One that doesn't stop departs as it arrives.
 pub data Call { place: Size, arrive: Time, depart: Time } where arrive <= depart
-
-// A regular train, which is on the line from its first time until its last.
-pub data Train { name: Text, length: Metres, first: Minutes = 0, last: Time = 0 }
 
 // A place on the special's route, whether it stops there or not.
 pub data Stage {
@@ -44,27 +41,26 @@ pub data Special {
   route: List<Stage>,
 } where route.size >= 2 and route[0].run == 0
 
-// The timetable is kept by where it happens: `visits` has a track for each place, and `runs` has
-// one for each section. Their stays are in the order that they were written.
 pub type Plan {
   pub readonly line: Line,
   pub margin: Minutes,
-  pub readonly trains: List<Train>,
-  pub readonly visits: List<Track>,
-  pub readonly runs: List<Track>,
+  pub readonly timetable: Timetable,
   pub readonly special: Special,
 }
   claim rules.follows_line(@line, @special.route)
+  claim @line.has_tracks_in(@timetable)
+
+pub spec fn Line.has_tracks_in(self, regular: Timetable) -> Bool {
+  regular.visits.size == @places.size and regular.runs.size == @sections.size
+}
 
 pub inline fn Plan.new(
   take line: Line,
   margin: Minutes,
-  take trains: List<Train>,
-  take visits: List<Track>,
-  take runs: List<Track>,
+  take regular: Timetable,
   take special: Special,
 ) -> Plan {
-  proved require rules.follows_line(line, special.route)
+  proved require rules.follows_line(line, special.route) and line.has_tracks_in(regular)
 
-  Plan { line, margin, trains, visits, runs, special }
+  Plan { line, margin, timetable: regular, special }
 }

@@ -49,7 +49,7 @@ fn place_name(plan: Plan, call: Call) -> Str { plan.line.places[call.place].name
 
 fn add_heading(edit out: Page, plan: Plan) {
   window = plan.special.window
-  trains = plan.trains.size.with_noun("regular train")
+  trains = plan.timetable.trains.size.with_noun("regular train")
   out.add("{plan.special.name}, against {trains} with a margin of {minutes(plan.margin)}.\n")
   out.add("Tried {(window.latest - window.earliest + 1).with_noun("departure")} (")
   out.add_times(window.earliest, window.latest)
@@ -105,7 +105,7 @@ fn add_remarks(edit out: Page, plan: Plan, stage: Size, wait: Int, meetings: [St
   for visit in meetings {
     out.add(replace(edit separator, ", "))
     out.add("meets ")
-    out.add(plan.trains[visit.train].name)
+    out.add(plan.timetable.trains[visit.train].name)
   }
 }
 
@@ -123,7 +123,7 @@ fn add_miss(edit out: Page, plan: Plan, miss: Miss, calls: [Call]) {
 }
 
 fn add_conflict(edit out: Page, plan: Plan, ours: [Call], conflict: Conflict) {
-  train = plan.trains[conflict.theirs.train]
+  train = plan.timetable.trains[conflict.theirs.train]
   call = ours[conflict.stage]
   out.add("   ")
   out.add(train.name)

@@ -1,7 +1,47 @@
 // What it means for a timing to be safe and drivable. Only claims use this, and it calls no code.
 import ./clock { day }
 import ./railway { Call, Line, Plan, Stage }
+import ./timetable { TrainCall }
 import ./track { Stay }
+
+// Whether each train's calls come together, and take it to a neighboring place in a minute or more.
+pub spec fn are_journeys(calls: [TrainCall]) -> Bool {
+  every i in 1..calls.size {
+    (leave, reach) = (calls[i - 1], calls[i])
+    is_next_door = reach.place == leave.place + 1 or reach.place == leave.place - 1
+    leave.train < reach.train
+      or (leave.train == reach.train and is_next_door and reach.arrive != leave.depart)
+  }
+}
+
+// Whether the stay is this train's, from one time of day until another next comes round.
+pub spec fn is_stay(stay: Stay, train: Int, from: Int, to: Int) -> Bool {
+  stay.train == train and stay.start == from and stay.length == (to - from).floor_mod(day)
+}
+
+pub spec fn makes_visit(call: TrainCall, place: Int, stay: Stay) -> Bool {
+  call.place == place and is_stay(stay, call.train, call.arrive, call.depart) and not stay.is_up
+}
+
+// Whether a train goes over this section on its way from one place to another.
+pub spec fn is_between(section: Int, from: Int, to: Int) -> Bool {
+  from <= section < to or to <= section < from
+}
+
+pub spec fn makes_run(leave: TrainCall, reach: TrainCall, section: Int, stay: Stay) -> Bool {
+  leave.train == reach.train
+    and is_between(section, leave.place, reach.place)
+    and is_stay(stay, leave.train, leave.depart, reach.arrive)
+    and stay.is_up == (reach.place < leave.place)
+}
+
+pub spec fn is_visit(calls: [TrainCall], place: Int, stay: Stay) -> Bool {
+  any call in calls { makes_visit(call, place, stay) }
+}
+
+pub spec fn is_run(calls: [TrainCall], section: Int, stay: Stay) -> Bool {
+  any i in 1..calls.size { makes_run(calls[i - 1], calls[i], section, stay) }
+}
 
 // Whether our stay is at least `gap` away from theirs, when theirs is put off by so many days.
 pub spec fn is_clear(
@@ -28,7 +68,7 @@ pub spec fn is_near(from: Int, to: Int, theirs: Stay, gap: Int) -> Bool {
 pub spec fn share_section(plan: Plan, ours: [Call], stage: Int, theirs: Stay) -> Bool {
   if not (0 <= stage < ours.size - 1) { return false }
   (leave, reach) = (ours[stage], ours[stage + 1])
-  plan.runs.get(min(leave.place, reach.place)) is some(runs)
+  plan.timetable.runs.get(min(leave.place, reach.place)) is some(runs)
     and runs.has(theirs)
     and is_near(leave.depart, reach.arrive, theirs, plan.margin)
 }
@@ -37,12 +77,13 @@ pub spec fn place_gap(plan: Plan) -> Int {
   if plan.margin == 0 { 1 } else { plan.margin }
 }
 
-pub spec fn is_visit(plan: Plan, place: Int, visit: Stay) -> Bool {
-  plan.visits.get(place) is some(visits) and visits.has(visit)
+pub spec fn is_stored_visit(plan: Plan, place: Int, visit: Stay) -> Bool {
+  plan.timetable.visits.get(place) is some(visits) and visits.has(visit)
 }
 
 pub spec fn meet(plan: Plan, ours: Call, theirs: Stay) -> Bool {
-  is_visit(plan, ours.place, theirs) and is_near(ours.arrive, ours.depart, theirs, place_gap(plan))
+  is_stored_visit(plan, ours.place, theirs)
+    and is_near(ours.arrive, ours.depart, theirs, place_gap(plan))
 }
 
 pub spec fn fits_loop(plan: Plan, place: Int, length: Int) -> Bool {
@@ -62,7 +103,7 @@ pub spec fn are_together(plan: Plan, ours: Call, one: Stay, other: Stay) -> Bool
 
 pub spec fn makes_three(plan: Plan, ours: Call, theirs: Stay) -> Bool {
   any other: Stay {
-    is_visit(plan, ours.place, other)
+    is_stored_visit(plan, ours.place, other)
       and other.train != theirs.train
       and are_together(plan, ours, theirs, other)
   }
@@ -72,7 +113,7 @@ pub spec fn makes_three(plan: Plan, ours: Call, theirs: Stay) -> Bool {
 pub spec fn meet_badly(plan: Plan, ours: Call, theirs: Stay) -> Bool {
   meet(plan, ours, theirs)
     and not (fits_loop(plan, ours.place, plan.special.length)
-      and plan.trains.get(theirs.train) is some(train)
+      and plan.timetable.trains.get(theirs.train) is some(train)
       and fits_loop(plan, ours.place, train.length)
       and not makes_three(plan, ours, theirs))
 }
@@ -99,7 +140,7 @@ pub proof fn safe_timings_never_collide(
   days: Int,
 ) {
   require is_safe(plan, ours), stage + 1 < ours.size
-  require section < plan.runs.size, plan.runs[section].has(theirs)
+  require section < plan.timetable.runs.size, plan.timetable.runs[section].has(theirs)
 
   spec are_both_running = ours[stage].depart <= minute < ours[stage + 1].arrive
     and theirs.start <= minute - days * day < theirs.start + theirs.length

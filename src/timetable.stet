@@ -1,0 +1,130 @@
+// The regular trains, kept by where they go. Proofs also see the calls that they were given.
+import ./call_lines { Step }
+import ./clock { Minutes, Time }
+import ./railway { Metres }
+import ./rules
+import ./track { Stay, Track }
+
+// A regular train, which is on the line from its first time until its last.
+pub data Train { name: Text, length: Metres, first: Minutes = 0, last: Time = 0 }
+
+// What an `at` line says, with the number of its train.
+pub data TrainCall { train: Size, place: Size, arrive: Minutes, depart: Minutes }
+
+// `visits` has a track for each place, and `runs` has one for each section. Their stays are in the
+// order that they were written.
+pub type Timetable {
+  pub readonly calls: ProofOnly<List<TrainCall>> = proof_only([]),
+  pub readonly trains: List<Train> = [],
+  pub readonly visits: List<Track> = [],
+  pub readonly runs: List<Track> = [],
+}
+  // The tracks have every stay that the calls make, and no other.
+  claim every place: Int, stay: Stay {
+    holds(@visits, place, stay) == rules.is_visit(@calls, place, stay)
+  }
+  claim every section: Int, stay: Stay {
+    holds(@runs, section, stay) == rules.is_run(@calls, section, stay)
+  }
+  claim every call in @calls { call.train < @trains.size }
+  claim rules.are_journeys(@calls)
+  claim every method except [add_call] { @calls == old @calls }
+
+spec fn holds(tracks: [Track], index: Int, stay: Stay) -> Bool {
+  0 <= index < tracks.size and tracks[index].has(stay)
+}
+
+// Where the latest train has got to, and which way it was going.
+pub data Journey { place: Size, step: Step, depart: Minutes, elapsed: Minutes }
+
+// Whether this is the latest train's journey, which is none until its first call.
+pub spec fn Timetable.has_reached(self, so_far: Journey?) -> Bool {
+  match so_far {
+    none => every call in @calls { call.train < @trains.size - 1 }
+    some(journey) => @calls.last() is some(last)
+      and last.train == @trains.size - 1
+      and last.place == journey.place
+      and last.depart == journey.depart
+  }
+}
+
+pub fn Timetable.new() -> Timetable { Timetable {} }
+
+pub fn Timetable.add_place(edit self) { @visits.push(Track.new()) }
+
+pub fn Timetable.add_section(edit self) { @runs.push(Track.new()) }
+
+pub fn Timetable.add_train(edit self, take name: Text, length: Metres) {
+  @trains.push(Train { name, length })
+}
+
+pub fn Timetable.end_train(edit self, journey: Journey) {
+  edit train = @trains[@trains.size - 1]
+  train.last = train.first + journey.elapsed
+}
+
+pub type BadCall = impossible_run(from: Size) | runs_for_a_day
+
+// Adds a call of the latest train. A time that's earlier than the one before it is on the next day.
+pub inline fn Timetable.add_call(
+  edit self,
+  so_far: Journey?,
+  place: Size,
+  arrive: Minutes,
+  depart: Minutes,
+) -> Journey {
+  proved require @has_reached(so_far)
+  claim @visits.size == old @visits.size and @runs.size == old @runs.size
+  claim if fails { identical(self, old self) }
+  claim if succeeds { @has_reached(result) }
+  claim if succeeds {
+    @calls == old @calls + [TrainCall { train: @trains.size - 1, place, arrive, depart }]
+  }
+
+  train = @trains.size - 1
+  stand = clock.minutes_until(arrive, depart)
+  var journey = Journey { place, step: 1, depart, elapsed: stand }
+  if so_far is some(previous) {
+    run = clock.minutes_until(previous.depart, arrive)
+    step = place - previous.place
+    if step.abs() != 1 or run == 0 { fail BadCall.impossible_run(previous.place) }
+    elapsed = previous.elapsed + run + stand
+    if elapsed >= clock.day { fail BadCall.runs_for_a_day }
+
+    stay = Stay { train, start: previous.depart, length: run, is_up: step < 0 }
+    add_stay(edit @runs, min(previous.place, place), stay)
+    journey = Journey { place, step, depart, elapsed }
+  } else {
+    @trains[train].first = arrive
+  }
+
+  add_stay(edit @visits, place, Stay { train, start: arrive, length: stand })
+  spec call = TrainCall { train, place, arrive, depart }
+  proof one_more_call(@calls, call)
+  @calls = proof_only(@calls + [call])
+  journey
+}
+
+inline fn add_stay(edit tracks: List<Track>, index: Size, stay: Stay) {
+  claim tracks.size == old tracks.size
+  claim every at: Int, other: Stay {
+    holds(tracks, at, other) == (holds(old tracks, at, other) or (at == index and other == stay))
+  }
+
+  tracks[index].add(stay)
+  proof track.has_its_stays((old tracks)[index])
+  proof track.has_its_stays(tracks[index])
+}
+
+proof fn one_more_call(calls: [TrainCall], call: TrainCall) {
+  claim every place: Int, stay: Stay {
+    rules.is_visit(calls + [call], place, stay)
+      == (rules.is_visit(calls, place, stay) or rules.makes_visit(call, place, stay))
+  }
+
+  claim every section: Int, stay: Stay {
+    rules.is_run(calls + [call], section, stay)
+      == (rules.is_run(calls, section, stay)
+        or (calls.last() is some(last) and rules.makes_run(last, call, section, stay)))
+  }
+}
