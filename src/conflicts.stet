@@ -126,6 +126,7 @@ pub inline fn find_meetings(plan: Plan, ours: Call, edit found: List<Stay>) {
 
 // Replaces `found` with the runs that are within the margin of ours after this stage.
 inline fn find_blocking_runs(plan: Plan, ours: [Call], stage: Size, edit found: List<Stay>) {
+  proved require rules.skips_no_place(ours)
   claim every run: Stay {
     found.has(run) == rules.share_section(plan, ours, stage, run)
   }
@@ -187,7 +188,7 @@ pub inline fn fault_in_meeting(plan: Plan, ours: Call, theirs: Stay, meetings: [
   claim (result is not none) == rules.meet_badly(plan, ours, theirs)
 
   prove every other: Stay {
-    if rules.is_stored_visit(plan, ours.place, other)
+    if rules.is_visit(plan.timetable.calls, ours.place, other)
         and rules.are_together(plan, ours, theirs, other) {
       meetings.has(other)
     }
@@ -213,6 +214,7 @@ spec fn lists(found: [Conflict], stage: Int, theirs: Stay) -> Bool {
 // Lists all the conflicts of a special that makes these calls, stage by stage. Those at one stage
 // are in the order of the timetable.
 pub simd fn find(plan: Plan, ours: [Call]) -> List<Conflict> {
+  proved require rules.skips_no_place(ours)
   claim result.is_empty() == rules.is_safe(plan, ours)
 
   // No train is blamed wrongly, and none is left out.

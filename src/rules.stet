@@ -1,4 +1,6 @@
 // What it means for a timing to be safe and drivable. Only claims use this, and it calls no code.
+part harms
+
 import ./clock { day }
 import ./railway { Call, Line, Plan, Stage }
 import ./timetable { TrainCall }
@@ -63,26 +65,22 @@ pub spec fn is_near(from: Int, to: Int, theirs: Stay, gap: Int) -> Bool {
   not keep_apart(from, to, theirs.start, theirs.start + theirs.length, gap)
 }
 
-// Whether our run after this stage is within the margin of their run over the same section, in
-// either direction.
+// Whether our run after this stage is within the margin of their run over any section on our way,
+// in either direction.
 pub spec fn share_section(plan: Plan, ours: [Call], stage: Int, theirs: Stay) -> Bool {
   if not (0 <= stage < ours.size - 1) { return false }
   (leave, reach) = (ours[stage], ours[stage + 1])
-  plan.timetable.runs.get(min(leave.place, reach.place)) is some(runs)
-    and runs.has(theirs)
-    and is_near(leave.depart, reach.arrive, theirs, plan.margin)
+  is_near(leave.depart, reach.arrive, theirs, plan.margin) and any section: Int {
+    is_between(section, leave.place, reach.place) and is_run(plan.timetable.calls, section, theirs)
+  }
 }
 
 pub spec fn place_gap(plan: Plan) -> Int {
   if plan.margin == 0 { 1 } else { plan.margin }
 }
 
-pub spec fn is_stored_visit(plan: Plan, place: Int, visit: Stay) -> Bool {
-  plan.timetable.visits.get(place) is some(visits) and visits.has(visit)
-}
-
 pub spec fn meet(plan: Plan, ours: Call, theirs: Stay) -> Bool {
-  is_stored_visit(plan, ours.place, theirs)
+  is_visit(plan.timetable.calls, ours.place, theirs)
     and is_near(ours.arrive, ours.depart, theirs, place_gap(plan))
 }
 
@@ -103,7 +101,7 @@ pub spec fn are_together(plan: Plan, ours: Call, one: Stay, other: Stay) -> Bool
 
 pub spec fn makes_three(plan: Plan, ours: Call, theirs: Stay) -> Bool {
   any other: Stay {
-    is_stored_visit(plan, ours.place, other)
+    is_visit(plan.timetable.calls, ours.place, other)
       and other.train != theirs.train
       and are_together(plan, ours, theirs, other)
   }
@@ -128,37 +126,8 @@ pub spec fn is_safe(plan: Plan, ours: [Call]) -> Bool {
   every stage: Int, theirs: Stay { not clash(plan, ours, stage, theirs) }
 }
 
-// The harm that all this is for: in no minute are the special and a train in one section, whether
-// nose to nose or nose to tail.
-pub proof fn safe_timings_never_collide(
-  plan: Plan,
-  ours: [Call],
-  stage: Size,
-  section: Size,
-  theirs: Stay,
-  minute: Int,
-  days: Int,
-) {
-  require is_safe(plan, ours), stage + 1 < ours.size
-  require section < plan.timetable.runs.size, plan.timetable.runs[section].has(theirs)
-
-  spec are_both_running = ours[stage].depart <= minute < ours[stage + 1].arrive
-    and theirs.start <= minute - days * day < theirs.start + theirs.length
-  spec ends = (Int(ours[stage].place), Int(ours[stage + 1].place))
-  claim if are_both_running {
-    ends != (section, section + 1) and ends != (section + 1, section)
-  }
-
-  prove if are_both_running {
-    not is_clear(
-      ours[stage].depart,
-      ours[stage + 1].arrive,
-      theirs.start,
-      theirs.start + theirs.length,
-      plan.margin,
-      days,
-    )
-  }
+pub spec fn skips_no_place(ours: [Call]) -> Bool {
+  every i in 1..ours.size { (ours[i].place - ours[i - 1].place).abs() == 1 }
 }
 
 // Whether the places are neighbors, and this is the special's running time in that direction.

@@ -3,13 +3,13 @@ import ./call_lines { Step }
 import ./clock { Minutes, Time }
 import ./railway { Metres }
 import ./rules
-import ./track { Stay, Track }
+import ./track { Stay, Track, TrainNumber }
 
 // A regular train, which is on the line from its first time until its last.
 pub data Train { name: Text, length: Metres, first: Minutes = 0, last: Time = 0 }
 
 // What an `at` line says, with the number of its train.
-pub data TrainCall { train: Size, place: Size, arrive: Minutes, depart: Minutes }
+pub data TrainCall { train: TrainNumber, place: Size, arrive: Minutes, depart: Minutes }
 
 // `visits` has a track for each place, and `runs` has one for each section. Their stays are in the
 // order that they were written.

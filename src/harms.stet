@@ -1,0 +1,99 @@
+// The harms that the rules are there to prevent. These speak only of the regular trains' calls, as
+// they were written, and know nothing of stays, tracks or bookings.
+part of rules
+
+// The minutes from one time until the clock next shows another.
+spec fn until(from: Int, to: Int) -> Int { (to - from).floor_mod(day) }
+
+spec fn is_standing(call: TrainCall, minute: Int) -> Bool {
+  until(call.arrive, minute) <= until(call.arrive, call.depart)
+}
+
+// The special and a train are never in one section together, whether nose to nose or nose to tail,
+// and neither enters it until the margin after the other has left.
+pub proof fn never_share_a_section(plan: Plan, ours: [Call], stage: Size, call: Size, minute: Int) {
+  spec theirs = plan.timetable.calls
+
+  require is_safe(plan, ours), stage + 1 < ours.size
+  require call + 1 < theirs.size, theirs[call].train == theirs[call + 1].train
+  require ours[stage].depart <= minute < ours[stage + 1].arrive + plan.margin
+  require until(theirs[call].depart, minute)
+    < until(theirs[call].depart, theirs[call + 1].arrive) + plan.margin
+
+  spec ends = (ours[stage].place, ours[stage + 1].place)
+  claim ends != (theirs[call].place, theirs[call + 1].place)
+  claim ends != (theirs[call + 1].place, theirs[call].place)
+
+  (leave, reach) = (theirs[call], theirs[call + 1])
+  length = until(leave.depart, reach.arrive)
+  run = Stay { train: leave.train, start: leave.depart, length, is_up: reach.place < leave.place }
+  section = min(leave.place, reach.place)
+  prove makes_run(leave, reach, section, run)
+  prove is_run(theirs, section, run)
+  shared_minute_is_near(ours[stage].depart, ours[stage + 1].arrive, run, plan.margin, minute)
+  prove not clash(plan, ours, stage, run)
+}
+
+// A train is only ever beside the special in a loop that's long enough for each of them.
+pub proof fn only_pass_in_a_loop(
+  plan: Plan,
+  ours: [Call],
+  stage: Size,
+  call: TrainCall,
+  minute: Int,
+) {
+  require is_safe(plan, ours), stage < ours.size
+  require is_beside(plan, ours[stage], call, minute)
+  claim plan.line.places.get(call.place)?.loop_length is some(room)
+    and plan.special.length <= room
+    and plan.timetable.trains[call.train].length <= room
+
+  is_a_meeting(plan, ours[stage], call, minute)
+  prove not clash(plan, ours, stage, visit_of(call))
+}
+
+// There are never two trains beside it at once.
+pub proof fn never_make_three(
+  plan: Plan,
+  ours: [Call],
+  stage: Size,
+  one: TrainCall,
+  other: TrainCall,
+  minute: Int,
+) {
+  require is_safe(plan, ours), stage < ours.size
+  require is_beside(plan, ours[stage], one, minute), is_beside(plan, ours[stage], other, minute)
+  claim one.train == other.train
+
+  is_a_meeting(plan, ours[stage], one, minute)
+  is_a_meeting(plan, ours[stage], other, minute)
+  prove are_together(plan, ours[stage], visit_of(one), visit_of(other))
+  prove not clash(plan, ours, stage, visit_of(one))
+}
+
+spec fn is_beside(plan: Plan, ours: Call, theirs: TrainCall, minute: Int) -> Bool {
+  plan.timetable.calls.has(theirs)
+    and theirs.place == ours.place
+    and ours.arrive <= minute <= ours.depart
+    and is_standing(theirs, minute)
+}
+
+spec fn visit_of(call: TrainCall) -> Stay {
+  Stay { train: call.train, start: call.arrive, length: until(call.arrive, call.depart) }
+}
+
+proof fn is_a_meeting(plan: Plan, ours: Call, theirs: TrainCall, minute: Int) {
+  require is_beside(plan, ours, theirs, minute)
+  claim meet(plan, ours, visit_of(theirs)) and takes_road(plan, visit_of(theirs), minute)
+
+  shared_minute_is_near(ours.arrive, ours.depart, visit_of(theirs), place_gap(plan), minute)
+}
+
+proof fn shared_minute_is_near(from: Int, to: Int, theirs: Stay, gap: Int, minute: Int) {
+  require Int.min_value() <= from <= minute < to + gap, to <= Int.max_value(), 0 <= gap < day
+  require until(theirs.start, minute) < theirs.length + gap
+  claim is_near(from, to, theirs, gap)
+
+  days = (minute - theirs.start).floor_div(day)
+  prove not is_clear(from, to, theirs.start, theirs.start + theirs.length, gap, days)
+}
