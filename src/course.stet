@@ -17,7 +17,7 @@ pub data Leg {
   section: Booked?,  // the one that comes next
   depart: Int,       // the offset of the departure
   run: Length,       // how long that section is held
-}
+} where stay > 0 and (section is none or run > 0)
 
 pub spec fn keeps_wait_limits(legs: [Leg], special: Special) -> Bool {
   legs.size == special.route.size

@@ -1,12 +1,27 @@
 // Intervals on the 24-hour clock, and the vector code that compares them.
 import ./clock { Minutes, Time, day }
-import ./track { Block, Lane, Length, Track }
+import ./track { Block, Lane, Length, Stay, Track }
 
 // `length` minutes, of which `start` is the first. They may run on past midnight.
 pub data Span { start: Minutes, length: Length }
 
 // The bookings on one piece of track, which are its stays with the margin after each.
 pub data Booked { used: read Track, margin: Minutes }
+
+// Whether a stay, or the margin after it, has this minute's time of day.
+pub spec fn covers(stay: Stay, margin: Int, minute: Int) -> Bool {
+  (minute - stay.start).floor_mod(day) < stay.length + margin
+}
+
+pub spec fn Booked.takes(self, minute: Int) -> Bool {
+  opaque
+
+  any stay: Stay { @used.has(stay) and covers(stay, @margin, minute) }
+}
+
+pub spec fn Booked.is_free(self, from: Int, until: Int) -> Bool {
+  every minute in from..until { not @takes(minute) }
+}
 
 pub fn Booked.spans(self) -> List<Span> {
   @used.stays().map(stay => between(stay.start, stay.end() + @margin))
@@ -115,30 +130,101 @@ pub type Room = blocked(Int) | clear(Int)
 // The room on track that has no bookings. It's further than any shift can go.
 pub const endless = 1 << 62
 
+// Whether the span would overlap a booking after any move that's shorter than `jump`, even if only
+// its start moved.
+pub spec fn Booked.blocks_until(self, from: Int, held: Int, jump: Int) -> Bool {
+  jump > 0 and every minute in from + min(held, jump) - 1..from + jump { @takes(minute) }
+}
+
 // Compares the span that starts at `from` with every booking.
 pub inline fn room(booked: Booked, from: Time, held: Size) -> Room {
-  claim if result is :blocked(minutes) { minutes > 0 }
+  require held > 0
+
+  // It sees a conflict just when a minute-by-minute check does, and jumps over no free start.
+  claim (result is :clear(_)) == booked.is_free(from, from + held)
+  claim match result {
+    :blocked(minutes) => booked.blocks_until(from, held, minutes)
+    :clear(minutes) => minutes >= 0 and booked.is_free(from, from + held + minutes)
+  }
 
   if booked.used.blocks.is_empty() { return :clear(endless) }
   start = i16(clock.time_of_day(from))
   length = i16(min(held, day))
 
   var ends = [i16(0); track.lanes], nexts = [i16(day); track.lanes]
-  for block in booked.used.blocks {
+  for done, block in booked.used.blocks {
     for lane in 0..track.lanes {
+      invariant every k in 0..track.lanes {
+        ends[k] <= 0 or booked.blocks_until(from, held, ends[k])
+      }
+
+      invariant every k in 0..track.lanes { ends[k] > 0 or length <= nexts[k] <= day }
+      invariant every b in 0..done + 1, k in 0..track.lanes {
+        if (b < done or k < lane) and ends[k] <= 0 {
+          leaves_free(booked.used.blocks[b].value, k, booked.margin, from, nexts[k])
+        }
+      }
+
       theirs = booked_length(block.value, lane, booked.margin)
       ahead = if theirs == 0 { i16(day) } else { minutes_ahead(start, block.starts[lane]) }
 
       // If today's run is after us, yesterday's may still be going.
-      ends[lane] =
-        max(ends[lane], if ahead < length { ahead + theirs } else { ahead + theirs - day })
+      past = if ahead < length { ahead + theirs } else { ahead + theirs - day }
+      proof if past > 0 {
+        stay_blocks(booked, block.value.stay(lane), from, held, past)
+      }
+
+      ends[lane] = max(ends[lane], past)
       nexts[lane] = min(nexts[lane], ahead)
     }
   }
 
   var end = i16(0), next = i16(day)
-  for lane in 0..track.lanes { end = max(end, ends[lane]) }
+  for lane in 0..track.lanes {
+    invariant end <= 0 or booked.blocks_until(from, held, end)
+    invariant every k in 0..lane { ends[k] <= end }
+
+    end = max(end, ends[lane])
+  }
+
+  prove if end > 0 { booked.takes(from + min(held, end) - 1) }
   if end > 0 { return :blocked(end) }
-  for lane in 0..track.lanes { next = min(next, nexts[lane]) }
+  for lane in 0..track.lanes {
+    invariant length <= next <= day and every k in 0..lane { next <= nexts[k] }
+
+    next = min(next, nexts[lane])
+  }
+
+  proof lanes_leave_free(booked, from, next, from + held + next - length)
   :clear(Int(next) - length)
+}
+
+// Whether a lane's booking is over by `from`, and doesn't come again for so many minutes.
+spec fn leaves_free(block: Block, lane: Lane, margin: Int, from: Int, minutes: Int) -> Bool {
+  ahead = (block.starts[lane] - from).floor_mod(day)
+  length = block.lengths[lane] + margin
+  lane >= block.size or length == 0 or (minutes <= ahead and ahead + length <= day)
+}
+
+proof fn stay_blocks(booked: Booked, stay: Stay, from: Int, held: Int, jump: Int) {
+  spec ahead = (stay.start - from).floor_mod(day)
+  spec end = ahead + min(stay.length + booked.margin, day)
+
+  require booked.used.has(stay), held > 0, end > ahead
+  require jump > 0, jump == if ahead < held { end } else { end - day }
+
+  claim booked.blocks_until(from, held, jump)
+
+  prove every minute in from + min(held, jump) - 1..from + jump { booked.takes(minute) } by {
+    prove covers(stay, booked.margin, minute)
+  }
+}
+
+proof fn lanes_leave_free(booked: Booked, from: Int, minutes: Int, until: Int) {
+  require minutes == day or until <= from + minutes
+  require every block in booked.used.blocks, lane in 0..track.lanes {
+    leaves_free(block.value, lane, booked.margin, from, minutes)
+  }
+
+  claim booked.is_free(from, until)
 }
