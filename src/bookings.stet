@@ -3,6 +3,7 @@
 // Every train, the special included, holds a piece of track until the margin after it has left. So
 // two trains keep the margin exactly when their spans have no minute in common.
 import ./clock { Minutes, day }
+import ./crowds { Crowd }
 import ./railway { Metres, Plan }
 import ./spans { Booked }
 import ./track { Block, Length, Stay, Track }
@@ -38,7 +39,7 @@ pub inline fn on_section(plan: Plan, section: Size) -> Booked {
 
 // These bookings include their margins, and don't say whose they are.
 simd fn book_loop(plan: Plan, visits: Track, room: Metres) -> Track {
-  var booked = Track.new(), crowd = Crowd {}
+  var booked = Track.new(), crowd = Crowd.new()
   var train = -1, first: Minutes = 0, counted: Length = 0
   margin = place_margin(plan)
   for block in visits.blocks {
@@ -75,59 +76,4 @@ inline fn each_stay(block: Block, lanes: u64, handle: fn(Stay)) {
     handle(block.stay(left.trailing_zeros()))
     left &= left - 1
   }
-}
-
-const word_bits = 32
-const words = day / word_bits
-
-// A bit for each minute in which a loop has a train, and one for each in which it has two. Word w
-// begins at minute 32w but has 64 bits, so that most visits fit in one.
-type Crowd { once: [u64; words] = [0; words], twice: [u64; words] = [0; words] }
-
-inline fn Crowd.add(edit self, start: Minutes, length: Length) {
-  var word = start / word_bits, left: Int = length
-  while left > word_bits {
-    @add_bits(word, u64(0xffff_ffff) << (start % word_bits))
-    word = (word + 1) % words
-    left -= word_bits
-  }
-
-  @add_bits(word, ((u64(1) << left) - 1) << (start % word_bits))
-}
-
-inline fn Crowd.add_bits(edit self, word: Int, bits: u64) {
-  @twice[word] |= @once[word] & bits
-  @once[word] |= bits
-}
-
-inline fn Crowd.book_full_spans(self, edit booked: Track) {
-  // A bit for each minute in which the loop becomes full or stops being so, and one for each word
-  // that has any. An extra word ends a span at midnight.
-  var changes = [u32(0); words + 1], busy: u64 = 0, was_full: u64 = 0
-  for word in 0..=words {
-    full = if word < words { @full_minutes(word) } else { 0 }
-    changes[word] = u32((full ^ ((full << 1) | was_full)) & 0xffff_ffff)
-    busy |= u64(Int(changes[word] != 0)) << word
-    was_full = full >> (word_bits - 1)
-  }
-
-  while busy != 0 {
-    start = take_first_change(edit changes, edit busy)
-    end = take_first_change(edit changes, edit busy)
-    booked.add(Stay { train: 0, start, length: end - start })
-  }
-}
-
-inline fn Crowd.full_minutes(self, word: Int) -> u64 {
-  before = if word == 0 { words - 1 } else { word - 1 }
-  spilled = (@twice[before] >> word_bits) | ((@once[before] >> word_bits) & @once[word])
-  (@twice[word] | spilled) & 0xffff_ffff
-}
-
-inline fn take_first_change(edit changes: [u32; words + 1], edit busy: u64) -> Int {
-  word = busy.trailing_zeros()
-  bits = changes[word]
-  changes[word] = bits & (bits - 1)
-  busy &= busy - u64(Int(changes[word] == 0))
-  word * word_bits + bits.trailing_zeros()
 }

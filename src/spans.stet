@@ -13,14 +13,30 @@ pub spec fn covers(stay: Stay, margin: Int, minute: Int) -> Bool {
   (minute - stay.start).floor_mod(day) < stay.length + margin
 }
 
-pub spec fn Booked.takes(self, minute: Int) -> Bool {
+pub spec fn is_taken(used: Track, margin: Int, minute: Int) -> Bool {
   opaque
 
-  any stay: Stay { @used.has(stay) and covers(stay, @margin, minute) }
+  any stay: Stay { used.has(stay) and covers(stay, margin, minute) }
 }
+
+pub spec fn Booked.takes(self, minute: Int) -> Bool { is_taken(@used, @margin, minute) }
 
 pub spec fn Booked.is_free(self, from: Int, until: Int) -> Bool {
   every minute in from..until { not @takes(minute) }
+}
+
+// Adds a booking that includes its margin, and doesn't say whose it is.
+pub inline fn book(edit used: Track, start: Minutes, length: Length) {
+  claim every minute in 0..day {
+    is_taken(used, 0, minute)
+      == (is_taken(old used, 0, minute) or (minute - start).floor_mod(day) < length)
+  }
+
+  stay = Stay { train: 0, start, length }
+  used.add(stay)
+  proof track.has_its_stays(old used)
+  proof track.has_its_stays(used)
+  prove used.has(stay)
 }
 
 pub fn Booked.spans(self) -> List<Span> {

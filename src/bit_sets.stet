@@ -1,0 +1,42 @@
+// Sets of small numbers, with a bit for each.
+
+pub inline fn range(first: Int, count: Int) -> u64 {
+  proved require 0 <= first < 32, 0 <= count <= 32
+  claim every k in 0..64 { has_bit(result, k) == (first <= k < first + count) } by bits
+
+  ((u64(1) << count) - 1) << first
+}
+
+pub inline fn with_bit_if(set: u64, at: Int, is_in: Bool) -> u64 {
+  proved require 0 <= at < 64
+  claim every k in 0..64 {
+    has_bit(result, k) == (has_bit(set, k) or (is_in and k == at))
+  }
+
+  set | (u64(Int(is_in)) << at)
+}
+
+pub inline fn take_lowest(edit set: u32) -> Int {
+  claim has_bit(old set, result) and result < 32
+  claim every k in 0..64 { k >= result or not has_bit(old set, k) }
+  claim every k in 0..64 { has_bit(set, k) == (has_bit(old set, k) and k != result) }
+
+  first = set.trailing_zeros()
+  set &= set - 1
+  first
+}
+
+pub inline fn lowest(set: u64) -> Int {
+  claim set == 0 or has_bit(set, result)
+  claim every k in 0..64 { k >= result or not has_bit(set, k) }
+
+  set.trailing_zeros()
+}
+
+pub inline fn without_lowest_if(set: u64, is_gone: Bool) -> u64 {
+  claim every k in 0..64 {
+    has_bit(result, k) == (has_bit(set, k) and not (is_gone and k == lowest(set)))
+  }
+
+  set & (set - u64(Int(is_gone)))
+}
