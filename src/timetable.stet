@@ -1,6 +1,6 @@
 // The regular trains, kept by where they go. Proofs also see the calls that they were given.
 import ./call_lines { Step }
-import ./clock { Minutes, Time }
+import ./clock { Minutes, Time, day }
 import ./railway { Metres }
 import ./rules
 import ./track { Stay, Track, TrainNumber }
@@ -28,10 +28,28 @@ pub type Timetable {
   }
   claim every call in @calls { call.train < @trains.size }
   claim rules.are_journeys(@calls)
+  claim every used in @visits { is_in_order(@trains, used.in_order()) }
   claim every method except [add_call] { @calls == old @calls }
 
 spec fn holds(tracks: [Track], index: Int, stay: Stay) -> Bool {
   0 <= index < tracks.size and tracks[index].has(stay)
+}
+
+// The minutes for which a train has been out, when the clock shows this time.
+pub spec fn Train.age(self, time: Int) -> Int { (time - @first).floor_mod(day) }
+
+// Whether the stays go train by train, and each train's are in order of time and within a day.
+pub spec fn is_in_order(trains: [Train], stays: [Stay]) -> Bool {
+  (every stay in stays {
+    stay.train < trains.size and trains[stay.train].age(stay.start) + stay.length < day
+  }) and every j in 0..stays.size, i in 0..j { is_before(trains, stays[i], stays[j]) }
+}
+
+pub spec fn is_before(trains: [Train], one: Stay, other: Stay) -> Bool {
+  one.train < other.train
+    or (one.train == other.train
+      and trains.get(one.train) is some(train)
+      and train.age(one.start) + one.length <= train.age(other.start))
 }
 
 // Where the latest train has got to, and which way it was going.
@@ -40,11 +58,18 @@ pub data Journey { place: Size, step: Step, depart: Minutes, elapsed: Minutes }
 // Whether this is the latest train's journey, which is none until its first call.
 pub spec fn Timetable.has_reached(self, so_far: Journey?) -> Bool {
   match so_far {
-    none => every call in @calls { call.train < @trains.size - 1 }
+    none => (every call in @calls { call.train < @trains.size - 1 })
+      and every used in @visits, stay in used.in_order() { stay.train < @trains.size - 1 }
     some(journey) => @calls.last() is some(last)
       and last.train == @trains.size - 1
       and last.place == journey.place
       and last.depart == journey.depart
+      and @trains[last.train].age(last.depart) == journey.elapsed
+      and every used in @visits, stay in used.in_order() {
+        if stay.train == last.train {
+          @trains[last.train].age(stay.start) + stay.length <= journey.elapsed
+        }
+      }
   }
 }
 
@@ -89,7 +114,7 @@ pub inline fn Timetable.add_call(
     step = place - previous.place
     if step.abs() != 1 or run == 0 { fail BadCall.impossible_run(previous.place) }
     elapsed = previous.elapsed + run + stand
-    if elapsed >= clock.day { fail BadCall.runs_for_a_day }
+    if elapsed >= day { fail BadCall.runs_for_a_day }
 
     stay = Stay { train, start: previous.depart, length: run, is_up: step < 0 }
     add_stay(edit @runs, min(previous.place, place), stay)
@@ -107,6 +132,10 @@ pub inline fn Timetable.add_call(
 
 inline fn add_stay(edit tracks: List<Track>, index: Size, stay: Stay) {
   claim tracks.size == old tracks.size
+  claim every at in 0..tracks.size {
+    tracks[at].in_order() == (old tracks)[at].in_order() + if at == index { [stay] } else { [] }
+  }
+
   claim every at: Int, other: Stay {
     holds(tracks, at, other) == (holds(old tracks, at, other) or (at == index and other == stay))
   }
