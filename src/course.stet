@@ -27,6 +27,7 @@ pub spec fn keeps_wait_limits(legs: [Leg], special: Special) -> Bool {
 }
 
 pub fn legs(plan: Plan, booked: Bookings) -> List<Leg> {
+  proved require booked.are_for(plan)
   claim keeps_wait_limits(result, plan.special)
 
   route = plan.special.route

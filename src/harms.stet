@@ -89,7 +89,7 @@ proof fn is_a_meeting(plan: Plan, ours: Call, theirs: TrainCall, minute: Int) {
   shared_minute_is_near(ours.arrive, ours.depart, visit_of(theirs), place_gap(plan), minute)
 }
 
-proof fn shared_minute_is_near(from: Int, to: Int, theirs: Stay, gap: Int, minute: Int) {
+pub proof fn shared_minute_is_near(from: Int, to: Int, theirs: Stay, gap: Int, minute: Int) {
   require Int.min_value() <= from <= minute < to + gap, to <= Int.max_value(), 0 <= gap < day
   require until(theirs.start, minute) < theirs.length + gap
   claim is_near(from, to, theirs, gap)

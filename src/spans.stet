@@ -244,3 +244,10 @@ proof fn lanes_leave_free(booked: Booked, from: Int, minutes: Int, until: Int) {
 
   claim booked.is_free(from, until)
 }
+
+pub proof fn each_day_is_alike(used: Track, margin: Int, minute: Int, other: Int) {
+  require (minute - other).floor_mod(day) == 0
+  claim is_taken(used, margin, minute) == is_taken(used, margin, other)
+
+  prove every stay: Stay { covers(stay, margin, minute) == covers(stay, margin, other) }
+}

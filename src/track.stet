@@ -134,3 +134,17 @@ proof fn blocks_have_their_stays(blocks: [Box<Block>]) {
     prove every stay: Stay { last.value.has(stay) == last.value.in_order().has(stay) }
   }
 }
+
+pub proof fn block_is_in_order(used: Track, at: Size) {
+  require at < used.blocks.size
+
+  spec block = used.blocks[at].value
+  spec base = stays_in(used.blocks[..at]).size
+  claim stays_in(used.blocks[..at + 1]).size == base + block.size
+  claim base + block.size <= used.in_order().size
+  claim every lane in 0..block.size { used.in_order()[base + lane] == block.stay(lane) }
+
+  prove used.blocks == used.blocks[..at] + [used.blocks[at]] + used.blocks[at + 1..]
+  prove used.in_order()
+    == stays_in(used.blocks[..at]) + block.in_order() + stays_in(used.blocks[at + 1..])
+}
