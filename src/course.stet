@@ -4,10 +4,11 @@
 // so far, so it never goes down, and adding a stage's fixed offsets to it gives the real times.
 import ./bookings { Bookings }
 import ./clock { Minutes, day }
-import ./railway { Plan, Special }
+import ./railway { Call, Plan, Special }
+import ./rules
 import ./spans { Booked }
-import ./timing
-import ./track { Length }
+import ./timing { Timing }
+import ./track { Length, Stay }
 
 pub data Leg {
   place: Booked,
@@ -19,6 +20,52 @@ pub data Leg {
   run: Length,       // how long that section is held
 } where stay > 0 and (section is none or run > 0)
 
+pub spec fn Leg.can_stand(self, arrival: Int, departure: Int) -> Bool {
+  @place.is_free(@arrive + arrival, @arrive + departure + @stay)
+}
+
+pub spec fn Leg.can_leave(self, shift: Int) -> Bool {
+  section = @section else return true
+  section.is_free(@depart + shift, @depart + shift + @run)
+}
+
+pub spec fn Leg.allows(self, arrival: Int, departure: Int) -> Bool {
+  0 <= departure - arrival <= @longest_wait
+    and @can_stand(arrival, departure)
+    and @can_leave(departure)
+}
+
+// Whether these shifts wait no longer than they may, and overlap no booking.
+pub spec fn works(legs: [Leg], shifts: [Int]) -> Bool {
+  shifts.size == legs.size + 1 and every s, leg in legs { leg.allows(shifts[s], shifts[s + 1]) }
+}
+
+pub spec fn are_legs_of(plan: Plan, legs: [Leg]) -> Bool {
+  legs.size == plan.special.route.size and begin_route(plan, legs)
+}
+
+spec fn begin_route(plan: Plan, legs: [Leg]) -> Bool {
+  route = plan.special.route
+  legs.size <= route.size
+    and (legs.is_empty() or legs[0].depart == 0)
+    and (every s in 1..legs.size { legs[s].arrive == legs[s - 1].depart + route[s].run })
+    and every s, leg in legs { leg.is_for(plan, s) }
+}
+
+spec fn Leg.is_for(self, plan: Plan, index: Size) -> Bool {
+  stage = plan.special.route.get(index) else return false
+  @depart == @arrive + stage.stop + stage.water
+    and @stay == stage.stop + stage.water + rules.place_gap(plan)
+    and @longest_wait == timing.longest_wait(plan.special, index)
+    and bookings.guards_place(plan, stage.place, @place)
+    and match plan.special.route.get(index + 1) {
+      none => @section is none
+      some(next) => @section is some(section)
+        and bookings.guards_section(plan, min(stage.place, next.place), section)
+        and @run == min(next.run + plan.margin, day)
+    }
+}
+
 pub spec fn keeps_wait_limits(legs: [Leg], special: Special) -> Bool {
   legs.size == special.route.size
     and legs[0].longest_wait == 0
@@ -28,13 +75,14 @@ pub spec fn keeps_wait_limits(legs: [Leg], special: Special) -> Bool {
 
 pub fn legs(plan: Plan, booked: Bookings) -> List<Leg> {
   proved require booked.are_for(plan)
-  claim keeps_wait_limits(result, plan.special)
+  claim are_legs_of(plan, result) and keeps_wait_limits(result, plan.special)
 
   route = plan.special.route
   var found = List<Leg>(), now = -route[0].stand()
   found.reserve_exact(route.size)
   for index, stage in route {
-    invariant every s, leg in found { leg.longest_wait == timing.longest_wait(plan.special, s) }
+    invariant found.size == index and begin_route(plan, found)
+    invariant now == if index == 0 { -route[0].stand() } else { found[index - 1].depart }
 
     arrive = now + stage.run
     now = arrive + stage.stand()
@@ -51,4 +99,64 @@ pub fn legs(plan: Plan, booked: Bookings) -> List<Leg> {
   }
 
   found
+}
+
+// Whether the shifts and the calls describe the same timing.
+pub spec fn agree(legs: [Leg], shifts: [Int], calls: [Call]) -> Bool {
+  calls.size == legs.size and shifts.size == legs.size + 1 and every s, call in calls {
+    call.arrive == legs[s].arrive + shifts[s] and call.depart == legs[s].depart + shifts[s + 1]
+  }
+}
+
+// A timing that can be driven misses all the bookings exactly when it's safe.
+pub proof fn bookings_match_the_rules(plan: Plan, legs: [Leg], shifts: [Int], calls: [Call]) {
+  require are_legs_of(plan, legs), rules.is_drivable(plan, calls), agree(legs, shifts, calls)
+  claim works(legs, shifts) == rules.is_safe(plan, calls)
+
+  prove every s in 0..legs.size {
+    legs[s].allows(shifts[s], shifts[s + 1])
+      == every theirs: Stay { not rules.clash(plan, calls, s, theirs) }
+  } by {
+    place_matches(plan, legs[s], s, calls[s])
+    section_matches(plan, legs[s], s, calls)
+  }
+}
+
+pub proof fn place_matches(plan: Plan, leg: Leg, stage: Size, ours: Call) {
+  require leg.is_for(plan, stage), plan.special.route[stage].place == ours.place
+  claim leg.can_stand(ours.arrive - leg.arrive, ours.depart - leg.depart)
+    == every theirs: Stay { not rules.meet_badly(plan, ours, theirs) }
+}
+
+proof fn section_matches(plan: Plan, leg: Leg, stage: Size, calls: [Call]) {
+  require leg.is_for(plan, stage), rules.is_drivable(plan, calls)
+  claim leg.can_leave(calls[stage].depart - leg.depart)
+    == every theirs: Stay { not rules.share_section(plan, calls, stage, theirs) }
+
+  if leg.section is some(section) {
+    (leave, reach) = (calls[stage], calls[stage + 1])
+    prove reach.arrive - leave.depart == plan.special.route[stage + 1].run
+    prove rules.is_between(min(leave.place, reach.place), leave.place, reach.place)
+    spans.a_day_is_enough(section, leave.depart, reach.arrive + plan.margin - leave.depart)
+  }
+}
+
+pub spec fn shifts_of(legs: [Leg], calls: [Call]) -> [Int] {
+  require 0 < calls.size, calls.size == legs.size
+
+  range_list(0, legs.size + 1).map(s => {
+    if s == 0 { calls[0].arrive - legs[0].arrive } else { calls[s - 1].depart - legs[s - 1].depart }
+  })
+}
+
+pub proof fn calls_have_shifts(plan: Plan, legs: [Leg], calls: [Call]) {
+  require are_legs_of(plan, legs), rules.is_drivable(plan, calls)
+  claim agree(legs, shifts_of(legs, calls), calls)
+}
+
+pub proof fn timing_has_shifts(plan: Plan, legs: [Leg], chosen: Timing, calls: [Call]) {
+  require are_legs_of(plan, legs), calls.size == legs.size, chosen.begins_with(plan.special, calls)
+  claim agree(legs, chosen.shifts(), calls)
+
+  prove every s in 0..legs.size { calls[s].depart == legs[s].depart + chosen.shifts()[s + 1] }
 }

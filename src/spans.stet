@@ -251,3 +251,13 @@ pub proof fn each_day_is_alike(used: Track, margin: Int, minute: Int, other: Int
 
   prove every stay: Stay { covers(stay, margin, minute) == covers(stay, margin, other) }
 }
+
+pub proof fn a_day_is_enough(booked: Booked, from: Int, held: Int) {
+  claim booked.is_free(from, from + held) == booked.is_free(from, from + min(held, day))
+
+  prove every minute in from..from + held {
+    booked.takes(minute) == booked.takes(from + (minute - from).floor_mod(day))
+  } by {
+    each_day_is_alike(booked.used, booked.margin, minute, from + (minute - from).floor_mod(day))
+  }
+}

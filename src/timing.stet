@@ -19,6 +19,17 @@ pub spec fn Timing.is_allowed(self, special: Special) -> Bool {
     and every wait in @waits { wait <= special.max_wait }
 }
 
+// Item s is the departure, plus all the waiting before stage s.
+pub spec fn Timing.shifts(self) -> [Int] {
+  opaque
+
+  claim result.size == @waits.size + 1
+  claim result[0] == @departure and result[@waits.size] == @departure + @waits.sum()
+  claim every s, wait in @waits { result[s + 1] == result[s] + wait }
+
+  range_list(0, @waits.size + 1).map(s => @departure + @waits[..s].sum())
+}
+
 // Whether these are the timing's calls at the first stages of the route.
 pub spec fn Timing.begins_with(self, special: Special, calls: [Call]) -> Bool {
   route = special.route
