@@ -2,7 +2,7 @@
 part harms
 
 import ./clock { day }
-import ./railway { Call, Line, Plan, Stage }
+import ./railway { Call, Line, Plan, Special, Stage }
 import ./timetable { TrainCall }
 import ./track { Stay }
 
@@ -128,6 +128,12 @@ pub spec fn is_safe(plan: Plan, ours: [Call]) -> Bool {
 
 pub spec fn skips_no_place(ours: [Call]) -> Bool {
   every i in 1..ours.size { (ours[i].place - ours[i - 1].place).abs() == 1 }
+}
+
+// The less disruptive of two timings has the lower rank. If they lose the wedding as many minutes,
+// that's the one that waits less, and then the earlier.
+pub spec fn rank(special: Special, departure: Int, waiting: Int) -> (Int, Int, Int) {
+  ((departure - special.window.wanted).abs() + waiting, waiting, departure)
 }
 
 // Whether the places are neighbors, and this is the special's running time in that direction.

@@ -77,5 +77,12 @@ pub fn Timing.disruption(self, special: Special) -> Int {
 
 // The better of two timings has the lower rank.
 pub fn Timing.rank(self, special: Special) -> (Int, Int, Time) {
+  claim result == rules.rank(special, @departure, @waits.sum())
+
   (@disruption(special), @waiting(), @departure)
+}
+
+// Compares it with a timing whose shifts go from `first` to `last`.
+pub spec fn Timing.is_as_good_as(self, special: Special, first: Int, last: Int) -> Bool {
+  rules.rank(special, @departure, @waits.sum()) <= rules.rank(special, first, last - first)
 }

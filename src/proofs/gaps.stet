@@ -1,0 +1,264 @@
+// Why the sweep passes over no timing that works.
+part of gaps
+
+// Whether the stage's place and section are free from these shifts up to their limits.
+spec fn Limits.are_true(self, leg: Leg, arrive: Int, depart: Int) -> Bool {
+  (arrive > @place or leg.can_stand(arrive, @place))
+    and every shift in max(arrive, depart)..@section + 1 { leg.can_leave(shift) }
+}
+
+spec fn Sweep.knows_its_gaps(self, legs: [Leg]) -> Bool {
+  @fits(legs) and every s, leg in legs { @limits[s].are_true(leg, @shifts[s], @shifts[s + 1]) }
+}
+
+// Whether the first stages wait no longer than they may, and leave by their limits.
+spec fn Sweep.is_in_gaps(self, legs: [Leg], stages: Int) -> Bool {
+  @fits(legs) and stages <= legs.size and every s in 0..stages {
+    0 <= @shifts[s + 1] - @shifts[s] <= legs[s].longest_wait
+      and @shifts[s + 1] <= min(@limits[s].place, @limits[s].section)
+  }
+}
+
+spec fn Path.works_from(self, legs: [Leg], from: Int) -> Bool {
+  course.works(legs, @shifts) and from <= @shifts[0]
+}
+
+// Whether no path that works, and leaves at `from` or later, is anywhere before these shifts.
+spec fn is_earliest(shifts: [Int], legs: [Leg], from: Int) -> Bool {
+  shifts.size == legs.size + 1 and every path: Path {
+    if path.works_from(legs, from) {
+      every s, shift in shifts { shift <= path.shifts[s] }
+    }
+  }
+}
+
+// Whether some path has left this stage by `hopeless`, if any works at all.
+spec fn is_in_reach(legs: [Leg], from: Int, stage: Int, hopeless: Int) -> Bool {
+  opaque
+
+  0 <= stage < legs.size
+    and ((every path: Path { not path.works_from(legs, from) }) or any path: Path {
+      path.works_from(legs, from) and path.shifts[stage + 1] <= hopeless
+    })
+}
+
+spec data Stand { arrive: Int, depart: Int }
+
+// Whether a stage that's no earlier than `arrive` and `ready` can only work from `needed` and
+// `depart` on.
+spec fn is_forced(leg: Leg, arrive: Int, ready: Int, needed: Int, depart: Int) -> Bool {
+  every stand: Stand {
+    if arrive <= stand.arrive and ready <= stand.depart and leg.allows(stand.arrive, stand.depart) {
+      needed <= stand.arrive and depart <= stand.depart
+    }
+  }
+}
+
+spec fn never_fall(shifts: [Int]) -> Bool {
+  every j in 0..shifts.size, i in 0..j { shifts[i] <= shifts[j] }
+}
+
+proof fn shifts_never_fall(legs: [Leg], shifts: [Int]) {
+  require course.works(legs, shifts)
+  claim never_fall(shifts)
+
+  prove every s in 0..legs.size { shifts[s] <= shifts[s + 1] } by {
+    prove legs[s].allows(shifts[s], shifts[s + 1])
+  }
+
+  prove every j in 0..shifts.size {
+    every i in 0..j { shifts[i] <= shifts[j] }
+  }
+}
+
+proof fn arrival_is_forced(leg: Leg, arrive: Int, ready: Int, needed: Int, depart: Int, jump: Int) {
+  require arrive <= ready <= depart, needed == max(arrive, depart - leg.longest_wait)
+  require every shift in ready..depart { not leg.can_leave(shift) }
+
+  spec held = leg.stay + depart - needed
+
+  require leg.place.blocks_until(leg.arrive + needed, held, jump)
+
+  claim is_forced(leg, arrive, ready, needed + jump, depart)
+
+  prove every stand: Stand {
+    if needed <= stand.arrive < needed + jump and max(depart, stand.arrive) <= stand.depart {
+      not leg.can_stand(stand.arrive, stand.depart)
+    }
+  } by {
+    prove leg.place.takes(leg.arrive + max(stand.arrive, needed + min(held, jump) - 1))
+  }
+}
+
+proof fn path_is_forced(
+  legs: [Leg],
+  shifts: [Int],
+  from: Int,
+  stage: Size,
+  needed: Int,
+  depart: Int,
+) {
+  require is_earliest(shifts, legs, from), stage < legs.size
+  require is_forced(
+    legs[stage],
+    shifts[stage],
+    max(shifts[stage], shifts[stage + 1]),
+    needed,
+    depart,
+  )
+  claim every path: Path {
+    if path.works_from(legs, from) {
+      needed <= path.shifts[stage] and depart <= path.shifts[stage + 1]
+    }
+  } by {
+    stand = Stand { arrive: path.shifts[stage], depart: path.shifts[stage + 1] }
+    prove legs[stage].allows(stand.arrive, stand.depart)
+  }
+}
+
+proof fn still_earliest(legs: [Leg], was: [Int], now: [Int], from: Int, stage: Size) {
+  require is_earliest(was, legs, from), stage < legs.size, now.size == was.size
+  require every s in 0..now.size { s == stage or s == stage + 1 or now[s] == was[s] }
+  require is_forced(
+    legs[stage],
+    was[stage],
+    max(was[stage], was[stage + 1]),
+    now[stage],
+    now[stage + 1],
+  )
+  claim is_earliest(now, legs, from)
+
+  path_is_forced(legs, was, from, stage, now[stage], now[stage + 1])
+}
+
+proof fn nothing_works(
+  legs: [Leg],
+  shifts: [Int],
+  from: Int,
+  stage: Size,
+  furthest: Int,
+  hopeless: Int,
+) {
+  require is_earliest(shifts, legs, from), stage < legs.size
+  require stage <= furthest, is_in_reach(legs, from, furthest, hopeless)
+
+  spec arrive = shifts[stage]
+
+  require is_forced(legs[stage], arrive, max(arrive, shifts[stage + 1]), arrive, hopeless + 1)
+
+  claim every path: Path { not path.works_from(legs, from) }
+
+  path_is_forced(legs, shifts, from, stage, arrive, hopeless + 1)
+  unfold is_in_reach(legs, from, furthest, hopeless)
+  prove every path: Path {
+    if path.works_from(legs, from) { path.shifts[furthest + 1] > hopeless }
+  } by {
+    shifts_never_fall(legs, path.shifts)
+  }
+}
+
+proof fn a_day_is_enough(legs: [Leg], sweep: Sweep, from: Int, stage: Size, hopeless: Int) {
+  require stage < legs.size, sweep.knows_its_gaps(legs), sweep.is_in_gaps(legs, stage)
+  require from <= sweep.shifts[0], sweep.shifts[stage] + day + legs[stage].longest_wait <= hopeless
+  claim is_in_reach(legs, from, stage, hopeless)
+
+  prove every s in 0..stage { legs[s].allows(sweep.shifts[s], sweep.shifts[s + 1]) }
+  prove every path: Path {
+    if path.works_from(legs, from) { is_in_reach(legs, from, stage, hopeless) }
+  } by {
+    paths_join(legs, sweep.shifts, path, from, stage, hopeless)
+  }
+}
+
+// A path that works can be moved by whole days, until it reaches this stage within a day after our
+// shifts do. Up to there, the later of the two works as well.
+proof fn paths_join(legs: [Leg], ours: [Int], path: Path, from: Int, stage: Size, hopeless: Int) {
+  require stage < legs.size, ours.size == legs.size + 1, course.works(legs, path.shifts)
+  require every s in 0..stage { legs[s].allows(ours[s], ours[s + 1]) }
+  require from <= ours[0], ours[stage] + day + legs[stage].longest_wait <= hopeless
+  claim is_in_reach(legs, from, stage, hopeless)
+
+  days = (path.shifts[stage] - ours[stage]).floor_div(day)
+  joined = Path {
+    shifts: range_list(0, legs.size + 1).map(s => {
+      moved = path.shifts[s] - days * day
+      if s <= stage { max(ours[s], moved) } else { moved }
+    }),
+  }
+
+  prove every s in 0..legs.size { legs[s].allows(joined.shifts[s], joined.shifts[s + 1]) } by {
+    any_day_will_do(legs[s], path.shifts[s], path.shifts[s + 1], days)
+  }
+
+  prove joined.works_from(legs, from) and joined.shifts[stage + 1] <= hopeless
+}
+
+proof fn any_day_will_do(leg: Leg, arrive: Int, depart: Int, days: Int) {
+  require leg.allows(arrive, depart)
+  claim leg.allows(arrive - days * day, depart - days * day)
+
+  is_free_each_day(leg.place, leg.arrive + arrive, leg.arrive + depart + leg.stay, days)
+  if leg.section is some(section) {
+    is_free_each_day(section, leg.depart + depart, leg.depart + depart + leg.run, days)
+  }
+}
+
+proof fn is_free_each_day(booked: spans.Booked, from: Int, until: Int, days: Int) {
+  require booked.is_free(from, until)
+  claim every minute in from - days * day..until - days * day { not booked.takes(minute) } by {
+    spans.each_day_is_alike(booked.used, booked.margin, minute, minute + days * day)
+  }
+}
+
+// Whether the timing has these shifts, except for those that are before its departure.
+spec fn is_held_back(chosen: Timing, shifts: [Int]) -> Bool {
+  shifts.size == chosen.waits.size + 1
+    and every s, shift in shifts { chosen.shifts()[s] == max(shift, chosen.departure) }
+}
+
+proof fn later_departure_works(
+  special: Special,
+  legs: [Leg],
+  sweep: Sweep,
+  chosen: Timing,
+  last: Int,
+) {
+  require course.keeps_wait_limits(legs, special)
+  require sweep.knows_its_gaps(legs),
+    sweep.is_in_gaps(legs, legs.size),
+    is_held_back(chosen, sweep.shifts)
+  require special.window.earliest <= chosen.departure <= last <= special.window.latest
+  require every limits in sweep.limits { last <= min(limits.place, limits.section) }
+  claim course.works(legs, chosen.shifts()) and chosen.is_allowed(special)
+
+  prove every s in 0..legs.size { legs[s].allows(chosen.shifts()[s], chosen.shifts()[s + 1]) }
+}
+
+proof fn best_is_kept(
+  special: Special,
+  legs: [Leg],
+  shifts: [Int],
+  from: Int,
+  last: Int,
+  best: Timing,
+  was: [Timing],
+  now: [Timing],
+) {
+  require is_earliest(shifts, legs, from), is_held_back(best, shifts), shifts[0] <= last
+  require best.departure == min(max(max(special.window.wanted, shifts[legs.size]), shifts[0]), last)
+  require has_the_best(was, special, legs, from - 1)
+  require is_matched(special, best, now), every chosen in was { is_matched(special, chosen, now) }
+  claim has_the_best(now, special, legs, last)
+
+  prove every path: Path {
+    if path.works_between(legs, from, last) {
+      best.is_as_good_as(special, path.shifts[0], path.shifts[legs.size])
+    }
+  }
+}
+
+spec fn is_matched(special: Special, chosen: Timing, found: [Timing]) -> Bool {
+  any other in found {
+    other.is_as_good_as(special, chosen.departure, chosen.departure + chosen.waits.sum())
+  }
+}
