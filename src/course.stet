@@ -160,3 +160,15 @@ pub proof fn timing_has_shifts(plan: Plan, legs: [Leg], chosen: Timing, calls: [
 
   prove every s in 0..legs.size { calls[s].depart == legs[s].depart + chosen.shifts()[s + 1] }
 }
+
+pub proof fn shifts_give_the_rank(plan: Plan, legs: [Leg], shifts: [Int], calls: [Call]) {
+  require are_legs_of(plan, legs), rules.is_drivable(plan, calls), agree(legs, shifts, calls)
+  claim calls[0].depart == shifts[0]
+  claim rules.rank_of(plan.special, calls)
+    == rules.rank(plan.special, shifts[0], shifts[legs.size] - shifts[0])
+
+  prove every n in 0..legs.size + 1 {
+    range_list(0, n).sum(i => rules.wait_at(plan.special.route[i], calls[i]))
+      == shifts[n] - shifts[0]
+  }
+}

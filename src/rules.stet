@@ -136,6 +136,18 @@ pub spec fn rank(special: Special, departure: Int, waiting: Int) -> (Int, Int, I
   ((departure - special.window.wanted).abs() + waiting, waiting, departure)
 }
 
+// The minutes that a call takes, on top of its stops.
+pub spec fn wait_at(stage: Stage, call: Call) -> Int {
+  call.depart - call.arrive - stage.stop - stage.water
+}
+
+pub spec fn rank_of(special: Special, calls: [Call]) -> (Int, Int, Int) {
+  require calls.size == special.route.size
+
+  waiting = range_list(0, calls.size).sum(i => wait_at(special.route[i], calls[i]))
+  rank(special, calls[0].depart, waiting)
+}
+
 // Whether the places are neighbors, and this is the special's running time in that direction.
 pub spec fn is_running_time(line: Line, from: Int, to: Int, minutes: Int) -> Bool {
   (to == from + 1 and line.sections.get(from) is some(ahead) and minutes == ahead.down)
@@ -160,8 +172,12 @@ pub spec fn is_drivable(plan: Plan, calls: [Call]) -> Bool {
       is_running_time(plan.line, leave.place, reach.place, reach.arrive - leave.depart)
     })
     and every i in 0..calls.size {
-      wait = calls[i].depart - calls[i].arrive - route[i].stop - route[i].water
+      wait = wait_at(route[i], calls[i])
       is_end = i == 0 or i == calls.size - 1
       calls[i].place == route[i].place and 0 <= wait <= if is_end { 0 } else { special.max_wait }
     }
+}
+
+pub spec fn is_workable(plan: Plan, calls: [Call]) -> Bool {
+  is_drivable(plan, calls) and is_safe(plan, calls)
 }

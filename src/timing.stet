@@ -66,6 +66,8 @@ pub proof fn allowed_timings_are_drivable(plan: Plan, chosen: Timing, calls: [Ca
   require chosen.is_allowed(plan.special)
   require calls.size == plan.special.route.size, chosen.begins_with(plan.special, calls)
   claim rules.is_drivable(plan, calls)
+  claim rules.rank_of(plan.special, calls)
+    == rules.rank(plan.special, chosen.departure, chosen.waits.sum())
 }
 
 pub fn Timing.waiting(self) -> Int { @waits.sum() }
