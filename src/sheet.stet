@@ -6,10 +6,12 @@
 // It has no need to count the waiting. The overlap is a sum with a term for each stage's departure,
 // so of the timings with the least overlap one is earliest at every stage, and that one waits
 // least.
+part proofs/sheet
+
 import ./clock { Minutes, Time, day }
 import ./course { Leg }
 import ./spans { Booked }
-import ./track
+import ./track { Block }
 
 const columns = 16
 pub const rows = day / columns
@@ -24,8 +26,16 @@ pub inline fn cell(minute: Minutes) -> Minutes { minute % rows * columns + minut
 // that's the earliest if there's a tie. Rows past the 90th run on into the next column.
 const unit = 256
 
+pub spec fn fits(leg: Leg) -> Bool {
+  rows + leg.longest_wait <= unit and leg.stay + leg.longest_wait <= day
+}
+
 // Whether the waits and the overlaps fit in a key, and no place can be held for over a day.
 pub simd fn can_search(legs: [Leg]) -> Bool {
+  claim if result {
+    every leg in legs { fits(leg) }
+  }
+
   var all_booked = 0, busiest = 0
   for leg in legs {
     if rows + leg.longest_wait > unit or leg.stay + leg.longest_wait > day { return false }
@@ -50,9 +60,21 @@ type Sheet {
   daily: i32 = 0,
 }
 
+// What the sheet holds for a shift of up to two days, once its bends are added up.
+spec fn Sheet.value(self, shift: Int) -> Int {
+  opaque
+
+  minute = shift.floor_mod(day)
+  height(@bends, minute) + @least[cell(minute)] + if shift < day { 0 } else { @rise() }
+}
+
+spec fn Sheet.rise(self) -> Int { @daily + height(@bends, day) }
+
 // Returns the least overlap for each departure from `earliest` to `latest`. For each stage, from
 // the last to the first, it adds a sheet to `targets` with the row to wait for in each cell.
 pub simd fn search(legs: [Leg], earliest: Time, latest: Time, edit targets: List<u8>) -> List<Int> {
+  proved require every leg in legs { fits(leg) }
+
   var sheet = Sheet {}, unshifted = 0
   var keys = List.filled(rows + (legs.map(leg => leg.longest_wait).max() else 0), [i32(0); columns])
   targets.reserve_exact(legs.size * day)
@@ -81,6 +103,7 @@ pub simd fn search(legs: [Leg], earliest: Time, latest: Time, edit targets: List
 
 inline fn cell_in_lane(minute: i16) -> Cell {
   require 0 <= minute < day
+  claim result == cell(minute)
 
   column = u16(minute) / rows
   (u16(minute) - column * rows) * columns + column
@@ -88,23 +111,89 @@ inline fn cell_in_lane(minute: i16) -> Cell {
 
 // For each shift, adds `weight` for each minute that's booked from `offset` until that much later.
 inline fn Sheet.add_booked_until(edit self, booked: Booked, offset: Time, weight: i32) {
-  origin = i16(clock.time_of_day(offset))
-  for block in booked.used.blocks {
-    var starts = [Cell(0); track.lanes], ends = [Cell(0); track.lanes], wrapped: u32 = 0
-    for lane in 0..track.lanes {
-      ahead = spans.minutes_ahead(origin, block.starts[lane])
-      end = ahead + spans.booked_length(block.value, lane, booked.margin)
-      starts[lane] = cell_in_lane(ahead)
-      ends[lane] = cell_in_lane(if end >= day { end - day } else { end })
-      wrapped |= if end >= day { u32(1) << lane } else { 0 }
+  claim @has_gained(old self, booked, offset, weight)
+
+  origin = clock.time_of_day(offset)
+  for done, block in booked.used.blocks {
+    invariant every shift in 0..day + 1 {
+      height(@bends, shift)
+        == height(old @bends, shift)
+          + weight * spans.plain_total(origin, shift, booked.used.blocks[..done], booked.margin)
     }
 
-    @bends[0] += weight * i32(wrapped.count_ones())
-    for lane in 0..block.size {
-      @bends[starts[lane]] += weight
-      @bends[ends[lane]] -= weight
-    }
+    add_block(edit @bends, block.value, booked.margin, origin, weight)
   }
+
+  prove every shift in 0..day + 1 {
+    height(@bends, shift) == height(old @bends, shift) + weight * booked.minutes(offset, shift)
+  }
+}
+
+spec fn Sheet.has_gained(self, before: Sheet, booked: Booked, offset: Int, weight: Int) -> Bool {
+  @rise() == before.rise() + weight * booked.minutes(offset, day) and every shift in 0..day {
+    @value(shift) == before.value(shift) + weight * booked.minutes(offset, shift)
+  }
+}
+
+inline fn add_block(
+  edit bends: [i32; day],
+  block: Block,
+  margin: Minutes,
+  origin: Minutes,
+  weight: i32,
+) {
+  claim every shift in 0..day + 1 {
+    height(bends, shift)
+      == height(old bends, shift)
+        + weight * spans.plain_total_in(origin, shift, block, margin, track.lanes)
+  }
+
+  var starts = [Cell(0); track.lanes], ends = [Cell(0); track.lanes], wrapped: u32 = 0
+  for lane in 0..track.lanes {
+    invariant u64(wrapped) >> lane == 0
+      and wrapped.count_ones() == wraps(block, margin, origin, lane)
+    invariant every k in 0..lane {
+      starts[k] == cell(start_of(block, origin, k))
+        and ends[k] == cell(end_of(block, margin, origin, k) % day)
+    }
+
+    ahead = spans.minutes_ahead(i16(origin), block.starts[lane])
+    end = ahead + spans.booked_length(block, lane, margin)
+    starts[lane] = cell_in_lane(ahead)
+    ends[lane] = cell_in_lane(if end >= day { end - day } else { end })
+    proof one_more_bit(wrapped, lane)
+    wrapped |= if end >= day { u32(1) << lane } else { 0 }
+  }
+
+  add_bend(edit bends, 0, weight * i32(wrapped.count_ones()), proof_only(0))
+  for lane in 0..block.size {
+    spec still_to_wrap =
+      wraps(block, margin, origin, track.lanes) - wraps(block, margin, origin, lane)
+
+    invariant every shift in 0..day + 1 {
+      height(bends, shift)
+        == height(old bends, shift) + weight * (
+          spans.plain_total_in(origin, shift, block, margin, lane) + still_to_wrap * shift
+        )
+    }
+
+    add_bend(edit bends, starts[lane], weight, proof_only(start_of(block, origin, lane)))
+    add_bend(edit bends, ends[lane], -weight, proof_only(end_of(block, margin, origin, lane) % day))
+    proof booking_bends(block, margin, origin, lane)
+  }
+
+  proof empty_lanes_add_nothing(block, margin, origin, track.lanes)
+}
+
+inline fn add_bend(edit bends: [i32; day], at: Cell, weight: i32, minute: ProofOnly<Minutes>) {
+  proved require at == cell(minute)
+  claim every shift in 0..day + 1 {
+    height(bends, shift) == height(old bends, shift) + weight * max(shift - minute, 0)
+  } by {
+    one_bend(old bends, bends, minute, weight, shift)
+  }
+
+  bends[at] += weight
 }
 
 // The running totals at the top of each column, and at the end of the day.
@@ -114,8 +203,15 @@ data Edges {
 }
 
 inline fn Sheet.column_edges(self) -> Edges {
+  claim every k in 0..columns + 1 {
+    result.slopes[k] == slope_at(@bends, k * rows) and result.sums[k] == height(@bends, k * rows)
+  }
+
   var slopes = [i32(0); columns], sums = [i32(0); columns]
   for row in 0..rows {
+    invariant every k in 0..columns { is_column_total(@bends, k, row, slopes[k], sums[k]) }
+
+    proof next_row(@bends, row)
     for k in 0..columns { slopes[k] += @bends[row * columns + k] }
     for k in 0..columns { sums[k] += slopes[k] }
   }
@@ -127,7 +223,16 @@ inline fn Sheet.column_edges(self) -> Edges {
 
   // Each column carries on from the one before.
   var slope = i32(0), sum = i32(0)
-  for k in 1..=columns {
+  for k in 1..columns + 1 {
+    invariant slope == edges.slopes[k - 1] and sum == edges.sums[k - 1]
+    invariant every j in 0..k {
+      edges.slopes[j] == slope_at(@bends, j * rows) and edges.sums[j] == height(@bends, j * rows)
+    }
+
+    invariant every j in k..columns + 1 {
+      is_column_total(@bends, j - 1, rows, edges.slopes[j], edges.sums[j])
+    }
+
     (slope, sum) = (slope + edges.slopes[k], sum + slope * rows + edges.sums[k])
     (edges.slopes[k], edges.sums[k]) = (slope, sum)
   }
@@ -138,12 +243,27 @@ inline fn Sheet.column_edges(self) -> Edges {
 // Makes a key for leaving at each shift, by adding up the bends twice, and then clears them.
 inline fn Sheet.make_keys(edit self, edit keys: [Row]) {
   require keys.size >= rows
+  proved require keys.size <= unit
+  claim has_keys(old self, keys, keys.size)
+  claim @daily == (old self).rise() and every bend in @bends { bend == 0 }
 
   edges = @column_edges()
   var slopes = [i32(0); columns], sums = [i32(0); columns]
   for k in 0..columns { slopes[k] = edges.slopes[k] + 1 }  // The extra slope counts the rows.
   for k in 0..columns { sums[k] = edges.sums[k] - slopes[k] }
   for row in 0..rows {
+    invariant has_keys(old self, keys, row)
+    invariant every at in 0..day {
+      @bends[at] == if at < row * columns { 0 } else { (old @bends)[at] }
+    }
+
+    invariant every k in 0..columns {
+      slopes[k] == slope_at(old @bends, k * rows + row) + 1
+        and sums[k] + slopes[k] == height(old @bends, k * rows + row) + row
+    }
+
+    proof next_row(old @bends, row)
+    proof value_in_row(old self, row)
     for k in 0..columns { sums[k] += slopes[k] }
     for k in 0..columns { keys[row][k] = sums[k] + @least[row * columns + k] }
     for k in 0..columns { slopes[k] += @bends[row * columns + k] }
@@ -154,6 +274,9 @@ inline fn Sheet.make_keys(edit self, edit keys: [Row]) {
   var later = [i32(rows); columns]
   later[columns - 1] += @daily
   for row in rows..keys.size {
+    invariant has_keys(old self, keys, row)
+
+    prove (old self).value(row - rows + day) == (old self).value(row - rows) + @daily
     above = keys[row - rows]
     var next = [i32(0); columns]
     for k in 0..columns { next[k] = above[(k + 1) % columns] + later[k] }

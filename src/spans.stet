@@ -66,7 +66,13 @@ pub spec fn plain_overlap(start: Int, length: Int, booking: Span) -> Int {
   plain_overlap(start, length - 1, booking) + if is_booked { 1 } else { 0 }
 }
 
-spec fn plain_total_in(start: Int, length: Int, block: Block, margin: Minutes, lanes: Int) -> Int {
+pub spec fn plain_total_in(
+  start: Int,
+  length: Int,
+  block: Block,
+  margin: Minutes,
+  lanes: Int,
+) -> Int {
   if not (0 < lanes <= track.lanes) { return 0 }
   lane = lanes - 1
   booking = Span { start: block.starts[lane], length: min(Int(block.lengths[lane]) + margin, day) }
@@ -78,8 +84,15 @@ pub spec fn plain_total(start: Int, length: Int, blocks: [Box<Block>], margin: M
   blocks.sum(block => plain_total_in(start, length, block.value, margin, track.lanes))
 }
 
+// The plain count of the booked minutes in a span, which has each once for every booking.
+pub spec fn Booked.minutes(self, from: Int, length: Int) -> Int {
+  opaque
+
+  plain_total(from.floor_mod(day), length, @used.blocks, @margin)
+}
+
 // The count has a closed form, which is what each lane works out.
-proof fn overlap_formula(start: Minutes, length: Length, booking: Span) {
+pub proof fn overlap_formula(start: Minutes, length: Length, booking: Span) {
   spec ahead = (booking.start - start).floor_mod(day)
   claim plain_overlap(start, length, booking)
     == max(min(length - ahead, booking.length), 0)
@@ -113,7 +126,7 @@ inline fn shared_minutes(start: i16, length: i16, their_start: i16, their_length
 
 // The minutes by which the span that starts at `from` overlaps the bookings.
 pub inline fn overlap(booked: Booked, from: Time, length: Length) -> Int {
-  claim result == plain_total(from.floor_mod(day), length, booked.used.blocks, booked.margin)
+  claim result == booked.minutes(from, length)
 
   start = clock.time_of_day(from)
   var total = 0
