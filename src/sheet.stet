@@ -10,6 +10,7 @@ part proofs/sheet
 
 import ./clock { Minutes, Time, day }
 import ./course { Leg }
+import ./overlaps
 import ./spans { Booked }
 import ./track { Block }
 
@@ -70,35 +71,84 @@ spec fn Sheet.value(self, shift: Int) -> Int {
 
 spec fn Sheet.rise(self) -> Int { @daily + height(@bends, day) }
 
+// Whether there's a sheet of targets for each stage from this one on, with the best waits.
+pub spec fn has_best_waits(targets: [u8], legs: [Leg], first: Int) -> Bool {
+  targets.size == (legs.size - first) * day and every stage in first..legs.size, shift in 0..day {
+    target = targets[(legs.size - 1 - stage) * day + cell(shift)]
+    overlaps.is_best_wait(legs, stage, shift, target - shift % rows)
+  }
+}
+
 // Returns the least overlap for each departure from `earliest` to `latest`. For each stage, from
 // the last to the first, it adds a sheet to `targets` with the row to wait for in each cell.
 pub simd fn search(legs: [Leg], earliest: Time, latest: Time, edit targets: List<u8>) -> List<Int> {
-  proved require every leg in legs { fits(leg) }
+  proved require targets.is_empty() and every leg in legs { fits(leg) }
+  claim has_best_waits(targets, legs, 0)
+  claim result.size == latest - earliest + 1
+  claim every i, overlap in result {
+    overlap == overlaps.least(legs, 0, (earliest + i).floor_mod(day))
+  }
 
   var sheet = Sheet {}, unshifted = 0
   var keys = List.filled(rows + (legs.map(leg => leg.longest_wait).max() else 0), [i32(0); columns])
   targets.reserve_exact(legs.size * day)
 
-  for leg in reverse legs {
-    unshifted += spans.overlap(leg.place, leg.arrive, min(leg.stay, day))
-    sheet.add_booked_until(leg.place, leg.arrive + leg.stay, unit)
-    if leg.section is some(section) {
-      unshifted += spans.overlap(section, leg.depart, leg.run)
-      sheet.add_booked_until(section, leg.depart + leg.run, unit)
-      sheet.add_booked_until(section, leg.depart, -unit)
-    }
+  proof blank_is_flat(sheet, day)
+  for stage in reverse 0..legs.size {
+    invariant has_best_waits(targets, legs, stage) and sheet.has_least(legs, stage, unshifted)
 
-    sheet.make_keys(edit keys[..rows + leg.longest_wait])
+    spec before = targets
     targets.grow_by(day, 0)
-    sheet.choose_waits(keys, leg.longest_wait, edit targets[targets.size - day..])
-    sheet.add_booked_until(leg.place, leg.arrive, -unit)
+    sheet.add_stage(legs, stage, edit unshifted, edit keys, edit targets[targets.size - day..])
+    proof one_more_sheet(before, targets, legs, stage)
   }
 
+  spec last = sheet
   sheet.make_keys(edit keys[..rows])
+  prove every minute in 0..day {
+    unshifted + Int(keys[minute % rows][minute / rows]).floor_div(unit)
+      == overlaps.least(legs, 0, minute)
+  } by {
+    prove keys[minute % rows][minute / rows] == last.value(minute) + minute % rows
+  }
+
   List.filled_by(latest - earliest + 1, i => {
     minute = clock.time_of_day(earliest + i)
     unshifted + Int(keys[minute % rows][minute / rows]).floor_div(unit)
   })
+}
+
+// Takes the sheet back by one stage. `keys` is scratch space.
+inline fn Sheet.add_stage(
+  edit self,
+  legs: [Leg],
+  stage: Size,
+  edit unshifted: Int,
+  edit keys: [Row],
+  edit targets: [u8],
+) {
+  proved require stage < legs.size and fits(legs[stage]) and @has_least(legs, stage + 1, unshifted)
+  claim @has_least(legs, stage, unshifted) and are_best_targets(targets, legs, stage)
+
+  leg = legs[stage]
+  unshifted += spans.overlap(leg.place, leg.arrive, min(leg.stay, day))
+  @add_booked_until(leg.place, leg.arrive + leg.stay, unit)
+  spec with_place = self
+  if leg.section is some(section) {
+    unshifted += spans.overlap(section, leg.depart, leg.run)
+    @add_booked_until(section, leg.depart + leg.run, unit)
+    spec halfway = self
+    @add_booked_until(section, leg.depart, -unit)
+    proof section_is_added(leg, section, with_place, halfway, self)
+  }
+
+  spec leaving = self
+  proof leaving_is_ready(legs, stage, old unshifted, unshifted, old self, with_place, leaving)
+  @make_keys(edit keys[..rows + leg.longest_wait])
+  @choose_waits(keys, leg.longest_wait, edit targets)
+  spec chosen = self
+  @add_booked_until(leg.place, leg.arrive, -unit)
+  proof stage_is_done(legs, stage, unshifted, leaving, keys, targets, chosen, self)
 }
 
 inline fn cell_in_lane(minute: i16) -> Cell {
@@ -288,21 +338,42 @@ inline fn Sheet.make_keys(edit self, edit keys: [Row]) {
 // that range, so each range is the end of one group and the start of the next.
 inline fn Sheet.choose_waits(edit self, keys: [Row], longest: Minutes, edit targets: [u8]) {
   require keys.size >= rows + longest, targets.size == day
+  claim has_chosen(keys, longest, @least, targets, rows)
 
   for first in 0..rows by longest + 1 {
+    invariant has_chosen(keys, longest, @least, targets, min(first, rows))
+
     end = min(first + longest + 1, rows)
     var best = [i32.max_value(); columns]
-    for row in end..first + longest + 1 { best = lesser(best, keys[row]) }
+    for row in end..first + longest + 1 {
+      invariant are_least(keys, end, row, best)
+
+      best = lesser(best, keys[row])
+    }
+
     for row in reverse first..end {
+      invariant are_least(keys, row, first + longest + 1, best)
+      invariant has_chosen(keys, longest, @least, targets, first)
+      invariant has_group_ends(keys, @least, row, end, first + longest + 1)
+
       best = lesser(best, keys[row])
       for k in 0..columns { @least[row * columns + k] = best[k] }
     }
 
     best = [i32.max_value(); columns]
     for row in first..end {
+      invariant are_least(keys, first + longest, row + longest, best)
+      invariant has_chosen(keys, longest, @least, targets, row)
+      invariant has_group_ends(keys, @least, row, end, first + longest + 1)
+
       best = lesser(best, keys[row + longest])
       var chosen = [i32(0); columns]
       for k in 0..columns { chosen[k] = min(best[k], @least[row * columns + k]) }
+      prove are_least(keys, row, row + longest + 1, chosen)
+      prove every key in chosen {
+        (key & (unit - 1)) == key.floor_mod(unit) and (key & -unit) == key - key.floor_mod(unit)
+      }
+
       for k in 0..columns { targets[row * columns + k] = u8(chosen[k] & (unit - 1)) }
       for k in 0..columns { @least[row * columns + k] = chosen[k] & -unit }
     }
@@ -310,6 +381,8 @@ inline fn Sheet.choose_waits(edit self, keys: [Row], longest: Minutes, edit targ
 }
 
 inline fn lesser(one: Row, other: Row) -> Row {
+  claim every k in 0..columns { result[k] == min(one[k], other[k]) }
+
   var least = [i32(0); columns]
   for k in 0..columns { least[k] = min(one[k], other[k]) }
   least

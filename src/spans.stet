@@ -274,3 +274,76 @@ pub proof fn a_day_is_enough(booked: Booked, from: Int, held: Int) {
     each_day_is_alike(booked.used, booked.margin, minute, from + (minute - from).floor_mod(day))
   }
 }
+
+pub proof fn minutes_add_up(booked: Booked, from: Int, first: Int, rest: Int) {
+  require 0 <= first, 0 <= rest
+  claim booked.minutes(from, first + rest)
+    == booked.minutes(from, first) + booked.minutes(from + first, rest)
+
+  (start, middle) = (from.floor_mod(day), (from + first).floor_mod(day))
+  prove every block in booked.used.blocks {
+    plain_total_in(start, first + rest, block.value, booked.margin, track.lanes)
+      == plain_total_in(start, first, block.value, booked.margin, track.lanes)
+        + plain_total_in(middle, rest, block.value, booked.margin, track.lanes)
+  } by {
+    lanes_add_up(start, middle, first, rest, block.value, booked.margin, track.lanes)
+  }
+}
+
+proof fn lanes_add_up(
+  start: Int,
+  middle: Int,
+  first: Int,
+  rest: Int,
+  block: Block,
+  margin: Minutes,
+  lanes: Int,
+) {
+  require 0 <= first, 0 <= rest, middle == (start + first).floor_mod(day)
+  claim plain_total_in(start, first + rest, block, margin, lanes)
+    == plain_total_in(start, first, block, margin, lanes)
+      + plain_total_in(middle, rest, block, margin, lanes)
+
+  if 0 < lanes <= track.lanes {
+    lane = lanes - 1
+    lanes_add_up(start, middle, first, rest, block, margin, lane)
+    length = min(Int(block.lengths[lane]) + margin, day)
+    overlaps_add_up(start, middle, first, rest, Span { start: block.starts[lane], length })
+  }
+}
+
+proof fn overlaps_add_up(start: Int, middle: Int, first: Int, rest: Int, booking: Span) {
+  require 0 <= first, 0 <= rest, middle == (start + first).floor_mod(day)
+  decreases rest
+  claim plain_overlap(start, first + rest, booking)
+    == plain_overlap(start, first, booking) + plain_overlap(middle, rest, booking)
+
+  if rest > 0 {
+    overlaps_add_up(start, middle, first, rest - 1, booking)
+    prove (start + first + rest - 1 - booking.start).floor_mod(day)
+      == (middle + rest - 1 - booking.start).floor_mod(day)
+  }
+}
+
+// The minutes in a span are the difference of two running totals.
+pub proof fn totals_give_minutes(booked: Booked, from: Int, length: Int, shift: Int, longer: Int) {
+  require 0 <= length, 0 <= shift, 0 <= longer
+  claim booked.minutes(from + shift, length + longer)
+    == booked.minutes(from, length)
+      + booked.minutes(from + length, shift + longer)
+      - booked.minutes(from, shift)
+
+  minutes_add_up(booked, from, length, shift + longer)
+  minutes_add_up(booked, from, shift, length + longer)
+}
+
+pub proof fn whole_days_are_alike(booked: Booked, from: Int, more: Int) {
+  require 0 <= more
+  claim booked.minutes(from + more, day) == booked.minutes(from, day)
+  claim booked.minutes(from, day + more) == booked.minutes(from, day) + booked.minutes(from, more)
+
+  minutes_add_up(booked, from, day, more)
+  minutes_add_up(booked, from, more, day)
+  prove (from + day).floor_mod(day) == from.floor_mod(day)
+  prove booked.minutes(from + day, more) == booked.minutes(from, more)
+}
