@@ -20,6 +20,8 @@ const departures_per_miss = 8
 
 // Returns up to `count` misses, with the nearest first.
 pub fn nearest(plan: Plan, legs: [Leg], count: Size) -> List<Miss> {
+  proved require course.keeps_wait_limits(legs, plan.special)
+
   choices = search.best_by_departure(plan.special, legs)
   window = plan.special.window
   var trail = Trail.new(plan), groups = Groups {}

@@ -40,7 +40,17 @@ pub inline fn book(edit used: Track, start: Minutes, length: Length) {
 }
 
 pub fn Booked.spans(self) -> List<Span> {
+  claim are_spans_of(@used.in_order(), @margin, result)
+
   @used.stays().map(stay => between(stay.start, stay.end() + @margin))
+}
+
+pub spec fn are_spans_of(stays: [Stay], margin: Minutes, all: [Span]) -> Bool {
+  all.size == stays.size and every i, span in all { span == span_of(stays[i], margin) }
+}
+
+spec fn span_of(stay: Stay, margin: Minutes) -> Span {
+  Span { start: stay.start, length: min(stay.length + margin, day) }
 }
 
 // The length of a lane's booking, which is 0 if the lane is empty.
@@ -346,4 +356,36 @@ pub proof fn whole_days_are_alike(booked: Booked, from: Int, more: Int) {
   minutes_add_up(booked, from, more, day)
   prove (from + day).floor_mod(day) == from.floor_mod(day)
   prove booked.minutes(from + day, more) == booked.minutes(from, more)
+}
+
+// The count doesn't depend on how the stays are laid out in blocks.
+pub proof fn minutes_go_by_stay(booked: Booked, from: Int, length: Int) {
+  claim booked.minutes(from, length)
+    == total_of(booked.used.in_order(), from.floor_mod(day), length, booked.margin)
+
+  blocks_go_by_stay(booked.used.blocks, from.floor_mod(day), length, booked.margin)
+}
+
+pub spec fn total_of(stays: [Stay], start: Int, length: Int, margin: Minutes) -> Int {
+  stays.sum(stay => plain_overlap(start, length, span_of(stay, margin)))
+}
+
+proof fn blocks_go_by_stay(blocks: [Box<Block>], start: Int, length: Int, margin: Minutes) {
+  claim plain_total(start, length, blocks, margin)
+    == total_of(track.stays_in(blocks), start, length, margin)
+
+  if blocks.last() is some(last) {
+    blocks_go_by_stay(blocks[..blocks.size - 1], start, length, margin)
+    lanes_go_by_stay(last.value, start, length, margin, track.lanes)
+    prove track.stays_in(blocks)
+      == track.stays_in(blocks[..blocks.size - 1]) + last.value.in_order()
+  }
+}
+
+proof fn lanes_go_by_stay(block: Block, start: Int, length: Int, margin: Minutes, lanes: Int) {
+  require 0 <= lanes <= track.lanes
+  claim plain_total_in(start, length, block, margin, lanes)
+    == total_of(block.in_order()[..min(lanes, block.size)], start, length, margin)
+
+  if lanes > 0 { lanes_go_by_stay(block, start, length, margin, lanes - 1) }
 }

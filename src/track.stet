@@ -91,7 +91,15 @@ inline fn Block.put(edit self, stay: Stay) {
 }
 
 pub fn Track.stays(self) -> List<Stay> {
-  @blocks.flat_map(block => List.filled_by(block.size, lane => block.value.stay(lane)))
+  claim result == @in_order()
+
+  @blocks.flat_map(block => block.value.stays())
+}
+
+fn Block.stays(self) -> List<Stay> {
+  claim result == @in_order()
+
+  List.filled_by(@size, lane => @stay(lane))
 }
 
 pub spec fn Block.in_order(self) -> [Stay] {
