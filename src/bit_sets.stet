@@ -40,3 +40,27 @@ pub inline fn without_lowest_if(set: u64, is_gone: Bool) -> u64 {
 
   set & (set - u64(Int(is_gone)))
 }
+
+// A larger set takes several words.
+pub spec fn has(set: [u64], number: Int) -> Bool {
+  opaque
+
+  0 <= number < 64 * set.size and has_bit(set[number / 64], number % 64)
+}
+
+pub inline fn include(edit set: [u64], number: Size) {
+  claim every other: Int { has(set, other) == (has(old set, other) or other == number) }
+
+  set[number / 64] = with_bit_if(set[number / 64], number % 64, true)
+}
+
+// One of several such sets that lie end to end.
+pub spec fn nth(sets: [u64], words: Size, index: Int) -> [u64] {
+  opaque
+
+  if index >= 0 and (index + 1) * words <= sets.size {
+    sets[index * words..(index + 1) * words]
+  } else {
+    []
+  }
+}

@@ -1,6 +1,7 @@
 // The check, which compares one timing with every stay on the track that it uses. It shares no
 // arithmetic with the search, and has the last word on what's offered.
 import masks
+import ./bit_sets
 import ./clock { Minutes, Time, day, minutes_until }
 import ./railway { Call, Metres, Plan }
 import ./rules
@@ -103,6 +104,58 @@ inline fn Probe.add_close_stays(self, block: Block, edit found: List<Stay>) {
 
     lane = masks.first_set_bit(close)
     found.push(block.stay(lane))
+    close = masks.clear_first_set_bit(close)
+    spec next = lane + 1
+  }
+}
+
+// Adds the trains of those stays to a set.
+pub inline fn mark_near(used: Track, from: Time, to: Time, gap: Minutes, edit trains: [u64]) {
+  claim every train: Int {
+    bit_sets.has(trains, train)
+      == (bit_sets.has(old trains, train) or any stay: Stay {
+        stay.train == train and used.has(stay) and rules.is_near(from, to, stay, gap)
+      })
+  }
+
+  probe = Probe.new(from, to, gap)
+  for done, block in used.blocks {
+    invariant every train: Int {
+      bit_sets.has(trains, train)
+        == (bit_sets.has(old trains, train) or any b in 0..done {
+          probe.catches_train(used.blocks[b].value, used.blocks[b].size, train)
+        })
+    }
+
+    probe.mark_close_trains(block.value, edit trains)
+  }
+}
+
+spec fn Probe.catches_train(self, block: Block, lanes: Int, train: Int) -> Bool {
+  any k in 0..min(lanes, block.size) { block.stay(k).train == train and @catches(block.stay(k)) }
+}
+
+inline fn Probe.mark_close_trains(self, block: Block, edit trains: [u64]) {
+  claim every train: Int {
+    bit_sets.has(trains, train)
+      == (bit_sets.has(old trains, train) or @catches_train(block, block.size, train))
+  }
+
+  var close = @close_lanes(block)
+  spec var next = 0
+  while close != 0 {
+    invariant 0 <= next <= block.size
+    invariant every k in 0..64 {
+      has_bit(close, k) == (next <= k < block.size and @catches(block.stay(k)))
+    }
+
+    invariant every train: Int {
+      bit_sets.has(trains, train)
+        == (bit_sets.has(old trains, train) or @catches_train(block, next, train))
+    }
+
+    lane = masks.first_set_bit(close)
+    bit_sets.include(edit trains, block.stay(lane).train)
     close = masks.clear_first_set_bit(close)
     spec next = lane + 1
   }

@@ -122,6 +122,10 @@ pub spec fn clash(plan: Plan, ours: [Call], stage: Int, theirs: Stay) -> Bool {
     and (share_section(plan, ours, stage, theirs) or meet_badly(plan, ours[stage], theirs))
 }
 
+pub spec fn is_blocked_by(plan: Plan, ours: [Call], train: Int) -> Bool {
+  any stage: Int, theirs: Stay { theirs.train == train and clash(plan, ours, stage, theirs) }
+}
+
 pub spec fn is_safe(plan: Plan, ours: [Call]) -> Bool {
   every stage: Int, theirs: Stay { not clash(plan, ours, stage, theirs) }
 }
