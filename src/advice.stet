@@ -18,7 +18,7 @@ pub type Advice = offers(List<Offer>) | misses(List<Miss>)
 
 spec fn is_sound(plan: Plan, offer: Offer) -> Bool {
   rules.is_workable(plan, offer.calls)
-    and offer.timing.begins_with(plan.special, offer.calls)
+    and offer.timing.makes(plan.special, offer.calls)
     and rules.rank_of(plan.special, offer.calls) == rank_of(plan, offer.timing)
 }
 

@@ -1,4 +1,5 @@
 // Sets of small numbers, with a bit for each.
+import lemmas
 
 pub inline fn range(first: Int, count: Int) -> u64 {
   proved require 0 <= first < 32, 0 <= count <= 32
@@ -62,5 +63,20 @@ pub spec fn nth(sets: [u64], words: Size, index: Int) -> [u64] {
     sets[index * words..(index + 1) * words]
   } else {
     []
+  }
+}
+
+pub proof fn members_decide(one: [u64], other: [u64]) {
+  require one.size == other.size, one.size <= 1 << 56
+  claim (one == other) == every number: Int { has(one, number) == has(other, number) }
+
+  if every number: Int { has(one, number) == has(other, number) } {
+    prove every word in 0..one.size { one[word] == other[word] } by {
+      prove every k in 0..64 { has_bit(one[word], k) == has_bit(other[word], k) } by {
+        prove has(one, 64 * word + k) == has(other, 64 * word + k)
+      }
+
+      lemmas.same_bits_are_equal(one[word], other[word])
+    }
   }
 }

@@ -155,7 +155,7 @@ pub proof fn calls_have_shifts(plan: Plan, legs: [Leg], calls: [Call]) {
 }
 
 pub proof fn timing_has_shifts(plan: Plan, legs: [Leg], chosen: Timing, calls: [Call]) {
-  require are_legs_of(plan, legs), calls.size == legs.size, chosen.begins_with(plan.special, calls)
+  require are_legs_of(plan, legs), chosen.makes(plan.special, calls)
   claim agree(legs, chosen.shifts(), calls)
 
   prove every s in 0..legs.size { calls[s].depart == legs[s].depart + chosen.shifts()[s + 1] }

@@ -27,6 +27,7 @@ pub spec fn least(legs: [Leg], stage: Int, shift: Int) -> Int {
   opaque
 
   decreases (legs.size - stage, day + 1)
+  claim result >= 0
 
   if not (0 <= stage < legs.size) { return 0 }
   least_up_to(legs, stage, shift, legs[stage].longest_wait)
@@ -35,6 +36,7 @@ pub spec fn least(legs: [Leg], stage: Int, shift: Int) -> Int {
 spec fn least_up_to(legs: [Leg], stage: Int, shift: Int, longest: Int) -> Int {
   require 0 <= stage < legs.size, 0 <= longest
   decreases (legs.size - stage, longest + 1)
+  claim result >= 0
 
   last = after_wait(legs, stage, shift, longest)
   if longest == 0 { last } else { min(least_up_to(legs, stage, shift, longest - 1), last) }
@@ -43,6 +45,7 @@ spec fn least_up_to(legs: [Leg], stage: Int, shift: Int, longest: Int) -> Int {
 pub spec fn after_wait(legs: [Leg], stage: Int, shift: Int, wait: Int) -> Int {
   require 0 <= stage < legs.size
   decreases (legs.size - stage, 0)
+  claim result >= 0
 
   at_place(legs[stage], shift, wait)
     + on_section(legs[stage], (shift + wait).floor_mod(day))

@@ -70,6 +70,8 @@ pub fn between(from: Time, until: Time) -> Span {
 // The plain meaning of an overlap: go through our minutes one at a time, and count those that the
 // booking has too.
 pub spec fn plain_overlap(start: Int, length: Int, booking: Span) -> Int {
+  claim result >= 0
+
   if length <= 0 { return 0 }
   last = start + length - 1
   is_booked = (last - booking.start).floor_mod(day) < booking.length
@@ -83,6 +85,8 @@ pub spec fn plain_total_in(
   margin: Minutes,
   lanes: Int,
 ) -> Int {
+  claim result >= 0
+
   if not (0 < lanes <= track.lanes) { return 0 }
   lane = lanes - 1
   booking = Span { start: block.starts[lane], length: min(Int(block.lengths[lane]) + margin, day) }
@@ -97,6 +101,8 @@ pub spec fn plain_total(start: Int, length: Int, blocks: [Box<Block>], margin: M
 // The plain count of the booked minutes in a span, which has each once for every booking.
 pub spec fn Booked.minutes(self, from: Int, length: Int) -> Int {
   opaque
+
+  claim result >= 0
 
   plain_total(from.floor_mod(day), length, @used.blocks, @margin)
 }

@@ -43,9 +43,13 @@ pub spec fn Timing.begins_with(self, special: Special, calls: [Call]) -> Bool {
     }
 }
 
+pub spec fn Timing.makes(self, special: Special, calls: [Call]) -> Bool {
+  calls.size == special.route.size and @begins_with(special, calls)
+}
+
 pub fn Timing.calls(self, special: Special) -> List<Call> {
   require @waits.size == special.route.size
-  claim result.size == special.route.size and @begins_with(special, result)
+  claim @makes(special, result)
 
   var calls = List<Call>(), now = @departure - special.route[0].stand()
   calls.reserve_exact(special.route.size)
@@ -64,7 +68,7 @@ pub fn Timing.calls(self, special: Special) -> List<Call> {
 
 pub proof fn allowed_timings_are_drivable(plan: Plan, chosen: Timing, calls: [Call]) {
   require chosen.is_allowed(plan.special)
-  require calls.size == plan.special.route.size, chosen.begins_with(plan.special, calls)
+  require chosen.makes(plan.special, calls)
   claim rules.is_drivable(plan, calls)
   claim rules.rank_of(plan.special, calls)
     == rules.rank(plan.special, chosen.departure, chosen.waits.sum())

@@ -186,7 +186,7 @@ pub proof fn blame_follows_the_rules(
   calls: [Call],
 ) {
   require course.are_legs_of(plan, legs), choices.leads_to(chosen)
-  require calls.size == legs.size, chosen.begins_with(plan.special, calls)
+  require chosen.makes(plan.special, calls)
   claim every train: Int {
     blames(plan, legs, choices, chosen.departure, train) == rules.is_blocked_by(plan, calls, train)
   }
