@@ -41,6 +41,15 @@ pub fn advise(plan: Plan, count: Count) -> Advice {
     }
   }
 
+  // Otherwise there's a miss. Each could be driven, and no two are blocked by the same trains.
+  claim if result is :misses(nearest) {
+    1 <= nearest.size <= count
+      and (every miss in nearest { miss.timing.is_allowed(plan.special) })
+      and every j in 0..nearest.size, i in 0..j {
+        misses.are_blocked_differently(plan, nearest[i].timing, nearest[j].timing)
+      }
+  }
+
   booked = bookings.of(plan)
   legs = course.legs(plan, booked)
   workable = gaps.best_timings(plan.special, legs)

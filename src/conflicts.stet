@@ -15,6 +15,17 @@ pub type Kind =
 // `stage` is one of the special's calls. For a section, it's the call from which it enters it.
 pub data Conflict { kind: Kind, stage: Size, theirs: Stay }
 
+// Whether it breaks a rule, and its kind says which.
+pub spec fn Conflict.is_real(self, plan: Plan, ours: [Call]) -> Bool {
+  if @kind is :section { return rules.share_section(plan, ours, @stage, @theirs) }
+  ours.get(@stage) is some(call) and is_fault(plan, call, @theirs, @kind)
+}
+
+spec fn is_fault(plan: Plan, ours: Call, theirs: Stay, kind: Kind) -> Bool {
+  rules.meet_badly(plan, ours, theirs)
+    and kind == if rules.may_pass(plan, ours.place, theirs) { Kind.loop_full } else { Kind.no_room }
+}
+
 // A stay of ours, in the form that the lanes compare. Their run to look at is the latest that
 // starts by our last minute. It's too close if it began less than its own length and `reach` before
 // then.
@@ -239,6 +250,7 @@ pub inline fn fault_in_meeting(plan: Plan, ours: Call, theirs: Stay, meetings: [
   proved require meetings.has(theirs)
   proved require every visit: Stay { meetings.has(visit) == rules.meet(plan, ours, visit) }
   claim (result is not none) == rules.meet_badly(plan, ours, theirs)
+  claim if result is some(kind) { is_fault(plan, ours, theirs, kind) }
 
   prove every other: Stay {
     if rules.is_visit(plan.timetable.calls, ours.place, other)
@@ -271,7 +283,10 @@ pub simd fn find(plan: Plan, ours: [Call]) -> List<Conflict> {
   claim result.is_empty() == rules.is_safe(plan, ours)
 
   // No train is blamed wrongly, and none is left out.
-  claim every each in result { rules.clash(plan, ours, each.stage, each.theirs) }
+  claim every each in result {
+    each.is_real(plan, ours) and rules.clash(plan, ours, each.stage, each.theirs)
+  }
+
   claim every stage: Int, theirs: Stay {
     if rules.clash(plan, ours, stage, theirs) { lists(result, stage, theirs) }
   }
@@ -281,6 +296,7 @@ pub simd fn find(plan: Plan, ours: [Call]) -> List<Conflict> {
   meetings.reserve(track.lanes)
   runs.reserve(track.lanes)
   for stage, call in ours {
+    invariant every each in found { each.is_real(plan, ours) }
     invariant every s: Int, theirs: Stay {
       lists(found, s, theirs) == (s < stage and rules.clash(plan, ours, s, theirs))
     }
@@ -308,6 +324,16 @@ inline fn add_in_order(
     lists(found, s, theirs)
       == (lists(old found, s, theirs)
         or (s == stage and (runs.has(theirs) or rules.meet_badly(plan, ours, theirs))))
+  }
+
+  claim every each in found {
+    (old found).has(each)
+      or (each.stage == stage
+        and if each.kind is :section {
+          runs.has(each.theirs)
+        } else {
+          is_fault(plan, ours, each.theirs, each.kind)
+        })
   }
 
   var listed: Size = 0

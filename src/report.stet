@@ -6,11 +6,18 @@ import ./graph
 import ./misses { Miss }
 import ./page { Page }
 import ./railway { Call, Plan }
+import ./rules
 import ./timing { Timing }
 import ./track { Stay }
 
 // Passes the report to `print`, a piece at a time.
 pub fn write<E>(plan: Plan, given: Advice, print: fn([u8]) fails E) fails E {
+  claim if succeeds and given is :misses(nearest) {
+    every miss in nearest { write_miss(miss: miss) returned _ }
+  }
+
+  claim never uses add_conflict except [write_miss]
+
   var out = Page.new()
   add_heading(edit out, plan)
   match given {
@@ -29,18 +36,44 @@ pub fn write<E>(plan: Plan, given: Advice, print: fn([u8]) fails E) fails E {
     :misses(nearest) => {
       out.add("\nNo timing works. These are the nearest misses, and none of them is safe to run.\n")
       for index, miss in nearest {
-        calls = miss.timing.calls(plan.special)
         out.add("\n{index + 1}. ")
-        add_miss(edit out, plan, miss, calls)
-        for conflict in conflicts.find(plan, calls) {
-          add_conflict(edit out, plan, calls, conflict)
-          out.print_if_full(print)
-        }
+        write_miss(edit out, plan, miss, print)
       }
     }
   }
 
   out.print(print)
+}
+
+fn write_miss<E>(edit out: Page, plan: Plan, miss: Miss, print: fn([u8]) fails E) fails E {
+  spec ours = miss.timing.calls(plan.special)
+
+  // No train is blamed wrongly, and none is left out.
+  claim before add_conflict(_, _, shown, conflict) {
+    shown == ours and conflict.is_real(plan, ours)
+  }
+
+  claim if succeeds {
+    every stage: Int, theirs: Stay {
+      if rules.clash(plan, ours, stage, theirs) { has_written(stage, theirs) }
+    }
+  }
+
+  calls = miss.timing.calls(plan.special)
+  add_miss(edit out, plan, miss, calls)
+  found = conflicts.find(plan, calls)
+  for done, conflict in found {
+    invariant every i in 0..done { has_written(found[i].stage, found[i].theirs) }
+
+    add_conflict(edit out, plan, calls, conflict)
+    out.print_if_full(print)
+  }
+}
+
+spec fn has_written(stage: Int, theirs: Stay) -> Bool {
+  any add_conflict(_, _, _, conflict) returned _ {
+    conflict.stage == stage and conflict.theirs == theirs
+  }
 }
 
 fn minutes(count: Int) -> Text { count.with_noun("minute") }

@@ -107,13 +107,16 @@ pub spec fn makes_three(plan: Plan, ours: Call, theirs: Stay) -> Bool {
   }
 }
 
+pub spec fn may_pass(plan: Plan, place: Int, theirs: Stay) -> Bool {
+  fits_loop(plan, place, plan.special.length)
+    and plan.timetable.trains.get(theirs.train) is some(train)
+    and fits_loop(plan, place, train.length)
+}
+
 // Whether the special meets this visit of a train anywhere but at a loop with room for them both.
 pub spec fn meet_badly(plan: Plan, ours: Call, theirs: Stay) -> Bool {
   meet(plan, ours, theirs)
-    and not (fits_loop(plan, ours.place, plan.special.length)
-      and plan.timetable.trains.get(theirs.train) is some(train)
-      and fits_loop(plan, ours.place, train.length)
-      and not makes_three(plan, ours, theirs))
+    and (not may_pass(plan, ours.place, theirs) or makes_three(plan, ours, theirs))
 }
 
 // Whether a stage of the special and a stay of a regular train get in each other's way.
