@@ -135,3 +135,31 @@ test "an empty file is a plan with nothing in it" with scenarios {
     expect run_command("empty.plan").stderr.contains("the line needs at least one section")
   })
 }
+
+// Puts every time in the text off by so many minutes.
+fn moved(text: Str, minutes: Int) -> Text {
+  var bytes = copy text.bytes
+  for at in 0..bytes.size - 4 {
+    time = clock.parse(text.bytes[at..at + 5].utf8_lossy()) else continue
+    bytes[at..at + 5].copy_from(clock.text(time + minutes))
+  }
+
+  bytes.utf8_lossy()
+}
+
+// This covers the reading and the printing, where the proofs stop. The graph is left out, since its
+// columns stay on the half hours.
+test "moving a plan round the clock only moves the times in its answer" (_seed: u64) {
+  text = samples.any_plan_text()
+  minutes = sim.one_of([Sim.below(60) - 30, 690 + Sim.below(60)])
+  expect answer(moved(text, minutes), 9).cut_text("Train graph").0
+    == moved(answer(text, 9).cut_text("Train graph").0, minutes)
+}
+
+test "--margin stands in for the plan's own" with scenarios {
+  margin = each(0, 7, 20)
+  expected = plain_answer(wedding.utf8_lossy().replace("margin 3", "margin {margin}"), 3)
+  with_tool(() => {
+    expect run_command("wedding.plan --margin {margin}").stdout == expected
+  })
+}

@@ -1,3 +1,5 @@
+import ./plain/plan_file as plain_plan_file
+import ./samples
 import ./timetable { Train }
 import ./track { Stay }
 
@@ -108,4 +110,55 @@ test "mistakes in the timetable" {
     == "9: Ash to Birch Halt has to take at least a minute"
   expect complaint("{goods}at \"Birch Halt\" 10:09-10:08")
     == "9: Goods would run for a day or more: are its times in order?"
+}
+
+test "a call is refused alike, whether or not it's read the quick way" {
+  bad = each("Coombe 10:20", "Ash 10:20", "\"Birch Halt\" 10:00", "\"Birch Halt\" 10:09-10:00")
+  goods = "{branch}train Goods length 60\nat Ash 10:00\nat {bad}\n"
+  expect complaint(goods).starts_with("9: ")
+  expect complaint(goods + "\n".repeat(call_lines.lookahead)) == complaint(goods)
+}
+
+test "a train may run for a minute less than a day" {
+  plan =
+    read("{branch}train Goods length 60\nat Ash 10:00\nat \"Birch Halt\" 10:09-09:59\n{wedding}")
+  expect plan.timetable.trains == [Train { name: "Goods", length: 60, first: 600, last: 2039 }]
+}
+
+test "stops of one kind add up, and an earlier call there keeps its own" {
+  route = read("{branch}{wedding}stop Ash 2\nwater Ash 3\nstop Ash 4\nwater Ash 5").special.route
+  expect route[0] == Stage { place: 0, run: 0, stop: 10 }
+  expect route[4..] == [Stage { place: 0, run: 9, stop: 6, water: 8 }]
+}
+
+// The proofs begin with the calls that the reader passes on. One that it dropped or misread might
+// not show in a report, so this compares them all.
+test "everything in a plan is read as the plain version reads it" (_seed: u64) {
+  text = samples.any_busy_plan_text()
+  (plan, listed) = (read(text), plain_plan_file.read(text))
+  expect plan.line == listed.line
+    and plan.margin == listed.margin
+    and plan.special == listed.special
+  expect plan.timetable.trains == listed.trains.map(train => {
+    (first, last) = (train.calls[0].arrive, train.calls[train.calls.size - 1].depart)
+    Train { name: train.name, length: train.length, first, last }
+  })
+
+  var visits = List.filled(listed.line.places.size, List<Stay>())
+  var runs = List.filled(listed.line.sections.size, List<Stay>())
+  for number, train in listed.trains {
+    for at, call in train.calls {
+      visits[call.place].push(stay_between(number, call.arrive, call.depart))
+      next = train.calls.get(at + 1) else continue
+      run = stay_between(number, call.depart, next.arrive)
+      runs[min(call.place, next.place)].push(Stay { ..run, is_up: next.place < call.place })
+    }
+  }
+
+  expect plan.timetable.visits.map(used => used.stays()) == visits
+  expect plan.timetable.runs.map(used => used.stays()) == runs
+}
+
+fn stay_between(train: Int, from: Int, to: Int) -> Stay {
+  Stay { train, start: from % clock.day, length: to - from }
 }
