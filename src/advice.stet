@@ -67,10 +67,8 @@ proof fn none_is_better(plan: Plan, legs: [course.Leg], found: [Timing]) {
     }
   } by {
     path = gaps.Path { shifts: course.shifts_of(legs, calls) }
-    course.calls_have_shifts(plan, legs, calls)
     course.bookings_match_the_rules(plan, legs, path.shifts, calls)
     course.shifts_give_the_rank(plan, legs, path.shifts, calls)
-    prove path.works_between(legs, plan.special.window.earliest, plan.special.window.latest)
   }
 }
 
@@ -84,6 +82,9 @@ fn best_offers(plan: Plan, take workable: List<Timing>, count: Count) -> List<Of
   }
 
   workable.sort_by(chosen => chosen.rank(plan.special))
+
+  // Whatever is cut off, it's no better than the first.
+  prove every chosen in workable { rank_of(plan, workable[0]) <= rank_of(plan, chosen) }
   workable.truncate(count)
   spec best = workable
 

@@ -63,8 +63,6 @@ pub fn of(plan: Plan) -> Bookings {
 
   var loops = List<Track?>()
   for index, place in plan.line.places {
-    invariant loops.size == index and every at, used in loops { is_loop_of(plan, at, used) }
-
     if place.loop_length is some(room) and plan.special.length <= room {
       used =
         book_loop(plan.timetable.trains, plan.timetable.visits[index], room, place_margin(plan))
@@ -139,6 +137,8 @@ simd fn book_loop(trains: [Train], visits: Track, room: Metres, margin: Minutes)
     spec base = track.stays_in(visits.blocks[..done]).size
 
     invariant are_sorted_out(trains, all, base, room, false, long) and books(booked, long, margin)
+
+    // The other visits so far are in the crowd.
     invariant are_sorted_out(trains, all, base, room, true, short)
     invariant counts(crowd, short, margin) and latest.sums_up(trains, short, margin)
 
@@ -162,13 +162,11 @@ simd fn book_loop(trains: [Train], visits: Track, room: Metres, margin: Minutes)
       spec next = lane + 1
     }
 
-    proof skip_lanes(trains, all, base, block.value, left, next, block.size, room, false, long)
     left = fitting
     spec next = 0
     while left != 0 {
       invariant 0 <= next <= block.size and has_lanes(left, trains, block.value, next, room, true)
       invariant are_sorted_out(trains, all, base + next, room, true, short)
-      invariant counts(crowd, short, margin) and latest.sums_up(trains, short, margin)
 
       spec before = left
       lane = bit_sets.take_lowest(edit left)
@@ -179,8 +177,6 @@ simd fn book_loop(trains: [Train], visits: Track, room: Metres, margin: Minutes)
       spec short = short + [visit]
       spec next = lane + 1
     }
-
-    proof skip_lanes(trains, all, base, block.value, left, next, block.size, room, true, short)
   }
 
   proof both_kinds_close(trains, all, room, margin, long, short, booked, crowd)
@@ -195,10 +191,6 @@ inline fn sort_out(trains: [Train], block: Block, room: Metres) -> (u32, u32) {
 
   var fitting: u64 = 0
   for lane in 0..block.size {
-    invariant every k in 0..64 {
-      has_bit(fitting, k) == (k < lane and fits(trains, block.stay(k), room))
-    }
-
     fitting = bit_sets.with_bit_if(fitting, lane, trains[block.stay(lane).train].length <= room)
   }
 
@@ -233,7 +225,6 @@ inline fn count_visit(
   fresh = latest.add(visit, margin)
   crowd.add(fresh.start, fresh.length)
   proof latest_moves_on(trains, earlier, visit, margin, old latest, latest, fresh)
-  proof crowd_moves_on(earlier, visit, margin, old crowd, crowd, fresh)
 }
 
 // A train that comes back within the margin of its own last visit is still one train. So its

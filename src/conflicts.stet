@@ -155,7 +155,6 @@ inline fn Probe.mark_close_trains(self, block: Block, edit trains: [u64]) {
   var close = @close_lanes(block)
   spec var next = 0
   while close != 0 {
-    invariant 0 <= next <= block.size
     invariant every k in 0..64 {
       has_bit(close, k) == (next <= k < block.size and @catches(block.stay(k)))
     }
@@ -296,7 +295,6 @@ pub simd fn find(plan: Plan, ours: [Call]) -> List<Conflict> {
   meetings.reserve(track.lanes)
   runs.reserve(track.lanes)
   for stage, call in ours {
-    invariant every each in found { each.is_real(plan, ours) }
     invariant every s: Int, theirs: Stay {
       lists(found, s, theirs) == (s < stage and rules.clash(plan, ours, s, theirs))
     }
@@ -306,7 +304,6 @@ pub simd fn find(plan: Plan, ours: [Call]) -> List<Conflict> {
     add_in_order(plan, call, stage, meetings, runs, edit found)
   }
 
-  prove every each in found { lists(found, each.stage, each.theirs) }
   found
 }
 

@@ -81,7 +81,6 @@ pub fn legs(plan: Plan, booked: Bookings) -> List<Leg> {
   var found = List<Leg>(), now = -route[0].stand()
   found.reserve_exact(route.size)
   for index, stage in route {
-    invariant found.size == index and begin_route(plan, found)
     invariant now == if index == 0 { -route[0].stand() } else { found[index - 1].depart }
 
     arrive = now + stage.run
@@ -117,7 +116,6 @@ pub proof fn bookings_match_the_rules(plan: Plan, legs: [Leg], shifts: [Int], ca
     legs[s].allows(shifts[s], shifts[s + 1])
       == every theirs: Stay { not rules.clash(plan, calls, s, theirs) }
   } by {
-    place_matches(plan, legs[s], s, calls[s])
     section_matches(plan, legs[s], s, calls)
   }
 }
@@ -149,16 +147,9 @@ pub spec fn shifts_of(legs: [Leg], calls: [Call]) -> [Int] {
   })
 }
 
-pub proof fn calls_have_shifts(plan: Plan, legs: [Leg], calls: [Call]) {
-  require are_legs_of(plan, legs), rules.is_drivable(plan, calls)
-  claim agree(legs, shifts_of(legs, calls), calls)
-}
-
 pub proof fn timing_has_shifts(plan: Plan, legs: [Leg], chosen: Timing, calls: [Call]) {
   require are_legs_of(plan, legs), chosen.makes(plan.special, calls)
   claim agree(legs, chosen.shifts(), calls)
-
-  prove every s in 0..legs.size { calls[s].depart == legs[s].depart + chosen.shifts()[s + 1] }
 }
 
 pub proof fn shifts_give_the_rank(plan: Plan, legs: [Leg], shifts: [Int], calls: [Call]) {

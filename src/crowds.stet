@@ -61,26 +61,15 @@ pub inline fn Crowd.add(edit self, start: Minutes, length: Length) {
 
   var word = start / word_bits, left: Int = length
   while left > word_bits {
-    invariant 0 <= left <= length and 0 <= word < words
     invariant word * word_bits + start % word_bits == (start + length - left) % day
     invariant @has_gained(old self, start, length - left)
 
-    spec before = self
     @add_in_word(word, start % word_bits, word_bits)
-    proof gains_join(old self, before, self, start, length - left, word_bits)
     word = (word + 1) % words
     left -= word_bits
   }
 
-  spec before = self
   @add_in_word(word, start % word_bits, left)
-  proof gains_join(old self, before, self, start, length - left, left)
-}
-
-proof fn gains_join(first: Crowd, then: Crowd, last: Crowd, start: Minutes, done: Int, more: Int) {
-  require 0 <= done, 0 <= more, done + more <= day
-  require then.has_gained(first, start, done), last.has_gained(then, (start + done) % day, more)
-  claim last.has_gained(first, start, done + more)
 }
 
 inline fn Crowd.add_in_word(edit self, word: Int, first: Int, count: Int) {
@@ -88,33 +77,8 @@ inline fn Crowd.add_in_word(edit self, word: Int, first: Int, count: Int) {
   claim @has_gained(old self, word * word_bits + first, count)
 
   bits = bit_sets.range(first, count)
-  proof marking(@once[word], @twice[word], bits)
   @twice[word] |= @once[word] & bits
   @once[word] |= bits
-
-  prove every minute in 0..day {
-    @has_gained_at(old self, minute, (minute - word * word_bits - first).floor_mod(day) < count)
-  } by {
-    is_own = minute / word_bits == word and has_bit(bits, minute % word_bits)
-    is_spilled =
-      word_before(minute / word_bits) == word and has_bit(bits, minute % word_bits + word_bits)
-    prove ((minute - word * word_bits - first).floor_mod(day) < count) == (is_own or is_spilled)
-    unfold @is_used(minute)
-    unfold @is_full(minute)
-    unfold (old self).is_used(minute)
-    unfold (old self).is_full(minute)
-  }
-}
-
-proof fn marking(once: u64, twice: u64, bits: u64) {
-  claim every k in 0..64 {
-    has_bit(once | bits, k) == (has_bit(once, k) or has_bit(bits, k))
-  }
-
-  claim every k in 0..64 {
-    has_bit(twice | (once & bits), k)
-      == (has_bit(twice, k) or (has_bit(once, k) and has_bit(bits, k)))
-  }
 }
 
 // No minute before or after the day is full, so that a span ends at midnight.
@@ -146,12 +110,10 @@ pub inline fn Crowd.book_full_spans(self, edit booked: Track) {
     proof stays_as_it_was(self, next, start)
     end = changes.take_first()
     proof stays_as_it_was(self, start + 1, end)
-    prove start < end <= day
     spans.book(edit booked, start, end - start)
     spec next = end + 1
   }
 
-  prove every minute in 0..day { not changes.has(minute) }
   proof stays_as_it_was(self, next, day)
 }
 
@@ -180,21 +142,14 @@ inline fn Crowd.changes(self) -> Changes {
   var minutes = [u32(0); words + 1], busy: u64 = 0, was_full: u64 = 0
   for word in 0..words + 1 {
     invariant was_full == Int(@is_full_today(word * word_bits - 1))
-    invariant every w in 0..64 { has_bit(busy, w) == (w < word and minutes[w] != 0) }
     invariant every minute in 0..word * word_bits {
       has_bit(minutes[minute / word_bits], minute % word_bits) == @changes_at(minute)
     }
 
     full = if word < words { @full_minutes(word) } else { 0 }
-    prove every k in 0..word_bits { has_bit(full, k) == @is_full_today(word * word_bits + k) }
     minutes[word] = edges(full, was_full)
-    prove every k in 0..word_bits {
-      has_bit(minutes[word], k) == @changes_at(word * word_bits + k)
-    }
-
     busy = bit_sets.with_bit_if(busy, word, minutes[word] != 0)
     was_full = full >> (word_bits - 1)
-    prove was_full == Int(has_bit(full, word_bits - 1))
   }
 
   Changes { minutes, busy }
@@ -218,15 +173,7 @@ inline fn Crowd.full_minutes(self, word: Int) -> u64 {
 
   before = word_before(word)
   spilled = (@twice[before] >> word_bits) | ((@once[before] >> word_bits) & @once[word])
-  full = (@twice[word] | spilled) & 0xffff_ffff
-  prove every k in 0..word_bits {
-    has_bit(full, k)
-      == (has_bit(@twice[word], k)
-        or has_bit(@twice[before], k + word_bits)
-        or (has_bit(@once[word], k) and has_bit(@once[before], k + word_bits)))
-  } by bits
-
-  full
+  (@twice[word] | spilled) & 0xffff_ffff
 }
 
 inline fn Changes.take_first(edit self) -> Int {

@@ -44,7 +44,7 @@ pub fn best_timings(special: Special, legs: [Leg]) -> List<Timing> {
   window = special.window
   var sweep = Sweep.new(legs, window.earliest), found = List<Timing>()
   loop {
-    invariant sweep.fits(legs) and sweep.shifts[0] >= window.earliest
+    // No timing that's still to come is earlier than the sweep, at any stage.
     invariant sweep.knows_its_gaps(legs) and is_earliest(sweep.shifts, legs, sweep.shifts[0])
     invariant every chosen in found {
       chosen.is_allowed(special) and course.works(legs, chosen.shifts())
@@ -52,15 +52,12 @@ pub fn best_timings(special: Special, legs: [Leg]) -> List<Timing> {
 
     invariant has_the_best(found, special, legs, sweep.shifts[0] - 1)
 
-    spec from = sweep.shifts[0]
     if not sweep.settle(legs, window.latest) { return found }
 
     // Leaving later only uses up the waits, until some stage reaches the end of its gap.
     last = min(sweep.last_in_same_gaps(), window.latest)
-    prove every s in 0..legs.size + 1 { sweep.shifts[0] <= sweep.shifts[s] }
     no_waiting = sweep.shifts[legs.size]
     best = sweep.timing(max(window.wanted, no_waiting).clamp(sweep.shifts[0], last))
-    spec (newest, before) = (best, found)
     proof later_departure_works(special, legs, sweep, best, last)
     if replace(edit sweep.has_new_gap, false) or found.is_empty() {
       found.push(best)
@@ -68,7 +65,6 @@ pub fn best_timings(special: Special, legs: [Leg]) -> List<Timing> {
       found[found.size - 1] = best
     }
 
-    proof best_is_kept(special, legs, sweep.shifts, from, last, newest, before, found)
     sweep.shifts[0] = last + 1
   }
 }
@@ -90,12 +86,6 @@ spec fn Sweep.fits(self, legs: [Leg]) -> Bool {
 fn Sweep.new(legs: [Leg], earliest: Time) -> Sweep {
   claim result.fits(legs) and result.shifts[0] == earliest
   claim result.knows_its_gaps(legs) and is_earliest(result.shifts, legs, earliest)
-
-  prove every path: Path {
-    if course.works(legs, path.shifts) { never_fall(path.shifts) }
-  } by {
-    shifts_never_fall(legs, path.shifts)
-  }
 
   unknown = Limits { place: earliest - 1, section: earliest - 1 }
   Sweep { shifts: List.filled(legs.size + 1, earliest), limits: List.filled(legs.size, unknown) }
@@ -120,6 +110,8 @@ simd fn Sweep.settle(edit self, legs: [Leg], latest: Time) -> Bool {
     // Raising an arrival changes only the wait before it, and the sweep steps back to that stage.
     invariant 0 <= stage <= legs.size and @fits(legs) and @is_in_gaps(legs, stage)
     invariant @shifts[0] >= from and @knows_its_gaps(legs) and is_earliest(@shifts, legs, from)
+
+    // Once a departure is past `hopeless`, nothing works at all.
     invariant stage <= furthest + 1
       and (furthest < 0 or is_in_reach(legs, from, furthest, hopeless))
 
@@ -139,7 +131,6 @@ simd fn Sweep.settle(edit self, legs: [Leg], latest: Time) -> Bool {
       (furthest, hopeless) = (stage, max(arrive, @shifts[stage + 1]) + day + leg.longest_wait)
     }
 
-    spec before = self
     gap_end = @limits[stage].section
     moved = @limits[stage].move_on(leg, arrive, max(arrive, @shifts[stage + 1]), hopeless)
     proof if moved is none {
@@ -149,7 +140,6 @@ simd fn Sweep.settle(edit self, legs: [Leg], latest: Time) -> Bool {
     (needed, depart) = moved else return false
     (@shifts[stage], @shifts[stage + 1]) = (needed, depart)
     if @limits[stage].section != gap_end { @has_new_gap = true }
-    proof still_earliest(legs, before.shifts, @shifts, from, stage)
     stage = if needed == arrive { stage + 1 } else { max(stage - 1, 0) }
   }
 
@@ -177,9 +167,6 @@ inline fn Limits.move_on(
 
   var depart = ready
   while depart > @section {
-    invariant ready <= depart and @are_true(leg, arrive, depart)
-    invariant every shift in ready..depart { not leg.can_leave(shift) }
-
     if depart > hopeless { return none }
     match section_room(leg, depart) {
       :blocked(minutes) => depart += minutes
@@ -191,10 +178,7 @@ inline fn Limits.move_on(
   if depart > @place {
     if depart > hopeless { return none }
     match spans.room(leg.place, leg.arrive + needed, leg.stay + depart - needed) {
-      :blocked(minutes) => {
-        proof arrival_is_forced(leg, arrive, ready, needed, depart, minutes)
-        return (needed + minutes, depart)
-      }
+      :blocked(minutes) => return (needed + minutes, depart)
       :clear(minutes) => @place = depart + minutes
     }
   }
@@ -211,15 +195,7 @@ inline fn section_room(leg: Leg, shift: Time) -> spans.Room {
   }
 
   section = leg.section else return :clear(spans.endless)
-  room = spans.room(section, leg.depart + shift, leg.run)
-  prove if room is :blocked(minutes) {
-    every later in shift..shift + minutes {
-      section.takes(leg.depart + max(later, shift + min(leg.run, minutes) - 1))
-        and not leg.can_leave(later)
-    }
-  }
-
-  room
+  spans.room(section, leg.depart + shift, leg.run)
 }
 
 fn Sweep.last_in_same_gaps(self) -> Time {
@@ -241,7 +217,5 @@ fn Sweep.timing(self, departure: Time) -> Timing {
     clock.Minutes(max(@shifts[stage + 1], departure) - max(@shifts[stage], departure))
   })
 
-  chosen = Timing { departure, waits }
-  prove every s in 0..@shifts.size { chosen.shifts()[s] == max(@shifts[s], departure) }
-  chosen
+  Timing { departure, waits }
 }

@@ -29,9 +29,7 @@ pub proof fn never_share_a_section(plan: Plan, ours: [Call], stage: Size, call: 
   run = Stay { train: leave.train, start: leave.depart, length, is_up: reach.place < leave.place }
   section = min(leave.place, reach.place)
   prove makes_run(leave, reach, section, run)
-  prove is_run(theirs, section, run)
   shared_minute_is_near(ours[stage].depart, ours[stage + 1].arrive, run, plan.margin, minute)
-  prove not clash(plan, ours, stage, run)
 }
 
 // A train is only ever beside the special in a loop that's long enough for each of them.
@@ -49,7 +47,6 @@ pub proof fn only_pass_in_a_loop(
     and plan.timetable.trains[call.train].length <= room
 
   is_a_meeting(plan, ours[stage], call, minute)
-  prove not clash(plan, ours, stage, visit_of(call))
 }
 
 // There are never two trains beside it at once.
@@ -68,7 +65,6 @@ pub proof fn never_make_three(
   is_a_meeting(plan, ours[stage], one, minute)
   is_a_meeting(plan, ours[stage], other, minute)
   prove are_together(plan, ours[stage], visit_of(one), visit_of(other))
-  prove not clash(plan, ours, stage, visit_of(one))
 }
 
 spec fn is_beside(plan: Plan, ours: Call, theirs: TrainCall, minute: Int) -> Bool {

@@ -81,9 +81,6 @@ fn nearest_ranks(plan: Plan, legs: [Leg], choices: Choices, count: Size) -> List
     invariant trail.is_true(plan, legs, choices) and groups.is_true(plan, legs, choices)
     invariant tried == count_up_to(choices.overlaps, done_up_to)
     invariant every rank in groups.ranks { rank.0 <= done_up_to }
-    invariant every at, overlap in choices.overlaps {
-      if overlap <= done_up_to { is_covered(plan, legs, choices, groups.ranks, at) }
-    }
 
     lacking = min(count - groups.ranks.size, choices.overlaps.size)
     limit = nth_smallest(choices.overlaps, tried + (lacking + 1) * departures_per_miss)
@@ -93,7 +90,6 @@ fn nearest_ranks(plan: Plan, legs: [Leg], choices: Choices, count: Size) -> List
       invariant tried
         == count_up_to(choices.overlaps[..minute], limit)
           + count_up_to(choices.overlaps[minute..], done_up_to)
-      invariant every rank in groups.ranks { rank.0 <= limit }
       invariant every at, other in choices.overlaps {
         if other <= (if at < minute { limit } else { done_up_to }) {
           is_covered(plan, legs, choices, groups.ranks, at)
@@ -124,8 +120,6 @@ simd fn nth_smallest(values: [Int], n: Int) -> Int {
   var low = 0, high = 0
   for value in values { high = max(high, value) }
   while low < high {
-    invariant low <= high and count_up_to(values, high) >= min(n, values.size)
-
     middle = low + (high - low) / 2
     if values.count(value => value <= middle) >= n { high = middle } else { low = middle + 1 }
   }
@@ -181,7 +175,6 @@ fn Groups.add(edit self, blockers: [u64], rank: Rank) -> Size {
     invariant every later in index..@ranks.size { @set(later) != blockers }
 
     first = index * blockers.size
-    prove @set(index) == @sets[first..first + blockers.size]
     if @sets[first] == blockers[0] and @sets[first..first + blockers.size] == blockers {
       if rank < @ranks[index] { @ranks[index] = rank }
       return index
@@ -190,9 +183,6 @@ fn Groups.add(edit self, blockers: [u64], rank: Rank) -> Size {
 
   @sets.extend(blockers)
   @ranks.push(rank)
-  prove every index in 0..old @ranks.size { @set(index) == (old self).set(index) } by {
-    prove (index + 1) * @words <= old @sets.size
-  }
 
   @ranks.size - 1
 }

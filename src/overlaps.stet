@@ -80,7 +80,6 @@ pub proof fn unbeaten_wait_is_best(legs: [Leg], stage: Int, shift: Int, wait: In
   claim after_wait(legs, stage, shift, wait) == least(legs, stage, shift)
 
   least_is_least(legs, stage, shift, legs[stage].longest_wait)
-  unfold least(legs, stage, shift)
 }
 
 pub spec fn are_allowed(legs: [Leg], shifts: [Int]) -> Bool {
@@ -103,24 +102,12 @@ pub proof fn best_waits_overlap_least(legs: [Leg], shifts: [Int], stage: Int) {
   claim least(legs, stage, shift) <= total(legs, shifts, stage)
   claim if are_best(legs, shifts) { least(legs, stage, shift) == total(legs, shifts, stage) }
 
-  unfold least(legs, stage, shift)
   if legs.get(stage) is some(leg) {
     wait = shifts[stage + 1] - shifts[stage]
     later = shifts[stage + 1].floor_mod(day)
-    prove (shift + wait).floor_mod(day) == later
-    each_day_is_alike(leg, shifts[stage], wait)
-    each_day_is_alike(leg, shifts[stage + 1], wait)
     prove after_wait(legs, stage, shift, wait)
       == at_place(leg, shift, wait) + on_section(leg, later) + least(legs, stage + 1, later)
     least_is_least(legs, stage, shift, leg.longest_wait)
     best_waits_overlap_least(legs, shifts, stage + 1)
   }
-}
-
-proof fn each_day_is_alike(leg: Leg, shift: Int, wait: Int) {
-  claim at_place(leg, shift, wait) == at_place(leg, shift.floor_mod(day), wait)
-  claim on_section(leg, shift) == on_section(leg, shift.floor_mod(day))
-
-  prove (leg.arrive + shift).floor_mod(day) == (leg.arrive + shift.floor_mod(day)).floor_mod(day)
-  prove (leg.depart + shift).floor_mod(day) == (leg.depart + shift.floor_mod(day)).floor_mod(day)
 }

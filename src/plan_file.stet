@@ -83,8 +83,6 @@ simd fn Draft.add_each_line(edit self, text: Str) {
 inline fn Draft.add_usual_calls(edit self, text: [u8], from: Size) -> Size {
   var at = from, journey = @journey
   while text.slice(at, at + call_lines.lookahead) is some(ahead) {
-    invariant @line.has_tracks_in(@timetable) and @timetable.has_reached(journey)
-
     call = @spelled.read(ahead, journey?.place else 0, journey?.step else 1) else break
     @lines_read += 1
     journey = @timetable.add_call(journey, call.place, call.arrive, call.depart) catch problem {

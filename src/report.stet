@@ -62,9 +62,7 @@ fn write_miss<E>(edit out: Page, plan: Plan, miss: Miss, print: fn([u8]) fails E
   calls = miss.timing.calls(plan.special)
   add_miss(edit out, plan, miss, calls)
   found = conflicts.find(plan, calls)
-  for done, conflict in found {
-    invariant every i in 0..done { has_written(found[i].stage, found[i].theirs) }
-
+  for conflict in found {
     add_conflict(edit out, plan, calls, conflict)
     out.print_if_full(print)
   }

@@ -93,9 +93,7 @@ pub fn Choices.timing(self, departure: Time) -> Timing {
     waits.push(wait)
   }
 
-  chosen = Timing { departure, waits }
-  prove every s in 0..@stages + 1 { chosen.shifts()[s] == @shift_at(departure, s) }
-  chosen
+  Timing { departure, waits }
 }
 
 pub spec fn Choices.leads_to(self, chosen: Timing) -> Bool {
@@ -116,9 +114,6 @@ pub proof fn timing_has_its_overlap(
     == plain.least(legs, 0, chosen.departure.floor_mod(day))
 
   shifts = chosen.shifts()
-  prove every s in 0..legs.size {
-    shifts[s + 1] - shifts[s] == choices.wait_at(s, shifts[s].floor_mod(day))
-  }
 
   prove plain.are_best(legs, shifts)
   plain.best_waits_overlap_least(legs, shifts, 0)
@@ -136,6 +131,8 @@ fn search_in_full(special: Special, legs: [Leg]) -> Choices {
   var costs = List.filled(day, 0), waits = List<u16>()
   for stage in reverse 0..legs.size {
     invariant has_waits(waits, legs, stage)
+
+    // The waiting in a cost never adds up to a minute of overlap.
     invariant has_costs(costs, legs, stage, weight, (legs.size - stage) * special.max_wait)
 
     spec (later_costs, later_waits) = (costs, waits)
@@ -153,13 +150,6 @@ fn search_in_full(special: Special, legs: [Leg]) -> Choices {
       costs,
       waits[later_waits.size..],
     )
-    proof one_more_day(later_waits, waits, legs, stage)
-  }
-
-  prove every shift in 0..day {
-    costs[shift].floor_div(weight) == plain.least(legs, 0, shift)
-  } by {
-    cost_gives_overlap(costs[shift], plain.least(legs, 0, shift), weight)
   }
 
   window = special.window
@@ -178,10 +168,6 @@ fn add_section_costs(leg: Leg, weight: Int, edit costs: List<Int>) {
   section = leg.section else return
   booked = running_totals(section, leg.depart)
   for shift in 0..day {
-    invariant every t in 0..day {
-      costs[t] == (old costs)[t] + if t < shift { plain.on_section(leg, t) * weight } else { 0 }
-    }
-
     proof spans.minutes_add_up(section, leg.depart, shift, leg.run)
     costs[shift] += (booked[shift + leg.run] - booked[shift]) * weight
   }
@@ -222,16 +208,11 @@ simd fn choose_waits(leg: Leg, leaving: [Int], weight: Int, edit waits: List<u16
 
       costs[shift] = held[best] - booked[shift] * weight - shift
       chosen[shift] = u16(best - shift)
-      prove is_cheapest(leg, leaving, weight, all_day, shift, costs[shift], chosen[shift])
     }
   }
 
   if all_day <= leg.longest_wait {
     for shift, best in least_of_each(onward[all_day..], leg.longest_wait + 1 - all_day) {
-      invariant are_cheapest(leg, leaving, weight, leg.longest_wait + 1, costs, chosen, 0, shift)
-      invariant all_day == 0
-        or are_cheapest(leg, leaving, weight, all_day, costs, chosen, shift, day)
-
       proof spans.whole_days_are_alike(leg.place, leg.arrive, shift)
       prove every wait in all_day..leg.longest_wait + 1 {
         cost_of(leg, leaving, weight, shift, wait)
@@ -242,21 +223,10 @@ simd fn choose_waits(leg: Leg, leaving: [Int], weight: Int, edit waits: List<u16
       if all_day == 0 or cost < costs[shift] {
         (costs[shift], chosen[shift]) = (cost, u16(all_day + best - shift))
       }
-
-      prove is_cheapest(
-        leg,
-        leaving,
-        weight,
-        leg.longest_wait + 1,
-        shift,
-        costs[shift],
-        chosen[shift],
-      )
     }
   }
 
   waits.extend(chosen)
-  prove waits[old waits.size..] == chosen
   costs
 }
 
@@ -286,7 +256,6 @@ fn least_of_each(values: [Int], width: Size) -> List<Size> {
       rising.pop()
     }
 
-    proof newest_joins(values, rising, oldest, max(at - width, 0), at)
     rising.push(at)
     if rising[oldest] <= at - width { oldest += 1 }
     if at + 1 >= width { found.push(rising[oldest]) }

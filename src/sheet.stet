@@ -95,22 +95,14 @@ pub simd fn search(legs: [Leg], earliest: Time, latest: Time, edit targets: List
 
   proof blank_is_flat(sheet, day)
   for stage in reverse 0..legs.size {
+    // The sheet has the least overlap over the stages that are done.
     invariant has_best_waits(targets, legs, stage) and sheet.has_least(legs, stage, unshifted)
 
-    spec before = targets
     targets.grow_by(day, 0)
     sheet.add_stage(legs, stage, edit unshifted, edit keys, edit targets[targets.size - day..])
-    proof one_more_sheet(before, targets, legs, stage)
   }
 
-  spec last = sheet
   sheet.make_keys(edit keys[..rows])
-  prove every minute in 0..day {
-    unshifted + Int(keys[minute % rows][minute / rows]).floor_div(unit)
-      == overlaps.least(legs, 0, minute)
-  } by {
-    prove keys[minute % rows][minute / rows] == last.value(minute) + minute % rows
-  }
 
   List.filled_by(latest - earliest + 1, i => {
     minute = clock.time_of_day(earliest + i)
@@ -202,10 +194,6 @@ inline fn add_block(
   for lane in 0..track.lanes {
     invariant u64(wrapped) >> lane == 0
       and wrapped.count_ones() == wraps(block, margin, origin, lane)
-    invariant every k in 0..lane {
-      starts[k] == cell(start_of(block, origin, k))
-        and ends[k] == cell(end_of(block, margin, origin, k) % day)
-    }
 
     ahead = spans.minutes_ahead(i16(origin), block.starts[lane])
     end = ahead + spans.booked_length(block, lane, margin)
@@ -261,7 +249,6 @@ inline fn Sheet.column_edges(self) -> Edges {
   for row in 0..rows {
     invariant every k in 0..columns { is_column_total(@bends, k, row, slopes[k], sums[k]) }
 
-    proof next_row(@bends, row)
     for k in 0..columns { slopes[k] += @bends[row * columns + k] }
     for k in 0..columns { sums[k] += slopes[k] }
   }
@@ -277,10 +264,6 @@ inline fn Sheet.column_edges(self) -> Edges {
     invariant slope == edges.slopes[k - 1] and sum == edges.sums[k - 1]
     invariant every j in 0..k {
       edges.slopes[j] == slope_at(@bends, j * rows) and edges.sums[j] == height(@bends, j * rows)
-    }
-
-    invariant every j in k..columns + 1 {
-      is_column_total(@bends, j - 1, rows, edges.slopes[j], edges.sums[j])
     }
 
     (slope, sum) = (slope + edges.slopes[k], sum + slope * rows + edges.sums[k])
@@ -302,17 +285,11 @@ inline fn Sheet.make_keys(edit self, edit keys: [Row]) {
   for k in 0..columns { slopes[k] = edges.slopes[k] + 1 }  // The extra slope counts the rows.
   for k in 0..columns { sums[k] = edges.sums[k] - slopes[k] }
   for row in 0..rows {
-    invariant has_keys(old self, keys, row)
-    invariant every at in 0..day {
-      @bends[at] == if at < row * columns { 0 } else { (old @bends)[at] }
-    }
-
     invariant every k in 0..columns {
       slopes[k] == slope_at(old @bends, k * rows + row) + 1
         and sums[k] + slopes[k] == height(old @bends, k * rows + row) + row
     }
 
-    proof next_row(old @bends, row)
     proof value_in_row(old self, row)
     for k in 0..columns { sums[k] += slopes[k] }
     for k in 0..columns { keys[row][k] = sums[k] + @least[row * columns + k] }
@@ -324,8 +301,6 @@ inline fn Sheet.make_keys(edit self, edit keys: [Row]) {
   var later = [i32(rows); columns]
   later[columns - 1] += @daily
   for row in rows..keys.size {
-    invariant has_keys(old self, keys, row)
-
     prove (old self).value(row - rows + day) == (old self).value(row - rows) + @daily
     above = keys[row - rows]
     var next = [i32(0); columns]
@@ -341,15 +316,9 @@ inline fn Sheet.choose_waits(edit self, keys: [Row], longest: Minutes, edit targ
   claim has_chosen(keys, longest, @least, targets, rows)
 
   for first in 0..rows by longest + 1 {
-    invariant has_chosen(keys, longest, @least, targets, min(first, rows))
-
     end = min(first + longest + 1, rows)
     var best = [i32.max_value(); columns]
-    for row in end..first + longest + 1 {
-      invariant are_least(keys, end, row, best)
-
-      best = lesser(best, keys[row])
-    }
+    for row in end..first + longest + 1 { best = lesser(best, keys[row]) }
 
     for row in reverse first..end {
       invariant are_least(keys, row, first + longest + 1, best)
@@ -369,10 +338,6 @@ inline fn Sheet.choose_waits(edit self, keys: [Row], longest: Minutes, edit targ
       best = lesser(best, keys[row + longest])
       var chosen = [i32(0); columns]
       for k in 0..columns { chosen[k] = min(best[k], @least[row * columns + k]) }
-      prove are_least(keys, row, row + longest + 1, chosen)
-      prove every key in chosen {
-        (key & (unit - 1)) == key.floor_mod(unit) and (key & -unit) == key - key.floor_mod(unit)
-      }
 
       for k in 0..columns { targets[row * columns + k] = u8(chosen[k] & (unit - 1)) }
       for k in 0..columns { @least[row * columns + k] = chosen[k] & -unit }

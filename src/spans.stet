@@ -36,7 +36,6 @@ pub inline fn book(edit used: Track, start: Minutes, length: Length) {
   used.add(stay)
   proof track.has_its_stays(old used)
   proof track.has_its_stays(used)
-  prove used.has(stay)
 }
 
 pub fn Booked.spans(self) -> List<Span> {
@@ -226,13 +225,11 @@ pub inline fn room(booked: Booked, from: Time, held: Size) -> Room {
 
   var end = i16(0), next = i16(day)
   for lane in 0..track.lanes {
-    invariant end <= 0 or booked.blocks_until(from, held, end)
     invariant every k in 0..lane { ends[k] <= end }
 
     end = max(end, ends[lane])
   }
 
-  prove if end > 0 { booked.takes(from + min(held, end) - 1) }
   if end > 0 { return :blocked(end) }
   for lane in 0..track.lanes {
     invariant length <= next <= day and every k in 0..lane { next <= nexts[k] }
@@ -240,7 +237,6 @@ pub inline fn room(booked: Booked, from: Time, held: Size) -> Room {
     next = min(next, nexts[lane])
   }
 
-  proof lanes_leave_free(booked, from, next, from + held + next - length)
   :clear(Int(next) - length)
 }
 
@@ -259,26 +255,11 @@ proof fn stay_blocks(booked: Booked, stay: Stay, from: Int, held: Int, jump: Int
   require jump > 0, jump == if ahead < held { end } else { end - day }
 
   claim booked.blocks_until(from, held, jump)
-
-  prove every minute in from + min(held, jump) - 1..from + jump { booked.takes(minute) } by {
-    prove covers(stay, booked.margin, minute)
-  }
-}
-
-proof fn lanes_leave_free(booked: Booked, from: Int, minutes: Int, until: Int) {
-  require minutes == day or until <= from + minutes
-  require every block in booked.used.blocks, lane in 0..track.lanes {
-    leaves_free(block.value, lane, booked.margin, from, minutes)
-  }
-
-  claim booked.is_free(from, until)
 }
 
 pub proof fn each_day_is_alike(used: Track, margin: Int, minute: Int, other: Int) {
   require (minute - other).floor_mod(day) == 0
   claim is_taken(used, margin, minute) == is_taken(used, margin, other)
-
-  prove every stay: Stay { covers(stay, margin, minute) == covers(stay, margin, other) }
 }
 
 pub proof fn a_day_is_enough(booked: Booked, from: Int, held: Int) {
@@ -286,8 +267,6 @@ pub proof fn a_day_is_enough(booked: Booked, from: Int, held: Int) {
 
   prove every minute in from..from + held {
     booked.takes(minute) == booked.takes(from + (minute - from).floor_mod(day))
-  } by {
-    each_day_is_alike(booked.used, booked.margin, minute, from + (minute - from).floor_mod(day))
   }
 }
 
@@ -334,11 +313,7 @@ proof fn overlaps_add_up(start: Int, middle: Int, first: Int, rest: Int, booking
   claim plain_overlap(start, first + rest, booking)
     == plain_overlap(start, first, booking) + plain_overlap(middle, rest, booking)
 
-  if rest > 0 {
-    overlaps_add_up(start, middle, first, rest - 1, booking)
-    prove (start + first + rest - 1 - booking.start).floor_mod(day)
-      == (middle + rest - 1 - booking.start).floor_mod(day)
-  }
+  if rest > 0 { overlaps_add_up(start, middle, first, rest - 1, booking) }
 }
 
 // The minutes in a span are the difference of two running totals.
@@ -360,8 +335,6 @@ pub proof fn whole_days_are_alike(booked: Booked, from: Int, more: Int) {
 
   minutes_add_up(booked, from, day, more)
   minutes_add_up(booked, from, more, day)
-  prove (from + day).floor_mod(day) == from.floor_mod(day)
-  prove booked.minutes(from + day, more) == booked.minutes(from, more)
 }
 
 // The count doesn't depend on how the stays are laid out in blocks.
@@ -383,8 +356,6 @@ proof fn blocks_go_by_stay(blocks: [Box<Block>], start: Int, length: Int, margin
   if blocks.last() is some(last) {
     blocks_go_by_stay(blocks[..blocks.size - 1], start, length, margin)
     lanes_go_by_stay(last.value, start, length, margin, track.lanes)
-    prove track.stays_in(blocks)
-      == track.stays_in(blocks[..blocks.size - 1]) + last.value.in_order()
   }
 }
 

@@ -124,9 +124,7 @@ pub inline fn Timetable.add_call(
   }
 
   add_stay(edit @visits, place, Stay { train, start: arrive, length: stand })
-  spec call = TrainCall { train, place, arrive, depart }
-  proof one_more_call(@calls, call)
-  @calls = proof_only(@calls + [call])
+  @calls = proof_only(@calls + [TrainCall { train, place, arrive, depart }])
   journey
 }
 
@@ -143,17 +141,4 @@ inline fn add_stay(edit tracks: List<Track>, index: Size, stay: Stay) {
   tracks[index].add(stay)
   proof track.has_its_stays((old tracks)[index])
   proof track.has_its_stays(tracks[index])
-}
-
-proof fn one_more_call(calls: [TrainCall], call: TrainCall) {
-  claim every place: Int, stay: Stay {
-    rules.is_visit(calls + [call], place, stay)
-      == (rules.is_visit(calls, place, stay) or rules.makes_visit(call, place, stay))
-  }
-
-  claim every section: Int, stay: Stay {
-    rules.is_run(calls + [call], section, stay)
-      == (rules.is_run(calls, section, stay)
-        or (calls.last() is some(last) and rules.makes_run(last, call, section, stay)))
-  }
 }

@@ -54,7 +54,6 @@ pub fn Timing.calls(self, special: Special) -> List<Call> {
   var calls = List<Call>(), now = @departure - special.route[0].stand()
   calls.reserve_exact(special.route.size)
   for index, stage in special.route {
-    invariant calls.size == index and @begins_with(special, calls)
     invariant now
       == if index == 0 { @departure - special.route[0].stand() } else { calls[index - 1].depart }
 

@@ -86,8 +86,6 @@ inline fn Block.put(edit self, stay: Stay) {
   @trains[lane] = u8(stay.train % group_size)
   @ups |= u32(Int(stay.is_up)) << lane
   @size = lane + 1
-  prove every k in 0..lane { @stay(k) == (old self).stay(k) }
-  prove @stay(lane) == stay
 }
 
 pub fn Track.stays(self) -> List<Stay> {
@@ -127,20 +125,6 @@ pub spec fn Track.has(self, stay: Stay) -> Bool {
 
 pub proof fn has_its_stays(used: Track) {
   claim every stay: Stay { used.has(stay) == used.in_order().has(stay) }
-
-  blocks_have_their_stays(used.blocks)
-}
-
-proof fn blocks_have_their_stays(blocks: [Box<Block>]) {
-  claim every stay: Stay {
-    stays_in(blocks).has(stay) == any block in blocks { block.value.has(stay) }
-  }
-
-  if blocks.last() is some(last) {
-    blocks_have_their_stays(blocks[..blocks.size - 1])
-    prove stays_in(blocks) == stays_in(blocks[..blocks.size - 1]) + last.value.in_order()
-    prove every stay: Stay { last.value.has(stay) == last.value.in_order().has(stay) }
-  }
 }
 
 pub proof fn block_is_in_order(used: Track, at: Size) {
@@ -153,6 +137,4 @@ pub proof fn block_is_in_order(used: Track, at: Size) {
   claim every lane in 0..block.size { used.in_order()[base + lane] == block.stay(lane) }
 
   prove used.blocks == used.blocks[..at] + [used.blocks[at]] + used.blocks[at + 1..]
-  prove used.in_order()
-    == stays_in(used.blocks[..at]) + block.in_order() + stays_in(used.blocks[at + 1..])
 }

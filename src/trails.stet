@@ -52,6 +52,7 @@ pub simd fn Trail.follow(edit self, plan: Plan, legs: [Leg], choices: Choices, d
 
   changed = min(change_shifts(edit @shifts, choices, departure), legs.size)
   for stage in reverse 0..changed {
+    // The later stages' shifts haven't changed, so their sets are still right.
     invariant @has_room(plan) and every s in stage..legs.size { @has_stage(plan, legs, s) }
 
     @check_stage(plan, legs, stage)
@@ -72,9 +73,6 @@ inline fn change_shifts(edit shifts: [Time], choices: Choices, departure: Time) 
   while changed < shifts.size and shifts[changed] != shift {
     invariant changed <= shifts.size and shift >= departure and minute == shift.floor_mod(day)
     invariant changed == shifts.size or shift == choices.shift_at(departure, changed)
-    invariant every s in 0..shifts.size {
-      shifts[s] == if s < changed { choices.shift_at(departure, s) } else { (old shifts)[s] }
-    }
 
     shifts[changed] = shift
     if changed < shifts.size - 1 {
@@ -85,7 +83,6 @@ inline fn change_shifts(edit shifts: [Time], choices: Choices, departure: Time) 
     changed += 1
   }
 
-  prove every s in changed..shifts.size { shifts[s] == choices.shift_at(departure, s) }
   changed
 }
 
@@ -204,7 +201,5 @@ pub proof fn blame_follows_the_rules(
       == any theirs: Stay {
         theirs.train == train and rules.clash(plan, calls, s, theirs)
       }
-  } by {
-    stage_follows_the_rules(plan, legs, chosen.shifts(), calls, s, train)
   }
 }

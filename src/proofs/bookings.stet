@@ -53,10 +53,6 @@ proof fn skip_lanes(
   claim if has_bit(mask, lane) {
     are_sorted_out(trains, all, base + lane + 1, room, do_fit, chosen + [block.stay(lane)])
   }
-
-  prove every i in base + next..base + lane { fits(trains, all[i], room) != do_fit } by {
-    prove all[i] == block.stay(i - base) and not has_bit(mask, i - base)
-  }
 }
 
 spec fn is_next(trains: [Train], earlier: [Stay], visit: Stay) -> Bool {
@@ -71,8 +67,6 @@ proof fn comes_next(trains: [Train], all: [Stay], at: Int, room: Int, earlier: [
   require timetable.is_in_order(trains, all), 0 <= at < all.size
   require are_sorted_out(trains, all, at, room, true, earlier)
   claim is_next(trains, earlier, all[at])
-
-  prove every other in earlier { earlier.has(other) }
 }
 
 spec fn books(booked: Track, visits: [Stay], margin: Int) -> Bool {
@@ -155,13 +149,7 @@ proof fn latest_moves_on(
   claim now.sums_up(trains, earlier + [visit], margin)
   claim every minute in 0..day { is_fresh(fresh, earlier, visit, margin, minute) }
 
-  unfold is_next(trains, earlier, visit)
-  unfold was.sums_up(trains, earlier, margin)
-  unfold now.sums_up(trains, earlier + [visit], margin)
-  if visit.train != was.train {
-    prove every other in earlier { other.train < visit.train }
-    return
-  }
+  if visit.train != was.train { return }
 
   train = trains[visit.train]
   last = earlier[earlier.size - 1]
@@ -177,8 +165,6 @@ proof fn latest_moves_on(
     prove every other in earlier {
       spans.covers(other, margin, minute)
         == is_within(at, since(was.first, other.start), other.length + margin)
-    } by {
-      measured_from(was.first, other.start, other.length + margin, minute)
     }
 
     measured_from(was.first, last.start, last.length + margin, minute)
@@ -206,19 +192,6 @@ proof fn measured_from(first: Minutes, start: Minutes, length: Int, minute: Minu
     == is_within(since(first, minute), since(first, start), length)
 }
 
-proof fn crowd_moves_on(
-  earlier: [Stay],
-  visit: Stay,
-  margin: Int,
-  was: Crowd,
-  now: Crowd,
-  fresh: spans.Span,
-) {
-  require counts(was, earlier, margin), now.has_gained(was, fresh.start, fresh.length)
-  require every minute in 0..day { is_fresh(fresh, earlier, visit, margin, minute) }
-  claim counts(now, earlier + [visit], margin)
-}
-
 proof fn both_kinds_close(
   trains: [Train],
   all: [Stay],
@@ -238,11 +211,6 @@ proof fn both_kinds_close(
 
   prove every visit in all {
     if fits(trains, visit, room) { short.has(visit) } else { long.has(visit) }
-  }
-
-  prove every visit in short { short.has(visit) and all.has(visit) }
-  prove every visit in long {
-    long.has(visit) and all.has(visit) and not fits(trains, visit, room)
   }
 }
 
@@ -306,10 +274,6 @@ proof fn section_is_guarded(plan: Plan, section: Size, booked: Booked) {
     booked.used.has(theirs) == rules.is_run(plan.timetable.calls, section, theirs)
   }
 
-  prove every theirs: Stay {
-    if booked.used.has(theirs) { theirs.length > 0 }
-  }
-
   prove every from: Time, to: Time, theirs: Stay {
     if from < to and booked.used.has(theirs) {
       rules.is_near(from, to, theirs, plan.margin)
@@ -334,12 +298,6 @@ proof fn closed_minutes_guard(plan: Plan, place: Size, booked: Booked) {
     }
   } by {
     bad_meetings_are_in_closed_minutes(plan, ours)
-    prove every minute in ours.arrive..ours.depart + rules.place_gap(plan) {
-      booked.takes(minute) == is_closed(plan, place, minute)
-    } by {
-      at = AnyMinute { minute }
-      prove booked.takes(at.minute) == is_closed(plan, place, at.minute)
-    }
   }
 }
 
@@ -347,10 +305,6 @@ proof fn halt_is_guarded(plan: Plan, place: Size, booked: Booked) {
   require plan.timetable.visits.get(place) == booked.used, booked.margin == rules.place_gap(plan)
   require not rules.fits_loop(plan, place, plan.special.length)
   claim guards_place(plan, place, booked)
-
-  prove every theirs: Stay {
-    booked.used.has(theirs) == rules.is_visit(plan.timetable.calls, place, theirs)
-  }
 
   closed_minutes_guard(plan, place, booked)
 }

@@ -54,83 +54,6 @@ spec fn is_forced(leg: Leg, arrive: Int, ready: Int, needed: Int, depart: Int) -
   }
 }
 
-spec fn never_fall(shifts: [Int]) -> Bool {
-  every j in 0..shifts.size, i in 0..j { shifts[i] <= shifts[j] }
-}
-
-proof fn shifts_never_fall(legs: [Leg], shifts: [Int]) {
-  require course.works(legs, shifts)
-  claim never_fall(shifts)
-
-  prove every s in 0..legs.size { shifts[s] <= shifts[s + 1] } by {
-    prove legs[s].allows(shifts[s], shifts[s + 1])
-  }
-
-  prove every j in 0..shifts.size {
-    every i in 0..j { shifts[i] <= shifts[j] }
-  }
-}
-
-proof fn arrival_is_forced(leg: Leg, arrive: Int, ready: Int, needed: Int, depart: Int, jump: Int) {
-  require arrive <= ready <= depart, needed == max(arrive, depart - leg.longest_wait)
-  require every shift in ready..depart { not leg.can_leave(shift) }
-
-  spec held = leg.stay + depart - needed
-
-  require leg.place.blocks_until(leg.arrive + needed, held, jump)
-
-  claim is_forced(leg, arrive, ready, needed + jump, depart)
-
-  prove every stand: Stand {
-    if needed <= stand.arrive < needed + jump and max(depart, stand.arrive) <= stand.depart {
-      not leg.can_stand(stand.arrive, stand.depart)
-    }
-  } by {
-    prove leg.place.takes(leg.arrive + max(stand.arrive, needed + min(held, jump) - 1))
-  }
-}
-
-proof fn path_is_forced(
-  legs: [Leg],
-  shifts: [Int],
-  from: Int,
-  stage: Size,
-  needed: Int,
-  depart: Int,
-) {
-  require is_earliest(shifts, legs, from), stage < legs.size
-  require is_forced(
-    legs[stage],
-    shifts[stage],
-    max(shifts[stage], shifts[stage + 1]),
-    needed,
-    depart,
-  )
-  claim every path: Path {
-    if path.works_from(legs, from) {
-      needed <= path.shifts[stage] and depart <= path.shifts[stage + 1]
-    }
-  } by {
-    stand = Stand { arrive: path.shifts[stage], depart: path.shifts[stage + 1] }
-    prove legs[stage].allows(stand.arrive, stand.depart)
-  }
-}
-
-proof fn still_earliest(legs: [Leg], was: [Int], now: [Int], from: Int, stage: Size) {
-  require is_earliest(was, legs, from), stage < legs.size, now.size == was.size
-  require every s in 0..now.size { s == stage or s == stage + 1 or now[s] == was[s] }
-  require is_forced(
-    legs[stage],
-    was[stage],
-    max(was[stage], was[stage + 1]),
-    now[stage],
-    now[stage + 1],
-  )
-  claim is_earliest(now, legs, from)
-
-  path_is_forced(legs, was, from, stage, now[stage], now[stage + 1])
-}
-
 proof fn nothing_works(
   legs: [Leg],
   shifts: [Int],
@@ -148,12 +71,8 @@ proof fn nothing_works(
 
   claim every path: Path { not path.works_from(legs, from) }
 
-  path_is_forced(legs, shifts, from, stage, arrive, hopeless + 1)
-  unfold is_in_reach(legs, from, furthest, hopeless)
   prove every path: Path {
     if path.works_from(legs, from) { path.shifts[furthest + 1] > hopeless }
-  } by {
-    shifts_never_fall(legs, path.shifts)
   }
 }
 
@@ -162,7 +81,6 @@ proof fn a_day_is_enough(legs: [Leg], sweep: Sweep, from: Int, stage: Size, hope
   require from <= sweep.shifts[0], sweep.shifts[stage] + day + legs[stage].longest_wait <= hopeless
   claim is_in_reach(legs, from, stage, hopeless)
 
-  prove every s in 0..stage { legs[s].allows(sweep.shifts[s], sweep.shifts[s + 1]) }
   prove every path: Path {
     if path.works_from(legs, from) { is_in_reach(legs, from, stage, hopeless) }
   } by {
@@ -189,8 +107,6 @@ proof fn paths_join(legs: [Leg], ours: [Int], path: Path, from: Int, stage: Size
   prove every s in 0..legs.size { legs[s].allows(joined.shifts[s], joined.shifts[s + 1]) } by {
     any_day_will_do(legs[s], path.shifts[s], path.shifts[s + 1], days)
   }
-
-  prove joined.works_from(legs, from) and joined.shifts[stage + 1] <= hopeless
 }
 
 proof fn any_day_will_do(leg: Leg, arrive: Int, depart: Int, days: Int) {
@@ -232,33 +148,4 @@ proof fn later_departure_works(
   claim course.works(legs, chosen.shifts()) and chosen.is_allowed(special)
 
   prove every s in 0..legs.size { legs[s].allows(chosen.shifts()[s], chosen.shifts()[s + 1]) }
-}
-
-proof fn best_is_kept(
-  special: Special,
-  legs: [Leg],
-  shifts: [Int],
-  from: Int,
-  last: Int,
-  best: Timing,
-  was: [Timing],
-  now: [Timing],
-) {
-  require is_earliest(shifts, legs, from), is_held_back(best, shifts), shifts[0] <= last
-  require best.departure == min(max(max(special.window.wanted, shifts[legs.size]), shifts[0]), last)
-  require has_the_best(was, special, legs, from - 1)
-  require is_matched(special, best, now), every chosen in was { is_matched(special, chosen, now) }
-  claim has_the_best(now, special, legs, last)
-
-  prove every path: Path {
-    if path.works_between(legs, from, last) {
-      best.is_as_good_as(special, path.shifts[0], path.shifts[legs.size])
-    }
-  }
-}
-
-spec fn is_matched(special: Special, chosen: Timing, found: [Timing]) -> Bool {
-  any other in found {
-    other.is_as_good_as(special, chosen.departure, chosen.departure + chosen.waits.sum())
-  }
 }

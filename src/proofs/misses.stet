@@ -91,11 +91,9 @@ proof fn group_is_kept(
     }
   }
 
-  unfold was.is_true(plan, legs, choices)
   prove every other, kept in was.ranks {
     have_same_trains(plan, legs, choices, kept.3, rank.3) == (was.set(other) == blockers)
   } by {
-    prove (other + 1) * was.words <= was.sets.size
     bit_sets.members_decide(was.set(other), blockers)
   }
 
@@ -130,13 +128,6 @@ proof fn first_are_nearest(
     is_covered(plan, legs, choices, first, minute)
       or (first.size == count and first[count - 1] <= rank_at(plan, legs, choices, minute))
   }
-
-  prove choices.overlaps[0] > limit or is_covered(plan, legs, choices, found, 0)
-  prove are_distinct_misses(plan, legs, choices, sorted)
-  prove every at, overlap in choices.overlaps {
-    rank_at(plan, legs, choices, at).0 == overlap
-      and (overlap > limit or is_covered(plan, legs, choices, sorted, at))
-  }
 }
 
 proof fn ranks_make_misses(
@@ -168,7 +159,6 @@ proof fn ranks_make_misses(
       found[0].overlap <= overlaps.total(legs, other.shifts(), 0)
     }
   } by {
-    waits_are_allowed(plan, legs, other)
     overlaps.best_waits_overlap_least(legs, other.shifts(), 0)
     minute = other.departure - plan.special.window.earliest
     prove rank_at(plan, legs, choices, minute).0 == choices.overlaps[minute]

@@ -44,15 +44,9 @@ proof fn one_more_minute(
 
   start = origin.floor_mod(day)
   spans.minutes_go_by_stay(booked, origin, minute)
-  spans.minutes_go_by_stay(booked, origin, minute + 1)
   spans_gain_a_minute(all, origin, minute)
   spans_go_by_stay(booked.used.in_order(), all, start, minute, booked.margin)
   spans_go_by_stay(booked.used.in_order(), all, start, minute + 1, booked.margin)
-  prove changes[..minute + 1].sum() == reaching(all, origin, minute + 1)
-  prove changes[..day + minute + 1].sum() == reaching(all, origin, day + minute + 1)
-  prove booked.minutes(origin, minute) == all.sum(span => spans.plain_overlap(start, minute, span))
-  prove booked.minutes(origin, minute + 1)
-    == all.sum(span => spans.plain_overlap(start, minute + 1, span))
 }
 
 proof fn spans_go_by_stay(
@@ -78,11 +72,7 @@ proof fn spans_gain_a_minute(all: [spans.Span], origin: Int, minute: Minutes) {
       + reaching(all, origin, minute + 1)
       + reaching(all, origin, day + minute + 1)
 
-  if all.last() is some(last) {
-    spans_gain_a_minute(all[..all.size - 1], origin, minute)
-    prove Int((start + minute - last.start).floor_mod(day) < last.length)
-      == reaches(last, origin, minute + 1) + reaches(last, origin, day + minute + 1)
-  }
+  if all.last() is some(last) { spans_gain_a_minute(all[..all.size - 1], origin, minute) }
 }
 
 spec fn is_least(values: [Int], from: Int, until: Int, at: Int) -> Bool {
@@ -108,15 +98,6 @@ spec fn are_least_in_turn(
     and every turn in oldest..rising.size, earlier in oldest..turn {
       rising[earlier] < rising[turn]
     }
-}
-
-proof fn newest_joins(values: [Int], rising: [Size], oldest: Size, from: Size, at: Size) {
-  require from <= at < values.size, are_least_in_turn(values, rising, oldest, from, at)
-  require rising.size == oldest or values[rising[rising.size - 1]] <= values[at]
-  require every i in start_of_turn(rising, oldest, from, rising.size)..at { values[i] > values[at] }
-  claim are_least_in_turn(values, rising + [at], oldest, from, at + 1)
-
-  prove every turn in oldest..rising.size { values[rising[turn]] <= values[at] }
 }
 
 spec fn cost_of(leg: Leg, leaving: [Int], weight: Int, shift: Int, wait: Int) -> Int {
@@ -183,13 +164,6 @@ spec fn are_best_waits(waits: [u16], legs: [Leg], stage: Int) -> Bool {
     and every shift in 0..day { plain.is_best_wait(legs, stage, shift, waits[shift]) }
 }
 
-proof fn one_more_day(was: [u16], now: [u16], legs: [Leg], stage: Size) {
-  require has_waits(was, legs, stage + 1),
-    was.is_prefix_of(now),
-    are_best_waits(now[was.size..], legs, stage)
-  claim has_waits(now, legs, stage)
-}
-
 proof fn stage_is_done(
   legs: [Leg],
   stage: Size,
@@ -225,30 +199,6 @@ proof fn stage_is_done(
       )
     }
 
-    best = plain.after_wait(legs, stage, shift, waits[shift])
-    prove every wait in 0..leg.longest_wait + 1 {
-      best <= plain.after_wait(legs, stage, shift, wait)
-    } by {
-      other = plain.after_wait(legs, stage, shift, wait)
-      overlap_comes_first(
-        costs[shift],
-        best,
-        cost_of(leg, leaving, weight, shift, wait),
-        other,
-        weight,
-      )
-    }
-
     plain.unbeaten_wait_is_best(legs, stage, shift, waits[shift])
   }
-}
-
-proof fn overlap_comes_first(cost: Int, overlap: Int, other_cost: Int, other: Int, weight: Int) {
-  require is_cost(cost, overlap, weight, weight - 1), is_cost(other_cost, other, weight, weight - 1)
-  claim if cost <= other_cost { overlap <= other }
-}
-
-proof fn cost_gives_overlap(cost: Int, overlap: Int, weight: Int) {
-  require is_cost(cost, overlap, weight, weight - 1)
-  claim cost.floor_div(weight) == overlap
 }

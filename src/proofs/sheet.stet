@@ -19,10 +19,7 @@ proof fn one_bend(was: [i32; day], now: [i32; day], minute: Minutes, weight: Int
   claim slope_at(now, shift) == slope_at(was, shift) + if shift > minute { weight } else { 0 }
   claim height(now, shift) == height(was, shift) + weight * max(shift - minute, 0)
 
-  if shift > 0 {
-    one_bend(was, now, minute, weight, shift - 1)
-    prove (cell(shift - 1) == cell(minute)) == (shift - 1 == minute)
-  }
+  if shift > 0 { one_bend(was, now, minute, weight, shift - 1) }
 }
 
 // Where a lane's booking starts and ends, in minutes after `origin`.
@@ -44,7 +41,7 @@ proof fn one_more_bit(bits: u32, at: track.Lane) {
   require u64(bits) >> at == 0
 
   spec more = bits | (u32(1) << at)
-  claim u32(more).count_ones() == bits.count_ones() + 1 by { cases at }
+  claim u32(more).count_ones() == bits.count_ones() + 1
   claim u64(more) >> (at + 1) == 0 and u64(bits) >> (at + 1) == 0
 }
 
@@ -58,11 +55,6 @@ proof fn booking_bends(block: Block, margin: Minutes, origin: Minutes, lane: tra
         + max(shift - start, 0)
         - max(shift - end % day, 0)
         + if end >= day { shift } else { 0 }
-  } by {
-    spans.overlap_formula(origin, shift, spans.Span {
-      start: block.starts[lane],
-      length: end - start,
-    })
   }
 }
 
@@ -82,15 +74,6 @@ spec fn is_column_total(bends: [i32; day], column: Int, row: Int, slope: Int, su
   top = column * rows
   slope == slope_at(bends, top + row) - slope_at(bends, top)
     and sum == height(bends, top + row) - height(bends, top) - row * slope_at(bends, top)
-}
-
-proof fn next_row(bends: [i32; day], row: Int) {
-  require 0 <= row < rows
-  claim every k in 0..columns {
-    at = k * rows + row
-    slope_at(bends, at + 1) == slope_at(bends, at) + bends[row * columns + k]
-      and height(bends, at + 1) == height(bends, at) + slope_at(bends, at + 1)
-  }
 }
 
 proof fn value_in_row(sheet: Sheet, row: Int) {
@@ -150,12 +133,6 @@ spec fn are_best_targets(targets: [u8], legs: [Leg], stage: Int) -> Bool {
   targets.size == day and every shift in 0..day {
     overlaps.is_best_wait(legs, stage, shift, targets[cell(shift)] - shift % rows)
   }
-}
-
-proof fn one_more_sheet(was: [u8], now: [u8], legs: [Leg], stage: Size) {
-  require has_best_waits(was, legs, stage + 1), was.is_prefix_of(now)
-  require are_best_targets(now[was.size..], legs, stage)
-  claim has_best_waits(now, legs, stage)
 }
 
 proof fn blank_is_flat(sheet: Sheet, until: Int) {
@@ -273,7 +250,6 @@ proof fn stage_is_done(
       and now.value(shift) == (overlaps.least(legs, stage, shift) - unshifted) * unit
   } by {
     at = cell(shift)
-    prove at % columns == shift / rows and at / columns == shift % rows
     prove chosen.value(shift) == chosen.least[at]
     least_key_is_best(legs, stage, unshifted, leaving, keys, shift, chosen.least[at], targets[at])
   }
@@ -305,18 +281,10 @@ proof fn least_key_is_best(
       * unit
 
   fixed = leg.place.minutes(leg.arrive, shift) - unshifted
-  unfold leaving.prices_waits(legs, stage, unshifted)
-  prove every wait in 0..leg.longest_wait + 1 {
-    keys[row + wait][column]
-      == (overlaps.after_wait(legs, stage, shift, wait) + fixed) * unit + row + wait
-  } by {
-    prove leaving.prices_wait(legs, stage, unshifted, shift, wait)
-  }
 
   prove every at in row..row + leg.longest_wait + 1 {
     keys[at][column] == (overlaps.after_wait(legs, stage, shift, at - row) + fixed) * unit + at
   }
 
-  prove row <= target <= row + leg.longest_wait and keys[target][column] == least + target
   overlaps.unbeaten_wait_is_best(legs, stage, shift, target - row)
 }

@@ -76,23 +76,3 @@ proof fn sets_add_up(trail: Trail, plan: Plan, legs: [Leg], stage: Size) {
 
   if stage < legs.size { sets_add_up(trail, plan, legs, stage + 1) }
 }
-
-proof fn stage_follows_the_rules(
-  plan: Plan,
-  legs: [Leg],
-  shifts: [Int],
-  calls: [Call],
-  stage: Size,
-  train: Int,
-) {
-  require course.are_legs_of(plan, legs), course.agree(legs, shifts, calls), stage < legs.size
-  require every s, call in calls { call.place == plan.special.route[s].place }
-  claim blocks(plan, legs, stage, shifts[stage], shifts[stage + 1], train) == any theirs: Stay {
-    theirs.train == train and rules.clash(plan, calls, stage, theirs)
-  }
-
-  unfold blocks(plan, legs, stage, shifts[stage], shifts[stage + 1], train)
-  if calls.get(stage + 1) is some(reach) {
-    prove rules.is_between(min(calls[stage].place, reach.place), calls[stage].place, reach.place)
-  }
-}
