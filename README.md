@@ -75,30 +75,47 @@ metres, and the line has to be listed before the trains that use it.
 
 ## How sure it is
 
-A plan is read into a list of the regular trains' stays on each section and at each place. Proved,
-for the plan in that form:
-- The check lists exactly the stays that share a section with a timing or come within the margin of
-  it, that meet it anywhere but at a loop which holds each train, or that make three with it at a
-  loop. That includes conflicts across midnight. src/rules.stet has the rule.
-- A timing that passes that check is never in a section at the same time as another train. With a
-  margin of 0, one may enter just as the other leaves.
-- Every offered timing leaves inside the window, keeps its route's running times, makes each stop
-  and water stop in full, and waits no longer than it may.
-- The vector code that counts one interval's overlap with the bookings gets the same as a
-  minute-by-minute count does. The overlap of a whole miss is built on that, but is only tested.
+The proofs begin with the calls that the reader takes from the `at` lines, and with the line, the
+trains' lengths and the special's stops as they were read. src/rules.stet says what's safe and
+drivable in those terms. These are proved for every plan on which the program gives an answer, and
+across midnight too.
 
-Checked on every run: each timing goes through the check before it's offered. If the search and the
-check disagreed about it, the program would stop and print no timings.
+- **Offers are safe.** The special is never in a section with another train, or within the margin of
+  one. It's only beside a train at a loop that holds each of them, and never beside two
+  (src/harms.stet). With a margin of 0, one may enter a section just as the other leaves.
+- **Offers can be driven.** Each leaves inside the window, and goes from each place to a neighbor at
+  the line's running time for that direction. It makes each stop and water stop in full, waits no
+  longer than it may, and never waits at its first or last place.
+- **The best timing isn't lost.** If any timing is safe and drivable, there's an offer, and no such
+  timing is less disruptive than the first.
+- **No train is lost.** The stored tracks have every stay that the calls make, and no other.
+- **The fast code sees what a plain check does.** A timing overlaps the search's bookings just when
+  it breaks a rule about margins, short loops or full loops. The vector comparison and the running
+  totals get the same as going through the bookings minute by minute.
+- **A miss blames the right trains.** If nothing works, there's at least one miss. The report makes
+  a line for each of its conflicts, with the rule that's broken, and for nothing else.
+- **The misses are the nearest.** No pattern of waits overlaps the bookings less than the first miss
+  does. No two are blocked by the same set of trains. A departure is only left out if its own set
+  blocks a miss that's as near, or the list is already full of misses that are.
+
+Checked on every run: each timing goes through a separate check before it's offered, and each miss
+has to have a train in its way. If either failed, the program would stop and print no timings.
 
 Only tested:
-- That a workable timing is found whenever there is one, that the first is the least disruptive,
-  and that the first miss is the nearest. On small generated plans, mostly around midnight, the
-  search is compared with a model that tries every timing. That covers making the bookings too.
-- Reading the plan, storing its stays and filling in the route, leaving out timings that are alike,
-  the reason that's given for a conflict, and all that's printed. That includes the graph, and that
-  each miss is printed with the check's list of trains.
-- That the whole report is the same as a plain version's, on generated plans up to the size of a
-  gala day. That version is in src/plain, and compares a timing with every call of every train.
+- Reading the plan's words, names and times, passing on each `at` line, adding up the stops and
+  placing the window.
+- The words, names and times that are printed, and the graph.
+- That the program always finishes, and doesn't stop on a failed check or an overflow.
+- Which other timings are offered after the first, and which of a miss's patterns is shown when
+  several overlap as little.
+- How many times a minute counts in a miss's overlap, when several trains block it at once.
+
+For those, the search is compared with a model that tries every timing, on small generated plans
+that are mostly around midnight. The reader and the whole report are compared with a plain version,
+on generated plans up to the size of a gala day. That version is in src/plain, and compares a timing
+with every call of every train.
+
+Each module has its own claims, and src/proofs has the longer reasons for them.
 
 ## Speed
 
