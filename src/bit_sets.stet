@@ -1,5 +1,4 @@
 // Sets of small numbers, with a bit for each.
-import lemmas
 
 pub inline fn range(first: Int, count: Int) -> u64 {
   proved require 0 <= first < 32, 0 <= count <= 32
@@ -76,7 +75,12 @@ pub proof fn members_decide(one: [u64], other: [u64]) {
         prove has(one, 64 * word + k) == has(other, 64 * word + k)
       }
 
-      lemmas.same_bits_are_equal(one[word], other[word])
+      words_differ_in_a_bit(one[word], other[word])
     }
   }
+}
+
+proof fn words_differ_in_a_bit(one: u64, other: u64) {
+  spec first = (one ^ other).trailing_zeros()
+  claim one == other or has_bit(one, first) != has_bit(other, first)
 }
