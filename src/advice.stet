@@ -17,6 +17,8 @@ pub data Offer { timing: Timing, calls: List<Call> }
 pub type Advice = offers(List<Offer>) | misses(List<Miss>)
 
 spec fn is_sound(plan: Plan, offer: Offer) -> Bool {
+  opaque
+
   rules.is_workable(plan, offer.calls)
     and offer.timing.makes(plan.special, offer.calls)
     and rules.rank_of(plan.special, offer.calls) == rank_of(plan, offer.timing)
@@ -87,6 +89,9 @@ fn best_offers(plan: Plan, take workable: List<Timing>, count: Count) -> List<Of
   prove every chosen in workable { rank_of(plan, workable[0]) <= rank_of(plan, chosen) }
   workable.truncate(count)
   spec best = workable
+
+  // The offers will have this order, since each is made from the timing in its position.
+  prove every i in 1..best.size { rank_of(plan, best[i - 1]) <= rank_of(plan, best[i]) }
 
   var offers = List<Offer>()
   for done, chosen in take workable {
