@@ -163,3 +163,32 @@ test "--margin stands in for the plan's own" with scenarios {
     expect run_command("wedding.plan --margin {margin}").stdout == expected
   })
 }
+
+// Runs the tool on the first text, and saves the second over it just before one of the tool's file
+// operations. Returns none if it doesn't make that many.
+fn run_during_save(first: Str, second: Str, operation: Int) -> CommandResult? {
+  scenarios.write_file("open.plan", first)
+  (result, saved) = sim.pause_at_file_operation(
+    operation,
+    1m,
+    () => run_command("open.plan"),
+    _ => scenarios.write_file("open.plan", second),
+  )
+
+  if saved is none { none } else { result }
+}
+
+test "a train that's moved up the file while it's being read isn't lost" with scenarios {
+  line = """
+    margin 3; place A; section 10; place B
+    special Wedding length 100; leave 12:00 window 12:00; wait 0; stop A 0; stop B 0;
+    """.replace(";", "\n")
+  goods = "train Goods length 50\nat B 12:00\nat A 12:10\n"
+  gap = "\n".repeat(20_000)
+  with_tool(() => {
+    for operation in 1..=12 {
+      result = run_during_save(line + gap + goods, line + goods + gap, operation) else break
+      expect result.exit_code != 0
+    }
+  })
+}
