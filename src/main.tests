@@ -192,3 +192,30 @@ test "a train that's moved up the file while it's being read isn't lost" with sc
     }
   })
 }
+
+// The same plan, with enough blank lines in it to put the buffer's ends anywhere.
+fn spaced_out(text: Str) -> Text {
+  var lines = text.lines().map(line => "{line}")
+  lines.insert(Sim.below(lines.size + 1), "\n".repeat(sim.one_of([0, Sim.below(40_000)])))
+  lines.join("\n")
+}
+
+test "a plan that's saved during a run is read whole or refused" (_seed: u64) with scenarios {
+  (first, second) = (samples.any_plan_text(), samples.any_plan_text())
+  with_tool(() => {
+    (before, after) = (spaced_out(first), spaced_out(second))
+    var operation = 1
+    while run_during_save(before, after, operation) is some(result) {
+      if result.exit_code == 2 {
+        expect result.stdout == "" and result.stderr.contains("changed")
+      } else {
+        expect result.stdout == answer(first, 3) or result.stdout == answer(second, 3)
+      }
+
+      operation += 1
+    }
+
+    expect operation > 2
+    expect run_command("open.plan").stdout == answer(first, 3)
+  })
+}
