@@ -5,8 +5,8 @@ import io
 const buffer_size = 16 * 1024
 
 // A Reader's own buffer grows to 64 KB, so it's only used if the input isn't an ordinary file.
-type Source = file(io.File, Unread) | stream(io.Reader)
-data Unread { from: Size, to: Size }
+type Source = file(io.File, Progress) | stream(io.Reader)
+data Progress { as_opened: io.Stat, offset: Int = 0 }
 
 fn Source.open(path: Path?) -> Source {
   file = if path is some(named) {
@@ -16,17 +16,18 @@ fn Source.open(path: Path?) -> Source {
   }
 
   stat = file.stat()
-  if stat.kind is :file and stat.size > 0 { return :file(file, Unread { from: 0, to: stat.size }) }
+  if stat.kind is :file { return :file(file, Progress { as_opened: stat }) }
   :stream(file.into_reader())
 }
 
-// Returns how many bytes it read, which is only 0 at the end.
+// Returns how many bytes it read, which is only 0 at the end. It fails there if the file has
+// changed since it was opened, as the pieces may then be from different plans.
 fn Source.read(edit self, edit into: [u8]) -> Size {
   match edit self {
-    :file(file, unread) => {
-      size = min(into.size, unread.to - unread.from)
-      if size > 0 and file.read_at(unread.from, edit into[..size]) < size { fail file.error(:busy) }
-      unread.from += size
+    :file(file, progress) => {
+      size = file.read_at(progress.offset, edit into)
+      if size == 0 and file.stat() != progress.as_opened { fail file.error(:changed) }
+      progress.offset += size
       size
     }
     :stream(reader) => {
