@@ -162,3 +162,8 @@ test "everything in a plan is read as the plain version reads it" (_seed: u64) {
 fn stay_between(train: Int, from: Int, to: Int) -> Stay {
   Stay { train, start: from % clock.day, length: to - from }
 }
+
+test "a comment doesn't swallow the lines of a train that end in carriage returns" {
+  goods = "# From the old timetable\rtrain Goods length 60\rat Ash 14:00\r"
+  expect complaint(branch + wedding + goods) == "14: a line has to end with LF or CR LF"
+}
