@@ -219,3 +219,19 @@ test "a plan that's saved during a run is read whole or refused" (_seed: u64) wi
     expect run_command("open.plan").stdout == answer(first, 3)
   })
 }
+
+test "however a line ends, the next one is read or the plan is refused" (_seed: u64) {
+  text = samples.any_plan_text()
+  lines = text.lines()
+  at = 1 + Sim.below(lines.size - 1)
+  comment = sim.one_of(["", " #", " # a note", "\n# a note"])
+  for ending in ["\n", "\r\n", "\r", "\u{b}", "\u{c}", "\u{85}", "\u{2028}", "\u{2029}"] {
+    pasted = "{lines[..at].join("\n")}{comment}{ending}{lines[at..].join("\n")}"
+    plan = plan_file.read(pasted) catch _ {
+      expect not ending.ends_with("\n")
+      continue
+    }
+
+    expect samples.report_on(plan, 3) == answer(text, 3)
+  }
+}
