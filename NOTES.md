@@ -31,6 +31,7 @@
 - A regular train's time that's earlier than the one before it is on the next day. A train is
   refused if it would run for a day or more, or take no time over a section.
 - Each number of minutes in a plan is less than a day.
+- Lines end with LF or CR LF. A comment that has any other line break inside it is refused.
 - A plan's file is refused if its size or modification time changes while it's being read.
 - The special may wait at any place between its first and last, even one with no loop. Stopping adds
   nothing to its running times.

@@ -23,7 +23,16 @@ pub fn split(line: Str) -> List<Str> {
     }
   }
 
+  // An editor may show the rest of such a comment as lines of the plan, so it can't be skipped.
+  for char in rest.chars {
+    if is_other_line_ending(char) { fail mistake("a line has to end with LF or CR LF") }
+  }
+
   words
+}
+
+fn is_other_line_ending(char: Char) -> Bool {
+  char is '\r' | '\u{b}' | '\u{c}' | '\u{85}' | '\u{2028}' | '\u{2029}'
 }
 
 pub fn name(word: Str) -> Text {
