@@ -47,3 +47,18 @@ test "the special is drawn at each of its calls" (_seed: u64) {
     }
   }
 }
+
+fn row_of_b(drawing: Str) -> Str {
+  drawing.lines().first_where(line => line.starts_with("B  ")) else panic("B has no row")
+}
+
+test "a train that comes a minute after the special isn't drawn beside it in a short loop" {
+  plan = three_places("train Goods length 500; at B 12:11-12:15", margin: 1)
+  expect row_of_b(drawn(plan, down_run(720))) == "B  |--------------|----#AA-------"
+}
+
+test "two trains that have the same letter are seen to meet" {
+  others = "train Other length 50; at A 12:28;".repeat(letters.size - 1)
+  plan = three_places("train One length 50; at B 12:04; {others} train Two length 50; at B 12:04")
+  expect row_of_b(drawn(plan, down_run(720))) == "B  |--------------|-+--#---------"
+}
