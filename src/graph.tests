@@ -1,3 +1,4 @@
+import sim
 import ./samples { any_plan, three_places }
 import ./search
 import ./bookings
@@ -61,4 +62,28 @@ test "two trains that have the same letter are seen to meet" {
   others = "train Other length 50; at A 12:28;".repeat(letters.size - 1)
   plan = three_places("train One length 50; at B 12:04; {others} train Two length 50; at B 12:04")
   expect row_of_b(drawn(plan, down_run(720))) == "B  |--------------|-+--#---------"
+}
+
+test "a loop has a + just where two trains are in it in the same minute" (_seed: u64) {
+  start = sim.one_of([-30, 720])
+  special = down_run(start + 15 + Sim.below(10), stand: Sim.below(6))
+  var at_loop: List<Call> = [special[1]], trains = ""
+  for number in 0..sim.one_of([2, 3, 2 * letters.size + 2]) {
+    // The trains at A only use up letters, so that some at B have the same ones.
+    place = Int(number % letters.size < 3)
+    arrive = start + 20 + Sim.below(16)
+    call = Call { place, arrive, depart: arrive + sim.one_of([0, 0, 1, 4, day - 10]) }
+    trains.add("train T{number} length 50; at {["A", "B"][place]} ")
+    trains.add("{clock.text(call.arrive)}-{clock.text(call.depart)};")
+    if place == 1 { at_loop.push(call) }
+  }
+
+  row = row_of_b(drawn(three_places(trains), special))
+  for column, mark in row.trim_prefix("B  ").bytes {
+    is_shared = [start + 2 * column, start + 2 * column + 1].any(now => {
+      at_loop.count(call => (now - call.arrive).floor_mod(day) <= call.depart - call.arrive) >= 2
+    })
+
+    expect (mark == '+') == is_shared
+  }
 }
