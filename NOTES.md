@@ -42,3 +42,5 @@
 - Misses are only shown when nothing works. The nearest has the fewest minutes of overlap with
   bookings, margins included. Of those that the same trains block, only the nearest is shown.
 - The graph is of the first timing, at two minutes to a column. After 52 trains, its letters repeat.
+  A `+` is only for trains that are at a loop in the same minute. Otherwise, of two that fall on one
+  spot, the special is drawn, or else the one that's later in the plan.

@@ -27,7 +27,13 @@ const halt_rule = ruled('.')
 const section_rule = ruled(blank)
 
 // Column 0 begins at `start`. `marks` has the rows end to end, for each place and then its section.
-type Canvas { start: Time, columns: Size, marks: List<u8>, place_rows: List<Size> }
+type Canvas {
+  start: Time,
+  columns: Size,
+  marks: List<u8>,
+  place_rows: List<Size>,
+  has_train: List<Bool>,  // for each minute of each place's row
+}
 
 // Draws the special that makes these calls, and each regular train that's out at the time.
 pub fn draw<E>(edit out: Page, plan: Plan, special: [Call], print: fn([u8]) fails E) fails E {
@@ -86,7 +92,8 @@ fn Canvas.new(plan: Plan, from: Time, to: Time) -> Canvas {
 
   // There's a panel to spare, so that the last can be read at its full width.
   marks = List.filled((row + 1) * columns + columns_per_panel, blank)
-  Canvas { start, columns, marks, place_rows }
+  has_train = List.filled(place_rows.size * columns * minutes_per_column, false)
+  Canvas { start, columns, marks, place_rows, has_train }
 }
 
 fn Canvas.end(self) -> Time { @start + @columns * minutes_per_column }
@@ -127,14 +134,17 @@ fn Canvas.draw_special(edit self, plan: Plan, calls: [Call]) {
   }
 }
 
-// A train may run off either edge of the graph.
+// A train may run off either edge of the graph. Two that are in one column only meet if they're
+// there in the same minute.
 inline fn Canvas.draw_visit(edit self, plan: Plan, place: Size, from: Time, to: Time, mark: u8) {
   is_loop = plan.line.places[place].loop_length is not none
   row = @place_rows[place] * @columns
-  for column in max(@column_at(from), 0)..min(@column_at(to) + 1, @columns) {
-    before = @marks[row + column]
-    is_meeting = is_loop & (before != blank) & (before != mark)
-    @marks[row + column] = if is_meeting { meeting_mark } else { mark }
+  minutes = @columns * minutes_per_column
+  for minute in max(from - @start, 0)..min(to + 1 - @start, minutes) {
+    is_shared = replace(edit @has_train[place * minutes + minute], true)
+    cell = row + minute / minutes_per_column
+    has_meeting = (is_loop & is_shared) | (@marks[cell] == meeting_mark)
+    @marks[cell] = if has_meeting { meeting_mark } else { mark }
   }
 }
 

@@ -19,7 +19,13 @@ const blank: u8 = ' '
 data Row { label: Text = "", background: u8 = blank, is_loop: Bool = false, marks: List<u8> }
 
 // Column 0 begins at `start`, and `place_rows` has each place's row.
-type Canvas { start: Time, columns: Size, rows: List<Row>, place_rows: List<Size> }
+type Canvas {
+  start: Time,
+  columns: Size,
+  rows: List<Row>,
+  place_rows: List<Size>,
+  trains_at: Map<(Size, Time), Int> = Map(),  // by row and minute
+}
 
 // Draws the special that makes these calls, and each regular train that's out at the time.
 pub fn draw(plan: Plan, special: [Call]) -> Text {
@@ -33,6 +39,11 @@ pub fn draw(plan: Plan, special: [Call]) -> Text {
   }
 
   canvas.draw_train(special, 0, special_mark)
+  for (row, time), trains in copy canvas.trains_at {
+    if trains >= 2 and canvas.rows[row].is_loop {
+      canvas.put(row, canvas.column_at(time), meeting_mark)
+    }
+  }
 
   var out = ""
   for first in 0..canvas.columns by columns_per_panel { out.add("{canvas.panel(first)}\n") }
@@ -77,6 +88,7 @@ fn Canvas.draw_train(edit self, calls: [Call], shift: Int, mark: u8) {
     row = @place_rows[call.place]
     leaves = @column_at(call.depart + shift)
     for column in @column_at(call.arrive + shift)..=leaves { @put(row, column, mark) }
+    for time in call.arrive..=call.depart { @trains_at.increment((row, time + shift)) }
 
     next = calls.get(index + 1) else continue
     down = (next.place - call.place).sign()
@@ -94,10 +106,7 @@ fn Canvas.draw_train(edit self, calls: [Call], shift: Int, mark: u8) {
 
 // A train may run off either edge of the graph.
 fn Canvas.put(edit self, row: Size, column: Int, mark: u8) {
-  if not (0 <= column < @columns) { return }
-  before = @rows[row].marks[column]
-  is_meeting = @rows[row].is_loop and before != blank and before != mark
-  @rows[row].marks[column] = if is_meeting { meeting_mark } else { mark }
+  if 0 <= column < @columns { @rows[row].marks[column] = mark }
 }
 
 fn Canvas.panel(self, first: Size) -> Text {
