@@ -52,6 +52,14 @@ pub fn advise(plan: Plan, count: Count) -> Advice {
       }
   }
 
+  // They're the nearest, by their overlap with the plan's bookings.
+  claim if result is :misses(nearest) {
+    any route: List<course.Leg> {
+      course.are_legs_of(plan, route)
+        and misses.are_nearest(plan, route, nearest, min(count, clock.day))
+    }
+  }
+
   booked = bookings.of(plan)
   legs = course.legs(plan, booked)
   workable = gaps.best_timings(plan.special, legs)

@@ -36,20 +36,50 @@ pub spec fn are_blocked_differently(plan: Plan, one: Timing, other: Timing) -> B
   }
 }
 
+spec fn are_blocked_alike(plan: Plan, one: Timing, other: Timing) -> Bool {
+  every ours: List<Call>, others: List<Call>, train: Int {
+    if one.makes(plan.special, ours) and other.makes(plan.special, others) {
+      rules.is_blocked_by(plan, ours, train) == rules.is_blocked_by(plan, others, train)
+    }
+  }
+}
+
+// Whether the same trains block a miss that's as near, or the list is full of misses that are.
+spec fn adds_nothing(plan: Plan, legs: [Leg], shown: [Miss], count: Int, other: Timing) -> Bool {
+  overlap = overlaps.total(legs, other.shifts(), 0)
+  (any miss in shown {
+    miss.overlap <= overlap and are_blocked_alike(plan, miss.timing, other)
+  }) or (shown.size == count and every miss in shown { miss.overlap <= overlap })
+}
+
+// Whether the misses are in order, no timing is nearer than the first, and no departure's best
+// pattern of waits deserves a place among them.
+pub spec fn are_nearest(plan: Plan, legs: [Leg], shown: [Miss], count: Int) -> Bool {
+  opaque
+
+  first = shown.first() else return false
+  (every miss in shown { miss.is_true(plan, legs) })
+    and (every j in 0..shown.size, i in 0..j { shown[i].overlap <= shown[j].overlap })
+    and (every other: Timing {
+      if other.is_allowed(plan.special) { first.overlap <= overlaps.total(legs, other.shifts(), 0) }
+    })
+    and any best: Choices {
+      best.are_best(plan.special, legs) and every other: Timing {
+        if other.is_allowed(plan.special) and best.leads_to(other) {
+          adds_nothing(plan, legs, shown, count, other)
+        }
+      }
+    }
+}
+
 // Returns up to `count` misses, with the nearest first.
 pub fn nearest(plan: Plan, legs: [Leg], count: Size) -> List<Miss> {
   proved require course.are_legs_of(plan, legs) and course.keeps_wait_limits(legs, plan.special)
   proved require count > 0
   claim 1 <= result.size <= count and every miss in result { miss.is_true(plan, legs) }
-  claim every other: Timing {
-    if other.is_allowed(plan.special) {
-      result[0].overlap <= overlaps.total(legs, other.shifts(), 0)
-    }
-  }
-
+  claim are_nearest(plan, legs, result, count)
   claim every j in 0..result.size, i in 0..j {
-    result[i].overlap <= result[j].overlap
-      and are_blocked_differently(plan, result[i].timing, result[j].timing)
+    are_blocked_differently(plan, result[i].timing, result[j].timing)
   }
 
   choices = search.best_by_departure(plan.special, legs)
@@ -57,6 +87,7 @@ pub fn nearest(plan: Plan, legs: [Leg], count: Size) -> List<Miss> {
   found =
     ranks.map(((overlap, _, _, departure)) => Miss { timing: choices.timing(departure), overlap })
   proof ranks_make_misses(plan, legs, choices, ranks, found)
+  proof none_is_left_out(plan, legs, choices, ranks, found, count)
   found
 }
 

@@ -130,6 +130,14 @@ proof fn first_are_nearest(
   }
 }
 
+spec fn are_misses_for(choices: Choices, ranks: [Rank], found: [Miss]) -> Bool {
+  found.size == ranks.size and every i, miss in found {
+    miss.overlap == ranks[i].0
+      and miss.timing.departure == ranks[i].3
+      and choices.leads_to(miss.timing)
+  }
+}
+
 proof fn ranks_make_misses(
   plan: Plan,
   legs: [Leg],
@@ -138,13 +146,8 @@ proof fn ranks_make_misses(
   found: [Miss],
 ) {
   require course.are_legs_of(plan, legs), choices.are_best(plan.special, legs)
-  require are_distinct_misses(plan, legs, choices, ranks), 0 < found.size, found.size == ranks.size
-  require every i, miss in found {
-    miss.overlap == ranks[i].0
-      and miss.timing.departure == ranks[i].3
-      and choices.leads_to(miss.timing)
-  }
-
+  require are_distinct_misses(plan, legs, choices, ranks), 0 < found.size
+  require are_misses_for(choices, ranks, found)
   require every minute in 0..choices.overlaps.size {
     ranks[0] <= rank_at(plan, legs, choices, minute)
   }
@@ -171,6 +174,40 @@ proof fn ranks_make_misses(
   }
 }
 
+proof fn none_is_left_out(
+  plan: Plan,
+  legs: [Leg],
+  choices: Choices,
+  ranks: [Rank],
+  found: [Miss],
+  count: Size,
+) {
+  require course.are_legs_of(plan, legs), choices.are_best(plan.special, legs)
+  require 0 < count, are_misses_for(choices, ranks, found)
+  require every j in 0..ranks.size, i in 0..j { ranks[i] <= ranks[j] }
+  require every minute in 0..choices.overlaps.size {
+    is_covered(plan, legs, choices, ranks, minute)
+      or (ranks.size == count and ranks[count - 1] <= rank_at(plan, legs, choices, minute))
+  }
+
+  claim every other: Timing {
+    if other.is_allowed(plan.special) and choices.leads_to(other) {
+      adds_nothing(plan, legs, found, count, other)
+    }
+  } by {
+    search.timing_has_its_overlap(choices, plan.special, legs, other)
+    minute = other.departure - plan.special.window.earliest
+    prove rank_at(plan, legs, choices, minute).0 == overlaps.total(legs, other.shifts(), 0)
+    prove every i, rank in ranks {
+      if have_same_trains(plan, legs, choices, rank.3, other.departure) {
+        are_blocked_alike(plan, found[i].timing, other)
+      }
+    } by {
+      trains_agree(plan, legs, choices, found[i].timing, other)
+    }
+  }
+}
+
 proof fn waits_are_allowed(plan: Plan, legs: [Leg], chosen: Timing) {
   require course.are_legs_of(plan, legs)
   require plan.special.window.earliest <= chosen.departure <= plan.special.window.latest
@@ -189,6 +226,21 @@ proof fn trains_differ(plan: Plan, legs: [Leg], choices: Choices, one: Timing, o
       any train: Int {
         rules.is_blocked_by(plan, ours, train) != rules.is_blocked_by(plan, others, train)
       }
+    }
+  } by {
+    trails.blame_follows_the_rules(plan, legs, choices, one, ours)
+    trails.blame_follows_the_rules(plan, legs, choices, other, others)
+  }
+}
+
+proof fn trains_agree(plan: Plan, legs: [Leg], choices: Choices, one: Timing, other: Timing) {
+  require course.are_legs_of(plan, legs), choices.leads_to(one), choices.leads_to(other)
+  require have_same_trains(plan, legs, choices, one.departure, other.departure)
+  claim are_blocked_alike(plan, one, other)
+
+  prove every ours: List<Call>, others: List<Call>, train: Int {
+    if one.makes(plan.special, ours) and other.makes(plan.special, others) {
+      rules.is_blocked_by(plan, ours, train) == rules.is_blocked_by(plan, others, train)
     }
   } by {
     trails.blame_follows_the_rules(plan, legs, choices, one, ours)
