@@ -43,6 +43,12 @@ fn read_plan(file: cli.File?) -> Plan {
 
 // Returns whether any timing works.
 fn run(options: Options) -> Bool {
+  // What's reported is the advice for that very plan, with the margin that was chosen.
+  claim before report.write(shown, told, _) {
+    advice.advise(shown, options.count) returned told
+      and if options.margin is some(chosen) { shown.margin == chosen }
+  }
+
   var plan = read_plan(options.plan)
   if options.margin is some(margin) { plan.margin = margin }
   given = advice.advise(plan, options.count)

@@ -12,6 +12,11 @@ import ./track { Stay }
 
 // Passes the report to `print`, a piece at a time.
 pub fn write<E>(plan: Plan, given: Advice, print: fn([u8]) fails E) fails E {
+  claim if succeeds and given is :offers(offers) {
+    every offer in offers { add_offer(offer: offer) returned _ }
+  }
+
+  claim before add_offer(_, _, shown, _) { given is :offers(offers) and offers.has(shown) }
   claim if succeeds and given is :misses(nearest) {
     every miss in nearest { write_miss(miss: miss) returned _ }
   }
