@@ -71,6 +71,7 @@ pub proof fn members_decide(one: [u64], other: [u64]) {
 
   if every number: Int { has(one, number) == has(other, number) } {
     prove every word in 0..one.size { one[word] == other[word] } by {
+      // Each bit of a word stands for one number.
       prove every k in 0..64 { has_bit(one[word], k) == has_bit(other[word], k) } by {
         prove has(one, 64 * word + k) == has(other, 64 * word + k)
       }

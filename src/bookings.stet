@@ -136,6 +136,7 @@ simd fn book_loop(trains: [Train], visits: Track, room: Metres, margin: Minutes)
   for done, block in visits.blocks {
     spec base = track.stays_in(visits.blocks[..done]).size
 
+    // The visits so far of trains that are too long have been booked.
     invariant are_sorted_out(trains, all, base, room, false, long) and books(booked, long, margin)
 
     // The other visits so far are in the crowd.
@@ -171,6 +172,8 @@ simd fn book_loop(trains: [Train], visits: Track, room: Metres, margin: Minutes)
       spec before = left
       lane = bit_sets.take_lowest(edit left)
       visit = block.value.stay(lane)
+
+      // No train that fits was passed over.
       proof skip_lanes(trains, all, base, block.value, before, next, lane, room, true, short)
       proof comes_next(trains, all, base + lane, room, short)
       count_visit(edit crowd, edit latest, trains, visit, margin, proof_only(short))

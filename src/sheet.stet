@@ -323,6 +323,8 @@ inline fn Sheet.choose_waits(edit self, keys: [Row], longest: Minutes, edit targ
     for row in reverse first..end {
       invariant are_least(keys, row, first + longest + 1, best)
       invariant has_chosen(keys, longest, @least, targets, first)
+
+      // Each row that's done has the least key from there to the end of its group.
       invariant has_group_ends(keys, @least, row, end, first + longest + 1)
 
       best = lesser(best, keys[row])

@@ -97,6 +97,7 @@ proof fn group_is_kept(
     bit_sets.members_decide(was.set(other), blockers)
   }
 
+  // Each group keeps its trains, and its miss can only get nearer.
   prove every other, kept in was.ranks {
     now.ranks[other] <= kept and have_same_trains(plan, legs, choices, now.ranks[other].3, kept.3)
   }
