@@ -8,6 +8,12 @@
   early trains have to be added to the plan.
 - **What is "least disruptive"?** Regular trains are never moved, so it's the wedding's loss: the
   minutes between the departure and the wanted one, plus the minutes of extra waiting.
+- **Does every place have a siding?** Before its first time and after its last, a train is taken to
+  be in one, and in nobody's way. That goes for the special too. So if a train ends at a halt with
+  no loop, and leaves later as another `train`, the special may be sent through in between. To
+  stable it in the platform, give it that time in an `at`. Plans could instead list their sidings.
+- **Should one departure give several misses?** Each gives only its nearest, so a window of one
+  minute shows one miss, even if other waits come as near and a different train blocks them.
 
 ## Rules that must always hold
 1. The special is never offered a section while another train is on it, or within the margin of one.
@@ -24,8 +30,6 @@
   same minute still meet there.
 - The margin applies at places too, so trains that call within it of each other count as meeting,
   and a loop's road is only free again after it.
-- Before its first time and after its last, a train is in a siding and in nobody's way. That goes
-  for the special too. To stable a train in a platform, give it that time in an `at`.
 - A terminus is a place like any other, and needs a loop to hold two trains.
 - Regular trains aren't checked against each other.
 - A regular train's time that's earlier than the one before it is on the next day. A train is
@@ -40,7 +44,8 @@
 - Each departure is offered at most once, with its least waiting, and runs as far as it can before it
   waits. A timing that uses the same gaps on every section as a better one is left out.
 - Misses are only shown when nothing works. The nearest has the fewest minutes of overlap with
-  bookings, margins included. Of those that the same trains block, only the nearest is shown.
+  bookings, margins included, added up over the places and sections. Of the departures whose nearest
+  misses the same trains block, only the nearest is shown.
 - The graph is of the first timing, at two minutes to a column. After 52 trains, its letters repeat.
   A `+` is only for trains that are at a loop in the same minute. Otherwise, of two that fall on one
   spot, the special is drawn, or else the one that's later in the plan.

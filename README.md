@@ -52,7 +52,7 @@ C  14:50 Steam
 `-n` is the most timings to print, which is 3 by default. `--margin` overrides the plan's margin, and
 `tmp/special examples/wedding.plan --margin 20` shows what happens when nothing fits. With no file,
 it reads standard input. It exits with 0 if a timing works, 1 if none does, 2 for a mistake in the
-plan or the options, and 3 if it couldn't write its output.
+plan or the options, and 3 if it couldn't write its output. A closed pipe ends it with 141.
 
 ## The plan
 
@@ -87,7 +87,8 @@ across midnight too.
   the line's running time for that direction. It makes each stop and water stop in full, waits no
   longer than it may, and never waits at its first or last place.
 - **The best timing isn't lost.** If any timing is safe and drivable, there's an offer, and no such
-  timing is less disruptive than the first.
+  timing is less disruptive than the first. The report has an entry for each offer and no other, and
+  they're worked out with the margin from `--margin`, if that's given.
 - **No train is lost.** The stored tracks have every stay that the calls make, and no other.
 - **The fast code sees what a plain check does.** A timing overlaps the search's bookings just when
   it breaks a rule about margins, short loops or full loops. The vector comparison and the running
@@ -95,8 +96,9 @@ across midnight too.
 - **A miss blames the right trains.** If nothing works, there's at least one miss. The report makes
   a line for each of its conflicts, with the rule that's broken, and for nothing else.
 - **The misses are the nearest.** No pattern of waits overlaps the bookings less than the first miss
-  does. No two are blocked by the same set of trains. A departure is only left out if its own set
-  blocks a miss that's as near, or the list is already full of misses that are.
+  does. No two are blocked by the same set of trains. Each departure counts with just one of its
+  nearest patterns. That's only left out if its own set of trains blocks a miss that's as near, or
+  the list is already full of misses that are.
 
 Checked on every run: each timing goes through a separate check before it's offered, and each miss
 has to have a train in its way. If either failed, the program would stop and print no timings.
@@ -104,11 +106,12 @@ has to have a train in its way. If either failed, the program would stop and pri
 Only tested:
 - Reading the plan's words, names and times, passing on each `at` line, adding up the stops and
   placing the window.
-- The words, names and times that are printed, and the graph.
+- The words, names and times that are printed, the order of the entries, the graph and the exit
+  code.
 - That the program always finishes, and doesn't stop on a failed check or an overflow.
 - Which other timings are offered after the first, and which of a miss's patterns is shown when
   several overlap as little.
-- How many times a minute counts in a miss's overlap, when several trains block it at once.
+- How many times a blocked minute counts in a miss's overlap.
 
 For those, the search is compared with a model that tries every timing, on small generated plans
 that are mostly around midnight. The reader and the whole report are compared with a plain version,
