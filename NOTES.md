@@ -1,19 +1,10 @@
 # Notes
 
 ## Open questions
-- **Does a loop have to hold both trains?** SPEC.md says "long enough to hold them", so both have
-  to fit. Some railways let a long train run through while a short one stands clear. That's refused.
-- **Which day does a train at 00:05 belong to?** The timetable is taken to repeat every day, so
-  that train blocks the special on both sides of midnight. If the next day's service differs, its
-  early trains have to be added to the plan.
-- **What is "least disruptive"?** Regular trains are never moved, so it's the wedding's loss: the
-  minutes between the departure and the wanted one, plus the minutes of extra waiting.
 - **Does every place have a siding?** Before its first time and after its last, a train is taken to
   be in one, and in nobody's way. That goes for the special too. So if a train ends at a halt with
   no loop, and leaves later as another `train`, the special may be sent through in between. To
   stable it in the platform, give it that time in an `at`. Plans could instead list their sidings.
-- **Should one departure give several misses?** Each gives only its nearest, so a window of one
-  minute shows one miss, even if other waits come as near and a different train blocks them.
 
 ## Rules that must always hold
 1. The special is never offered a section while another train is on it, or within the margin of one.
@@ -26,6 +17,9 @@
 6. If there's none, I'm told which regular trains are in the way, and no others are blamed.
 
 ## Other rules
+- A loop has to hold both trains. A long one may not run through while a short one stands clear.
+- The timetable repeats every day, so a train at 00:05 blocks the special on both sides of midnight.
+  If the next day's service differs, its early trains have to be added to the plan.
 - A gap of exactly the margin is enough. With a margin of 0, two trains that are at a place in the
   same minute still meet there.
 - The margin applies at places too, so trains that call within it of each other count as meeting,
@@ -40,12 +34,16 @@
 - The special may wait at any place between its first and last, even one with no loop. Stopping adds
   nothing to its running times.
 - Stops and water stops in a row at the same place add up.
+- Disruption is the minutes off the wanted departure plus the minutes of waiting. Regular trains are
+  never moved.
 - Of two timings that are equally disruptive, the one that waits less is first, and then the earlier.
 - Each departure is offered at most once, with its least waiting, and runs as far as it can before it
   waits. A timing that uses the same gaps on every section as a better one is left out.
 - Misses are only shown when nothing works. The nearest has the fewest minutes of overlap with
   bookings, margins included, added up over the places and sections. Of the departures whose nearest
   misses the same trains block, only the nearest is shown.
+- Each departure gives one miss at most, even if other waits come as near and a different train
+  blocks them.
 - The graph is of the first timing, at two minutes to a column. After 52 trains, its letters repeat.
   A `+` is only for trains that are at a loop in the same minute. Otherwise, of two that fall on one
   spot, the special is drawn, or else the one that's later in the plan.
