@@ -12,7 +12,7 @@ pub data PlanError { line_number: Int?, message: Text }
 // How each statement is written, to show when one is written some other way.
 table Statement | form: Str {
   margin        | "margin MINUTES"
-  place         | "place NAME [loop METRES]"
+  place         | "place NAME [loop METRES] [siding]"
   section       | "section MINUTES [MINUTES_UP]"
   train         | "train NAME length METRES"
   at            | "at PLACE HH:MM[-HH:MM]"
@@ -29,6 +29,7 @@ pub type Draft {
   first_mistake: PlanError? = none,
   spelled: call_lines.Places = call_lines.Places.new(),
   line: Line = Line {},
+  sidings: List<Bool> = [],  // whether each place has one
   margin: Minutes? = none,
   timetable: Timetable = Timetable.new(),
   journey: Journey? = none,
@@ -102,7 +103,11 @@ fn Draft.add(edit self, words: [Str]) {
     [] => {}
     ["margin", minutes] => set_once(edit @margin, :margin, fields.minutes(minutes))
     ["place", name] => @add_place(name, none)
+    ["place", name, "siding"] => @add_place(name, none, has_siding: true)
     ["place", name, "loop", length] => @add_place(name, fields.metres(length))
+    ["place", name, "loop", length, "siding"] => {
+      @add_place(name, fields.metres(length), has_siding: true)
+    }
     ["section", both] => @add_section(both, both)
     ["section", down, up] => @add_section(down, up)
     ["train", name, "length", length] => @add_train(name, fields.metres(length))
@@ -149,10 +154,11 @@ fn Draft.find_place(self, name: Str) -> Size {
   found else fail mistake("no place called '{name}' is listed above")
 }
 
-fn Draft.add_place(edit self, name: Str, loop_length: Metres?) {
+fn Draft.add_place(edit self, name: Str, loop_length: Metres?, has_siding: Bool = false) {
   if @line.places.size > @line.sections.size { fail mistake("expected a section before {name}") }
   if @line.places.any(place => place.name == name) { fail mistake("{name} is listed twice") }
   @line.places.push(Place { name: fields.name(name), loop_length })
+  @sidings.push(has_siding)
   @timetable.add_place()
   @spelled.add(name)
 }

@@ -38,6 +38,16 @@ test "reads the line" {
   expect plan.line.sections == [Section { down: 9, up: 9 }, Section { down: 6, up: 7 }]
 }
 
+test "a place may have a loop, a siding or both, whatever it's called" {
+  name = each("Ash", "siding", "loop")
+  (loop_words, loop_length) = each(("", none), ("loop 90", some(90)))
+  siding_word = each("", "siding")
+  var draft = Draft.new()
+  draft.add_lines("place {name} {loop_words} {siding_word}")
+  expect draft.line.places == [Place { name, loop_length }]
+  expect draft.sidings == [siding_word == "siding"]
+}
+
 test "a train's times run on past midnight, and it may turn back" {
   times = "at Coombe 23:50\nat \"Birch Halt\" 23:58-00:02\nat Coombe 00:09"
   plan = read("{branch}{wedding}train Owl length 60\n{times}")
@@ -89,7 +99,12 @@ test "mistakes in the line" {
   expect complaint("place A\nplace B") == "2: expected a section before B"
   expect complaint("section 5") == "1: expected a place before a section"
   expect complaint("place A\nsection 5\nplace A") == "3: A is listed twice"
-  expect complaint("place A loop") == "1: expected 'place NAME [loop METRES]'"
+  for rest in ["loop", "siding loop 90", "siding siding", "siding 90", "loop 90 sidings"] {
+    expect complaint("place A {rest}") == "1: expected 'place NAME [loop METRES] [siding]'"
+  }
+
+  expect complaint("place A loop siding")
+    == "1: expected a length in whole metres, but found 'siding'"
   expect complaint("plaec A").starts_with("1: expected one of margin, place, section")
   expect complaint("margin 1\nmargin 2") == "2: 'margin' has already been given"
   expect complaint("place A\nsection 5\nplace B") == "0: 'margin MINUTES' is missing"
