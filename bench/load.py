@@ -68,20 +68,25 @@ def any_plan(rng, has_path):
         now = depart
     kept_clear = set(cells(path, margin)) if has_path else set()
 
-    lines = ["margin %d" % margin]
-    for place, name in enumerate(names):
-        if place > 0:
-            lines.append("section %d %d" % runs[place - 1])
-        lines.append("place " + name + (" loop %d" % loops[place] if loops[place] else ""))
+    timetable, sidings = [], {route[0], route[-1]}
     for number in range(rng.randint(30, 240)):
         calls = any_train(rng, runs)
         while not kept_clear.isdisjoint(cells(calls, margin)):
             calls = any_train(rng, runs)
         kind, length = rng.choice([("Steam", 130), ("Railcar", 40), ("Diesel", 85), ("Goods", 160)])
-        lines.append('\ntrain "%s %s %d" length %d' % (clock(calls[0][2]), kind, number, length))
+        sidings.update([calls[0][0], calls[-1][0]])
+        timetable.append('\ntrain "%s %s %d" length %d' % (clock(calls[0][2]), kind, number, length))
         for place, arrive, depart in calls:
             times = clock(arrive) + ("-" + clock(depart) if depart > arrive else "")
-            lines.append("  at %s %s" % (names[place], times))
+            timetable.append("  at %s %s" % (names[place], times))
+
+    lines = ["margin %d" % margin]
+    for place, name in enumerate(names):
+        if place > 0:
+            lines.append("section %d %d" % runs[place - 1])
+        loop = " loop %d" % loops[place] if loops[place] else ""
+        lines.append("place " + name + loop + (" siding" if place in sidings else ""))
+    lines += timetable
 
     wanted = earliest + rng.randint(0, width)
     lines.append('\nspecial "Wedding special" length 110')

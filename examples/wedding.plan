@@ -2,13 +2,14 @@
 margin 3
 
 # The line, from one end to the other. Sections have the special's running times, down and up.
-place Ashwell loop 180
+# A train can only begin or end at a place that has a siding.
+place Ashwell loop 180 siding
 section 8
 place "Birch Halt"
 section 6 5
 place Coombe loop 140
 section 10 9
-place "Dray Quarry" loop 90
+place "Dray Quarry" loop 90 siding
 section 7
 place Eastleigh loop 160
 

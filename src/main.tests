@@ -111,7 +111,7 @@ test "a plan is read the same wherever the buffer ends" with scenarios {
     scenarios.write_file("long.plan", padding + text.trim_end())
     expect run_command("long.plan").stdout == expected
     expect run_command("", input: padding + text).stdout == expected
-    expect run_command("", input: padding + text + "oops").stderr.starts_with("special: line 63: ")
+    expect run_command("", input: padding + text + "oops").stderr.starts_with("special: line 64: ")
   })
 }
 
@@ -180,7 +180,7 @@ fn run_during_save(first: Str, second: Str, operation: Int) -> CommandResult? {
 
 test "a train that's moved up the file while it's being read isn't lost" with scenarios {
   line = """
-    margin 3; place A; section 10; place B
+    margin 3; place A siding; section 10; place B siding
     special Wedding length 100; leave 12:00 window 12:00; wait 0; stop A 0; stop B 0;
     """.replace(";", "\n")
   goods = "train Goods length 50\nat B 12:00\nat A 12:10\n"

@@ -5,11 +5,11 @@ import ./track { Stay }
 
 const branch = """
   margin 3
-  place Ash loop 150  # the main station
+  place Ash loop 150 siding  # the main station
   section 9
-  place "Birch Halt"
+  place "Birch Halt" siding
   section 6 7
-  place Coombe loop 120
+  place Coombe loop 120 siding
 
   """
 

@@ -1,4 +1,4 @@
-// Plans for the tests to share.
+// Plans for the tests to share. Every place has a siding, so trains may begin and end anywhere.
 import random
 import sim
 import ./advice
@@ -10,15 +10,16 @@ import ./railway { Plan }
 import ./report
 
 // A line from A through B to C, with 10 minutes between them, and a special that's 100 metres long.
-// `middle` is what B has, and a semicolon stands for a new line.
+// `middle` is what else B has, and a semicolon stands for a new line.
 pub fn three_places(
   trains: Str,
   middle: Str = "loop 100",
   margin: Int = 3,
   special: Str = "leave 12:00 window 11:00-13:00; wait 20; stop A 0; stop C 0",
 ) -> Plan {
-  line = "margin {margin}; place A; section 10; place B {middle}; section 10; place C"
-  plan_file.read("{line}; {trains}; special Wedding length 100; {special}".replace(";", "\n"))
+  line = "place A siding; section 10; place B {middle} siding; section 10; place C siding"
+  text = "margin {margin}; {line}; {trains}; special Wedding length 100; {special}"
+  plan_file.read(text.replace(";", "\n"))
 }
 
 pub fn report_on(plan: Plan, count: advice.Count = 1) -> Text {
@@ -33,7 +34,8 @@ pub fn any_plan_text() -> Text {
   var text = "margin {Sim.below(4)}\n"
   for place in 0..place_count {
     if place > 0 { text.add("section {1 + Sim.below(4)} {1 + Sim.below(4)}\n") }
-    text.add("place P{place} {sim.one_of(["", "loop 99", "loop 100", "loop 100", "loop 101"])}\n")
+    loop_words = sim.one_of(["", "loop 99", "loop 100", "loop 100", "loop 101"])
+    text.add("place P{place} {loop_words} siding\n")
   }
 
   around = sim.one_of([-10, -3, 0, 4, 720])
@@ -92,7 +94,8 @@ pub fn any_busy_plan_text() -> Text {
       lines.push("section {1 + Sim.below(slowest)} {1 + Sim.below(9)}")
     }
 
-    lines.push("place {name} {sim.one_of(["", "loop 99", "loop 100", "loop 120", "loop 120"])}")
+    loop_words = sim.one_of(["", "loop 99", "loop 100", "loop 120", "loop 120"])
+    lines.push("place {name} {loop_words} siding")
   }
 
   around = sim.one_of([0, Sim.below(clock.day)])
@@ -143,7 +146,7 @@ pub fn gala_text(trains: Int, busy: Int) -> Text {
   var rng = random.new(1), text = "margin 4\n"
   for place in 0..12 {
     if place > 0 { text.add("section {2 + rng.below(9)} {2 + rng.below(9)}\n") }
-    text.add("place P{place} {if place % 4 == 1 { "" } else { "loop {90 + 5 * place}" }}\n")
+    text.add("place P{place} {if place % 4 == 1 { "" } else { "loop {90 + 5 * place}" }} siding\n")
   }
 
   for train in 0..trains {

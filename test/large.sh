@@ -9,7 +9,7 @@ plan() {
     print "margin 2"
     for (p = 0; p < 40; p++) {
       if (p > 0) print "section 3"
-      print "place P" p " loop 200"
+      print "place P" p " loop 200 siding"
     }
     for (t = 0; t < 240; t++) {
       print "train T" t " length 100"

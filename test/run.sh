@@ -20,11 +20,11 @@ expect_text() {
 
 cat > night.plan <<'PLAN'
 margin 3
-place Ash
+place Ash siding
 section 10
 place Birch loop 100
 section 10
-place Coombe
+place Coombe siding
 train Owl length 80
   at Coombe 23:55
   at Birch 00:05
