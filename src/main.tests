@@ -235,3 +235,43 @@ test "however a line ends, the next one is read or the plan is refused" (_seed: 
     expect samples.report_on(plan, 3) == answer(text, 3)
   }
 }
+
+// Birch is a halt with one track, where a railcar stands from 13:38 until 14:30.
+const birch_line = """
+  margin 3
+  place Ashwell loop 180 siding
+  section 8
+  place Birch
+  section 6
+  place Coombe loop 140 siding
+
+  """
+
+const out_and_back = """
+  train Out length 40; at Ashwell 13:30; at Birch 13:38
+  train Back length 40; at Birch 14:30; at Ashwell 14:38;
+  """
+
+const railcar = "train Railcar length 40; at Ashwell 13:30; at Birch 13:38-14:30; at Ashwell 14:38;"
+
+const to_coombe = """
+  special Wedding length 110; leave 14:00 window 13:45-15:00; wait 0; stop Ashwell 0; stop Coombe 0;
+  """
+
+// A semicolon stands for a new line.
+fn run_plan(text: Str) -> CommandResult { run_command("-n 1", input: text.replace(";", "\n")) }
+
+fn refusal(message: Str) -> CommandResult {
+  CommandResult { exit_code: 2, stderr: "special: {message}\n" }
+}
+
+fn no_siding(event: Str) -> Text {
+  "{event}, which has no siding: list its whole run, or add 'siding' to the place"
+}
+
+test "a railcar that's typed as two trains doesn't vanish from a halt" with scenarios {
+  with_tool(() => {
+    expect run_plan(birch_line + out_and_back + to_coombe)
+      == refusal(no_siding("Out ends at Birch"))
+  })
+}
