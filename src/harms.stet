@@ -67,6 +67,26 @@ pub proof fn never_make_three(
   prove are_together(plan, ours[stage], visit_of(one), visit_of(other))
 }
 
+// A train never appears or vanishes where there's no siding. It comes from a neighboring place, and
+// goes on to one.
+pub proof fn never_vanish(plan: Plan, call: Size) {
+  spec theirs = plan.timetable.calls
+
+  require call < theirs.size, plan.sidings.get(theirs[call].place) == false
+
+  claim every neighbor in [call - 1, call + 1] {
+    theirs.get(neighbor) is some(other)
+      and other.train == theirs[call].train
+      and (other.place - theirs[call].place).abs() == 1
+  }
+}
+
+// Nor is the special ever left on the line, before its run or after it.
+pub proof fn never_strand_the_special(plan: Plan, ours: [Call]) {
+  require is_drivable(plan, ours)
+  claim plan.sidings[ours[0].place] and plan.sidings[ours[ours.size - 1].place]
+}
+
 spec fn is_beside(plan: Plan, ours: Call, theirs: TrainCall, minute: Int) -> Bool {
   plan.timetable.calls.has(theirs)
     and theirs.place == ours.place

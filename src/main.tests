@@ -275,3 +275,36 @@ test "a railcar that's typed as two trains doesn't vanish from a halt" with scen
       == refusal(no_siding("Out ends at Birch"))
   })
 }
+
+// Takes a plan that has a siding at every place, and keeps just those that are marked.
+fn with_sidings(text: Str, kept: [Bool]) -> Text {
+  var changed = ""
+  for place, piece in text.split_text(" siding").list() {
+    changed.add(if kept.get(place) == true { "{piece} siding" } else { piece })
+  }
+
+  changed
+}
+
+test "sidings decide whether a plan is refused, and never what its answer is" (_seed: u64) {
+  set_time_limit(120s)
+  text = if Sim.below(4) == 0 { samples.any_busy_plan_text() } else { samples.any_plan_text() }
+  listed = plain_plan_file.read(text)
+  var runs = listed.trains.map(train => (train.name, train.calls.map(call => call.place)))
+  runs.push((listed.special.name, listed.special.route.map(stage => stage.place)))
+  ends = runs.flat_map(((name, places)) => {
+    [("{name} begins", places[0]), ("{name} ends", places[places.size - 1])]
+  })
+
+  place_count = listed.line.places.size
+  needed = List.filled_by(place_count, place => ends.any(end => end.1 == place))
+  for kept in [needed, List.filled_by(place_count, _ => Sim.below(3) > 0)] {
+    expected = match ends.first_where(end => not kept[end.1]) {
+      some((event, place)) => "0: " + no_siding("{event} at {listed.line.places[place].name}")
+      none => answer(text, 3)
+    }
+
+    expect answer(with_sidings(text, kept), 3) == expected
+    expect plain_answer(with_sidings(text, kept), 3) == expected
+  }
+}

@@ -250,6 +250,7 @@ fn Draft.into_plan(take self) -> Plan {
     fail mistake("the special needs stops at two or more places")
   }
 
+  spec sidings = @sidings
   special = Special { name, length, window, max_wait, route: @route }
-  Plan.new(@line, margin, @timetable, special)
+  Plan.new(@line, margin, @timetable, special, proof_only(sidings))
 }

@@ -46,9 +46,13 @@ pub type Plan {
   pub margin: Minutes,
   pub readonly timetable: Timetable,
   pub readonly special: Special,
+
+  // Whether each place has a siding. Only proofs can read this, so it can't change an answer.
+  pub readonly sidings: ProofOnly<List<Bool>>,
 }
   claim rules.follows_line(@line, @special.route)
   claim @line.has_tracks_in(@timetable)
+  claim rules.has_sidings_at_ends(@sidings, @timetable.calls, @special.route)
 
 pub spec fn Line.has_tracks_in(self, regular: Timetable) -> Bool {
   regular.visits.size == @places.size and regular.runs.size == @sections.size
@@ -59,8 +63,10 @@ pub inline fn Plan.new(
   margin: Minutes,
   take regular: Timetable,
   take special: Special,
+  sidings: ProofOnly<List<Bool>>,
 ) -> Plan {
   proved require rules.follows_line(line, special.route) and line.has_tracks_in(regular)
+  proved require rules.has_sidings_at_ends(sidings, regular.calls, special.route)
 
-  Plan { line, margin, timetable: regular, special }
+  Plan { line, margin, timetable: regular, special, sidings }
 }

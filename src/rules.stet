@@ -16,6 +16,28 @@ pub spec fn are_journeys(calls: [TrainCall]) -> Bool {
   }
 }
 
+pub spec fn begins_journey(calls: [TrainCall], i: Int) -> Bool {
+  0 <= i < calls.size and (i == 0 or calls[i - 1].train != calls[i].train)
+}
+
+pub spec fn ends_journey(calls: [TrainCall], i: Int) -> Bool {
+  0 <= i < calls.size and (i == calls.size - 1 or calls[i + 1].train != calls[i].train)
+}
+
+pub spec fn has_siding(sidings: [Bool], place: Int) -> Bool {
+  0 <= place < sidings.size and sidings[place]
+}
+
+// Whether each regular train, and the special, begins and ends at a place with a siding.
+pub spec fn has_sidings_at_ends(sidings: [Bool], calls: [TrainCall], route: [Stage]) -> Bool {
+  (every i, call in calls {
+    if begins_journey(calls, i) or ends_journey(calls, i) { has_siding(sidings, call.place) }
+  })
+    and every i, stage in route {
+      if i == 0 or i == route.size - 1 { has_siding(sidings, stage.place) }
+    }
+}
+
 // Whether the stay is this train's, from one time of day until another next comes round.
 pub spec fn is_stay(stay: Stay, train: Int, from: Int, to: Int) -> Bool {
   stay.train == train and stay.start == from and stay.length == (to - from).floor_mod(day)
