@@ -1,10 +1,7 @@
 # Notes
 
 ## Open questions
-- **Does every place have a siding?** Before its first time and after its last, a train is taken to
-  be in one, and in nobody's way. That goes for the special too. So if a train ends at a halt with
-  no loop, and leaves later as another `train`, the special may be sent through in between. To
-  stable it in the platform, give it that time in an `at`. Plans could instead list their sidings.
+None.
 
 ## Rules that must always hold
 1. The special is never offered a section while another train is on it, or within the margin of one.
@@ -15,6 +12,9 @@
    full, leaves inside the window, and never waits longer than it may.
 5. If there's a workable timing, I'm offered one, and the first is the least disruptive of all.
 6. If there's none, I'm told which regular trains are in the way, and no others are blamed.
+7. I never get timings or misses for a plan in which a train, regular or special, begins or ends at
+   a place with no siding.
+8. Adding a siding to a plan that's already accepted never changes its answer.
 
 ## Other rules
 - A loop has to hold both trains. A long one may not run through while a short one stands clear.
@@ -25,6 +25,8 @@
 - The margin applies at places too, so trains that call within it of each other count as meeting,
   and a loop's road is only free again after it.
 - A terminus is a place like any other, and needs a loop to hold two trains.
+- A missing siding is only reported if the plan has no other mistake. One train is named: the first
+  regular one that lacks a siding, or else the special. Its beginning is checked before its end.
 - Regular trains aren't checked against each other.
 - A regular train's time that's earlier than the one before it is on the next day. A train is
   refused if it would run for a day or more, or take no time over a section.

@@ -63,7 +63,7 @@ metres, and the line has to be listed before the trains that use it.
 | Statement | Meaning |
 |-|-|
 | `margin 3` | The least minutes between one train leaving a piece of track and another entering it. |
-| `place Coombe loop 140` | The next place along the line. It holds one train, or with a loop, two that each fit it. |
+| `place Coombe loop 140 siding` | The next place along the line. It holds one train, or with a loop, two that each fit it. With a siding, trains may begin and end there. Leave out whichever it doesn't have. |
 | `section 6 5` | The single track to the next place, with the special's running times down (in the order listed) and up. One number serves for both. |
 | `train Railcar length 40` | A regular train, whose `at` lines follow. |
 | `at Coombe 13:42-13:45` | Its arrival and departure, or one time if it doesn't stop. List every place that it passes. It may turn back, and run past midnight. |
@@ -73,12 +73,20 @@ metres, and the line has to be listed before the trains that use it.
 | `stop Ashwell 10` | Its stops, in order. The first is for boarding, and the last ends the run. The places in between are filled in. |
 | `water Coombe 6` | A water stop, in its order among the other stops. |
 
+Each regular train's first and last `at`, and the special's first and last places, have to be at a
+place with a siding, or the plan is refused. That goes for an end of the line and a place with a
+loop too. A siding does nothing else: no trains pass there, and the special can't wait in it.
+
+**The program can't tell whether a train really goes into the siding.** Before its first time and
+after its last, a train is taken to be in it, and the special may be sent past. So one that stays in
+the platform between two trips has to be typed as one train, with a line like `at Birch 13:38-14:30`.
+
 ## How sure it is
 
-The proofs begin with the calls that the reader takes from the `at` lines, and with the line, the
-trains' lengths and the special's stops as they were read. src/rules.stet says what's safe and
-drivable in those terms. These are proved for every plan on which the program gives an answer, and
-across midnight too.
+The proofs begin with the calls that the reader takes from the `at` lines, and with the line, its
+sidings, the trains' lengths and the special's stops as they were read. src/rules.stet says what's
+safe and drivable in those terms. These are proved for every plan on which the program gives an
+answer, and across midnight too.
 
 - **Offers are safe.** The special is never in a section with another train, or within the margin of
   one. It's only beside a train at a loop that holds each of them, and never beside two
@@ -90,6 +98,8 @@ across midnight too.
   timing is less disruptive than the first. The report has an entry for each offer and no other, and
   they're worked out with the margin from `--margin`, if that's given.
 - **No train is lost.** The stored tracks have every stay that the calls make, and no other.
+- **No train vanishes.** Each regular train, and the special, begins and ends at a place with a
+  siding.
 - **The fast code sees what a plain check does.** A timing overlaps the search's bookings just when
   it breaks a rule about margins, short loops or full loops. The vector comparison and the running
   totals get the same as going through the bookings minute by minute.
@@ -106,6 +116,9 @@ has to have a train in its way. If either failed, the program would stop and pri
 Only tested:
 - Reading the plan's words, names and times, passing on each `at` line, adding up the stops and
   placing the window.
+- That a plan with all the sidings it needs isn't refused, and which train a refusal names.
+- That more sidings never change an answer. The compiler also keeps them from all code but the
+  reader's.
 - The words, names and times that are printed, the order of the entries, the graph and the exit
   code.
 - That the program always finishes, and doesn't stop on a failed check or an overflow.

@@ -234,6 +234,18 @@ fn Draft.extend_route(edit self, goal: Size) {
   }
 }
 
+// Nothing is booked for a train before its first time or after its last, so it has to be able to
+// leave the line at both ends.
+fn Draft.check_sidings(self, train: Str, first_place: Size, last_place: Size) {
+  if not @sidings[first_place] { fail @no_siding("{train} begins", first_place) }
+  if not @sidings[last_place] { fail @no_siding("{train} ends", last_place) }
+}
+
+fn Draft.no_siding(self, event: Str, place: Size) -> Mistake {
+  remedy = "list its whole run, or add 'siding' to the place"
+  mistake("{event} at {@line.places[place].name}, which has no siding: {remedy}")
+}
+
 fn Draft.into_plan(take self) -> Plan {
   if @line.sections.is_empty() or @line.places.size == @line.sections.size {
     fail mistake("the line needs at least one section, with a place at each end")
@@ -249,6 +261,12 @@ fn Draft.into_plan(take self) -> Plan {
   if @route.size < 2 {
     fail mistake("the special needs stops at two or more places")
   }
+
+  for train in @timetable.trains {
+    @check_sidings(train.name, train.first_place, train.last_place)
+  }
+
+  @check_sidings(name, @route[0].place, @route[@route.size - 1].place)
 
   spec sidings = @sidings
   special = Special { name, length, window, max_wait, route: @route }

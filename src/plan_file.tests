@@ -51,7 +51,8 @@ test "a place may have a loop, a siding or both, whatever it's called" {
 test "a train's times run on past midnight, and it may turn back" {
   times = "at Coombe 23:50\nat \"Birch Halt\" 23:58-00:02\nat Coombe 00:09"
   plan = read("{branch}{wedding}train Owl length 60\n{times}")
-  expect plan.timetable.trains == [Train { name: "Owl", length: 60, first: 1430, last: 1449 }]
+  expect plan.timetable.trains
+    == [Train { name: "Owl", length: 60, first: 1430, last: 1449, first_place: 2, last_place: 2 }]
   expect plan.timetable.visits.map(visits => visits.stays()) == [
     [],
     [Stay { train: 0, start: 1438, length: 4 }],
@@ -137,7 +138,8 @@ test "a call is refused alike, whether or not it's read the quick way" {
 test "a train may run for a minute less than a day" {
   plan =
     read("{branch}train Goods length 60\nat Ash 10:00\nat \"Birch Halt\" 10:09-09:59\n{wedding}")
-  expect plan.timetable.trains == [Train { name: "Goods", length: 60, first: 600, last: 2039 }]
+  expect plan.timetable.trains
+    == [Train { name: "Goods", length: 60, first: 600, last: 2039, first_place: 0, last_place: 1 }]
 }
 
 test "stops of one kind add up, and an earlier call there keeps its own" {
@@ -155,8 +157,15 @@ test "everything in a plan is read as the plain version reads it" (_seed: u64) {
     and plan.margin == listed.margin
     and plan.special == listed.special
   expect plan.timetable.trains == listed.trains.map(train => {
-    (first, last) = (train.calls[0].arrive, train.calls[train.calls.size - 1].depart)
-    Train { name: train.name, length: train.length, first, last }
+    (first, last) = (train.calls[0], train.calls[train.calls.size - 1])
+    Train {
+      name: train.name,
+      length: train.length,
+      first: first.arrive,
+      last: last.depart,
+      first_place: first.place,
+      last_place: last.place,
+    }
   })
 
   var visits = List.filled(listed.line.places.size, List<Stay>())

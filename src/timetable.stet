@@ -6,7 +6,14 @@ import ./rules
 import ./track { Stay, Track, TrainNumber }
 
 // A regular train, which is on the line from its first time until its last.
-pub data Train { name: Text, length: Metres, first: Minutes = 0, last: Time = 0 }
+pub data Train {
+  name: Text,
+  length: Metres,
+  first: Minutes = 0,
+  last: Time = 0,
+  first_place: Size = 0,
+  last_place: Size = 0,
+}
 
 // What an `at` line says, with the number of its train.
 pub data TrainCall { train: TrainNumber, place: Size, arrive: Minutes, depart: Minutes }
@@ -29,6 +36,10 @@ pub type Timetable {
   claim every call in @calls { call.train < @trains.size }
   claim rules.are_journeys(@calls)
   claim every used in @visits { is_in_order(@trains, used.in_order()) }
+  claim every i, call in @calls {
+    if rules.begins_journey(@calls, i) { @trains[call.train].first_place == call.place }
+  }
+  claim @has_ended(@trains.size - 1)
   claim every method except [add_call] { @calls == old @calls }
 
 spec fn holds(tracks: [Track], index: Int, stay: Stay) -> Bool {
@@ -73,6 +84,15 @@ pub spec fn Timetable.has_reached(self, so_far: Journey?) -> Bool {
   }
 }
 
+// Whether so many of the trains have been given the place of their last call.
+pub spec fn Timetable.has_ended(self, count: Int) -> Bool {
+  every i, call in @calls {
+    if call.train < count and rules.ends_journey(@calls, i) {
+      @trains.get(call.train)?.last_place == call.place
+    }
+  }
+}
+
 pub fn Timetable.new() -> Timetable { Timetable {} }
 
 pub fn Timetable.add_place(edit self) { @visits.push(Track.new()) }
@@ -80,12 +100,18 @@ pub fn Timetable.add_place(edit self) { @visits.push(Track.new()) }
 pub fn Timetable.add_section(edit self) { @runs.push(Track.new()) }
 
 pub fn Timetable.add_train(edit self, take name: Text, length: Metres) {
+  proved require @has_ended(@trains.size)
+
   @trains.push(Train { name, length })
 }
 
 pub fn Timetable.end_train(edit self, journey: Journey) {
+  proved require @has_reached(journey)
+  claim @has_ended(@trains.size)
+
   edit train = @trains[@trains.size - 1]
   train.last = train.first + journey.elapsed
+  train.last_place = journey.place
 }
 
 pub type BadCall = impossible_run(from: Size) | runs_for_a_day
@@ -121,6 +147,7 @@ pub inline fn Timetable.add_call(
     journey = Journey { place, step, depart, elapsed }
   } else {
     @trains[train].first = arrive
+    @trains[train].first_place = place
   }
 
   add_stay(edit @visits, place, Stay { train, start: arrive, length: stand })

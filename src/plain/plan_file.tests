@@ -159,6 +159,14 @@ fn Draft.extend_route(edit self, goal: Size) {
   }
 }
 
+fn Draft.check_sidings(self, train: Str, places: [Size]) {
+  for (verb, place) in [("begins", places[0]), ("ends", places[places.size - 1])] {
+    if @sidings[place] { continue }
+    problem = "{train} {verb} at {@line.places[place].name}, which has no siding"
+    fail mistake("{problem}: list its whole run, or add 'siding' to the place")
+  }
+}
+
 fn Draft.finish(take self) -> Plan {
   if @line.sections.is_empty() or @line.places.size == @line.sections.size {
     fail mistake("the line needs at least one section, with a place at each end")
@@ -175,6 +183,12 @@ fn Draft.finish(take self) -> Plan {
   if @route.size < 2 {
     fail mistake("the special needs stops at two or more places")
   }
+
+  for train in @trains {
+    @check_sidings(train.name, train.calls.map(call => call.place))
+  }
+
+  @check_sidings(name, @route.map(stage => stage.place))
 
   special = Special { name, length, window, max_wait, route: @route }
   Plan { line: @line, margin, trains: @trains, special }
