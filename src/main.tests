@@ -276,6 +276,97 @@ test "a railcar that's typed as two trains doesn't vanish from a halt" with scen
   })
 }
 
+test "a railcar that's typed as one train blocks the halt, even one with a siding" with scenarios {
+  line = birch_line.replace("Birch", each("Birch", "Birch siding"))
+  stdout = """
+    Wedding, against 1 regular train with a margin of 3 minutes.
+    Tried 76 departures (13:45-15:00), with waits of up to 0 minutes at each place.
+
+    1. Leave at 14:41, 41 minutes late, with no waiting.
+                arr    dep
+       Ashwell  14:41  14:41
+       Birch    pass   14:49
+       Coombe   14:55  14:55
+
+    Train graph for timing 1
+             14:30
+    Ashwell  |---A#---------
+             |  A  #
+             | A    #
+             |A      #
+    Birch    A........#.....
+             |         #
+             |          #
+    Coombe   |-----------#--
+
+    #  Wedding
+    A  Railcar
+    +  two trains at a loop. Places with a loop are ruled with dashes.
+
+    """
+
+  with_tool(() => {
+    expect run_plan(line + railcar + to_coombe) == CommandResult { exit_code: 0, stdout }
+  })
+}
+
+test "a train that ends at a siding is out of the way" with scenarios {
+  line = birch_line.replace("Birch", "Birch siding")
+  stdout = """
+    Wedding, against 2 regular trains with a margin of 3 minutes.
+    Tried 76 departures (13:45-15:00), with waits of up to 0 minutes at each place.
+
+    1. Leave at 14:00, as wanted, with no waiting.
+                arr    dep
+       Ashwell  14:00  14:00
+       Birch    pass   14:08
+       Coombe   14:14  14:14
+
+    Train graph for timing 1
+             13:30          14:00
+    Ashwell  A--------------#--------------
+             |A             |#
+             | A            | #
+             |  A           |  #
+    Birch    |...A..........|...#..........
+             |              |    #
+             |              |     #
+    Coombe   |--------------|------#-------
+
+    #  Wedding
+    A  Out
+    +  two trains at a loop. Places with a loop are ruled with dashes.
+
+    """
+
+  with_tool(() => {
+    expect run_plan(line + out_and_back + to_coombe) == CommandResult { exit_code: 0, stdout }
+  })
+}
+
+test "the first regular train that lacks a siding is named, or else the special" with scenarios {
+  line = birch_line.replace("140 siding", "140")
+  wagons = "train Wagons length 60; at Coombe 23:50-00:20;"
+  with_tool(() => {
+    expect run_plan(line + to_coombe + wagons + out_and_back)
+      == refusal(no_siding("Wagons begins at Coombe"))
+    expect run_plan(line + railcar + to_coombe.replace("stop Coombe", "water Coombe"))
+      == refusal(no_siding("Wedding ends at Coombe"))
+  })
+}
+
+test "any other mistake is reported before a missing siding" with scenarios {
+  plan = birch_line + out_and_back + to_coombe
+  with_tool(() => {
+    expect run_plan(plan.replace("wait 0;", "")) == refusal("'wait MINUTES' is missing")
+    expect run_plan(plan + "train Ghost length 40") == refusal("Ghost has no times")
+    expect run_plan(plan.replace("stop Coombe 0;", ""))
+      == refusal("the special needs stops at two or more places")
+    expect run_plan(birch_line.replace("loop 180 siding", "siding loop 180") + railcar + to_coombe)
+      == refusal("line 2: expected 'place NAME [loop METRES] [siding]'")
+  })
+}
+
 // Takes a plan that has a siding at every place, and keeps just those that are marked.
 fn with_sidings(text: Str, kept: [Bool]) -> Text {
   var changed = ""
