@@ -79,7 +79,7 @@ loop too. A siding does nothing else: no trains pass there, and the special can'
 
 **The program can't tell whether a train really goes into the siding.** Before its first time and
 after its last, a train is taken to be in it, and the special may be sent past. So one that stays in
-the platform between two trips has to be typed as one train, with a line like `at Birch 13:38-14:30`.
+the platform between two trips has to be typed as one train, as in `at Birch 13:38-14:30`.
 
 ## How sure it is
 
