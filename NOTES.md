@@ -10,11 +10,14 @@ None.
 3. Midnight hides nothing: the fast search finds just the conflicts that a plain check does.
 4. An offered timing can be driven. It keeps the running times, makes every stop and water stop in
    full, leaves inside the window, and never waits longer than it may.
-5. If there's a workable timing, I'm offered one, and the first is the least disruptive of all.
+5. If any safe timing keeps my promises and limits, I'm offered one, and the first is the least
+   disruptive of them.
 6. If there's none, I'm told which regular trains are in the way, and no others are blamed.
 7. I never get timings or misses for a plan in which a train, regular or special, begins or ends at
    a place with no siding.
 8. Adding a siding to a plan that's already accepted never changes its answer.
+9. No offer or miss breaks a promise, or waits anywhere for longer than that place allows.
+10. Promises are refused as impossible only when no timing could keep them on an empty line.
 
 ## Other rules
 - A loop has to hold both trains. A long one may not run through while a short one stands clear.
@@ -25,8 +28,11 @@ None.
 - The margin applies at places too, so trains that call within it of each other count as meeting,
   and a loop's road is only free again after it.
 - A terminus is a place like any other, and needs a loop to hold two trains.
-- A missing siding is only reported if the plan has no other mistake. One train is named: the first
-  regular one that lacks a siding, or else the special. Its beginning is checked before its end.
+- A missing siding is reported after every other mistake but an impossible promise. One train is
+  named: the first regular one that lacks a siding, or else the special. Its beginning is checked
+  before its end.
+- An impossible promise is reported last, with no line number. It's the first, in the heading's order,
+  that can't be kept with the window and those before it, and the nearest time they allow is given.
 - Regular trains aren't checked against each other.
 - A regular train's time that's earlier than the one before it is on the next day. A train is
   refused if it would run for a day or more, or take no time over a section.
@@ -35,7 +41,15 @@ None.
 - A plan's file is refused if its size or modification time changes while it's being read.
 - The special may wait at any place between its first and last, even one with no loop. Stopping adds
   nothing to its running times.
-- Stops and water stops in a row at the same place add up.
+- Stops and water stops in a row at the same place add up. They're one call, which takes one `arrive`
+  and one `depart`.
+- A promise is for one day: that on which its span is nearest to a run that leaves as wanted and
+  never waits, or the later of two as near.
+- A call that the table shows as `pass` arrives when it departs.
+- A timing that breaks a promise or a limit never hides another, and a departure that can't keep them
+  gives no offer and no miss. The heading still counts it.
+- The heading lists every place's own limit in line order, even one that's off the route or the same
+  as the general one, and with no comma in the number. Promises follow in route order, arrival first.
 - Disruption is the minutes off the wanted departure plus the minutes of waiting. Regular trains are
   never moved.
 - Of two timings that are equally disruptive, the one that waits less is first, and then the earlier.
