@@ -68,9 +68,13 @@ spec fn Leg.is_for(self, plan: Plan, index: Size) -> Bool {
 
 pub spec fn keeps_wait_limits(legs: [Leg], special: Special) -> Bool {
   legs.size == special.route.size
-    and legs[0].longest_wait == 0
-    and legs[legs.size - 1].longest_wait == 0
-    and every leg in legs { leg.longest_wait <= special.max_wait }
+    and every s, leg in legs { leg.longest_wait == timing.longest_wait(special, s) }
+}
+
+pub inline fn longest_wait(legs: [Leg]) -> Minutes {
+  claim every leg in legs { leg.longest_wait <= result }
+
+  legs.map(leg => leg.longest_wait).max() else 0
 }
 
 pub fn legs(plan: Plan, booked: Bookings) -> List<Leg> {

@@ -8,7 +8,7 @@ fn timings_for(plan: Plan) -> List<Timing> {
 }
 
 test "each timing works, and waits least for its departure" (_seed: u64) {
-  (plan, listed) = any_plan()
+  (plan, listed) = any_plan(has_terms: each(false, true))
   workable = model.all_trials(listed).filter(trial => trial.blockers.is_empty())
   found = timings_for(plan)
   expect found.is_empty() == workable.is_empty()

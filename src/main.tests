@@ -96,6 +96,14 @@ test "a busy plan gets the plain version's answer" (_seed: u64) {
   expect answer(text, count) == plain_answer(text, count)
 }
 
+test "a plan with the wedding's own terms gets the plain version's answer" (_seed: u64) {
+  set_time_limit(120s)
+  for bare in [samples.any_plan_text(), samples.any_busy_plan_text()] {
+    text = samples.with_any_terms(bare)
+    expect answer(text, 9) == plain_answer(text, 9)
+  }
+}
+
 test "a damaged plan gets the plain version's answer" (position: u16, new_byte: u8) {
   var bytes = copy samples.any_plan_text().bytes
   bytes[Int(position) % bytes.size] = sim.one_of([new_byte, '0', '9', ' ', '"', '#', '\n'])

@@ -59,10 +59,11 @@ pub fn all_trials(plan: Plan) -> List<Trial> {
 
   for index in 1..special.route.size {
     stage = special.route[index]
+    limit = special.own_limits[stage.place] else special.max_wait
     var longer = List<(List<Call>, Int)>()
     for (calls, waiting) in runs {
       arrive = calls[index - 1].depart + stage.run
-      for wait in 0..=if index == special.route.size - 1 { 0 } else { special.max_wait } {
+      for wait in 0..=if index == special.route.size - 1 { 0 } else { limit } {
         depart = arrive + stage.stop + stage.water + wait
         longer.push((calls + [Call { place: stage.place, arrive, depart }], waiting + wait))
       }

@@ -18,7 +18,7 @@ table Statement | form: Str {
   at            | "at PLACE HH:MM[-HH:MM]"
   special       | "special NAME length METRES"
   leave         | "leave HH:MM window HH:MM-HH:MM"
-  wait          | "wait MINUTES"
+  wait          | "wait MINUTES [at PLACE]"
   stop          | "stop PLACE MINUTES"
   water         | "water PLACE MINUTES"
 }
@@ -38,6 +38,7 @@ pub type Draft {
   special: (Text, Metres)? = none,
   window: Window? = none,
   max_wait: Minutes? = none,
+  own_limits: List<Minutes?> = [],  // for each place
   route: List<Stage> = [],
 }
   claim rules.follows_line(@line, @route)
@@ -124,6 +125,7 @@ fn Draft.add(edit self, words: [Str]) {
     }
     ["leave", wanted, "window", range] => set_once(edit @window, :leave, read_window(wanted, range))
     ["wait", minutes] => set_once(edit @max_wait, :wait, fields.minutes(minutes))
+    ["wait", minutes, "at", name] => @add_own_limit(fields.minutes(minutes), name)
     ["stop", place, minutes] => {
       @extend_route(@find_place(place))
       @route[@route.size - 1].stop += fields.minutes(minutes)
@@ -159,6 +161,7 @@ fn Draft.add_place(edit self, name: Str, loop_length: Metres?, has_siding: Bool 
   if @line.places.any(place => place.name == name) { fail mistake("{name} is listed twice") }
   @line.places.push(Place { name: fields.name(name), loop_length })
   @sidings.push(has_siding)
+  @own_limits.push(none)
   @timetable.add_place()
   @spelled.add(name)
 }
@@ -214,6 +217,12 @@ fn read_window(wanted_word: Str, range: Str) -> Window {
   Window { earliest, wanted, latest }
 }
 
+fn Draft.add_own_limit(edit self, limit: Minutes, name: Str) {
+  place = @find_place(name)
+  if @own_limits[place] is not none { fail mistake("'wait' has already been given for {name}") }
+  @own_limits[place] = limit
+}
+
 // Adds a stage for each place on the way to `goal`, unless the route already ends there.
 fn Draft.extend_route(edit self, goal: Size) {
   claim (old @route).is_prefix_of(@route)
@@ -257,7 +266,7 @@ fn Draft.into_plan(take self) -> Plan {
   margin = @margin else fail missing(:margin)
   (name, length) = @special else fail missing(:special)
   window = @window else fail missing(:leave)
-  max_wait = @max_wait else fail missing(:wait)
+  max_wait = @max_wait else fail mistake("'wait MINUTES' is missing")
   if @route.size < 2 {
     fail mistake("the special needs stops at two or more places")
   }
@@ -269,6 +278,6 @@ fn Draft.into_plan(take self) -> Plan {
   @check_sidings(name, @route[0].place, @route[@route.size - 1].place)
 
   spec sidings = @sidings
-  special = Special { name, length, window, max_wait, route: @route }
+  special = Special { name, length, window, max_wait, own_limits: @own_limits, route: @route }
   Plan.new(@line, margin, @timetable, special, proof_only(sidings))
 }

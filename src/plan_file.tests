@@ -96,6 +96,17 @@ test "mistakes in the special" {
   expect complaint("leave 15:01 window 13:30-15:00") == "1: 15:01 is outside the window 13:30-15:00"
 }
 
+test "mistakes in a place's own wait limit" {
+  expect complaint("wait 5 at Ash\n{branch}") == "1: no place called 'Ash' is listed above"
+  expect complaint("{branch}wait 5 at Ash\nwait 5 at Ash")
+    == "8: 'wait' has already been given for Ash"
+  expect complaint("{branch}wait 1440 at Ash")
+    == "7: expected minutes from 0 to 1439, but found '1440'"
+  expect complaint("{branch}wait 5 Ash") == "7: expected 'wait MINUTES [at PLACE]'"
+  expect complaint(branch + wedding.replace("wait 20", "wait 20 at Ash"))
+    == "0: 'wait MINUTES' is missing"
+}
+
 test "mistakes in the line" {
   expect complaint("place A\nplace B") == "2: expected a section before B"
   expect complaint("section 5") == "1: expected a place before a section"

@@ -38,6 +38,7 @@ pub data Special {
   length: Metres,
   window: Window,
   max_wait: Minutes,  // the longest that it may be held at one place, on top of its stop there
+  own_limits: List<Minutes?>,  // for each place on the line, what replaces `max_wait` there
   route: List<Stage>,
 } where route.size >= 2 and route[0].run == 0
 

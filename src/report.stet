@@ -89,7 +89,16 @@ fn add_heading(edit out: Page, plan: Plan) {
   out.add("{plan.special.name}, against {trains} with a margin of {minutes(plan.margin)}.\n")
   out.add("Tried {(window.latest - window.earliest + 1).with_noun("departure")} (")
   out.add_times(window.earliest, window.latest)
-  out.add("), with waits of up to {minutes(plan.special.max_wait)} at each place.\n")
+  out.add("), with waits of up to {minutes(plan.special.max_wait)} at each place")
+
+  var separator: Str = ", but "
+  for place, limit in plan.special.own_limits {
+    own = limit else continue
+    out.add(replace(edit separator, ", "))
+    out.add("{own} at {plan.line.places[place].name}")
+  }
+
+  out.add(".\n")
 }
 
 fn add_departure(edit out: Page, plan: Plan, chosen: Timing) {

@@ -66,3 +66,9 @@ test "the other reasons for a miss" {
     "   Two, at B 23:30-00:30 (special 00:07-00:09): that makes three trains at the loop",
   ]
 }
+
+test "the heading has each place's own limit in line order, even off the route" {
+  request = "leave 12:00 window 12:00; wait 1200 at C; wait 9; wait 9 at A; stop A 0; stop B 0"
+  expect report_on(three_places("", special: request)).lines()[1]
+    == "Tried 1 departure (12:00), with waits of up to 9 minutes at each place, but 9 at A, 1200 at C."
+}

@@ -189,6 +189,10 @@ pub spec fn follows_line(line: Line, route: [Stage]) -> Bool {
   }
 }
 
+pub spec fn wait_limit(special: Special, place: Int) -> Int {
+  if special.own_limits.get(place) is some(some(own)) { own } else { special.max_wait }
+}
+
 // Whether these calls follow the route, at the line's running times, with every stop made in full.
 // They may only wait between the first place and the last.
 pub spec fn is_drivable(plan: Plan, calls: [Call]) -> Bool {
@@ -203,7 +207,8 @@ pub spec fn is_drivable(plan: Plan, calls: [Call]) -> Bool {
     and every i in 0..calls.size {
       wait = wait_at(route[i], calls[i])
       is_end = i == 0 or i == calls.size - 1
-      calls[i].place == route[i].place and 0 <= wait <= if is_end { 0 } else { special.max_wait }
+      calls[i].place == route[i].place
+        and 0 <= wait <= if is_end { 0 } else { wait_limit(special, calls[i].place) }
     }
 }
 

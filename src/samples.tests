@@ -75,9 +75,22 @@ fn any_special(place_count: Int, around: Int) -> Text {
 
 // The same plan as the program keeps it, and as the model does, with a list of calls for each
 // train.
-pub fn any_plan() -> (Plan, timetable.Plan) {
-  text = any_plan_text()
+pub fn any_plan(has_terms: Bool = false) -> (Plan, timetable.Plan) {
+  text = if has_terms { with_any_terms(any_plan_text()) } else { any_plan_text() }
   (plan_file.read(text), plain_plan_file.read(text))
+}
+
+// Gives some places their own wait limits.
+pub fn with_any_terms(text: Str) -> Text {
+  listed = plain_plan_file.read(text)
+  var lines = text.lines().map(line => "{line}")
+  for place in listed.line.places {
+    name = if place.name.has(' ') { "\"{place.name}\"" } else { place.name }
+    limit = sim.one_of([0, Sim.below(min(listed.special.max_wait + 4, clock.day))])
+    if Sim.below(3) == 0 { lines.push("wait {limit} at {name}") }
+  }
+
+  lines.join("\n")
 }
 
 // A plan of any shape, that's too large for the model. Its names are spelled in every way that's

@@ -126,20 +126,21 @@ fn search_in_full(special: Special, legs: [Leg]) -> Choices {
 
   // A cost is the minutes of waiting, plus this for each minute of overlap. That's more than all
   // the waits together, so that no saving in them makes up for a conflict.
-  weight = legs.size * special.max_wait + 1
+  longest = course.longest_wait(legs)
+  weight = legs.size * longest + 1
 
   var costs = List.filled(day, 0), waits = List<u16>()
   for stage in reverse 0..legs.size {
     invariant has_waits(waits, legs, stage)
 
     // The waiting in a cost never adds up to a minute of overlap.
-    invariant has_costs(costs, legs, stage, weight, (legs.size - stage) * special.max_wait)
+    invariant has_costs(costs, legs, stage, weight, (legs.size - stage) * longest)
 
     spec (later_costs, later_waits) = (costs, waits)
     add_section_costs(legs[stage], weight, edit costs)
     spec leaving = costs
     costs = choose_waits(legs[stage], costs, weight, edit waits)
-    spec slack = (legs.size - stage - 1) * special.max_wait
+    spec slack = (legs.size - stage - 1) * longest
     proof stage_is_done(
       legs,
       stage,

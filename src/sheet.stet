@@ -90,7 +90,7 @@ pub simd fn search(legs: [Leg], earliest: Time, latest: Time, edit targets: List
   }
 
   var sheet = Sheet {}, unshifted = 0
-  var keys = List.filled(rows + (legs.map(leg => leg.longest_wait).max() else 0), [i32(0); columns])
+  var keys = List.filled(rows + course.longest_wait(legs), [i32(0); columns])
   targets.reserve_exact(legs.size * day)
 
   proof blank_is_flat(sheet, day)

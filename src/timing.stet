@@ -8,15 +8,15 @@ pub data Timing { departure: Time, waits: List<Minutes> }
 
 // The special never waits at its first place, since it can leave later, or at its last.
 pub fn longest_wait(special: Special, stage: Size) -> Minutes {
-  if 0 < stage < special.route.size - 1 { special.max_wait } else { 0 }
+  if not (0 < stage < special.route.size - 1) { return 0 }
+  place = special.route[stage].place
+  if special.own_limits.get(place) is some(some(own)) { own } else { special.max_wait }
 }
 
 pub spec fn Timing.is_allowed(self, special: Special) -> Bool {
   special.window.earliest <= @departure <= special.window.latest
     and @waits.size == special.route.size
-    and @waits[0] == 0
-    and @waits[@waits.size - 1] == 0
-    and every wait in @waits { wait <= special.max_wait }
+    and every stage, wait in @waits { wait <= longest_wait(special, stage) }
 }
 
 // Item s is the departure, plus all the waiting before stage s.

@@ -11,3 +11,10 @@ test "the special boards before it leaves, and a wait comes on top of its stops"
   ]
   expect timing.disruption(special) == 9
 }
+
+test "a place's own limit holds at every visit but the first call and the last" {
+  limits = "wait 9; wait 30 at A; wait 2 at B"
+  request = "leave 12:00 window 12:00; {limits}; stop A 0; stop C 0; stop A 0; stop B 0"
+  special = three_places("", special: request).special
+  expect List.filled_by(6, stage => Int(longest_wait(special, stage))) == [0, 2, 9, 2, 30, 0]
+}

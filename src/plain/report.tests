@@ -32,9 +32,15 @@ fn heading(plan: Plan) -> Text {
   window = plan.special.window
   departures = (window.latest - window.earliest + 1).with_noun("departure")
   range = times(Stay { from: window.earliest, to: window.latest })
+  var limits = List<Text>()
+  for index, place in plan.line.places {
+    if plan.special.own_limits[index] is some(own) { limits.push("{own} at {place.name}") }
+  }
+
+  but = if limits.is_empty() { "" } else { ", but {limits.join(", ")}" }
   """
     {plan.special.name}, against {plan.trains.size.with_noun("regular train")} with a margin of {minutes(plan.margin)}.
-    Tried {departures} ({range}), with waits of up to {minutes(plan.special.max_wait)} at each place.
+    Tried {departures} ({range}), with waits of up to {minutes(plan.special.max_wait)} at each place{but}.
 
     """
 }

@@ -19,7 +19,7 @@ data Choices { waits: List<Minutes>, costs: List<Int> }
 
 // A cost is the minutes of waiting, plus this for each minute of overlap. That's more than all the
 // waits together, so that no saving in them makes up for a conflict.
-fn overlap_cost(plan: Plan) -> Int { plan.special.route.size * plan.special.max_wait + 1 }
+fn overlap_cost(plan: Plan) -> Int { plan.special.route.size * day }
 
 // Returns a candidate for each minute of the window, in order. Each has the least overlap for its
 // departure, and then the least waiting. If there's still a choice, it runs on as far as it can
