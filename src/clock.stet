@@ -9,6 +9,30 @@ pub type Minutes = Int where 0 <= it < day
 // and is negative on the evening before.
 pub type Time = Int
 
+// The times from one to another, with both included. Unlike a booking, it doesn't repeat each day.
+pub data Period { earliest: Time, latest: Time } where earliest <= latest
+
+pub fn Period.moved(self, minutes: Int) -> Period {
+  Period { earliest: @earliest + minutes, latest: @latest + minutes }
+}
+
+// Moves it by whole days to where it's nearest to this time, or to the later of two as near.
+pub fn Period.on_day_nearest(self, time: Time) -> Period {
+  spec moved_by = result.earliest - @earliest
+  claim moved_by.floor_mod(day) == 0 and result.latest == @latest + moved_by
+  claim every days: Int {
+    if days > 0 {
+      result.distance(time) < result.distance(time - days * day)
+        and result.distance(time) <= result.distance(time + days * day)
+    }
+  }
+
+  before = @moved((time - @earliest).floor_div(day) * day)
+  if time - before.latest < before.earliest + day - time { before } else { before.moved(day) }
+}
+
+spec fn Period.distance(self, time: Int) -> Int { max(max(@earliest - time, time - @latest), 0) }
+
 // The text of midnight, with its first byte in the lowest bits.
 pub const midnight_bytes: u64 = "00:00".bytes.load_le64_padded()
 

@@ -1,7 +1,8 @@
 // Reads the planner's file. README.md describes its format.
 import ./call_lines
-import ./clock { Minutes }
+import ./clock { Minutes, Period }
 import ./fields { Mistake, mistake }
+import ./promises
 import ./railway { Line, Metres, Place, Plan, Section, Special, Stage, Window }
 import ./rules
 import ./timetable { BadCall, Journey, Timetable }
@@ -21,6 +22,8 @@ table Statement | form: Str {
   wait          | "wait MINUTES [at PLACE]"
   stop          | "stop PLACE MINUTES"
   water         | "water PLACE MINUTES"
+  arrive        | "arrive HH:MM[-HH:MM]"
+  depart        | "depart HH:MM[-HH:MM]"
 }
 
 // The part of a plan that has been read so far.
@@ -134,6 +137,14 @@ fn Draft.add(edit self, words: [Str]) {
       @extend_route(@find_place(place))
       @route[@route.size - 1].water += fields.minutes(minutes)
     }
+    ["arrive", times] => {
+      edit call = @route.last() else fail mistake("an 'arrive' has to follow a 'stop' or 'water'")
+      set_once(edit call.arrive, :arrive, read_promise(times))
+    }
+    ["depart", times] => {
+      edit call = @route.last() else fail mistake("a 'depart' has to follow a 'stop' or 'water'")
+      set_once(edit call.depart, :depart, read_promise(times))
+    }
     [first, ..] => {
       if Statement.from_name(first) is some(known) { fail mistake("expected '{known.form}'") }
       keywords = Statement.all.map(statement => statement.name).join(", ")
@@ -217,6 +228,12 @@ fn read_window(wanted_word: Str, range: Str) -> Window {
   Window { earliest, wanted, latest }
 }
 
+// Its day can't be chosen until the whole plan has been read.
+fn read_promise(times: Str) -> Period {
+  (opens, closes) = fields.time_range(times)
+  Period { earliest: opens, latest: clock.next(opens, closes) }
+}
+
 fn Draft.add_own_limit(edit self, limit: Minutes, name: Str) {
   place = @find_place(name)
   if @own_limits[place] is not none { fail mistake("'wait' has already been given for {name}") }
@@ -278,6 +295,7 @@ fn Draft.into_plan(take self) -> Plan {
   @check_sidings(name, @route[0].place, @route[@route.size - 1].place)
 
   spec sidings = @sidings
-  special = Special { name, length, window, max_wait, own_limits: @own_limits, route: @route }
+  route = promises.on_their_days(@route, window.wanted)
+  special = Special { name, length, window, max_wait, own_limits: @own_limits, route }
   Plan.new(@line, margin, @timetable, special, proof_only(sidings))
 }

@@ -107,6 +107,31 @@ test "mistakes in a place's own wait limit" {
     == "0: 'wait MINUTES' is missing"
 }
 
+test "a promise is about the nearest call above it, and no other visit" {
+  text = branch
+    + wedding.replace("Coombe 6", "Coombe 6\ndepart 15:00")
+    + "wait 5 at Ash\narrive 15:00-15:30"
+  route = read(text).special.route
+  expect route.map(stage => stage.arrive)
+    == [none, none, none, none, Period { earliest: 900, latest: 930 }]
+  expect route.map(stage => stage.depart)
+    == [none, none, Period { earliest: 900, latest: 900 }, none, none]
+}
+
+test "mistakes in a promise" {
+  (article, word) = each(("an", "arrive"), ("a", "depart"))
+  expect complaint("{branch}{word} 14:00\n{wedding}")
+    == "7: {article} '{word}' has to follow a 'stop' or 'water'"
+
+  plan = branch + wedding
+  expect complaint("{plan}{word} 15:10\nwater Ash 0\n{word} 15:10")
+    == "16: '{word}' has already been given"
+  expect complaint("{plan}{word} Ash 15:10") == "14: expected '{word} HH:MM[-HH:MM]'"
+  expect complaint("{plan}{word} 24:00")
+    == "14: expected a time from 00:00 to 23:59, but found '24:00'"
+  expect complaint("{word}s").ends_with("wait, stop, water, arrive, depart, but found '{word}s'")
+}
+
 test "mistakes in the line" {
   expect complaint("place A\nplace B") == "2: expected a section before B"
   expect complaint("section 5") == "1: expected a place before a section"

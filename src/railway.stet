@@ -1,5 +1,5 @@
 // What the planner enters: the line, the day's timetable and the special that's been asked for.
-import ./clock { Minutes, Time }
+import ./clock { Minutes, Period, Time }
 import ./rules
 import ./timetable { Timetable }
 
@@ -22,9 +22,11 @@ pub data Call { place: Size, arrive: Time, depart: Time } where arrive <= depart
 // A place on the special's route, whether it stops there or not.
 pub data Stage {
   place: Size,
-  run: Minutes,     // the running time from the stage before, or 0 for the first
-  stop: Size = 0,   // minutes for the guests
-  water: Size = 0,  // minutes for the engine
+  run: Minutes,            // the running time from the stage before, or 0 for the first
+  stop: Size = 0,          // minutes for the guests
+  water: Size = 0,         // minutes for the engine
+  arrive: Period? = none,  // when it has promised to
+  depart: Period? = none,
 }
 
 // The least time that the special can spend here.

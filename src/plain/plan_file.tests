@@ -1,5 +1,5 @@
 // Reads the planner's file. README.md describes its format.
-import ../clock { Minutes }
+import ../clock { Minutes, Period }
 import ../fields { Mistake, mistake }
 import ../railway { Call, Line, Metres, Place, Section, Special, Stage, Window }
 import ./timetable { Plan, Train }
@@ -19,6 +19,8 @@ table Statement | form: Str {
   wait          | "wait MINUTES [at PLACE]"
   stop          | "stop PLACE MINUTES"
   water         | "water PLACE MINUTES"
+  arrive        | "arrive HH:MM[-HH:MM]"
+  depart        | "depart HH:MM[-HH:MM]"
 }
 
 // The part of a plan that has been read so far.
@@ -73,6 +75,14 @@ fn Draft.add(edit self, words: [Str]) {
     ["water", place, minutes] => {
       @extend_route(@find_place(place))
       @route[@route.size - 1].water += fields.minutes(minutes)
+    }
+    ["arrive", times] => {
+      edit call = @route.last() else fail mistake("an 'arrive' has to follow a 'stop' or 'water'")
+      set_once(edit call.arrive, :arrive, read_promise(times))
+    }
+    ["depart", times] => {
+      edit call = @route.last() else fail mistake("a 'depart' has to follow a 'stop' or 'water'")
+      set_once(edit call.depart, :depart, read_promise(times))
     }
     [first, ..] => {
       if Statement.from_name(first) is some(known) { fail mistake("expected '{known.form}'") }
@@ -149,6 +159,12 @@ fn read_window(wanted_word: Str, range: Str) -> Window {
   Window { earliest, wanted, latest }
 }
 
+// Its day can't be chosen until the whole plan has been read.
+fn read_promise(times: Str) -> Period {
+  (opens, closes) = fields.time_range(times)
+  Period { earliest: opens, latest: clock.next(opens, closes) }
+}
+
 fn Draft.add_own_limit(edit self, limit: Minutes, name: Str) {
   place = @find_place(name)
   if @own_limits[place] is not none { fail mistake("'wait' has already been given for {name}") }
@@ -176,6 +192,21 @@ fn Draft.check_sidings(self, train: Str, places: [Size]) {
   }
 }
 
+// Looks further and further from this time, ahead first, for one that the clock shows as promised.
+fn nearest(promised: Period, time: Int) -> Period {
+  length = promised.latest - promised.earliest
+  for distance in 0..clock.day {
+    for found in [time + distance, time - distance] {
+      since = clock.time_of_day(found - promised.earliest)
+      if since <= length {
+        return Period { earliest: found - since, latest: found - since + length }
+      }
+    }
+  }
+
+  panic("the promised time never comes")
+}
+
 fn Draft.finish(take self) -> Plan {
   if @line.sections.is_empty() or @line.places.size == @line.sections.size {
     fail mistake("the line needs at least one section, with a place at each end")
@@ -198,6 +229,14 @@ fn Draft.finish(take self) -> Plan {
   }
 
   @check_sidings(name, @route.map(stage => stage.place))
+
+  var now = window.wanted - @route[0].stand()
+  for edit stage in @route {
+    now += stage.run
+    stage.arrive = stage.arrive.map(promised => nearest(promised, now))
+    now += stage.stand()
+    stage.depart = stage.depart.map(promised => nearest(promised, now))
+  }
 
   special = Special { name, length, window, max_wait, own_limits: @own_limits, route: @route }
   Plan { line: @line, margin, trains: @trains, special }
