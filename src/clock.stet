@@ -12,6 +12,13 @@ pub type Time = Int
 // The times from one to another, with both included. Unlike a booking, it doesn't repeat each day.
 pub data Period { earliest: Time, latest: Time } where earliest <= latest
 
+pub spec fn Period.has(self, time: Int) -> Bool { @earliest <= time <= @latest }
+
+pub fn Period.intersection(self, other: Period) -> Period? {
+  (earliest, latest) = (max(@earliest, other.earliest), min(@latest, other.latest))
+  if earliest <= latest { Period { earliest, latest } } else { none }
+}
+
 pub fn Period.moved(self, minutes: Int) -> Period {
   Period { earliest: @earliest + minutes, latest: @latest + minutes }
 }

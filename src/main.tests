@@ -407,3 +407,52 @@ test "sidings decide whether a plan is refused, and never what its answer is" (_
     expect plain_answer(with_sidings(text, kept), 3) == expected
   }
 }
+
+const goods_line = """
+  margin 2; place Ashwell loop 200 siding; section 10 10; place Birch loop 200 siding
+  section 10 10; place Coombe loop 200 siding
+  train Goods length 100; at Birch 13:55; at Ashwell 14:06
+  special Wedding length 100; leave 14:00 window 14:00-14:10; wait 1439; stop Ashwell 0;
+  """
+
+fn impossible(promise: Str, bound: Str) -> CommandResult {
+  refusal("Wedding can't {promise}, even with no other trains: the {bound}")
+}
+
+test "the first impossible promise is named, with the nearest time" with scenarios {
+  with_tool(() => {
+    expect run_plan(goods_line + "stop Coombe 0; arrive 14:00-14:19")
+      == impossible("arrive at Coombe 14:00-14:19", "earliest is 14:20")
+    expect run_plan(goods_line + "wait 5 at Birch; stop Coombe 0; depart 13:00; arrive 14:36")
+      == impossible("arrive at Coombe 14:36", "latest is 14:35")
+
+    // It can't wait at its first call or its last, even to keep a promise.
+    expect run_plan(goods_line + "water Ashwell 5; arrive 13:57; depart 14:03; stop Coombe 0")
+      == impossible("depart from Ashwell 14:03", "latest is 14:02")
+    expect run_plan(goods_line + "wait 9 at Coombe; stop Coombe 2; arrive 14:20; depart 14:23")
+      == impossible("depart from Coombe 14:23", "latest is 14:22")
+  })
+}
+
+test "a day late won't do, though the special could wait that long" with scenarios {
+  with_tool(() => {
+    expect run_plan(goods_line + "stop Birch 0; depart 14:05; stop Coombe 0")
+      == impossible("depart from Birch 14:05", "earliest is 14:10")
+  })
+}
+
+test "any other mistake is reported before an impossible promise" with scenarios {
+  plan = goods_line + "stop Coombe 0; arrive 14:00;"
+  with_tool(() => {
+    expect run_plan(plan.replace("Coombe loop 200 siding", "Coombe"))
+      == refusal(no_siding("Wedding ends at Coombe"))
+    expect run_plan(plan + "train Ghost length 40") == refusal("Ghost has no times")
+  })
+}
+
+test "stops in a row are one call, which takes one arrival" with scenarios {
+  calls = "stop Birch 5; arrive 14:10-14:20; water Birch 4; arrive 14:15-14:25; stop Coombe 0"
+  with_tool(() => {
+    expect run_plan(goods_line + calls) == refusal("line 17: 'arrive' has already been given")
+  })
+}

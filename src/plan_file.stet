@@ -272,6 +272,12 @@ fn Draft.no_siding(self, event: Str, place: Size) -> Mistake {
   mistake("{event} at {@line.places[place].name}, which has no siding: {remedy}")
 }
 
+fn impossible_promise(plan: Plan, problem: promises.Impossible) -> Mistake {
+  refusal = "{plan.special.name} can't {problem.promise.describe(plan)}, even with no other trains"
+  bound = if problem.nearest > problem.promise.times.latest { "earliest" } else { "latest" }
+  mistake("{refusal}: the {bound} is {clock.text(problem.nearest)}")
+}
+
 fn Draft.into_plan(take self) -> Plan {
   if @line.sections.is_empty() or @line.places.size == @line.sections.size {
     fail mistake("the line needs at least one section, with a place at each end")
@@ -297,5 +303,7 @@ fn Draft.into_plan(take self) -> Plan {
   spec sidings = @sidings
   route = promises.on_their_days(@route, window.wanted)
   special = Special { name, length, window, max_wait, own_limits: @own_limits, route }
-  Plan.new(@line, margin, @timetable, special, proof_only(sidings))
+  plan = Plan.new(@line, margin, @timetable, special, proof_only(sidings))
+  promises.check(plan) catch problem { fail impossible_promise(plan, problem) }
+  plan
 }

@@ -1,6 +1,24 @@
 // Works out what the promised times mean for the special, before any other train is considered.
-import ./clock { Time }
-import ./railway { Stage }
+import ./clock { Period, Time }
+import ./railway { Call, Plan, Stage }
+import ./rules
+import ./timing
+
+pub table Event | words: Str {
+  arrive        | "arrive at"
+  depart        | "depart from"
+}
+
+pub data Promise { event: Event, place: Size, times: Period }
+
+// `nearest` is as close to it as the window, the limits and the earlier promises allow.
+pub data Impossible { promise: Promise, nearest: Time }
+
+// For example, "arrive at Eastleigh 14:30-15:00".
+pub fn Promise.describe(self, plan: Plan) -> Text {
+  until = if @times.latest > @times.earliest { "-{clock.text(@times.latest)}" } else { "" }
+  "{@event.words} {plan.line.places[@place].name} {clock.text(@times.earliest)}{until}"
+}
 
 // Puts each promise on the day that's nearest to a run that leaves as wanted and never waits.
 pub fn on_their_days(take route: List<Stage>, wanted: Time) -> List<Stage> {
@@ -17,4 +35,28 @@ pub fn on_their_days(take route: List<Stage>, wanted: Time) -> List<Stage> {
   }
 
   route
+}
+
+// Fails with the first promise that couldn't be kept even on an empty line.
+pub fn check(plan: Plan) {
+  claim if fails {
+    every calls: List<Call> { not rules.is_drivable(plan, calls) }
+  }
+
+  special = plan.special
+  window = Period { earliest: special.window.earliest, latest: special.window.latest }
+  var possible = window.moved(-special.route[0].stand())
+  for index, stage in special.route {
+    possible = narrow(possible.moved(stage.run), :arrive, stage.place, stage.arrive)
+    possible.latest += timing.longest_wait(special, index)
+    possible = narrow(possible.moved(stage.stand()), :depart, stage.place, stage.depart)
+  }
+}
+
+inline fn narrow(possible: Period, event: Event, place: Size, promised: Period?) -> Period {
+  times = promised else return possible
+  possible.intersection(times) else fail Impossible {
+    promise: Promise { event, place, times },
+    nearest: times.earliest.clamp(possible.earliest, possible.latest),
+  }
 }

@@ -1,7 +1,7 @@
 // What it means for a timing to be safe and drivable. Only claims use this, and it calls no code.
 part harms
 
-import ./clock { day }
+import ./clock { Period, day }
 import ./railway { Call, Line, Plan, Special, Stage }
 import ./timetable { TrainCall }
 import ./track { Stay }
@@ -193,8 +193,13 @@ pub spec fn wait_limit(special: Special, place: Int) -> Int {
   if special.own_limits.get(place) is some(some(own)) { own } else { special.max_wait }
 }
 
-// Whether these calls follow the route, at the line's running times, with every stop made in full.
-// They may only wait between the first place and the last.
+pub spec fn keeps(promise: Period?, time: Int) -> Bool {
+  promised = promise else return true
+  promised.earliest <= time <= promised.latest
+}
+
+// Whether these calls follow the route, at the line's running times, with every stop made in full
+// and every promise kept. They may only wait between the first place and the last.
 pub spec fn is_drivable(plan: Plan, calls: [Call]) -> Bool {
   special = plan.special
   route = special.route
@@ -208,6 +213,8 @@ pub spec fn is_drivable(plan: Plan, calls: [Call]) -> Bool {
       wait = wait_at(route[i], calls[i])
       is_end = i == 0 or i == calls.size - 1
       calls[i].place == route[i].place
+        and keeps(route[i].arrive, calls[i].arrive)
+        and keeps(route[i].depart, calls[i].depart)
         and 0 <= wait <= if is_end { 0 } else { wait_limit(special, calls[i].place) }
     }
 }
