@@ -3,7 +3,7 @@
 // A timing is a list of *shifts*. The shift at any point is the departure time plus all the waiting
 // so far, so it never goes down, and adding a stage's fixed offsets to it gives the real times.
 import ./bookings { Bookings }
-import ./clock { Minutes, day }
+import ./clock { Minutes, Period, day }
 import ./railway { Call, Plan, Special }
 import ./rules
 import ./spans { Booked }
@@ -18,13 +18,26 @@ pub data Leg {
   section: Booked?,  // the one that comes next
   depart: Int,       // the offset of the departure
   run: Length,       // how long that section is held
+
+  // The shifts on leaving that let the special keep the promises that it has left, if it has any.
+  due: Period? = none,
 } where stay > 0 and (section is none or run > 0)
 
 pub spec fn Leg.can_stand(self, arrival: Int, departure: Int) -> Bool {
   @place.is_free(@arrive + arrival, @arrive + departure + @stay)
 }
 
-pub spec fn Leg.can_leave(self, shift: Int) -> Bool {
+pub spec fn Leg.is_on_time(self, departure: Int) -> Bool { rules.keeps(@due, departure) }
+
+// Whether some wait that's allowed gets it away on time.
+pub spec fn Leg.can_be_on_time(self, arrival: Int) -> Bool {
+  due = @due else return true
+  due.earliest - @longest_wait <= arrival <= due.latest
+}
+
+pub spec fn Leg.can_leave(self, shift: Int) -> Bool { @is_on_time(shift) and @has_clear_run(shift) }
+
+pub spec fn Leg.has_clear_run(self, shift: Int) -> Bool {
   section = @section else return true
   section.is_free(@depart + shift, @depart + shift + @run)
 }
@@ -101,7 +114,33 @@ pub fn legs(plan: Plan, booked: Bookings) -> List<Leg> {
     })
   }
 
+  for index in reverse 0..found.size { found[index].due = when_due(plan.special, found, index) }
   found
+}
+
+// Works back from when the next leg is due.
+inline fn when_due(special: Special, all: [Leg], index: Size) -> Period? {
+  var due: Period? = none
+  if all.get(index + 1) is some(next) {
+    if next.due is some(later) {
+      earliest = max(later.earliest - next.longest_wait, special.window.earliest)
+      due = Period { earliest, latest: later.latest }
+    }
+
+    due = narrow(due, special.route[index + 1].arrive, next.arrive)
+  }
+
+  // With no wait at the first call, its arrival fixes its departure.
+  if index == 0 { due = narrow(due, special.route[0].arrive, all[0].arrive) }
+  narrow(due, special.route[index].depart, all[index].depart)
+}
+
+// Leaves just the shifts that keep a promise about the time at this offset.
+inline fn narrow(due: Period?, promise: Period?, offset: Int) -> Period? {
+  promised = (promise else return due).moved(-offset)
+  so_far = due else return promised
+  both = so_far.intersection(promised) else panic("an impossible promise wasn't refused")
+  both
 }
 
 // Whether the shifts and the calls describe the same timing.
@@ -132,7 +171,7 @@ pub proof fn place_matches(plan: Plan, leg: Leg, stage: Size, ours: Call) {
 
 proof fn section_matches(plan: Plan, leg: Leg, stage: Size, calls: [Call]) {
   require leg.is_for(plan, stage), rules.is_drivable(plan, calls)
-  claim leg.can_leave(calls[stage].depart - leg.depart)
+  claim leg.has_clear_run(calls[stage].depart - leg.depart)
     == every theirs: Stay { not rules.share_section(plan, calls, stage, theirs) }
 
   if leg.section is some(section) {

@@ -70,7 +70,7 @@ pub fn best_timings(special: Special, legs: [Leg]) -> List<Timing> {
 }
 
 // The latest shifts at which the special could leave a stage, and still be in the gaps that were
-// last found for it.
+// last found for it. A section's gap is cut short where a promise would be broken.
 data Limits { place: Time, section: Time }
 
 type Sweep {
@@ -119,16 +119,11 @@ simd fn Sweep.settle(edit self, legs: [Leg], latest: Time) -> Bool {
     leg = legs[stage]
     arrive = @shifts[stage]
 
-    // The timetable repeats, so if there's a way on from here, there's one within a day.
+    // The timetable repeats, so with no promise left, a way on from here is found within a day.
     if stage > furthest {
-      proof a_day_is_enough(
-        legs,
-        self,
-        from,
-        stage,
-        max(arrive, @shifts[stage + 1]) + day + leg.longest_wait,
-      )
-      (furthest, hopeless) = (stage, max(arrive, @shifts[stage + 1]) + day + leg.longest_wait)
+      furthest = stage
+      hopeless = leg.due?.latest else (max(arrive, @shifts[stage + 1]) + day + leg.longest_wait)
+      proof a_day_is_enough(legs, self, from, stage, hopeless)
     }
 
     gap_end = @limits[stage].section
@@ -168,7 +163,7 @@ inline fn Limits.move_on(
   var depart = ready
   while depart > @section {
     if depart > hopeless { return none }
-    match section_room(leg, depart) {
+    match room_to_leave(leg, depart) {
       :blocked(minutes) => depart += minutes
       :clear(minutes) => @section = depart + minutes
     }
@@ -186,7 +181,7 @@ inline fn Limits.move_on(
   (needed, depart)
 }
 
-inline fn section_room(leg: Leg, shift: Time) -> spans.Room {
+inline fn room_to_leave(leg: Leg, shift: Time) -> spans.Room {
   claim match result {
     :blocked(minutes) => minutes > 0
       and every later in shift..shift + minutes { not leg.can_leave(later) }
@@ -194,6 +189,20 @@ inline fn section_room(leg: Leg, shift: Time) -> spans.Room {
       and every later in shift..shift + minutes + 1 { leg.can_leave(later) }
   }
 
+  if leg.due is some(due) {
+    if shift < due.earliest { return :blocked(due.earliest - shift) }
+    if shift > due.latest { return :blocked(spans.endless) }
+  }
+
+  room = section_room(leg, shift)
+  if leg.due is some(due) and room is :clear(minutes) {
+    :clear(min(minutes, due.latest - shift))
+  } else {
+    room
+  }
+}
+
+inline fn section_room(leg: Leg, shift: Time) -> spans.Room {
   section = leg.section else return :clear(spans.endless)
   spans.room(section, leg.depart + shift, leg.run)
 }

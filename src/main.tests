@@ -99,7 +99,7 @@ test "a busy plan gets the plain version's answer" (_seed: u64) {
 test "a plan with the wedding's own terms gets the plain version's answer" (_seed: u64) {
   set_time_limit(120s)
   for bare in [samples.any_plan_text(), samples.any_busy_plan_text()] {
-    text = samples.with_any_terms(bare)
+    text = samples.with_any(:limits, bare)
     expect answer(text, 9) == plain_answer(text, 9)
   }
 }

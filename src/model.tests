@@ -43,7 +43,22 @@ fn judge(plan: Plan, chart: Map<Cell, List<Int>>, take calls: List<Call>, waitin
   Trial { departure: calls[0].depart, waiting, calls, blockers, overlap }
 }
 
-// Every departure in the window, with every pattern of waits.
+fn keeps_promises(plan: Plan, calls: [Call]) -> Bool {
+  for index, stage in plan.special.route {
+    call = calls[index]
+    if stage.arrive is some(span) and not (span.earliest <= call.arrive <= span.latest) {
+      return false
+    }
+
+    if stage.depart is some(span) and not (span.earliest <= call.depart <= span.latest) {
+      return false
+    }
+  }
+
+  true
+}
+
+// Every departure in the window, with every pattern of waits that keeps the promises.
 pub fn all_trials(plan: Plan) -> List<Trial> {
   var chart = Map<Cell, List<Int>>()
   for index, train in plan.trains {
@@ -72,5 +87,6 @@ pub fn all_trials(plan: Plan) -> List<Trial> {
     runs = longer
   }
 
+  runs.retain(((calls, _)) => keeps_promises(plan, calls))
   runs.map(((calls, waiting)) => judge(plan, chart, calls, waiting))
 }

@@ -3,11 +3,13 @@ import random
 import sim
 import ./advice
 import ./clock
+import ./fields
 import ./plain/plan_file as plain_plan_file
 import ./plain/timetable
 import ./plan_file
 import ./railway { Plan }
 import ./report
+import ./timing { Timing }
 
 // A line from A through B to C, with 10 minutes between them, and a special that's 100 metres long.
 // `middle` is what else B has, and a semicolon stands for a new line.
@@ -75,19 +77,58 @@ fn any_special(place_count: Int, around: Int) -> Text {
 
 // The same plan as the program keeps it, and as the model does, with a list of calls for each
 // train.
-pub fn any_plan(has_terms: Bool = false) -> (Plan, timetable.Plan) {
-  text = if has_terms { with_any_terms(any_plan_text()) } else { any_plan_text() }
+pub fn any_plan(terms: Terms = :bare) -> (Plan, timetable.Plan) {
+  text = with_any(terms, any_plan_text())
   (plan_file.read(text), plain_plan_file.read(text))
 }
 
-// Gives some places their own wait limits.
-pub fn with_any_terms(text: Str) -> Text {
+// What to add to a plan: some places' own wait limits, or those and promises that one timing keeps.
+pub type Terms = bare | limits | promises
+
+pub fn with_any(terms: Terms, text: Str) -> Text {
+  match terms {
+    :bare => text
+    :limits => with_any_limits(text)
+    :promises => with_promises(with_any_limits(text), time => {
+      slack = sim.one_of([1, 3, 12, 300])
+      "{clock.text(time - Sim.below(slack))}-{clock.text(time + Sim.below(slack))}"
+    })
+  }
+}
+
+fn with_any_limits(text: Str) -> Text {
   listed = plain_plan_file.read(text)
   var lines = text.lines().map(line => "{line}")
   for place in listed.line.places {
     name = if place.name.has(' ') { "\"{place.name}\"" } else { place.name }
     limit = sim.one_of([0, Sim.below(min(listed.special.max_wait + 4, clock.day))])
     if Sim.below(3) == 0 { lines.push("wait {limit} at {name}") }
+  }
+
+  lines.join("\n")
+}
+
+fn with_promises(text: Str, span_for: fn(Int) -> Text) -> Text {
+  listed = plain_plan_file.read(text)
+  special = listed.special
+  calls = Timing {
+    departure: special.window.earliest
+      + Sim.below(special.window.latest - special.window.earliest + 1),
+    waits: List.filled_by(
+      special.route.size,
+      stage => clock.Minutes(Sim.below(timing.longest_wait(special, stage) + 1)),
+    ),
+  }.calls(special)
+
+  var lines = List<Text>(), reached = -1
+  for line in text.lines() {
+    lines.push(line)
+    ["stop" | "water", name, _] = fields.split(line) else continue
+    if reached >= 0 and listed.line.places[calls[reached].place].name == name { continue }
+    reached += 1
+    while listed.line.places[calls[reached].place].name != name { reached += 1 }
+    if Sim.below(4) == 0 { lines.push("depart {span_for(calls[reached].depart)}") }
+    if Sim.below(4) == 0 { lines.push("arrive {span_for(calls[reached].arrive)}") }
   }
 
   lines.join("\n")

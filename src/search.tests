@@ -27,7 +27,7 @@ fn search(plan: Plan) -> List<Candidate> {
 }
 
 test "each departure gets the best of all its patterns" (_seed: u64) {
-  (plan, listed) = any_plan(has_terms: each(false, true))
+  (plan, listed) = any_plan(each(:bare, :limits))
   trials = model.all_trials(listed)
   candidates = search(plan)
   expect candidates.map(found => found.timing.departure)
@@ -43,8 +43,7 @@ test "each departure gets the best of all its patterns" (_seed: u64) {
 
 test "each departure of a busy plan gets the plain version's pattern" (_seed: u64) {
   set_time_limit(120s)
-  var text = samples.any_busy_plan_text()
-  if each(false, true) { text = samples.with_any_terms(text) }
+  text = samples.with_any(each(:bare, :limits), samples.any_busy_plan_text())
   listed = plain_plan_file.read(text)
   expect search(plan_file.read(text)).map(found => (found.timing, found.overlap))
     == plain_search.best_by_departure(listed, plain_bookings.of(listed))

@@ -1,6 +1,6 @@
 // One way to run the special: when it leaves, and where it waits.
 import ./clock { Minutes, Time }
-import ./railway { Call, Plan, Special }
+import ./railway { Call, Plan, Special, Stage }
 import ./rules
 
 // `waits` has the extra minutes at each stage of the route.
@@ -17,6 +17,20 @@ pub spec fn Timing.is_allowed(self, special: Special) -> Bool {
   special.window.earliest <= @departure <= special.window.latest
     and @waits.size == special.route.size
     and every stage, wait in @waits { wait <= longest_wait(special, stage) }
+    and keep_promises(special.route, @shifts())
+}
+
+// The minutes from the departure until the special leaves this stage, if it never waits.
+pub spec fn offset(route: [Stage], index: Int) -> Int {
+  if not (0 < index < route.size) { return 0 }
+  offset(route, index - 1) + route[index].run + route[index].stop + route[index].water
+}
+
+pub spec fn keep_promises(route: [Stage], shifts: [Int]) -> Bool {
+  shifts.size == route.size + 1 and every s, stage in route {
+    rules.keeps(stage.arrive, offset(route, s) - stage.stop - stage.water + shifts[s])
+      and rules.keeps(stage.depart, offset(route, s) + shifts[s + 1])
+  }
 }
 
 // Item s is the departure, plus all the waiting before stage s.
