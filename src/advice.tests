@@ -14,7 +14,7 @@ fn departures(offers: [Offer]) -> List<Text> {
 }
 
 test "a timing is offered if any works, and the first is the least disruptive" (_seed: u64) {
-  (plan, listed) = any_plan(each(:bare, :limits))
+  (plan, listed) = any_plan(each(samples.Terms.all))
   trials = model.all_trials(listed)
   workable = trials.filter(trial => trial.blockers.is_empty())
   loss = workable.map(trial => (trial.departure - plan.special.window.wanted).abs() + trial.waiting)
@@ -46,7 +46,7 @@ fn position(calls: [Call], half_minute: Int) -> Int? {
 
 // This knows nothing of margins or bookings. It drives the trains, and watches for a crash.
 test "an offered special never touches another train, except beside it in a loop" (_seed: u64) {
-  (plan, listed) = any_plan(each(:bare, :limits))
+  (plan, listed) = any_plan(each(samples.Terms.all))
   for offer in offers_for(plan) {
     for now in 2 * offer.calls[0].arrive..=2 * offer.calls[offer.calls.size - 1].depart {
       here = position(offer.calls, now) else panic("the special has vanished")

@@ -14,6 +14,8 @@ pub data Period { earliest: Time, latest: Time } where earliest <= latest
 
 pub spec fn Period.has(self, time: Int) -> Bool { @earliest <= time <= @latest }
 
+pub fn Period.size(self) -> Int { @latest - @earliest + 1 }
+
 pub fn Period.intersection(self, other: Period) -> Period? {
   (earliest, latest) = (max(@earliest, other.earliest), min(@latest, other.latest))
   if earliest <= latest { Period { earliest, latest } } else { none }

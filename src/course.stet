@@ -23,6 +23,17 @@ pub data Leg {
   due: Period? = none,
 } where stay > 0 and (section is none or run > 0)
 
+// The shifts on arrival that are worth searching. With no promise left, one day stands for all.
+pub inline fn Leg.arrivals(self) -> Period {
+  due = @due else return Period { earliest: 0, latest: day - 1 }
+  Period { earliest: due.earliest - @longest_wait, latest: due.latest }
+}
+
+// The shifts on leaving that those can lead to.
+pub inline fn Leg.departures(self) -> Period {
+  @due else Period { earliest: 0, latest: day - 1 + @longest_wait }
+}
+
 pub spec fn Leg.can_stand(self, arrival: Int, departure: Int) -> Bool {
   @place.is_free(@arrive + arrival, @arrive + departure + @stay)
 }

@@ -99,8 +99,10 @@ test "a busy plan gets the plain version's answer" (_seed: u64) {
 test "a plan with the wedding's own terms gets the plain version's answer" (_seed: u64) {
   set_time_limit(120s)
   for bare in [samples.any_plan_text(), samples.any_busy_plan_text()] {
-    text = samples.with_any(:limits, bare)
-    expect answer(text, 9) == plain_answer(text, 9)
+    limited = samples.with_any(:limits, bare)
+    for text in [limited, samples.with_any(:promises, bare), samples.with_rash_promises(limited)] {
+      expect answer(text, 9) == plain_answer(text, 9)
+    }
   }
 }
 
@@ -158,7 +160,7 @@ fn moved(text: Str, minutes: Int) -> Text {
 // This covers the reading and the printing, where the proofs stop. The graph is left out, since its
 // columns stay on the half hours.
 test "moving a plan round the clock only moves the times in its answer" (_seed: u64) {
-  text = samples.any_plan_text()
+  text = samples.with_any(each(:bare, :promises), samples.any_plan_text())
   minutes = sim.one_of([Sim.below(60) - 30, 690 + Sim.below(60)])
   expect answer(moved(text, minutes), 9).cut_text("Train graph").0
     == moved(answer(text, 9).cut_text("Train graph").0, minutes)

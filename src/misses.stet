@@ -165,7 +165,7 @@ type Groups { words: Size, sets: List<u64> = [], ranks: List<Rank> = [] }
 
 spec fn Groups.set(self, index: Int) -> [u64] { bit_sets.nth(@sets, @words, index) }
 
-// Adds the departure that's so many minutes into the window.
+// Adds the departure that's so many minutes after the earliest.
 inline fn Groups.add_departure(
   edit self,
   edit trail: Trail,
@@ -184,15 +184,14 @@ inline fn Groups.add_departure(
     }
   }
 
-  window = plan.special.window
-  departure = window.earliest + minute
+  departure = choices.earliest + minute
   trail.follow(plan, legs, choices, departure)
   if trail.blockers().all(word => word == 0) {
     panic("the search saw a conflict where there's none")
   }
 
   waiting = trail.waiting()
-  disruption = (departure - window.wanted).abs() + waiting
+  disruption = (departure - plan.special.window.wanted).abs() + waiting
   rank = (choices.overlaps[minute], disruption, waiting, departure)
   index = @add(trail.blockers(), rank)
   proof group_is_kept(plan, legs, choices, old self, self, index, trail.set(0), rank)

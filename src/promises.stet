@@ -44,8 +44,7 @@ pub fn check(plan: Plan) {
   }
 
   special = plan.special
-  window = Period { earliest: special.window.earliest, latest: special.window.latest }
-  var possible = window.moved(-special.route[0].stand())
+  var possible = special.window.period().moved(-special.route[0].stand())
   for index, stage in special.route {
     possible = narrow(possible.moved(stage.run), :arrive, stage.place, stage.arrive)
     possible.latest += timing.longest_wait(special, index)

@@ -35,6 +35,8 @@ pub fn Stage.stand(self) -> Int { @stop + @water }
 // When the special may leave its first place.
 pub data Window { earliest: Time, wanted: Minutes, latest: Time } where earliest <= wanted <= latest
 
+pub fn Window.period(self) -> Period { Period { earliest: @earliest, latest: @latest } }
+
 pub data Special {
   name: Text,
   length: Metres,

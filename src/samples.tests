@@ -96,6 +96,14 @@ pub fn with_any(terms: Terms, text: Str) -> Text {
   }
 }
 
+// These promises are often impossible, or nearly a day long.
+pub fn with_rash_promises(text: Str) -> Text {
+  with_promises(text, time => {
+    opens = time - 10 + Sim.below(sim.one_of([20, clock.day]))
+    "{clock.text(opens)}-{clock.text(opens + sim.one_of([0, 9, 1400, 1439]))}"
+  })
+}
+
 fn with_any_limits(text: Str) -> Text {
   listed = plain_plan_file.read(text)
   var lines = text.lines().map(line => "{line}")

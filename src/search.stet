@@ -1,10 +1,11 @@
 // Finds the pattern of waits with the least overlap, for every departure.
 //
 // There are too many patterns to try one by one. So the route is worked through from its end,
-// keeping the best way to go on from each stage at each minute of the day.
+// keeping the best way to go on from each stage at each minute of the day. A promise is for one day
+// only, so until the last has been kept, the same minute on another day is a different case.
 part proofs/search
 
-import ./clock { Minutes, Time, day }
+import ./clock { Minutes, Period, Time, day }
 import ./course { Leg }
 import ./overlaps as plain
 import ./railway { Special }
@@ -13,39 +14,54 @@ import ./spans { Booked }
 import ./timing { Timing }
 import ./track
 
-// Each table has a day's choices for each stage, from the last stage to the first.
-type Table = targets(List<u8>) | waits(List<u16>)
+// Each table has the choices for each stage, from the last stage to the first.
+type Table = targets(List<u8>) | waits(List<ByShift<u16>>)
 
-// Each departure gets the least overlap, and then the least waiting. If there's still a choice, it
-// runs on as far as it can before it waits.
+// A value for each of a leg's arrivals. They begin at `first`, or if that's none, repeat each day.
+data ByShift<T> { first: Time?, values: List<T> }
+
+inline fn position(first: Time?, shift: Time) -> Int {
+  if first is some(start) { shift - start } else { clock.time_of_day(shift) }
+}
+
+// Each departure that can keep the promises gets the least overlap, and then the least waiting. If
+// there's still a choice, it runs on as far as it can before it waits.
 pub type Choices {
-  pub readonly overlaps: List<Int>,  // for each minute of the window, and 0 if the timing works
+  pub readonly earliest: Time,       // the first of those departures
+  pub readonly overlaps: List<Int>,  // for each of them, and 0 if the timing works
   stages: Size,
   table: Table,
 }
 
 pub spec fn Choices.are_best(self, special: Special, legs: [Leg]) -> Bool {
-  window = special.window
+  first = legs.first() else return false
   @has_best_waits(legs)
-    and @overlaps.size == window.latest - window.earliest + 1
-    and every i, overlap in @overlaps {
-      overlap == plain.least(legs, 0, (window.earliest + i).floor_mod(day))
+    and are_departures(special, first, @earliest, @earliest + @overlaps.size - 1)
+    and every i, overlap in @overlaps { overlap == plain.least(legs, 0, @earliest + i) }
+}
+
+spec fn are_departures(special: Special, first: Leg, earliest: Int, latest: Int) -> Bool {
+  special.window.earliest <= earliest <= latest <= special.window.latest
+    and every time in special.window.earliest..special.window.latest + 1 {
+      (earliest <= time <= latest) == first.can_be_on_time(time)
     }
 }
 
 spec fn Choices.has_best_waits(self, legs: [Leg]) -> Bool {
-  @stages == legs.size and every stage in 0..legs.size, shift in 0..day {
-    plain.is_best_wait(legs, stage, shift, @wait_at(stage, shift))
+  @stages == legs.size and every stage in 0..legs.size, shift: Int {
+    if legs[stage].can_be_on_time(shift) {
+      plain.is_best_wait(legs, stage, shift, @wait_at(stage, shift))
+    }
   }
 }
 
-pub spec fn Choices.wait_at(self, stage: Int, shift: Minutes) -> Int {
+pub spec fn Choices.wait_at(self, stage: Int, shift: Int) -> Int {
   opaque
 
-  first = (@stages - 1 - stage) * day
+  (row, minute) = (@stages - 1 - stage, shift.floor_mod(day))
   match @table {
-    :targets(targets) => (targets.get(first + sheet.cell(shift)) else 0) - shift % sheet.rows
-    :waits(waits) => waits.get(first + shift) else 0
+    :targets(targets) => (targets.get(row * day + sheet.cell(minute)) else 0) - minute % sheet.rows
+    :waits(waits) => if waits.get(row) is some(chosen) { wait_in(chosen, shift) } else { 0 }
   }
 }
 
@@ -53,7 +69,7 @@ pub spec fn Choices.wait_at(self, stage: Int, shift: Minutes) -> Int {
 pub spec fn Choices.shift_at(self, departure: Int, stage: Int) -> Int {
   if stage <= 0 { return departure }
   before = @shift_at(departure, stage - 1)
-  before + @wait_at(stage - 1, before.floor_mod(day))
+  before + @wait_at(stage - 1, before)
 }
 
 pub fn best_by_departure(special: Special, legs: [Leg]) -> Choices {
@@ -63,33 +79,40 @@ pub fn best_by_departure(special: Special, legs: [Leg]) -> Choices {
   if not sheet.can_search(legs) { return search_in_full(special, legs) }
   var targets = List<u8>()
   overlaps = sheet.search(legs, special.window.earliest, special.window.latest, edit targets)
-  Choices { overlaps, stages: legs.size, table: :targets(targets) }
+  Choices {
+    earliest: special.window.earliest,
+    overlaps,
+    stages: legs.size,
+    table: :targets(targets),
+  }
 }
 
-// How long to wait at a stage, if the shift on arrival is this time of day.
-pub inline fn Choices.wait(self, stage: Size, shift: Minutes) -> Minutes {
+// How long to wait at a stage, given the shift on arrival and its time of day.
+pub inline fn Choices.wait(self, stage: Size, shift: Time, minute: Minutes) -> Minutes {
+  proved require minute == shift.floor_mod(day)
   claim result == @wait_at(stage, shift)
 
-  first = (@stages - 1 - stage) * day
+  row = @stages - 1 - stage
   match @table {
-    :targets(targets) => targets[first + sheet.cell(shift)] - shift % sheet.rows
-    :waits(waits) => waits[first + shift]
+    :targets(targets) => targets[row * day + sheet.cell(minute)] - minute % sheet.rows
+    :waits(waits) => waits[row].values[position(waits[row].first, shift)]
   }
 }
 
 pub fn Choices.timing(self, departure: Time) -> Timing {
   claim @leads_to(result) and result.departure == departure
 
-  var shift = clock.time_of_day(departure), waits = List<Minutes>()
+  var shift = departure, minute = clock.time_of_day(departure), waits = List<Minutes>()
   waits.reserve_exact(@stages)
   for stage in 0..@stages {
-    invariant waits.size == stage and shift == @shift_at(departure, stage).floor_mod(day)
+    invariant waits.size == stage and shift == @shift_at(departure, stage)
+    invariant minute == shift.floor_mod(day)
     invariant every s, wait in waits {
       @shift_at(departure, s + 1) == @shift_at(departure, s) + wait
     }
 
-    wait = @wait(stage, shift)
-    shift = clock.later(shift, wait)
+    wait = @wait(stage, shift, minute)
+    (shift, minute) = (shift + wait, clock.later(minute, wait))
     waits.push(wait)
   }
 
@@ -119,7 +142,8 @@ pub proof fn timing_has_its_overlap(
   plain.best_waits_overlap_least(legs, shifts, 0)
 }
 
-// The search for what doesn't fit on a sheet: waits of many hours, and holds of over a day.
+// The search for what doesn't fit on a sheet: promises, waits of many hours and holds of over a
+// day.
 fn search_in_full(special: Special, legs: [Leg]) -> Choices {
   proved require course.keeps_wait_limits(legs, special)
   claim result.are_best(special, legs)
@@ -129,106 +153,81 @@ fn search_in_full(special: Special, legs: [Leg]) -> Choices {
   longest = course.longest_wait(legs)
   weight = legs.size * longest + 1
 
-  var costs = List.filled(day, 0), waits = List<u16>()
+  var costs = ByShift { first: none, values: List.filled(day, 0) }, waits = List<ByShift<u16>>()
   for stage in reverse 0..legs.size {
-    invariant has_waits(waits, legs, stage)
-
-    // The waiting in a cost never adds up to a minute of overlap.
-    invariant has_costs(costs, legs, stage, weight, (legs.size - stage) * longest)
-
-    spec (later_costs, later_waits) = (costs, waits)
-    add_section_costs(legs[stage], weight, edit costs)
-    spec leaving = costs
-    costs = choose_waits(legs[stage], costs, weight, edit waits)
-    spec slack = (legs.size - stage - 1) * longest
-    proof stage_is_done(
-      legs,
-      stage,
-      weight,
-      slack,
-      later_costs,
-      leaving,
-      costs,
-      waits[later_waits.size..],
-    )
+    leaving = costs_of_leaving(legs[stage], costs, weight)
+    (arriving, chosen) = choose_waits(legs[stage], leaving, weight)
+    first = legs[stage].due.map(_ => legs[stage].arrivals().earliest)
+    costs = ByShift { first, values: arriving }
+    waits.push(ByShift { first, values: chosen })
   }
 
-  window = special.window
+  window = special.window.period()
+  departures =
+    window.intersection(legs[0].due else window) else panic("an impossible promise wasn't refused")
   overlaps = List.filled_by(
-    window.latest - window.earliest + 1,
-    i => costs[clock.time_of_day(window.earliest + i)].floor_div(weight),
+    departures.size(),
+    i => costs.values[position(costs.first, departures.earliest + i)].floor_div(weight),
   )
 
-  Choices { overlaps, stages: legs.size, table: :waits(waits) }
+  Choices { earliest: departures.earliest, overlaps, stages: legs.size, table: :waits(waits) }
 }
 
-fn add_section_costs(leg: Leg, weight: Int, edit costs: List<Int>) {
-  proved require costs.size == day
-  claim has_section(leg, weight, old costs, costs)
-
-  section = leg.section else return
-  booked = running_totals(section, leg.depart)
-  for shift in 0..day {
-    proof spans.minutes_add_up(section, leg.depart, shift, leg.run)
-    costs[shift] += (booked[shift + leg.run] - booked[shift]) * weight
-  }
-}
-
-// Returns the cost of arriving with each shift, given that of leaving, and adds the waits it chose.
-simd fn choose_waits(leg: Leg, leaving: [Int], weight: Int, edit waits: List<u16>) -> List<Int> {
-  proved require leaving.size == day
-  claim (old waits).is_prefix_of(waits)
-  claim are_cheapest(
-    leg,
-    leaving,
-    weight,
-    leg.longest_wait + 1,
-    result,
-    waits[old waits.size..],
-    0,
-    day,
+// Returns the cost of each of the leg's departures, given that of arriving at the next stage.
+fn costs_of_leaving(leg: Leg, later: ByShift<Int>, weight: Int) -> List<Int> {
+  departures = leg.departures()
+  var costs = List.filled_by(
+    departures.size(),
+    i => later.values[position(later.first, departures.earliest + i)],
   )
+  section = leg.section else return costs
+  booked = running_totals(section, leg.depart + departures.earliest, costs.size + leg.run)
+  for i in 0..costs.size { costs[i] += (booked[i + leg.run] - booked[i]) * weight }
 
-  booked = running_totals(leg.place, leg.arrive)
-  onward = List.filled_by(day + leg.longest_wait, shift => shift + leaving[shift % day])
-  var costs = List.filled(day, Int.max_value()), chosen = List.filled(day, u16(0))
+  costs
+}
+
+// Returns the cost of each of the leg's arrivals and the wait for it, given the costs of leaving.
+simd fn choose_waits(leg: Leg, leaving: [Int], weight: Int) -> (List<Int>, List<u16>) {
+  // Shifts are counted from the first arrival. It may leave from `opens` to `closes`.
+  arrivals = leg.arrivals()
+  count = arrivals.size()
+  opens = leg.departures().earliest - arrivals.earliest
+  closes = opens + leaving.size - 1
+  var costs = List.filled(count, Int.max_value()), chosen = List.filled(count, u16(0))
 
   // With this wait or more, the place is held all day, and so the overlap stops growing.
   all_day = (day - leg.stay).clamp(0, leg.longest_wait + 1)
+  booked = running_totals(leg.place, leg.arrive + arrivals.earliest, count + day)
   if all_day > 0 {
-    held = List.filled_by(day + all_day - 1, at => onward[at] + booked[at + leg.stay] * weight)
+    held = List.filled_by(count + all_day - 1, i => {
+      at = i.clamp(opens, closes)
+      at + leaving[at - opens] + booked[at + leg.stay] * weight
+    })
+
     for shift, best in least_of_each(held, all_day) {
-      invariant are_cheapest(leg, leaving, weight, all_day, costs, chosen, 0, shift)
-
-      prove every wait in 0..all_day {
-        cost_of(leg, leaving, weight, shift, wait)
-          == held[shift + wait] - booked[shift] * weight - shift
-      } by {
-        spans.minutes_add_up(leg.place, leg.arrive, shift, leg.stay + wait)
-      }
-
+      if shift + all_day <= opens { continue }
       costs[shift] = held[best] - booked[shift] * weight - shift
-      chosen[shift] = u16(best - shift)
+      chosen[shift] = u16(best.clamp(opens, closes) - shift)
     }
   }
 
   if all_day <= leg.longest_wait {
-    for shift, best in least_of_each(onward[all_day..], leg.longest_wait + 1 - all_day) {
-      proof spans.whole_days_are_alike(leg.place, leg.arrive, shift)
-      prove every wait in all_day..leg.longest_wait + 1 {
-        cost_of(leg, leaving, weight, shift, wait)
-          == onward[all_day..][shift + wait - all_day] + booked[day] * weight - shift
-      }
+    onward = List.filled_by(count + leg.longest_wait - all_day, i => {
+      at = (all_day + i).clamp(opens, closes)
+      at + leaving[at - opens]
+    })
 
-      cost = onward[all_day + best] + booked[day] * weight - shift
-      if all_day == 0 or cost < costs[shift] {
-        (costs[shift], chosen[shift]) = (cost, u16(all_day + best - shift))
+    for shift, best in least_of_each(onward, leg.longest_wait + 1 - all_day) {
+      if shift + all_day > closes { continue }
+      cost = onward[best] + booked[day] * weight - shift
+      if all_day == 0 or shift + all_day <= opens or cost < costs[shift] {
+        (costs[shift], chosen[shift]) = (cost, u16((all_day + best).clamp(opens, closes) - shift))
       }
     }
   }
 
-  waits.extend(chosen)
-  costs
+  (costs, chosen)
 }
 
 // Item i is the position of the first of the least values in values[i..i + width].
@@ -265,9 +264,9 @@ fn least_of_each(values: [Int], width: Size) -> List<Size> {
   found
 }
 
-// Item t is the minutes that are booked from `origin` until t minutes later, for up to two days.
-fn running_totals(booked: Booked, origin: Time) -> List<Int> {
-  claim result.size == 2 * day + 1
+// Item t is the minutes that are booked from `origin` until t minutes later.
+fn running_totals(booked: Booked, origin: Time, length: Int) -> List<Int> {
+  claim result.size == max(length, day) + 1
   claim every t, total in result { total == booked.minutes(origin, t) }
 
   all = booked.spans()
@@ -284,7 +283,7 @@ fn running_totals(booked: Booked, origin: Time) -> List<Int> {
 
   // What runs on past the end of the day is there at its start too.
   count = changes[..day].sum()
-  var totals = List.filled(2 * day + 1, 0)
+  var totals = List.filled(max(length, day) + 1, 0)
   proof spans.minutes_add_up(booked, origin, 0, 0)
   for minute in 0..day {
     invariant count == changes[..minute].sum() + changes[..day + minute].sum()
@@ -295,7 +294,7 @@ fn running_totals(booked: Booked, origin: Time) -> List<Int> {
     totals[minute + 1] = totals[minute] + count
   }
 
-  for minute in 1..day + 1 {
+  for minute in 1..totals.size - day {
     invariant every t in 0..day + minute { totals[t] == booked.minutes(origin, t) }
 
     proof spans.whole_days_are_alike(booked, origin, minute)

@@ -12,7 +12,7 @@ data Candidate { timing: Timing, overlap: Int }
 
 fn candidates_in(plan: Plan, choices: Choices) -> List<Candidate> {
   List.filled_by(choices.overlaps.size, i => {
-    chosen = choices.timing(plan.special.window.earliest + i)
+    chosen = choices.timing(choices.earliest + i)
     Candidate { timing: chosen, overlap: choices.overlaps[i] }
   })
 }
@@ -27,7 +27,7 @@ fn search(plan: Plan) -> List<Candidate> {
 }
 
 test "each departure gets the best of all its patterns" (_seed: u64) {
-  (plan, listed) = any_plan(each(:bare, :limits))
+  (plan, listed) = any_plan(each(samples.Terms.all))
   trials = model.all_trials(listed)
   candidates = search(plan)
   expect candidates.map(found => found.timing.departure)
@@ -43,7 +43,7 @@ test "each departure gets the best of all its patterns" (_seed: u64) {
 
 test "each departure of a busy plan gets the plain version's pattern" (_seed: u64) {
   set_time_limit(120s)
-  text = samples.with_any(each(:bare, :limits), samples.any_busy_plan_text())
+  text = samples.with_any(each(samples.Terms.all), samples.any_busy_plan_text())
   listed = plain_plan_file.read(text)
   expect search(plan_file.read(text)).map(found => (found.timing, found.overlap))
     == plain_search.best_by_departure(listed, plain_bookings.of(listed))
@@ -88,4 +88,20 @@ test "a stop of more than a day meets every train that calls there" {
   request = "leave 12:00 window 12:00; wait 0; stop A 0; stop B 1439; water B 1439; stop C 0"
   plan = three_places("train Dawn length 80; at B 05:00", middle: "", special: request)
   expect search(plan)[0].overlap == 3
+}
+
+test "a minute is told from the same one a day later, while a promise is still to be kept" {
+  set_time_limit(120s)
+  window = each("12:00-11:59", "12:01-12:00")
+  promise = each("depart 12:00-11:00", "arrive 20:00", "arrive 12:15-12:14; depart 18:00-23:00")
+  text = """
+    margin 3; place A siding; section 10; place B siding; section 10; place C siding
+    train Digger length 50; at B 12:05; at C 11:50; train Dawn length 50; at B 05:00-06:00
+    special Wedding length 100; leave 12:00 window {window}; wait 1439
+    stop A 0; stop B {each(0, 1430)}; stop C 0; {promise}; stop B 0
+    """.replace(";", "\n")
+  listed = plain_plan_file.read(text)
+  expect search(plan_file.read(text)).map(found => (found.timing, found.overlap))
+    == plain_search.best_by_departure(listed, plain_bookings.of(listed))
+      .map(found => (found.timing, found.overlap))
 }

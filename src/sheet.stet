@@ -28,10 +28,11 @@ pub inline fn cell(minute: Minutes) -> Minutes { minute % rows * columns + minut
 const unit = 256
 
 pub spec fn fits(leg: Leg) -> Bool {
-  rows + leg.longest_wait <= unit and leg.stay + leg.longest_wait <= day
+  leg.due is none and rows + leg.longest_wait <= unit and leg.stay + leg.longest_wait <= day
 }
 
-// Whether the waits and the overlaps fit in a key, and no place can be held for over a day.
+// Whether every day is alike, the waits and the overlaps fit in a key, and no place can be held for
+// over a day.
 pub simd fn can_search(legs: [Leg]) -> Bool {
   claim if result {
     every leg in legs { fits(leg) }
@@ -39,6 +40,7 @@ pub simd fn can_search(legs: [Leg]) -> Bool {
 
   var all_booked = 0, busiest = 0
   for leg in legs {
+    if leg.due is not none { return false }
     if rows + leg.longest_wait > unit or leg.stay + leg.longest_wait > day { return false }
     for booked in [leg.place, leg.section else leg.place] {
       minutes = spans.overlap(booked, 0, day)

@@ -76,7 +76,7 @@ inline fn change_shifts(edit shifts: [Time], choices: Choices, departure: Time) 
 
     shifts[changed] = shift
     if changed < shifts.size - 1 {
-      wait = choices.wait(changed, minute)
+      wait = choices.wait(changed, shift, minute)
       (shift, minute) = (shift + wait, clock.later(minute, wait))
     }
 

@@ -5,14 +5,14 @@ part of misses
 spec fn rank_at(plan: Plan, legs: [Leg], choices: Choices, minute: Int) -> (Int, Int, Int, Int) {
   opaque
 
-  departure = plan.special.window.earliest + minute
+  departure = choices.earliest + minute
   waiting = choices.shift_at(departure, legs.size) - departure
   overlap = choices.overlaps.get(minute) else 0
   (overlap, rules.rank(plan.special, departure, waiting).0, waiting, departure)
 }
 
 spec fn is_a_miss(plan: Plan, legs: [Leg], choices: Choices, rank: Rank) -> Bool {
-  minute = rank.3 - plan.special.window.earliest
+  minute = rank.3 - choices.earliest
   0 <= minute < choices.overlaps.size and rank == rank_at(plan, legs, choices, minute)
 }
 
@@ -36,7 +36,7 @@ spec fn is_covered(plan: Plan, legs: [Leg], choices: Choices, ranks: [Rank], min
 
   any rank in ranks {
     rank <= rank_at(plan, legs, choices, minute)
-      and have_same_trains(plan, legs, choices, rank.3, plan.special.window.earliest + minute)
+      and have_same_trains(plan, legs, choices, rank.3, choices.earliest + minute)
   }
 }
 
@@ -84,7 +84,7 @@ proof fn group_is_kept(
   require is_a_miss(plan, legs, choices, rank), blockers.size == was.words
   require is_set_for(plan, legs, choices, blockers, rank.3)
   claim now.is_true(plan, legs, choices)
-  claim is_covered(plan, legs, choices, now.ranks, rank.3 - plan.special.window.earliest)
+  claim is_covered(plan, legs, choices, now.ranks, rank.3 - choices.earliest)
   claim every at in 0..choices.overlaps.size {
     if is_covered(plan, legs, choices, was.ranks, at) {
       is_covered(plan, legs, choices, now.ranks, at)
@@ -164,7 +164,7 @@ proof fn ranks_make_misses(
     }
   } by {
     overlaps.best_waits_overlap_least(legs, other.shifts(), 0)
-    minute = other.departure - plan.special.window.earliest
+    minute = other.departure - choices.earliest
     prove rank_at(plan, legs, choices, minute).0 == choices.overlaps[minute]
   }
 
@@ -197,7 +197,7 @@ proof fn none_is_left_out(
     }
   } by {
     search.timing_has_its_overlap(choices, plan.special, legs, other)
-    minute = other.departure - plan.special.window.earliest
+    minute = other.departure - choices.earliest
     prove rank_at(plan, legs, choices, minute).0 == overlaps.total(legs, other.shifts(), 0)
     prove every i, rank in ranks {
       if have_same_trains(plan, legs, choices, rank.3, other.departure) {

@@ -153,6 +153,14 @@ spec fn has_costs(costs: [Int], legs: [Leg], stage: Int, weight: Int, slack: Int
   }
 }
 
+spec fn wait_in(chosen: ByShift<u16>, shift: Int) -> Int {
+  chosen.values.get(position_of(chosen.first, shift)) else 0
+}
+
+spec fn position_of(first: Time?, shift: Int) -> Int {
+  if first is some(start) { shift - start } else { shift.floor_mod(day) }
+}
+
 spec fn has_waits(waits: [u16], legs: [Leg], first: Int) -> Bool {
   waits.size == (legs.size - first) * day and every stage in first..legs.size, shift in 0..day {
     plain.is_best_wait(legs, stage, shift, waits[(legs.size - 1 - stage) * day + shift])

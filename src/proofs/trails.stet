@@ -46,7 +46,7 @@ spec fn Trail.is_new(self, plan: Plan) -> Bool {
 
 spec fn are_chosen(shifts: [Int], choices: Choices) -> Bool {
   every s in 1..shifts.size {
-    shifts[s] == shifts[s - 1] + choices.wait_at(s - 1, shifts[s - 1].floor_mod(day))
+    shifts[s] == shifts[s - 1] + choices.wait_at(s - 1, shifts[s - 1])
   }
 }
 
