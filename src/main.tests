@@ -269,7 +269,9 @@ const to_coombe = """
   """
 
 // A semicolon stands for a new line.
-fn run_plan(text: Str) -> CommandResult { run_command("-n 1", input: text.replace(";", "\n")) }
+fn run_plan(text: Str, count: Int = 1) -> CommandResult {
+  run_command("-n {count}", input: text.replace(";", "\n"))
+}
 
 fn refusal(message: Str) -> CommandResult {
   CommandResult { exit_code: 2, stderr: "special: {message}\n" }
@@ -456,5 +458,275 @@ test "stops in a row are one call, which takes one arrival" with scenarios {
   calls = "stop Birch 5; arrive 14:10-14:20; water Birch 4; arrive 14:15-14:25; stop Coombe 0"
   with_tool(() => {
     expect run_plan(goods_line + calls) == refusal("line 17: 'arrive' has already been given")
+  })
+}
+
+const valley_line = """
+  margin 3; place Ashwell loop 180 siding; section 8 8; place Birch; section 6 5
+  place Coombe loop 140; section 10 9; place Dray loop 90 siding; section 7 7
+  place Eastleigh loop 160;
+  """
+
+const valley_trains = """
+  train Noon length 130; at Ashwell 12:15-12:30; at Birch 12:37-12:38; at Coombe 12:44-12:50
+  at Dray 12:59; at Eastleigh 13:06-13:25; at Dray 13:32; at Coombe 13:41-13:50
+  at Birch 13:55-13:56; at Ashwell 14:03-14:15
+  train Railcar length 40; at Ashwell 13:20-13:30; at Birch 13:36-13:37; at Coombe 13:42-13:45
+  at Dray 13:53-13:54; at Eastleigh 14:00-14:12; at Dray 14:18-14:19; at Coombe 14:27-14:29
+  at Birch 14:34-14:35; at Ashwell 14:41-14:50
+  train Teatime length 130; at Ashwell 14:35-14:50; at Birch 14:57-14:58; at Coombe 15:04-15:10
+  at Dray 15:19; at Eastleigh 15:26-15:45; at Dray 15:52; at Coombe 16:01-16:10
+  at Birch 16:15-16:16; at Ashwell 16:23-16:35
+  train Ballast length 150; at Dray 23:30-23:50; at Coombe 00:05; at Birch 00:13; at Ashwell 00:25;
+  """
+
+test "a wait moves to a place that allows it" with scenarios {
+  request = """
+    special Wedding length 110; leave 14:00 window 13:00-15:30; wait 20; wait 0 at Dray
+    wait 0 at Birch; stop Ashwell 10; water Coombe 6; stop Eastleigh 15; stop Ashwell 5;
+    """
+  stdout = """
+    Wedding, against 4 regular trains with a margin of 3 minutes.
+    Tried 151 departures (13:00-15:30), with waits of up to 20 minutes at each place, but 0 at Birch, 0 at Dray.
+
+    1. Leave at 14:12, 12 minutes late, with 25 minutes of waiting.
+                  arr    dep
+       Ashwell    14:02  14:12  stop 10, meets Noon
+       Birch      pass   14:20
+       Coombe     14:26  14:37  water 6, wait 5, meets Railcar
+       Dray       pass   14:47
+       Eastleigh  14:54  15:29  stop 15, wait 20, meets Teatime
+       Dray       pass   15:36
+       Coombe     pass   15:45
+       Birch      pass   15:50
+       Ashwell    15:58  16:03  stop 5
+
+    2. Leave at 15:05, 65 minutes late, with 8 minutes of waiting.
+                  arr    dep
+       Ashwell    14:55  15:05  stop 10
+       Birch      pass   15:13
+       Coombe     15:19  15:25  water 6
+       Dray       pass   15:35
+       Eastleigh  15:42  15:57  stop 15, meets Teatime
+       Dray       pass   16:04
+       Coombe     16:13  16:21  wait 8
+       Birch      pass   16:26
+       Ashwell    16:34  16:39  stop 5, meets Teatime
+
+    Train graph for timing 1
+               14:00          14:30          15:00          15:30          16:00
+    Ashwell    |++++++A-------|-CCC++++++----|--------------|-------------###---------CCCC
+               A      #       |   B      C   |              |            # |         C
+               A       #      |   B       C  |              |           #  |         C
+               |        #     |  B        C  |              |          #   |        C
+    Birch      |.........#....|.B..........CC|..............|.........#....|......CC......
+               |          #   |B             C              |        #     |     C
+               |           #  B              |C             |       #      |     C
+    Coombe     |------------++####-----------|-CCCC---------|------#-------CCCCCC---------
+               |           B  |   #          |     C        |     #       C|
+               |          B   |    #         |      C       |    #       C |
+               |          B   |     #        |      C       |    #       C |
+               |         B    |      #       |       C      |   #       C  |
+    Dray       |--------B-----|-------#------|--------C-----|--#-------C---|--------------
+               |       B      |        #     |         C    |##      CC    |
+               |      B       |         ##   |          CC  #       C      |
+    Eastleigh  BBBBBBB--------|-----------################++CCCCCCCC-------|--------------
+
+    #  Wedding
+    A  Noon
+    B  Railcar
+    C  Teatime
+    +  two trains at a loop. Places with a loop are ruled with dashes.
+
+    """
+
+  with_tool(() => {
+    expect run_plan(valley_line + valley_trains + request, count: 2)
+      == CommandResult { exit_code: 0, stdout }
+  })
+}
+
+test "the special stands longer to keep a promise, where it may" with scenarios {
+  request = """
+    special Wedding length 110; leave 14:00 window 13:00-15:30; wait 20; wait 75 at Eastleigh
+    wait 0 at Dray; wait 0 at Birch; stop Ashwell 10; water Coombe 6; stop Eastleigh 15
+    depart 15:50-16:15; arrive 14:30-15:00; stop Ashwell 5; arrive 16:00-16:34;
+    """
+  stdout = """
+    Wedding, against 4 regular trains with a margin of 3 minutes.
+    Tried 151 departures (13:00-15:30), with waits of up to 20 minutes at each place, but 0 at Birch, 0 at Dray, 75 at Eastleigh.
+    Must arrive at Eastleigh 14:30-15:00.
+    Must depart from Eastleigh 15:50-16:15.
+    Must arrive at Ashwell 16:00-16:34.
+
+    1. Leave at 14:12, 12 minutes late, with 61 minutes of waiting.
+                  arr    dep
+       Ashwell    14:02  14:12  stop 10, meets Noon
+       Birch      pass   14:20
+       Coombe     14:26  14:32  water 6, meets Railcar
+       Dray       pass   14:42
+       Eastleigh  14:49  15:57  stop 15, wait 53, meets Teatime
+       Dray       pass   16:04
+       Coombe     16:13  16:21  wait 8
+       Birch      pass   16:26
+       Ashwell    16:34  16:39  stop 5, meets Teatime
+
+    Train graph for timing 1
+               14:00          14:30          15:00          15:30          16:00
+    Ashwell    |++++++A-------|-CCC++++++----|--------------|--------------|----------CCCC
+               A      #       |   B      C   |              |              |         C
+               A       #      |   B       C  |              |              |         C
+               |        #     |  B        C  |              |              |        C    #
+    Birch      |.........#....|.B..........CC|..............|..............|......CC....#.
+               |          #   |B             C              |              |     C     #
+               |           #  B              |C             |              |     C    #
+    Coombe     |------------++##-------------|-CCCC---------|--------------CCCCCC#####----
+               |           B  | #            |     C        |             C|    #
+               |          B   |  #           |      C       |            C |   #
+               |          B   |   #          |      C       |            C |   #
+               |         B    |    #         |       C      |           C  |  #
+    Dray       |--------B-----|-----#--------|--------C-----|----------C---|-#------------
+               |       B      |      #       |         C    |        CC    ##
+               |      B       |       #      |          CC  |       C     #|
+    Eastleigh  BBBBBBB--------|--------###################++++++++++######-|--------------
+
+               16:30
+    Ashwell    CC+##----------
+               |#
+               #
+               |
+    Birch      |..............
+               |
+               |
+    Coombe     |--------------
+               |
+               |
+               |
+               |
+    Dray       |--------------
+               |
+               |
+    Eastleigh  |--------------
+
+    #  Wedding
+    A  Noon
+    B  Railcar
+    C  Teatime
+    +  two trains at a loop. Places with a loop are ruled with dashes.
+
+    """
+
+  with_tool(() => {
+    expect run_plan(valley_line + valley_trains + request, count: 3)
+      == CommandResult { exit_code: 0, stdout }
+  })
+}
+
+test "a miss keeps the promises" with scenarios {
+  request = """
+    special Wedding length 110; leave 14:00 window 13:00-15:30; wait 20; stop Ashwell 10
+    water Coombe 6; stop Eastleigh 15; stop Ashwell 5; arrive 15:30-15:55;
+    """
+  stdout = """
+    Wedding, against 4 regular trains with a margin of 3 minutes.
+    Tried 151 departures (13:00-15:30), with waits of up to 20 minutes at each place.
+    Must arrive at Ashwell 15:30-15:55.
+
+    No timing works. These are the nearest misses, and none of them is safe to run.
+
+    1. Leave at 14:12, 12 minutes late, wait 11 at Dray. It overlaps by 3 minutes, and is blocked by:
+       Teatime, at Dray 15:19 (special 15:11-15:22): a train of 130 m won't fit the 90 m loop
+
+    2. Leave at 14:13, 13 minutes late, wait 10 at Dray. It overlaps by 4 minutes, and is blocked by:
+       Railcar, Coombe to Birch 14:29-14:34 (special 14:21-14:27)
+       Teatime, at Dray 15:19 (special 15:12-15:22): a train of 130 m won't fit the 90 m loop
+
+    """
+
+  with_tool(() => {
+    expect run_plan(valley_line + valley_trains + request, count: 2)
+      == CommandResult { exit_code: 1, stdout }
+  })
+}
+
+test "promises and limits hold across midnight" with scenarios {
+  request = """
+    train Ballast length 140; at Dray 23:30-23:50; at Coombe 00:05; at Birch 00:13
+    at Ashwell 00:25
+    special Wedding length 90; leave 23:50 window 23:20-00:40; wait 20; wait 40 at Coombe
+    wait 30 at Ashwell; stop Ashwell 10; stop Coombe 15; arrive 23:50-00:10; stop Ashwell 5
+    arrive 00:45;
+    """
+  stdout = """
+    Wedding, against 1 regular train with a margin of 3 minutes.
+    Tried 81 departures (23:20-00:40), with waits of up to 20 minutes at each place, but 30 at Ashwell, 40 at Coombe.
+    Must arrive at Coombe 23:50-00:10.
+    Must arrive at Ashwell 00:45.
+
+    1. Leave at 23:48, 2 minutes early, with 15 minutes of waiting.
+                arr    dep
+       Ashwell  23:38  23:48  stop 10
+       Birch    pass   23:56
+       Coombe   00:02  00:17  stop 15, meets Ballast
+       Birch    00:22  00:37  wait 15
+       Ashwell  00:45  00:50  stop 5
+
+    Train graph for timing 1
+               23:30          00:00          00:30
+    Ashwell    |---######-----|-----------A--|------####----
+               |         #    |         AA   |     #
+               |          #   |        A     |    #
+               |           #  |      AA      |   #
+    Birch      |............#.|.....A....########...........
+               |             #|   AA    #    |
+               |              #  A     #     |
+    Coombe     |--------------|#+######------|--------------
+               |              AA             |
+               |             A|              |
+               |           AA |              |
+               |          A   |              |
+    Dray       AAAAAAAAAAA----|--------------|--------------
+               |              |              |
+               |              |              |
+    Eastleigh  |--------------|--------------|--------------
+
+    #  Wedding
+    A  Ballast
+    +  two trains at a loop. Places with a loop are ruled with dashes.
+
+    """
+
+  with_tool(() => {
+    expect run_plan(valley_line + request, count: 3) == CommandResult { exit_code: 0, stdout }
+  })
+}
+
+test "the special isn't offered a path that's a day late" with scenarios {
+  request = "stop Coombe 0; arrive 14:15-14:25"
+  stdout = """
+    Wedding, against 1 regular train with a margin of 2 minutes.
+    Tried 11 departures (14:00-14:10), with waits of up to 1,439 minutes at each place.
+    Must arrive at Coombe 14:15-14:25.
+
+    No timing works. These are the nearest misses, and none of them is safe to run.
+
+    1. Leave at 14:05, 5 minutes late. It overlaps by 3 minutes, and is blocked by:
+       Goods, Birch to Ashwell 13:55-14:06 (special 14:05-14:15)
+
+    """
+
+  with_tool(() => {
+    expect run_plan(goods_line + request, count: 3) == CommandResult { exit_code: 1, stdout }
+  })
+}
+
+test "a promise that needs a longer wait than is allowed is refused" with scenarios {
+  request = """
+    special Wedding length 110; leave 14:00 window 13:00-15:30; wait 20; stop Ashwell 10
+    water Coombe 6; stop Eastleigh 15; arrive 14:30-15:00; depart 15:50-16:15; stop Ashwell 5;
+    """
+  with_tool(() => {
+    expect run_plan(valley_line + valley_trains + request)
+      == impossible("depart from Eastleigh 15:50-16:15", "latest is 15:35")
   })
 }

@@ -20,6 +20,22 @@ pub fn Promise.describe(self, plan: Plan) -> Text {
   "{@event.words} {plan.line.places[@place].name} {clock.text(@times.earliest)}{until}"
 }
 
+// Lists them in route order, with each call's arrival first.
+pub fn of(route: [Stage]) -> List<Promise> {
+  var all = List<Promise>()
+  for stage in route {
+    if stage.arrive is some(times) {
+      all.push(Promise { event: :arrive, place: stage.place, times })
+    }
+
+    if stage.depart is some(times) {
+      all.push(Promise { event: :depart, place: stage.place, times })
+    }
+  }
+
+  all
+}
+
 // Puts each promise on the day that's nearest to a run that leaves as wanted and never waits.
 pub fn on_their_days(take route: List<Stage>, wanted: Time) -> List<Stage> {
   claim result.size == route.size and every i, stage in result {

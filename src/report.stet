@@ -5,6 +5,7 @@ import ./conflicts { Conflict }
 import ./graph
 import ./misses { Miss }
 import ./page { Page }
+import ./promises
 import ./railway { Call, Plan }
 import ./rules
 import ./timing { Timing }
@@ -99,6 +100,7 @@ fn add_heading(edit out: Page, plan: Plan) {
   }
 
   out.add(".\n")
+  for promise in promises.of(plan.special.route) { out.add("Must {promise.describe(plan)}.\n") }
 }
 
 fn add_departure(edit out: Page, plan: Plan, chosen: Timing) {

@@ -10,6 +10,14 @@ import ../timing { Timing }
 
 pub fn text(plan: Plan, given: Advice) -> Text {
   var out = heading(plan)
+  for stage in plan.special.route {
+    for (words, promise) in [("arrive at", stage.arrive), ("depart from", stage.depart)] {
+      span = promise else continue
+      range = times(Stay { from: span.earliest, to: span.latest })
+      out.add("Must {words} {plan.line.places[stage.place].name} {range}.\n")
+    }
+  }
+
   match given {
     :offers(offers) => {
       for index, offer in offers { out.add("\n{index + 1}. {describe_offer(plan, offer)}") }
