@@ -2,6 +2,8 @@
 //
 // A timing is a list of *shifts*. The shift at any point is the departure time plus all the waiting
 // so far, so it never goes down, and adding a stage's fixed offsets to it gives the real times.
+part proofs/course
+
 import ./bookings { Bookings }
 import ./clock { Minutes, Period, day }
 import ./railway { Call, Plan, Special }
@@ -65,7 +67,9 @@ pub spec fn works(legs: [Leg], shifts: [Int]) -> Bool {
 }
 
 pub spec fn are_legs_of(plan: Plan, legs: [Leg]) -> Bool {
-  legs.size == plan.special.route.size and begin_route(plan, legs)
+  legs.size == plan.special.route.size
+    and begin_route(plan, legs)
+    and keep_terms(legs, plan.special)
 }
 
 spec fn begin_route(plan: Plan, legs: [Leg]) -> Bool {
@@ -90,8 +94,11 @@ spec fn Leg.is_for(self, plan: Plan, index: Size) -> Bool {
     }
 }
 
-pub spec fn keeps_wait_limits(legs: [Leg], special: Special) -> Bool {
+// Whether the legs have the special's wait limits and promises.
+pub spec fn keep_terms(legs: [Leg], special: Special) -> Bool {
   legs.size == special.route.size
+    and have_promises(legs, special)
+    and has_promises_first(legs)
     and every s, leg in legs { leg.longest_wait == timing.longest_wait(special, s) }
 }
 
@@ -103,7 +110,7 @@ pub inline fn longest_wait(legs: [Leg]) -> Minutes {
 
 pub fn legs(plan: Plan, booked: Bookings) -> List<Leg> {
   proved require booked.are_for(plan)
-  claim are_legs_of(plan, result) and keeps_wait_limits(result, plan.special)
+  claim are_legs_of(plan, result) and keep_terms(result, plan.special)
 
   route = plan.special.route
   var found = List<Leg>(), now = -route[0].stand()
@@ -125,12 +132,29 @@ pub fn legs(plan: Plan, booked: Bookings) -> List<Leg> {
     })
   }
 
-  for index in reverse 0..found.size { found[index].due = when_due(plan.special, found, index) }
+  prove every s in 0..found.size { found[s].depart == timing.offset(route, s) }
+  add_promises(plan.special, edit found)
   found
+}
+
+fn add_promises(special: Special, edit all: [Leg]) {
+  proved require all.size == special.route.size
+  claim every s, leg in all { identical(leg, Leg { ..(old all)[s], due: leg.due }) }
+  claim every s, leg in all { is_due(special, all, s, leg.due) }
+
+  for index in reverse 0..all.size {
+    invariant every s, leg in all { identical(leg, Leg { ..(old all)[s], due: leg.due }) }
+    invariant every s in index..all.size { is_due(special, all, s, all[s].due) }
+
+    all[index].due = when_due(special, all, index)
+  }
 }
 
 // Works back from when the next leg is due.
 inline fn when_due(special: Special, all: [Leg], index: Size) -> Period? {
+  proved require index < all.size and all.size == special.route.size
+  claim is_due(special, all, index, result)
+
   var due: Period? = none
   if all.get(index + 1) is some(next) {
     if next.due is some(later) {
@@ -166,6 +190,7 @@ pub proof fn bookings_match_the_rules(plan: Plan, legs: [Leg], shifts: [Int], ca
   require are_legs_of(plan, legs), rules.is_drivable(plan, calls), agree(legs, shifts, calls)
   claim works(legs, shifts) == rules.is_safe(plan, calls)
 
+  being_on_time_keeps_promises(plan.special, legs, shifts)
   prove every s in 0..legs.size {
     legs[s].allows(shifts[s], shifts[s + 1])
       == every theirs: Stay { not rules.clash(plan, calls, s, theirs) }

@@ -34,7 +34,7 @@ pub spec fn has_the_best(found: [Timing], special: Special, legs: [Leg], latest:
 // Returns the least disruptive timing through each series of gaps between the trains, in order of
 // departure. One that slips between the same trains as a better one is no real choice.
 pub fn best_timings(special: Special, legs: [Leg]) -> List<Timing> {
-  proved require course.keeps_wait_limits(legs, special)
+  proved require course.keep_terms(legs, special)
   claim every chosen in result {
     chosen.is_allowed(special) and course.works(legs, chosen.shifts())
   }
@@ -94,6 +94,7 @@ fn Sweep.new(legs: [Leg], earliest: Time) -> Sweep {
 // Raises the shifts to the earliest timing that works, or returns false if that leaves too late.
 simd fn Sweep.settle(edit self, legs: [Leg], latest: Time) -> Bool {
   proved require legs.size > 0 and @knows_its_gaps(legs) and is_earliest(@shifts, legs, @shifts[0])
+  proved require course.has_promises_first(legs)
   spec from = old @shifts[0]
   claim @fits(legs) and @shifts[0] >= old @shifts[0]
   claim if result {

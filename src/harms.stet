@@ -87,6 +87,23 @@ pub proof fn never_strand_the_special(plan: Plan, ours: [Call]) {
   claim plan.sidings[ours[0].place] and plan.sidings[ours[ours.size - 1].place]
 }
 
+// The guests never find the special gone, or still to come, between a call's two promised times.
+pub proof fn never_miss_the_ceremony(plan: Plan, ours: [Call], stage: Size, minute: Int) {
+  require is_drivable(plan, ours), stage < ours.size
+  require plan.special.route[stage].arrive is some(arrival) and arrival.latest <= minute
+  require plan.special.route[stage].depart is some(departure) and minute <= departure.earliest
+  claim ours[stage].arrive <= minute <= ours[stage].depart
+}
+
+// Nor are they held at a place for longer than its own limit, whatever the general one is.
+pub proof fn never_overstay(plan: Plan, ours: [Call], stage: Size, limit: Int) {
+  require is_drivable(plan, ours), stage < ours.size
+  require plan.special.own_limits.get(ours[stage].place) is some(some(own)) and own == limit
+
+  spec here = plan.special.route[stage]
+  claim ours[stage].depart - ours[stage].arrive <= here.stop + here.water + limit
+}
+
 spec fn is_beside(plan: Plan, ours: Call, theirs: TrainCall, minute: Int) -> Bool {
   plan.timetable.calls.has(theirs)
     and theirs.place == ours.place

@@ -62,6 +62,12 @@ pub fn check(plan: Plan) {
   special = plan.special
   var possible = special.window.period().moved(-special.route[0].stand())
   for index, stage in special.route {
+    invariant every calls: List<Call> {
+      if rules.is_drivable(plan, calls) {
+        possible.has(if index == 0 { calls[0].arrive } else { calls[index - 1].depart })
+      }
+    }
+
     possible = narrow(possible.moved(stage.run), :arrive, stage.place, stage.arrive)
     possible.latest += timing.longest_wait(special, index)
     possible = narrow(possible.moved(stage.stand()), :depart, stage.place, stage.depart)

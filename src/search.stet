@@ -6,7 +6,7 @@
 part proofs/search
 
 import ./clock { Minutes, Period, Time, day }
-import ./course { Leg }
+import ./course { Leg, Shift }
 import ./overlaps as plain
 import ./railway { Special }
 import ./sheet
@@ -48,9 +48,9 @@ spec fn are_departures(special: Special, first: Leg, earliest: Int, latest: Int)
 }
 
 spec fn Choices.has_best_waits(self, legs: [Leg]) -> Bool {
-  @stages == legs.size and every stage in 0..legs.size, shift: Int {
-    if legs[stage].can_be_on_time(shift) {
-      plain.is_best_wait(legs, stage, shift, @wait_at(stage, shift))
+  @stages == legs.size and every stage in 0..legs.size, shift: Shift {
+    if legs[stage].can_be_on_time(shift.minutes) {
+      plain.is_best_wait(legs, stage, shift.minutes, @wait_at(stage, shift.minutes))
     }
   }
 }
@@ -73,18 +73,21 @@ pub spec fn Choices.shift_at(self, departure: Int, stage: Int) -> Int {
 }
 
 pub fn best_by_departure(special: Special, legs: [Leg]) -> Choices {
-  proved require course.keeps_wait_limits(legs, special)
+  proved require course.keep_terms(legs, special)
   claim result.are_best(special, legs)
 
   if not sheet.can_search(legs) { return search_in_full(special, legs) }
   var targets = List<u8>()
   overlaps = sheet.search(legs, special.window.earliest, special.window.latest, edit targets)
-  Choices {
+  choices = Choices {
     earliest: special.window.earliest,
     overlaps,
     stages: legs.size,
     table: :targets(targets),
   }
+
+  proof sheet_serves_each_day(choices, legs)
+  choices
 }
 
 // How long to wait at a stage, given the shift on arrival and its time of day.
@@ -132,11 +135,18 @@ pub proof fn timing_has_its_overlap(
   chosen: Timing,
 ) {
   require choices.are_best(special, legs), choices.leads_to(chosen)
+  require course.keep_terms(legs, special)
+  require 0 <= chosen.departure - choices.earliest < choices.overlaps.size
   claim plain.are_allowed(legs, chosen.shifts())
-  claim plain.total(legs, chosen.shifts(), 0)
-    == plain.least(legs, 0, chosen.departure.floor_mod(day))
+  claim plain.total(legs, chosen.shifts(), 0) == plain.least(legs, 0, chosen.departure)
 
   shifts = chosen.shifts()
+  prove every s in 0..legs.size {
+    plain.is_best_wait(legs, s, shifts[s], shifts[s + 1] - shifts[s])
+  } by {
+    stays_on_time(choices, special, legs, chosen.departure, s)
+    prove shifts[s + 1] == shifts[s] + choices.wait_at(s, shifts[s])
+  }
 
   prove plain.are_best(legs, shifts)
   plain.best_waits_overlap_least(legs, shifts, 0)
@@ -145,7 +155,7 @@ pub proof fn timing_has_its_overlap(
 // The search for what doesn't fit on a sheet: promises, waits of many hours and holds of over a
 // day.
 fn search_in_full(special: Special, legs: [Leg]) -> Choices {
-  proved require course.keeps_wait_limits(legs, special)
+  proved require course.keep_terms(legs, special)
   claim result.are_best(special, legs)
 
   // A cost is the minutes of waiting, plus this for each minute of overlap. That's more than all
@@ -155,11 +165,19 @@ fn search_in_full(special: Special, legs: [Leg]) -> Choices {
 
   var costs = ByShift { first: none, values: List.filled(day, 0) }, waits = List<ByShift<u16>>()
   for stage in reverse 0..legs.size {
+    invariant has_waits(waits, legs, stage)
+
+    // The waiting in a cost never adds up to a minute of overlap.
+    invariant has_costs(costs, legs, stage, weight, (legs.size - stage) * longest)
+
+    spec later = costs
     leaving = costs_of_leaving(legs[stage], costs, weight)
     (arriving, chosen) = choose_waits(legs[stage], leaving, weight)
     first = legs[stage].due.map(_ => legs[stage].arrivals().earliest)
     costs = ByShift { first, values: arriving }
     waits.push(ByShift { first, values: chosen })
+    spec (slack, added) = ((legs.size - stage - 1) * longest, waits[waits.size - 1])
+    proof stage_is_done(special, legs, stage, weight, slack, later, leaving, costs, added)
   }
 
   window = special.window.period()
@@ -175,6 +193,8 @@ fn search_in_full(special: Special, legs: [Leg]) -> Choices {
 
 // Returns the cost of each of the leg's departures, given that of arriving at the next stage.
 fn costs_of_leaving(leg: Leg, later: ByShift<Int>, weight: Int) -> List<Int> {
+  claim are_costs_of_leaving(leg, weight, later, result)
+
   departures = leg.departures()
   var costs = List.filled_by(
     departures.size(),
@@ -182,14 +202,30 @@ fn costs_of_leaving(leg: Leg, later: ByShift<Int>, weight: Int) -> List<Int> {
   )
   section = leg.section else return costs
   booked = running_totals(section, leg.depart + departures.earliest, costs.size + leg.run)
-  for i in 0..costs.size { costs[i] += (booked[i + leg.run] - booked[i]) * weight }
+  for i in 0..costs.size {
+    proof spans.minutes_add_up(section, leg.depart + departures.earliest, i, leg.run)
+    costs[i] += (booked[i + leg.run] - booked[i]) * weight
+  }
 
   costs
 }
 
 // Returns the cost of each of the leg's arrivals and the wait for it, given the costs of leaving.
 simd fn choose_waits(leg: Leg, leaving: [Int], weight: Int) -> (List<Int>, List<u16>) {
-  // Shifts are counted from the first arrival. It may leave from `opens` to `closes`.
+  proved require leaving.size == leg.departures().size()
+  claim are_cheapest(
+    leg,
+    leaving,
+    weight,
+    leg.longest_wait + 1,
+    result.0,
+    result.1,
+    0,
+    result.0.size,
+  )
+
+  // Shifts are counted from the first arrival. It may leave from `opens` to `closes`, and a shift
+  // outside those stands for the nearer of them, so that every range of waits is equally long.
   arrivals = leg.arrivals()
   count = arrivals.size()
   opens = leg.departures().earliest - arrivals.earliest
@@ -198,7 +234,8 @@ simd fn choose_waits(leg: Leg, leaving: [Int], weight: Int) -> (List<Int>, List<
 
   // With this wait or more, the place is held all day, and so the overlap stops growing.
   all_day = (day - leg.stay).clamp(0, leg.longest_wait + 1)
-  booked = running_totals(leg.place, leg.arrive + arrivals.earliest, count + day)
+  origin = leg.arrive + arrivals.earliest
+  booked = running_totals(leg.place, origin, count + day)
   if all_day > 0 {
     held = List.filled_by(count + all_day - 1, i => {
       at = i.clamp(opens, closes)
@@ -206,7 +243,28 @@ simd fn choose_waits(leg: Leg, leaving: [Int], weight: Int) -> (List<Int>, List<
     })
 
     for shift, best in least_of_each(held, all_day) {
+      invariant are_cheapest(leg, leaving, weight, all_day, costs, chosen, 0, shift)
+
       if shift + all_day <= opens { continue }
+      prove every wait in 0..all_day {
+        if opens <= shift + wait <= closes {
+          cost_of(leg, leaving, weight, arrivals.earliest + shift, wait)
+            == held[shift + wait] - booked[shift] * weight - shift
+        }
+      } by {
+        spans.minutes_add_up(leg.place, origin, shift, leg.stay + wait)
+      }
+
+      prove held[best] == held[best.clamp(opens, closes)]
+      prove is_cheapest(
+        leg,
+        leaving,
+        weight,
+        all_day,
+        arrivals.earliest + shift,
+        held[best] - booked[shift] * weight - shift,
+        best.clamp(opens, closes) - shift,
+      )
       costs[shift] = held[best] - booked[shift] * weight - shift
       chosen[shift] = u16(best.clamp(opens, closes) - shift)
     }
@@ -219,7 +277,19 @@ simd fn choose_waits(leg: Leg, leaving: [Int], weight: Int) -> (List<Int>, List<
     })
 
     for shift, best in least_of_each(onward, leg.longest_wait + 1 - all_day) {
+      invariant are_cheapest(leg, leaving, weight, leg.longest_wait + 1, costs, chosen, 0, shift)
+      invariant are_cheapest(leg, leaving, weight, all_day, costs, chosen, shift, count)
+
       if shift + all_day > closes { continue }
+      proof spans.whole_days_are_alike(leg.place, origin, shift)
+      prove every wait in all_day..leg.longest_wait + 1 {
+        if opens <= shift + wait <= closes {
+          cost_of(leg, leaving, weight, arrivals.earliest + shift, wait)
+            == onward[shift + wait - all_day] + booked[day] * weight - shift
+        }
+      }
+
+      prove onward[best] == onward[(all_day + best).clamp(opens, closes) - all_day]
       cost = onward[best] + booked[day] * weight - shift
       if all_day == 0 or shift + all_day <= opens or cost < costs[shift] {
         (costs[shift], chosen[shift]) = (cost, u16((all_day + best).clamp(opens, closes) - shift))

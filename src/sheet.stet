@@ -122,6 +122,7 @@ inline fn Sheet.add_stage(
   edit targets: [u8],
 ) {
   proved require stage < legs.size and fits(legs[stage]) and @has_least(legs, stage + 1, unshifted)
+  proved require course.has_no_promise_from(legs, stage)
   claim @has_least(legs, stage, unshifted) and are_best_targets(targets, legs, stage)
 
   leg = legs[stage]

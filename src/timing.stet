@@ -85,6 +85,10 @@ pub proof fn allowed_timings_are_drivable(plan: Plan, chosen: Timing, calls: [Ca
   claim rules.is_drivable(plan, calls)
   claim rules.rank_of(plan.special, calls)
     == rules.rank(plan.special, chosen.departure, chosen.waits.sum())
+
+  prove every s in 0..calls.size {
+    calls[s].depart == offset(plan.special.route, s) + chosen.shifts()[s + 1]
+  }
 }
 
 pub fn Timing.waiting(self) -> Int { @waits.sum() }

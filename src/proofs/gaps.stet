@@ -78,21 +78,30 @@ proof fn nothing_works(
 
 proof fn a_day_is_enough(legs: [Leg], sweep: Sweep, from: Int, stage: Size, hopeless: Int) {
   require stage < legs.size, sweep.knows_its_gaps(legs), sweep.is_in_gaps(legs, stage)
-  require from <= sweep.shifts[0], sweep.shifts[stage] + day + legs[stage].longest_wait <= hopeless
+  require from <= sweep.shifts[0], course.has_promises_first(legs)
+  require match legs[stage].due {
+    some(due) => due.latest <= hopeless
+    none => sweep.shifts[stage] + day + legs[stage].longest_wait <= hopeless
+  }
+
   claim is_in_reach(legs, from, stage, hopeless)
 
   prove every path: Path {
     if path.works_from(legs, from) { is_in_reach(legs, from, stage, hopeless) }
   } by {
-    paths_join(legs, sweep.shifts, path, from, stage, hopeless)
+    if path.shifts[stage + 1] > hopeless {
+      course.no_promise_follows(legs, stage)
+      paths_join(legs, sweep.shifts, path, from, stage, hopeless)
+    }
   }
 }
 
-// A path that works can be moved by whole days, until it reaches this stage within a day after our
-// shifts do. Up to there, the later of the two works as well.
+// A path that works can be moved back by whole days, until it reaches this stage within a day after
+// our shifts do. Up to there, the later of the two works as well.
 proof fn paths_join(legs: [Leg], ours: [Int], path: Path, from: Int, stage: Size, hopeless: Int) {
   require stage < legs.size, ours.size == legs.size + 1, course.works(legs, path.shifts)
   require every s in 0..stage { legs[s].allows(ours[s], ours[s + 1]) }
+  require course.has_no_promise_from(legs, stage), ours[stage] <= path.shifts[stage]
   require from <= ours[0], ours[stage] + day + legs[stage].longest_wait <= hopeless
   claim is_in_reach(legs, from, stage, hopeless)
 
@@ -111,7 +120,8 @@ proof fn paths_join(legs: [Leg], ours: [Int], path: Path, from: Int, stage: Size
 
 proof fn any_day_will_do(leg: Leg, arrive: Int, depart: Int, days: Int) {
   require leg.allows(arrive, depart)
-  claim leg.allows(arrive - days * day, depart - days * day)
+  claim leg.can_stand(arrive - days * day, depart - days * day)
+  claim leg.has_clear_run(depart - days * day)
 
   is_free_each_day(leg.place, leg.arrive + arrive, leg.arrive + depart + leg.stay, days)
   if leg.section is some(section) {
@@ -139,7 +149,7 @@ proof fn later_departure_works(
   chosen: Timing,
   last: Int,
 ) {
-  require course.keeps_wait_limits(legs, special)
+  require course.keep_terms(legs, special)
   require sweep.knows_its_gaps(legs),
     sweep.is_in_gaps(legs, legs.size),
     is_held_back(chosen, sweep.shifts)
@@ -148,4 +158,6 @@ proof fn later_departure_works(
   claim course.works(legs, chosen.shifts()) and chosen.is_allowed(special)
 
   prove every s in 0..legs.size { legs[s].allows(chosen.shifts()[s], chosen.shifts()[s + 1]) }
+
+  course.being_on_time_keeps_promises(special, legs, chosen.shifts())
 }

@@ -1,7 +1,7 @@
 // Why the misses that are shown are the nearest for their trains.
 part of misses
 
-// The rank of the timing that's chosen for this minute of the window.
+// The rank of the timing that's chosen for so many minutes after the earliest departure.
 spec fn rank_at(plan: Plan, legs: [Leg], choices: Choices, minute: Int) -> (Int, Int, Int, Int) {
   opaque
 
@@ -163,6 +163,7 @@ proof fn ranks_make_misses(
       found[0].overlap <= overlaps.total(legs, other.shifts(), 0)
     }
   } by {
+    waits_are_allowed(plan, legs, other)
     overlaps.best_waits_overlap_least(legs, other.shifts(), 0)
     minute = other.departure - choices.earliest
     prove rank_at(plan, legs, choices, minute).0 == choices.overlaps[minute]
@@ -196,6 +197,7 @@ proof fn none_is_left_out(
       adds_nothing(plan, legs, found, count, other)
     }
   } by {
+    waits_are_allowed(plan, legs, other)
     search.timing_has_its_overlap(choices, plan.special, legs, other)
     minute = other.departure - choices.earliest
     prove rank_at(plan, legs, choices, minute).0 == overlaps.total(legs, other.shifts(), 0)
@@ -213,8 +215,13 @@ proof fn waits_are_allowed(plan: Plan, legs: [Leg], chosen: Timing) {
   require course.are_legs_of(plan, legs)
   require plan.special.window.earliest <= chosen.departure <= plan.special.window.latest
   claim chosen.is_allowed(plan.special) == overlaps.are_allowed(legs, chosen.shifts())
+  claim if chosen.is_allowed(plan.special) { legs[0].can_be_on_time(chosen.departure) }
 
   prove every s, leg in legs { leg.longest_wait == timing.longest_wait(plan.special, s) }
+
+  if chosen.is_allowed(plan.special) or overlaps.are_allowed(legs, chosen.shifts()) {
+    course.being_on_time_keeps_promises(plan.special, legs, chosen.shifts())
+  }
 }
 
 proof fn trains_differ(plan: Plan, legs: [Leg], choices: Choices, one: Timing, other: Timing) {

@@ -1,4 +1,4 @@
-// Why the search for long waits finds the least overlap.
+// Why the search for promises and long waits finds the least overlap.
 part of search
 
 // Whether the changes before each minute add up to the spans that reach it, over two days.
@@ -103,10 +103,11 @@ spec fn are_least_in_turn(
 spec fn cost_of(leg: Leg, leaving: [Int], weight: Int, shift: Int, wait: Int) -> Int {
   opaque
 
-  plain.at_place(leg, shift, wait) * weight + wait + (leaving.get((shift + wait) % day) else 0)
+  onward = leaving.get(shift + wait - leg.departures().earliest) else 0
+  plain.at_place(leg, shift, wait) * weight + wait + onward
 }
 
-// Whether this wait costs the least of those that are shorter than `limit`.
+// Whether this wait costs the least of those that leave on time and are shorter than `limit`.
 spec fn is_cheapest(
   leg: Leg,
   leaving: [Int],
@@ -117,10 +118,19 @@ spec fn is_cheapest(
   wait: Int,
 ) -> Bool {
   0 <= wait < limit
+    and leg.is_on_time(shift + wait)
     and cost == cost_of(leg, leaving, weight, shift, wait)
-    and every other in 0..limit { cost <= cost_of(leg, leaving, weight, shift, other) }
+    and every other in 0..limit {
+      if leg.is_on_time(shift + other) { cost <= cost_of(leg, leaving, weight, shift, other) }
+    }
 }
 
+spec fn first_arrival(leg: Leg) -> Int {
+  due = leg.due else return 0
+  due.earliest - leg.longest_wait
+}
+
+// Whether these arrivals have their cheapest waits, but for any that need `limit` minutes or more.
 spec fn are_cheapest(
   leg: Leg,
   leaving: [Int],
@@ -131,14 +141,33 @@ spec fn are_cheapest(
   from: Int,
   until: Int,
 ) -> Bool {
-  costs.size == day and waits.size == day and every shift in max(from, 0)..min(until, day) {
-    is_cheapest(leg, leaving, weight, limit, shift, costs[shift], waits[shift])
-  }
+  first = first_arrival(leg)
+  costs.size == (leg.due?.latest else (day - 1)) - first + 1
+    and waits.size == costs.size
+    and every i in max(from, 0)..min(until, costs.size) {
+      if max(leg.departures().earliest - (first + i), 0) < limit {
+        is_cheapest(leg, leaving, weight, limit, first + i, costs[i], waits[i])
+      }
+    }
 }
 
-spec fn has_section(leg: Leg, weight: Int, was: [Int], now: [Int]) -> Bool {
-  was.size == day and now.size == day and every shift in 0..day {
-    now[shift] == was[shift] + plain.on_section(leg, shift) * weight
+spec fn position_of(first: Time?, shift: Int) -> Int {
+  if first is some(start) { shift - start } else { shift.floor_mod(day) }
+}
+
+spec fn cost_in(costs: ByShift<Int>, shift: Int) -> Int {
+  costs.values.get(position_of(costs.first, shift)) else 0
+}
+
+spec fn wait_in(waits: ByShift<u16>, shift: Int) -> Int {
+  waits.values.get(position_of(waits.first, shift)) else 0
+}
+
+spec fn are_costs_of_leaving(leg: Leg, weight: Int, later: ByShift<Int>, leaving: [Int]) -> Bool {
+  departures = leg.departures()
+  leaving.size == departures.latest - departures.earliest + 1 and every i, cost in leaving {
+    shift = departures.earliest + i
+    cost == cost_in(later, shift) + plain.on_section(leg, shift) * weight
   }
 }
 
@@ -147,66 +176,168 @@ spec fn is_cost(cost: Int, overlap: Int, weight: Int, slack: Int) -> Bool {
   0 <= cost - overlap * weight <= slack
 }
 
-spec fn has_costs(costs: [Int], legs: [Leg], stage: Int, weight: Int, slack: Int) -> Bool {
-  costs.size == day and every shift in 0..day {
-    is_cost(costs[shift], plain.least(legs, stage, shift), weight, slack)
+spec fn has_costs(costs: ByShift<Int>, legs: [Leg], stage: Int, weight: Int, slack: Int) -> Bool {
+  0 <= stage and every shift: Shift {
+    if stage >= legs.size or legs[stage].can_be_on_time(shift.minutes) {
+      is_cost(cost_in(costs, shift.minutes), plain.least(legs, stage, shift.minutes), weight, slack)
+    }
   }
 }
 
-spec fn wait_in(chosen: ByShift<u16>, shift: Int) -> Int {
-  chosen.values.get(position_of(chosen.first, shift)) else 0
-}
-
-spec fn position_of(first: Time?, shift: Int) -> Int {
-  if first is some(start) { shift - start } else { shift.floor_mod(day) }
-}
-
-spec fn has_waits(waits: [u16], legs: [Leg], first: Int) -> Bool {
-  waits.size == (legs.size - first) * day and every stage in first..legs.size, shift in 0..day {
-    plain.is_best_wait(legs, stage, shift, waits[(legs.size - 1 - stage) * day + shift])
+spec fn has_waits(waits: [ByShift<u16>], legs: [Leg], first: Int) -> Bool {
+  0 <= first and waits.size == legs.size - first and every stage in first..legs.size {
+    are_best_waits(waits[legs.size - 1 - stage], legs, stage)
   }
 }
 
-spec fn are_best_waits(waits: [u16], legs: [Leg], stage: Int) -> Bool {
-  waits.size == day
-    and every shift in 0..day { plain.is_best_wait(legs, stage, shift, waits[shift]) }
+spec fn are_best_waits(waits: ByShift<u16>, legs: [Leg], stage: Int) -> Bool {
+  0 <= stage < legs.size and every shift: Shift {
+    if legs[stage].can_be_on_time(shift.minutes) {
+      plain.is_best_wait(legs, stage, shift.minutes, wait_in(waits, shift.minutes))
+    }
+  }
 }
 
 proof fn stage_is_done(
+  special: Special,
   legs: [Leg],
   stage: Size,
   weight: Int,
   slack: Int,
-  later: [Int],
+  later: ByShift<Int>,
   leaving: [Int],
-  costs: [Int],
-  waits: [u16],
+  costs: ByShift<Int>,
+  waits: ByShift<u16>,
 ) {
-  require stage < legs.size
+  require stage < legs.size, course.keep_terms(legs, special)
 
   spec leg = legs[stage]
 
   require slack + leg.longest_wait < weight, has_costs(later, legs, stage + 1, weight, slack)
-  require has_section(leg, weight, later, leaving)
-  require are_cheapest(leg, leaving, weight, leg.longest_wait + 1, costs, waits, 0, day)
+  require are_costs_of_leaving(leg, weight, later, leaving)
+  require are_cheapest(
+    leg,
+    leaving,
+    weight,
+    leg.longest_wait + 1,
+    costs.values,
+    waits.values,
+    0,
+    costs.values.size,
+  )
+  require waits.first == costs.first, (costs.first is none) == (leg.due is none)
+  require (costs.first else 0) == first_arrival(leg)
 
   claim has_costs(costs, legs, stage, weight, slack + leg.longest_wait)
     and are_best_waits(waits, legs, stage)
 
   most = slack + leg.longest_wait
-  prove every shift in 0..day {
-    plain.is_best_wait(legs, stage, shift, waits[shift])
-      and is_cost(costs[shift], plain.least(legs, stage, shift), weight, most)
+  prove every shift: Shift {
+    if leg.can_be_on_time(shift.minutes) {
+      plain.is_best_wait(legs, stage, shift.minutes, wait_in(waits, shift.minutes))
+        and is_cost(
+          cost_in(costs, shift.minutes),
+          plain.least(legs, stage, shift.minutes),
+          weight,
+          most,
+        )
+    }
   } by {
-    prove every wait in 0..leg.longest_wait + 1 {
+    at = position_of(costs.first, shift.minutes)
+    (searched, cost, wait) = (first_arrival(leg) + at, costs.values[at], waits.values[at])
+    cheapest_is_best(special, legs, stage, weight, slack, later, leaving, searched, cost, wait)
+    if leg.due is none {
+      course.no_promise_follows(legs, stage)
+      plain.each_day_is_alike(legs, stage, shift.minutes, searched)
+    }
+  }
+}
+
+proof fn cheapest_is_best(
+  special: Special,
+  legs: [Leg],
+  stage: Size,
+  weight: Int,
+  slack: Int,
+  later: ByShift<Int>,
+  leaving: [Int],
+  shift: Int,
+  cost: Int,
+  wait: Int,
+) {
+  require stage < legs.size, course.keep_terms(legs, special)
+
+  spec leg = legs[stage]
+  spec most = slack + leg.longest_wait
+
+  require most < weight, has_costs(later, legs, stage + 1, weight, slack)
+  require are_costs_of_leaving(leg, weight, later, leaving)
+  require is_cheapest(leg, leaving, weight, leg.longest_wait + 1, shift, cost, wait)
+  require leg.due is not none or 0 <= shift < day
+
+  claim plain.is_best_wait(legs, stage, shift, wait)
+  claim is_cost(cost, plain.least(legs, stage, shift), weight, most)
+
+  prove every other in 0..leg.longest_wait + 1 {
+    if leg.is_on_time(shift + other) {
       is_cost(
-        cost_of(leg, leaving, weight, shift, wait),
-        plain.after_wait(legs, stage, shift, wait),
+        cost_of(leg, leaving, weight, shift, other),
+        plain.after_wait(legs, stage, shift, other),
         weight,
         most,
       )
     }
+  } by {
+    course.next_can_be_on_time(special, legs, stage, shift + other)
+    prove leaving[shift + other - leg.departures().earliest]
+      == cost_in(later, shift + other) + plain.on_section(leg, shift + other) * weight
+    prove is_cost(
+      cost_in(later, shift + other),
+      plain.least(legs, stage + 1, shift + other),
+      weight,
+      slack,
+    )
+  }
 
-    plain.unbeaten_wait_is_best(legs, stage, shift, waits[shift])
+  plain.unbeaten_wait_is_best(legs, stage, shift, wait)
+}
+
+proof fn sheet_serves_each_day(choices: Choices, legs: [Leg]) {
+  require course.has_no_promise_from(legs, 0), choices.stages == legs.size
+  require choices.table is :targets(targets) and sheet.has_best_waits(targets, legs, 0)
+  claim choices.has_best_waits(legs)
+  claim every shift: Int {
+    plain.least(legs, 0, shift) == plain.least(legs, 0, shift.floor_mod(day))
+  } by {
+    plain.each_day_is_alike(legs, 0, shift, shift.floor_mod(day))
+  }
+
+  prove every stage in 0..legs.size, shift: Shift {
+    plain.is_best_wait(legs, stage, shift.minutes, choices.wait_at(stage, shift.minutes))
+  } by {
+    prove plain.is_best_wait(
+      legs,
+      stage,
+      shift.minutes.floor_mod(day),
+      choices.wait_at(stage, shift.minutes),
+    )
+    plain.each_day_is_alike(legs, stage, shift.minutes, shift.minutes.floor_mod(day))
+  }
+}
+
+proof fn stays_on_time(
+  choices: Choices,
+  special: Special,
+  legs: [Leg],
+  departure: Int,
+  stage: Size,
+) {
+  require course.keep_terms(legs, special), choices.has_best_waits(legs)
+  require stage < legs.size, legs[0].can_be_on_time(departure)
+  claim legs[stage].can_be_on_time(choices.shift_at(departure, stage))
+
+  if stage > 0 {
+    stays_on_time(choices, special, legs, departure, stage - 1)
+    course.next_can_be_on_time(special, legs, stage - 1, choices.shift_at(departure, stage))
   }
 }

@@ -202,7 +202,7 @@ proof fn leaving_is_ready(
 
   spec leg = legs[stage]
 
-  require fits(leg), was.has_least(legs, stage + 1, later)
+  require fits(leg), course.has_no_promise_from(legs, stage), was.has_least(legs, stage + 1, later)
   require with_place.has_gained(was, leg.place, leg.arrive + leg.stay, unit),
     has_section(leg, with_place, now)
   require unshifted == later + overlaps.at_place(leg, 0, 0) + overlaps.on_section(leg, 0)
@@ -215,6 +215,8 @@ proof fn leaving_is_ready(
   } by {
     spans.totals_give_minutes(leg.place, leg.arrive, leg.stay, shift, wait)
     if shift + wait >= day {
+      overlaps.each_day_is_alike(legs, stage + 1, shift + wait, shift + wait - day)
+      overlaps.bookings_repeat(leg, shift, shift - day, wait)
       spans.whole_days_are_alike(leg.place, leg.arrive + leg.stay, shift + wait - day)
       prove now.value(shift + wait) == now.value(shift + wait - day) + now.rise()
     }
