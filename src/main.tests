@@ -442,6 +442,9 @@ test "a day late won't do, though the special could wait that long" with scenari
   with_tool(() => {
     expect run_plan(goods_line + "stop Birch 0; depart 14:05; stop Coombe 0")
       == impossible("depart from Birch 14:05", "earliest is 14:10")
+    expect run_plan(goods_line + "stop Birch 0; depart 02:11; stop Coombe 0")
+      == impossible("depart from Birch 02:11", "earliest is 14:10")
+    expect run_plan(goods_line + "stop Birch 0; depart 02:10; stop Coombe 0").exit_code == 0
   })
 }
 

@@ -82,7 +82,7 @@ pub fn any_plan(terms: Terms = :bare) -> (Plan, timetable.Plan) {
   (plan_file.read(text), plain_plan_file.read(text))
 }
 
-// What to add to a plan: some places' own wait limits, or those and promises that one timing keeps.
+// What to add to a plan: some places' own wait limits, or those and promises of one timing's times.
 pub type Terms = bare | limits | promises
 
 pub fn with_any(terms: Terms, text: Str) -> Text {

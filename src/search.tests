@@ -44,7 +44,14 @@ test "each departure gets the best of all its patterns" (_seed: u64) {
 test "each departure of a busy plan gets the plain version's pattern" (_seed: u64) {
   set_time_limit(120s)
   text = samples.with_any(each(samples.Terms.all), samples.any_busy_plan_text())
-  listed = plain_plan_file.read(text)
+
+  // A time that's over half a day from the wanted run is taken for another day's.
+  listed = plain_plan_file.read(text) catch refusal {
+    expect refusal.message.contains("even with no other trains")
+    expect (samples.report_on(plan_file.read(text)) catch e { e.message }) == refusal.message
+    return
+  }
+
   expect search(plan_file.read(text)).map(found => (found.timing, found.overlap))
     == plain_search.best_by_departure(listed, plain_bookings.of(listed))
       .map(found => (found.timing, found.overlap))
