@@ -142,12 +142,7 @@ fn add_promises(special: Special, edit all: [Leg]) {
   claim every s, leg in all { identical(leg, Leg { ..(old all)[s], due: leg.due }) }
   claim every s, leg in all { is_due(special, all, s, leg.due) }
 
-  for index in reverse 0..all.size {
-    invariant every s, leg in all { identical(leg, Leg { ..(old all)[s], due: leg.due }) }
-    invariant every s in index..all.size { is_due(special, all, s, all[s].due) }
-
-    all[index].due = when_due(special, all, index)
-  }
+  for index in reverse 0..all.size { all[index].due = when_due(special, all, index) }
 }
 
 // Works back from when the next leg is due.
@@ -213,7 +208,6 @@ proof fn section_matches(plan: Plan, leg: Leg, stage: Size, calls: [Call]) {
   if leg.section is some(section) {
     (leave, reach) = (calls[stage], calls[stage + 1])
     prove reach.arrive - leave.depart == plan.special.route[stage + 1].run
-    prove rules.is_between(min(leave.place, reach.place), leave.place, reach.place)
     spans.a_day_is_enough(section, leave.depart, reach.arrive + plan.margin - leave.depart)
   }
 }

@@ -146,7 +146,6 @@ pub proof fn each_day_is_alike(legs: [Leg], stage: Int, shift: Int, other: Int) 
       after_wait(legs, stage, shift, wait) == after_wait(legs, stage, other, wait)
     } by {
       each_day_is_alike(legs, stage + 1, shift + wait, other + wait)
-      bookings_repeat(leg, shift, other, wait)
     }
 
     prove every longest in 0..leg.longest_wait + 1 {

@@ -109,7 +109,6 @@ pub fn Choices.timing(self, departure: Time) -> Timing {
   waits.reserve_exact(@stages)
   for stage in 0..@stages {
     invariant waits.size == stage and shift == @shift_at(departure, stage)
-    invariant minute == shift.floor_mod(day)
     invariant every s, wait in waits {
       @shift_at(departure, s + 1) == @shift_at(departure, s) + wait
     }
@@ -145,15 +144,12 @@ pub proof fn timing_has_its_overlap(
     plain.is_best_wait(legs, s, shifts[s], shifts[s + 1] - shifts[s])
   } by {
     stays_on_time(choices, special, legs, chosen.departure, s)
-    prove shifts[s + 1] == shifts[s] + choices.wait_at(s, shifts[s])
   }
 
-  prove plain.are_best(legs, shifts)
   plain.best_waits_overlap_least(legs, shifts, 0)
 }
 
-// The search for what doesn't fit on a sheet: promises, waits of many hours and holds of over a
-// day.
+// The search for what a sheet can't hold: promises, waits of many hours and holds of over a day.
 fn search_in_full(special: Special, legs: [Leg]) -> Choices {
   proved require course.keep_terms(legs, special)
   claim result.are_best(special, legs)
@@ -255,16 +251,8 @@ simd fn choose_waits(leg: Leg, leaving: [Int], weight: Int) -> (List<Int>, List<
         spans.minutes_add_up(leg.place, origin, shift, leg.stay + wait)
       }
 
+      // If the best shift is only a stand-in, the one that it stands for costs the same.
       prove held[best] == held[best.clamp(opens, closes)]
-      prove is_cheapest(
-        leg,
-        leaving,
-        weight,
-        all_day,
-        arrivals.earliest + shift,
-        held[best] - booked[shift] * weight - shift,
-        best.clamp(opens, closes) - shift,
-      )
       costs[shift] = held[best] - booked[shift] * weight - shift
       chosen[shift] = u16(best.clamp(opens, closes) - shift)
     }
@@ -278,7 +266,6 @@ simd fn choose_waits(leg: Leg, leaving: [Int], weight: Int) -> (List<Int>, List<
 
     for shift, best in least_of_each(onward, leg.longest_wait + 1 - all_day) {
       invariant are_cheapest(leg, leaving, weight, leg.longest_wait + 1, costs, chosen, 0, shift)
-      invariant are_cheapest(leg, leaving, weight, all_day, costs, chosen, shift, count)
 
       if shift + all_day > closes { continue }
       proof spans.whole_days_are_alike(leg.place, origin, shift)
@@ -289,7 +276,6 @@ simd fn choose_waits(leg: Leg, leaving: [Int], weight: Int) -> (List<Int>, List<
         }
       }
 
-      prove onward[best] == onward[(all_day + best).clamp(opens, closes) - all_day]
       cost = onward[best] + booked[day] * weight - shift
       if all_day == 0 or shift + all_day <= opens or cost < costs[shift] {
         (costs[shift], chosen[shift]) = (cost, u16((all_day + best).clamp(opens, closes) - shift))

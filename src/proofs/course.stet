@@ -49,12 +49,7 @@ pub proof fn being_on_time_keeps_promises(special: Special, legs: [Leg], shifts:
 
   claim timing.keep_promises(special.route, shifts) == are_on_time(legs, shifts)
 
-  if are_on_time(legs, shifts) {
-    prove every s in 0..legs.size { suits_promises(special, legs, s, shifts[s + 1]) }
-    prove every s in 1..legs.size { suits_promises(special, legs, s - 1, shifts[s]) }
-  } else if timing.keep_promises(special.route, shifts) {
-    is_on_time_from(special, legs, shifts, 0)
-  }
+  if timing.keep_promises(special.route, shifts) { is_on_time_from(special, legs, shifts, 0) }
 }
 
 proof fn is_on_time_from(special: Special, legs: [Leg], shifts: [Int], stage: Size) {
@@ -64,10 +59,7 @@ proof fn is_on_time_from(special: Special, legs: [Leg], shifts: [Int], stage: Si
   decreases legs.size - stage
   claim every s in stage..legs.size { legs[s].is_on_time(shifts[s + 1]) }
 
-  if stage < legs.size {
-    is_on_time_from(special, legs, shifts, stage + 1)
-    prove suits_promises(special, legs, stage, shifts[stage + 1])
-  }
+  if stage < legs.size { is_on_time_from(special, legs, shifts, stage + 1) }
 }
 
 pub spec fn has_no_promise_from(legs: [Leg], stage: Int) -> Bool {
@@ -84,11 +76,4 @@ pub proof fn no_promise_follows(legs: [Leg], stage: Size) {
   claim has_no_promise_from(legs, stage)
 
   if stage < legs.size { no_promise_follows(legs, stage + 1) }
-}
-
-pub proof fn next_can_be_on_time(special: Special, legs: [Leg], stage: Size, shift: Int) {
-  require keep_terms(legs, special), stage < legs.size, legs[stage].is_on_time(shift)
-  claim stage + 1 == legs.size or legs[stage + 1].can_be_on_time(shift)
-
-  prove suits_promises(special, legs, stage, shift)
 }

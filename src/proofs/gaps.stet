@@ -90,7 +90,6 @@ proof fn a_day_is_enough(legs: [Leg], sweep: Sweep, from: Int, stage: Size, hope
     if path.works_from(legs, from) { is_in_reach(legs, from, stage, hopeless) }
   } by {
     if path.shifts[stage + 1] > hopeless {
-      course.no_promise_follows(legs, stage)
       paths_join(legs, sweep.shifts, path, from, stage, hopeless)
     }
   }

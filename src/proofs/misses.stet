@@ -101,9 +101,6 @@ proof fn group_is_kept(
   prove every other, kept in was.ranks {
     now.ranks[other] <= kept and have_same_trains(plan, legs, choices, now.ranks[other].3, kept.3)
   }
-
-  prove now.ranks[index] <= rank
-    and have_same_trains(plan, legs, choices, now.ranks[index].3, rank.3)
 }
 
 proof fn first_are_nearest(
@@ -216,8 +213,6 @@ proof fn waits_are_allowed(plan: Plan, legs: [Leg], chosen: Timing) {
   require plan.special.window.earliest <= chosen.departure <= plan.special.window.latest
   claim chosen.is_allowed(plan.special) == overlaps.are_allowed(legs, chosen.shifts())
   claim if chosen.is_allowed(plan.special) { legs[0].can_be_on_time(chosen.departure) }
-
-  prove every s, leg in legs { leg.longest_wait == timing.longest_wait(plan.special, s) }
 
   if chosen.is_allowed(plan.special) or overlaps.are_allowed(legs, chosen.shifts()) {
     course.being_on_time_keeps_promises(plan.special, legs, chosen.shifts())

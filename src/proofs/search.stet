@@ -247,7 +247,6 @@ proof fn stage_is_done(
     (searched, cost, wait) = (first_arrival(leg) + at, costs.values[at], waits.values[at])
     cheapest_is_best(special, legs, stage, weight, slack, later, leaving, searched, cost, wait)
     if leg.due is none {
-      course.no_promise_follows(legs, stage)
       plain.each_day_is_alike(legs, stage, shift.minutes, searched)
     }
   }
@@ -287,16 +286,6 @@ proof fn cheapest_is_best(
         most,
       )
     }
-  } by {
-    course.next_can_be_on_time(special, legs, stage, shift + other)
-    prove leaving[shift + other - leg.departures().earliest]
-      == cost_in(later, shift + other) + plain.on_section(leg, shift + other) * weight
-    prove is_cost(
-      cost_in(later, shift + other),
-      plain.least(legs, stage + 1, shift + other),
-      weight,
-      slack,
-    )
   }
 
   plain.unbeaten_wait_is_best(legs, stage, shift, wait)
@@ -315,12 +304,6 @@ proof fn sheet_serves_each_day(choices: Choices, legs: [Leg]) {
   prove every stage in 0..legs.size, shift: Shift {
     plain.is_best_wait(legs, stage, shift.minutes, choices.wait_at(stage, shift.minutes))
   } by {
-    prove plain.is_best_wait(
-      legs,
-      stage,
-      shift.minutes.floor_mod(day),
-      choices.wait_at(stage, shift.minutes),
-    )
     plain.each_day_is_alike(legs, stage, shift.minutes, shift.minutes.floor_mod(day))
   }
 }
@@ -336,8 +319,5 @@ proof fn stays_on_time(
   require stage < legs.size, legs[0].can_be_on_time(departure)
   claim legs[stage].can_be_on_time(choices.shift_at(departure, stage))
 
-  if stage > 0 {
-    stays_on_time(choices, special, legs, departure, stage - 1)
-    course.next_can_be_on_time(special, legs, stage - 1, choices.shift_at(departure, stage))
-  }
+  if stage > 0 { stays_on_time(choices, special, legs, departure, stage - 1) }
 }
