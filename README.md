@@ -70,8 +70,11 @@ metres, and the line has to be listed before the trains that use it.
 | `special Wedding length 110` | The extra train. |
 | `leave 14:00 window 13:00-15:30` | When it's wanted, and the earliest and latest that it may leave. |
 | `wait 20` | The longest that it may be held at any one place, on top of its stop there. |
+| `wait 75 at Eastleigh` | A limit that replaces that one at every visit to a place, with or without a stop. Each place may have one, and the plain `wait` is still needed. |
 | `stop Ashwell 10` | Its stops, in order. The first is for boarding, and the last ends the run. The places in between are filled in. |
 | `water Coombe 6` | A water stop, in its order among the other stops. |
+| `arrive 14:30-15:00` | A promise about the call that the nearest `stop` or `water` above makes. Both ends are included, and one time means exactly then. |
+| `depart 15:50-16:15` | The same, for leaving that call. |
 
 Each regular train's first and last `at`, and the special's first and last places, have to be at a
 place with a siding, or the plan is refused. That goes for an end of the line and a place with a
@@ -81,19 +84,56 @@ loop too. A siding does nothing else: no trains pass there, and the special can'
 after its last, a train is taken to be in it, and the special may be sent past. So one that stays in
 the platform between two trips has to be typed as one train, as in `at Birch 13:38-14:30`.
 
+## Promises
+
+[examples/ceremony.plan](examples/ceremony.plan) has a wedding that's at the ceremony by 15:00, stays
+until 15:50 and is home for dinner:
+
+    wait 20
+    wait 75 at Eastleigh
+    wait 0 at "Birch Halt"
+    wait 0 at "Dray Quarry"
+    stop Ashwell 10
+    water Coombe 6
+    stop Eastleigh 15
+      arrive 14:30-15:00
+      depart 15:50-16:15
+    stop Ashwell 5
+      arrive 16:00-16:45
+
+```text
+Wedding special, against 4 regular trains with a margin of 3 minutes.
+Tried 151 departures (13:00-15:30), with waits of up to 20 minutes at each place, but 0 at Birch Halt, 0 at Dray Quarry, 75 at Eastleigh.
+Must arrive at Eastleigh 14:30-15:00.
+Must depart from Eastleigh 15:50-16:15.
+Must arrive at Ashwell 16:00-16:45.
+
+1. Leave at 14:12, 12 minutes late, with 61 minutes of waiting.
+```
+
+Offers and misses both keep every promise and limit. Standing longer to keep a promise is waiting
+like any other, so it needs a limit that allows it, and can't be done at the first call or the last.
+A span may cross midnight, but a day late won't do. If the promises couldn't be kept even on an empty
+line, the plan is refused. Without its `wait 75`, this one gets:
+
+    special: Wedding special can't depart from Eastleigh 15:50-16:15, even with no other trains: the latest is 15:35
+
 ## How sure it is
 
 The proofs begin with the calls that the reader takes from the `at` lines, and with the line, its
-sidings, the trains' lengths and the special's stops as they were read. src/rules.stet says what's
-safe and drivable in those terms. These are proved for every plan on which the program gives an
-answer, and across midnight too.
+sidings, the trains' lengths and the special's stops, limits and promises as they were read.
+src/rules.stet says what's safe and drivable in those terms. These are proved for every plan on
+which the program gives an answer, and across midnight too.
 
 - **Offers are safe.** The special is never in a section with another train, or within the margin of
   one. It's only beside a train at a loop that holds each of them, and never beside two
   (src/harms.stet). With a margin of 0, one may enter a section just as the other leaves.
 - **Offers can be driven.** Each leaves inside the window, and goes from each place to a neighbor at
-  the line's running time for that direction. It makes each stop and water stop in full, waits no
-  longer than it may, and never waits at its first or last place.
+  the line's running time for that direction. It makes each stop and water stop in full, keeps every
+  promise, waits no longer than each place allows, and never waits at its first or last call. So
+  does each miss.
+- **Promises aren't refused wrongly.** The check of the promises only fails if no timing could
+  be driven, even on an empty line.
 - **The best timing isn't lost.** If any timing is safe and drivable, there's an offer, and no such
   timing is less disruptive than the first. The report has an entry for each offer and no other, and
   they're worked out with the margin from `--margin`, if that's given.
@@ -105,7 +145,7 @@ answer, and across midnight too.
   totals get the same as going through the bookings minute by minute.
 - **A miss blames the right trains.** If nothing works, there's at least one miss. The report makes
   a line for each of its conflicts, with the rule that's broken, and for nothing else.
-- **The misses are the nearest.** No pattern of waits overlaps the bookings less than the first miss
+- **The misses are the nearest.** No drivable timing overlaps the bookings less than the first miss
   does. No two are blocked by the same set of trains. Each departure counts with just one of its
   nearest patterns. That's only left out if its own set of trains blocks a miss that's as near, or
   the list is already full of misses that are.
@@ -115,7 +155,8 @@ has to have a train in its way. If either failed, the program would stop and pri
 
 Only tested:
 - Reading the plan's words, names and times, passing on each `at` line, adding up the stops and
-  placing the window.
+  placing the window. So are which call a promise is about, and which day it's for.
+- That impossible promises always get their refusal, and which promise and time it names.
 - That a plan with all the sidings it needs isn't refused, and which train a refusal names.
 - That more sidings never change an answer. The compiler also keeps them from all code but the
   reader's.
@@ -138,7 +179,8 @@ Each module has its own claims, and src/proofs has the longer reasons for them.
 A gala day's plan, with 12 to 40 places and 30 to 240 trains, takes about 0.4 ms and 1 MB. Half of
 that time goes on starting the program and fetching the file. The time hardly depends on the longest
 wait, unless nothing works and the waits may be nearly three hours or more, which takes about 5 ms
-on the largest of those lines. To time 200 such plans:
+on the largest of those lines. Misses that have promises to keep take as long, and about 10 ms if
+the waits are that long too. To time 200 plans that have no promises:
 
     python3 bench/load.py tmp/load
     time sh -c 'while read run; do tmp/special $run; done < tmp/load/runs > /dev/null'
@@ -146,5 +188,6 @@ on the largest of those lines. To time 200 such plans:
 The bookings are kept in blocks of 32 (src/track.stet), so that an interval is compared with a block
 at a time, in 16-bit vector lanes. Workable timings are found by jumping past the bookings that are
 in the way (src/gaps.stet). If there are none, the least overlap is worked out for every minute of
-the day at once (src/sheet.stet). src/main.counts is a profile that makes the build about 2% faster.
-After a large change, take it again with `stet build --profile`, or delete it.
+the day at once (src/sheet.stet). Promises and long waits need a slower search (src/search.stet).
+src/main.counts is a profile that makes the build about 2% faster. After a large change, take it
+again with `stet build --profile`, or delete it.

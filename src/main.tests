@@ -8,6 +8,7 @@ import ./plain/report as plain_report
 import ./samples
 
 const wedding: [u8] = embed "../examples/wedding.plan"
+const ceremony: [u8] = embed "../examples/ceremony.plan"
 
 fn with_tool(scene: fn()) {
   scenarios.run(main, autostart: false, files: [("wedding.plan", wedding)], scene)
@@ -51,7 +52,7 @@ test "exits with 2 for input that it can't use" with scenarios {
 
 // Changes one byte of a valid plan, or truncates the plan there.
 test "a damaged plan is refused or answered" (position: u16, new_byte: u8?) {
-  var input = copy wedding
+  var input = copy each(wedding, ceremony)
   index = Int(position) % input.size
   if new_byte is some(byte) { input[index] = byte } else { input.truncate(index) }
   _ = tasks.isolated(limits: tasks.Limits { cpu: :total(10s), memory: 1 << 28 }, () => {
@@ -80,7 +81,8 @@ fn plain_answer(text: Str, count: advice.Count) -> Text {
 }
 
 test "the example gets the plain version's answer" {
-  text = wedding.utf8_lossy().replace("margin 3", "margin {each(0, 3, 20)}")
+  example = each(wedding, ceremony)
+  text = example.utf8_lossy().replace("margin 3", "margin {each(0, 3, 20)}")
   expect answer(text, 20) == plain_answer(text, 20)
 }
 

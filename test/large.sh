@@ -33,3 +33,19 @@ code=0
 plan 60 | "$PROGRAM" -n 100 --margin 90 > misses || code=$?
 [ "$code" = 1 ]
 grep -q '^No timing works' misses
+
+# The same, with a promise at the very end, so that every stage before it has to tell the days apart.
+promised() {
+  plan 1439
+  echo 'arrive 05:00-03:00'
+  echo 'wait 0 at P20'
+}
+
+promised | "$PROGRAM" -n 1440 > offers
+grep -q '^Must arrive at P0 05:00-03:00' offers
+grep -q '^Train graph for timing 1' offers
+
+code=0
+promised | "$PROGRAM" -n 100 --margin 90 > misses || code=$?
+[ "$code" = 1 ]
+grep -q '^No timing works' misses
