@@ -39,8 +39,8 @@ None.
 - Each number of minutes in a plan is less than a day.
 - Lines end with LF or CR LF. A comment that has any other line break inside it is refused.
 - A plan's file is refused if its size or modification time changes while it's being read.
-- The special may wait at any place between its first and last, even one with no loop. Stopping adds
-  nothing to its running times.
+- Within its limits, the special may wait anywhere between its first and last calls, even where
+  there's no loop. Stopping adds nothing to its running times.
 - Stops and water stops in a row at the same place add up. They're one call, which takes one `arrive`
   and one `depart`.
 - A promise is for one day: that on which its span is nearest to a run that leaves as wanted and

@@ -190,4 +190,4 @@ at a time, in 16-bit vector lanes. Workable timings are found by jumping past th
 in the way (src/gaps.stet). If there are none, the least overlap is worked out for every minute of
 the day at once (src/sheet.stet). Promises and long waits need a slower search (src/search.stet).
 src/main.counts is a profile that makes the build about 2% faster. After a large change, take it
-again with `stet build --profile`, or delete it.
+again as bench/profile.sh says, or delete it.
