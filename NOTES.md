@@ -1,7 +1,9 @@
 # Notes
 
 ## Open questions
-None.
+- Should `--from` be able to end a train at a place with no siding? Its ticket allows any call, but
+  rule 7 forbids that one, and the special could be sent through a train that's still on the line.
+  So it's refused, until the owner says otherwise.
 
 ## Rules that must always hold
 1. The special is never offered a section while another train is on it, or within the margin of one.
@@ -14,10 +16,13 @@ None.
    disruptive of them.
 6. If there's none, I'm told which regular trains are in the way, and no others are blamed.
 7. I never get timings or misses for a plan in which a train, regular or special, begins or ends at
-   a place with no siding.
+   a place with no siding. That includes a train that I've cut short.
 8. Adding a siding to a plan that's already accepted never changes its answer.
 9. No offer or miss breaks a promise, or waits anywhere for longer than that place allows.
 10. Promises are refused as impossible only when no timing could keep them on an empty line.
+11. With a train cancelled or cut short, the special keeps clear of every other train, and of all
+    that the cancelled one still runs.
+12. What I've cancelled never blocks a timing, and is never blamed for a miss.
 
 ## Other rules
 - A loop has to hold both trains. A long one may not run through while a short one stands clear.
@@ -28,11 +33,16 @@ None.
 - The margin applies at places too, so trains that call within it of each other count as meeting,
   and a loop's road is only free again after it.
 - A terminus is a place like any other, and needs a loop to hold two trains.
-- A missing siding is reported after every other mistake but an impossible promise. One train is
-  named: the first regular one that lacks a siding, or else the special. Its beginning is checked
-  before its end.
-- An impossible promise is reported last, with no line number. It's the first, in the heading's order,
-  that can't be kept with the window and those before it, and the nearest time they allow is given.
+- A missing siding is reported after every other mistake in the plan but an impossible promise. One
+  train is named: the first regular one that lacks a siding, or else the special. Its beginning is
+  checked before its end.
+- An impossible promise is the last of a plan's mistakes, and has no line number. It's the first, in
+  the heading's order, that can't be kept with the window and those before it, and the nearest time
+  they allow is given.
+- A mistake in the options is reported before any in the plan. What's wrong with a cancellation comes
+  after all of those: first its name, then its time, and then a missing siding where it would end.
+- A train that's cancelled from its very last time still gets its line in the heading. One that's
+  cancelled from its first departure still stands at its first place until then.
 - Regular trains aren't checked against each other.
 - A regular train's time that's earlier than the one before it is on the next day. A train is
   refused if it would run for a day or more, or take no time over a section.
