@@ -40,7 +40,8 @@ pub fn draw<E>(edit out: Page, plan: Plan, special: [Call], print: fn([u8]) fail
   var canvas = Canvas.new(plan, special[0].arrive, special[special.size - 1].depart)
   var marks = List<u8>(), shown = 0
   for train in plan.timetable.trains {
-    is_shown = canvas.first_in_view(train.first, train.last - train.first) < canvas.end()
+    is_shown = train.service is not :cancelled
+      and canvas.first_in_view(train.first, train.last - train.first) < canvas.end()
     marks.push(if is_shown { letters[shown % letters.size] } else { blank })
     shown += Int(is_shown)
   }

@@ -1,4 +1,4 @@
-// special [PLAN] [-n COUNT] [--margin MINUTES]
+// special [PLAN] [-n COUNT] [--margin MINUTES] [--cancel TRAIN]
 //
 // Reads a plan from the named file, or standard input if there's none, and prints the best timings
 // for its special.
@@ -6,6 +6,7 @@ import cli
 import io
 import system
 import ./advice
+import ./cancellations { Request }
 import ./clock { Minutes }
 import ./input
 import ./plan_file
@@ -17,16 +18,17 @@ data Options {
   plan: cli.File?,
   count: advice.Count = 3,  // the most timings to print
   margin: Minutes?,         // the least minutes between trains, in place of the plan's margin
+  cancel: Text?,            // answer as if this regular train didn't run
 }
 
 Options is cli.Cli {
-  plan as "PLAN", count as "-n --count", margin as "--margin MINUTES"
+  plan as "PLAN", count as "-n --count", margin as "--margin MINUTES", cancel as "--cancel TRAIN"
 }
 
 // The ways that a run can fail. Each one holds the message for the user.
 type Failure = bad_input(Text) | write_failed(Text)
 
-fn read_plan(file: cli.File?) -> Plan {
+fn read_plan(file: cli.File?, cancelled: Request?) -> Plan {
   var draft = plan_file.Draft.new(), is_text = true
   input.each_piece(file?.path(), piece => {
     if piece.utf8() is some(text) { draft.add_lines(text) } else { is_text = false }
@@ -35,7 +37,7 @@ fn read_plan(file: cli.File?) -> Plan {
   }
 
   if not is_text { fail Failure.bad_input("the plan isn't UTF-8 text") }
-  draft.finish() catch e {
+  draft.finish(cancelled) catch e {
     line = if e.line_number is some(number) { "line {number}: " } else { "" }
     fail Failure.bad_input(line + e.message)
   }
@@ -49,7 +51,7 @@ fn run(options: Options) -> Bool {
       and if options.margin is some(chosen) { shown.margin == chosen }
   }
 
-  var plan = read_plan(options.plan)
+  var plan = read_plan(options.plan, options.cancel.map(name => Request { name }))
   if options.margin is some(margin) { plan.margin = margin }
   given = advice.advise(plan, options.count)
   io.with_stdout(print => report.write(plan, given, print)) catch e {

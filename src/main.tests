@@ -70,13 +70,16 @@ test "a reader that goes away ends the tool with 141" with scenarios {
 }
 
 // The report on a plan, or else what's wrong with it.
-fn answer(text: Str, count: advice.Count) -> Text {
-  plan = plan_file.read(text) catch e { return "{e.line_number else 0}: {e.message}" }
+fn answer(text: Str, count: advice.Count, cancelled: Request? = none) -> Text {
+  plan = plan_file.read(text, cancelled) catch e { return "{e.line_number else 0}: {e.message}" }
   samples.report_on(plan, count)
 }
 
-fn plain_answer(text: Str, count: advice.Count) -> Text {
-  plan = plain_plan_file.read(text) catch e { return "{e.line_number else 0}: {e.message}" }
+fn plain_answer(text: Str, count: advice.Count, cancelled: Request? = none) -> Text {
+  plan = plain_plan_file.read(text, cancelled) catch e {
+    return "{e.line_number else 0}: {e.message}"
+  }
+
   plain_report.text(plan, plain_advice.advise(plan, count))
 }
 
@@ -271,8 +274,8 @@ const to_coombe = """
   """
 
 // A semicolon stands for a new line.
-fn run_plan(text: Str, count: Int = 1) -> CommandResult {
-  run_command("-n {count}", input: text.replace(";", "\n"))
+fn run_plan(text: Str, count: Int = 1, options: Str = "") -> CommandResult {
+  run_command("-n {count} {options}", input: text.replace(";", "\n"))
 }
 
 fn refusal(message: Str) -> CommandResult {
@@ -734,4 +737,93 @@ test "a promise that needs a longer wait than is allowed is refused" with scenar
     expect run_plan(valley_line + valley_trains + request)
       == impossible("depart from Eastleigh 15:50-16:15", "latest is 15:35")
   })
+}
+
+const branch_line = """
+  margin 3; place Ashwell loop 180 siding; section 8 8; place Birch siding; section 6 5
+  place Coombe loop 140 siding
+
+  """
+
+const branch_day = branch_line + """
+  train Railcar length 40; at Ashwell 13:20-13:30; at Birch 13:36-13:37; at Coombe 13:42-13:58
+  at Birch 14:03-14:04; at Ashwell 14:10-14:15
+  train Goods length 120; at Coombe 14:20-14:25; at Birch 14:33; at Ashwell 14:43-14:45
+  special Wedding length 110; leave 14:00 window 13:55-14:05; wait 5; stop Ashwell 5; stop Coombe 5;
+  """
+
+test "a cancelled train isn't in the way, counted or drawn" with scenarios {
+  stdout = """
+    Wedding, against 1 regular train with a margin of 3 minutes.
+    Tried 11 departures (13:55-14:05), with waits of up to 5 minutes at each place.
+    Supposing that Railcar is cancelled.
+
+    1. Leave at 14:00, as wanted, with no waiting.
+                arr    dep
+       Ashwell  13:55  14:00  stop 5
+       Birch    pass   14:08
+       Coombe   14:14  14:19  stop 5, meets Goods
+
+    Train graph for timing 1
+             13:30          14:00
+    Ashwell  |-----------####--------------
+             |              |#
+             |              | #
+             |              |  #
+    Birch    |..............|...#..........
+             |              |    #        A
+             |              |     #      A
+    Coombe   |--------------|------###AAA--
+
+    #  Wedding
+    A  Goods
+    +  two trains at a loop. Places with a loop are ruled with dashes.
+
+    """
+
+  with_tool(() => {
+    expect run_plan(branch_day).exit_code == 1
+    for options in ["--cancel Railcar", "--cancel Goods --cancel Railcar"] {
+      expect run_plan(branch_day, options: options) == CommandResult { exit_code: 0, stdout }
+    }
+  })
+}
+
+test "the name to cancel has to be exactly that of one regular train" with scenarios {
+  with_tool(() => {
+    for name in ["Wedding", "railcar", "Rail", "Railcar ", ""] {
+      expect run_plan(branch_day, options: "--cancel '{name}'")
+        == refusal("no regular train is called '{name}'")
+    }
+
+    twins = branch_day.replace("Goods", "Railcar")
+    expect run_plan(twins, options: "--cancel Railcar")
+      == refusal("more than one train is called 'Railcar'")
+
+    // Other trains may still share a name, and the special may share this one.
+    others = twins.replace("Wedding", "Owl") + "train Owl length 40; at Birch 02:00"
+    expect run_plan(others, options: "--cancel Owl").stdout.contains("that Owl is cancelled")
+  })
+}
+
+test "a plan's mistakes come first, even those of the train that's cancelled" with scenarios {
+  options = "--cancel {each("Railcar", "Nobody")}"
+  with_tool(() => {
+    expect run_plan(branch_day.replace("at Birch 14:03-14:04;", ""), options: options) == refusal(
+      "line 11: Ashwell isn't next to Coombe: give a time at every place that the train passes"
+    )
+    expect run_plan(branch_day.replace("180 siding", "180"), options: options)
+      == refusal(no_siding("Railcar begins at Ashwell"))
+    expect run_plan(branch_day + "arrive 14:00", options: options)
+      == impossible("arrive at Coombe 14:00", "earliest is 14:09")
+  })
+}
+
+test "a plan with a cancellation gets the plain version's answer" (_seed: u64) {
+  set_time_limit(120s)
+  small = samples.with_any(sim.one_of(samples.Terms.all), samples.any_plan_text())
+  for text in [small, samples.any_busy_plan_text()] {
+    request = samples.any_request(text)
+    expect answer(text, 9, request) == plain_answer(text, 9, request)
+  }
 }

@@ -1,5 +1,6 @@
 // Reads the planner's file. README.md describes its format.
 import ./call_lines
+import ./cancellations { Request }
 import ./clock { Minutes, Period }
 import ./fields { Mistake, mistake }
 import ./promises
@@ -48,10 +49,10 @@ pub type Draft {
   claim @line.has_tracks_in(@timetable)
   claim @timetable.has_reached(@journey)
 
-pub fn read(text: Str) -> Plan {
+pub fn read(text: Str, cancelled: Request? = none) -> Plan {
   var draft = Draft.new()
   draft.add_lines(text)
-  draft.finish()
+  draft.finish(cancelled)
 }
 
 pub fn Draft.new() -> Draft { Draft {} }
@@ -66,9 +67,10 @@ pub fn Draft.add_lines(edit self, text: Str) {
   }
 }
 
-pub fn Draft.finish(take self) -> Plan {
+// The whole plan is checked as it's written, before anything in it is cancelled.
+pub fn Draft.finish(take self, cancelled: Request? = none) -> Plan {
   if @first_mistake is some(error) { fail error }
-  @into_plan() catch e { fail PlanError { line_number: none, message: e.message } }
+  @into_plan(cancelled) catch e { fail PlanError { line_number: none, message: e.message } }
 }
 
 simd fn Draft.add_each_line(edit self, text: Str) {
@@ -278,7 +280,7 @@ fn impossible_promise(plan: Plan, problem: promises.Impossible) -> Mistake {
   mistake("{refusal}: the {bound} is {clock.text(problem.nearest)}")
 }
 
-fn Draft.into_plan(take self) -> Plan {
+fn Draft.into_plan(take self, cancelled: Request?) -> Plan {
   if @line.sections.is_empty() or @line.places.size == @line.sections.size {
     fail mistake("the line needs at least one section, with a place at each end")
   }
@@ -303,7 +305,11 @@ fn Draft.into_plan(take self) -> Plan {
   spec sidings = @sidings
   route = promises.on_their_days(@route, window.wanted)
   special = Special { name, length, window, max_wait, own_limits: @own_limits, route }
-  plan = Plan.new(@line, margin, @timetable, special, proof_only(sidings))
+  var plan = Plan.new(@line, margin, @timetable, special, proof_only(sidings))
   promises.check(plan) catch problem { fail impossible_promise(plan, problem) }
+  if cancelled is some(request) {
+    plan.cancel(cancellations.find_train(plan.timetable, request.name))
+  }
+
   plan
 }

@@ -2,6 +2,7 @@
 import ./clock { Minutes, Period, Time }
 import ./rules
 import ./timetable { Timetable }
+import ./track { TrainNumber }
 
 pub type Metres = Int where it > 0
 pub type RunningTime = Int where 0 < it < clock.day
@@ -75,3 +76,5 @@ pub inline fn Plan.new(
 
   Plan { line, margin, timetable: regular, special, sidings }
 }
+
+pub fn Plan.cancel(edit self, train: TrainNumber) { @timetable.cancel(train) }

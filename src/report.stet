@@ -86,7 +86,8 @@ fn place_name(plan: Plan, call: Call) -> Str { plan.line.places[call.place].name
 
 fn add_heading(edit out: Page, plan: Plan) {
   window = plan.special.window
-  trains = plan.timetable.trains.size.with_noun("regular train")
+  running = plan.timetable.trains.count(train => train.service is not :cancelled)
+  trains = running.with_noun("regular train")
   out.add("{plan.special.name}, against {trains} with a margin of {minutes(plan.margin)}.\n")
   out.add("Tried {(window.latest - window.earliest + 1).with_noun("departure")} (")
   out.add_times(window.earliest, window.latest)
@@ -101,6 +102,12 @@ fn add_heading(edit out: Page, plan: Plan) {
 
   out.add(".\n")
   for promise in promises.of(plan.special.route) { out.add("Must {promise.describe(plan)}.\n") }
+  for train in plan.timetable.trains {
+    match train.service {
+      :as_booked => {}
+      :cancelled => out.add("Supposing that {train.name} is cancelled.\n")
+    }
+  }
 }
 
 fn add_departure(edit out: Page, plan: Plan, chosen: Timing) {

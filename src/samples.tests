@@ -2,6 +2,7 @@
 import random
 import sim
 import ./advice
+import ./cancellations { Request }
 import ./clock
 import ./fields
 import ./plain/plan_file as plain_plan_file
@@ -140,6 +141,13 @@ fn with_promises(text: Str, span_for: fn(Int) -> Text) -> Text {
   }
 
   lines.join("\n")
+}
+
+// Usually one of the plan's trains, but now and then a name that no regular train has.
+pub fn any_request(text: Str) -> Request {
+  trains = plain_plan_file.read(text).trains
+  if trains.is_empty() or Sim.below(20) == 0 { return Request { name: "Wedding" } }
+  Request { name: trains[Sim.below(trains.size)].name }
 }
 
 // A plan of any shape, that's too large for the model. Its names are spelled in every way that's

@@ -13,7 +13,11 @@ pub data Train {
   last: Time = 0,
   first_place: Size = 0,
   last_place: Size = 0,
+  service: Service = :as_booked,
 }
+
+// A train that's cancelled keeps its number, but has no calls or stays.
+pub type Service = as_booked | cancelled
 
 // What an `at` line says, with the number of its train.
 pub data TrainCall { train: TrainNumber, place: Size, arrive: Minutes, depart: Minutes }
@@ -40,7 +44,7 @@ pub type Timetable {
     if rules.begins_journey(@calls, i) { @trains[call.train].first_place == call.place }
   }
   claim @has_ended(@trains.size - 1)
-  claim every method except [add_call] { @calls == old @calls }
+  claim every method except [add_call, cancel] { @calls == old @calls }
 
 spec fn holds(tracks: [Track], index: Int, stay: Stay) -> Bool {
   0 <= index < tracks.size and tracks[index].has(stay)
@@ -153,6 +157,13 @@ pub inline fn Timetable.add_call(
   add_stay(edit @visits, place, Stay { train, start: arrive, length: stand })
   @calls = proof_only(@calls + [TrainCall { train, place, arrive, depart }])
   journey
+}
+
+pub fn Timetable.cancel(edit self, train: TrainNumber) {
+  for edit used in @visits { used.retain(stay => stay.train != train) }
+  for edit used in @runs { used.retain(stay => stay.train != train) }
+  @calls = proof_only(@calls.filter(call => call.train != train))
+  @trains[train].service = :cancelled
 }
 
 inline fn add_stay(edit tracks: List<Track>, index: Size, stay: Stay) {

@@ -88,6 +88,15 @@ inline fn Block.put(edit self, stay: Stay) {
   @size = lane + 1
 }
 
+pub fn Track.retain(edit self, is_kept: pure fn(Stay) -> Bool) {
+  var kept = Track.new()
+  for stay in @stays() {
+    if is_kept(stay) { kept.add(stay) }
+  }
+
+  self = kept
+}
+
 pub fn Track.stays(self) -> List<Stay> {
   claim result == @in_order()
 

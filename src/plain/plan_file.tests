@@ -1,4 +1,6 @@
 // Reads the planner's file. README.md describes its format.
+import ../cancellations { Request }
+import ./cancellations as plain_cancellations
 import ../clock { Minutes, Period }
 import ../fields { Mistake, mistake }
 import ../railway { Call, Line, Metres, Place, Section, Special, Stage, Window }
@@ -37,7 +39,7 @@ type Draft {
   route: List<Stage> = [],
 }
 
-pub fn read(text: Str) -> Plan {
+pub fn read(text: Str, cancelled: Request? = none) -> Plan {
   var draft = Draft {}
   for index, line in text.lines() {
     draft.add(fields.split(line)) catch e {
@@ -45,7 +47,7 @@ pub fn read(text: Str) -> Plan {
     }
   }
 
-  draft.finish() catch e { fail PlanError { line_number: none, message: e.message } }
+  draft.finish(cancelled) catch e { fail PlanError { line_number: none, message: e.message } }
 }
 
 fn Draft.add(edit self, words: [Str]) {
@@ -248,7 +250,7 @@ fn keep(edit possible: List<Bool>, now: Int, promise: Period?, refusal: Str) {
   fail mistake("{refusal} {times}, even with no other trains: the {bound}")
 }
 
-fn Draft.finish(take self) -> Plan {
+fn Draft.finish(take self, cancelled: Request?) -> Plan {
   if @line.sections.is_empty() or @line.places.size == @line.sections.size {
     fail mistake("the line needs at least one section, with a place at each end")
   }
@@ -281,5 +283,7 @@ fn Draft.finish(take self) -> Plan {
 
   special = Special { name, length, window, max_wait, own_limits: @own_limits, route: @route }
   check_promises(@line, special)
-  Plan { line: @line, margin, trains: @trains, special }
+  var plan = Plan { line: @line, margin, trains: @trains, special }
+  if cancelled is some(request) { plain_cancellations.apply(edit plan, request) }
+  plan
 }

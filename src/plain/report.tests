@@ -18,6 +18,7 @@ pub fn text(plan: Plan, given: Advice) -> Text {
     }
   }
 
+  if plan.supposition is some(words) { out.add("Supposing that {words}.\n") }
   match given {
     :offers(offers) => {
       for index, offer in offers { out.add("\n{index + 1}. {describe_offer(plan, offer)}") }
