@@ -1,4 +1,4 @@
-// special [PLAN] [-n COUNT] [--margin MINUTES] [--cancel TRAIN]
+// special [PLAN] [-n COUNT] [--margin MINUTES] [--cancel TRAIN [--from HH:MM]]
 //
 // Reads a plan from the named file, or standard input if there's none, and prints the best timings
 // for its special.
@@ -19,10 +19,26 @@ data Options {
   count: advice.Count = 3,  // the most timings to print
   margin: Minutes?,         // the least minutes between trains, in place of the plan's margin
   cancel: Text?,            // answer as if this regular train didn't run
-}
+  from: Departure?,         // cancel it only from this departure, at a place with a siding
+} where from is none or cancel is not none, "--from needs --cancel"
 
 Options is cli.Cli {
-  plan as "PLAN", count as "-n --count", margin as "--margin MINUTES", cancel as "--cancel TRAIN"
+  plan as "PLAN",
+  count as "-n --count",
+  margin as "--margin MINUTES",
+  cancel as "--cancel TRAIN",
+  from as "--from HH:MM"
+}
+
+data Departure { time: Minutes }
+
+Departure is Shown {
+  fn text(self) -> Text { clock.text(@time) }
+}
+
+Departure is FromText {
+  misfit = "has to be a time from 00:00 to 23:59"
+  fn read(text: Str) -> Departure? { Departure { time: try clock.parse(text) } }
 }
 
 // The ways that a run can fail. Each one holds the message for the user.
@@ -51,7 +67,8 @@ fn run(options: Options) -> Bool {
       and if options.margin is some(chosen) { shown.margin == chosen }
   }
 
-  var plan = read_plan(options.plan, options.cancel.map(name => Request { name }))
+  cancelled = options.cancel.map(name => Request { name, from: options.from?.time })
+  var plan = read_plan(options.plan, cancelled)
   if options.margin is some(margin) { plan.margin = margin }
   given = advice.advise(plan, options.count)
   io.with_stdout(print => report.write(plan, given, print)) catch e {

@@ -265,13 +265,14 @@ fn Draft.extend_route(edit self, goal: Size) {
 // Nothing is booked for a train before its first time or after its last, so it has to be able to
 // leave the line at both ends.
 fn Draft.check_sidings(self, train: Str, first_place: Size, last_place: Size) {
-  if not @sidings[first_place] { fail @no_siding("{train} begins", first_place) }
-  if not @sidings[last_place] { fail @no_siding("{train} ends", last_place) }
+  remedy: Str = "list its whole run"
+  if not @sidings[first_place] { fail no_siding(@line, "{train} begins", first_place, remedy) }
+  if not @sidings[last_place] { fail no_siding(@line, "{train} ends", last_place, remedy) }
 }
 
-fn Draft.no_siding(self, event: Str, place: Size) -> Mistake {
-  remedy = "list its whole run, or add 'siding' to the place"
-  mistake("{event} at {@line.places[place].name}, which has no siding: {remedy}")
+fn no_siding(line: Line, event: Str, place: Size, remedy: Str) -> Mistake {
+  problem = "{event} at {line.places[place].name}, which has no siding"
+  mistake("{problem}: {remedy}, or add 'siding' to the place")
 }
 
 fn impossible_promise(plan: Plan, problem: promises.Impossible) -> Mistake {
@@ -308,7 +309,17 @@ fn Draft.into_plan(take self, cancelled: Request?) -> Plan {
   var plan = Plan.new(@line, margin, @timetable, special, proof_only(sidings))
   promises.check(plan) catch problem { fail impossible_promise(plan, problem) }
   if cancelled is some(request) {
-    plan.cancel(cancellations.find_train(plan.timetable, request.name))
+    cut = cancellations.resolve(plan.timetable, request)
+    if cut.last_call is some(call) and not @sidings[call.place] {
+      fail no_siding(
+        plan.line,
+        "{request.name} ends",
+        call.place,
+        "cancel it from another departure",
+      )
+    }
+
+    plan.cancel(cut)
   }
 
   plan

@@ -1,8 +1,7 @@
 // What the planner enters: the line, the day's timetable and the special that's been asked for.
 import ./clock { Minutes, Period, Time }
 import ./rules
-import ./timetable { Timetable }
-import ./track { TrainNumber }
+import ./timetable { Cancellation, Timetable }
 
 pub type Metres = Int where it > 0
 pub type RunningTime = Int where 0 < it < clock.day
@@ -77,4 +76,4 @@ pub inline fn Plan.new(
   Plan { line, margin, timetable: regular, special, sidings }
 }
 
-pub fn Plan.cancel(edit self, train: TrainNumber) { @timetable.cancel(train) }
+pub fn Plan.cancel(edit self, cut: Cancellation) { @timetable.cancel(cut) }

@@ -105,6 +105,10 @@ fn add_heading(edit out: Page, plan: Plan) {
   for train in plan.timetable.trains {
     match train.service {
       :as_booked => {}
+      :cut_short => {
+        place = plan.line.places[train.last_place].name
+        out.add("Supposing that {train.name} ends at {place} at {clock.text(train.last)}.\n")
+      }
       :cancelled => out.add("Supposing that {train.name} is cancelled.\n")
     }
   }

@@ -143,11 +143,16 @@ fn with_promises(text: Str, span_for: fn(Int) -> Text) -> Text {
   lines.join("\n")
 }
 
-// Usually one of the plan's trains, but now and then a name that no regular train has.
+// Usually one of the plan's trains, whole or from a departure. Now and then it's a name that no
+// regular train has, or a time that the train may only arrive at.
 pub fn any_request(text: Str) -> Request {
   trains = plain_plan_file.read(text).trains
   if trains.is_empty() or Sim.below(20) == 0 { return Request { name: "Wedding" } }
-  Request { name: trains[Sim.below(trains.size)].name }
+  train = trains[Sim.below(trains.size)]
+  if Sim.below(3) == 0 { return Request { name: train.name } }
+  call = train.calls[Sim.below(train.calls.size)]
+  time = if Sim.below(8) == 0 { call.arrive } else { call.depart }
+  Request { name: train.name, from: clock.time_of_day(time) }
 }
 
 // A plan of any shape, that's too large for the model. Its names are spelled in every way that's

@@ -17,7 +17,7 @@ pub data Train {
 }
 
 // A train that's cancelled keeps its number, but has no calls or stays.
-pub type Service = as_booked | cancelled
+pub type Service = as_booked | cut_short | cancelled
 
 // What an `at` line says, with the number of its train.
 pub data TrainCall { train: TrainNumber, place: Size, arrive: Minutes, depart: Minutes }
@@ -159,11 +159,37 @@ pub inline fn Timetable.add_call(
   journey
 }
 
-pub fn Timetable.cancel(edit self, train: TrainNumber) {
-  for edit used in @visits { used.retain(stay => stay.train != train) }
-  for edit used in @runs { used.retain(stay => stay.train != train) }
-  @calls = proof_only(@calls.filter(call => call.train != train))
-  @trains[train].service = :cancelled
+// `last_call` is the last that the train still makes, or none if it doesn't run at all.
+pub data Cancellation { train: TrainNumber, last_call: TrainCall? }
+
+pub fn Timetable.cancel(edit self, cut: Cancellation) {
+  edit train = @trains[cut.train]
+  var last_minute = -1  // counted from its first time
+  if cut.last_call is some(call) {
+    last_minute = clock.minutes_until(train.first, call.depart)
+    train.last = train.first + last_minute
+    train.last_place = call.place
+    train.service = :cut_short
+  } else {
+    train.service = :cancelled
+  }
+
+  drop_stays(edit @visits, cut.train, train.first, last_minute)
+  drop_stays(edit @runs, cut.train, train.first, last_minute)
+  @calls = proof_only(
+    @calls.filter(call => {
+      call.train != cut.train or @trains[cut.train].age(call.depart) <= last_minute
+    })
+  )
+}
+
+// Drops those of the train's stays that end more than `last_minute` after its first time.
+fn drop_stays(edit tracks: List<Track>, train: TrainNumber, first: Minutes, last_minute: Int) {
+  for edit used in tracks {
+    used.retain(stay => {
+      stay.train != train or clock.minutes_until(first, stay.start) + stay.length <= last_minute
+    })
+  }
 }
 
 inline fn add_stay(edit tracks: List<Track>, index: Size, stay: Stay) {

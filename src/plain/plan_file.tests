@@ -284,6 +284,6 @@ fn Draft.finish(take self, cancelled: Request?) -> Plan {
   special = Special { name, length, window, max_wait, own_limits: @own_limits, route: @route }
   check_promises(@line, special)
   var plan = Plan { line: @line, margin, trains: @trains, special }
-  if cancelled is some(request) { plain_cancellations.apply(edit plan, request) }
+  if cancelled is some(request) { plain_cancellations.apply(edit plan, @sidings, request) }
   plan
 }
