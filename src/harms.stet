@@ -104,6 +104,56 @@ pub proof fn never_overstay(plan: Plan, ours: [Call], stage: Size, limit: Int) {
   claim ours[stage].depart - ours[stage].arrive <= here.stop + here.water + limit
 }
 
+// A train that's cancelled outright is never in the special's way.
+pub proof fn never_blame_a_cancelled_train(
+  plan: Plan,
+  written: [TrainCall],
+  train: Int,
+  ours: [Call],
+) {
+  require runs_the_rest(plan.timetable.calls, written, train, none)
+  claim not is_blocked_by(plan, ours, train)
+}
+
+// Once a train has been cut short, it's only in the way for what it does up to that call.
+pub proof fn never_blame_the_rest_of_a_run(
+  plan: Plan,
+  written: [TrainCall],
+  last: Size,
+  ours: [Call],
+  stage: Int,
+  theirs: Stay,
+) {
+  require last < written.size, theirs.train == written[last].train
+  require runs_the_rest(plan.timetable.calls, written, theirs.train, written[last].depart)
+  require clash(plan, ours, stage, theirs)
+  claim any i in 0..=last {
+    written[i].train == theirs.train
+      and (theirs.start == written[i].arrive or (i < last and theirs.start == written[i].depart))
+  }
+}
+
+// A cancellation never hides another train, or its own up to the departure that it's cut short at.
+pub proof fn never_hide_what_still_runs(
+  plan: Plan,
+  written: [TrainCall],
+  train: Int,
+  from: Minutes?,
+  i: Size,
+) {
+  require runs_the_rest(plan.timetable.calls, written, train, from), i < written.size
+  require written[i].train != train
+    or (from is some(time)
+      and every earlier in written[..i] { earlier.train != train or earlier.depart != time })
+
+  claim is_visit(plan.timetable.calls, written[i].place, visit_of(written[i]))
+  claim every section: Int, run: Stay {
+    if i > 0 and makes_run(written[i - 1], written[i], section, run) {
+      is_run(plan.timetable.calls, section, run)
+    }
+  }
+}
+
 spec fn is_beside(plan: Plan, ours: Call, theirs: TrainCall, minute: Int) -> Bool {
   plan.timetable.calls.has(theirs)
     and theirs.place == ours.place
@@ -111,7 +161,7 @@ spec fn is_beside(plan: Plan, ours: Call, theirs: TrainCall, minute: Int) -> Boo
     and is_standing(theirs, minute)
 }
 
-spec fn visit_of(call: TrainCall) -> Stay {
+pub spec fn visit_of(call: TrainCall) -> Stay {
   Stay { train: call.train, start: call.arrive, length: until(call.arrive, call.depart) }
 }
 

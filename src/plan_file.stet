@@ -69,6 +69,10 @@ pub fn Draft.add_lines(edit self, text: Str) {
 
 // The whole plan is checked as it's written, before anything in it is cancelled.
 pub fn Draft.finish(take self, cancelled: Request? = none) -> Plan {
+  claim if succeeds {
+    cancellations.is_carried_out(cancelled, old @timetable, result.timetable)
+  }
+
   if @first_mistake is some(error) { fail error }
   @into_plan(cancelled) catch e { fail PlanError { line_number: none, message: e.message } }
 }
@@ -282,6 +286,10 @@ fn impossible_promise(plan: Plan, problem: promises.Impossible) -> Mistake {
 }
 
 fn Draft.into_plan(take self, cancelled: Request?) -> Plan {
+  claim if succeeds {
+    cancellations.is_carried_out(cancelled, old @timetable, result.timetable)
+  }
+
   if @line.sections.is_empty() or @line.places.size == @line.sections.size {
     fail mistake("the line needs at least one section, with a place at each end")
   }

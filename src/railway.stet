@@ -76,4 +76,9 @@ pub inline fn Plan.new(
   Plan { line, margin, timetable: regular, special, sidings }
 }
 
-pub fn Plan.cancel(edit self, cut: Cancellation) { @timetable.cancel(cut) }
+pub fn Plan.cancel(edit self, cut: Cancellation) {
+  proved require @timetable.can_cancel(cut)
+  proved require if cut.last_call is some(call) { rules.has_siding(@sidings, call.place) }
+
+  @timetable.cancel(cut)
+}

@@ -1,7 +1,7 @@
 // What it means for a timing to be safe and drivable. Only claims use this, and it calls no code.
 part harms
 
-import ./clock { Period, day }
+import ./clock { Minutes, Period, day }
 import ./railway { Call, Line, Plan, Special, Stage }
 import ./timetable { TrainCall }
 import ./track { Stay }
@@ -65,6 +65,54 @@ pub spec fn is_visit(calls: [TrainCall], place: Int, stay: Stay) -> Bool {
 
 pub spec fn is_run(calls: [TrainCall], section: Int, stay: Stay) -> Bool {
   any i in 1..calls.size { makes_run(calls[i - 1], calls[i], section, stay) }
+}
+
+// A cancellation takes all of the train's calls, or with a time, those after it has departed then.
+pub spec fn is_cancelled(written: [TrainCall], i: Int, train: Int, from: Minutes?) -> Bool {
+  if not (0 <= i < written.size and written[i].train == train) { return false }
+  time = from else return true
+  any j in 0..i { written[j].train == train and written[j].depart == time }
+}
+
+pub spec fn is_kept_visit(
+  written: [TrainCall],
+  train: Int,
+  from: Minutes?,
+  place: Int,
+  stay: Stay,
+) -> Bool {
+  any i, call in written {
+    makes_visit(call, place, stay) and not is_cancelled(written, i, train, from)
+  }
+}
+
+// A run is cancelled along with the call that it leads to.
+pub spec fn is_kept_run(
+  written: [TrainCall],
+  train: Int,
+  from: Minutes?,
+  section: Int,
+  stay: Stay,
+) -> Bool {
+  any i in 1..written.size {
+    makes_run(written[i - 1], written[i], section, stay)
+      and not is_cancelled(written, i, train, from)
+  }
+}
+
+// Whether the calls that are running make every stay that isn't cancelled, and no other.
+pub spec fn runs_the_rest(
+  running: [TrainCall],
+  written: [TrainCall],
+  train: Int,
+  from: Minutes?,
+) -> Bool {
+  (every place: Int, stay: Stay {
+    is_visit(running, place, stay) == is_kept_visit(written, train, from, place, stay)
+  })
+    and every section: Int, stay: Stay {
+      is_run(running, section, stay) == is_kept_run(written, train, from, section, stay)
+    }
 }
 
 // Whether our stay is at least `gap` away from theirs, when theirs is put off by so many days.

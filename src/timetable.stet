@@ -1,4 +1,6 @@
 // The regular trains, kept by where they go. Proofs also see the calls that they were given.
+part proofs/timetable
+
 import ./call_lines { Step }
 import ./clock { Minutes, Time, day }
 import ./railway { Metres }
@@ -39,6 +41,7 @@ pub type Timetable {
   }
   claim every call in @calls { call.train < @trains.size }
   claim rules.are_journeys(@calls)
+  claim are_in_time_order(@trains, @calls)
   claim every used in @visits { is_in_order(@trains, used.in_order()) }
   claim every i, call in @calls {
     if rules.begins_journey(@calls, i) { @trains[call.train].first_place == call.place }
@@ -162,7 +165,42 @@ pub inline fn Timetable.add_call(
 // `last_call` is the last that the train still makes, or none if it doesn't run at all.
 pub data Cancellation { train: TrainNumber, last_call: TrainCall? }
 
+pub spec fn Cancellation.from(self) -> Minutes? { @last_call?.depart }
+
+pub spec fn Timetable.can_cancel(self, cut: Cancellation) -> Bool {
+  cut.train < @trains.size
+    and if cut.last_call is some(call) { call.train == cut.train and @calls.has(call) }
+}
+
+pub spec fn Timetable.has_the_trains_of(self, other: Timetable) -> Bool {
+  @trains.size == other.trains.size and every i, train in @trains {
+    train.name == other.trains[i].name and train.length == other.trains[i].length
+  }
+}
+
 pub fn Timetable.cancel(edit self, cut: Cancellation) {
+  proved require @can_cancel(cut)
+  claim rules.runs_the_rest(@calls, old @calls, cut.train, cut.from())
+  claim @visits.size == old @visits.size and @runs.size == old @runs.size
+  claim @has_the_trains_of(old self)
+
+  // The only new end that a journey gets is the one that was asked for.
+  claim every i, call in @calls {
+    if rules.begins_journey(@calls, i) or rules.ends_journey(@calls, i) {
+      cut.last_call == call or any j, written in old @calls {
+        written == call
+          and (rules.begins_journey(old @calls, j) or rules.ends_journey(old @calls, j))
+      }
+    }
+  }
+
+  spec start = calls_until(@trains, @calls, cut.train, last_minute_of(@trains, cut))
+  spec end = calls_until(@trains, @calls, cut.train, day)
+  proof cancelled_calls_are_together(self, cut, start, end)
+  proof kept_stays_are_those_still_run(self, cut)
+  proof the_rest_still_runs(@calls, cut, start, end)
+  proof ends_are_kept(@calls, cut, start, end)
+
   edit train = @trains[cut.train]
   var last_minute = -1  // counted from its first time
   if cut.last_call is some(call) {
@@ -176,19 +214,35 @@ pub fn Timetable.cancel(edit self, cut: Cancellation) {
 
   drop_stays(edit @visits, cut.train, train.first, last_minute)
   drop_stays(edit @runs, cut.train, train.first, last_minute)
-  @calls = proof_only(
-    @calls.filter(call => {
-      call.train != cut.train or @trains[cut.train].age(call.depart) <= last_minute
-    })
-  )
+  proof the_rest_is_in_order(old @trains, @trains, @calls, start, end)
+  @calls = proof_only(@calls[..start] + @calls[end..])
 }
 
 // Drops those of the train's stays that end more than `last_minute` after its first time.
 fn drop_stays(edit tracks: List<Track>, train: TrainNumber, first: Minutes, last_minute: Int) {
+  claim tracks.size == old tracks.size
+  claim every at, used in tracks {
+    used.in_order()
+      == (old tracks)[at].in_order().filter(stay => is_kept(stay, train, first, last_minute))
+  }
+
+  claim every at: Int, stay: Stay {
+    holds(tracks, at, stay)
+      == (holds(old tracks, at, stay) and is_kept(stay, train, first, last_minute))
+  }
+
   for edit used in tracks {
     used.retain(stay => {
       stay.train != train or clock.minutes_until(first, stay.start) + stay.length <= last_minute
     })
+  }
+
+  prove every at in 0..tracks.size, stay: Stay {
+    tracks[at].has(stay)
+      == ((old tracks)[at].has(stay) and is_kept(stay, train, first, last_minute))
+  } by {
+    track.has_its_stays((old tracks)[at])
+    track.has_its_stays(tracks[at])
   }
 }
 

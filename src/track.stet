@@ -89,8 +89,13 @@ inline fn Block.put(edit self, stay: Stay) {
 }
 
 pub fn Track.retain(edit self, is_kept: pure fn(Stay) -> Bool) {
+  claim @in_order() == (old self).in_order().filter(is_kept)
+
   var kept = Track.new()
-  for stay in @stays() {
+  all = @stays()
+  for done, stay in all {
+    invariant kept.in_order() == all[..done].filter(is_kept)
+
     if is_kept(stay) { kept.add(stay) }
   }
 
