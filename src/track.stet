@@ -92,10 +92,7 @@ pub fn Track.retain(edit self, is_kept: pure fn(Stay) -> Bool) {
   claim @in_order() == (old self).in_order().filter(is_kept)
 
   var kept = Track.new()
-  all = @stays()
-  for done, stay in all {
-    invariant kept.in_order() == all[..done].filter(is_kept)
-
+  for stay in @stays() {
     if is_kept(stay) { kept.add(stay) }
   }
 

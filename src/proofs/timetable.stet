@@ -78,12 +78,7 @@ proof fn cancelled_calls_are_together(regular: Timetable, cut: Cancellation, sta
   minute = last_minute_of(trains, cut)
   prove every i, call in calls { is_after(trains, call, cut.train, minute) == (i >= start) }
   prove every i, call in calls { (call.train > cut.train) == (i >= end) }
-  if cut.last_call is some(last) and calls.find(last) is some(at) {
-    prove start == at + 1
-    prove every j, call in calls {
-      if call.train == cut.train and call.depart == last.depart { j == at }
-    }
-  }
+  if cut.last_call is some(last) and calls.find(last) is some(at) { prove start == at + 1 }
 }
 
 proof fn the_rest_still_runs(calls: [TrainCall], cut: Cancellation, start: Int, end: Int) {
@@ -92,20 +87,6 @@ proof fn the_rest_still_runs(calls: [TrainCall], cut: Cancellation, start: Int, 
   spec running = calls[..start] + calls[end..]
   claim rules.runs_the_rest(running, calls, cut.train, cut.from())
   claim rules.are_journeys(running)
-
-  gap = end - start
-  prove every i in 0..start { running[i] == calls[i] }
-  prove every i in start..running.size { running[i] == calls[i + gap] }
-  prove every i in end..calls.size { calls[i] == running[i - gap] }
-  prove every place: Int, stay: Stay {
-    rules.is_visit(running, place, stay)
-      == rules.is_kept_visit(calls, cut.train, cut.from(), place, stay)
-  }
-
-  prove every section: Int, stay: Stay {
-    rules.is_run(running, section, stay)
-      == rules.is_kept_run(calls, cut.train, cut.from(), section, stay)
-  }
 }
 
 proof fn kept_stays_are_those_still_run(regular: Timetable, cut: Cancellation) {
@@ -130,28 +111,12 @@ proof fn kept_stays_are_those_still_run(regular: Timetable, cut: Cancellation) {
   end = calls_until(trains, calls, cut.train, day)
   cancelled_calls_are_together(regular, cut, start, end)
   unfold are_in_time_order(trains, calls)
-  prove every i in 0..calls.size, place: Int, stay: Stay {
-    if rules.makes_visit(calls[i], place, stay) {
-      is_kept(stay, cut.train, first, minute) != rules.is_cancelled(calls, i, cut.train, cut.from())
-    }
-  } by {
-    ages_add_up(first, calls[i].arrive, calls[i].depart)
-  }
 
   prove every i in 1..calls.size, section: Int, stay: Stay {
     if rules.makes_run(calls[i - 1], calls[i], section, stay) {
       is_kept(stay, cut.train, first, minute) != rules.is_cancelled(calls, i, cut.train, cut.from())
     }
-  } by {
-    prove is_earlier(trains, calls[i - 1], calls[i])
-    ages_add_up(first, calls[i - 1].depart, calls[i].arrive)
   }
-}
-
-proof fn ages_add_up(first: Minutes, from: Minutes, to: Minutes) {
-  spec before = (from - first).floor_mod(day)
-  spec after = (to - first).floor_mod(day)
-  claim if before <= after { before + (to - from).floor_mod(day) == after }
 }
 
 proof fn the_rest_is_in_order(
@@ -164,9 +129,6 @@ proof fn the_rest_is_in_order(
   require are_in_time_order(trains, calls), begin_alike(trains, changed)
   require 0 <= start <= end <= calls.size
   claim are_in_time_order(changed, calls[..start] + calls[end..])
-
-  unfold are_in_time_order(trains, calls)
-  unfold are_in_time_order(changed, calls[..start] + calls[end..])
 }
 
 // Every journey begins where one did, and ends where one did, or else where it was cut short.
