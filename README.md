@@ -118,12 +118,37 @@ line, the plan is refused. Without its `wait 75`, this one gets:
 
     special: Wedding special can't depart from Eastleigh 15:50-16:15, even with no other trains: the latest is 15:35
 
+## Cancelling a train
+
+To see what you'd gain without one regular train, give its exact name to `--cancel`. It's then
+neither counted nor drawn. Add `--from` to cancel just the rest of its run:
+
+    tmp/special examples/wedding.plan --cancel "13:30 Railcar"
+    tmp/special examples/wedding.plan --cancel "13:30 Railcar" --from 13:54
+
+The heading then ends with one of these:
+
+    Supposing that 13:30 Railcar is cancelled.
+    Supposing that 13:30 Railcar ends at Dray Quarry at 13:54.
+
+The time is the last on one of its `at` lines, whether it stops there or not. The train runs as
+booked up to that call, stays until that time, and then blocks nothing beyond the margin. Its very
+last time cancels nothing. Like any train, **it can only end at a place with a siding**, so
+`--from 13:45` is refused:
+
+    special: 13:30 Railcar ends at Coombe, which has no siding: cancel it from another departure, or add 'siding' to the place
+
+So is a name that no regular train has, or that several have, and a time that isn't one of its
+departures. The whole plan is checked first, as it's written. Both options work with `-n` and
+`--margin`, and if one is repeated, the last counts.
+
 ## How sure it is
 
 The proofs begin with the calls that the reader takes from the `at` lines, and with the line, its
 sidings, the trains' lengths and the special's stops, limits and promises as they were read.
 src/rules.stet says what's safe and drivable in those terms. These are proved for every plan on
-which the program gives an answer, and across midnight too.
+which the program gives an answer, and across midnight too. With `--cancel`, they're about the
+trains and calls that are left.
 
 - **Offers are safe.** The special is never in a section with another train, or within the margin of
   one. It's only beside a train at a loop that holds each of them, and never beside two
@@ -139,7 +164,10 @@ which the program gives an answer, and across midnight too.
   they're worked out with the margin from `--margin`, if that's given.
 - **No train is lost.** The stored tracks have every stay that the calls make, and no other.
 - **No train vanishes.** Each regular train, and the special, begins and ends at a place with a
-  siding.
+  siding. So does one that's cut short.
+- **A cancellation takes just what it names.** Every other train keeps all its calls and runs, and
+  so does the named one up to the `--from` departure. The rest of it is gone, so it can't block a
+  timing or be blamed for a miss.
 - **The fast code sees what a plain check does.** A timing overlaps the search's bookings just when
   it breaks a rule about margins, short loops or full loops. The vector comparison and the running
   totals get the same as going through the bookings minute by minute.
@@ -158,6 +186,8 @@ Only tested:
   placing the window. So are which call a promise is about, and which day it's for.
 - That impossible promises always get their refusal, and which promise and time it names.
 - That a plan with all the sidings it needs isn't refused, and which train a refusal names.
+- Reading `--cancel` and `--from` and passing them on, that a good cancellation isn't refused, and
+  which refusal a bad one gets.
 - That more sidings never change an answer. The compiler also keeps them from all code but the
   reader's.
 - The words, names and times that are printed, the order of the entries, the graph and the exit

@@ -49,3 +49,18 @@ code=0
 promised | "$PROGRAM" -n 100 --margin 90 > misses || code=$?
 [ "$code" = 1 ]
 grep -q '^No timing works' misses
+
+# Cancelling a train, or the rest of its run, is the same as deleting those lines of the plan. T227
+# leaves P11 at 20:29, and turns at P15 at 20:45.
+same_as_edited() {
+  edit=$1
+  shift
+  plan 1439 | "$PROGRAM" -n 1440 "$@" > supposed
+  plan 1439 | sed "$edit" | "$PROGRAM" -n 1440 > edited
+  sed -n 3p supposed | grep -q '^Supposing that T227 '
+  sed 3d supposed | cmp - edited
+}
+
+same_as_edited '/^train T227 /,/^train T228 /{/^train T228 /!d;}' --cancel T227
+same_as_edited '/^train T227 /,/^train T228 /{/ 20:4[6-9]$/d;/ 20:5.$/d;/ 21:..$/d;}' \
+  --cancel T227 --from 20:45

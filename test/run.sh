@@ -51,6 +51,12 @@ cmp out from_file
 expect_exit 1 "$PROGRAM" night.plan --margin 6
 expect_text out 'Owl, '
 
+expect_exit 0 "$PROGRAM" night.plan --margin 6 --cancel Owl
+expect_text out 'Supposing that Owl is cancelled.'
+
+expect_exit 2 "$PROGRAM" night.plan --cancel Owl --from 00:05
+expect_text err 'Owl ends at Birch, which has no siding'
+
 expect_exit 2 "$PROGRAM" missing
 expect_text err 'no such file or folder'
 
@@ -65,3 +71,5 @@ fi
 
 expect_exit 0 "$PROGRAM" --help
 expect_text out usage
+expect_text out '--cancel TRAIN'
+expect_text out '--from HH:MM'
