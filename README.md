@@ -118,6 +118,10 @@ line, the plan is refused. Without its `wait 75`, this one gets:
 
     special: Wedding special can't depart from Eastleigh 15:50-16:15, even with no other trains: the latest is 15:35
 
+Each promise is put on the day that's nearest to a run that leaves as wanted and never waits. So one
+that's over 12 hours later than that run may be taken as the day before's, and refused. For a stay
+that long, put more of the time in the `stop`.
+
 ## Cancelling a train
 
 To see what you'd gain without one regular train, give its exact name to `--cancel`. It's then
@@ -144,11 +148,13 @@ departures. The whole plan is checked first, as it's written. Both options work 
 
 ## How sure it is
 
-The proofs begin with the calls that the reader takes from the `at` lines, and with the line, its
-sidings, the trains' lengths and the special's stops, limits and promises as they were read.
-src/rules.stet says what's safe and drivable in those terms. These are proved for every plan on
-which the program gives an answer, and across midnight too. With `--cancel`, they're about the
-trains and calls that are left.
+The proofs are about the plan as it was read, and the answer before it's put into words. Reading and
+printing are only tested. **The timetable is taken to repeat every day,** so if the next day's early
+trains differ, add them to the plan.
+
+The rules below are proved for every plan that gets an answer, and across midnight too. With
+`--cancel`, they're about the trains and calls that are left. src/rules.stet says exactly what's
+safe and what can be driven.
 
 - **Offers are safe.** The special is never in a section with another train, or within the margin of
   one. It's only beside a train at a loop that holds each of them, and never beside two
@@ -157,26 +163,29 @@ trains and calls that are left.
   the line's running time for that direction. It makes each stop and water stop in full, keeps every
   promise, waits no longer than each place allows, and never waits at its first or last call. So
   does each miss.
-- **Promises aren't refused wrongly.** The check of the promises only fails if no timing could
-  be driven, even on an empty line.
-- **The best timing isn't lost.** If any timing is safe and drivable, there's an offer, and no such
-  timing is less disruptive than the first. The report has an entry for each offer and no other, and
-  they're worked out with the margin from `--margin`, if that's given.
-- **No train is lost.** The stored tracks have every stay that the calls make, and no other.
+- **Promises are only called impossible if they can't be kept on the days chosen for them,** even on
+  an empty line. Another day might have worked (see [Promises](#promises)).
+- **The best timing isn't lost.** If any timing is safe and can be driven, there's an offer, and no
+  such timing is less disruptive than the first. Disruption is the minutes off the wanted departure
+  plus the minutes of waiting. The report has an entry for each offer and no other, and they're
+  worked out with the margin from `--margin`, if that's given.
+- **No train is lost once it's been read.** The special is checked against every call and run that
+  the regular trains make, and against nothing else.
 - **No train vanishes.** Each regular train, and the special, begins and ends at a place with a
   siding. So does one that's cut short.
 - **A cancellation takes just what it names.** Every other train keeps all its calls and runs, and
   so does the named one up to the `--from` departure. The rest of it is gone, so it can't block a
   timing or be blamed for a miss.
-- **The fast code sees what a plain check does.** A timing overlaps the search's bookings just when
-  it breaks a rule about margins, short loops or full loops. The vector comparison and the running
-  totals get the same as going through the bookings minute by minute.
+- **The fast code sees what a plain check does.** It finds a conflict just when a timing breaks a
+  rule about margins, short loops or full loops. It adds up the same overlap as going through the
+  bookings minute by minute.
 - **A miss blames the right trains.** If nothing works, there's at least one miss. The report makes
   a line for each of its conflicts, with the rule that's broken, and for nothing else.
-- **The misses are the nearest.** No drivable timing overlaps the bookings less than the first miss
-  does. No two are blocked by the same set of trains. Each departure counts with just one of its
-  nearest patterns. That's only left out if its own set of trains blocks a miss that's as near, or
-  the list is already full of misses that are.
+- **The misses are the nearest, by the program's count of overlap.** No timing that can be driven
+  overlaps less than the first miss, and no two misses are blocked by the same set of trains. For
+  each departure, just one of its nearest patterns of waits is considered. That's only left out if
+  the same trains block a miss that's as near, or the list is full of misses that are as near. Which
+  minutes are blocked is proved, but how many times each counts in the overlap is only tested.
 
 Checked on every run: each timing goes through a separate check before it's offered, and each miss
 has to have a train in its way. If either failed, the program would stop and print no timings.
@@ -195,7 +204,6 @@ Only tested:
 - That the program always finishes, and doesn't stop on a failed check or an overflow.
 - Which other timings are offered after the first, and which of a miss's patterns is shown when
   several overlap as little.
-- How many times a blocked minute counts in a miss's overlap.
 
 For those, the search is compared with a model that tries every timing, on small generated plans
 that are mostly around midnight. The reader and the whole report are compared with a plain version,
