@@ -1,9 +1,7 @@
 # Notes
 
 ## Open questions
-- Should `--from` be able to end a train at a place with no siding? Its ticket allows any call, but
-  rule 7 forbids that one, and the special could be sent through a train that's still on the line.
-  So it's refused, until the owner says otherwise.
+None.
 
 ## Rules that must always hold
 1. The special is never offered a section while another train is on it, or within the margin of one.
@@ -41,9 +39,9 @@
   they allow is given.
 - A mistake in the options is reported before any in the plan. What's wrong with a cancellation comes
   after all of those: first its name, then its time, and then a missing siding where it would end.
+- `--from` is refused at a place with no siding, even one with a loop.
 - A train that's cancelled from its very last time still gets its line in the heading. One that's
   cancelled from its first departure still stands at its first place until then.
-- Regular trains aren't checked against each other.
 - A regular train's time that's earlier than the one before it is on the next day. A train is
   refused if it would run for a day or more, or take no time over a section.
 - Each number of minutes in a plan is less than a day.

@@ -84,6 +84,9 @@ loop too. A siding does nothing else: no trains pass there, and the special can'
 after its last, a train is taken to be in it, and the special may be sent past. So one that stays in
 the platform between two trips has to be typed as one train, as in `at Birch 13:38-14:30`.
 
+**The special is only kept clear of what's typed.** A plan needn't mark its end, and regular trains
+aren't checked against each other, so a mistyped or unfinished timetable can go unnoticed.
+
 ## Promises
 
 [examples/ceremony.plan](examples/ceremony.plan) has a wedding that's at the ceremony by 15:00, stays
