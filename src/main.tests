@@ -997,3 +997,27 @@ test "sidings decide whether a cut is refused, and never what its answer is" (_s
   expect given == plain_answer(fewest, 3, request)
   expect given.contains("which has no siding") or given == answer(text, 3, request)
 }
+
+const three_halts = """
+  margin 3; place Ash siding; section 8; place Birch siding; section 6; place Coombe siding;
+  """
+
+const afternoon_run = """
+  special Wedding length 100; leave 14:00 window 14:00-15:00; wait 0; stop Ash 0; stop Coombe 0;
+  """
+
+fn under_train(keyword: Str, train: Str) -> Text {
+  "'{keyword}' is for the special, but is under {train}: a regular train only takes 'at' lines"
+}
+
+test "a line that was meant to hold the railcar doesn't go to the special" with scenarios {
+  to_birch = "train Railcar length 40; at Ash 13:30; at Birch 13:38;"
+  with_tool(() => {
+    expect run_plan(three_halts + afternoon_run + to_birch + "depart 14:30;")
+      == refusal("line 15: {under_train("depart", "Railcar")}")
+
+    held = "; # It stands in the platform.; wait 52 at Birch;"
+    expect run_plan(three_halts + to_birch + held + afternoon_run)
+      == refusal("line 12: {under_train("wait", "Railcar")}")
+  })
+}
