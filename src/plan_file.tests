@@ -1,3 +1,4 @@
+import sim
 import ./plain/plan_file as plain_plan_file
 import ./samples
 import ./timetable { Train }
@@ -226,4 +227,50 @@ fn stay_between(train: Int, from: Int, to: Int) -> Stay {
 test "a comment doesn't swallow the lines of a train that end in carriage returns" {
   goods = "# From the old timetable\rtrain Goods length 60\rat Ash 14:00\r"
   expect complaint(branch + wedding + goods) == "14: a line has to end with LF or CR LF"
+}
+
+// A good plan whose special is anywhere among its trains. Any of them may be followed by lines that
+// belong to no train.
+fn any_mixed_plan_text() -> Text {
+  (regular, some(request)) = samples.any_plan_text().cut_text("special ") else panic("no special")
+  var blocks = regular.replace("train ", ";train ").split(';').map(block => "{block}")
+  blocks.insert(1 + Sim.below(blocks.size), "special {request}\n")
+  for number, edit block in blocks {
+    block.add(sim.one_of(["", "\n# special\n", "section 5\nplace Extra{number}\n"]))
+  }
+
+  blocks.join("")
+}
+
+test "the special's statements are refused just where a train is nearest above" (_seed: u64) {
+  text = any_mixed_plan_text()
+  lines = text.lines()
+  var nearest: List<Str> = []
+  for at in 0..=lines.size {
+    (keyword, good) = sim.one_of([
+      ("leave", "12:00 window 12:00"),
+      ("wait", "5"),
+      ("wait", "5 at P1"),
+      ("stop", "P1 5"),
+      ("water", "P1 5"),
+      ("arrive", "12:00-11:59"),
+      ("depart", "12:00-11:59"),
+    ])
+    first = sim.one_of(["{keyword} ", "\t{keyword}\t", "\"{keyword}\""])
+    rest = sim.one_of([good, good, "", "24:00", "Nowhere 5", "\"P1 5"])
+
+    // With the blank lines, every `at` is read the quick way.
+    end = sim.one_of(["", "\n".repeat(call_lines.lookahead)])
+    typed = lines[..at].map(line => "{line}\n").join("") + "{first}{rest}\n"
+    said = complaint(typed + lines[at..].join("\n") + end)
+    if nearest is ["train", name, ..] {
+      problem = "'{keyword}' is for the special, but is under {name}"
+      expect said == "{at + 1}: {problem}: a regular train only takes 'at' lines"
+    } else {
+      expect not said.contains("is for the special")
+    }
+
+    words = fields.split(lines.get(at) else break)
+    if words is ["train" | "special", ..] { nearest = words }
+  }
 }
