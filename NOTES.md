@@ -21,6 +21,7 @@ None.
 11. With a train cancelled or cut short, the special keeps clear of every other train, and of all
     that the cancelled one still runs.
 12. What I've cancelled never blocks a timing, and is never blamed for a miss.
+13. None of the special's statements is ever taken from under a regular train.
 
 ## Other rules
 - A loop has to hold both trains. A long one may not run through while a short one stands clear.
@@ -31,6 +32,8 @@ None.
 - The margin applies at places too, so trains that call within it of each other count as meeting,
   and a loop's road is only free again after it.
 - A terminus is a place like any other, and needs a loop to hold two trains.
+- A statement of the special's that's under a regular train is refused for that, whatever else is
+  wrong with its line. One that's above every `train` and `special` line is the special's.
 - A missing siding is reported after every other mistake in the plan but an impossible promise. One
   train is named: the first regular one that lacks a siding, or else the special. Its beginning is
   checked before its end.

@@ -76,6 +76,9 @@ metres, and the line has to be listed before the trains that use it.
 | `arrive 14:30-15:00` | A promise about the call that the nearest `stop` or `water` above makes. Both ends are included, and one time means exactly then. |
 | `depart 15:50-16:15` | The same, for leaving that call. |
 
+`leave`, `wait`, `stop`, `water`, `arrive` and `depart` are only for the special. They're refused
+wherever the nearest `train` or `special` line above is a `train`.
+
 Each regular train's first and last `at`, and the special's first and last places, have to be at a
 place with a siding, or the plan is refused. That goes for an end of the line and a place with a
 loop too. A siding does nothing else: no trains pass there, and the special can't wait in it.

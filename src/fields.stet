@@ -10,17 +10,15 @@ pub fn mistake(message: Str) -> Mistake { Mistake { message } }
 // Words are separated by spaces, unless they're in double quotes. A word that begins with # starts
 // a comment.
 pub fn split(line: Str) -> List<Str> {
+  claim if succeeds and not result.is_empty() { begins_with(line, result[0]) }
+
   var words = List<Str>(), rest = line.trim()
   while not rest.is_empty() and not rest.starts_with("#") {
-    if rest.strip_prefix("\"") is some(quoted) {
-      (word, some(after)) = quoted.cut('"') else fail mistake("a closing quote is missing")
-      words.push(word)
-      rest = after.trim_start()
-    } else {
-      end = rest.bytes.find_where(byte => byte.is_space()) else rest.size
-      words.push(rest[..end])
-      rest = rest[end..].trim_start()
-    }
+    invariant if words.is_empty() { rest == line.trim() } else { begins_with(line, words[0]) }
+
+    (word, after) = cut_word(rest) else fail mistake("a closing quote is missing")
+    words.push(word)
+    rest = after.trim_start()
   }
 
   // An editor may show the rest of such a comment as lines of the plan, so it can't be skipped.
@@ -29,6 +27,21 @@ pub fn split(line: Str) -> List<Str> {
   }
 
   words
+}
+
+// Returns the word that the text begins with, and the rest, unless its closing quote is missing.
+pub inline fn cut_word(text: Str) -> (Str, Str)? {
+  if text.strip_prefix("\"") is some(quoted) {
+    (word, after) = quoted.cut('"')
+    return (word, try after)
+  }
+
+  end = text.bytes.find_where(byte => byte.is_space()) else text.size
+  (text[..end], text[end..])
+}
+
+spec fn begins_with(line: Str, word: Str) -> Bool {
+  cut_word(line.trim()) is some((first, _)) and first == word
 }
 
 fn is_other_line_ending(char: Char) -> Bool {

@@ -37,8 +37,9 @@ pub type Draft {
   margin: Minutes? = none,
   timetable: Timetable = Timetable.new(),
   journey: Journey? = none,
-  timeless: Size? = none,     // the first train that was left with no times
-  is_in_train: Bool = false,  // whether the last statement was a train or one of its times
+  timeless: Size? = none,        // the first train that was left with no times
+  is_in_train: Bool = false,     // whether the last statement was a train or one of its times
+  is_under_train: Bool = false,  // whether the nearest `train` or `special` above is a `train`
   special: (Text, Metres)? = none,
   window: Window? = none,
   max_wait: Minutes? = none,
@@ -85,7 +86,7 @@ simd fn Draft.add_each_line(edit self, text: Str) {
 
     @lines_read += 1
     end = at + text.bytes[at..].find_or_end('\n')
-    if end > at { @add(fields.split(text[at..end])) }
+    if end > at { @add(text[at..end]) }
     at = end + 1
   }
 }
@@ -108,7 +109,17 @@ inline fn Draft.add_usual_calls(edit self, text: [u8], from: Size) -> Size {
   at
 }
 
-fn Draft.add(edit self, words: [Str]) {
+fn Draft.add(edit self, text: Str) {
+  // Nothing under a regular train changes the special's window, stops, promises or limits.
+  claim if old @is_under_train {
+    @window == old @window
+      and @route == old @route
+      and @max_wait == old @max_wait
+      and (@own_limits == old @own_limits or @own_limits == old @own_limits + [none])
+  }
+
+  if @is_under_train { @check_under_train(text) }
+  words = fields.split(text)
   match words {
     [] => {}
     ["margin", minutes] => set_once(edit @margin, :margin, fields.minutes(minutes))
@@ -131,6 +142,7 @@ fn Draft.add(edit self, words: [Str]) {
     }
     ["special", name, "length", length] => {
       set_once(edit @special, :special, (fields.name(name), fields.metres(length)))
+      @is_under_train = false
     }
     ["leave", wanted, "window", range] => set_once(edit @window, :leave, read_window(wanted, range))
     ["wait", minutes] => set_once(edit @max_wait, :wait, fields.minutes(minutes))
@@ -160,6 +172,17 @@ fn Draft.add(edit self, words: [Str]) {
 
   if words is [keyword, ..] { @is_in_train = keyword == "train" or keyword == "at" }
 }
+
+// Only the first word is read, since this comes before whatever else is wrong with the line.
+fn Draft.check_under_train(self, text: Str) {
+  (keyword, _) = fields.cut_word(text.trim()) else return
+  if keyword is "leave" | "wait" | "stop" | "water" | "arrive" | "depart" {
+    problem = "'{keyword}' is for the special, but is under {@latest_train_name()}"
+    fail mistake("{problem}: a regular train only takes 'at' lines")
+  }
+}
+
+fn Draft.latest_train_name(self) -> Str { @timetable.trains[@timetable.trains.size - 1].name }
 
 fn set_once<T>(edit slot: T?, statement: Statement, take value: T) {
   if slot is not none { fail mistake("'{statement.name}' has already been given") }
@@ -193,6 +216,7 @@ fn Draft.add_train(edit self, name: Str, length: Metres) {
   @end_train()
   @timetable.add_train(fields.name(name), length)
   @journey = none
+  @is_under_train = true
 }
 
 fn Draft.end_train(edit self) {
@@ -208,8 +232,7 @@ fn Draft.explain(self, problem: BadCall, place: Size) -> Mistake {
   match problem {
     :impossible_run(from) => impossible_run(@line, from, place)
     :runs_for_a_day => {
-      train = @timetable.trains[@timetable.trains.size - 1]
-      mistake("{train.name} would run for a day or more: are its times in order?")
+      mistake("{@latest_train_name()} would run for a day or more: are its times in order?")
     }
   }
 }

@@ -32,6 +32,7 @@ type Draft {
   margin: Minutes? = none,
   trains: List<Train> = [],
   is_in_train: Bool = false,  // whether the last statement was a train or one of its times
+  train_above: Text? = none,  // unless the special has come since
   special: (Text, Metres)? = none,
   window: Window? = none,
   max_wait: Minutes? = none,
@@ -42,7 +43,7 @@ type Draft {
 pub fn read(text: Str, cancelled: Request? = none) -> Plan {
   var draft = Draft {}
   for index, line in text.lines() {
-    draft.add(fields.split(line)) catch e {
+    draft.add(line) catch e {
       fail PlanError { line_number: index + 1, message: e.message }
     }
   }
@@ -50,7 +51,18 @@ pub fn read(text: Str, cancelled: Request? = none) -> Plan {
   draft.finish(cancelled) catch e { fail PlanError { line_number: none, message: e.message } }
 }
 
-fn Draft.add(edit self, words: [Str]) {
+fn Draft.add(edit self, line: Str) {
+  for keyword in ["leave", "wait", "stop", "water", "arrive", "depart"] {
+    is_first = line.words().first() == keyword or line.trim().starts_with("\"{keyword}\"")
+    if is_first and @train_above is some(train) {
+      problem = "'{keyword}' is for the special, but is under {train}"
+      fail mistake("{problem}: a regular train only takes 'at' lines")
+    }
+  }
+
+  words = fields.split(line)
+  if words is ["train", name, ..] { @train_above = name }
+  if words is ["special", ..] { @train_above = none }
   match words {
     [] => {}
     ["margin", minutes] => set_once(edit @margin, :margin, fields.minutes(minutes))
