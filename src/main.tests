@@ -1021,3 +1021,11 @@ test "a line that was meant to hold the railcar doesn't go to the special" with 
       == refusal("line 12: {under_train("wait", "Railcar")}")
   })
 }
+
+test "an afternoon train that's typed as 2:00 isn't put in the small hours" with scenarios {
+  from_birch = "train Railcar length 40; at Birch 2:00; at Ash 2:08;"
+  with_tool(() => {
+    expect run_plan(three_halts + afternoon_run + from_birch)
+      == refusal("line 13: '2:00' needs two digits for its hour, on the 24-hour clock")
+  })
+}
