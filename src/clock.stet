@@ -47,6 +47,8 @@ pub const midnight_bytes: u64 = "00:00".bytes.load_le64_padded()
 
 // Reads a time such as "09:05" or "9:05".
 pub fn parse(word: Str) -> Minutes? {
+  claim if result is not none { word.size == 5 and word[2] == ':' }
+
   (hour_digits, some(minute_digits)) = word.cut(':') else return none
   if hour_digits.size > 2 or minute_digits.size != 2 { return none }
   hour = try hour_digits.parse_digits(10)

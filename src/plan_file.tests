@@ -274,3 +274,17 @@ test "the special's statements are refused just where a train is nearest above" 
     if words is ["train" | "special", ..] { nearest = words }
   }
 }
+
+test "a plan is refused if any one of its times loses a digit of its hour" (_seed: u64) {
+  end = each("", "\n".repeat(call_lines.lookahead))
+  text = samples.with_any(:promises, samples.any_plan_text()) + end
+  for at, byte in text.bytes {
+    if byte != ':' { continue }
+    problem = "'{text[at - 1..at + 3]}' needs two digits for its hour, on the 24-hour clock"
+
+    // A space in its place leaves the line just as long as one that's read the quick way.
+    filler = if text[at - 3] == ' ' { sim.one_of(["", " "]) } else { "" }
+    expect complaint("{text[..at - 2]}{filler}{text[at - 1..]}")
+      == "{text[..at].count("\n") + 1}: {problem}"
+  }
+}
