@@ -22,6 +22,7 @@ None.
     that the cancelled one still runs.
 12. What I've cancelled never blocks a timing, and is never blamed for a miss.
 13. None of the special's statements is ever taken from under a regular train.
+14. I never get timings or misses for a plan that has a time with a one-digit hour.
 
 ## Other rules
 - A loop has to hold both trains. A long one may not run through while a short one stands clear.

@@ -60,6 +60,9 @@ Start from [examples/wedding.plan](examples/wedding.plan). Each line is one stat
 that has spaces in double quotes, and begin a comment with `#`. Everything is in whole minutes and
 metres, and the line has to be listed before the trains that use it.
 
+**Times are on the 24-hour clock,** and every hour needs two digits, so `2:00` is refused. But `02:00`
+and `10:30` are always before noon, and the program can't tell if you meant later.
+
 | Statement | Meaning |
 |-|-|
 | `margin 3` | The least minutes between one train leaving a piece of track and another entering it. |

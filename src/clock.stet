@@ -45,12 +45,12 @@ spec fn Period.distance(self, time: Int) -> Int { max(max(@earliest - time, time
 // The text of midnight, with its first byte in the lowest bits.
 pub const midnight_bytes: u64 = "00:00".bytes.load_le64_padded()
 
-// Reads a time such as "09:05" or "9:05".
+// Reads a time such as "09:05". It refuses "9:05", which may have been meant as the evening.
 pub fn parse(word: Str) -> Minutes? {
   claim if result is not none { word.size == 5 and word[2] == ':' }
 
   (hour_digits, some(minute_digits)) = word.cut(':') else return none
-  if hour_digits.size > 2 or minute_digits.size != 2 { return none }
+  if hour_digits.size != 2 or minute_digits.size != 2 { return none }
   hour = try hour_digits.parse_digits(10)
   minute = try minute_digits.parse_digits(10)
   if hour >= 24 or minute >= 60 { return none }
@@ -83,7 +83,7 @@ pub inline fn later(start: Minutes, minutes: Minutes) -> Minutes {
   if start + minutes < day { start + minutes } else { start + minutes - day }
 }
 
-expect parse("9:05") == 545
+expect parse("09:05") == 545 and parse("9:05") is none
 expect parse(each("24:00", "10:60", "10:5", "1005", ":05", "-1:00", "010:00", "")) is none
 expect text(-1) == "23:59" and text(day + 5) == "00:05"
 expect next(23 * 60, 10) == day + 10

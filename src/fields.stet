@@ -72,7 +72,12 @@ fn minutes_from(least: Int, word: Str) -> Int {
 }
 
 pub fn time(word: Str) -> Minutes {
-  clock.parse(word) else fail mistake("expected a time from 00:00 to 23:59, but found '{word}'")
+  if clock.parse(word) is some(shown) { return shown }
+  if clock.parse("0{word}") is not none {
+    fail mistake("'{word}' needs two digits for its hour, on the 24-hour clock")
+  }
+
+  fail mistake("expected a time from 00:00 to 23:59, but found '{word}'")
 }
 
 // Reads "10:00-10:05", or "10:00", which is short for "10:00-10:00".
@@ -87,5 +92,15 @@ expect name(each("", " ", "a\u{1b}[2J")) fails Mistake { .. }
 expect metres(each("0", "-5", "90m", "99999999999999999999")) fails Mistake { .. }
 expect minutes(each("-1", "1440", "2.5")) fails Mistake { .. }
 expect running_time("0") fails Mistake { .. }
-expect time_range("23:58-00:03") == (1438, 3) and time_range("1:00") == (60, 60)
+expect time_range("23:58-00:03") == (1438, 3) and time_range("01:00") == (60, 60)
 expect time_range(each("10:00-", "-10:00", "10:00-10:01-10:02")) fails Mistake { .. }
+
+test "a time that has more wrong with it than a short hour gets the general message" {
+  word = each("2:60", "2:0", "2:000", "2:00pm", ":00", "x:00", "200", "002:00", "24:00", "")
+  _ = time(word) catch e {
+    expect e.message == "expected a time from 00:00 to 23:59, but found '{word}'"
+    return
+  }
+
+  panic("it was accepted")
+}

@@ -928,7 +928,7 @@ test "a train may be cut short after midnight, where it doesn't stop" with scena
     """
 
   with_tool(() => {
-    expect run_plan(plan, options: "--cancel Ballast --from {each("00:05", "0:05")}")
+    expect run_plan(plan, options: "--cancel Ballast --from 00:05")
       == CommandResult { exit_code: 0, stdout }
   })
 }
@@ -958,7 +958,7 @@ test "--from needs --cancel, and a time that a plan would accept" with scenarios
     expect alone.exit_code == 2 and alone.stdout == ""
     expect alone.stderr.contains("--from needs --cancel")
 
-    for time in ["24:00", "13:60", "1358", "13:58:00", "13:42-13:58", ""] {
+    for time in ["24:00", "2:00", "0:05", "13:60", "1358", "13:58:00", "13:42-13:58", ""] {
       result = run_plan("not a plan", options: "--cancel Railcar --from '{time}'")
       expect result.exit_code == 2 and result.stdout == ""
       expect result.stderr.contains("has to be a time from 00:00 to 23:59")

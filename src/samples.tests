@@ -204,7 +204,9 @@ fn any_calls(names: [Text], start: Int, stands: [Int]) -> List<Text> {
   var lines = List<Text>(), place = Sim.below(names.size), now = start
   for _ in 0..=Sim.below(6) {
     depart = now + sim.one_of(stands)
-    arrival = clock.text(now).trim_prefix(sim.one_of(["", "", "", "0"]))
+
+    // The space needs the general reader.
+    arrival = sim.one_of(["", "", "", " "]) + clock.text(now)
     lines.push(
       "at {names[place]} {arrival}{if depart > now { "-{clock.text(depart)}" } else { "" }}"
     )
