@@ -1029,3 +1029,111 @@ test "an afternoon train that's typed as 2:00 isn't put in the small hours" with
       == refusal("line 13: '2:00' needs two digits for its hour, on the 24-hour clock")
   })
 }
+
+const all_day = "special Wedding length 100; leave 09:00 window 08:00-23:00; wait 0; stop Ash 0;"
+
+test "a promise may be kept at the far end of a wide window" with scenarios {
+  stdout = """
+    Wedding, against 0 regular trains with a margin of 3 minutes.
+    Tried 901 departures (08:00-23:00), with waits of up to 0 minutes at each place.
+    Must arrive at Coombe 22:00.
+
+    1. Leave at 21:46, 766 minutes late, with no waiting.
+               arr    dep
+       Ash     21:46  21:46
+       Birch   pass   21:54
+       Coombe  22:00  22:00
+
+    Train graph for timing 1
+            21:30          22:00
+    Ash     |.......#......|..............
+            |        #     |
+            |         #    |
+            |          #   |
+    Birch   |...........#..|..............
+            |            # |
+            |             #|
+    Coombe  |..............#..............
+
+    #  Wedding
+    +  two trains at a loop. Places with a loop are ruled with dashes.
+
+    """
+
+  with_tool(() => {
+    expect run_plan(three_halts + all_day + "stop Coombe 0; arrive 22:00")
+      == CommandResult { exit_code: 0, stdout }
+  })
+}
+
+test "a promise may be kept by a stay of over 12 hours" with scenarios {
+  plan = """
+    margin 3; place Ash siding; section 20 20; place Hall loop 200
+    special Wedding length 100; leave 10:00 window 09:45-10:15; wait 10; wait 800 at Hall
+    stop Ash 10; stop Hall 15; depart 23:00; stop Ash 5
+    """
+  offer = """
+    Wedding, against 0 regular trains with a margin of 3 minutes.
+    Tried 31 departures (09:45-10:15), with waits of up to 10 minutes at each place, but 800 at Hall.
+    Must depart from Hall 23:00.
+
+    1. Leave at 10:15, 15 minutes late, with 730 minutes of waiting.
+             arr    dep
+       Ash   10:05  10:15  stop 10
+       Hall  10:35  23:00  stop 15, wait 730
+       Ash   23:20  23:25  stop 5
+
+    Train graph for timing 1
+    """
+
+  with_tool(() => {
+    result = run_plan(plan)
+    expect result.exit_code == 0 and result.stdout.starts_with(offer)
+    expect result.stdout == plain_answer(plan.replace(";", "\n"), 1)
+  })
+}
+
+test "a later promise can settle the day of an earlier one's whole span" with scenarios {
+  to_ash = "train Railcar length 40; at Birch 21:35; at Ash 21:43;"
+  promised = "depart 21:00-09:30; stop Coombe 0; arrive 21:50-22:10"
+  stdout = """
+    Wedding, against 1 regular train with a margin of 3 minutes.
+    Tried 901 departures (08:00-23:00), with waits of up to 0 minutes at each place.
+    Must depart from Ash 21:00-09:30.
+    Must arrive at Coombe 21:50-22:10.
+
+    1. Leave at 21:46, 766 minutes late, with no waiting.
+               arr    dep
+       Ash     21:46  21:46
+       Birch   pass   21:54
+       Coombe  22:00  22:00
+
+    Train graph for timing 1
+            21:30          22:00
+    Ash     |.....A.#......|..............
+            |    A   #     |
+            |   A     #    |
+            |  A       #   |
+    Birch   |.A.........#..|..............
+            |            # |
+            |             #|
+    Coombe  |..............#..............
+
+    #  Wedding
+    A  Railcar
+    +  two trains at a loop. Places with a loop are ruled with dashes.
+
+    """
+
+  with_tool(() => {
+    expect run_plan(three_halts + to_ash + all_day + promised)
+      == CommandResult { exit_code: 0, stdout }
+  })
+}
+
+test "a promise that can be kept isn't blamed for one that can't" with scenarios {
+  with_tool(() => {
+    expect run_plan(three_halts + all_day + "stop Coombe 0; arrive 22:00; depart 22:30")
+      == impossible("depart from Coombe 22:30", "latest is 22:00")
+  })
+}
