@@ -111,6 +111,12 @@ test "a plan with the wedding's own terms gets the plain version's answer" (_see
   }
 }
 
+test "a long day gets the plain version's answer" (_seed: u64) {
+  set_time_limit(120s)
+  text = samples.any_long_day_text()
+  expect answer(text, 3) == plain_answer(text, 3)
+}
+
 test "a damaged plan gets the plain version's answer" (position: u16, new_byte: u8) {
   var bytes = copy samples.any_plan_text().bytes
   bytes[Int(position) % bytes.size] = sim.one_of([new_byte, '0', '9', ' ', '"', '#', '\n'])

@@ -59,6 +59,10 @@ pub fn check(plan: Plan) {
     every calls: List<Call> { not rules.is_drivable(plan, calls) }
   }
 
+  claim if fails {
+    every calls: List<Call> { not rules.keeps_promises_by_clock(plan.special, calls) }
+  }
+
   special = plan.special
   var possible = special.window.period().moved(-special.route[0].stand())
   for index, stage in special.route {

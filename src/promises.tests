@@ -1,3 +1,5 @@
+import ./plain/plan_file as plain_plan_file
+import ./plan_file
 import ./samples { three_places }
 
 // When a promise to reach C opens, which is 20 minutes from the start.
@@ -25,4 +27,19 @@ test "a long stop moves the day of the departure, even if it's listed after the 
   request = "leave 12:00 window 12:00; wait 0; stop A 0; {call}; stop C 0"
   stage = three_places("", special: request).special.route[1]
   expect stage.arrive?.earliest == 730 and stage.depart?.earliest == 730 + clock.day
+}
+
+type Verdict = accepted(List<Stage>) | refused(Text)
+
+test "promises get the days, or the refusal, that trying every minute gives" (_seed: u64) {
+  set_time_limit(120s)
+  for _ in 0..30 {
+    text = samples.any_long_day_text()
+    found = Verdict.accepted(plan_file.read(text).special.route) catch e { :refused(e.message) }
+    plain = Verdict.accepted(plain_plan_file.read(text).special.route) catch e {
+      :refused(e.message)
+    }
+
+    expect found == plain
+  }
 }

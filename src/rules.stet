@@ -270,3 +270,31 @@ pub spec fn is_drivable(plan: Plan, calls: [Call]) -> Bool {
 pub spec fn is_workable(plan: Plan, calls: [Call]) -> Bool {
   is_drivable(plan, calls) and is_safe(plan, calls)
 }
+
+// Whether these calls could be driven if nothing were promised.
+pub spec fn follows_route(special: Special, calls: [Call]) -> Bool {
+  route = special.route
+  calls.size == route.size
+    and special.window.earliest <= calls[0].depart <= special.window.latest
+    and (every i in 1..calls.size { calls[i].arrive == calls[i - 1].depart + route[i].run })
+    and every i, stage in route {
+      is_end = i == 0 or i == calls.size - 1
+      0 <= wait_at(stage, calls[i]) <= if is_end { 0 } else { wait_limit(special, stage.place) }
+    }
+}
+
+spec fn keeps_by_clock(promise: Period?, time: Int, deadline: Int) -> Bool {
+  promised = promise else return true
+  time < deadline
+    and (time - promised.earliest).floor_mod(day) <= promised.latest - promised.earliest
+}
+
+// Whether these calls could be driven, and keep every promise by the clock, whatever day it has
+// been put on, less than 24 hours after the window opens.
+pub spec fn keeps_promises_by_clock(special: Special, calls: [Call]) -> Bool {
+  deadline = special.window.earliest + day
+  follows_route(special, calls) and every i, stage in special.route {
+    keeps_by_clock(stage.arrive, calls[i].arrive, deadline)
+      and keeps_by_clock(stage.depart, calls[i].depart, deadline)
+  }
+}

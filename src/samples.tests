@@ -105,6 +105,44 @@ pub fn with_rash_promises(text: Str) -> Text {
   })
 }
 
+// A plan whose window, waits and stops may last most of a day, so that a promise could be for
+// either of two. Its times are on a coarse grid, so there are many ties. Most of the promises are
+// around one timing's times, and the rest are anywhere.
+pub fn any_long_day_text() -> Text {
+  unit = sim.one_of([1, 60, 240])
+  opens = any_minutes(unit)
+  open_for = any_minutes(unit)
+  wanted = opens + unit * Sim.below(open_for / unit + 1)
+  text = """
+    margin 0
+    place A siding
+    section {unit}
+    place B loop 100
+    section {unit}
+    place C siding
+    train Goods length 50
+    at C {clock.text(any_minutes(unit))}-{clock.text(any_minutes(unit))}
+    special Wedding length 100
+    leave {clock.text(wanted)} window {clock.text(opens)}-{clock.text(opens + open_for)}
+    wait {sim.one_of([0, any_minutes(unit)])}
+    stop A {sim.one_of([0, any_minutes(unit)])}
+    stop B {sim.one_of([0, 0, any_minutes(unit)])}
+    stop C 0
+    stop {sim.one_of(["A", "C"])} {sim.one_of([0, 0, any_minutes(unit)])}
+    """
+  with_promises(text, time => {
+    (length, rounded) = (any_minutes(unit), time.floor_div(unit) * unit)
+    around = rounded - unit * Sim.below(length / unit + 1)
+    from = sim.one_of([around, around, any_minutes(unit)])
+    "{clock.text(from)}-{clock.text(from + length)}"
+  })
+}
+
+// A multiple of the unit that's less than a day, and often much less.
+fn any_minutes(unit: Int) -> Int {
+  Sim.below(sim.one_of([300, clock.day, clock.day])) / unit * unit
+}
+
 fn with_any_limits(text: Str) -> Text {
   listed = plain_plan_file.read(text)
   var lines = text.lines().map(line => "{line}")

@@ -3,6 +3,7 @@ import ../cancellations { Request }
 import ./cancellations as plain_cancellations
 import ../clock { Minutes, Period }
 import ../fields { Mistake, mistake }
+import ./promises as plain_promises
 import ../railway { Call, Line, Metres, Place, Section, Special, Stage, Window }
 import ./timetable { Plan, Train }
 
@@ -206,62 +207,6 @@ fn Draft.check_sidings(self, train: Str, places: [Size]) {
   }
 }
 
-// Looks further and further from this time, ahead first, for one that the clock shows as promised.
-fn nearest(promised: Period, time: Int) -> Period {
-  length = promised.latest - promised.earliest
-  for distance in 0..clock.day {
-    for found in [time + distance, time - distance] {
-      since = clock.time_of_day(found - promised.earliest)
-      if since <= length {
-        return Period { earliest: found - since, latest: found - since + length }
-      }
-    }
-  }
-
-  panic("the promised time never comes")
-}
-
-// Item i of `possible` is whether the special could be at the current point i minutes after `now`.
-fn check_promises(line: Line, special: Special) {
-  var now = special.window.earliest - special.route[0].stand()
-  var possible = List.filled(special.window.latest - special.window.earliest + 1, true)
-  for index, stage in special.route {
-    place = line.places[stage.place].name
-    now += stage.run
-    keep(edit possible, now, stage.arrive, "{special.name} can't arrive at {place}")
-
-    is_end = index == 0 or index == special.route.size - 1
-    limit = if is_end { 0 } else { special.own_limits[stage.place] else special.max_wait }
-    possible = List.filled_by(possible.size + limit, i => {
-      possible[max(i - limit, 0)..min(i + 1, possible.size)].has(true)
-    })
-
-    now += stage.stand()
-    keep(edit possible, now, stage.depart, "{special.name} can't depart from {place}")
-  }
-}
-
-fn keep(edit possible: List<Bool>, now: Int, promise: Period?, refusal: Str) {
-  promised = promise else return
-  first = now + (possible.find(true) else panic("no time is possible"))
-  last = now + (possible.find_last_where(can => can) else panic("no time is possible"))
-  for i, edit can in possible {
-    can = can and promised.earliest <= now + i <= promised.latest
-  }
-
-  if possible.has(true) { return }
-
-  var times = clock.text(promised.earliest)
-  if promised.latest != promised.earliest { times.add("-{clock.text(promised.latest)}") }
-  bound = if last < promised.earliest {
-    "latest is {clock.text(last)}"
-  } else {
-    "earliest is {clock.text(first)}"
-  }
-
-  fail mistake("{refusal} {times}, even with no other trains: the {bound}")
-}
-
 fn Draft.finish(take self, cancelled: Request?) -> Plan {
   if @line.sections.is_empty() or @line.places.size == @line.sections.size {
     fail mistake("the line needs at least one section, with a place at each end")
@@ -285,16 +230,8 @@ fn Draft.finish(take self, cancelled: Request?) -> Plan {
 
   @check_sidings(name, @route.map(stage => stage.place))
 
-  var now = window.wanted - @route[0].stand()
-  for edit stage in @route {
-    now += stage.run
-    stage.arrive = stage.arrive.map(promised => nearest(promised, now))
-    now += stage.stand()
-    stage.depart = stage.depart.map(promised => nearest(promised, now))
-  }
-
-  special = Special { name, length, window, max_wait, own_limits: @own_limits, route: @route }
-  check_promises(@line, special)
+  written = Special { name, length, window, max_wait, own_limits: @own_limits, route: @route }
+  special = plain_promises.on_their_days(@line, written)
   var plan = Plan { line: @line, margin, trains: @trains, special }
   if cancelled is some(request) { plain_cancellations.apply(edit plan, @sidings, request) }
   plan
