@@ -1,7 +1,9 @@
 # Notes
 
 ## Open questions
-None.
+- Does "could only be kept a day late", in a refusal, let the earlier promises move to other days? It's
+  taken not to: they stay on the days that they'd get alone. This only decides whether the message
+  gives the earliest time or the latest.
 
 ## Rules that must always hold
 1. The special is never offered a section while another train is on it, or within the margin of one.
@@ -17,7 +19,8 @@ None.
    a place with no siding. That includes a train that I've cut short.
 8. Adding a siding to a plan that's already accepted never changes its answer.
 9. No offer or miss breaks a promise, or waits anywhere for longer than that place allows.
-10. Promises are refused as impossible only when no timing could keep them on an empty line.
+10. Promises are never refused as impossible if a timing could keep them all on an empty line, less
+    than 24 hours after the window opens.
 11. With a train cancelled or cut short, the special keeps clear of every other train, and of all
     that the cancelled one still runs.
 12. What I've cancelled never blocks a timing, and is never blamed for a miss.
@@ -39,8 +42,10 @@ None.
   train is named: the first regular one that lacks a siding, or else the special. Its beginning is
   checked before its end.
 - An impossible promise is the last of a plan's mistakes, and has no line number. It's the first, in
-  the heading's order, that can't be kept with the window and those before it, and the nearest time
-  they allow is given.
+  the heading's order, that would be refused together with those before it.
+- Its refusal gives the earliest or latest time that those allow, on the days that they'd get alone.
+  It's the earliest if they'd let it be kept a day late. Otherwise it's the nearer by the clock, from
+  the span's end to the earliest or from the latest to its start, or the latest if they're as near.
 - A mistake in the options is reported before any in the plan. What's wrong with a cancellation comes
   after all of those: first its name, then its time, and then a missing siding where it would end.
 - `--from` is refused at a place with no siding, even one with a loop.
@@ -55,8 +60,8 @@ None.
   there's no loop. Stopping adds nothing to its running times.
 - Stops and water stops in a row at the same place add up. They're one call, which takes one `arrive`
   and one `depart`.
-- A promise is for one day: that on which its span is nearest to a run that leaves as wanted and
-  never waits, or the later of two as near.
+- Of two days on which a promise is as near to the wanted run, the later counts as nearest. Promises
+  that can be kept on their nearest days may be over 24 hours after the window opens.
 - A call that the table shows as `pass` arrives when it departs.
 - A timing that breaks a promise or a limit never hides another, and a departure that can't keep them
   gives no offer and no miss. The heading still counts it.

@@ -127,9 +127,10 @@ line, the plan is refused. Without its `wait 75`, this one gets:
 
     special: Wedding special can't depart from Eastleigh 15:50-16:15, even with no other trains: the latest is 15:35
 
-Each promise is put on the day that's nearest to a run that leaves as wanted and never waits. So one
-that's over 12 hours later than that run may be taken as the day before's, and refused. For a stay
-that long, put more of the time in the `stop`.
+Each promise is put on the day that's nearest to a run that leaves as wanted and never waits. If they
+can't all be kept on those days, they take the days of the earliest timing that keeps them all by the
+clock. That timing has to keep the last less than 24 hours after the window opens. Either way, a
+promise's whole span is for one day, and regular trains never affect which.
 
 ## Cancelling a train
 
@@ -172,8 +173,9 @@ safe and what can be driven.
   the line's running time for that direction. It makes each stop and water stop in full, keeps every
   promise, waits no longer than each place allows, and never waits at its first or last call. So
   does each miss.
-- **Promises are only called impossible if they can't be kept on the days chosen for them,** even on
-  an empty line. Another day might have worked (see [Promises](#promises)).
+- **Promises that can be kept aren't called impossible.** That's so if a timing on an empty line keeps
+  them all by the clock, less than 24 hours after the window opens. It's also so if one keeps them on
+  the days that they're first put on, and then they stay on those.
 - **The best timing isn't lost.** If any timing is safe and can be driven, there's an offer, and no
   such timing is less disruptive than the first. Disruption is the minutes off the wanted departure
   plus the minutes of waiting. The report has an entry for each offer and no other, and they're

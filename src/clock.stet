@@ -25,6 +25,17 @@ pub fn Period.moved(self, minutes: Int) -> Period {
   Period { earliest: @earliest + minutes, latest: @latest + minutes }
 }
 
+// The times that come after one of its own by any number of minutes in `gap`.
+pub fn Period.after(self, gap: Period) -> Period {
+  Period { earliest: @earliest + gap.earliest, latest: @latest + gap.latest }
+}
+
+// Returns the first time, from `start` on, at which the clock shows one of its times.
+pub fn Period.next_by_clock(self, start: Time) -> Time {
+  since = time_of_day(start - @earliest)
+  if since < @size() { start } else { start - since + day }
+}
+
 // Moves it by whole days to where it's nearest to this time, or to the later of two as near.
 pub fn Period.on_day_nearest(self, time: Time) -> Period {
   spec moved_by = result.earliest - @earliest

@@ -453,9 +453,11 @@ test "a day late won't do, though the special could wait that long" with scenari
   with_tool(() => {
     expect run_plan(goods_line + "stop Birch 0; depart 14:05; stop Coombe 0")
       == impossible("depart from Birch 14:05", "earliest is 14:10")
-    expect run_plan(goods_line + "stop Birch 0; depart 02:11; stop Coombe 0")
-      == impossible("depart from Birch 02:11", "earliest is 14:10")
-    expect run_plan(goods_line + "stop Birch 0; depart 02:10; stop Coombe 0").exit_code == 0
+    expect run_plan(goods_line + "stop Birch 0; depart 14:00; stop Coombe 0")
+      == impossible("depart from Birch 14:00", "earliest is 14:10")
+    for time in ["02:10", "02:11", "13:59"] {
+      expect run_plan(goods_line + "stop Birch 0; depart {time}; stop Coombe 0").exit_code == 0
+    }
   })
 }
 
@@ -1141,5 +1143,26 @@ test "a promise that can be kept isn't blamed for one that can't" with scenarios
   with_tool(() => {
     expect run_plan(three_halts + all_day + "stop Coombe 0; arrive 22:00; depart 22:30")
       == impossible("depart from Coombe 22:30", "latest is 22:00")
+  })
+}
+
+test "a refusal gives the nearer bound by the clock, or the latest of two as near" with scenarios {
+  (window, time, bound) = each(
+    ("08:00-23:00", "03:44", "latest is 23:14"),
+    ("08:00-23:00", "03:45", "earliest is 08:14"),
+    ("09:00", "21:14", "latest is 09:14"),
+    ("09:00", "21:15", "earliest is 09:14"),
+  )
+  request = all_day.replace("08:00-23:00", window) + "stop Coombe 0; arrive {time}"
+  with_tool(() => {
+    expect run_plan(three_halts + request) == impossible("arrive at Coombe {time}", bound)
+  })
+}
+
+test "a promise that would be a day late gets the earliest, if the latest is nearer"
+    with scenarios {
+  with_tool(() => {
+    expect run_plan(three_halts + all_day + "wait 531 at Birch; stop Coombe 0; arrive 08:05")
+      == impossible("arrive at Coombe 08:05", "earliest is 08:14")
   })
 }

@@ -302,10 +302,9 @@ fn no_siding(line: Line, event: Str, place: Size, remedy: Str) -> Mistake {
   mistake("{problem}: {remedy}, or add 'siding' to the place")
 }
 
-fn impossible_promise(plan: Plan, problem: promises.Impossible) -> Mistake {
-  refusal = "{plan.special.name} can't {problem.promise.describe(plan)}, even with no other trains"
-  bound = if problem.nearest > problem.promise.times.latest { "earliest" } else { "latest" }
-  mistake("{refusal}: the {bound} is {clock.text(problem.nearest)}")
+fn impossible_promise(line: Line, name: Str, problem: promises.Impossible) -> Mistake {
+  refusal = "{name} can't {problem.promise.describe(line)}, even with no other trains"
+  mistake("{refusal}: {problem.describe_bound()}")
 }
 
 fn Draft.into_plan(take self, cancelled: Request?) -> Plan {
@@ -335,10 +334,13 @@ fn Draft.into_plan(take self, cancelled: Request?) -> Plan {
   @check_sidings(name, @route[0].place, @route[@route.size - 1].place)
 
   spec sidings = @sidings
-  route = promises.on_their_days(@route, window.wanted)
-  special = Special { name, length, window, max_wait, own_limits: @own_limits, route }
+  route = promises.on_nearest_days(@route, window.wanted)
+  var special = Special { name, length, window, max_wait, own_limits: @own_limits, route }
+  promises.settle(edit special) catch problem {
+    fail impossible_promise(@line, special.name, problem)
+  }
+
   var plan = Plan.new(@line, margin, @timetable, special, proof_only(sidings))
-  promises.check(plan) catch problem { fail impossible_promise(plan, problem) }
   if cancelled is some(request) {
     cut = cancellations.resolve(plan.timetable, request)
     if cut.last_call is some(call) and not @sidings[call.place] {

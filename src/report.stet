@@ -101,7 +101,10 @@ fn add_heading(edit out: Page, plan: Plan) {
   }
 
   out.add(".\n")
-  for promise in promises.of(plan.special.route) { out.add("Must {promise.describe(plan)}.\n") }
+  for promise in promises.of(plan.special.route) {
+    out.add("Must {promise.describe(plan.line)}.\n")
+  }
+
   for train in plan.timetable.trains {
     match train.service {
       :as_booked => {}

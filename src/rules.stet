@@ -283,7 +283,21 @@ pub spec fn follows_route(special: Special, calls: [Call]) -> Bool {
     }
 }
 
-spec fn keeps_by_clock(promise: Period?, time: Int, deadline: Int) -> Bool {
+// Whether they also keep every promise on the day that it has been put on.
+pub spec fn keeps_promises(special: Special, calls: [Call]) -> Bool {
+  follows_route(special, calls) and every i, stage in special.route {
+    keeps(stage.arrive, calls[i].arrive) and keeps(stage.depart, calls[i].depart)
+  }
+}
+
+// So whatever is claimed of calls that keep the promises holds of all that can be driven.
+pub proof fn drivable_calls_keep_promises(plan: Plan, calls: [Call]) {
+  claim is_drivable(plan, calls)
+    == (keeps_promises(plan.special, calls)
+      and every i, stage in plan.special.route { calls[i].place == stage.place })
+}
+
+pub spec fn keeps_by_clock(promise: Period?, time: Int, deadline: Int) -> Bool {
   promised = promise else return true
   time < deadline
     and (time - promised.earliest).floor_mod(day) <= promised.latest - promised.earliest

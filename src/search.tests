@@ -45,7 +45,7 @@ test "each departure of a busy plan gets the plain version's pattern" (_seed: u6
   set_time_limit(120s)
   text = samples.with_any(each(samples.Terms.all), samples.any_busy_plan_text())
 
-  // A time that's over half a day from the wanted run is taken for another day's.
+  // A timing that's a day past the window's opening may have its times taken for another day's.
   listed = plain_plan_file.read(text) catch refusal {
     expect refusal.message.contains("even with no other trains")
     expect (samples.report_on(plan_file.read(text)) catch e { e.message }) == refusal.message
