@@ -1166,3 +1166,58 @@ test "a promise that would be a day late gets the earliest, if the latest is nea
       == impossible("arrive at Coombe 08:05", "earliest is 08:14")
   })
 }
+
+test "the key tells apart two trains that have one letter" with scenarios {
+  var trains = "train T1 length 40; at Birch 10:00-10:01; at Coombe 10:02;"
+  var stdout = """
+    Wedding, against 53 regular trains with a margin of 0 minutes.
+    Tried 1 departure (12:40), with waits of up to 0 minutes at each place.
+
+    1. Leave at 12:40, as wanted, with no waiting.
+              arr    dep
+       Ash    10:05  12:40  stop 155
+       Birch  12:48  12:48
+
+    Train graph for timing 1
+            10:00          10:30          11:00          11:30          12:00
+    Ash     |.#########################################################################
+            |              |              |              |              |
+            |              |              |              |              |
+            |              |              |              |              |
+    Birch   A.BC.DE.FG.HI.JK.LM.NO.PQ.RS.TU.VW.XY.Za.bc.de.fg.hi.jk.lm.no.pq.rs.tu.vw.x
+            A BC DE FG HI JK LM NO PQ RS TU VW XY Za bc de fg hi jk lm no pq rs tu vw x
+            |B  D  F  H  J |L  N  P  R  T |V  X  Z  b  d |f  h  j  l  n |p  r  t  v  x
+    Coombe  |B..D..F..H..J.|L..N..P..R..T.|V..X..Z..b..d.|f..h..j..l..n.|p..r..t..v..x.
+
+            12:30
+    Ash     ######.........
+            |     #
+            |      #
+            |       #
+    Birch   y.zA.....#.....
+            y zA
+            |z  A
+    Coombe  |z..AA.........
+
+    #  Wedding
+    A  T1 (Birch 10:00 to Coombe 10:02)
+
+    """
+  for index, letter in "BCDEFGHIJKLMNOPQRSTUVWXYZabcdefghijklmnopqrstuvwxyz".bytes {
+    (from, to) = if index % 2 == 0 { ("Coombe", "Birch") } else { ("Birch", "Coombe") }
+    (leaves, arrives) = (clock.text(603 + 3 * index), clock.text(605 + 3 * index))
+    trains.add("train T{index + 2} length 40; at {from} {leaves}; at {to} {arrives};")
+    stdout.add("{Char(letter)}  T{index + 2}\n")
+  }
+
+  trains.add("train T53 length 40; at Birch 12:36; at Coombe 12:38-12:40;")
+  stdout.add("A  T53 (Birch 12:36 to Coombe 12:40)\n")
+  stdout.add("+  two trains at a loop. Places with a loop are ruled with dashes.\n")
+  request = """
+    special Wedding length 100; leave 12:40 window 12:40-12:40; wait 0; stop Ash 155; stop Birch 0
+    """
+  with_tool(() => {
+    expect run_plan(three_halts.replace("margin 3", "margin 0") + trains + request)
+      == CommandResult { exit_code: 0, stdout }
+  })
+}
