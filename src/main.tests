@@ -1221,3 +1221,37 @@ test "the key tells apart two trains that have one letter" with scenarios {
       == CommandResult { exit_code: 0, stdout }
   })
 }
+
+test "a train's ends are in the key just when it shares its letter" (_seed: u64) {
+  set_time_limit(120s)
+  var trains = "", ends = Map<Text, Text>(), cancelled: Request? = none
+  for number in 0..sim.one_of([52, 53, 54, 58, 110, 120]) {
+    // Most are out around midnight, while the special is boarding. The rest aren't drawn.
+    start = if Sim.below(25) == 1 { 720 } else { Sim.below(60) - 30 }
+    times = [0, 2, 8, 11, 17, 20].map(minutes => clock.text(start + minutes))
+    trains.add("train T{number} length 40; at Birch {times[0]}-{times[1]};")
+    trains.add("at Coombe {times[2]}-{times[3]}; at Birch {times[4]}-{times[5]};")
+    var last = "Birch {times[5]}"
+    if cancelled is none and number % 52 < 2 and Sim.below(3) == 1 {
+      from = sim.one_of([none, some(clock.time_of_day(start + 11))])
+      cancelled = Request { name: "T{number}", from }
+      last = "Coombe {times[3]}"
+    }
+
+    ends["T{number}"] = " (Birch {times[0]} to {last})"
+  }
+
+  request =
+    "special Wedding length 100; leave 01:00 window 01:00; wait 0; stop Ash 75; stop Birch 0"
+  text = (three_halts + trains + request).replace(";", "\n")
+  given = answer(text, 1, cancelled)
+  key = given.lines().filter(line => line.size > 1 and line[1..].starts_with("  T"))
+  expect not key.is_empty()
+  for line in key {
+    name = line[3..].cut(' ').0
+    is_shared = key.count(other => other[0] == line[0]) > 1
+    expect line[3 + name.size..] == if is_shared { ends[name] } else { "" }
+  }
+
+  expect given == plain_answer(text, 1, cancelled)
+}

@@ -2,7 +2,7 @@
 import unicode
 import ../clock { Time, day }
 import ../railway { Call, Line }
-import ./timetable { Plan }
+import ./timetable { Plan, Train }
 
 const minutes_per_column = 2
 const columns_per_label = 15
@@ -30,13 +30,18 @@ type Canvas {
 // Draws the special that makes these calls, and each regular train that's out at the time.
 pub fn draw(plan: Plan, special: [Call]) -> Text {
   var canvas = Canvas.new(plan.line, special[0].arrive, special[special.size - 1].depart)
-  var key = List<Text>()
+  var shown = List<(u8, Train)>()
   for train in plan.trains {
-    letter = letters[key.size % letters.size]
+    letter = letters[shown.size % letters.size]
     shifts = canvas.runs_in_view(train.calls)
     for shift in shifts { canvas.draw_train(train.calls, shift, letter) }
-    if not shifts.is_empty() { key.push("{Char(letter)}  {train.name}\n") }
+    if not shifts.is_empty() { shown.push((letter, train)) }
   }
+
+  key = shown.map(((letter, train)) => {
+    is_shared = shown.count(other => other.0 == letter) > 1
+    "{Char(letter)}  {train.name}{if is_shared { ends(plan.line, train.calls) } else { "" }}\n"
+  })
 
   canvas.draw_train(special, 0, special_mark)
   for (row, time), trains in copy canvas.trains_at {
@@ -50,6 +55,12 @@ pub fn draw(plan: Plan, special: [Call]) -> Text {
   out.add("{Char(special_mark)}  {plan.special.name}\n{key.join("")}")
   out.add("{Char(meeting_mark)}  two trains at a loop. Places with a loop are ruled with dashes.\n")
   out
+}
+
+fn ends(line: Line, calls: [Call]) -> Text {
+  (first, last) = (calls[0], calls[calls.size - 1])
+  from = "{line.places[first.place].name} {clock.text(first.arrive)}"
+  " ({from} to {line.places[last.place].name} {clock.text(last.depart)})"
 }
 
 // Covers the time from `from` to `to`, rounded out to the labels on each side.
