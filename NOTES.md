@@ -77,6 +77,6 @@
   misses the same trains block, only the nearest is shown.
 - Each departure gives one miss at most, even if other waits come as near and a different train
   blocks them.
-- The graph is of the first timing, at two minutes to a column. After 52 trains, its letters repeat.
-  A `+` is only for trains that are at a loop in the same minute. Otherwise, of two that fall on one
-  spot, the special is drawn, or else the one that's later in the plan.
+- The graph is of the first timing, at two minutes to a column. A `+` is only for trains that are at
+  a loop in the same minute. Otherwise, of two that fall on one spot, the special is drawn, or else
+  the one that's later in the plan.

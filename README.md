@@ -49,6 +49,9 @@ C  14:50 Steam
 +  two trains at a loop. Places with a loop are ruled with dashes.
 ```
 
+After 52 trains, the graph's letters repeat. Each train that shares one also has its first and last
+places and times in the key, as it runs after any `--from`: `A  T53 (Birch 12:36 to Coombe 12:40)`.
+
 `-n` is the most timings to print, which is 3 by default. `--margin` overrides the plan's margin, and
 `tmp/special examples/wedding.plan --margin 20` shows what happens when nothing fits. With no file,
 it reads standard input. It exits with 0 if a timing works, 1 if none does, 2 for a mistake in the

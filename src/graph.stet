@@ -3,6 +3,7 @@ import ./clock { Minutes, Time, day }
 import ./conflicts
 import ./page { Page }
 import ./railway { Call, Plan, Section }
+import ./timetable { Train }
 
 const minutes_per_column = 2
 const columns_per_label = 15
@@ -62,8 +63,15 @@ pub fn draw<E>(edit out: Page, plan: Plan, special: [Call], print: fn([u8]) fail
   }
 
   add_key(edit out, special_mark, plan.special.name)
+  repeated = letters.first_bytes(max(shown - letters.size, 0))
   for number, train in plan.timetable.trains {
-    if marks[number] != blank { add_key(edit out, marks[number], train.name) }
+    mark = marks[number]
+    if repeated.bytes.has(mark) {
+      add_key(edit out, mark, name_with_ends(plan, train))
+    } else if mark != blank {
+      add_key(edit out, mark, train.name)
+    }
+
     out.print_if_full(print)
   }
 
@@ -74,6 +82,13 @@ fn add_key(edit out: Page, mark: u8, meaning: Str) {
   out.add([mark, blank, blank])
   out.add(meaning)
   out.add("\n")
+}
+
+// For example, "Railcar (Birch 12:36 to Coombe 12:40)".
+fn name_with_ends(plan: Plan, train: Train) -> Text {
+  from = "{plan.line.places[train.first_place].name} {clock.text(train.first)}"
+  to = "{plan.line.places[train.last_place].name} {clock.text(train.last)}"
+  "{train.name} ({from} to {to})"
 }
 
 // With a row for each column that the special takes, it's drawn as a diagonal.
