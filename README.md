@@ -207,6 +207,8 @@ has to have a train in its way. If either failed, the program would stop and pri
 Only tested:
 - Reading the plan's words, names and times, passing on each `at` line, adding up the stops and
   placing the window. So are which call a promise is about, and which day it's for.
+- That a plan is refused for a one-digit hour, or for a statement of the special's under a regular
+  train. Only the steps that read one time and one line are proved to keep those rules.
 - That impossible promises always get their refusal, and which promise and time it names.
 - That a plan with all the sidings it needs isn't refused, and which train a refusal names.
 - Reading `--cancel` and `--from` and passing them on, that a good cancellation isn't refused, and

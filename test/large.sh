@@ -50,6 +50,21 @@ promised | "$PROGRAM" -n 100 --margin 90 > misses || code=$?
 [ "$code" = 1 ]
 grep -q '^No timing works' misses
 
+# The wanted run would be home at 15:15, so this promise is nearer on the day before it can be kept.
+overnight() {
+  plan 1439 | sed 's/^leave 23:00/leave 11:00/'
+  echo 'arrive 09:00-10:59'
+}
+
+overnight | "$PROGRAM" -n 1440 > offers
+grep -q '^Must arrive at P0 09:00-10:59' offers
+grep -q '^A  T[0-9]* (P[0-9]* ..:.. to P[0-9]* ..:..)$' offers
+
+code=0
+{ overnight; echo 'depart 11:30'; } | "$PROGRAM" 2> refusal || code=$?
+[ "$code" = 2 ]
+grep -q "can't depart from P0 11:30, even with no other trains: the latest is 11:04" refusal
+
 # Cancelling a train, or the rest of its run, is the same as deleting those lines of the plan. T227
 # leaves P11 at 20:29, and turns at P15 at 20:45.
 same_as_edited() {
