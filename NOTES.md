@@ -1,9 +1,9 @@
 # Notes
 
 ## Open questions
-- Does "could only be kept a day late", in a refusal, let the earlier promises move to other days? It's
-  taken not to: they stay on the days that they'd get alone. This only decides whether the message
-  gives the earliest time or the latest.
+- Does "could only be kept a day late", in a refusal, let the earlier promises move to other days?
+  It's taken not to: they stay on the days that they'd get alone. This only decides whether the
+  message gives the earliest time or the latest.
 
 ## Rules that must always hold
 1. The special is never offered a section while another train is on it, or within the margin of one.

@@ -86,11 +86,13 @@ fn earliest_by_clock(points: [Point], deadline: Time) -> List<Time>? {
 
   var times = List.filled(points.size, Int.min_value()), at = 0
   while at < points.size {
+    // The times so far keep their gaps and promises.
     invariant every done in 0..at {
       points[done].suits(times, done)
         and rules.keeps_by_clock(points[done].promised, times[done], deadline)
     }
 
+    // No time is later than in any timing that keeps them all.
     invariant every other: List<Time> {
       if are_kept_by_clock(points, other, deadline) {
         every i, time in times { time <= other[i] }

@@ -72,11 +72,16 @@ pub fn on_nearest_days(take route: List<Stage>, wanted: Time) -> List<Stage> {
 // Moves the promises to other days if it has to, or fails with the first that couldn't be kept even
 // on an empty line.
 pub fn settle(edit special: Special) {
+  claim special.route.size == old special.route.size and every i, stage in special.route {
+    stage == Stage { ..(old special.route)[i], arrive: stage.arrive, depart: stage.depart }
+  }
+
   // They're left alone if they can be kept on the days that they have.
   claim every calls: List<Call> {
     if rules.keeps_promises(old special, calls) { succeeds and special == old special }
   }
 
+  // They're never refused if a timing keeps them within 24 hours of the window's opening.
   claim every calls: List<Call> {
     if rules.keeps_promises_by_clock(old special, calls) { succeeds }
   }
@@ -91,6 +96,7 @@ pub fn settle(edit special: Special) {
     calls_give_times(special, points, calls)
   }
 
+  // The same goes for keeping them by the clock.
   prove every calls: List<Call> {
     if rules.keeps_promises_by_clock(special, calls) {
       any times: List<Time> { days.are_kept_by_clock(points, times, deadline) }
@@ -107,8 +113,6 @@ pub fn settle(edit special: Special) {
   }
 
   for index in 0..special.route.size {
-    invariant if chosen == points { special == old special }
-
     special.route[index].arrive = chosen[2 * index].promised
     special.route[index].depart = chosen[2 * index + 1].promised
   }
@@ -122,9 +126,6 @@ fn points_of(special: Special) -> List<Point> {
   var points = List<Point>()
   points.reserve_exact(2 * special.route.size)
   for index, stage in special.route {
-    invariant points.size == 2 * index
-      and every at, point in points { is_point(special, at, point) }
-
     run = Period { earliest: stage.run, latest: stage.run }
     waits = Period { earliest: 0, latest: timing.longest_wait(special, index) }
     points.push(Point { gap: if index == 0 { boarding } else { run }, promised: stage.arrive })
