@@ -333,7 +333,9 @@ fn Draft.into_plan(take self, cancelled: Request?) -> Plan {
 
   @check_sidings(name, @route[0].place, @route[@route.size - 1].place)
 
+  // Choosing the promises' days doesn't move either end of the route.
   spec sidings = @sidings
+  prove rules.has_sidings_at_ends(sidings, @timetable.calls, @route)
   route = promises.on_nearest_days(@route, window.wanted)
   var special = Special { name, length, window, max_wait, own_limits: @own_limits, route }
   promises.settle(edit special) catch problem {
