@@ -1,14 +1,9 @@
 // These tests run the real main on a simulated machine.
 import sim
-import tasks
 import server/scenarios { CommandResult, run_command, start_command }
-import ./plain/advice as plain_advice
+import ./answers { answer, plain_answer }
 import ./plain/plan_file as plain_plan_file
-import ./plain/report as plain_report
-import ./samples
-
-const wedding: [u8] = embed "../examples/wedding.plan"
-const ceremony: [u8] = embed "../examples/ceremony.plan"
+import ./samples { in_lines, wedding }
 
 fn with_tool(scene: fn()) {
   scenarios.run(main, autostart: false, files: [("wedding.plan", wedding)], scene)
@@ -50,55 +45,12 @@ test "exits with 2 for input that it can't use" with scenarios {
   })
 }
 
-// Changes one byte of a valid plan, or truncates the plan there.
-test "a damaged plan is refused or answered" (position: u16, new_byte: u8?) {
-  var input = copy each(wedding, ceremony)
-  index = Int(position) % input.size
-  if new_byte is some(byte) { input[index] = byte } else { input.truncate(index) }
-  _ = tasks.isolated(limits: tasks.Limits { cpu: :total(10s), memory: 1 << 28 }, () => {
-    plan = plan_file.read(input.utf8_lossy()) catch _ { return 0 }
-    samples.report_on(plan, 3).size
-  })
-}
-
 test "a reader that goes away ends the tool with 141" with scenarios {
   with_tool(() => {
     process = start_command("wedding.plan")
     process.close_output()
     expect process.wait_for_exit(1m) == 141
   })
-}
-
-// The report on a plan, or else what's wrong with it.
-fn answer(text: Str, count: advice.Count, cancelled: Request? = none) -> Text {
-  plan = plan_file.read(text, cancelled) catch e { return "{e.line_number else 0}: {e.message}" }
-  samples.report_on(plan, count)
-}
-
-fn plain_answer(text: Str, count: advice.Count, cancelled: Request? = none) -> Text {
-  plan = plain_plan_file.read(text, cancelled) catch e {
-    return "{e.line_number else 0}: {e.message}"
-  }
-
-  plain_report.text(plan, plain_advice.advise(plan, count))
-}
-
-test "the example gets the plain version's answer" {
-  example = each(wedding, ceremony)
-  text = example.utf8_lossy().replace("margin 3", "margin {each(0, 3, 20)}")
-  expect answer(text, 20) == plain_answer(text, 20)
-}
-
-test "a small plan gets the plain version's answer" (_seed: u64) {
-  text = samples.any_plan_text()
-  expect answer(text, 9) == plain_answer(text, 9)
-}
-
-test "a busy plan gets the plain version's answer" (_seed: u64) {
-  set_time_limit(120s)
-  text = samples.any_busy_plan_text()
-  count = 1 + Sim.below(20)
-  expect answer(text, count) == plain_answer(text, count)
 }
 
 test "a plan with the wedding's own terms gets the plain version's answer" (_seed: u64) {
@@ -114,13 +66,6 @@ test "a plan with the wedding's own terms gets the plain version's answer" (_see
 test "a long day gets the plain version's answer" (_seed: u64) {
   set_time_limit(120s)
   text = samples.any_long_day_text()
-  expect answer(text, 3) == plain_answer(text, 3)
-}
-
-test "a damaged plan gets the plain version's answer" (position: u16, new_byte: u8) {
-  var bytes = copy samples.any_plan_text().bytes
-  bytes[Int(position) % bytes.size] = sim.one_of([new_byte, '0', '9', ' ', '"', '#', '\n'])
-  text = bytes.utf8_lossy()
   expect answer(text, 3) == plain_answer(text, 3)
 }
 
@@ -143,38 +88,11 @@ test "bytes that aren't text are reported before a mistake that's far above them
   })
 }
 
-test "a gala day gets the plain version's answer" {
-  set_time_limit(120s)
-  (busy, expected) = each((600, "Train graph"), (1440, "No timing works"))
-  text = samples.gala_text(270, busy)
-  expect answer(text, 4) == plain_answer(text, 4) and answer(text, 4).contains(expected)
-}
-
 test "an empty file is a plan with nothing in it" with scenarios {
   with_tool(() => {
     scenarios.write_file("empty.plan", "")
     expect run_command("empty.plan").stderr.contains("the line needs at least one section")
   })
-}
-
-// Puts every time in the text off by so many minutes.
-fn moved(text: Str, minutes: Int) -> Text {
-  var bytes = copy text.bytes
-  for at in 0..bytes.size - 4 {
-    time = clock.parse(text.bytes[at..at + 5].utf8_lossy()) else continue
-    bytes[at..at + 5].copy_from(clock.text(time + minutes))
-  }
-
-  bytes.utf8_lossy()
-}
-
-// This covers the reading and the printing, where the proofs stop. The graph is left out, since its
-// columns stay on the half hours.
-test "moving a plan round the clock only moves the times in its answer" (_seed: u64) {
-  text = samples.with_any(each(:bare, :promises), samples.any_plan_text())
-  minutes = sim.one_of([Sim.below(60) - 30, 690 + Sim.below(60)])
-  expect answer(moved(text, minutes), 9).cut_text("Train graph").0
-    == moved(answer(text, 9).cut_text("Train graph").0, minutes)
 }
 
 test "--margin stands in for the plan's own" with scenarios {
@@ -200,10 +118,10 @@ fn run_during_save(first: Str, second: Str, operation: Int) -> CommandResult? {
 }
 
 test "a train that's moved up the file while it's being read isn't lost" with scenarios {
-  line = """
+  line = in_lines("""
     margin 3; place A siding; section 10; place B siding
     special Wedding length 100; leave 12:00 window 12:00; wait 0; stop A 0; stop B 0;
-    """.replace(";", "\n")
+    """)
   goods = "train Goods length 50\nat B 12:00\nat A 12:10\n"
   gap = "\n".repeat(20_000)
   with_tool(() => {
@@ -279,9 +197,8 @@ const to_coombe = """
   special Wedding length 110; leave 14:00 window 13:45-15:00; wait 0; stop Ashwell 0; stop Coombe 0;
   """
 
-// A semicolon stands for a new line.
 fn run_plan(text: Str, count: Int = 1, options: Str = "") -> CommandResult {
-  run_command("-n {count} {options}", input: text.replace(";", "\n"))
+  run_command("-n {count} {options}", input: in_lines(text))
 }
 
 fn refusal(message: Str) -> CommandResult {
@@ -1097,7 +1014,7 @@ test "a promise may be kept by a stay of over 12 hours" with scenarios {
   with_tool(() => {
     result = run_plan(plan)
     expect result.exit_code == 0 and result.stdout.starts_with(offer)
-    expect result.stdout == plain_answer(plan.replace(";", "\n"), 1)
+    expect result.stdout == plain_answer(in_lines(plan), 1)
   })
 }
 
@@ -1243,7 +1160,7 @@ test "a train's ends are in the key just when it shares its letter" (_seed: u64)
 
   request =
     "special Wedding length 100; leave 01:00 window 01:00; wait 0; stop Ash 75; stop Birch 0"
-  text = (three_halts + trains + request).replace(";", "\n")
+  text = in_lines(three_halts + trains + request)
   given = answer(text, 1, cancelled)
   key = given.lines().filter(line => line.size > 1 and line[1..].starts_with("  T"))
   expect not key.is_empty()

@@ -1,4 +1,5 @@
 import sim
+import ./answers { complaint }
 import ./plain/plan_file as plain_plan_file
 import ./samples
 import ./timetable { Train }
@@ -24,12 +25,6 @@ const wedding = """
   stop Ash 0
 
   """
-
-// Says what's wrong with a plan, as "LINE: MESSAGE".
-fn complaint(text: Str) -> Text {
-  _ = read(text) catch e { return "{e.line_number else 0}: {e.message}" }
-  "nothing"
-}
 
 test "reads the line" {
   plan = read(branch + wedding)

@@ -12,8 +12,14 @@ import ./railway { Plan }
 import ./report
 import ./timing { Timing }
 
+pub const wedding: [u8] = embed "../examples/wedding.plan"
+pub const ceremony: [u8] = embed "../examples/ceremony.plan"
+
+// In a test's plan, a semicolon stands for a new line.
+pub fn in_lines(text: Str) -> Text { text.replace(";", "\n") }
+
 // A line from A through B to C, with 10 minutes between them, and a special that's 100 metres long.
-// `middle` is what else B has, and a semicolon stands for a new line.
+// `middle` is what else B has.
 pub fn three_places(
   trains: Str,
   middle: Str = "loop 100",
@@ -22,7 +28,7 @@ pub fn three_places(
 ) -> Plan {
   line = "place A siding; section 10; place B {middle} siding; section 10; place C siding"
   text = "margin {margin}; {line}; {trains}; special Wedding length 100; {special}"
-  plan_file.read(text.replace(";", "\n"))
+  plan_file.read(in_lines(text))
 }
 
 pub fn report_on(plan: Plan, count: advice.Count = 1) -> Text {

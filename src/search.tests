@@ -6,7 +6,7 @@ import ./plain/plan_file as plain_plan_file
 import ./plain/search as plain_search
 import ./plan_file
 import ./railway { Plan }
-import ./samples { any_plan, three_places }
+import ./samples { any_plan, in_lines, three_places }
 
 data Candidate { timing: Timing, overlap: Int }
 
@@ -101,12 +101,12 @@ test "a minute is told from the same one a day later, while a promise is still t
   set_time_limit(120s)
   window = each("12:00-11:59", "12:01-12:00")
   promise = each("depart 12:00-11:00", "arrive 20:00", "arrive 12:15-12:14; depart 18:00-23:00")
-  text = """
+  text = in_lines("""
     margin 3; place A siding; section 10; place B siding; section 10; place C siding
     train Digger length 50; at B 12:05; at C 11:50; train Dawn length 50; at B 05:00-06:00
     special Wedding length 100; leave 12:00 window {window}; wait 1439
     stop A 0; stop B {each(0, 1430)}; stop C 0; {promise}; stop B 0
-    """.replace(";", "\n")
+    """)
   listed = plain_plan_file.read(text)
   expect search(plan_file.read(text)).map(found => (found.timing, found.overlap))
     == plain_search.best_by_departure(listed, plain_bookings.of(listed))
