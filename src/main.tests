@@ -3,7 +3,7 @@ import sim
 import server/scenarios { CommandResult, run_command, start_command }
 import ./answers { answer, plain_answer }
 import ./plain/plan_file as plain_plan_file
-import ./samples { in_lines, wedding }
+import ./samples { branch_line, in_lines, short_line, wedding }
 
 fn with_tool(scene: fn()) {
   scenarios.run(main, autostart: false, files: [("wedding.plan", wedding)], scene)
@@ -176,15 +176,7 @@ test "however a line ends, the next one is read or the plan is refused" (_seed: 
 }
 
 // Birch is a halt with one track, where a railcar stands from 13:38 until 14:30.
-const birch_line = """
-  margin 3
-  place Ashwell loop 180 siding
-  section 8
-  place Birch
-  section 6
-  place Coombe loop 140 siding
-
-  """
+const with_halt = branch_line.replace("Birch siding", "Birch")
 
 const out_and_back = """
   train Out length 40; at Ashwell 13:30; at Birch 13:38
@@ -211,13 +203,12 @@ fn no_siding(event: Str) -> Text {
 
 test "a railcar that's typed as two trains doesn't vanish from a halt" with scenarios {
   with_tool(() => {
-    expect run_plan(birch_line + out_and_back + to_coombe)
-      == refusal(no_siding("Out ends at Birch"))
+    expect run_plan(with_halt + out_and_back + to_coombe) == refusal(no_siding("Out ends at Birch"))
   })
 }
 
 test "a railcar that's typed as one train blocks the halt, even one with a siding" with scenarios {
-  line = birch_line.replace("Birch", each("Birch", "Birch siding"))
+  line = each(with_halt, branch_line)
   stdout = """
     Wedding, against 1 regular train with a margin of 3 minutes.
     Tried 76 departures (13:45-15:00), with waits of up to 0 minutes at each place.
@@ -251,7 +242,6 @@ test "a railcar that's typed as one train blocks the halt, even one with a sidin
 }
 
 test "a train that ends at a siding is out of the way" with scenarios {
-  line = birch_line.replace("Birch", "Birch siding")
   stdout = """
     Wedding, against 2 regular trains with a margin of 3 minutes.
     Tried 76 departures (13:45-15:00), with waits of up to 0 minutes at each place.
@@ -280,12 +270,13 @@ test "a train that ends at a siding is out of the way" with scenarios {
     """
 
   with_tool(() => {
-    expect run_plan(line + out_and_back + to_coombe) == CommandResult { exit_code: 0, stdout }
+    expect run_plan(branch_line + out_and_back + to_coombe)
+      == CommandResult { exit_code: 0, stdout }
   })
 }
 
 test "the first regular train that lacks a siding is named, or else the special" with scenarios {
-  line = birch_line.replace("140 siding", "140")
+  line = with_halt.replace("140 siding", "140")
   wagons = "train Wagons length 60; at Coombe 23:50-00:20;"
   with_tool(() => {
     expect run_plan(line + to_coombe + wagons + out_and_back)
@@ -296,13 +287,13 @@ test "the first regular train that lacks a siding is named, or else the special"
 }
 
 test "any other mistake is reported before a missing siding" with scenarios {
-  plan = birch_line + out_and_back + to_coombe
+  plan = with_halt + out_and_back + to_coombe
   with_tool(() => {
     expect run_plan(plan.replace("wait 0;", "")) == refusal("'wait MINUTES' is missing")
     expect run_plan(plan + "train Ghost length 40") == refusal("Ghost has no times")
     expect run_plan(plan.replace("stop Coombe 0;", ""))
       == refusal("the special needs stops at two or more places")
-    expect run_plan(birch_line.replace("loop 180 siding", "siding loop 180") + railcar + to_coombe)
+    expect run_plan(with_halt.replace("loop 180 siding", "siding loop 180") + railcar + to_coombe)
       == refusal("line 2: expected 'place NAME [loop METRES] [siding]'")
   })
 }
@@ -340,9 +331,15 @@ test "sidings decide whether a plan is refused, and never what its answer is" (_
   }
 }
 
-const goods_line = """
-  margin 2; place Ashwell loop 200 siding; section 10 10; place Birch loop 200 siding
-  section 10 10; place Coombe loop 200 siding
+// The special may wait at Birch for all but a minute of a day. Each test adds the rest of its
+// stops.
+const goods_day = short_line(
+  "Ashwell loop 200 siding",
+  "Birch loop 200 siding",
+  "Coombe loop 200 siding",
+  runs: (10, 10),
+  margin: 2,
+) + """
   train Goods length 100; at Birch 13:55; at Ashwell 14:06
   special Wedding length 100; leave 14:00 window 14:00-14:10; wait 1439; stop Ashwell 0;
   """
@@ -353,33 +350,33 @@ fn impossible(promise: Str, bound: Str) -> CommandResult {
 
 test "the first impossible promise is named, with the nearest time" with scenarios {
   with_tool(() => {
-    expect run_plan(goods_line + "stop Coombe 0; arrive 14:00-14:19")
+    expect run_plan(goods_day + "stop Coombe 0; arrive 14:00-14:19")
       == impossible("arrive at Coombe 14:00-14:19", "earliest is 14:20")
-    expect run_plan(goods_line + "wait 5 at Birch; stop Coombe 0; depart 13:00; arrive 14:36")
+    expect run_plan(goods_day + "wait 5 at Birch; stop Coombe 0; depart 13:00; arrive 14:36")
       == impossible("arrive at Coombe 14:36", "latest is 14:35")
 
     // It can't wait at its first call or its last, even to keep a promise.
-    expect run_plan(goods_line + "water Ashwell 5; arrive 13:57; depart 14:03; stop Coombe 0")
+    expect run_plan(goods_day + "water Ashwell 5; arrive 13:57; depart 14:03; stop Coombe 0")
       == impossible("depart from Ashwell 14:03", "latest is 14:02")
-    expect run_plan(goods_line + "wait 9 at Coombe; stop Coombe 2; arrive 14:20; depart 14:23")
+    expect run_plan(goods_day + "wait 9 at Coombe; stop Coombe 2; arrive 14:20; depart 14:23")
       == impossible("depart from Coombe 14:23", "latest is 14:22")
   })
 }
 
 test "a day late won't do, though the special could wait that long" with scenarios {
   with_tool(() => {
-    expect run_plan(goods_line + "stop Birch 0; depart 14:05; stop Coombe 0")
+    expect run_plan(goods_day + "stop Birch 0; depart 14:05; stop Coombe 0")
       == impossible("depart from Birch 14:05", "earliest is 14:10")
-    expect run_plan(goods_line + "stop Birch 0; depart 14:00; stop Coombe 0")
+    expect run_plan(goods_day + "stop Birch 0; depart 14:00; stop Coombe 0")
       == impossible("depart from Birch 14:00", "earliest is 14:10")
     for time in ["02:10", "02:11", "13:59"] {
-      expect run_plan(goods_line + "stop Birch 0; depart {time}; stop Coombe 0").exit_code == 0
+      expect run_plan(goods_day + "stop Birch 0; depart {time}; stop Coombe 0").exit_code == 0
     }
   })
 }
 
 test "any other mistake is reported before an impossible promise" with scenarios {
-  plan = goods_line + "stop Coombe 0; arrive 14:00;"
+  plan = goods_day + "stop Coombe 0; arrive 14:00;"
   with_tool(() => {
     expect run_plan(plan.replace("Coombe loop 200 siding", "Coombe"))
       == refusal(no_siding("Wedding ends at Coombe"))
@@ -390,7 +387,7 @@ test "any other mistake is reported before an impossible promise" with scenarios
 test "stops in a row are one call, which takes one arrival" with scenarios {
   calls = "stop Birch 5; arrive 14:10-14:20; water Birch 4; arrive 14:15-14:25; stop Coombe 0"
   with_tool(() => {
-    expect run_plan(goods_line + calls) == refusal("line 17: 'arrive' has already been given")
+    expect run_plan(goods_day + calls) == refusal("line 17: 'arrive' has already been given")
   })
 }
 
@@ -649,7 +646,7 @@ test "the special isn't offered a path that's a day late" with scenarios {
     """
 
   with_tool(() => {
-    expect run_plan(goods_line + request, count: 3) == CommandResult { exit_code: 1, stdout }
+    expect run_plan(goods_day + request, count: 3) == CommandResult { exit_code: 1, stdout }
   })
 }
 
@@ -663,12 +660,6 @@ test "a promise that needs a longer wait than is allowed is refused" with scenar
       == impossible("depart from Eastleigh 15:50-16:15", "latest is 15:35")
   })
 }
-
-const branch_line = """
-  margin 3; place Ashwell loop 180 siding; section 8 8; place Birch siding; section 6 5
-  place Coombe loop 140 siding
-
-  """
 
 const branch_day = branch_line + """
   train Railcar length 40; at Ashwell 13:20-13:30; at Birch 13:36-13:37; at Coombe 13:42-13:58
@@ -923,10 +914,6 @@ test "sidings decide whether a cut is refused, and never what its answer is" (_s
   expect given.contains("which has no siding") or given == answer(text, 3, request)
 }
 
-const three_halts = """
-  margin 3; place Ash siding; section 8; place Birch siding; section 6; place Coombe siding;
-  """
-
 const afternoon_run = """
   special Wedding length 100; leave 14:00 window 14:00-15:00; wait 0; stop Ash 0; stop Coombe 0;
   """
@@ -938,11 +925,11 @@ fn under_train(keyword: Str, train: Str) -> Text {
 test "a line that was meant to hold the railcar doesn't go to the special" with scenarios {
   to_birch = "train Railcar length 40; at Ash 13:30; at Birch 13:38;"
   with_tool(() => {
-    expect run_plan(three_halts + afternoon_run + to_birch + "depart 14:30;")
+    expect run_plan(short_line() + afternoon_run + to_birch + "depart 14:30;")
       == refusal("line 15: {under_train("depart", "Railcar")}")
 
     held = "; # It stands in the platform.; wait 52 at Birch;"
-    expect run_plan(three_halts + to_birch + held + afternoon_run)
+    expect run_plan(short_line() + to_birch + held + afternoon_run)
       == refusal("line 12: {under_train("wait", "Railcar")}")
   })
 }
@@ -950,7 +937,7 @@ test "a line that was meant to hold the railcar doesn't go to the special" with 
 test "an afternoon train that's typed as 2:00 isn't put in the small hours" with scenarios {
   from_birch = "train Railcar length 40; at Birch 2:00; at Ash 2:08;"
   with_tool(() => {
-    expect run_plan(three_halts + afternoon_run + from_birch)
+    expect run_plan(short_line() + afternoon_run + from_birch)
       == refusal("line 13: '2:00' needs two digits for its hour, on the 24-hour clock")
   })
 }
@@ -986,7 +973,7 @@ test "a promise may be kept at the far end of a wide window" with scenarios {
     """
 
   with_tool(() => {
-    expect run_plan(three_halts + all_day + "stop Coombe 0; arrive 22:00")
+    expect run_plan(short_line() + all_day + "stop Coombe 0; arrive 22:00")
       == CommandResult { exit_code: 0, stdout }
   })
 }
@@ -1051,14 +1038,14 @@ test "a later promise can settle the day of an earlier one's whole span" with sc
     """
 
   with_tool(() => {
-    expect run_plan(three_halts + to_ash + all_day + promised)
+    expect run_plan(short_line() + to_ash + all_day + promised)
       == CommandResult { exit_code: 0, stdout }
   })
 }
 
 test "a promise that can be kept isn't blamed for one that can't" with scenarios {
   with_tool(() => {
-    expect run_plan(three_halts + all_day + "stop Coombe 0; arrive 22:00; depart 22:30")
+    expect run_plan(short_line() + all_day + "stop Coombe 0; arrive 22:00; depart 22:30")
       == impossible("depart from Coombe 22:30", "latest is 22:00")
   })
 }
@@ -1072,14 +1059,14 @@ test "a refusal gives the nearer bound by the clock, or the latest of two as nea
   )
   request = all_day.replace("08:00-23:00", window) + "stop Coombe 0; arrive {time}"
   with_tool(() => {
-    expect run_plan(three_halts + request) == impossible("arrive at Coombe {time}", bound)
+    expect run_plan(short_line() + request) == impossible("arrive at Coombe {time}", bound)
   })
 }
 
 test "a promise that would be a day late gets the earliest, if the latest is nearer"
     with scenarios {
   with_tool(() => {
-    expect run_plan(three_halts + all_day + "wait 531 at Birch; stop Coombe 0; arrive 08:05")
+    expect run_plan(short_line() + all_day + "wait 531 at Birch; stop Coombe 0; arrive 08:05")
       == impossible("arrive at Coombe 08:05", "earliest is 08:14")
   })
 }
@@ -1134,7 +1121,7 @@ test "the key tells apart two trains that have one letter" with scenarios {
     special Wedding length 100; leave 12:40 window 12:40-12:40; wait 0; stop Ash 155; stop Birch 0
     """
   with_tool(() => {
-    expect run_plan(three_halts.replace("margin 3", "margin 0") + trains + request)
+    expect run_plan(short_line(margin: 0) + trains + request)
       == CommandResult { exit_code: 0, stdout }
   })
 }
@@ -1160,7 +1147,7 @@ test "a train's ends are in the key just when it shares its letter" (_seed: u64)
 
   request =
     "special Wedding length 100; leave 01:00 window 01:00; wait 0; stop Ash 75; stop Birch 0"
-  text = in_lines(three_halts + trains + request)
+  text = in_lines(short_line() + trains + request)
   given = answer(text, 1, cancelled)
   key = given.lines().filter(line => line.size > 1 and line[1..].starts_with("  T"))
   expect not key.is_empty()

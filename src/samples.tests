@@ -1,4 +1,4 @@
-// Plans for the tests to share. Every place has a siding, so trains may begin and end anywhere.
+// Plans for the tests to share. Most have a siding at every place, so trains may end anywhere.
 import random
 import sim
 import ./advice
@@ -18,6 +18,21 @@ pub const ceremony: [u8] = embed "../examples/ceremony.plan"
 // In a test's plan, a semicolon stands for a new line.
 pub fn in_lines(text: Str) -> Text { text.replace(";", "\n") }
 
+// A line of three places, with the running times between them.
+pub fn short_line(
+  first: Str = "Ash siding",
+  middle: Str = "Birch siding",
+  last: Str = "Coombe siding",
+  runs: (Int, Int) = (8, 6),
+  margin: Int = 3,
+) -> Text {
+  places = "place {first}; section {runs.0}; place {middle}; section {runs.1}; place {last};"
+  "margin {margin}; {places}"
+}
+
+// The same, with a loop at each end.
+pub const branch_line = short_line("Ashwell loop 180 siding", last: "Coombe loop 140 siding")
+
 // A line from A through B to C, with 10 minutes between them, and a special that's 100 metres long.
 // `middle` is what else B has.
 pub fn three_places(
@@ -26,9 +41,8 @@ pub fn three_places(
   margin: Int = 3,
   special: Str = "leave 12:00 window 11:00-13:00; wait 20; stop A 0; stop C 0",
 ) -> Plan {
-  line = "place A siding; section 10; place B {middle} siding; section 10; place C siding"
-  text = "margin {margin}; {line}; {trains}; special Wedding length 100; {special}"
-  plan_file.read(in_lines(text))
+  line = short_line("A siding", "B {middle} siding", "C siding", (10, 10), margin)
+  plan_file.read(in_lines("{line} {trains}; special Wedding length 100; {special}"))
 }
 
 pub fn report_on(plan: Plan, count: advice.Count = 1) -> Text {
