@@ -1,8 +1,12 @@
 import sim
-import ./samples { any_plan, three_places }
-import ./search
+import server/scenarios { CommandResult }
+import ./answers { answer, plain_answer }
 import ./bookings
+import ./cancellations { Request }
 import ./course
+import ./main { run_plan, with_tool }
+import ./samples { any_plan, in_lines, short_line, three_places }
+import ./search
 
 fn drawn(plan: Plan, special: [Call]) -> Text {
   var out = Page.new(), printed = List<u8>()
@@ -86,4 +90,93 @@ test "a loop has a + just where two trains are in it in the same minute" (_seed:
 
     expect (mark == '+') == is_shared
   }
+}
+
+test "the key tells apart two trains that have one letter" with scenarios {
+  var trains = "train T1 length 40; at Birch 10:00-10:01; at Coombe 10:02;"
+  var stdout = """
+    Wedding, against 53 regular trains with a margin of 0 minutes.
+    Tried 1 departure (12:40), with waits of up to 0 minutes at each place.
+
+    1. Leave at 12:40, as wanted, with no waiting.
+              arr    dep
+       Ash    10:05  12:40  stop 155
+       Birch  12:48  12:48
+
+    Train graph for timing 1
+            10:00          10:30          11:00          11:30          12:00
+    Ash     |.#########################################################################
+            |              |              |              |              |
+            |              |              |              |              |
+            |              |              |              |              |
+    Birch   A.BC.DE.FG.HI.JK.LM.NO.PQ.RS.TU.VW.XY.Za.bc.de.fg.hi.jk.lm.no.pq.rs.tu.vw.x
+            A BC DE FG HI JK LM NO PQ RS TU VW XY Za bc de fg hi jk lm no pq rs tu vw x
+            |B  D  F  H  J |L  N  P  R  T |V  X  Z  b  d |f  h  j  l  n |p  r  t  v  x
+    Coombe  |B..D..F..H..J.|L..N..P..R..T.|V..X..Z..b..d.|f..h..j..l..n.|p..r..t..v..x.
+
+            12:30
+    Ash     ######.........
+            |     #
+            |      #
+            |       #
+    Birch   y.zA.....#.....
+            y zA
+            |z  A
+    Coombe  |z..AA.........
+
+    #  Wedding
+    A  T1 (Birch 10:00 to Coombe 10:02)
+
+    """
+  for index, letter in "BCDEFGHIJKLMNOPQRSTUVWXYZabcdefghijklmnopqrstuvwxyz".bytes {
+    (from, to) = if index % 2 == 0 { ("Coombe", "Birch") } else { ("Birch", "Coombe") }
+    (leaves, arrives) = (clock.text(603 + 3 * index), clock.text(605 + 3 * index))
+    trains.add("train T{index + 2} length 40; at {from} {leaves}; at {to} {arrives};")
+    stdout.add("{Char(letter)}  T{index + 2}\n")
+  }
+
+  trains.add("train T53 length 40; at Birch 12:36; at Coombe 12:38-12:40;")
+  stdout.add("A  T53 (Birch 12:36 to Coombe 12:40)\n")
+  stdout.add("+  two trains at a loop. Places with a loop are ruled with dashes.\n")
+  request = """
+    special Wedding length 100; leave 12:40 window 12:40-12:40; wait 0; stop Ash 155; stop Birch 0
+    """
+  with_tool(() => {
+    expect run_plan(short_line(margin: 0) + trains + request)
+      == CommandResult { exit_code: 0, stdout }
+  })
+}
+
+test "a train's ends are in the key just when it shares its letter" (_seed: u64) {
+  set_time_limit(120s)
+  var trains = "", ends = Map<Text, Text>(), cancelled: Request? = none
+  for number in 0..sim.one_of([52, 53, 54, 58, 110, 120]) {
+    // Most are out around midnight, while the special is boarding. The rest aren't drawn.
+    start = if Sim.below(25) == 1 { 720 } else { Sim.below(60) - 30 }
+    times = [0, 2, 8, 11, 17, 20].map(minutes => clock.text(start + minutes))
+    trains.add("train T{number} length 40; at Birch {times[0]}-{times[1]};")
+    trains.add("at Coombe {times[2]}-{times[3]}; at Birch {times[4]}-{times[5]};")
+    var last = "Birch {times[5]}"
+    if cancelled is none and number % 52 < 2 and Sim.below(3) == 1 {
+      from = sim.one_of([none, some(clock.time_of_day(start + 11))])
+      cancelled = Request { name: "T{number}", from }
+      last = "Coombe {times[3]}"
+    }
+
+    ends["T{number}"] = " (Birch {times[0]} to {last})"
+  }
+
+  request =
+    "special Wedding length 100; leave 01:00 window 01:00; wait 0; stop Ash 75; stop Birch 0"
+  text = in_lines(short_line() + trains + request)
+  given = answer(text, 1, cancelled)
+  key = given.lines().filter(line => line.size > 1 and line[1..].starts_with("  T"))
+  expect not key.is_empty()
+  for line in key {
+    name = line[3..].cut(' ').0
+    is_shared = key.count(other => other[0] == line[0]) > 1
+    expect line[3 + name.size..] == if is_shared { ends[name] } else { "" }
+  }
+
+  expect given == plain_answer(text, 1, cancelled)
 }

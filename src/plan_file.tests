@@ -1,7 +1,9 @@
 import sim
-import ./answers { complaint }
+import server/scenarios
+import ./answers { answer, complaint }
+import ./main { refusal, run_plan, with_tool }
 import ./plain/plan_file as plain_plan_file
-import ./samples
+import ./samples { short_line }
 import ./timetable { Train }
 import ./track { Stay }
 
@@ -25,6 +27,14 @@ const wedding = """
   stop Ash 0
 
   """
+
+const afternoon_run = """
+  special Wedding length 100; leave 14:00 window 14:00-15:00; wait 0; stop Ash 0; stop Coombe 0;
+  """
+
+fn under_train(keyword: Str, train: Str) -> Text {
+  "'{keyword}' is for the special, but is under {train}: a regular train only takes 'at' lines"
+}
 
 test "reads the line" {
   plan = read(branch + wedding)
@@ -224,6 +234,34 @@ test "a comment doesn't swallow the lines of a train that end in carriage return
   expect complaint(branch + wedding + goods) == "14: a line has to end with LF or CR LF"
 }
 
+test "however a line ends, the next one is read or the plan is refused" (_seed: u64) {
+  text = samples.any_plan_text()
+  lines = text.lines()
+  at = 1 + Sim.below(lines.size - 1)
+  comment = sim.one_of(["", " #", " # a note", "\n# a note"])
+  for ending in ["\n", "\r\n", "\r", "\u{b}", "\u{c}", "\u{85}", "\u{2028}", "\u{2029}"] {
+    pasted = "{lines[..at].join("\n")}{comment}{ending}{lines[at..].join("\n")}"
+    plan = read(pasted) catch _ {
+      expect not ending.ends_with("\n")
+      continue
+    }
+
+    expect samples.report_on(plan, 3) == answer(text, 3)
+  }
+}
+
+test "a line that was meant to hold the railcar doesn't go to the special" with scenarios {
+  to_birch = "train Railcar length 40; at Ash 13:30; at Birch 13:38;"
+  with_tool(() => {
+    expect run_plan(short_line() + afternoon_run + to_birch + "depart 14:30;")
+      == refusal("line 15: {under_train("depart", "Railcar")}")
+
+    held = "; # It stands in the platform.; wait 52 at Birch;"
+    expect run_plan(short_line() + to_birch + held + afternoon_run)
+      == refusal("line 12: {under_train("wait", "Railcar")}")
+  })
+}
+
 // A good plan whose special is anywhere among its trains. Any of them may be followed by lines that
 // belong to no train.
 fn any_mixed_plan_text() -> Text {
@@ -259,8 +297,7 @@ test "the special's statements are refused just where a train is nearest above" 
     typed = lines[..at].map(line => "{line}\n").join("") + "{first}{rest}\n"
     said = complaint(typed + lines[at..].join("\n") + end)
     if nearest is ["train", name, ..] {
-      problem = "'{keyword}' is for the special, but is under {name}"
-      expect said == "{at + 1}: {problem}: a regular train only takes 'at' lines"
+      expect said == "{at + 1}: {under_train(keyword, name)}"
     } else {
       expect not said.contains("is for the special")
     }
@@ -268,6 +305,14 @@ test "the special's statements are refused just where a train is nearest above" 
     words = fields.split(lines.get(at) else break)
     if words is ["train" | "special", ..] { nearest = words }
   }
+}
+
+test "an afternoon train that's typed as 2:00 isn't put in the small hours" with scenarios {
+  from_birch = "train Railcar length 40; at Birch 2:00; at Ash 2:08;"
+  with_tool(() => {
+    expect run_plan(short_line() + afternoon_run + from_birch)
+      == refusal("line 13: '2:00' needs two digits for its hour, on the 24-hour clock")
+  })
 }
 
 test "a plan is refused if any one of its times loses a digit of its hour" (_seed: u64) {
