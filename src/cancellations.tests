@@ -4,7 +4,7 @@ import server/scenarios { CommandResult }
 import ./answers { answer, plain_answer }
 import ./main { refusal, run_plan, with_tool }
 import ./promises { impossible }
-import ./samples { branch_line }
+import ./samples { afternoon_run, branch_line, railcar_in_loop }
 import ./sidings { no_siding }
 
 const branch_day = branch_line + """
@@ -13,6 +13,9 @@ const branch_day = branch_line + """
   train Goods length 120; at Coombe 14:20-14:25; at Birch 14:33; at Ashwell 14:43-14:45
   special Wedding length 110; leave 14:00 window 13:55-14:05; wait 5; stop Ashwell 5; stop Coombe 5;
   """
+
+const stranded_at_birch = "Railcar ends at Birch, which has no siding: "
+  + "cancel it from another departure, or add 'siding' to the place"
 
 test "a cancelled train isn't in the way, counted or drawn" with scenarios {
   stdout = """
@@ -217,16 +220,26 @@ test "--from needs --cancel, and a time that a plan would accept" with scenarios
 
 test "a train isn't cut short where it couldn't leave the line, even at a loop" with scenarios {
   plan = branch_day.replace("Birch siding", each("Birch", "Birch loop 200"))
-  remedy = "cancel it from another departure, or add 'siding' to the place"
   with_tool(() => {
     for time in ["13:37", "14:04"] {
-      expect run_plan(plan, options: "--cancel Railcar --from {time}")
-        == refusal("Railcar ends at Birch, which has no siding: {remedy}")
+      expect run_plan(plan, options: "--cancel Railcar --from {time}") == refusal(stranded_at_birch)
     }
 
     for options in ["--cancel Railcar", "--cancel Railcar --from 13:58"] {
       expect run_plan(plan, options: options).exit_code == 0
     }
+  })
+}
+
+test "a train that's standing in a loop isn't cut short there, on either clock" with scenarios {
+  plan = railcar_in_loop + afternoon_run.replace("wait 0", "wait 5")
+  with_tool(() => {
+    expect run_plan(plan, options: "--cancel Railcar --from 14:12") == refusal(stranded_at_birch)
+
+    // The option's mistake comes before the plan's.
+    result = run_plan(plan.replace("wait 5;", ""), options: "--cancel Railcar --from 2:12")
+    expect result.exit_code == 2 and result.stdout == ""
+    expect result.stderr.contains("special: --from has to be a time from 00:00 to 23:59")
   })
 }
 

@@ -144,6 +144,12 @@ test "the key tells apart two trains that have one letter" with scenarios {
   with_tool(() => {
     expect run_plan(short_line(margin: 0) + trains + request)
       == CommandResult { exit_code: 0, stdout }
+
+    // A train that's cut short has the ends that it's left with.
+    longer = trains.replace("10:00-10:01", "10:00") + "at Birch 12:46-12:55;"
+    heading = "each place.\nSupposing that T53 ends at Coombe at 12:40.\n"
+    expect run_plan(short_line(margin: 0) + longer + request, options: "--cancel T53 --from 12:40")
+      == CommandResult { exit_code: 0, stdout: stdout.replace("each place.\n", heading) }
   })
 }
 

@@ -3,7 +3,7 @@ import server/scenarios
 import ./answers { answer, complaint }
 import ./main { refusal, run_plan, with_tool }
 import ./plain/plan_file as plain_plan_file
-import ./samples { short_line }
+import ./samples { afternoon_run, railcar_in_loop, short_line }
 import ./timetable { Train }
 import ./track { Stay }
 
@@ -26,10 +26,6 @@ const wedding = """
   stop Coombe 30
   stop Ash 0
 
-  """
-
-const afternoon_run = """
-  special Wedding length 100; leave 14:00 window 14:00-15:00; wait 0; stop Ash 0; stop Coombe 0;
   """
 
 fn under_train(keyword: Str, train: Str) -> Text {
@@ -259,6 +255,17 @@ test "a line that was meant to hold the railcar doesn't go to the special" with 
     held = "; # It stands in the platform.; wait 52 at Birch;"
     expect run_plan(short_line() + to_birch + held + afternoon_run)
       == refusal("line 12: {under_train("wait", "Railcar")}")
+  })
+}
+
+test "more of the line ends a train's times, but what follows is still under it" with scenarios {
+  above = railcar_in_loop + "section 4; place Dray siding;"
+  below = afternoon_run.replace("wait 0", "wait 5")
+  with_tool(() => {
+    expect run_plan("{above} stop Dray 5; {below}")
+      == refusal("line 13: {under_train("stop", "Railcar")}")
+    expect run_plan("{above} at Birch 14:35; {below}")
+      == refusal("line 13: an 'at' has to follow its train")
   })
 }
 

@@ -440,6 +440,62 @@ test "a later promise can settle the day of an earlier one's whole period" with 
   })
 }
 
+test "a promise isn't moved to another day to get past a regular train" with scenarios {
+  plan = short_line(middle: "Birch loop 150") + """
+    train Goods length 200; at Coombe 08:40-08:45; at Birch 08:53; at Ash 09:03-09:05
+    special Wedding length 100; leave 22:30 window 08:00-23:00; wait 0; stop Ash 0; stop Coombe 0
+    arrive 09:00
+    """
+  blocked = """
+    Wedding, against 1 regular train with a margin of 3 minutes.
+    Tried 901 departures (08:00-23:00), with waits of up to 0 minutes at each place.
+    Must arrive at Coombe 09:00.
+
+    No timing works. These are the nearest misses, and none of them is safe to run.
+
+    1. Leave at 08:46, 824 minutes early. It overlaps by 8 minutes, and is blocked by:
+       Goods, Birch to Ash 08:53-09:03 (special 08:46-08:54)
+       Goods, Coombe to Birch 08:45-08:53 (special 08:54-09:00)
+       Goods, at Birch 08:53 (special 08:54): a train of 200 m won't fit the 150 m loop
+
+    """
+
+  without_goods = """
+    Wedding, against 1 regular train with a margin of 3 minutes.
+    Tried 901 departures (08:00-23:00), with waits of up to 0 minutes at each place.
+    Must arrive at Coombe 09:00.
+    Supposing that Goods ends at Coombe at 08:45.
+
+    1. Leave at 08:46, 824 minutes early, with no waiting.
+               arr    dep
+       Ash     08:46  08:46
+       Birch   pass   08:54
+       Coombe  09:00  09:00
+
+    Train graph for timing 1
+            08:30          09:00
+    Ash     |.......#......|..............
+            |        #     |
+            |         #    |
+            |          #   |
+    Birch   |-----------#--|--------------
+            |            # |
+            |             #|
+    Coombe  |....AAA.......#..............
+
+    #  Wedding
+    A  Goods
+    +  two trains at a loop. Places with a loop are ruled with dashes.
+
+    """
+
+  with_tool(() => {
+    expect run_plan(plan, count: 3) == CommandResult { exit_code: 1, stdout: blocked }
+    expect run_plan(plan, options: "--cancel Goods --from 08:45")
+      == CommandResult { exit_code: 0, stdout: without_goods }
+  })
+}
+
 test "a long day gets the plain version's answer" (_seed: u64) {
   set_time_limit(120s)
   text = samples.any_long_day_text()

@@ -33,6 +33,15 @@ pub fn short_line(
 // The same, with a loop at each end.
 pub const branch_line = short_line("Ashwell loop 180 siding", last: "Coombe loop 140 siding")
 
+// A railcar that stands in the loop at Birch, where there's no siding.
+pub const railcar_in_loop = short_line(middle: "Birch loop 150") + """
+  train Railcar length 40; at Coombe 13:55-14:00; at Birch 14:05-14:12; at Ash 14:19-14:25;
+  """
+
+pub const afternoon_run = """
+  special Wedding length 100; leave 14:00 window 14:00-15:00; wait 0; stop Ash 0; stop Coombe 0;
+  """
+
 // A line from A through B to C, with 10 minutes between them, and a special that's 100 metres long.
 // `middle` is what else B has.
 pub fn three_places(
