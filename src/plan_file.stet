@@ -11,20 +11,33 @@ import ./timetable { BadCall, Journey, Timetable }
 // There's no line number if the mistake is that something's missing from the file.
 pub data PlanError { line_number: Int?, message: Text }
 
-// How each statement is written, to show when one is written some other way.
-table Statement | form: Str {
-  margin        | "margin MINUTES"
-  place         | "place NAME [loop METRES] [siding]"
-  section       | "section MINUTES [MINUTES_UP]"
-  train         | "train NAME length METRES"
-  at            | "at PLACE HH:MM[-HH:MM]"
-  special       | "special NAME length METRES"
-  leave         | "leave HH:MM window HH:MM-HH:MM"
-  wait          | "wait MINUTES [at PLACE]"
-  stop          | "stop PLACE MINUTES"
-  water         | "water PLACE MINUTES"
-  arrive        | "arrive HH:MM[-HH:MM]"
-  depart        | "depart HH:MM[-HH:MM]"
+// `form` is how each statement is written, to show when one is written some other way.
+table Statement | form: Str                           | is_for_special: Bool {
+  margin        | "margin MINUTES"                    | false
+  place         | "place NAME [loop METRES] [siding]" | false
+  section       | "section MINUTES [MINUTES_UP]"      | false
+  train         | "train NAME length METRES"          | false
+  at            | "at PLACE HH:MM[-HH:MM]"            | false
+  special       | "special NAME length METRES"        | false
+  leave         | "leave HH:MM window HH:MM-HH:MM"    | true
+  wait          | "wait MINUTES [at PLACE]"           | true
+  stop          | "stop PLACE MINUTES"                | true
+  water         | "water PLACE MINUTES"               | true
+  arrive        | "arrive HH:MM[-HH:MM]"              | true
+  depart        | "depart HH:MM[-HH:MM]"              | true
+}
+
+// Where the reader is, going by the nearest `train` or `special` line above.
+type Position =
+  | outside_trains  // that line is a `special`, or there's none
+  | in_times        // it's a `train`, and only `at` lines have followed it
+  | after_times     // it's a `train`, but some other statement has ended its times
+
+table position_after(position: Position, statement: Statement) -> Position {
+  _               | :train or :at => :in_times
+  _               | :special      => :outside_trains
+  :outside_trains | _             => :outside_trains
+  _               | _             => :after_times
 }
 
 // The part of a plan that has been read so far.
@@ -37,9 +50,8 @@ pub type Draft {
   margin: Minutes? = none,
   timetable: Timetable = Timetable.new(),
   journey: Journey? = none,
-  timeless: Size? = none,        // the first train that was left with no times
-  is_in_train: Bool = false,     // whether the last statement was a train or one of its times
-  is_under_train: Bool = false,  // whether the nearest `train` or `special` above is a `train`
+  timeless: Size? = none,  // the first train that was left with no times
+  position: Position = :outside_trains,
   special: (Text, Metres)? = none,
   window: Window? = none,
   max_wait: Minutes? = none,
@@ -81,7 +93,7 @@ pub fn Draft.finish(take self, cancelled: Request? = none) -> Plan {
 simd fn Draft.add_each_line(edit self, text: Str) {
   var at: Size = 0
   while at < text.size {
-    if @is_in_train { at = @add_usual_calls(text, at) }
+    if @position is :in_times { at = @add_usual_calls(text, at) }
     if at == text.size { break }
 
     @lines_read += 1
@@ -111,17 +123,17 @@ inline fn Draft.add_usual_calls(edit self, text: [u8], from: Size) -> Size {
 
 fn Draft.add(edit self, text: Str) {
   // Nothing under a regular train changes the special's window, stops, promises or limits.
-  claim if old @is_under_train {
+  claim if old @position is not :outside_trains {
     @window == old @window
       and @route == old @route
       and @max_wait == old @max_wait
       and (@own_limits == old @own_limits or @own_limits == old @own_limits + [none])
   }
 
-  if @is_under_train { @check_under_train(text) }
+  if @position is not :outside_trains { @refuse_if_for_special(text) }
   words = fields.split(text)
+  statement = Statement.named(words.first() else return)
   match words {
-    [] => {}
     ["margin", minutes] => set_once(edit @margin, :margin, fields.minutes(minutes))
     ["place", name] => @add_place(name, none)
     ["place", name, "siding"] => @add_place(name, none, has_siding: true)
@@ -134,7 +146,7 @@ fn Draft.add(edit self, text: Str) {
     ["train", name, "length", length] => @add_train(name, fields.metres(length))
     ["at", name, times] => {
       place = @find_place(name)
-      if not @is_in_train { fail mistake("an 'at' has to follow its train") }
+      if @position is not :in_times { fail mistake("an 'at' has to follow its train") }
       (arrive, depart) = fields.time_range(times)
       @journey = @timetable.add_call(@journey, place, arrive, depart) catch problem {
         fail @explain(problem, place)
@@ -142,7 +154,6 @@ fn Draft.add(edit self, text: Str) {
     }
     ["special", name, "length", length] => {
       set_once(edit @special, :special, (fields.name(name), fields.metres(length)))
-      @is_under_train = false
     }
     ["leave", wanted, "window", range] => set_once(edit @window, :leave, read_window(wanted, range))
     ["wait", minutes] => set_once(edit @max_wait, :wait, fields.minutes(minutes))
@@ -163,20 +174,22 @@ fn Draft.add(edit self, text: Str) {
       edit call = @route.last() else fail mistake("a 'depart' has to follow a 'stop' or 'water'")
       set_once(edit call.depart, :depart, read_promise(times))
     }
-    [first, ..] => {
-      if Statement.from_name(first) is some(known) { fail mistake("expected '{known.form}'") }
-      keywords = Statement.all.map(statement => statement.name).join(", ")
-      fail mistake("expected one of {keywords}, but found '{first}'")
-    }
+    else => fail mistake("expected '{statement.form}'")
   }
 
-  if words is [keyword, ..] { @is_in_train = keyword == "train" or keyword == "at" }
+  @position = position_after(@position, statement)
+}
+
+fn Statement.named(keyword: Str) -> Statement {
+  if Statement.from_name(keyword) is some(known) { return known }
+  keywords = Statement.all.map(statement => statement.name).join(", ")
+  fail mistake("expected one of {keywords}, but found '{keyword}'")
 }
 
 // Only the first word is read, since this comes before whatever else is wrong with the line.
-fn Draft.check_under_train(self, text: Str) {
+fn Draft.refuse_if_for_special(self, text: Str) {
   (keyword, _) = fields.cut_word(text.trim()) else return
-  if keyword is "leave" | "wait" | "stop" | "water" | "arrive" | "depart" {
+  if Statement.from_name(keyword) is some(statement) and statement.is_for_special {
     problem = "'{keyword}' is for the special, but is under {@latest_train_name()}"
     fail mistake("{problem}: a regular train only takes 'at' lines")
   }
@@ -216,14 +229,15 @@ fn Draft.add_train(edit self, name: Str, length: Metres) {
   @end_train()
   @timetable.add_train(fields.name(name), length)
   @journey = none
-  @is_under_train = true
 }
 
+// Ends the latest train, if there's been one.
 fn Draft.end_train(edit self) {
+  if @timetable.trains.is_empty() { return }
   if @journey is some(journey) {
     @timetable.end_train(journey)
   } else if @timeless is none {
-    @timeless = Size.of(@timetable.trains.size - 1)
+    @timeless = @timetable.trains.size - 1
   }
 }
 
