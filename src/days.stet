@@ -1,10 +1,106 @@
-// Chooses the day that each promise is for, on an empty line.
+// Chooses the day that each promise is for. A plan only gives its times by the clock.
+part proofs/days
+
 import ./clock { Period, Time }
+import ./promises { Event, Impossible, Promise }
+import ./railway { Call, Special, Stage }
 import ./rules
+import ./timing
+
+// Each promise goes on the day that's nearest to the wanted run. If they can't all be kept on those
+// days, they take the days of the earliest timing that keeps them by the clock. If there's none, it
+// fails with the first that's impossible. The regular trains play no part in this.
+pub fn date_promises(edit special: Special) {
+  special.route = on_nearest_days(special.route, special.window.wanted)
+  settle(edit special)
+}
+
+// Puts each promise on the day that's nearest to a run that leaves as wanted and never waits.
+fn on_nearest_days(take route: List<Stage>, wanted: Time) -> List<Stage> {
+  claim result.size == route.size and every i, stage in result {
+    stage == Stage { ..route[i], arrive: stage.arrive, depart: stage.depart }
+  }
+
+  var now = wanted - route[0].stand()
+  for edit stage in route {
+    now += stage.run
+    if stage.arrive is some(promised) { stage.arrive = promised.on_day_nearest(now) }
+    now += stage.stand()
+    if stage.depart is some(promised) { stage.depart = promised.on_day_nearest(now) }
+  }
+
+  route
+}
+
+// Moves the promises to other days if it has to, or fails with the first that couldn't be kept even
+// on an empty line.
+fn settle(edit special: Special) {
+  claim special.route.size == old special.route.size and every i, stage in special.route {
+    stage == Stage { ..(old special.route)[i], arrive: stage.arrive, depart: stage.depart }
+  }
+
+  // They're left alone if they can be kept on the days that they have.
+  claim every calls: List<Call> {
+    if rules.keeps_promises(old special, calls) { succeeds and special == old special }
+  }
+
+  // They're never refused if a timing keeps them within 24 hours of the window's opening.
+  claim every calls: List<Call> {
+    if rules.keeps_promises_by_clock(old special, calls) { succeeds }
+  }
+
+  points = points_of(special)
+  deadline = special.window.earliest + clock.day
+  prove every calls: List<Call> {
+    if rules.keeps_promises(special, calls) {
+      any times: List<Time> { are_kept(points, times) }
+    }
+  } by {
+    calls_give_times(special, points, calls)
+  }
+
+  // The same goes for keeping them by the clock.
+  prove every calls: List<Call> {
+    if rules.keeps_promises_by_clock(special, calls) {
+      any times: List<Time> { are_kept_by_clock(points, times, deadline) }
+    }
+  } by {
+    calls_give_times(special, points, calls)
+  }
+
+  chosen = choose(points, deadline) else {
+    (at, allowed) = first_impossible(points, deadline)
+    times = points[at].promised else panic("only a promise can be impossible")
+    promise = Promise { event: Event.all[at % 2], place: special.route[at / 2].place, times }
+    fail Impossible { promise, allowed }
+  }
+
+  for index in 0..special.route.size {
+    special.route[index].arrive = chosen[2 * index].promised
+    special.route[index].depart = chosen[2 * index + 1].promised
+  }
+}
+
+// Each stage has two points, its arrival and then its departure.
+fn points_of(special: Special) -> List<Point> {
+  claim are_points_of(special, result)
+
+  boarding = special.window.period().moved(-special.route[0].stand())
+  var points = List<Point>()
+  points.reserve_exact(2 * special.route.size)
+  for index, stage in special.route {
+    run = Period { earliest: stage.run, latest: stage.run }
+    waits = Period { earliest: 0, latest: timing.longest_wait(special, index) }
+    points.push(Point { gap: if index == 0 { boarding } else { run }, promised: stage.arrive })
+    points.push(Point { gap: waits.moved(stage.stand()), promised: stage.depart })
+  }
+
+  points
+}
 
 // An arrival or a departure. `gap` is how many minutes it may come after the point before, or for
 // the first, after midnight.
-pub data Point { gap: Period, promised: Period? }
+data Point { gap: Period, promised: Period? }
 
 spec fn time_before(times: [Time], at: Int) -> Int { times.get(at - 1) else 0 }
 
@@ -13,13 +109,13 @@ spec fn Point.suits(self, times: [Time], at: Int) -> Bool {
 }
 
 // Whether these times can be driven, and keep each promise on the day that it has.
-pub spec fn are_kept(points: [Point], times: [Time]) -> Bool {
+spec fn are_kept(points: [Point], times: [Time]) -> Bool {
   times.size == points.size and every at, point in points {
     point.suits(times, at) and rules.keeps(point.promised, times[at])
   }
 }
 
-pub spec fn are_kept_by_clock(points: [Point], times: [Time], deadline: Int) -> Bool {
+spec fn are_kept_by_clock(points: [Point], times: [Time], deadline: Int) -> Bool {
   times.size == points.size and every at, point in points {
     point.suits(times, at) and rules.keeps_by_clock(point.promised, times[at], deadline)
   }
@@ -27,7 +123,7 @@ pub spec fn are_kept_by_clock(points: [Point], times: [Time], deadline: Int) -> 
 
 // The promises stay on the days that they have, if they can be kept on those. Otherwise they take
 // the days of the earliest timing that keeps them by the clock, if it does so before the deadline.
-pub fn choose(take points: List<Point>, deadline: Time) -> List<Point>? {
+fn choose(take points: List<Point>, deadline: Time) -> List<Point>? {
   claim every times: List<Time> {
     if are_kept(points, times) { result == points }
   }
@@ -47,7 +143,7 @@ pub fn choose(take points: List<Point>, deadline: Time) -> List<Point>? {
 
 // Takes points that `choose` refuses. Returns the first whose promise can't be kept together with
 // those before it, and the times that those allow it, on the days that they'd get alone.
-pub fn first_impossible(points: [Point], deadline: Time) -> (Size, Period) {
+fn first_impossible(points: [Point], deadline: Time) -> (Size, Period) {
   counts = List.filled_by(points.size, at => at + 1)
   at = counts.partition_point(count => choose(copy points[..count], deadline) is not none)
   before = choose(points[..at], deadline) else panic("an earlier promise is impossible")

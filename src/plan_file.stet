@@ -2,6 +2,7 @@
 import ./call_lines
 import ./cancellations { Request }
 import ./clock { Minutes, Period }
+import ./days
 import ./fields { Mistake, mistake }
 import ./promises
 import ./railway { Line, Metres, Place, Plan, Section, Special, Stage, Window }
@@ -350,9 +351,8 @@ fn Draft.into_plan(take self, cancelled: Request?) -> Plan {
   // Choosing the promises' days doesn't move either end of the route.
   spec sidings = @sidings
   prove rules.has_sidings_at_ends(sidings, @timetable.calls, @route)
-  route = promises.on_nearest_days(@route, window.wanted)
-  var special = Special { name, length, window, max_wait, own_limits: @own_limits, route }
-  promises.settle(edit special) catch problem {
+  var special = Special { name, length, window, max_wait, own_limits: @own_limits, route: @route }
+  days.date_promises(edit special) catch problem {
     fail impossible_promise(@line, special.name, problem)
   }
 

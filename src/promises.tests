@@ -46,7 +46,7 @@ pub fn impossible(promise: Str, bound: Str) -> CommandResult {
 }
 
 // When a promise to reach C opens, which is 20 minutes from the start.
-fn opens(wanted: Str, times: Str) -> Time? {
+fn opens(wanted: Str, times: Str) -> clock.Time? {
   request = "wait 1439; stop A 0; stop C 0; arrive {times}; leave {wanted}"
   three_places("", special: request).special.route[2].arrive?.earliest
 }

@@ -1,5 +1,5 @@
 // Why a timing that keeps the special's promises keeps those of its points.
-part of promises
+part of days
 
 spec fn is_point(special: Special, at: Int, point: Point) -> Bool {
   if not (0 <= at < 2 * special.route.size) { return false }
@@ -36,8 +36,8 @@ spec fn times_of(calls: [Call]) -> [Time] {
 
 proof fn calls_give_times(special: Special, points: [Point], calls: [Call]) {
   require are_points_of(special, points), rules.follows_route(special, calls)
-  claim if rules.keeps_promises(special, calls) { days.are_kept(points, times_of(calls)) }
+  claim if rules.keeps_promises(special, calls) { are_kept(points, times_of(calls)) }
   claim if rules.keeps_promises_by_clock(special, calls) {
-    days.are_kept_by_clock(points, times_of(calls), special.window.earliest + clock.day)
+    are_kept_by_clock(points, times_of(calls), special.window.earliest + clock.day)
   }
 }
