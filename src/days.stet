@@ -7,6 +7,10 @@ import ./railway { Call, Special, Stage }
 import ./rules
 import ./timing
 
+// The arrival or the departure at a stage of the route. `gap` is how many minutes it may come after
+// the point before, or for the first, after midnight.
+data Point { stage: Size, event: Event, gap: Period, promised: Period? }
+
 // Each promise goes on the day that's nearest to the wanted run. If they can't all be kept on those
 // days, they take the days of the earliest timing that keeps them by the clock. If there's none, it
 // fails with the first that's impossible. The regular trains play no part in this.
@@ -68,16 +72,12 @@ fn settle(edit special: Special) {
     calls_give_times(special, points, calls)
   }
 
-  chosen = choose(points, deadline) else {
-    (at, allowed) = first_impossible(points, deadline)
-    times = points[at].promised else panic("only a promise can be impossible")
-    promise = Promise { event: Event.all[at % 2], place: special.route[at / 2].place, times }
-    fail Impossible { promise, allowed }
-  }
-
-  for index in 0..special.route.size {
-    special.route[index].arrive = chosen[2 * index].promised
-    special.route[index].depart = chosen[2 * index + 1].promised
+  chosen = choose(points, deadline) else fail first_impossible(special.route, points, deadline)
+  for point in chosen {
+    match point.event {
+      :arrive => special.route[point.stage].arrive = point.promised
+      :depart => special.route[point.stage].depart = point.promised
+    }
   }
 }
 
@@ -91,16 +91,13 @@ fn points_of(special: Special) -> List<Point> {
   for index, stage in special.route {
     run = Period { earliest: stage.run, latest: stage.run }
     waits = Period { earliest: 0, latest: timing.longest_wait(special, index) }
-    points.push(Point { gap: if index == 0 { boarding } else { run }, promised: stage.arrive })
-    points.push(Point { gap: waits.moved(stage.stand()), promised: stage.depart })
+    (to_arrive, to_depart) = (if index == 0 { boarding } else { run }, waits.moved(stage.stand()))
+    points.push(Point { stage: index, event: :arrive, gap: to_arrive, promised: stage.arrive })
+    points.push(Point { stage: index, event: :depart, gap: to_depart, promised: stage.depart })
   }
 
   points
 }
-
-// An arrival or a departure. `gap` is how many minutes it may come after the point before, or for
-// the first, after midnight.
-data Point { gap: Period, promised: Period? }
 
 spec fn time_before(times: [Time], at: Int) -> Int { times.get(at - 1) else 0 }
 
@@ -135,7 +132,7 @@ fn choose(take points: List<Point>, deadline: Time) -> List<Point>? {
   if last_times(points) is not none { return points }
   times = try earliest_by_clock(points, deadline)
   for at, edit point in points {
-    if point.promised is some(span) { point.promised = span.on_day_nearest(times[at]) }
+    if point.promised is some(period) { point.promised = period.on_day_nearest(times[at]) }
   }
 
   points
@@ -143,12 +140,16 @@ fn choose(take points: List<Point>, deadline: Time) -> List<Point>? {
 
 // Takes points that `choose` refuses. Returns the first whose promise can't be kept together with
 // those before it, and the times that those allow it, on the days that they'd get alone.
-fn first_impossible(points: [Point], deadline: Time) -> (Size, Period) {
+fn first_impossible(route: [Stage], points: [Point], deadline: Time) -> Impossible {
   counts = List.filled_by(points.size, at => at + 1)
   at = counts.partition_point(count => choose(copy points[..count], deadline) is not none)
   before = choose(points[..at], deadline) else panic("an earlier promise is impossible")
   reached = last_times(before) else panic("the days that were chosen can't be kept")
-  (at, reached.after(points[at].gap))
+
+  point = points[at]
+  times = point.promised else panic("only a promise can be impossible")
+  promise = Promise { event: point.event, place: route[point.stage].place, times }
+  Impossible { promise, allowed: reached.after(point.gap) }
 }
 
 // When the last point can be reached, with each promise kept on the day that it has.
@@ -164,7 +165,7 @@ fn last_times(points: [Point]) -> Period? {
     }
 
     possible = possible.after(point.gap)
-    if point.promised is some(span) { possible = try possible.intersection(span) }
+    if point.promised is some(period) { possible = try possible.intersection(period) }
   }
 
   possible
@@ -198,8 +199,8 @@ fn earliest_by_clock(points: [Point], deadline: Time) -> List<Time>? {
     point = points[at]
     previous = if at == 0 { 0 } else { times[at - 1] }
     var time = max(times[at], previous + point.gap.earliest)
-    if point.promised is some(span) {
-      time = span.next_by_clock(time)
+    if point.promised is some(period) {
+      time = period.next_by_clock(time)
       if time >= deadline { return none }
     }
 

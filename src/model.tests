@@ -46,11 +46,11 @@ fn judge(plan: Plan, chart: Map<Cell, List<Int>>, take calls: List<Call>, waitin
 fn keeps_promises(plan: Plan, calls: [Call]) -> Bool {
   for index, stage in plan.special.route {
     call = calls[index]
-    if stage.arrive is some(span) and not (span.earliest <= call.arrive <= span.latest) {
+    if stage.arrive is some(period) and not (period.earliest <= call.arrive <= period.latest) {
       return false
     }
 
-    if stage.depart is some(span) and not (span.earliest <= call.depart <= span.latest) {
+    if stage.depart is some(period) and not (period.earliest <= call.depart <= period.latest) {
       return false
     }
   }

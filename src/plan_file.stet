@@ -4,7 +4,6 @@ import ./cancellations { Request }
 import ./clock { Minutes, Period }
 import ./days
 import ./fields { Mistake, mistake }
-import ./promises
 import ./railway { Line, Metres, Place, Plan, Section, Special, Stage, Window }
 import ./rules
 import ./timetable { BadCall, Journey, Timetable }
@@ -317,11 +316,6 @@ fn no_siding(line: Line, event: Str, place: Size, remedy: Str) -> Mistake {
   mistake("{problem}: {remedy}, or add 'siding' to the place")
 }
 
-fn impossible_promise(line: Line, name: Str, problem: promises.Impossible) -> Mistake {
-  refusal = "{name} can't {problem.promise.describe(line)}, even with no other trains"
-  mistake("{refusal}: {problem.describe_bound()}")
-}
-
 fn Draft.into_plan(take self, cancelled: Request?) -> Plan {
   claim if succeeds {
     cancellations.is_carried_out(cancelled, old @timetable, result.timetable)
@@ -353,7 +347,7 @@ fn Draft.into_plan(take self, cancelled: Request?) -> Plan {
   prove rules.has_sidings_at_ends(sidings, @timetable.calls, @route)
   var special = Special { name, length, window, max_wait, own_limits: @own_limits, route: @route }
   days.date_promises(edit special) catch problem {
-    fail impossible_promise(@line, special.name, problem)
+    fail mistake("{special.name} {problem.describe(@line)}")
   }
 
   var plan = Plan.new(@line, margin, @timetable, special, proof_only(sidings))

@@ -18,17 +18,26 @@ pub fn Promise.describe(self, line: Line) -> Text {
   "{@event.words} {line.places[@place].name} {clock.text(@times.earliest)}{until}"
 }
 
-// For example, "the latest is 15:35".
-pub fn Impossible.describe_bound(self) -> Text {
-  span = @promise.times
-  is_a_day_late = span.next_by_clock(@allowed.earliest) <= @allowed.latest
-  late_by = clock.time_of_day(@allowed.earliest - span.latest)
-  early_by = clock.time_of_day(span.earliest - @allowed.latest)
-  if is_a_day_late or late_by < early_by {
+// For example, "can't arrive at Coombe 14:36, even with no other trains: the latest is 14:35".
+pub fn Impossible.describe(self, line: Line) -> Text {
+  bound = if @is_too_early() {
     "the earliest is {clock.text(@allowed.earliest)}"
   } else {
     "the latest is {clock.text(@allowed.latest)}"
   }
+
+  "can't {@promise.describe(line)}, even with no other trains: {bound}"
+}
+
+// By the clock, a promise is both before the allowed times and after them. It's taken to miss the
+// nearer end, since that's the smaller change for the planner. But if the allowed times reach it on
+// the next day, its only fault is that it comes too early on this one.
+fn Impossible.is_too_early(self) -> Bool {
+  promised = @promise.times
+  can_be_kept_a_day_late = promised.next_by_clock(@allowed.earliest) <= @allowed.latest
+  too_early_by = clock.time_of_day(@allowed.earliest - promised.latest)
+  too_late_by = clock.time_of_day(promised.earliest - @allowed.latest)
+  can_be_kept_a_day_late or too_early_by < too_late_by
 }
 
 // Lists them in route order, with each call's arrival first.

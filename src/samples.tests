@@ -184,7 +184,7 @@ fn with_any_limits(text: Str) -> Text {
   lines.join("\n")
 }
 
-fn with_promises(text: Str, span_for: fn(Int) -> Text) -> Text {
+fn with_promises(text: Str, period_for: fn(Int) -> Text) -> Text {
   listed = plain_plan_file.read(text)
   special = listed.special
   calls = Timing {
@@ -203,8 +203,8 @@ fn with_promises(text: Str, span_for: fn(Int) -> Text) -> Text {
     if reached >= 0 and listed.line.places[calls[reached].place].name == name { continue }
     reached += 1
     while listed.line.places[calls[reached].place].name != name { reached += 1 }
-    if Sim.below(4) == 0 { lines.push("depart {span_for(calls[reached].depart)}") }
-    if Sim.below(4) == 0 { lines.push("arrive {span_for(calls[reached].arrive)}") }
+    if Sim.below(4) == 0 { lines.push("depart {period_for(calls[reached].depart)}") }
+    if Sim.below(4) == 0 { lines.push("arrive {period_for(calls[reached].arrive)}") }
   }
 
   lines.join("\n")

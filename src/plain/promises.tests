@@ -55,7 +55,7 @@ fn points_of(line: Line, special: Special) -> List<Point> {
 fn settle(written: [Point], window: Window) -> List<Point>? {
   var points = copy written
   for edit point in points {
-    point.promised = point.promised.map(span => nearest(span, point.wanted))
+    point.promised = point.promised.map(period => nearest(period, point.wanted))
   }
 
   if all_times(points, is_during).all(times => not times.is_empty()) { return points }
@@ -68,32 +68,32 @@ fn settle(written: [Point], window: Window) -> List<Point>? {
       times[index - 1].retain(before => time - before <= points[index].most)
     }
 
-    span = points[index].promised else continue
+    period = points[index].promised else continue
     if time - window.earliest >= day { return none }
-    points[index].promised = nearest(span, time)
+    points[index].promised = nearest(period, time)
   }
 
   points
 }
 
 fn refusal(settled: [Point], point: Point) -> Text {
-  span = point.promised else panic("only a promise can be impossible")
+  period = point.promised else panic("only a promise can be impossible")
   allowed = all_times(settled + [Point { ..point, promised: none }], is_during)[settled.size]
   (first, last) = (allowed[0], allowed[allowed.size - 1])
   var distance = 0
-  while not is_shown(span, first - distance) and not is_shown(span, last + distance) {
+  while not is_shown(period, first - distance) and not is_shown(period, last + distance) {
     distance += 1
   }
 
-  is_a_day_late = allowed.any(time => is_shown(span, time))
-  bound = if is_shown(span, last + distance) and not is_a_day_late {
+  is_a_day_late = allowed.any(time => is_shown(period, time))
+  bound = if is_shown(period, last + distance) and not is_a_day_late {
     "latest is {clock.text(last)}"
   } else {
     "earliest is {clock.text(first)}"
   }
 
-  var times = clock.text(span.earliest)
-  if span.latest != span.earliest { times.add("-{clock.text(span.latest)}") }
+  var times = clock.text(period.earliest)
+  if period.latest != period.earliest { times.add("-{clock.text(period.latest)}") }
   "{point.words} {times}, even with no other trains: the {bound}"
 }
 
@@ -112,7 +112,7 @@ fn all_times(points: [Point], keeps: fn(Period, Int) -> Bool) -> List<List<Int>>
       for time in from..=before + point.most { times.push(time) }
     }
 
-    if point.promised is some(span) { times.retain(time => keeps(span, time)) }
+    if point.promised is some(period) { times.retain(time => keeps(period, time)) }
     all.push(times)
     previous = times
   }
@@ -120,10 +120,10 @@ fn all_times(points: [Point], keeps: fn(Period, Int) -> Bool) -> List<List<Int>>
   all
 }
 
-fn is_during(span: Period, time: Int) -> Bool { span.earliest <= time <= span.latest }
+fn is_during(period: Period, time: Int) -> Bool { period.earliest <= time <= period.latest }
 
-fn is_shown(span: Period, time: Int) -> Bool {
-  clock.time_of_day(time - span.earliest) <= span.latest - span.earliest
+fn is_shown(period: Period, time: Int) -> Bool {
+  clock.time_of_day(time - period.earliest) <= period.latest - period.earliest
 }
 
 // Looks further and further from this time, ahead first, for one that the clock shows as promised.

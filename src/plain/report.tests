@@ -12,8 +12,8 @@ pub fn text(plan: Plan, given: Advice) -> Text {
   var out = heading(plan)
   for stage in plan.special.route {
     for (words, promise) in [("arrive at", stage.arrive), ("depart from", stage.depart)] {
-      span = promise else continue
-      range = times(Stay { from: span.earliest, to: span.latest })
+      period = promise else continue
+      range = times(Stay { from: period.earliest, to: period.latest })
       out.add("Must {words} {plan.line.places[stage.place].name} {range}.\n")
     }
   }

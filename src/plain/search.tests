@@ -61,9 +61,9 @@ pub fn best_by_departure(plan: Plan, booked: Bookings) -> List<Candidate> {
 }
 
 fn add_promise_costs(promise: Period?, earliest: Time, edit costs: [Int]) {
-  span = promise else return
+  period = promise else return
   for delay, edit cost in costs {
-    if not (span.earliest <= earliest + delay <= span.latest) { cost += broken }
+    if not (period.earliest <= earliest + delay <= period.latest) { cost += broken }
   }
 }
 

@@ -6,7 +6,8 @@ spec fn is_point(special: Special, at: Int, point: Point) -> Bool {
   stage = special.route[at / 2]
   stand = stage.stop + stage.water
   gap = (point.gap.earliest, point.gap.latest)
-  if at % 2 == 1 {
+  if point.stage != at / 2 or (point.event is :depart) != (at % 2 == 1) { return false }
+  if point.event is :depart {
     point.promised == stage.depart and gap == (stand, stand + timing.longest_wait(special, at / 2))
   } else if at == 0 {
     point.promised == stage.arrive
