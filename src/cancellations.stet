@@ -1,7 +1,9 @@
-// Works out what the planner has asked to have cancelled, in terms of the plan's timetable.
+// Cancels the train that the planner has named, or says why it can't.
 import ./clock { Minutes }
 import ./fields { mistake }
+import ./railway { Plan }
 import ./rules
+import ./sidings
 import ./timetable { Cancellation, Timetable, Train, TrainCall }
 import ./track { TrainNumber }
 
@@ -23,7 +25,21 @@ pub spec fn is_carried_out(asked: Request?, written: Timetable, left: Timetable)
   }
 }
 
-pub fn resolve(regular: Timetable, request: Request) -> Cancellation {
+// Refuses a bad name, then a bad time, and then a place where the train couldn't leave the line.
+pub fn carry_out(edit plan: Plan, has_siding: [Bool], request: Request) {
+  proved require has_siding == plan.sidings
+  claim if succeeds { is_carried_out(request, old plan.timetable, plan.timetable) }
+
+  cut = resolve(plan.timetable, request)
+  if cut.last_call is some(call) and not has_siding[call.place] {
+    remedy: Str = "cancel it from another departure"
+    fail sidings.missing(plan.line, "{request.name} ends", call.place, remedy)
+  }
+
+  plan.cancel(cut)
+}
+
+fn resolve(regular: Timetable, request: Request) -> Cancellation {
   claim if succeeds { regular.can_cancel(result) and result.from() == request.from }
   claim if succeeds {
     is_only_one_called(regular.trains, result.train, request.name)

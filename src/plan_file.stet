@@ -6,6 +6,7 @@ import ./days
 import ./fields { Mistake, mistake }
 import ./railway { Line, Metres, Place, Plan, Section, Special, Stage, Window }
 import ./rules
+import ./sidings
 import ./timetable { BadCall, Journey, Timetable }
 
 // There's no line number if the mistake is that something's missing from the file.
@@ -89,6 +90,51 @@ pub fn Draft.finish(take self, cancelled: Request? = none) -> Plan {
   if @first_mistake is some(error) { fail error }
   @into_plan(cancelled) catch e { fail PlanError { line_number: none, message: e.message } }
 }
+
+// Each step may refuse the plan, so their order decides which mistake is reported.
+fn Draft.into_plan(take self, cancelled: Request?) -> Plan {
+  claim if succeeds {
+    cancellations.is_carried_out(cancelled, old @timetable, result.timetable)
+  }
+
+  @check_line()
+  @end_timetable()
+  margin = @margin else fail missing(:margin)
+  var special = @take_special()
+  sidings.check_ends(@line, @sidings, @timetable, special)
+  days.date_promises(edit special) catch problem {
+    fail mistake("{special.name} {problem.describe(@line)}")
+  }
+
+  var plan = Plan.new(@line, margin, @timetable, special, proof_only(@sidings))
+  if cancelled is some(request) { cancellations.carry_out(edit plan, @sidings, request) }
+  plan
+}
+
+fn Draft.check_line(self) {
+  if @line.sections.is_empty() or @line.places.size == @line.sections.size {
+    fail mistake("the line needs at least one section, with a place at each end")
+  }
+}
+
+fn Draft.end_timetable(edit self) {
+  @end_train()
+  if @timeless is some(train) { fail mistake("{@timetable.trains[train].name} has no times") }
+}
+
+fn Draft.take_special(edit self) -> Special {
+  (name, length) = @special else fail missing(:special)
+  window = @window else fail missing(:leave)
+  max_wait = @max_wait else fail mistake("'wait MINUTES' is missing")
+  if @route.size < 2 {
+    fail mistake("the special needs stops at two or more places")
+  }
+
+  (own_limits, route) = (replace(edit @own_limits, []), replace(edit @route, []))
+  Special { name, length, window, max_wait, own_limits, route }
+}
+
+fn missing(statement: Statement) -> Mistake { mistake("'{statement.form}' is missing") }
 
 simd fn Draft.add_each_line(edit self, text: Str) {
   var at: Size = 0
@@ -202,8 +248,6 @@ fn set_once<T>(edit slot: T?, statement: Statement, take value: T) {
   slot = value
 }
 
-fn missing(statement: Statement) -> Mistake { mistake("'{statement.form}' is missing") }
-
 fn Draft.find_place(self, name: Str) -> Size {
   found = @line.places.find_where(place => place.name == name)
   found else fail mistake("no place called '{name}' is listed above")
@@ -301,69 +345,4 @@ fn Draft.extend_route(edit self, goal: Size) {
 
     @route.push(Stage { place: section, run: @line.sections[section].up })
   }
-}
-
-// Nothing is booked for a train before its first time or after its last, so it has to be able to
-// leave the line at both ends.
-fn Draft.check_sidings(self, train: Str, first_place: Size, last_place: Size) {
-  remedy: Str = "list its whole run"
-  if not @sidings[first_place] { fail no_siding(@line, "{train} begins", first_place, remedy) }
-  if not @sidings[last_place] { fail no_siding(@line, "{train} ends", last_place, remedy) }
-}
-
-fn no_siding(line: Line, event: Str, place: Size, remedy: Str) -> Mistake {
-  problem = "{event} at {line.places[place].name}, which has no siding"
-  mistake("{problem}: {remedy}, or add 'siding' to the place")
-}
-
-fn Draft.into_plan(take self, cancelled: Request?) -> Plan {
-  claim if succeeds {
-    cancellations.is_carried_out(cancelled, old @timetable, result.timetable)
-  }
-
-  if @line.sections.is_empty() or @line.places.size == @line.sections.size {
-    fail mistake("the line needs at least one section, with a place at each end")
-  }
-
-  @end_train()
-  if @timeless is some(train) { fail mistake("{@timetable.trains[train].name} has no times") }
-
-  margin = @margin else fail missing(:margin)
-  (name, length) = @special else fail missing(:special)
-  window = @window else fail missing(:leave)
-  max_wait = @max_wait else fail mistake("'wait MINUTES' is missing")
-  if @route.size < 2 {
-    fail mistake("the special needs stops at two or more places")
-  }
-
-  for train in @timetable.trains {
-    @check_sidings(train.name, train.first_place, train.last_place)
-  }
-
-  @check_sidings(name, @route[0].place, @route[@route.size - 1].place)
-
-  // Choosing the promises' days doesn't move either end of the route.
-  spec sidings = @sidings
-  prove rules.has_sidings_at_ends(sidings, @timetable.calls, @route)
-  var special = Special { name, length, window, max_wait, own_limits: @own_limits, route: @route }
-  days.date_promises(edit special) catch problem {
-    fail mistake("{special.name} {problem.describe(@line)}")
-  }
-
-  var plan = Plan.new(@line, margin, @timetable, special, proof_only(sidings))
-  if cancelled is some(request) {
-    cut = cancellations.resolve(plan.timetable, request)
-    if cut.last_call is some(call) and not @sidings[call.place] {
-      fail no_siding(
-        plan.line,
-        "{request.name} ends",
-        call.place,
-        "cancel it from another departure",
-      )
-    }
-
-    plan.cancel(cut)
-  }
-
-  plan
 }
