@@ -22,8 +22,8 @@ test "a timing is offered if any works, and the first is the least disruptive" (
     :offers(offers) => {
       expect 1 <= offers.size <= 3
       expect offers.all(offer => workable.any(trial => trial.calls == offer.calls))
-      expect offers[0].timing.disruption(plan.special) == loss.min()
-      expect offers.map(offer => offer.timing.disruption(plan.special)).is_sorted()
+      expect offers[0].timing.rank(plan.special).disruption == loss.min()
+      expect offers.map(offer => offer.timing.rank(plan.special).disruption).is_sorted()
     }
     :misses(nearest) => {
       expect workable.is_empty() and 1 <= nearest.size <= 3

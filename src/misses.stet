@@ -2,7 +2,6 @@
 part proofs/misses
 
 import ./bit_sets
-import ./clock { Time, day }
 import ./course { Leg }
 import ./overlaps
 import ./railway { Call, Plan }
@@ -14,8 +13,10 @@ import ./trails { Trail }
 // A timing that doesn't work. `overlap` is the minutes by which it runs into bookings.
 pub data Miss { timing: Timing, overlap: Int }
 
-// The nearer of two misses has the lower rank: by overlap, disruption, waiting and then departure.
-type Rank = (Int, Int, Int, Time)
+// The nearer of two misses has the lower rank. If they overlap as much, they're ranked like offers.
+data Rank { overlap: Int, timing: timing.Rank }
+
+Rank is Ordered
 
 // It usually takes about this many departures to find one more set of trains.
 const departures_per_miss = 8
@@ -85,7 +86,7 @@ pub fn nearest(plan: Plan, legs: [Leg], count: Size) -> List<Miss> {
   choices = search.best_by_departure(plan.special, legs)
   ranks = nearest_ranks(plan, legs, choices, count)
   found =
-    ranks.map(((overlap, _, _, departure)) => Miss { timing: choices.timing(departure), overlap })
+    ranks.map(rank => Miss { timing: choices.timing(rank.timing.departure), overlap: rank.overlap })
   proof ranks_make_misses(plan, legs, choices, ranks, found)
   proof none_is_left_out(plan, legs, choices, ranks, found, count)
   found
@@ -101,7 +102,8 @@ fn nearest_ranks(plan: Plan, legs: [Leg], choices: Choices, count: Size) -> List
   // A departure is only left out if the same trains block a nearer one, or the list is full.
   claim every minute in 0..choices.overlaps.size {
     is_covered(plan, legs, choices, result, minute)
-      or (result.size == count and result[count - 1] <= rank_at(plan, legs, choices, minute))
+      or (result.size == count
+        and result[count - 1].parts() <= rank_at(plan, legs, choices, minute))
   }
 
   var trail = Trail.new(plan), groups = Groups { words: trail.words }
@@ -111,7 +113,7 @@ fn nearest_ranks(plan: Plan, legs: [Leg], choices: Choices, count: Size) -> List
   while groups.ranks.size < count and tried < choices.overlaps.size {
     invariant trail.is_true(plan, legs, choices) and groups.is_true(plan, legs, choices)
     invariant tried == count_up_to(choices.overlaps, done_up_to)
-    invariant every rank in groups.ranks { rank.0 <= done_up_to }
+    invariant every rank in groups.ranks { rank.overlap <= done_up_to }
 
     lacking = min(count - groups.ranks.size, choices.overlaps.size)
     limit = nth_smallest(choices.overlaps, tried + (lacking + 1) * departures_per_miss)
@@ -177,7 +179,10 @@ inline fn Groups.add_departure(
   proved require course.are_legs_of(plan, legs) and choices.are_best(plan.special, legs)
   proved require trail.is_true(plan, legs, choices) and @is_true(plan, legs, choices)
   claim trail.is_true(plan, legs, choices) and @is_true(plan, legs, choices)
-  claim every rank in @ranks { (old @ranks).has(rank) or rank.0 == choices.overlaps[minute] }
+  claim every rank in @ranks {
+    (old @ranks).has(rank) or rank.overlap == choices.overlaps[minute]
+  }
+
   claim every at in 0..choices.overlaps.size {
     if at == minute or is_covered(plan, legs, choices, old @ranks, at) {
       is_covered(plan, legs, choices, @ranks, at)
@@ -190,9 +195,11 @@ inline fn Groups.add_departure(
     panic("the search saw a conflict where there's none")
   }
 
-  waiting = trail.waiting()
-  disruption = (departure - plan.special.window.wanted).abs() + waiting
-  rank = (choices.overlaps[minute], disruption, waiting, departure)
+  rank = Rank {
+    overlap: choices.overlaps[minute],
+    timing: timing.Rank.new(plan.special, departure, trail.waiting()),
+  }
+
   index = @add(trail.blockers(), rank)
   proof group_is_kept(plan, legs, choices, old self, self, index, trail.set(0), rank)
 }

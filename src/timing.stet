@@ -93,16 +93,22 @@ pub proof fn allowed_timings_are_drivable(plan: Plan, chosen: Timing, calls: [Ca
 
 pub fn Timing.waiting(self) -> Int { @waits.sum() }
 
-// What the wedding loses: the minutes by which it leaves early or late, and those that it waits.
-pub fn Timing.disruption(self, special: Special) -> Int {
-  (@departure - special.window.wanted).abs() + @waiting()
+// The better of two timings has the lower rank. Disruption is what the wedding loses: the minutes
+// by which it leaves early or late, and those that it waits. The other fields break a tie.
+pub data Rank { disruption: Int, waiting: Int, departure: Time }
+
+Rank is Ordered
+
+pub inline fn Rank.new(special: Special, departure: Time, waiting: Int) -> Rank {
+  Rank { disruption: (departure - special.window.wanted).abs() + waiting, waiting, departure }
 }
 
-// The better of two timings has the lower rank.
-pub fn Timing.rank(self, special: Special) -> (Int, Int, Time) {
-  claim result == rules.rank(special, @departure, @waits.sum())
+pub spec fn Rank.parts(self) -> (Int, Int, Int) { (@disruption, @waiting, @departure) }
 
-  (@disruption(special), @waiting(), @departure)
+pub fn Timing.rank(self, special: Special) -> Rank {
+  claim result.parts() == rules.rank(special, @departure, @waits.sum())
+
+  Rank.new(special, @departure, @waiting())
 }
 
 // Compares it with a timing whose shifts go from `first` to `last`.

@@ -9,7 +9,7 @@ test "the special boards before it leaves, and a wait comes on top of its stops"
     Call { place: 1, arrive: 8, depart: 21 },
     Call { place: 2, arrive: 31, depart: 34 },
   ]
-  expect timing.disruption(special) == 9
+  expect timing.rank(special).disruption == 9
 }
 
 test "a place's own limit holds at every visit but the first call and the last" {

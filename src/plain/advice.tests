@@ -23,7 +23,7 @@ pub fn advise(plan: Plan, count: Count) -> Advice {
   ranked = search.best_by_departure(plan, booked).sorted_by(
     found => (
       found.overlap,
-      found.timing.disruption(plan.special),
+      (found.timing.departure - plan.special.window.wanted).abs() + found.timing.waiting(),
       found.timing.waiting(),
       found.timing.departure,
     )

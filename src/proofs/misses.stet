@@ -1,6 +1,10 @@
 // Why the misses that are shown are the nearest for their trains.
 part of misses
 
+spec fn Rank.parts(self) -> (Int, Int, Int, Int) {
+  (@overlap, @timing.disruption, @timing.waiting, @timing.departure)
+}
+
 // The rank of the timing that's chosen for so many minutes after the earliest departure.
 spec fn rank_at(plan: Plan, legs: [Leg], choices: Choices, minute: Int) -> (Int, Int, Int, Int) {
   opaque
@@ -12,8 +16,8 @@ spec fn rank_at(plan: Plan, legs: [Leg], choices: Choices, minute: Int) -> (Int,
 }
 
 spec fn is_a_miss(plan: Plan, legs: [Leg], choices: Choices, rank: Rank) -> Bool {
-  minute = rank.3 - choices.earliest
-  0 <= minute < choices.overlaps.size and rank == rank_at(plan, legs, choices, minute)
+  minute = rank.timing.departure - choices.earliest
+  0 <= minute < choices.overlaps.size and rank.parts() == rank_at(plan, legs, choices, minute)
 }
 
 spec fn have_same_trains(plan: Plan, legs: [Leg], choices: Choices, one: Int, other: Int) -> Bool {
@@ -26,7 +30,13 @@ spec fn have_same_trains(plan: Plan, legs: [Leg], choices: Choices, one: Int, ot
 spec fn are_distinct_misses(plan: Plan, legs: [Leg], choices: Choices, ranks: [Rank]) -> Bool {
   (every rank in ranks { is_a_miss(plan, legs, choices, rank) })
     and every j in 0..ranks.size, i in 0..j {
-      not have_same_trains(plan, legs, choices, ranks[i].3, ranks[j].3)
+      not have_same_trains(
+        plan,
+        legs,
+        choices,
+        ranks[i].timing.departure,
+        ranks[j].timing.departure,
+      )
     }
 }
 
@@ -35,8 +45,8 @@ spec fn is_covered(plan: Plan, legs: [Leg], choices: Choices, ranks: [Rank], min
   opaque
 
   any rank in ranks {
-    rank <= rank_at(plan, legs, choices, minute)
-      and have_same_trains(plan, legs, choices, rank.3, choices.earliest + minute)
+    rank.parts() <= rank_at(plan, legs, choices, minute)
+      and have_same_trains(plan, legs, choices, rank.timing.departure, choices.earliest + minute)
   }
 }
 
@@ -49,8 +59,9 @@ spec fn is_set_for(plan: Plan, legs: [Leg], choices: Choices, set: [u64], depart
 spec fn Groups.is_true(self, plan: Plan, legs: [Leg], choices: Choices) -> Bool {
   opaque
 
-  are_distinct_misses(plan, legs, choices, @ranks)
-    and every index, rank in @ranks { is_set_for(plan, legs, choices, @set(index), rank.3) }
+  are_distinct_misses(plan, legs, choices, @ranks) and every index, rank in @ranks {
+    is_set_for(plan, legs, choices, @set(index), rank.timing.departure)
+  }
 }
 
 // Whether the group at `index` has these trains and the better rank, and no other has changed.
@@ -82,9 +93,9 @@ proof fn group_is_kept(
 ) {
   require was.is_true(plan, legs, choices), now.has_gained(was, index, blockers, rank)
   require is_a_miss(plan, legs, choices, rank), blockers.size == was.words
-  require is_set_for(plan, legs, choices, blockers, rank.3)
+  require is_set_for(plan, legs, choices, blockers, rank.timing.departure)
   claim now.is_true(plan, legs, choices)
-  claim is_covered(plan, legs, choices, now.ranks, rank.3 - choices.earliest)
+  claim is_covered(plan, legs, choices, now.ranks, rank.timing.departure - choices.earliest)
   claim every at in 0..choices.overlaps.size {
     if is_covered(plan, legs, choices, was.ranks, at) {
       is_covered(plan, legs, choices, now.ranks, at)
@@ -92,14 +103,22 @@ proof fn group_is_kept(
   }
 
   prove every other, kept in was.ranks {
-    have_same_trains(plan, legs, choices, kept.3, rank.3) == (was.set(other) == blockers)
+    have_same_trains(plan, legs, choices, kept.timing.departure, rank.timing.departure)
+      == (was.set(other) == blockers)
   } by {
     bit_sets.members_decide(was.set(other), blockers)
   }
 
   // Each group keeps its trains, and its miss can only get nearer.
   prove every other, kept in was.ranks {
-    now.ranks[other] <= kept and have_same_trains(plan, legs, choices, now.ranks[other].3, kept.3)
+    now.ranks[other] <= kept
+      and have_same_trains(
+        plan,
+        legs,
+        choices,
+        now.ranks[other].timing.departure,
+        kept.timing.departure,
+      )
   }
 }
 
@@ -114,7 +133,8 @@ proof fn first_are_nearest(
 ) {
   require is_permutation(sorted, found),
     every j in 0..sorted.size, i in 0..j { sorted[i] <= sorted[j] }
-  require are_distinct_misses(plan, legs, choices, found), every rank in found { rank.0 <= limit }
+  require are_distinct_misses(plan, legs, choices, found),
+    every rank in found { rank.overlap <= limit }
   require count > 0, choices.overlaps.size > 0
   require every at, overlap in choices.overlaps {
     if overlap <= limit { is_covered(plan, legs, choices, found, at) } else { found.size >= count }
@@ -124,14 +144,14 @@ proof fn first_are_nearest(
   claim first.size > 0 and are_distinct_misses(plan, legs, choices, first)
   claim every minute in 0..choices.overlaps.size {
     is_covered(plan, legs, choices, first, minute)
-      or (first.size == count and first[count - 1] <= rank_at(plan, legs, choices, minute))
+      or (first.size == count and first[count - 1].parts() <= rank_at(plan, legs, choices, minute))
   }
 }
 
 spec fn are_misses_for(choices: Choices, ranks: [Rank], found: [Miss]) -> Bool {
   found.size == ranks.size and every i, miss in found {
-    miss.overlap == ranks[i].0
-      and miss.timing.departure == ranks[i].3
+    miss.overlap == ranks[i].overlap
+      and miss.timing.departure == ranks[i].timing.departure
       and choices.leads_to(miss.timing)
   }
 }
@@ -147,7 +167,7 @@ proof fn ranks_make_misses(
   require are_distinct_misses(plan, legs, choices, ranks), 0 < found.size
   require are_misses_for(choices, ranks, found)
   require every minute in 0..choices.overlaps.size {
-    ranks[0] <= rank_at(plan, legs, choices, minute)
+    ranks[0].parts() <= rank_at(plan, legs, choices, minute)
   }
 
   claim every miss in found { miss.is_true(plan, legs) } by {
@@ -186,7 +206,7 @@ proof fn none_is_left_out(
   require every j in 0..ranks.size, i in 0..j { ranks[i] <= ranks[j] }
   require every minute in 0..choices.overlaps.size {
     is_covered(plan, legs, choices, ranks, minute)
-      or (ranks.size == count and ranks[count - 1] <= rank_at(plan, legs, choices, minute))
+      or (ranks.size == count and ranks[count - 1].parts() <= rank_at(plan, legs, choices, minute))
   }
 
   claim every other: Timing {
@@ -199,7 +219,7 @@ proof fn none_is_left_out(
     minute = other.departure - choices.earliest
     prove rank_at(plan, legs, choices, minute).0 == overlaps.total(legs, other.shifts(), 0)
     prove every i, rank in ranks {
-      if have_same_trains(plan, legs, choices, rank.3, other.departure) {
+      if have_same_trains(plan, legs, choices, rank.timing.departure, other.departure) {
         are_blocked_alike(plan, found[i].timing, other)
       }
     } by {
