@@ -73,12 +73,40 @@ inline fn Probe.close_lanes(self, block: Block) -> u64 {
 
 // Passes on each stay that's less than `gap` from ours, on any day. Call it from a simd function.
 pub inline fn each_near(used: Track, from: Time, to: Time, gap: Minutes, found: fn(Stay)) {
-  probe = Probe.new(from, to, gap)
-  for block in used.blocks {
-    var close = probe.close_lanes(block.value)
+  var passed: ProofOnly<List<Stay>> = proof_only([])
+  Probe.new(from, to, gap).walk(used, edit passed, found)
+}
+
+// A claim can't name a closure's calls, so `passed` lists them for the callers' proofs.
+inline fn Probe.walk(self, used: Track, edit passed: ProofOnly<List<Stay>>, found: fn(Stay)) {
+  proved require passed.is_empty()
+  claim every stay: Stay { passed.has(stay) == (used.has(stay) and @catches(stay)) }
+
+  for done, block in used.blocks {
+    invariant every stay: Stay {
+      passed.has(stay) == (@catches(stay) and any b in 0..done { used.blocks[b].value.has(stay) })
+    }
+
+    var close = @close_lanes(block.value)
+    spec before = passed
+    spec var next = 0
     while close != 0 {
-      found(block.value.stay(masks.first_set_bit(close)))
+      invariant 0 <= next <= block.size
+      invariant every k in 0..64 {
+        has_bit(close, k) == (next <= k < block.size and @catches(block.value.stay(k)))
+      }
+
+      invariant every stay: Stay {
+        passed.has(stay)
+          == (before.has(stay)
+            or (@catches(stay) and any k in 0..next { block.value.stay(k) == stay }))
+      }
+
+      lane = masks.first_set_bit(close)
+      found(block.value.stay(lane))
+      passed = proof_only(passed + [block.value.stay(lane)])
       close = masks.clear_first_set_bit(close)
+      spec next = lane + 1
     }
   }
 }
@@ -90,34 +118,12 @@ pub inline fn find_near(used: Track, from: Time, to: Time, gap: Minutes, edit fo
   }
 
   found.clear()
-  probe = Probe.new(from, to, gap)
-  for block in used.blocks { probe.add_close_stays(block.value, edit found) }
-}
+  var passed: ProofOnly<List<Stay>> = proof_only([])
+  Probe.new(from, to, gap).walk(used, edit passed, stay => {
+    invariant found == passed
 
-inline fn Probe.add_close_stays(self, block: Block, edit found: List<Stay>) {
-  claim every stay: Stay {
-    found.has(stay) == ((old found).has(stay) or (block.has(stay) and @catches(stay)))
-  }
-
-  var close = @close_lanes(block)
-  spec var next = 0
-  while close != 0 {
-    invariant 0 <= next <= block.size
-    invariant every k in 0..64 {
-      has_bit(close, k) == (next <= k < block.size and @catches(block.stay(k)))
-    }
-
-    invariant every stay: Stay {
-      found.has(stay)
-        == ((old found).has(stay)
-          or (@catches(stay) and any k in 0..next { block.stay(k) == stay }))
-    }
-
-    lane = masks.first_set_bit(close)
-    found.push(block.stay(lane))
-    close = masks.clear_first_set_bit(close)
-    spec next = lane + 1
-  }
+    found.push(stay)
+  })
 }
 
 // Adds the trains of those stays to a set.
@@ -129,46 +135,15 @@ pub inline fn mark_near(used: Track, from: Time, to: Time, gap: Minutes, edit tr
       })
   }
 
-  probe = Probe.new(from, to, gap)
-  for done, block in used.blocks {
+  var passed: ProofOnly<List<Stay>> = proof_only([])
+  Probe.new(from, to, gap).walk(used, edit passed, stay => {
     invariant every train: Int {
       bit_sets.has(trains, train)
-        == (bit_sets.has(old trains, train) or any b in 0..done {
-          probe.catches_train(used.blocks[b].value, used.blocks[b].size, train)
-        })
+        == (bit_sets.has(old trains, train) or any earlier in passed { earlier.train == train })
     }
 
-    probe.mark_close_trains(block.value, edit trains)
-  }
-}
-
-spec fn Probe.catches_train(self, block: Block, lanes: Int, train: Int) -> Bool {
-  any k in 0..min(lanes, block.size) { block.stay(k).train == train and @catches(block.stay(k)) }
-}
-
-inline fn Probe.mark_close_trains(self, block: Block, edit trains: [u64]) {
-  claim every train: Int {
-    bit_sets.has(trains, train)
-      == (bit_sets.has(old trains, train) or @catches_train(block, block.size, train))
-  }
-
-  var close = @close_lanes(block)
-  spec var next = 0
-  while close != 0 {
-    invariant every k in 0..64 {
-      has_bit(close, k) == (next <= k < block.size and @catches(block.stay(k)))
-    }
-
-    invariant every train: Int {
-      bit_sets.has(trains, train)
-        == (bit_sets.has(old trains, train) or @catches_train(block, next, train))
-    }
-
-    lane = masks.first_set_bit(close)
-    bit_sets.include(edit trains, block.stay(lane).train)
-    close = masks.clear_first_set_bit(close)
-    spec next = lane + 1
-  }
+    bit_sets.include(edit trains, stay.train)
+  })
 }
 
 // Two trains that are at a place in the same minute meet there, even with no margin.
