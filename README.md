@@ -242,6 +242,6 @@ the waits are that long too. To time 200 plans that have no promises:
 The bookings are kept in blocks of 32 (src/track.stet), so that an interval is compared with a block
 at a time, in 16-bit vector lanes. Workable timings are found by jumping past the bookings that are
 in the way (src/gaps.stet). If there are none, the least overlap is worked out for every minute of
-the day at once (src/sheet.stet). Promises and long waits need a slower search (src/search.stet).
+the day at once (src/sheet.stet). Promises and long waits need a slower search (src/miss_search.stet).
 src/main.counts is a profile that makes the build about 2% faster. After a large change, take it
 again as bench/profile.sh says, or delete it.

@@ -1,4 +1,5 @@
-// Chooses what to tell the planner. The search proposes timings, and the check decides.
+// Chooses what to tell the planner. gaps.stet proposes offers, and the check in conflicts.stet
+// decides. If there are none, misses.stet chooses the nearest misses.
 import ./bookings
 import ./clock
 import ./conflicts

@@ -1,5 +1,5 @@
 // The check, which compares one timing with every stay on the track that it uses. It shares no
-// arithmetic with the search, and has the last word on what's offered.
+// arithmetic with the searches for offers and misses, and has the last word on what's offered.
 import masks
 import ./bit_sets
 import ./clock { Minutes, Time, day, minutes_until }
@@ -111,7 +111,7 @@ inline fn Probe.walk(self, used: Track, edit passed: ProofOnly<List<Stay>>, foun
   }
 }
 
-// Replaces `found` with those stays.
+// Replaces `found` with the stays that `each_near` would pass on.
 pub inline fn find_near(used: Track, from: Time, to: Time, gap: Minutes, edit found: List<Stay>) {
   claim every stay: Stay {
     found.has(stay) == (used.has(stay) and rules.is_near(from, to, stay, gap))

@@ -1,4 +1,5 @@
-// The special's route as the searches see it: what it holds at each stage, and what's booked there.
+// The special's route as the searches for offers and misses see it: what it holds at each stage,
+// and what's booked there.
 //
 // A timing is a list of *shifts*. The shift at any point is the departure time plus all the waiting
 // so far, so it never goes down, and adding a stage's fixed offsets to it gives the real times.

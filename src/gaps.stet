@@ -1,4 +1,5 @@
-// Finds the timings that work, by moving one pattern of waits forward through the window.
+// The search for offers. It finds the timings that work, by moving one pattern of waits forward
+// through the window.
 //
 // If two timings work, so does the one that takes the earlier of their times at every stage. So
 // each departure has an earliest timing, which waits least, and a later departure's is nowhere

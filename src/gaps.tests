@@ -25,7 +25,7 @@ test "the special waits overnight if that's the only way through" {
     == [Timing { departure: 720, waits: [0, 1421, 0] }]
 }
 
-test "the search ends if a section or a place is never free" {
+test "the search for offers ends if a section or a place is never free" {
   blocked = each("at B 12:05; at C 12:00", "at C 12:05-12:04")
   request = "leave 12:00 window 00:00-23:59; wait 1439; stop A 0; stop C 0"
   expect timings_for(three_places("train Digger length 50; {blocked}", special: request)) == []

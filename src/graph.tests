@@ -6,7 +6,7 @@ import ./cancellations { Request }
 import ./course
 import ./main { run_plan, with_tool }
 import ./samples { any_plan, in_lines, short_line, three_places }
-import ./search
+import ./miss_search
 
 fn drawn(plan: Plan, special: [Call]) -> Text {
   var out = Page.new(), printed = List<u8>()
@@ -41,7 +41,7 @@ test "a long run goes on in a second panel" {
 
 test "the special is drawn at each of its calls" (_seed: u64) {
   (plan, _) = any_plan()
-  choices = search.best_by_departure(plan.special, course.legs(plan, bookings.of(plan)))
+  choices = miss_search.best_by_departure(plan.special, course.legs(plan, bookings.of(plan)))
   calls = choices.timing(plan.special.window.earliest).calls(plan.special)
   drawing = drawn(plan, calls)
   start = clock.parse(drawing.lines()[0].trim().first_bytes(5)) else panic("there's no first label")

@@ -6,7 +6,7 @@ import ./course { Leg }
 import ./overlaps
 import ./railway { Call, Plan }
 import ./rules
-import ./search { Choices }
+import ./miss_search { Choices }
 import ./timing { Timing }
 import ./trails { Trail }
 
@@ -83,7 +83,7 @@ pub fn nearest(plan: Plan, legs: [Leg], count: Size) -> List<Miss> {
     are_blocked_differently(plan, result[i].timing, result[j].timing)
   }
 
-  choices = search.best_by_departure(plan.special, legs)
+  choices = miss_search.best_by_departure(plan.special, legs)
   ranks = nearest_ranks(plan, legs, choices, count)
   found =
     ranks.map(rank => Miss { timing: choices.timing(rank.timing.departure), overlap: rank.overlap })

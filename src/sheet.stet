@@ -1,4 +1,4 @@
-// The vector search for the least overlap, which works on the whole day at once.
+// The vector part of the search for misses, which finds the least overlap for a whole day at once.
 //
 // The day is cut into columns of 90 minutes that lie side by side, one in each lane. So a running
 // total, or the least of a range of minutes, takes one vector operation for each row.

@@ -17,7 +17,7 @@ pub spec fn Timing.is_allowed(self, special: Special) -> Bool {
   special.window.earliest <= @departure <= special.window.latest
     and @waits.size == special.route.size
     and every stage, wait in @waits { wait <= longest_wait(special, stage) }
-    and keep_promises(special.route, @shifts())
+    and shifts_keep_promises(special.route, @shifts())
 }
 
 // The minutes from the departure until the special leaves this stage, if it never waits.
@@ -26,7 +26,8 @@ pub spec fn offset(route: [Stage], index: Int) -> Int {
   offset(route, index - 1) + route[index].run + route[index].stop + route[index].water
 }
 
-pub spec fn keep_promises(route: [Stage], shifts: [Int]) -> Bool {
+// Unlike `rules.keeps_promises`, this says nothing about the window or the waits.
+pub spec fn shifts_keep_promises(route: [Stage], shifts: [Int]) -> Bool {
   shifts.size == route.size + 1 and every s, stage in route {
     rules.keeps(stage.arrive, offset(route, s) - stage.stop - stage.water + shifts[s])
       and rules.keeps(stage.depart, offset(route, s) + shifts[s + 1])

@@ -1,4 +1,4 @@
-// Finds which trains block the timing that the search chose for a departure.
+// Finds which trains block the timing that the search for misses chose for a departure.
 part proofs/trails
 
 import ./bit_sets
@@ -8,7 +8,7 @@ import ./conflicts
 import ./course { Leg }
 import ./railway { Call, Plan }
 import ./rules
-import ./search { Choices }
+import ./miss_search { Choices }
 import ./spans
 import ./timing { Timing }
 import ./track { Stay }

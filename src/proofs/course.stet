@@ -47,13 +47,15 @@ pub proof fn being_on_time_keeps_promises(special: Special, legs: [Leg], shifts:
   require special.window.earliest <= shifts[0]
   require every s, leg in legs { 0 <= shifts[s + 1] - shifts[s] <= leg.longest_wait }
 
-  claim timing.keep_promises(special.route, shifts) == are_on_time(legs, shifts)
+  claim timing.shifts_keep_promises(special.route, shifts) == are_on_time(legs, shifts)
 
-  if timing.keep_promises(special.route, shifts) { is_on_time_from(special, legs, shifts, 0) }
+  if timing.shifts_keep_promises(special.route, shifts) {
+    is_on_time_from(special, legs, shifts, 0)
+  }
 }
 
 proof fn is_on_time_from(special: Special, legs: [Leg], shifts: [Int], stage: Size) {
-  require keep_terms(legs, special), timing.keep_promises(special.route, shifts)
+  require keep_terms(legs, special), timing.shifts_keep_promises(special.route, shifts)
   require stage <= legs.size, special.window.earliest <= shifts[stage]
   require every s, leg in legs { 0 <= shifts[s + 1] - shifts[s] <= leg.longest_wait }
   decreases legs.size - stage

@@ -171,7 +171,7 @@ proof fn ranks_make_misses(
   }
 
   claim every miss in found { miss.is_true(plan, legs) } by {
-    search.timing_has_its_overlap(choices, plan.special, legs, miss.timing)
+    miss_search.timing_has_its_overlap(choices, plan.special, legs, miss.timing)
     waits_are_allowed(plan, legs, miss.timing)
   }
 
@@ -215,7 +215,7 @@ proof fn none_is_left_out(
     }
   } by {
     waits_are_allowed(plan, legs, other)
-    search.timing_has_its_overlap(choices, plan.special, legs, other)
+    miss_search.timing_has_its_overlap(choices, plan.special, legs, other)
     minute = other.departure - choices.earliest
     prove rank_at(plan, legs, choices, minute).0 == overlaps.total(legs, other.shifts(), 0)
     prove every i, rank in ranks {

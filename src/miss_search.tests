@@ -17,7 +17,7 @@ fn candidates_in(plan: Plan, choices: Choices) -> List<Candidate> {
   })
 }
 
-// Runs both searches, which have to agree.
+// Searches both on a sheet, where the plan fits one, and in full. They have to agree.
 fn search(plan: Plan) -> List<Candidate> {
   booked = bookings.of(plan)
   legs = course.legs(plan, booked)

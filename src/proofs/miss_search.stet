@@ -1,5 +1,5 @@
-// Why the search for promises and long waits finds the least overlap.
-part of search
+// Why `search_in_full`, which handles promises and long waits, finds the least overlap.
+part of miss_search
 
 // Whether the changes before each minute add up to the spans that reach it, over two days.
 spec fn has_changes(changes: [Int], all: [spans.Span], origin: Int) -> Bool {
@@ -104,7 +104,7 @@ spec fn cost_of(leg: Leg, leaving: [Int], weight: Int, shift: Int, wait: Int) ->
   opaque
 
   onward = leaving.get(shift + wait - leg.departures().earliest) else 0
-  plain.at_place(leg, shift, wait) * weight + wait + onward
+  overlaps.at_place(leg, shift, wait) * weight + wait + onward
 }
 
 // Whether this wait costs the least of those that leave on time and are shorter than `limit`.
@@ -167,7 +167,7 @@ spec fn are_costs_of_leaving(leg: Leg, weight: Int, later: ByShift<Int>, leaving
   departures = leg.departures()
   leaving.size == departures.latest - departures.earliest + 1 and every i, cost in leaving {
     shift = departures.earliest + i
-    cost == cost_in(later, shift) + plain.on_section(leg, shift) * weight
+    cost == cost_in(later, shift) + overlaps.on_section(leg, shift) * weight
   }
 }
 
@@ -179,7 +179,12 @@ spec fn is_cost(cost: Int, overlap: Int, weight: Int, slack: Int) -> Bool {
 spec fn has_costs(costs: ByShift<Int>, legs: [Leg], stage: Int, weight: Int, slack: Int) -> Bool {
   0 <= stage and every shift: Shift {
     if stage >= legs.size or legs[stage].can_be_on_time(shift.minutes) {
-      is_cost(cost_in(costs, shift.minutes), plain.least(legs, stage, shift.minutes), weight, slack)
+      is_cost(
+        cost_in(costs, shift.minutes),
+        overlaps.least(legs, stage, shift.minutes),
+        weight,
+        slack,
+      )
     }
   }
 }
@@ -193,7 +198,7 @@ spec fn has_waits(waits: [ByShift<u16>], legs: [Leg], first: Int) -> Bool {
 spec fn are_best_waits(waits: ByShift<u16>, legs: [Leg], stage: Int) -> Bool {
   0 <= stage < legs.size and every shift: Shift {
     if legs[stage].can_be_on_time(shift.minutes) {
-      plain.is_best_wait(legs, stage, shift.minutes, wait_in(waits, shift.minutes))
+      overlaps.is_best_wait(legs, stage, shift.minutes, wait_in(waits, shift.minutes))
     }
   }
 }
@@ -234,10 +239,10 @@ proof fn stage_is_done(
   most = slack + leg.longest_wait
   prove every shift: Shift {
     if leg.can_be_on_time(shift.minutes) {
-      plain.is_best_wait(legs, stage, shift.minutes, wait_in(waits, shift.minutes))
+      overlaps.is_best_wait(legs, stage, shift.minutes, wait_in(waits, shift.minutes))
         and is_cost(
           cost_in(costs, shift.minutes),
-          plain.least(legs, stage, shift.minutes),
+          overlaps.least(legs, stage, shift.minutes),
           weight,
           most,
         )
@@ -247,7 +252,7 @@ proof fn stage_is_done(
     (searched, cost, wait) = (first_arrival(leg) + at, costs.values[at], waits.values[at])
     cheapest_is_best(special, legs, stage, weight, slack, later, leaving, searched, cost, wait)
     if leg.due is none {
-      plain.each_day_is_alike(legs, stage, shift.minutes, searched)
+      overlaps.each_day_is_alike(legs, stage, shift.minutes, searched)
     }
   }
 }
@@ -274,21 +279,21 @@ proof fn cheapest_is_best(
   require is_cheapest(leg, leaving, weight, leg.longest_wait + 1, shift, cost, wait)
   require leg.due is not none or 0 <= shift < day
 
-  claim plain.is_best_wait(legs, stage, shift, wait)
-  claim is_cost(cost, plain.least(legs, stage, shift), weight, most)
+  claim overlaps.is_best_wait(legs, stage, shift, wait)
+  claim is_cost(cost, overlaps.least(legs, stage, shift), weight, most)
 
   prove every other in 0..leg.longest_wait + 1 {
     if leg.is_on_time(shift + other) {
       is_cost(
         cost_of(leg, leaving, weight, shift, other),
-        plain.after_wait(legs, stage, shift, other),
+        overlaps.after_wait(legs, stage, shift, other),
         weight,
         most,
       )
     }
   }
 
-  plain.unbeaten_wait_is_best(legs, stage, shift, wait)
+  overlaps.unbeaten_wait_is_best(legs, stage, shift, wait)
 }
 
 proof fn sheet_serves_each_day(choices: Choices, legs: [Leg]) {
@@ -296,15 +301,15 @@ proof fn sheet_serves_each_day(choices: Choices, legs: [Leg]) {
   require choices.table is :targets(targets) and sheet.has_best_waits(targets, legs, 0)
   claim choices.has_best_waits(legs)
   claim every shift: Int {
-    plain.least(legs, 0, shift) == plain.least(legs, 0, shift.floor_mod(day))
+    overlaps.least(legs, 0, shift) == overlaps.least(legs, 0, shift.floor_mod(day))
   } by {
-    plain.each_day_is_alike(legs, 0, shift, shift.floor_mod(day))
+    overlaps.each_day_is_alike(legs, 0, shift, shift.floor_mod(day))
   }
 
   prove every stage in 0..legs.size, shift: Shift {
-    plain.is_best_wait(legs, stage, shift.minutes, choices.wait_at(stage, shift.minutes))
+    overlaps.is_best_wait(legs, stage, shift.minutes, choices.wait_at(stage, shift.minutes))
   } by {
-    plain.each_day_is_alike(legs, stage, shift.minutes, shift.minutes.floor_mod(day))
+    overlaps.each_day_is_alike(legs, stage, shift.minutes, shift.minutes.floor_mod(day))
   }
 }
 

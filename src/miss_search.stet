@@ -1,13 +1,14 @@
-// Finds the pattern of waits with the least overlap, for every departure.
+// The search for misses, which only runs if gaps.stet has found nothing to offer. It finds the
+// pattern of waits with the least overlap, for every departure.
 //
 // There are too many patterns to try one by one. So the route is worked through from its end,
 // keeping the best way to go on from each stage at each minute of the day. A promise is for one day
 // only, so until the last has been kept, the same minute on another day is a different case.
-part proofs/search
+part proofs/miss_search
 
 import ./clock { Minutes, Period, Time, day }
 import ./course { Leg, Shift }
-import ./overlaps as plain
+import ./overlaps
 import ./railway { Special }
 import ./sheet
 import ./spans { Booked }
@@ -37,7 +38,7 @@ pub spec fn Choices.are_best(self, special: Special, legs: [Leg]) -> Bool {
   first = legs.first() else return false
   @has_best_waits(legs)
     and are_departures(special, first, @earliest, @earliest + @overlaps.size - 1)
-    and every i, overlap in @overlaps { overlap == plain.least(legs, 0, @earliest + i) }
+    and every i, overlap in @overlaps { overlap == overlaps.least(legs, 0, @earliest + i) }
 }
 
 spec fn are_departures(special: Special, first: Leg, earliest: Int, latest: Int) -> Bool {
@@ -50,7 +51,7 @@ spec fn are_departures(special: Special, first: Leg, earliest: Int, latest: Int)
 spec fn Choices.has_best_waits(self, legs: [Leg]) -> Bool {
   @stages == legs.size and every stage in 0..legs.size, shift: Shift {
     if legs[stage].can_be_on_time(shift.minutes) {
-      plain.is_best_wait(legs, stage, shift.minutes, @wait_at(stage, shift.minutes))
+      overlaps.is_best_wait(legs, stage, shift.minutes, @wait_at(stage, shift.minutes))
     }
   }
 }
@@ -78,10 +79,10 @@ pub fn best_by_departure(special: Special, legs: [Leg]) -> Choices {
 
   if not sheet.can_search(legs) { return search_in_full(special, legs) }
   var targets = List<u8>()
-  overlaps = sheet.search(legs, special.window.earliest, special.window.latest, edit targets)
+  least = sheet.search(legs, special.window.earliest, special.window.latest, edit targets)
   choices = Choices {
     earliest: special.window.earliest,
-    overlaps,
+    overlaps: least,
     stages: legs.size,
     table: :targets(targets),
   }
@@ -136,20 +137,20 @@ pub proof fn timing_has_its_overlap(
   require choices.are_best(special, legs), choices.leads_to(chosen)
   require course.keep_terms(legs, special)
   require 0 <= chosen.departure - choices.earliest < choices.overlaps.size
-  claim plain.are_allowed(legs, chosen.shifts())
-  claim plain.total(legs, chosen.shifts(), 0) == plain.least(legs, 0, chosen.departure)
+  claim overlaps.are_allowed(legs, chosen.shifts())
+  claim overlaps.total(legs, chosen.shifts(), 0) == overlaps.least(legs, 0, chosen.departure)
 
   shifts = chosen.shifts()
   prove every s in 0..legs.size {
-    plain.is_best_wait(legs, s, shifts[s], shifts[s + 1] - shifts[s])
+    overlaps.is_best_wait(legs, s, shifts[s], shifts[s + 1] - shifts[s])
   } by {
     stays_on_time(choices, special, legs, chosen.departure, s)
   }
 
-  plain.best_waits_overlap_least(legs, shifts, 0)
+  overlaps.best_waits_overlap_least(legs, shifts, 0)
 }
 
-// The search for what a sheet can't hold: promises, waits of many hours and holds of over a day.
+// Handles what a sheet can't hold: promises, waits of many hours and holds of over a day.
 fn search_in_full(special: Special, legs: [Leg]) -> Choices {
   proved require course.keep_terms(legs, special)
   claim result.are_best(special, legs)
@@ -179,12 +180,17 @@ fn search_in_full(special: Special, legs: [Leg]) -> Choices {
   window = special.window.period()
   departures =
     window.intersection(legs[0].due else window) else panic("an impossible promise wasn't refused")
-  overlaps = List.filled_by(
+  least = List.filled_by(
     departures.size(),
     i => costs.values[position(costs.first, departures.earliest + i)].floor_div(weight),
   )
 
-  Choices { earliest: departures.earliest, overlaps, stages: legs.size, table: :waits(waits) }
+  Choices {
+    earliest: departures.earliest,
+    overlaps: least,
+    stages: legs.size,
+    table: :waits(waits),
+  }
 }
 
 // Returns the cost of each of the leg's departures, given that of arriving at the next stage.
