@@ -1,4 +1,4 @@
-// Chooses what to tell the planner. The search proposes timings, and the plain check decides.
+// The plain version's advice. Its one search proposes both offers and misses.
 import ./bookings { Bookings }
 import ../clock { Time }
 import ./conflicts { Conflict }

@@ -1,4 +1,4 @@
-// Turns the timetable into spans that the special mustn't overlap.
+// The plain version's bookings, which are the spans that the special mustn't overlap.
 //
 // Every train, the special included, holds a piece of track until the margin after it has left. So
 // two trains keep the margin exactly when their spans have no minute in common.

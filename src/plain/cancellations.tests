@@ -1,4 +1,4 @@
-// Cancels a train as the planner would by hand, by deleting it or its later calls.
+// The plain version cancels a train as the planner would, by deleting it or its later calls.
 import ../cancellations { Request }
 import ../clock
 import ../fields { mistake }

@@ -1,5 +1,5 @@
-// The plain check, which compares one timing with every regular train, a pair of times at a time.
-// It shares no arithmetic with the search, and has the last word on what's offered.
+// The plain version's check, which compares one timing with every regular train, a pair of times at
+// a time. It only runs in tests.
 import ../clock { Time, day }
 import ../railway { Call, Metres }
 import ./timetable { Plan }

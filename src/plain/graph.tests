@@ -1,4 +1,4 @@
-// Draws a train graph in text, with the places down the side and time running to the right.
+// The plain version's train graph, with the places down the side and time running to the right.
 import unicode
 import ../clock { Time, day }
 import ../railway { Call, Line }

@@ -1,4 +1,4 @@
-// Reads the planner's file. README.md describes its format.
+// The plain version's reader, which splits every line into words.
 import ../cancellations { Request }
 import ./cancellations as plain_cancellations
 import ../clock { Minutes, Period }

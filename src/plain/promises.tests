@@ -1,4 +1,5 @@
-// Chooses the promises' days by listing every minute at which the special could be at each point.
+// The plain version chooses the promises' days by listing every minute at which the special could
+// be at each point.
 import ../clock { Period, day }
 import ../fields { mistake }
 import ../railway { Line, Special, Window }

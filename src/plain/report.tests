@@ -1,4 +1,4 @@
-// Puts the advice into words.
+// Puts the plain version's advice into words.
 import unicode
 import ./advice { Advice, Miss, Offer }
 import ../clock

@@ -1,4 +1,4 @@
-// Finds the best pattern of waits for every departure.
+// The plain version's search, which finds the best pattern of waits for every departure.
 //
 // There are too many patterns to try one by one, but they're made of few distinct intervals: a run
 // over a section can start at any minute, and a stand at any minute with any wait. So each of those

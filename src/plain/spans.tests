@@ -1,4 +1,4 @@
-// Intervals on the 24-hour clock, and the vector code that compares them.
+// The plain version's intervals on the 24-hour clock, and the vector code that compares them.
 import ../clock { Minutes, Time, day }
 
 pub type Length = Int where 0 <= it <= day

@@ -1,5 +1,4 @@
-// This folder is the program as it was before it was tuned. Only tests use it, to check that the
-// fast code gives the same answers. To change what the program does, change both.
+// A plan as the plain version keeps it. README.md in this folder says what that version is for.
 import ../clock { Minutes }
 import ../railway { Call, Line, Metres, Special }
 
