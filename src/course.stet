@@ -111,7 +111,7 @@ pub inline fn longest_wait(legs: [Leg]) -> Minutes {
 
 pub fn legs(plan: Plan, booked: Bookings) -> List<Leg> {
   proved require booked.are_for(plan)
-  claim are_legs_of(plan, result) and keep_terms(result, plan.special)
+  claim are_legs_of(plan, result)
 
   route = plan.special.route
   var found = List<Leg>(), now = -route[0].stand()

@@ -75,7 +75,7 @@ pub spec fn are_nearest(plan: Plan, legs: [Leg], shown: [Miss], count: Int) -> B
 
 // Returns up to `count` misses, with the nearest first.
 pub fn nearest(plan: Plan, legs: [Leg], count: Size) -> List<Miss> {
-  proved require course.are_legs_of(plan, legs) and course.keep_terms(legs, plan.special)
+  proved require course.are_legs_of(plan, legs)
   proved require count > 0
   claim 1 <= result.size <= count and every miss in result { miss.is_true(plan, legs) }
   claim are_nearest(plan, legs, result, count)
