@@ -2,6 +2,7 @@
 # Runs $PROGRAM on a line far larger than a volunteer railway's: 40 places and 240 trains, with a
 # window of the whole day.
 set -eu
+. "$(dirname "$0")/helpers.sh"
 
 # Prints a plan in which each train shuttles over four sections. The argument is the longest wait.
 plan() {
@@ -29,10 +30,8 @@ plan 1439 | "$PROGRAM" -n 1440 > offers
 grep -q '^1\. Leave at' offers
 grep -q '^Train graph for timing 1' offers
 
-code=0
-plan 60 | "$PROGRAM" -n 100 --margin 90 > misses || code=$?
-[ "$code" = 1 ]
-grep -q '^No timing works' misses
+plan 60 | expect_exit 1 "$PROGRAM" -n 100 --margin 90
+grep -q '^No timing works' out
 
 # The same, with a promise at the very end, so that every stage before it has to tell the days apart.
 promised() {
@@ -45,10 +44,8 @@ promised | "$PROGRAM" -n 1440 > offers
 grep -q '^Must arrive at P0 05:00-03:00' offers
 grep -q '^Train graph for timing 1' offers
 
-code=0
-promised | "$PROGRAM" -n 100 --margin 90 > misses || code=$?
-[ "$code" = 1 ]
-grep -q '^No timing works' misses
+promised | expect_exit 1 "$PROGRAM" -n 100 --margin 90
+grep -q '^No timing works' out
 
 # The wanted run would be home at 15:15, so this promise is nearer on the day before it can be kept.
 overnight() {
@@ -60,10 +57,8 @@ overnight | "$PROGRAM" -n 1440 > offers
 grep -q '^Must arrive at P0 09:00-10:59' offers
 grep -q '^A  T[0-9]* (P[0-9]* ..:.. to P[0-9]* ..:..)$' offers
 
-code=0
-{ overnight; echo 'depart 11:30'; } | "$PROGRAM" 2> refusal || code=$?
-[ "$code" = 2 ]
-grep -q "can't depart from P0 11:30, even with no other trains: the latest is 11:04" refusal
+{ overnight; echo 'depart 11:30'; } | expect_exit 2 "$PROGRAM"
+grep -q "can't depart from P0 11:30, even with no other trains: the latest is 11:04" err
 
 # Cancelling a train, or the rest of its run, is the same as deleting those lines of the plan. T227
 # leaves P11 at 20:29, and turns at P15 at 20:45.
