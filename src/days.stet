@@ -68,8 +68,6 @@ fn settle(edit special: Special) {
     if rules.keeps_promises_by_clock(special, calls) {
       any times: List<Time> { are_kept_by_clock(points, times, deadline) }
     }
-  } by {
-    calls_give_times(special, points, calls)
   }
 
   chosen = choose(points, deadline) else fail first_impossible(special.route, points, deadline)

@@ -117,7 +117,6 @@ fn nearest_ranks(plan: Plan, legs: [Leg], choices: Choices, count: Size) -> List
 
     lacking = min(count - groups.ranks.size, choices.overlaps.size)
     limit = nth_smallest(choices.overlaps, tried + (lacking + 1) * departures_per_miss)
-    prove done_up_to < limit
     for minute, overlap in choices.overlaps {
       // Each departure leaves the trail and the groups blaming the right trains.
       invariant trail.is_true(plan, legs, choices) and groups.is_true(plan, legs, choices)
