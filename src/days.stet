@@ -136,11 +136,16 @@ fn choose(take points: List<Point>, deadline: Time) -> List<Point>? {
   points
 }
 
+// Whether `choose` would find days for them. Calling it would copy the points, which is slower.
+fn can_choose(points: [Point], deadline: Time) -> Bool {
+  last_times(points) is not none or earliest_by_clock(points, deadline) is not none
+}
+
 // Takes points that `choose` refuses. Returns the first whose promise can't be kept together with
 // those before it, and the times that those allow it, on the days that they'd get alone.
 fn first_impossible(route: [Stage], points: [Point], deadline: Time) -> Impossible {
   counts = List.filled_by(points.size, at => at + 1)
-  at = counts.partition_point(count => choose(copy points[..count], deadline) is not none)
+  at = counts.partition_point(count => can_choose(points[..count], deadline))
   before = choose(points[..at], deadline) else panic("an earlier promise is impossible")
   reached = last_times(before) else panic("the days that were chosen can't be kept")
 
