@@ -1,8 +1,12 @@
 # A Path for the Special
 
-Fits an extra train between the regular ones on a single-track railway. Of every departure in a
-window with every pattern of waits, it prints the least disruptive timings and a train graph. If
-nothing works, it names the trains that block the nearest misses.
+This command helps a planner fit an extra train, the *special*, between the regular ones on a
+single-track railway. You describe the line, the day's timetable and the special in a text file,
+called the *plan*. The program considers every departure in your window with every pattern of waits,
+and offers the safe timings that have the least *disruption*. That's the minutes by which the special
+leaves early or late, plus the minutes that it waits on the way. Regular trains are never moved.
+
+To build it, and see the best timing for an example plan with its train graph, run:
 
     stet build -o tmp/special
     tmp/special examples/wedding.plan -n 1
@@ -52,9 +56,27 @@ C  14:50 Steam
 After 52 trains, the graph's letters repeat. Each train that shares one also has its first and last
 places and times in the key, as it runs after any `--from`: `A  T53 (Birch 12:36 to Coombe 12:40)`.
 
-`-n` is the most timings to print, which is 3 by default. `--margin` overrides the plan's margin, and
-`tmp/special examples/wedding.plan --margin 20` shows what happens when nothing fits. With no file,
-it reads standard input. It exits with 0 if a timing works, 1 if none does, 2 for a mistake in the
+Each row of the table is a *call*: one visit by a train to a place, whether it stops there or not.
+
+If no timing is safe, the program shows the nearest *misses* instead. A miss is a timing that the
+special could run if the trains that it names weren't in the way. The nearest has the least
+*overlap*, which is the minutes for which it needs track that those trains or their margins hold.
+With a margin of 20 minutes in place of the plan's own, nothing fits:
+
+    tmp/special examples/wedding.plan --margin 20 -n 1
+
+```text
+Wedding special, against 4 regular trains with a margin of 20 minutes.
+Tried 151 departures (13:00-15:30), with waits of up to 20 minutes at each place.
+
+No timing works. These are the nearest misses, and none of them is safe to run.
+
+1. Leave at 15:30, 90 minutes late, wait 6 at Birch Halt, wait 20 at Coombe. It overlaps by 5 minutes, and is blocked by:
+   14:50 Steam, Dray Quarry to Coombe 15:52-16:01 (special 16:16-16:26)
+```
+
+`-n` is the most timings to print, which is 3 by default. If you name no file, the plan is read from
+standard input. The program exits with 0 if a timing works, 1 if none does, 2 for a mistake in the
 plan or the options, and 3 if it couldn't write its output. A closed pipe ends it with 141.
 
 ## The plan
@@ -96,8 +118,12 @@ the platform between two trips has to be typed as one train, as in `at Birch 13:
 **The special is only kept clear of what's typed.** A plan needn't mark its end, and regular trains
 aren't checked against each other, so a mistyped or unfinished timetable can go unnoticed.
 
+**The timetable is taken to repeat every day,** so a train at 00:05 is in the way at both ends of the
+day. If the next day's early trains differ, add them to the plan.
+
 ## Promises
 
+A *promise* is a time, or a range of times, at which the special has to arrive or depart.
 [examples/ceremony.plan](examples/ceremony.plan) has a wedding that's at the ceremony by 15:00, stays
 until 15:50 and is home for dinner:
 
@@ -113,6 +139,10 @@ until 15:50 and is home for dinner:
     stop Ashwell 5
       arrive 16:00-16:45
 
+Its answer begins with the limits and the promises:
+
+    tmp/special examples/ceremony.plan -n 1
+
 ```text
 Wedding special, against 4 regular trains with a margin of 3 minutes.
 Tried 151 departures (13:00-15:30), with waits of up to 20 minutes at each place, but 0 at Birch Halt, 0 at Dray Quarry, 75 at Eastleigh.
@@ -125,15 +155,19 @@ Must arrive at Ashwell 16:00-16:45.
 
 Offers and misses both keep every promise and limit. Standing longer to keep a promise is waiting
 like any other, so it needs a limit that allows it, and can't be done at the first call or the last.
-A span may cross midnight, but a day late won't do. If the promises couldn't be kept even on an empty
-line, the plan is refused. Without its `wait 75`, this one gets:
+A promise may cross midnight, but a day late won't do. If the promises couldn't be kept even on an
+empty line, the plan is refused, as this one is without its `wait 75`:
 
-    special: Wedding special can't depart from Eastleigh 15:50-16:15, even with no other trains: the latest is 15:35
+    grep -v 'wait 75' examples/ceremony.plan | tmp/special
+
+```text
+special: Wedding special can't depart from Eastleigh 15:50-16:15, even with no other trains: the latest is 15:35
+```
 
 Each promise is put on the day that's nearest to a run that leaves as wanted and never waits. If they
 can't all be kept on those days, they take the days of the earliest timing that keeps them all by the
 clock. That timing has to keep the last less than 24 hours after the window opens. Either way, a
-promise's whole span is for one day, and regular trains never affect which.
+promise's whole range is for one day, and regular trains never affect which.
 
 ## Cancelling a train
 
@@ -145,88 +179,55 @@ neither counted nor drawn. Add `--from` to cancel just the rest of its run:
 
 The heading then ends with one of these:
 
-    Supposing that 13:30 Railcar is cancelled.
-    Supposing that 13:30 Railcar ends at Dray Quarry at 13:54.
+```text
+Supposing that 13:30 Railcar is cancelled.
+Supposing that 13:30 Railcar ends at Dray Quarry at 13:54.
+```
 
 The time is the last on one of its `at` lines, whether it stops there or not. The train runs as
 booked up to that call, stays until that time, and then blocks nothing beyond the margin. Its very
-last time cancels nothing. Like any train, **it can only end at a place with a siding**, so
-`--from 13:45` is refused:
+last time cancels nothing. Like any train, **it can only end at a place with a siding**, and a loop
+won't do:
 
-    special: 13:30 Railcar ends at Coombe, which has no siding: cancel it from another departure, or add 'siding' to the place
+    tmp/special examples/wedding.plan --cancel "13:30 Railcar" --from 13:45
 
-So is a name that no regular train has, or that several have, and a time that isn't one of its
-departures. The whole plan is checked first, as it's written. Both options work with `-n` and
-`--margin`, and if one is repeated, the last counts.
+```text
+special: 13:30 Railcar ends at Coombe, which has no siding: cancel it from another departure, or add 'siding' to the place
+```
+
+The program also refuses a name that no regular train has, or that several have, and a time that isn't
+one of that train's departures. The whole plan is checked first, as it's written. Both options work
+with `-n` and `--margin`, and if one is repeated, the last counts.
 
 ## How sure it is
 
-The proofs are about the plan as it was read, and the answer before it's put into words. Reading and
-printing are only tested. **The timetable is taken to repeat every day,** so if the next day's early
-trains differ, add them to the plan.
-
-The rules below are proved for every plan that gets an answer, and across midnight too. With
-`--cancel`, they're about the trains and calls that are left. src/rules.stet says exactly what's
-safe and what can be driven.
+These things are proved for every plan that gets an answer, across midnight too. They're about the
+plan as it was read, and the answer before it's put into words.
 
 - **Offers are safe.** The special is never in a section with another train, or within the margin of
-  one. It's only beside a train at a loop that holds each of them, and never beside two
-  (src/harms.stet). With a margin of 0, one may enter a section just as the other leaves.
-- **Offers can be driven.** Each leaves inside the window, and goes from each place to a neighbor at
-  the line's running time for that direction. It makes each stop and water stop in full, keeps every
-  promise, waits no longer than each place allows, and never waits at its first or last call. So
-  does each miss.
-- **Promises that can be kept aren't called impossible.** That's so if a timing on an empty line keeps
-  them all by the clock, less than 24 hours after the window opens. It's also so if one keeps them on
-  the days that they're first put on, and then they stay on those.
-- **The best timing isn't lost.** If any timing is safe and can be driven, there's an offer, and no
-  such timing is less disruptive than the first. Disruption is the minutes off the wanted departure
-  plus the minutes of waiting. The report has an entry for each offer and no other, and they're
-  worked out with the margin from `--margin`, if that's given.
-- **No train is lost once it's been read.** The special is checked against every call and run that
-  the regular trains make, and against nothing else.
-- **No train vanishes.** Each regular train, and the special, begins and ends at a place with a
-  siding. So does one that's cut short.
-- **A cancellation takes just what it names.** Every other train keeps all its calls and runs, and
-  so does the named one up to the `--from` departure. The rest of it is gone, so it can't block a
-  timing or be blamed for a miss.
-- **The fast code sees what a plain check does.** It finds a conflict just when a timing breaks a
-  rule about margins, short loops or full loops. It adds up the same overlap as going through the
-  bookings minute by minute.
-- **A miss blames the right trains.** If nothing works, there's at least one miss. The report makes
-  a line for each of its conflicts, with the rule that's broken, and for nothing else.
-- **The misses are the nearest, by the program's count of overlap.** No timing that can be driven
-  overlaps less than the first miss, and no two misses are blocked by the same set of trains. For
-  each departure, just one of its nearest patterns of waits is considered. That's only left out if
-  the same trains block a miss that's as near, or the list is full of misses that are as near. Which
-  minutes are blocked is proved, but how many times each counts in the overlap is only tested.
+  one. It's only beside a train at a loop that holds each of them, and never beside two.
+- **Offers and misses can be driven.** They keep the window, the running times, the stops, the
+  promises and the limits on waiting.
+- **The best timing isn't lost.** If any safe timing can be driven, there's an offer, and none is less
+  disruptive than the first.
+- **A miss blames just the trains that are in its way.** No timing that can be driven is nearer than
+  the first miss, by the program's count of overlap, and no two misses blame the same set of trains.
+- **Promises aren't called impossible** if a timing could keep them all on an empty line, less than 24
+  hours after the window opens.
+- **No train vanishes.** Each begins and ends at a siding, and the special is checked against all of
+  its run. A cancellation takes away just what it names.
 
-Checked on every run: each timing goes through a separate check before it's offered, and each miss
-has to have a train in its way. If either failed, the program would stop and print no timings.
+The rest is only tested, mostly against slower and simpler versions of the program:
 
-Only tested:
-- Reading the plan's words, names and times, passing on each `at` line, adding up the stops and
-  placing the window. So are which call a promise is about, and which day it's for.
-- That a plan is refused for a one-digit hour, or for a statement of the special's under a regular
-  train. Only the steps that read one time and one line are proved to keep those rules.
-- That impossible promises always get their refusal, and which promise and time it names.
-- That a plan with all the sidings it needs isn't refused, and which train a refusal names.
-- Reading `--cancel` and `--from` and passing them on, that a good cancellation isn't refused, and
-  which refusal a bad one gets.
-- That more sidings never change an answer. The compiler also keeps them from all code but the
-  reader's.
-- The words, names and times that are printed, the order of the entries, the graph and the exit
-  code.
-- That the program always finishes, and doesn't stop on a failed check or an overflow.
-- Which other timings are offered after the first, and which of a miss's patterns is shown when
-  several overlap as little.
+- The plan and the options are read correctly, and each promise is put on the right day.
+- A good plan or cancellation is accepted, and a bad one gets the right refusal.
+- The words, the times, the order of the entries, the graph and the exit code are right.
+- The right timings are offered after the first, each blocked minute counts the right number of times
+  in an overlap, and the right waits are shown if a miss has several that are as near.
+- The program always finishes, and doesn't crash.
 
-For those, the search is compared with a model that tries every timing, on small generated plans
-that are mostly around midnight. The reader and the whole report are compared with a plain version,
-on generated plans up to the size of a gala day. That version is in src/plain, and compares a timing
-with every call of every train.
-
-Each module has its own claims, and src/proofs has the longer reasons for them.
+On every run, a separate check also confirms that each offer is safe, and that each miss has a train
+in its way. If that failed, the program would stop and print no timings.
 
 ## Speed
 
@@ -239,9 +240,35 @@ the waits are that long too. To time 200 plans that have no promises:
     python3 bench/load.py tmp/load
     time sh -c 'while read run; do tmp/special $run; done < tmp/load/runs > /dev/null'
 
-The bookings are kept in blocks of 32 (src/track.stet), so that an interval is compared with a block
-at a time, in 16-bit vector lanes. Workable timings are found by jumping past the bookings that are
-in the way (src/gaps.stet). If there are none, the least overlap is worked out for every minute of
-the day at once (src/sheet.stet). Promises and long waits need a slower search (src/miss_search.stet).
-src/main.counts is a profile that makes the build about 2% faster. After a large change, take it
+src/main.counts is a profile that makes the program about 2% faster. After a large change, take it
 again as bench/profile.sh says, or delete it.
+
+## A map of src/
+
+A plan goes through these modules, from top to bottom.
+
+| Modules | What they do |
+|-|-|
+| main, input | They read the options and fetch the plan's text. |
+| plan_file, fields, call_lines | They read the statements. `Draft.into_plan` has the later refusals in order. |
+| sidings, days, cancellations | They check the trains' ends, choose each promise's day and cancel a train. |
+| railway, timetable, track, timing, clock | They hold the plan and its timings. A track has blocks of 32 stays, for 16-bit vector lanes. |
+| bookings, crowds, spans, course | They work out when each piece of track on the special's route is taken. |
+| advice | It asks for offers, and for misses if there are none. |
+| gaps | This is the search for offers, which jumps past the bookings that are in the way. |
+| miss_search, sheet | This is the search for misses. A sheet takes the whole day at once, but promises and long waits need a slower way. |
+| misses, trails, bit_sets | They find which trains block each miss, and keep the nearest. |
+| conflicts | This check has the last word on what's offered, so keep it apart from both searches. |
+| report, promises, graph, page | They put the answer into words. |
+
+Only claims use rules, harms and overlaps. They say exactly what's safe, what can be driven and what's
+nearest. Each module has its own claims, and src/proofs has the longer reasons for them.
+
+A subject's tests are in the .tests file of that name, and promises.tests covers days too. The helpers
+that they share are in samples.tests, which makes plans, answers.tests, which answers them, and
+main.tests, which runs the command. They compare the program with model.tests, which tries every
+timing of a small plan, and with [src/plain](src/plain/README.md), a slow version of the whole program.
+To check a change, run:
+
+    stet prove --thorough
+    stet test --thorough --scripts
