@@ -220,7 +220,8 @@ plan as it was read, and the answer before it's put into words.
 The rest is only tested, mostly against slower and simpler versions of the program:
 
 - The plan and the options are read correctly, and each promise is put on the right day.
-- A good plan or cancellation is accepted, and a bad one gets the right refusal.
+- A good plan or cancellation is accepted, and a bad one gets the right refusal. Extra sidings never
+  change an answer.
 - The words, the times, the order of the entries, the graph and the exit code are right.
 - The right timings are offered after the first, each blocked minute counts the right number of times
   in an overlap, and the right waits are shown if a miss has several that are as near.
